@@ -1,0 +1,16 @@
+# Notes
+
+## Open questions
+- Should the text "42" and the integer 42 stay different things? The spec stores such text as an integer, and speaks of printing it to get the text back. So here they are one entry, which reads back as `:int(42)`.
+- How sparse is "sparse"? Here, two neighboring blocks are joined once together they would fill at most three quarters of a block. Joining whenever they fit would let one entry that comes and goes split and join the same block forever.
+
+## Rules that must always hold
+1. My list holds what I put in it, in order: no edit, split or join loses, repeats or moves an entry, and index `i` is the `i`th entry of a walk.
+2. Walking backward gives me exactly the reverse of walking forward.
+3. My text comes back byte for byte. It's stored as an integer only when printing that integer restores it.
+4. Editing one entry never changes the bytes of another.
+5. No block is larger than the limit, unless it holds just one entry.
+6. A list that I've thinned out gives its memory back: no block is empty, and sparse neighbors are joined.
+
+## Other rules
+- A string is any bytes, and needn't be UTF-8.
