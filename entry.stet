@@ -1,0 +1,139 @@
+// The bytes of one entry. Its header gives its size from the front, and its trailer gives the same
+// size from the back. Neither says anything about another entry, so an edit never has to reach one.
+//
+//     Value                      Header           Payload            Trailer
+//     integer from 0 to 127      the integer      nothing            size
+//     string of 0 to 111 bytes   0x80 + length    the string         size
+//     any other integer          0xef + width     two's complement   size
+//     any other string           0xf7 + width,    the string         length,
+//                                length                              0xf7 + width
+//
+// The size is that of the whole entry, in one byte. A width is the fewest bytes, from 1 to 8, that
+// hold the integer or the length, lowest byte first.
+
+import ./value { Value }
+
+// The first header byte of each form after the tiny integers.
+const short_string = 0x80
+const wide_integer = 0xf0
+const long_string = 0xf8
+
+const max_short_length = wide_integer - short_string - 1
+
+type Width = Int where 1 <= it <= 8
+
+// Returns the number of bytes that `write` needs for this value.
+pub fn size_of(item: Value) -> Size {
+  match item {
+    :int(number) => if 0 <= number < short_string { 2 } else { 2 + integer_width(number) }
+    :string(text) => if text.size <= max_short_length {
+      2 + text.size
+    } else {
+      long_string_size(text.size, length_width(text.size))
+    }
+  }
+}
+
+// Fills `out` with the value's entry.
+pub fn write(edit out: [u8], item: Value) {
+  require out.size == size_of(item)
+
+  last = out.size - 1
+  match item {
+    :int(number) => {
+      if 0 <= number < short_string {
+        out[0] = u8(number)
+      } else {
+        out[0] = u8(wide_integer + out.size - 3)
+        store_low_bytes(edit out[1..last], number)
+      }
+
+      out[last] = u8(out.size)
+    }
+    :string(text) => if text.size <= max_short_length {
+      out[0] = u8(short_string + text.size)
+      out[1..last].copy_from(text)
+      out[last] = u8(out.size)
+    } else {
+      width = length_width(text.size)
+      out[0] = u8(long_string + width - 1)
+      store_low_bytes(edit out[1..1 + width], text.size)
+      out[1 + width..last - width].copy_from(text)
+      store_low_bytes(edit out[last - width..last], text.size)
+      out[last] = out[0]
+    }
+  }
+}
+
+// Returns the value and the size of the entry that starts at `start`.
+pub inline fn read(bytes: [u8], start: Int) -> (Value, Size) {
+  header = Int(bytes[start])
+  if header < short_string { return (:int(header), 2) }
+
+  payload = start + 1
+  if header < wide_integer {
+    length = header - short_string
+    return (:string(bytes[payload..payload + length]), 2 + length)
+  }
+
+  if header < long_string {
+    width = header - wide_integer + 1
+    return (:int(load_signed(bytes, payload, width)), 2 + width)
+  }
+
+  width = header - long_string + 1
+  length = load_length(bytes, payload, width)
+  (:string(bytes[payload + width..payload + width + length]), long_string_size(length, width))
+}
+
+// A table finds these sizes without a branch, which would be hard to predict in a mixed list.
+const size_by_header: List<u8> = List.filled_by(long_string, header => {
+  if header < short_string { return 2 }
+  u8(if header < wide_integer { 2 + header - short_string } else { 3 + header - wide_integer })
+})
+
+// Returns the size of the entry that starts at `start`.
+pub inline fn size_after(bytes: [u8], start: Int) -> Size {
+  header = Int(bytes[start])
+  if header < long_string { return size_by_header[header] }
+  width = header - long_string + 1
+  long_string_size(load_length(bytes, start + 1, width), width)
+}
+
+// Returns the size of the entry that ends just before `end`.
+pub inline fn size_before(bytes: [u8], end: Int) -> Size {
+  trailer = Int(bytes[end - 1])
+  if trailer < long_string { return trailer }
+  width = trailer - long_string + 1
+  long_string_size(load_length(bytes, end - 1 - width, width), width)
+}
+
+fn long_string_size(length: Size, width: Width) -> Size { length + 2 * (1 + width) }
+
+fn integer_width(number: Int) -> Width {
+  magnitude = if number < 0 { ~number } else { number }
+  magnitude.bit_width() / 8 + 1  // This leaves room for the sign bit.
+}
+
+fn length_width(length: Size) -> Width {
+  require length > 0
+
+  length.bit_width().ceil_div(8)
+}
+
+fn store_low_bytes(edit out: [u8], number: Int) {
+  require out.size <= 8
+
+  for at in 0..out.size { out[at] = u8.wrap(number >> (8 * at)) }
+}
+
+// These two load a whole word, and shift away the bytes that lie past the number.
+inline fn load_signed(bytes: [u8], at: Int, width: Width) -> Int {
+  unused_bits = 64 - 8 * width
+  Int.wrap(bytes[at..].load_le64_padded() <<% unused_bits) >> unused_bits
+}
+
+fn load_length(bytes: [u8], at: Int, width: Width) -> Size {
+  unused_bits = 64 - 8 * width
+  Int((bytes[at..].load_le64_padded() <<% unused_bits) >> unused_bits)
+}
