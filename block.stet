@@ -1,0 +1,146 @@
+// A run of entries, side by side in one buffer. An offset is where an entry starts, in bytes, or
+// the end of the buffer.
+
+import ./entry
+import ./value { Value }
+
+// A block's limit in bytes. It has 16 bits so that a block, and so a short list, takes only 32
+// bytes beside its buffer. Every edit moves part of a block, so a larger one would only be slower.
+pub type Limit = u16 where it >= 1
+
+pub type Block {
+  pub readonly bytes: List<u8>,
+  pub readonly count: u16,
+  pub readonly limit: Limit,
+  // The capacity that was asked for. A List would double it, and never give any back.
+  room: u16,
+}
+
+pub fn Block.new(limit: Limit) -> Block { Block { bytes: [], count: 0, limit, room: 0 } }
+
+// Whether an entry of this size can be added. An empty block takes an entry of any size.
+pub fn Block.accepts(self, size: Size) -> Bool { @count == 0 or @bytes.size + size <= @limit }
+
+// Whether two neighbors are sparse enough to be joined. The spare quarter keeps an entry that comes
+// and goes from splitting and joining them each time.
+pub fn Block.should_join(self, next: Block) -> Bool {
+  4 * (@bytes.size + next.bytes.size) <= 3 * Int(@limit)
+}
+
+// Returns the offset of the entry at `index`, by walking from the nearer end.
+pub fn Block.offset_of(self, index: Int) -> Size {
+  require 0 <= index <= @count
+
+  bytes = @bytes[..]
+  var offset = 0
+  if 2 * index <= @count {
+    for _ in 0..index { offset += entry.size_after(bytes, offset) }
+  } else {
+    offset = bytes.size
+    for _ in index..@count { offset -= entry.size_before(bytes, offset) }
+  }
+
+  offset
+}
+
+pub fn Block.insert(edit self, offset: Size, item: Value) {
+  size = entry.size_of(item)
+  if not @accepts(size) { panic("the entry doesn't fit in the block") }
+
+  @room = resize_range(edit @bytes, offset, 0, size, @room, @limit)
+  entry.write(edit @bytes[offset..offset + size], item)
+  @count += 1
+}
+
+// Replaces an entry and returns true, unless the block doesn't have room for the new one.
+pub fn Block.replace(edit self, offset: Size, item: Value) -> Bool {
+  old_size = entry.size_after(@bytes, offset)
+  size = entry.size_of(item)
+  if @count != 1 and @bytes.size - old_size + size > @limit { return false }
+
+  @room = resize_range(edit @bytes, offset, old_size, size, @room, @limit)
+  entry.write(edit @bytes[offset..offset + size], item)
+  true
+}
+
+pub fn Block.remove(edit self, offset: Size) {
+  @room = resize_range(edit @bytes, offset, entry.size_after(@bytes, offset), 0, @room, @limit)
+  @count -= 1
+}
+
+// Moves the entries from `index` on to a new block.
+pub fn Block.split_off(edit self, index: Int) -> Block {
+  require 0 < index < @count
+
+  offset = @offset_of(index)
+  room = room_for(@bytes.size - offset, @limit)
+  bytes = copy_with_room(@bytes[offset..], room)
+  rest = Block { bytes, count: @count - u16(index), limit: @limit, room }
+  @room = resize_range(edit @bytes, offset, rest.bytes.size, 0, @room, @limit)
+  @count = u16(index)
+  rest
+}
+
+pub fn Block.append(edit self, next: Block) {
+  require @bytes.size + next.bytes.size <= @limit
+
+  offset = @bytes.size
+  @room = resize_range(edit @bytes, offset, 0, next.bytes.size, @room, @limit)
+  @bytes[offset..].copy_from(next.bytes)
+  @count += next.count
+}
+
+// Makes the `old_size` bytes at `offset` into `new_size` bytes for the caller to fill, and moves
+// the bytes after them to suit. Returns the buffer's new room.
+inline fn resize_range(
+  edit bytes: List<u8>,
+  offset: Size,
+  old_size: Size,
+  new_size: Size,
+  room: u16,
+  limit: Limit,
+) -> u16 {
+  require offset + old_size <= bytes.size
+
+  tail_size = bytes.size - offset - old_size
+  size = offset + new_size + tail_size
+  if new_size > old_size {
+    new_room = if size <= room { room } else { room_for(size, limit) }
+    bytes.reserve_exact(max(size, Int(new_room)) - bytes.size)
+    bytes.grow_by(new_size - old_size, 0)
+    if tail_size > 0 {
+      bytes.copy_items(offset + old_size, offset + new_size, tail_size)
+    }
+
+    return new_room
+  }
+
+  if new_size == old_size { return room }
+  was_oversized = bytes.size > limit
+  if tail_size > 0 {
+    bytes.copy_items(offset + old_size, offset + new_size, tail_size)
+  }
+
+  bytes.truncate(size)
+
+  // Waiting until over half is spare keeps a size that goes up and down from reallocating.
+  new_room = room_for(size, limit)
+  if not was_oversized and 2 * Int(new_room) >= room { return room }
+  bytes = copy_with_room(bytes, new_room)
+  new_room
+}
+
+// Rounds a size up to a multiple of 16, or by at most a quarter. An oversized entry gets no spare
+// room, since nothing will be added beside it.
+fn room_for(size: Size, limit: Limit) -> u16 {
+  if size >= limit { return limit }
+  step = 1 << max(4, size.bit_width() - 3)
+  u16(min((size + step - 1) & -step, Int(limit)))
+}
+
+fn copy_with_room(bytes: [u8], room: u16) -> List<u8> {
+  var buffer = List<u8>()
+  buffer.reserve_exact(max(bytes.size, Int(room)))
+  buffer.extend(bytes)
+  buffer
+}
