@@ -1,0 +1,81 @@
+// Each block is filled with its own label, so that a block in the wrong place shows.
+fn labeled_block(label: Int, count: Int) -> Block {
+  var made = Block.new(64)
+  for _ in 0..count { made.insert(0, :int(label)) }
+  made
+}
+
+type Count = Int where 1 <= it <= 3
+type Step = insert(u8, Count) | remove(u8) | grow(u8)
+
+// Returns the slots in order, and checks that walking back visits the same ones.
+fn slots_of(chain: Chain) -> List<Slot> {
+  var slots = List<Slot>(), next: Slot? = if chain.count > 0 { Slot {} } else { none }
+  while next is some(slot) {
+    expect chain.before(slot) == slots.last()
+    slots.push(slot)
+    next = chain.after(slot)
+  }
+
+  slots
+}
+
+fn expect_matches(chain: Chain, model: [Block]) {
+  slots = slots_of(chain)
+  expect slots.map(slot => copy chain.block(slot).bytes) == model.map(each => copy each.bytes)
+  expect chain.has_several_blocks() == (model.size > 1)
+
+  var index = 0
+  for at, each in model {
+    for in_block in 0..Int(each.count) {
+      expect chain.locate(index + in_block) == (slots[at], in_block)
+    }
+
+    index += each.count
+  }
+
+  expect chain.count == index
+  if model.last() is some(last) {
+    expect chain.locate(index) == (slots[model.size - 1], Int(last.count))
+  }
+
+  expect chain.groups.all(group => 1 <= group.blocks.size <= chain.group_limit)
+}
+
+test "a chain agrees with a plain list of blocks" (steps: List<Step>) {
+  var chain = Chain.new(64, group_limit: 4), model = List<Block>()
+  for label, step in List.filled(each(0, 12), Step.insert(3, 2)) + steps {
+    match step {
+      :insert(pick, count) => {
+        at = Int(pick) % (model.size + 1)
+        chain.insert_block(model[..at].sum(each => Int(each.count)), labeled_block(label, count))
+        model.insert(at, labeled_block(label, count))
+      }
+      :remove(pick) => if model.size > 0 {
+        at = Int(pick) % model.size
+        expect chain.remove_block(slots_of(chain)[at]).bytes == model.remove(at).bytes
+      }
+      :grow(pick) => if model.size > 0 and model[Int(pick) % model.size].accepts(2) {
+        at = Int(pick) % model.size
+        chain.edit_block(slots_of(chain)[at], (edit target) => target.insert(0, :int(0)))
+        model[at].insert(0, :int(0))
+      }
+    }
+
+    expect_matches(chain, model)
+  }
+}
+
+test "groups are joined as a chain thins out" {
+  var chain = Chain.new(64, group_limit: 8)
+  for label in 0..400 { chain.insert_block(label, labeled_block(label, 1)) }
+  expect chain.groups.size == 99
+
+  // This keeps one block from each group.
+  for kept in 0..100 {
+    for _ in 0..3 { _ = chain.remove_block(chain.locate(kept).0) }
+  }
+
+  expect_matches(chain, List.filled_by(100, kept => labeled_block(4 * kept + 3, 1)))
+  expect chain.groups.size <= 2 * 100 / 5
+}
