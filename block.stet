@@ -81,6 +81,9 @@ pub fn Block.split_off(edit self, index: Int) -> Block {
   rest
 }
 
+// Moves all the entries to a new block.
+pub fn Block.take_all(edit self) -> Block { replace(edit self, Block.new(@limit)) }
+
 pub fn Block.append(edit self, next: Block) {
   require @bytes.size + next.bytes.size <= @limit
 
