@@ -1,7 +1,89 @@
-// Lists of strings and integers, packed into bytes.
+// Lists of strings and integers that take little more memory than their contents.
+//
+// A short list is one buffer of entries. A long one is a chain of such buffers, called blocks, so
+// that an edit never moves more than a few blocks' bytes.
 
 pub module
 
+import ./block { Block }
+import ./chain { Slot }
+import ./storage { Storage }
 import ./value
 
 pub type Value = value.Value
+
+// The most bytes in a block, from 1 to 65,535. Only a block with a single entry can be larger.
+// Smaller blocks are quicker to index and edit, and larger ones take a little less memory.
+pub type BlockLimit = block.Limit
+
+pub const default_block_limit: BlockLimit = 2048
+
+// A string that's exactly how some integer prints is stored as that integer, and reads back as
+// one. `Value.bytes` restores its text.
+pub type PackList { entries: Storage }
+
+// Returns an empty list, which allocates nothing.
+pub fn PackList.new(block_limit: BlockLimit = default_block_limit) -> PackList {
+  PackList { entries: :one(Block.new(block_limit)) }
+}
+
+pub fn PackList.of(items: [Value], block_limit: BlockLimit = default_block_limit) -> PackList {
+  var list = PackList.new(block_limit)
+  for item in items { list.push_back(item) }
+  list
+}
+
+// The number of entries.
+pub fn PackList.size(self) -> Size { @entries.count() }
+
+pub fn PackList.is_empty(self) -> Bool { @size() == 0 }
+
+// Returns the entry at an index, or none if it's out of range. This walks part of a block, so to
+// visit many entries in order, use a walk or a cursor.
+pub fn PackList.get(self, index: Int) -> Value? {
+  if 0 <= index < @size() { @entries.value_at(@entries.position_of(index)) } else { none }
+}
+
+pub fn PackList.first(self) -> Value? { @get(0) }
+
+pub fn PackList.last(self) -> Value? { @get(@size() - 1) }
+
+pub fn PackList.push_front(edit self, item: Value) { @insert(0, item) }
+
+pub fn PackList.push_back(edit self, item: Value) { @insert(@size(), item) }
+
+// Adds an entry, which gets this index.
+pub fn PackList.insert(edit self, index: Int, item: Value) {
+  require 0 <= index <= @size()
+
+  var position = @entries.position_of(index)
+  @entries.insert(edit position, item)
+}
+
+pub fn PackList.replace(edit self, index: Int, item: Value) {
+  require 0 <= index < @size()
+
+  var position = @entries.position_of(index)
+  @entries.replace(edit position, item)
+}
+
+pub fn PackList.remove(edit self, index: Int) {
+  require 0 <= index < @size()
+
+  var position = @entries.position_of(index)
+  @entries.remove(edit position)
+}
+
+pub data BlockUsage { entries: Int, bytes: Int }
+
+// Says how the entries are spread over blocks, in order. An empty list has no blocks.
+pub fn PackList.blocks(self) -> List<BlockUsage> {
+  var usage = List<BlockUsage>(), next: Slot? = if @is_empty() { none } else { Slot {} }
+  while next is some(slot) {
+    found = @entries.block(slot)
+    usage.push(BlockUsage { entries: found.count, bytes: found.bytes.size })
+    next = @entries.after(slot)
+  }
+
+  usage
+}

@@ -1,0 +1,118 @@
+import sim
+import ./samples { Sample, expect_sound_blocks }
+
+// Checks a list against a model, which holds each entry as text.
+pub fn expect_matches(list: PackList, model: [Text]) {
+  expect list.size() == model.size
+  expect List.filled_by(model.size, index => list.get(index)?.bytes())
+    == model.map(text => some(copy text.bytes))
+  expect list.get(-1) is none and list.get(model.size) is none
+
+  usage = list.blocks()
+  expect usage.sum(each => each.entries) == model.size
+  expect_sound_blocks(usage.map(each => (each.entries, each.bytes)), list.entries.block_limit())
+  expect (list.entries is :many(_)) == (usage.size > 1)
+}
+
+test "a list holds strings and integers in order" {
+  var list = PackList.of([:string("tea"), :int(3)])
+  list.push_front(:int(-40))
+  list.push_back(:string(""))
+  list.insert(2, :string("milk"))
+  list.replace(1, :string("coffee"))
+  list.remove(3)
+  expect_matches(list, ["-40", "coffee", "milk", ""])
+  expect list.first() == :int(-40) and list.last() == :string("")
+}
+
+test "an empty list has no entries, blocks or buffer" {
+  list = PackList.new()
+  expect list.is_empty() and list.first() is none and list.last() is none
+  expect list.get(Int.min_value()) is none and list.blocks().is_empty()
+  expect sim.bytes_allocated(() => { _ = PackList.new() }) == 0
+}
+
+test "every way of adding text stores it as an integer only if that restores it" {
+  var list = PackList.of([:string("12"), :string("x"), :string("012")], each(1, 64))
+  list.replace(1, :string("-5"))
+  list.insert(3, :string("+5"))
+  list.push_front(:string("0"))
+  list.push_back(:string("-0"))
+  expected: List<Value> = [
+    :int(0),
+    :int(12),
+    :int(-5),
+    :string("012"),
+    :string("+5"),
+    :string("-0"),
+  ]
+  for index, item in expected { expect list.get(index) == item }
+}
+
+test "a string needn't be UTF-8" {
+  expect PackList.of([:string([0xff, 0, 0xf8])]).first() == :string([0xff, 0, 0xf8])
+}
+
+test "a short list allocates just one small buffer" {
+  var list = PackList.new()
+  expect sim.bytes_allocated(() => {
+    list.push_back(:int(1))
+    list.push_back(:string("tea"))
+  }) == 16
+
+  expect list.blocks() == [BlockUsage { entries: 2, bytes: 7 }]
+}
+
+test "a list becomes a chain as it grows, and one block again as it shrinks" {
+  var list = PackList.new(8)
+  for number in 0..9 { list.push_back(:int(number)) }
+  expect list.blocks().map(each => each.entries) == [4, 4, 1]
+  for index in reverse [1, 2, 3, 5, 6, 7] { list.remove(index) }
+  expect list.blocks() == [BlockUsage { entries: 3, bytes: 6 }]
+  expect_matches(list, ["0", "4", "8"])
+}
+
+test "the largest block counts all of its entries" {
+  list = PackList.of(List.filled(32_768, Value.int(1)), 65_535)
+  expect list.blocks().map(each => each.entries) == [32_767, 1]
+}
+
+type Step =
+  | push_front(Sample)
+  | push_back(Sample)
+  | insert(u8, Sample)
+  | replace(u8, Sample)
+  | remove(u8)
+
+test "edits by index agree with a plain list" (steps: List<Step>) {
+  var list = PackList.new(each(1, 8, 24, 200)), model = List<Text>()
+  for label, step in steps {
+    match step {
+      :push_front(sample) => {
+        model.insert(0, sample.text(label))
+        list.push_front(sample.value(model[0]))
+      }
+      :push_back(sample) => {
+        model.push(sample.text(label))
+        list.push_back(sample.value(model[model.size - 1]))
+      }
+      :insert(pick, sample) => {
+        index = Int(pick) % (model.size + 1)
+        model.insert(index, sample.text(label))
+        list.insert(index, sample.value(model[index]))
+      }
+      :replace(pick, sample) => if model.size > 0 {
+        index = Int(pick) % model.size
+        model[index] = sample.text(label)
+        list.replace(index, sample.value(model[index]))
+      }
+      :remove(pick) => if model.size > 0 {
+        index = Int(pick) % model.size
+        model.remove(index)
+        list.remove(index)
+      }
+    }
+
+    expect_matches(list, model)
+  }
+}

@@ -1,0 +1,97 @@
+// A list's entries: a bare block while they fit in one, and a chain otherwise. So a short list
+// pays nothing for what a long one needs.
+
+import ./block { Block, Limit }
+import ./chain { Chain, Slot }
+import ./edits { Position }
+import ./entry
+import ./value { Value }
+
+// A chain here always has at least two blocks. A bare block's slot is the first.
+pub type Storage = one(Block) | many(Box<Chain>)
+
+pub fn Storage.count(self) -> Size {
+  match self {
+    :one(only) => only.count
+    :many(blocks) => blocks.count
+  }
+}
+
+pub fn Storage.block_limit(self) -> Limit {
+  match self {
+    :one(only) => only.limit
+    :many(blocks) => blocks.block_limit
+  }
+}
+
+pub fn Storage.block(self, slot: Slot) -> read Block {
+  match self {
+    :one(only) => only
+    :many(blocks) => blocks.block(slot)
+  }
+}
+
+pub fn Storage.after(self, slot: Slot) -> Slot? {
+  if self is :many(blocks) { blocks.after(slot) } else { none }
+}
+
+pub fn Storage.position_of(self, index: Int) -> Position {
+  match self {
+    :one(only) => Position { index, offset: only.offset_of(index) }
+    :many(blocks) => edits.position_of(blocks.value, index)
+  }
+}
+
+pub fn Storage.value_at(self, position: Position) -> Value {
+  from self
+
+  entry.read(@block(position.slot).bytes, position.offset).0
+}
+
+// These three move the position as those in edits.stet do.
+pub fn Storage.insert(edit self, edit position: Position, item: Value) {
+  stored = item.stored()
+  size = entry.size_of(stored)
+  if edit self is :one(only) and only.accepts(size) {
+    only.insert(position.offset, stored)
+    position.index += 1
+    position.offset += size
+    return
+  }
+
+  @edit_chain((edit blocks) => edits.insert(edit blocks, edit position, stored))
+}
+
+pub fn Storage.replace(edit self, edit position: Position, item: Value) {
+  stored = item.stored()
+  if edit self is :one(only) and only.replace(position.offset, stored) { return }
+  @edit_chain((edit blocks) => edits.replace(edit blocks, edit position, stored))
+}
+
+pub fn Storage.remove(edit self, edit position: Position) {
+  if edit self is :one(only) {
+    only.remove(position.offset)
+    return
+  }
+
+  @edit_chain((edit blocks) => edits.remove(edit blocks, edit position))
+}
+
+// Makes a change to the entries as a chain, and goes back to a bare block if one is enough.
+inline fn Storage.edit_chain(edit self, change: fn(edit Chain)) {
+  if edit self is :one(only) { self = :many(Box.of(chain_of(only.take_all()))) }
+  if edit self is :many(blocks) {
+    change(edit blocks.value)
+    if not blocks.has_several_blocks() { self = :one(take_only_block(edit blocks.value)) }
+  }
+}
+
+fn chain_of(take only: Block) -> Chain {
+  var blocks = Chain.new(only.limit)
+  if only.count > 0 { blocks.insert_block(0, only) }
+  blocks
+}
+
+fn take_only_block(edit blocks: Chain) -> Block {
+  if blocks.count == 0 { Block.new(blocks.block_limit) } else { blocks.remove_block(Slot {}) }
+}
