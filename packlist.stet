@@ -5,8 +5,12 @@
 
 pub module
 
+part walks
+
 import ./block { Block }
 import ./chain { Slot }
+import ./edits { Position }
+import ./entry
 import ./storage { Storage }
 import ./value
 

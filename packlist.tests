@@ -6,6 +6,8 @@ pub fn expect_matches(list: PackList, model: [Text]) {
   expect list.size() == model.size
   expect List.filled_by(model.size, index => list.get(index)?.bytes())
     == model.map(text => some(copy text.bytes))
+  expect list.forward().map(item => item.bytes()) == model.map(text => copy text.bytes)
+  expect list.backward().list() == list.forward().list().reversed()
   expect list.get(-1) is none and list.get(model.size) is none
 
   usage = list.blocks()
@@ -115,4 +117,28 @@ test "edits by index agree with a plain list" (steps: List<Step>) {
 
     expect_matches(list, model)
   }
+}
+
+test "a walk can start at any index, and stays finished" (samples: List<Sample>) {
+  texts = List.filled_by(samples.size, at => samples[at].text(at))
+  items = texts.map(text => Value.string(text).stored())
+  list = PackList.of(items, each(1, 24, 2048))
+  for index in 0..=items.size {
+    expect list.forward_from(index).list() == items[index..]
+    expect list.backward_before(index).list() == items[..index].reversed()
+  }
+
+  var forward = list.forward_from(items.size), backward = list.backward_before(0)
+  for _ in 0..2 { expect forward.next() is none and backward.next() is none }
+}
+
+test "a walk allocates nothing" {
+  list = PackList.of([:string("tea"), :int(300), :string("milk"), :int(1)], 8)
+  var seen = 0
+  expect sim.bytes_allocated(() => {
+    for _ in list.forward() { seen += 1 }
+    for _ in list.backward() { seen += 1 }
+  }) == 0
+
+  expect seen == 8
 }

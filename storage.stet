@@ -35,6 +35,10 @@ pub fn Storage.after(self, slot: Slot) -> Slot? {
   if self is :many(blocks) { blocks.after(slot) } else { none }
 }
 
+pub fn Storage.before(self, slot: Slot) -> Slot? {
+  if self is :many(blocks) { blocks.before(slot) } else { none }
+}
+
 pub fn Storage.position_of(self, index: Int) -> Position {
   match self {
     :one(only) => Position { index, offset: only.offset_of(index) }
