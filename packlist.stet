@@ -5,7 +5,7 @@
 
 pub module
 
-part walks
+part cursors, walks
 
 import ./block { Block }
 import ./chain { Slot }

@@ -142,3 +142,81 @@ test "a walk allocates nothing" {
 
   expect seen == 8
 }
+
+test "a cursor filters and rewrites a list in one pass" {
+  var list = PackList.of([:int(1), :string("drop"), :int(2), :string("keep")], each(1, 8, 2048))
+  list.with_cursor(0, (edit cursor) => {
+    while cursor.value() is some(item) {
+      match item {
+        :int(number) => {
+          cursor.insert(:string("n"))
+          cursor.replace(:int(number * 1000))
+          cursor.move_next()
+        }
+        :string(text) => if text == "drop" { cursor.remove() } else { cursor.move_next() }
+      }
+    }
+  })
+
+  expect_matches(list, ["n", "1000", "n", "2000", "keep"])
+}
+
+data GaveUp {}
+
+test "a list keeps its entries when the work with a cursor fails" {
+  var list = PackList.of([:int(1), :int(2), :int(3)], each(2, 2048))
+  expect list.with_cursor(1, (edit cursor) => {
+    cursor.remove()
+    if cursor.size() == 2 { fail GaveUp {} }
+  }) fails GaveUp {}
+
+  expect_matches(list, ["1", "3"])
+  expect list.with_cursor(2, (edit cursor) => cursor.is_at_end())
+}
+
+type CursorStep = next | previous | move_to(u8) | insert(Sample) | replace(Sample) | remove
+
+test "a cursor agrees with an index into a plain list" (
+  start: List<Sample>,
+  steps: List<CursorStep>,
+) {
+  var model = List.filled_by(start.size, at => start[at].text(1000 + at)), index = start.size / 2
+  var list = PackList.of(model.map(text => Value.string(text)), each(1, 8, 24, 200))
+  list.with_cursor(index, (edit cursor) => {
+    for label, step in steps {
+      match step {
+        :next => {
+          expect cursor.move_next() == (index < model.size)
+          index = min(index + 1, model.size)
+        }
+        :previous => {
+          expect cursor.move_previous() == (index > 0)
+          index = max(index - 1, 0)
+        }
+        :move_to(pick) => {
+          index = Int(pick) % (model.size + 1)
+          cursor.move_to(index)
+        }
+        :insert(sample) => {
+          model.insert(index, sample.text(label))
+          cursor.insert(sample.value(model[index]))
+          index += 1
+        }
+        :replace(sample) => if index < model.size {
+          model[index] = sample.text(label)
+          cursor.replace(sample.value(model[index]))
+        }
+        :remove => if index < model.size {
+          model.remove(index)
+          cursor.remove()
+        }
+      }
+
+      expect cursor.index() == index and cursor.size() == model.size
+      expect cursor.value()?.bytes() == model.get(index).map(text => copy text.bytes)
+      expect_matches(PackList { entries: copy cursor.entries }, model)
+    }
+  })
+
+  expect_matches(list, model)
+}

@@ -52,6 +52,11 @@ pub fn Storage.value_at(self, position: Position) -> Value {
   entry.read(@block(position.slot).bytes, position.offset).0
 }
 
+// Moves all the entries out, and leaves an empty list with the same limit.
+pub fn Storage.take_all(edit self) -> Storage {
+  replace(edit self, :one(Block.new(@block_limit())))
+}
+
 // These three move the position as those in edits.stet do.
 pub fn Storage.insert(edit self, edit position: Position, item: Value) {
   stored = item.stored()
