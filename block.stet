@@ -68,14 +68,27 @@ pub fn Block.remove(edit self, offset: Size) {
   @count -= 1
 }
 
+// Swaps `count` entries at an offset for those of another block, and returns the old ones. Returns
+// none, and changes nothing, if the block is oversized or would be.
+pub fn Block.splice(edit self, offset: Size, count: Size, added: Block) -> Block? {
+  var end = offset
+  for _ in 0..count { end += entry.size_after(@bytes, end) }
+  old_size = end - offset
+  if @bytes.size > @limit or @bytes.size - old_size + added.bytes.size > @limit { return none }
+
+  removed = block_of_bytes(@bytes[offset..end], u16(count), @limit)
+  @room = resize_range(edit @bytes, offset, old_size, added.bytes.size, @room, @limit)
+  @bytes[offset..offset + added.bytes.size].copy_from(added.bytes)
+  @count = @count - removed.count + added.count
+  removed
+}
+
 // Moves the entries from `index` on to a new block.
 pub fn Block.split_off(edit self, index: Int) -> Block {
   require 0 < index < @count
 
   offset = @offset_of(index)
-  room = room_for(@bytes.size - offset, @limit)
-  bytes = copy_with_room(@bytes[offset..], room)
-  rest = Block { bytes, count: @count - u16(index), limit: @limit, room }
+  rest = block_of_bytes(@bytes[offset..], @count - u16(index), @limit)
   @room = resize_range(edit @bytes, offset, rest.bytes.size, 0, @room, @limit)
   @count = u16(index)
   rest
@@ -91,6 +104,11 @@ pub fn Block.append(edit self, next: Block) {
   @room = resize_range(edit @bytes, offset, 0, next.bytes.size, @room, @limit)
   @bytes[offset..].copy_from(next.bytes)
   @count += next.count
+}
+
+fn block_of_bytes(bytes: [u8], count: u16, limit: Limit) -> Block {
+  room = room_for(bytes.size, limit)
+  Block { bytes: copy_with_room(bytes, room), count, limit, room }
 }
 
 // Makes the `old_size` bytes at `offset` into `new_size` bytes for the caller to fill, and moves

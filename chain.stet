@@ -108,6 +108,18 @@ pub fn Chain.insert_block(edit self, index: Int, take added: Block) {
   if group.blocks.size > @group_limit { @split_group(slot.group) }
 }
 
+// Adds all of another chain's blocks in the same way.
+pub fn Chain.insert_chain(edit self, index: Int, take added: Chain) {
+  var at = index
+  for group in take added.groups {
+    for each in take group.blocks {
+      count = each.count
+      @insert_block(at, each)
+      at += count
+    }
+  }
+}
+
 pub fn Chain.remove_block(edit self, slot: Slot) -> Block {
   at = slot.group
   removed = @groups[at].blocks.remove(slot.block)

@@ -15,8 +15,7 @@ pub fn PackList.with_cursor<R: Owned, E>(
 ) -> R fails E {
   require 0 <= index <= @size()
 
-  position = @entries.position_of(index)
-  var cursor = Cursor { entries: @entries.take_all(), position }
+  var cursor = @open_cursor(index)
   answer = work(edit cursor) catch problem {
     @entries = take cursor.entries
     fail problem
@@ -24,6 +23,12 @@ pub fn PackList.with_cursor<R: Owned, E>(
 
   @entries = take cursor.entries
   answer
+}
+
+// The list is empty until the caller puts the cursor's entries back.
+fn PackList.open_cursor(edit self, index: Int) -> Cursor {
+  position = @entries.position_of(index)
+  Cursor { entries: @entries.take_all(), position }
 }
 
 // The index of the cursor's entry, or the list's size at the end.
@@ -82,4 +87,22 @@ pub fn Cursor.remove(edit self) {
   require not @is_at_end()
 
   @entries.remove(edit @position)
+}
+
+// Removes `count` entries, starting with the cursor's, and puts those of `added` in their place.
+// The cursor moves to the entry that followed the removed ones, or to the end. Returns those as a
+// list, with this list's block limit.
+pub fn Cursor.splice(edit self, count: Int, take added: PackList) -> ignorable PackList {
+  require 0 <= count <= @size() - @index()
+
+  incoming = added.repacked(@entries.block_limit())
+  PackList { entries: @entries.splice(edit @position, count, take incoming.entries) }
+}
+
+// Blocks can move between lists only if both have the same limit.
+fn PackList.repacked(take self, block_limit: BlockLimit) -> PackList {
+  if @entries.block_limit() == block_limit { return self }
+  var list = PackList.new(block_limit)
+  for item in @forward() { list.push_back(item) }
+  list
 }

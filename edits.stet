@@ -84,6 +84,36 @@ pub fn remove(edit blocks: Chain, edit position: Position) {
   position = position_of(blocks, position.index)
 }
 
+// Swaps `count` entries at the position for those of another chain, and returns the old ones. The
+// position moves past the new ones. Whole blocks change hands, so bytes move only at the seams.
+pub fn splice(
+  edit blocks: Chain,
+  edit position: Position,
+  count: Size,
+  take added: Chain,
+) -> Chain {
+  require position.index + count <= blocks.count, added.block_limit == blocks.block_limit
+
+  start = position.index
+  split_at(edit blocks, start)
+  split_at(edit blocks, start + count)
+
+  var removed = Chain.new(blocks.block_limit, blocks.group_limit)
+  while removed.count < count {
+    removed.insert_block(removed.count, blocks.remove_block(blocks.locate(start).0))
+  }
+
+  join_sparse_around(edit removed, 0)
+  join_sparse_around(edit removed, count)
+
+  end = start + added.count
+  blocks.insert_chain(start, added)
+  join_sparse_around(edit blocks, start)
+  join_sparse_around(edit blocks, end)
+  position = position_of(blocks, end)
+  removed
+}
+
 fn split_and_insert(edit blocks: Chain, index: Size, item: Value) {
   size = entry.size_of(item)
   split_at(edit blocks, index)

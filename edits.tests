@@ -70,7 +70,7 @@ fn expect_matches(blocks: Chain, model: [List<u8>]) {
   expect_sound_blocks(all.map(each => (Int(each.count), Int(each.bytes.size))), blocks.block_limit)
 }
 
-type Step = seek(u8) | insert(Sample) | replace(Sample) | remove
+type Step = seek(u8) | insert(Sample) | replace(Sample) | remove | splice(u8, List<Sample>)
 
 test "edits agree with a plain list of encoded entries" (start: List<Sample>, steps: List<Step>) {
   limit: Limit = each(1, 8, 24, 200)
@@ -96,6 +96,22 @@ test "edits agree with a plain list of encoded entries" (start: List<Sample>, st
       :remove => if index < model.size {
         remove(edit blocks, edit position)
         model.remove(index)
+      }
+      :splice(pick, samples) => {
+        count = Int(pick) % (model.size - index + 1)
+        var added = Chain.new(limit, group_limit: 4), end = Position {}, fresh = List<List<u8>>()
+        for at, sample in samples {
+          text = sample.text(100 * label + at)
+          insert(edit added, edit end, sample.value(text))
+          fresh.push(encoded(sample.value(text)))
+        }
+
+        expect_matches(
+          splice(edit blocks, edit position, count, added),
+          model[index..index + count],
+        )
+        model.replace_range(index, index + count, fresh)
+        index += samples.size
       }
     }
 

@@ -78,6 +78,21 @@ pub fn PackList.remove(edit self, index: Int) {
   @entries.remove(edit position)
 }
 
+// Puts the entries of `added` in place of `count` entries at an index, and returns the old ones.
+pub fn PackList.splice(
+  edit self,
+  index: Int,
+  count: Int,
+  take added: PackList,
+) -> ignorable PackList {
+  require 0 <= index <= @size(), 0 <= count <= @size() - index
+
+  var cursor = @open_cursor(index)
+  removed = cursor.splice(count, added)
+  @entries = take cursor.entries
+  removed
+}
+
 pub data BlockUsage { entries: Int, bytes: Int }
 
 // Says how the entries are spread over blocks, in order. An empty list has no blocks.

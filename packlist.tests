@@ -174,7 +174,16 @@ test "a list keeps its entries when the work with a cursor fails" {
   expect list.with_cursor(2, (edit cursor) => cursor.is_at_end())
 }
 
-type CursorStep = next | previous | move_to(u8) | insert(Sample) | replace(Sample) | remove
+type CursorStep =
+  | next
+  | previous
+  | move_to(u8)
+  | insert(Sample)
+  | replace(Sample)
+  | remove
+  | splice(u8, List<Sample>, SmallLimit)
+
+type SmallLimit = BlockLimit where it <= 256
 
 test "a cursor agrees with an index into a plain list" (
   start: List<Sample>,
@@ -210,6 +219,14 @@ test "a cursor agrees with an index into a plain list" (
           model.remove(index)
           cursor.remove()
         }
+        :splice(pick, samples, limit) => {
+          count = Int(pick) % (model.size - index + 1)
+          texts = List.filled_by(samples.size, at => samples[at].text(100 * label + at))
+          added = PackList.of(texts.map(text => Value.string(text)), limit)
+          expect_matches(cursor.splice(count, added), model[index..index + count])
+          model.replace_range(index, index + count, texts)
+          index += samples.size
+        }
       }
 
       expect cursor.index() == index and cursor.size() == model.size
@@ -219,4 +236,35 @@ test "a cursor agrees with an index into a plain list" (
   })
 
   expect_matches(list, model)
+}
+
+fn list_of(texts: [Text], limit: BlockLimit) -> PackList {
+  PackList.of(texts.map(text => Value.string(text)), limit)
+}
+
+test "every splice of a small list agrees with a plain list" {
+  all: List<Text> = [
+    "oversized entry", "1", "2", "ab", "3", "4", "5", "cd", "another long one", "6",
+  ]
+  limit: BlockLimit = each(8, 12, 2048)
+  texts = all[..each(0, 1, 3, 10)]
+  for start in 0..=texts.size {
+    for end in start..=texts.size {
+      for added in [all[..0], all[..1], all[1..2], all[1..]] {
+        var list = list_of(texts, limit)
+        removed = list.splice(start, end - start, list_of(added, limit))
+        expect_matches(removed, texts[start..end])
+        expect_matches(list, [copy texts[..start], copy added, copy texts[end..]].flatten())
+      }
+    }
+  }
+}
+
+test "a splice hands over whole blocks without copying their bytes" {
+  var source = PackList.of(List.filled(2000, Value.string("x".repeat(500))))
+  var target = PackList.new()
+  allocated =
+    sim.bytes_allocated(() => { target.splice(0, 0, source.splice(1, 1998, PackList.new())) })
+  expect source.size() == 2 and target.size() == 1998
+  expect allocated < 200_000  // The entries take a million bytes.
 }

@@ -57,7 +57,7 @@ pub fn Storage.take_all(edit self) -> Storage {
   replace(edit self, :one(Block.new(@block_limit())))
 }
 
-// These three move the position as those in edits.stet do.
+// These four move the position as those in edits.stet do.
 pub fn Storage.insert(edit self, edit position: Position, item: Value) {
   stored = item.stored()
   size = entry.size_of(stored)
@@ -86,21 +86,47 @@ pub fn Storage.remove(edit self, edit position: Position) {
   @edit_chain((edit blocks) => edits.remove(edit blocks, edit position))
 }
 
+pub fn Storage.splice(
+  edit self,
+  edit position: Position,
+  count: Size,
+  take added: Storage,
+) -> Storage {
+  if edit self is :one(only)
+      and added is :one(other)
+      and only.splice(position.offset, count, other) is some(removed) {
+    position.index += other.count
+    position.offset += other.bytes.size
+    return :one(removed)
+  }
+
+  var blocks = @take_all().into_chain()
+  removed = edits.splice(edit blocks, edit position, count, added.into_chain())
+  self = storage_of(blocks)
+  storage_of(removed)
+}
+
 // Makes a change to the entries as a chain, and goes back to a bare block if one is enough.
 inline fn Storage.edit_chain(edit self, change: fn(edit Chain)) {
-  if edit self is :one(only) { self = :many(Box.of(chain_of(only.take_all()))) }
+  if self is :one(_) { self = :many(Box.of(@take_all().into_chain())) }
   if edit self is :many(blocks) {
     change(edit blocks.value)
-    if not blocks.has_several_blocks() { self = :one(take_only_block(edit blocks.value)) }
+    if not blocks.has_several_blocks() { self = storage_of(@take_all().into_chain()) }
   }
 }
 
-fn chain_of(take only: Block) -> Chain {
-  var blocks = Chain.new(only.limit)
-  if only.count > 0 { blocks.insert_block(0, only) }
-  blocks
+fn Storage.into_chain(take self) -> Chain {
+  match take self {
+    :one(only) => {
+      var blocks = Chain.new(only.limit)
+      if only.count > 0 { blocks.insert_block(0, only) }
+      blocks
+    }
+    :many(blocks) => take blocks.value
+  }
 }
 
-fn take_only_block(edit blocks: Chain) -> Block {
-  if blocks.count == 0 { Block.new(blocks.block_limit) } else { blocks.remove_block(Slot {}) }
+fn storage_of(take blocks: Chain) -> Storage {
+  if blocks.has_several_blocks() { return :many(Box.of(blocks)) }
+  :one(if blocks.count == 0 { Block.new(blocks.block_limit) } else { blocks.remove_block(Slot {}) })
 }
