@@ -8,6 +8,9 @@ import ./value { Value }
 // bytes beside its buffer. Every edit moves part of a block, so a larger one would only be slower.
 pub type Limit = u16 where it >= 1
 
+const cache_line = 64
+const zeros = [u8(0); 32]
+
 pub type Block {
   pub readonly bytes: List<u8>,
   pub readonly count: u16,
@@ -27,15 +30,23 @@ pub fn Block.should_join(self, next: Block) -> Bool {
   4 * (@bytes.size + next.bytes.size) <= 3 * Int(@limit)
 }
 
-// Returns the offset of the entry at `index`, by walking from the nearer end.
+// Returns the offset of the entry at `index`, by walking from the end that's quicker. A step back
+// takes one load and a step forward two, so the choice isn't made halfway.
 pub fn Block.offset_of(self, index: Int) -> Size {
   require 0 <= index <= @count
 
   bytes = @bytes[..]
+  if index == 0 { return 0 }
+  if index == @count { return bytes.size }
+
+  // Each step waits for the one before, so on its own a walk would miss the cache a line at a time.
+  estimate = bytes.size * index / @count
   var offset = 0
-  if 2 * index <= @count {
+  if 3 * index <= @count {
+    for at in 0..estimate by cache_line { bytes.prefetch(at) }
     for _ in 0..index { offset += entry.size_after(bytes, offset) }
   } else {
+    for back in 1..bytes.size - estimate by cache_line { bytes.prefetch(bytes.size - back) }
     offset = bytes.size
     for _ in index..@count { offset -= entry.size_before(bytes, offset) }
   }
@@ -128,7 +139,10 @@ inline fn resize_range(
   if new_size > old_size {
     new_room = if size <= room { room } else { room_for(size, limit) }
     bytes.reserve_exact(max(size, Int(new_room)) - bytes.size)
-    bytes.grow_by(new_size - old_size, 0)
+
+    // A short copy is done in line, where growing would be a call.
+    growth = new_size - old_size
+    if growth <= zeros.size { bytes.extend(zeros[..growth]) } else { bytes.grow_by(growth, 0) }
     if tail_size > 0 {
       bytes.copy_items(offset + old_size, offset + new_size, tail_size)
     }

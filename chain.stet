@@ -42,6 +42,12 @@ pub fn Chain.before(self, slot: Slot) -> Slot? {
   Slot { group: slot.group - 1, block: @groups[slot.group - 1].blocks.size - 1 }
 }
 
+pub fn Chain.last_slot(self) -> Slot {
+  require @count > 0
+
+  Slot { group: @groups.size - 1, block: @groups[@groups.size - 1].blocks.size - 1 }
+}
+
 // Returns the block that holds an entry, and the entry's index in that block. The index just past
 // the last entry gives the end of the last block.
 pub fn Chain.locate(self, index: Int) -> (Slot, Size) {

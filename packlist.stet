@@ -54,7 +54,7 @@ pub fn PackList.last(self) -> Value? { @get(@size() - 1) }
 
 pub fn PackList.push_front(edit self, item: Value) { @insert(0, item) }
 
-pub fn PackList.push_back(edit self, item: Value) { @insert(@size(), item) }
+pub fn PackList.push_back(edit self, item: Value) { @entries.push(item) }
 
 // Adds an entry, which gets this index.
 pub fn PackList.insert(edit self, index: Int, item: Value) {

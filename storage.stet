@@ -57,6 +57,28 @@ pub fn Storage.take_all(edit self) -> Storage {
   replace(edit self, :one(Block.new(@block_limit())))
 }
 
+// Appends an entry. It seldom needs a position, since the last block usually has room.
+pub fn Storage.push(edit self, item: Value) {
+  stored = item.stored()
+  size = entry.size_of(stored)
+  match edit self {
+    :one(only) => if only.accepts(size) {
+      only.insert(only.bytes.size, stored)
+      return
+    }
+    :many(blocks) => {
+      last = blocks.last_slot()
+      if blocks.block(last).accepts(size) {
+        blocks.edit_block(last, (edit target) => target.insert(target.bytes.size, stored))
+        return
+      }
+    }
+  }
+
+  var end = @position_of(@count())
+  @insert(edit end, stored)
+}
+
 // These four move the position as those in edits.stet do.
 pub fn Storage.insert(edit self, edit position: Position, item: Value) {
   stored = item.stored()
