@@ -111,19 +111,7 @@ pub fn Chain.insert_block(edit self, index: Int, take added: Block) {
   edit group = @groups[slot.group]
   group.count += added.count
   group.blocks.insert(slot.block, added)
-  if group.blocks.size > @group_limit { @split_group(slot.group) }
-}
-
-// Adds all of another chain's blocks in the same way.
-pub fn Chain.insert_chain(edit self, index: Int, take added: Chain) {
-  var at = index
-  for group in take added.groups {
-    for each in take group.blocks {
-      count = each.count
-      @insert_block(at, each)
-      at += count
-    }
-  }
+  if group.blocks.size > @group_limit { @split_group(slot.group, group.blocks.size / 2) }
 }
 
 pub fn Chain.remove_block(edit self, slot: Slot) -> Block {
@@ -137,9 +125,39 @@ pub fn Chain.remove_block(edit self, slot: Slot) -> Block {
   removed
 }
 
-fn Chain.split_group(edit self, at: Size) {
+// Moves the blocks from `index` on to a new chain. The index has to lie between two blocks, or at
+// an end.
+pub fn Chain.split_off(edit self, index: Int) -> Chain {
+  require 0 <= index <= @count
+
+  var rest = Chain.new(@block_limit, @group_limit)
+  if index == @count { return rest }
+  (slot, in_block) = @locate(index)
+  if in_block > 0 { panic("a chain can't be split inside a block") }
+  if slot.block > 0 { @split_group(slot.group, slot.block) }
+
+  rest.groups = @groups.split_off(slot.group + Int(slot.block > 0))
+  rest.count = @count - index
+  @count = index
+
+  rest.join_groups_if_sparse(0)
+  if @groups.size >= 2 { @join_groups_if_sparse(@groups.size - 2) }
+  rest
+}
+
+pub fn Chain.append(edit self, take next: Chain) {
+  require next.block_limit == @block_limit
+
+  seam = @groups.size
+  @count += next.count
+  @groups.append(take next.groups)
+  if seam > 0 { @join_groups_if_sparse(seam - 1) }
+}
+
+// Leaves `kept` blocks in a group, and moves the others to a new one after it.
+fn Chain.split_group(edit self, at: Size, kept: Size) {
   edit group = @groups[at]
-  blocks = group.blocks.split_off(group.blocks.size / 2)
+  blocks = group.blocks.split_off(kept)
   group.blocks.shrink_to_fit()
   count = blocks.sum(each => Int(each.count))
   group.count -= count

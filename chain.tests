@@ -6,7 +6,7 @@ fn labeled_block(label: Int, count: Int) -> Block {
 }
 
 type Count = Int where 1 <= it <= 3
-type Step = insert(u8, Count) | remove(u8) | grow(u8)
+type Step = insert(u8, Count) | remove(u8) | grow(u8) | rotate(u8)
 
 // Returns the slots in order, and checks that walking back visits the same ones.
 fn slots_of(chain: Chain) -> List<Slot> {
@@ -40,6 +40,9 @@ fn expect_matches(chain: Chain, model: [Block]) {
   }
 
   expect chain.groups.all(group => 1 <= group.blocks.size <= chain.group_limit)
+  for at in 1..chain.groups.size {
+    expect chain.groups[at - 1].blocks.size + chain.groups[at].blocks.size > chain.group_limit / 2
+  }
 }
 
 test "a chain agrees with a plain list of blocks" (steps: List<Step>) {
@@ -59,6 +62,15 @@ test "a chain agrees with a plain list of blocks" (steps: List<Step>) {
         at = Int(pick) % model.size
         chain.edit_block(slots_of(chain)[at], (edit target) => target.insert(0, :int(0)))
         model[at].insert(0, :int(0))
+      }
+      :rotate(pick) => {
+        at = Int(pick) % (model.size + 1)
+        var rest = chain.split_off(model[..at].sum(each => Int(each.count)))
+        expect_matches(chain, model[..at])
+        expect_matches(rest, model[at..])
+        rest.append(chain)
+        chain = rest
+        model.rotate_left(at)
       }
     }
 

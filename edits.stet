@@ -98,16 +98,14 @@ pub fn splice(
   split_at(edit blocks, start)
   split_at(edit blocks, start + count)
 
-  var removed = Chain.new(blocks.block_limit, blocks.group_limit)
-  while removed.count < count {
-    removed.insert_block(removed.count, blocks.remove_block(blocks.locate(start).0))
-  }
-
+  tail = blocks.split_off(start + count)
+  var removed = blocks.split_off(start)
   join_sparse_around(edit removed, 0)
   join_sparse_around(edit removed, count)
 
   end = start + added.count
-  blocks.insert_chain(start, added)
+  blocks.append(added)
+  blocks.append(tail)
   join_sparse_around(edit blocks, start)
   join_sparse_around(edit blocks, end)
   position = position_of(blocks, end)
