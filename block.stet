@@ -18,6 +18,7 @@ pub type Block {
   // The capacity that was asked for. A List would double it, and never give any back.
   room: u16,
 }
+  claim @bytes.size <= @limit or @count == 1
 
 pub fn Block.new(limit: Limit) -> Block { Block { bytes: [], count: 0, limit, room: 0 } }
 
@@ -55,6 +56,8 @@ pub fn Block.offset_of(self, index: Int) -> Size {
 }
 
 pub fn Block.insert(edit self, offset: Size, item: Value) {
+  claim only_range_changed(old @bytes, @bytes, offset, 0, entry.size_of(item))
+
   size = entry.size_of(item)
   if not @accepts(size) { panic("the entry doesn't fit in the block") }
 
@@ -65,6 +68,18 @@ pub fn Block.insert(edit self, offset: Size, item: Value) {
 
 // Replaces an entry and returns true, unless the block doesn't have room for the new one.
 pub fn Block.replace(edit self, offset: Size, item: Value) -> Bool {
+  claim if result {
+    only_range_changed(
+      old @bytes,
+      @bytes,
+      offset,
+      entry.size_after(old @bytes, offset),
+      entry.size_of(item),
+    )
+  } else {
+    @bytes == old @bytes
+  }
+
   old_size = entry.size_after(@bytes, offset)
   size = entry.size_of(item)
   if @count != 1 and @bytes.size - old_size + size > @limit { return false }
@@ -75,6 +90,11 @@ pub fn Block.replace(edit self, offset: Size, item: Value) -> Bool {
 }
 
 pub fn Block.remove(edit self, offset: Size) {
+  // A lone entry is the whole buffer, which an offset that's inside it would leave in pieces.
+  require @count > 1 or entry.size_after(@bytes, offset) == @bytes.size
+
+  claim only_range_changed(old @bytes, @bytes, offset, entry.size_after(old @bytes, offset), 0)
+
   @room = resize_range(edit @bytes, offset, entry.size_after(@bytes, offset), 0, @room, @limit)
   @count -= 1
 }
@@ -82,6 +102,14 @@ pub fn Block.remove(edit self, offset: Size) {
 // Swaps `count` entries at an offset for those of another block, and returns the old ones. Returns
 // none, and changes nothing, if the block is oversized or would be.
 pub fn Block.splice(edit self, offset: Size, count: Size, added: Block) -> Block? {
+  claim if result is some(removed) {
+    removed.bytes == (old @bytes)[offset..offset + removed.bytes.size]
+      and @bytes
+        == (old @bytes)[..offset] + added.bytes + (old @bytes)[offset + removed.bytes.size..]
+  } else {
+    @bytes == old @bytes
+  }
+
   var end = offset
   for _ in 0..count { end += entry.size_after(@bytes, end) }
   old_size = end - offset
@@ -98,6 +126,8 @@ pub fn Block.splice(edit self, offset: Size, count: Size, added: Block) -> Block
 pub fn Block.split_off(edit self, index: Int) -> Block {
   require 0 < index < @count
 
+  claim @bytes + result.bytes == old @bytes
+
   offset = @offset_of(index)
   rest = block_of_bytes(@bytes[offset..], @count - u16(index), @limit)
   @room = resize_range(edit @bytes, offset, rest.bytes.size, 0, @room, @limit)
@@ -111,6 +141,8 @@ pub fn Block.take_all(edit self) -> Block { replace(edit self, Block.new(@limit)
 pub fn Block.append(edit self, next: Block) {
   require @bytes.size + next.bytes.size <= @limit
 
+  claim @bytes == old @bytes + next.bytes
+
   offset = @bytes.size
   @room = resize_range(edit @bytes, offset, 0, next.bytes.size, @room, @limit)
   @bytes[offset..].copy_from(next.bytes)
@@ -118,6 +150,8 @@ pub fn Block.append(edit self, next: Block) {
 }
 
 fn block_of_bytes(bytes: [u8], count: u16, limit: Limit) -> Block {
+  proved require bytes.size <= limit
+
   room = room_for(bytes.size, limit)
   Block { bytes: copy_with_room(bytes, room), count, limit, room }
 }
@@ -133,6 +167,8 @@ inline fn resize_range(
   limit: Limit,
 ) -> u16 {
   require offset + old_size <= bytes.size
+
+  claim only_range_changed(old bytes, bytes, offset, old_size, new_size)
 
   tail_size = bytes.size - offset - old_size
   size = offset + new_size + tail_size
@@ -178,4 +214,21 @@ fn copy_with_room(bytes: [u8], room: u16) -> List<u8> {
   buffer.reserve_exact(max(bytes.size, Int(room)))
   buffer.extend(bytes)
   buffer
+}
+
+// Whether the bytes on both sides of a range are as they were, though its size may have changed.
+spec fn only_range_changed(
+  before: [u8],
+  after: [u8],
+  offset: Int,
+  old_size: Int,
+  new_size: Int,
+) -> Bool {
+  0 <= offset
+    and 0 <= old_size
+    and 0 <= new_size
+    and offset + old_size <= before.size
+    and after.size == before.size - old_size + new_size
+    and after[..offset] == before[..offset]
+    and after[offset + new_size..] == before[offset + old_size..]
 }

@@ -17,6 +17,9 @@ pub Value is Shown {
 // Returns a copy of the string, or the integer in decimal. For a value that was read from a list,
 // these are exactly the bytes of the string that was put there.
 pub fn Value.bytes(self) -> List<u8> {
+  claim if self is :int(number) { result == "{number}".bytes }
+  claim if self is :string(bytes) { result == bytes }
+
   match self {
     :int(number) => {
       var digits = List<u8>()
@@ -29,6 +32,9 @@ pub fn Value.bytes(self) -> List<u8> {
 
 // Returns the value as a list stores it, and so as it will read back.
 pub fn Value.stored(self) -> Value {
+  claim result.bytes() == @bytes()
+  claim if self is :int(_) { result == self }
+
   if self is :string(bytes) and printed_integer(bytes) is some(number) {
     :int(number)
   } else {
@@ -38,6 +44,11 @@ pub fn Value.stored(self) -> Value {
 
 // Returns the integer that prints as exactly this text, if there is one.
 fn printed_integer(text: [u8]) -> Int? {
+  claim if result is some(number) { "{number}".bytes == text } by {
+    one_decimal(text)
+    one_decimal(text[min(1, text.size)..])
+  }
+
   first = try text.first()
 
   // Parsing also accepts "+1", "01" and "-0", none of which is how an integer prints.
