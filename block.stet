@@ -68,6 +68,9 @@ pub fn Block.insert(edit self, offset: Size, item: Value) {
 
 // Replaces an entry and returns true, unless the block doesn't have room for the new one.
 pub fn Block.replace(edit self, offset: Size, item: Value) -> Bool {
+  claim result
+    == (old @count == 1
+      or old @bytes.size - entry.size_after(old @bytes, offset) + entry.size_of(item) <= @limit)
   claim if result {
     only_range_changed(
       old @bytes,

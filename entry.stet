@@ -38,6 +38,8 @@ pub fn size_of(item: Value) -> Size {
 pub fn write(edit out: [u8], item: Value) {
   require out.size == size_of(item)
 
+  claim is_entry(out, item)
+
   last = out.size - 1
   match item {
     :int(number) => {
@@ -124,16 +126,101 @@ fn length_width(length: Size) -> Width {
 fn store_low_bytes(edit out: [u8], number: Int) {
   require out.size <= 8
 
+  claim has_low_bytes(out, 0, out.size, number)
+
   for at in 0..out.size { out[at] = u8.wrap(number >> (8 * at)) }
 }
 
 // These two load a whole word, and shift away the bytes that lie past the number.
 inline fn load_signed(bytes: [u8], at: Int, width: Width) -> Int {
+  claim every number: Int {
+    if has_low_bytes(bytes, at, width, number) and integer_width(number) == width {
+      result == number
+    }
+  } by {
+    cases width
+  }
+
   unused_bits = 64 - 8 * width
   Int.wrap(bytes[at..].load_le64_padded() <<% unused_bits) >> unused_bits
 }
 
 fn load_length(bytes: [u8], at: Int, width: Width) -> Size {
+  claim every length: Size {
+    if length > 0 and has_low_bytes(bytes, at, width, length) and length_width(length) == width {
+      result == length
+    }
+  } by {
+    if length > 0 {
+      low_bytes_give_length(bytes[at..].load_le64_padded(), length, width)
+    }
+  }
+
   unused_bits = 64 - 8 * width
   Int((bytes[at..].load_le64_padded() <<% unused_bits) >> unused_bits)
+}
+
+// Whether these bytes are the value's entry, as the table at the top describes it.
+pub spec fn is_entry(bytes: [u8], item: Value) -> Bool {
+  last = bytes.size - 1
+  bytes.size == size_of(item) and match item {
+    :int(number) => bytes[last] == bytes.size
+      and if 0 <= number < 128 {
+        bytes[0] == number
+      } else {
+        bytes[0] == 0xef + integer_width(number)
+          and has_low_bytes(bytes, 1, integer_width(number), number)
+      }
+    :string(text) => if text.size <= 111 {
+      bytes[0] == 0x80 + text.size and bytes[1..last] == text and bytes[last] == bytes.size
+    } else {
+      width = length_width(text.size)
+      bytes[0] == 0xf7 + width
+        and has_low_bytes(bytes, 1, width, text.size)
+        and bytes[1 + width..last - width] == text
+        and has_low_bytes(bytes, last - width, width, text.size)
+        and bytes[last] == 0xf7 + width
+    }
+  }
+}
+
+spec fn has_low_bytes(bytes: [u8], at: Int, width: Int, number: Int) -> Bool {
+  0 <= at and at + width <= bytes.size and every k in 0..8 {
+    if k < width { bytes[at + k] == u8.wrap(number >> (8 * k)) }
+  }
+}
+
+proof fn low_bytes_give_length(word: u64, length: Size, width: Width) {
+  require length > 0
+
+  claim if length_width(length) == width and every k in 0..8 {
+    if k < width { u8.wrap(word >> (8 * k)) == u8.wrap(length >> (8 * k)) }
+  } {
+    (word <<% (64 - 8 * width)) >> (64 - 8 * width) == u64(length)
+  } by bits
+}
+
+pub proof fn entry_is_readable(bytes: [u8], start: Size, end: Size, item: Value) {
+  require start <= end <= bytes.size, is_entry(bytes[start..end], item)
+
+  claim read(bytes, start) == (item, end - start)
+  claim size_after(bytes, start) == end - start
+  claim size_before(bytes, end) == end - start
+
+  prove bytes[start] == bytes[start..end][0]
+    and bytes[end - 1] == bytes[start..end][end - start - 1]
+
+  match item {
+    :int(number) => if not 0 <= number < 128 {
+      prove has_low_bytes(bytes, start + 1, integer_width(number), number)
+      prove load_signed(bytes, start + 1, integer_width(number)) == number
+    }
+    :string(text) => if text.size > 111 {
+      width = length_width(text.size)
+      prove has_low_bytes(bytes, start + 1, width, text.size)
+      prove has_low_bytes(bytes, end - 1 - width, width, text.size)
+      prove load_length(bytes, start + 1, width) == text.size
+      prove load_length(bytes, end - 1 - width, width) == text.size
+    }
+  }
 }

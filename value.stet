@@ -34,6 +34,9 @@ pub fn Value.bytes(self) -> List<u8> {
 pub fn Value.stored(self) -> Value {
   claim result.bytes() == @bytes()
   claim if self is :int(_) { result == self }
+  claim every number: Int {
+    if self == :string("{number}") { result == :int(number) }
+  }
 
   if self is :string(bytes) and printed_integer(bytes) is some(number) {
     :int(number)
