@@ -137,8 +137,6 @@ inline fn load_signed(bytes: [u8], at: Int, width: Width) -> Int {
     if has_low_bytes(bytes, at, width, number) and integer_width(number) == width {
       result == number
     }
-  } by {
-    cases width
   }
 
   unused_bits = 64 - 8 * width
@@ -159,6 +157,8 @@ fn load_length(bytes: [u8], at: Int, width: Width) -> Size {
   unused_bits = 64 - 8 * width
   Int((bytes[at..].load_le64_padded() <<% unused_bits) >> unused_bits)
 }
+
+// The rest of this file is only for the proofs.
 
 // Whether these bytes are the value's entry, as the table at the top describes it.
 pub spec fn is_entry(bytes: [u8], item: Value) -> Bool {
