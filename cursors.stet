@@ -12,7 +12,7 @@ pub fn PackList.with_cursor<R: Owned, E>(
   edit self,
   index: Int,
   work: fn(edit Cursor) -> R fails E,
-) -> R fails E {
+) -> ignorable R fails E {
   require 0 <= index <= @size()
 
   var cursor = @open_cursor(index)
@@ -92,6 +92,8 @@ pub fn Cursor.remove(edit self) {
 // Removes `count` entries, starting with the cursor's, and puts those of `added` in their place.
 // The cursor moves to the entry that followed the removed ones, or to the end. Returns those as a
 // list, with this list's block limit.
+//
+// A list from outside the cursor's closure is copied. To move it instead, pass its `take_all()`.
 pub fn Cursor.splice(edit self, count: Int, take added: PackList) -> ignorable PackList {
   require 0 <= count <= @size() - @index()
 

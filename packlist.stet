@@ -93,6 +93,9 @@ pub fn PackList.splice(
   removed
 }
 
+// Moves all the entries to a new list, and leaves this one empty.
+pub fn PackList.take_all(edit self) -> PackList { PackList { entries: @entries.take_all() } }
+
 pub data BlockUsage { entries: Int, bytes: Int }
 
 // Says how the entries are spread over blocks, in order. An empty list has no blocks.

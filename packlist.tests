@@ -266,5 +266,16 @@ test "a splice hands over whole blocks without copying their bytes" {
   allocated =
     sim.bytes_allocated(() => { target.splice(0, 0, source.splice(1, 1998, PackList.new())) })
   expect source.size() == 2 and target.size() == 1998
-  expect allocated < 200_000  // The entries take a million bytes.
+  expect allocated < 20_000  // The entries take a million bytes.
+}
+
+test "a cursor can take over a list from outside its closure without a copy" {
+  var source = PackList.of(List.filled(2000, Value.string("x".repeat(500))))
+  var target = PackList.of([:int(1), :int(2)])
+  allocated = sim.bytes_allocated(() => {
+    target.with_cursor(1, (edit cursor) => { cursor.splice(0, source.take_all()) })
+  })
+
+  expect source.is_empty() and target.size() == 2002 and target.last() == :int(2)
+  expect allocated < 20_000
 }
