@@ -1,0 +1,127 @@
+// Runs the optimized package at sizes that generated tests never reach: a million short lists, and
+// long lists with thousands of blocks. Each is compared with a plain List, and a difference panics.
+
+import packlist { BlockLimit, PackList, Value }
+import random
+
+const filler = "0123456789abcdefghijklmnopqrstuvwxyz".repeat(200)
+
+// The plain lists hold ids, and each id stands for a value. A few are larger than a default block.
+fn value_of(id: u32) -> Value {
+  start = 10 + Int(id) % 26
+  match id % 8 {
+    0 => :int(Int(id) % 128)
+    1 | 2 => :int(-Int(id) * (1 << (id % 31)))
+    3 => :string(filler[start..start + if id % 1000 == 3 { 5000 } else { Int(id) % 300 }])
+    else => :string(filler[start..start + Int(id) % 12])
+  }
+}
+
+fn check(is_right: Bool, what: Str) {
+  if not is_right { panic("wrong: {what}") }
+}
+
+fn compare(list: PackList, model: [u32], limit: Int) {
+  check(list.size() == model.size, "size")
+
+  var forward = list.forward(), backward = list.backward()
+  for id in model { check(forward.next() == value_of(id), "forward walk") }
+  for id in reverse model { check(backward.next() == value_of(id), "backward walk") }
+  check(forward.next() is none and backward.next() is none, "end of a walk")
+  for index in 0..model.size by 97 { check(list.get(index) == value_of(model[index]), "get") }
+
+  blocks = list.blocks()
+  for at, block in blocks {
+    check(block.entries == 1 or block.entries > 1 and block.bytes <= limit, "block size")
+    if at > 0 {
+      check(4 * (blocks[at - 1].bytes + block.bytes) > 3 * limit, "sparse neighbors")
+    }
+  }
+}
+
+fn many_short_lists() {
+  ids = List.filled_by(1_000_016, id => u32(id))
+  lists = List.filled_by(1_000_000, at => PackList.of(ids[at..at + at % 16].map(value_of)))
+  for at, list in lists {
+    compare(list, ids[at..at + at % 16], packlist.default_block_limit)
+  }
+}
+
+fn one_long_list(size: Size, limit: BlockLimit) {
+  var rng = random.new(size), list = PackList.new(limit)
+  var model = List.filled_by(size, id => u32(id))
+  for id in model { list.push_back(value_of(id)) }
+  compare(list, model, limit)
+
+  for _ in 0..4 {
+    edit_at_random(edit list, edit model, edit rng)
+    compare(list, model, limit)
+    move_a_range(edit list, edit model, edit rng, limit)
+    compare(list, model, limit)
+  }
+
+  while model.size > 0 {
+    thin_out(edit list, edit model, edit rng)
+    compare(list, model, limit)
+  }
+}
+
+fn edit_at_random(edit list: PackList, edit model: List<u32>, edit rng: random.Rng) {
+  for _ in 0..1000 {
+    index = rng.below(model.size)
+    id = u32(rng.below(1 << 32))
+    match rng.below(3) {
+      0 => {
+        list.insert(index, value_of(id))
+        model.insert(index, id)
+      }
+      1 => {
+        list.replace(index, value_of(id))
+        model[index] = id
+      }
+      else => {
+        list.remove(index)
+        model.remove(index)
+      }
+    }
+  }
+}
+
+fn move_a_range(edit list: PackList, edit model: List<u32>, edit rng: random.Rng, limit: Int) {
+  start = rng.below(model.size)
+  count = rng.below(model.size - start)
+  ids = copy model[start..start + count]
+  model.remove_range(start, start + count)
+  moved = list.splice(start, count, PackList.new())
+  compare(moved, ids, limit)
+
+  target = rng.below(model.size + 1)
+  list.splice(target, 0, moved)
+  model.replace_range(target, target, ids)
+}
+
+// Removes about three entries in four, in one pass of a cursor.
+fn thin_out(edit list: PackList, edit model: List<u32>, edit rng: random.Rng) {
+  var kept = List<u32>()
+  list.with_cursor(0, (edit cursor) => {
+    for id in model {
+      check(cursor.value() == value_of(id), "cursor's value")
+      if rng.below(4) == 0 {
+        kept.push(id)
+        cursor.move_next()
+      } else {
+        cursor.remove()
+      }
+    }
+  })
+
+  model = kept
+}
+
+fn main() {
+  many_short_lists()
+  one_long_list(2_000_000, packlist.default_block_limit)
+  one_long_list(500_000, 65_535)
+  one_long_list(200_000, 64)
+  one_long_list(100_000, 1)
+}
