@@ -68,6 +68,8 @@ pub fn Block.insert(edit self, offset: Size, item: Value) {
 
 // Replaces an entry and returns true, unless the block doesn't have room for the new one.
 pub fn Block.replace(edit self, offset: Size, item: Value) -> Bool {
+  require offset < @bytes.size
+
   claim result
     == (old @count == 1
       or old @bytes.size - entry.size_after(old @bytes, offset) + entry.size_of(item) <= @limit)
@@ -93,6 +95,8 @@ pub fn Block.replace(edit self, offset: Size, item: Value) -> Bool {
 }
 
 pub fn Block.remove(edit self, offset: Size) {
+  require offset < @bytes.size
+
   // A lone entry is the whole buffer, which an offset that's inside it would leave in pieces.
   require @count > 1 or entry.size_after(@bytes, offset) == @bytes.size
 

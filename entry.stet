@@ -10,6 +10,9 @@
 //
 // The size is that of the whole entry, in one byte. A width is the fewest bytes, from 1 to 8, that
 // hold the integer or the length, lowest byte first.
+//
+// The readers are only given bytes that `write` made, since no call of the package takes a buffer.
+// They panic on an entry that runs past its block, which only a bug here could cause.
 
 import ./value { Value }
 
@@ -69,13 +72,15 @@ pub fn write(edit out: [u8], item: Value) {
 
 // Returns the value and the size of the entry that starts at `start`.
 pub inline fn read(bytes: [u8], start: Int) -> (Value, Size) {
+  require 0 <= start < bytes.size
+
   header = Int(bytes[start])
   if header < short_string { return (:int(header), 2) }
 
   payload = start + 1
   if header < wide_integer {
     length = header - short_string
-    return (:string(bytes[payload..payload + length]), 2 + length)
+    return (:string(part_of(bytes, payload, length)), 2 + length)
   }
 
   if header < long_string {
@@ -85,7 +90,7 @@ pub inline fn read(bytes: [u8], start: Int) -> (Value, Size) {
 
   width = header - long_string + 1
   length = load_length(bytes, payload, width)
-  (:string(bytes[payload + width..payload + width + length]), long_string_size(length, width))
+  (:string(part_of(bytes, payload + width, length)), long_string_size(length, width))
 }
 
 // A table finds these sizes without a branch, which would be hard to predict in a mixed list.
@@ -96,6 +101,8 @@ const size_by_header: List<u8> = List.filled_by(long_string, header => {
 
 // Returns the size of the entry that starts at `start`.
 pub inline fn size_after(bytes: [u8], start: Int) -> Size {
+  require 0 <= start < bytes.size
+
   header = Int(bytes[start])
   if header < long_string { return size_by_header[header] }
   width = header - long_string + 1
@@ -104,10 +111,16 @@ pub inline fn size_after(bytes: [u8], start: Int) -> Size {
 
 // Returns the size of the entry that ends just before `end`.
 pub inline fn size_before(bytes: [u8], end: Int) -> Size {
+  require 0 < end <= bytes.size
+
   trailer = Int(bytes[end - 1])
   if trailer < long_string { return trailer }
   width = trailer - long_string + 1
   long_string_size(load_length(bytes, end - 1 - width, width), width)
+}
+
+inline fn part_of(bytes: [u8], at: Int, size: Size) -> [u8] {
+  bytes.slice(at, at + size) else panic("an entry runs past its block")
 }
 
 fn long_string_size(length: Size, width: Width) -> Size { length + 2 * (1 + width) }
@@ -154,8 +167,11 @@ fn load_length(bytes: [u8], at: Int, width: Width) -> Size {
     }
   }
 
+  if at < 0 or at + width > bytes.size { panic("a length runs past its block") }
   unused_bits = 64 - 8 * width
-  Int((bytes[at..].load_le64_padded() <<% unused_bits) >> unused_bits)
+  found = (bytes[at..].load_le64_padded() <<% unused_bits) >> unused_bits
+  if found > u64(bytes.size) { panic("a string is longer than its block") }
+  Int(found)
 }
 
 // The rest of this file is only for the proofs.
@@ -201,11 +217,11 @@ proof fn low_bytes_give_length(word: u64, length: Size, width: Width) {
 }
 
 pub proof fn entry_is_readable(bytes: [u8], start: Size, end: Size, item: Value) {
-  require start <= end <= bytes.size, is_entry(bytes[start..end], item)
+  require start <= end <= bytes.size <= Size.max_items(), is_entry(bytes[start..end], item)
 
   claim read(bytes, start) == (item, end - start)
   claim size_after(bytes, start) == end - start
-  claim size_before(bytes, end) == end - start
+  claim if size_before(bytes, end) returns size { size == end - start }
 
   prove bytes[start] == bytes[start..end][0]
     and bytes[end - 1] == bytes[start..end][end - start - 1]
@@ -219,8 +235,8 @@ pub proof fn entry_is_readable(bytes: [u8], start: Size, end: Size, item: Value)
       width = length_width(text.size)
       prove has_low_bytes(bytes, start + 1, width, text.size)
       prove has_low_bytes(bytes, end - 1 - width, width, text.size)
-      prove load_length(bytes, start + 1, width) == text.size
-      prove load_length(bytes, end - 1 - width, width) == text.size
+      prove if load_length(bytes, start + 1, width) returns found { found == text.size }
+      prove if load_length(bytes, end - 1 - width, width) returns found { found == text.size }
     }
   }
 }
