@@ -1,9 +1,10 @@
 // Times the package on millions of short lists and on one long one, beside a plain List of owned
 // values. It reads its memory from /proc, so it needs Linux.
 
-import io
 import packlist { PackList, Value }
 import random
+import ./meter { resident_bytes }
+import ./traffic { weight }
 
 const short_lists = 5_000_000
 const short_size = 8
@@ -31,26 +32,11 @@ fn plain_sample(seed: Int) -> Plain {
   }
 }
 
-fn weight(item: Value) -> Int {
-  match item {
-    :int(number) => number
-    :string(text) => text.size
-  }
-}
-
 fn plain_weight(item: Plain) -> Int {
   match item {
     :int(number) => number
     :string(text) => text.size
   }
-}
-
-data NoMemoryFigure {}
-
-fn resident_bytes() -> Int {
-  status = io.read("/proc/self/status")
-  line = status.lines().first_where(each => each.starts_with("VmRSS:")) else fail NoMemoryFigure {}
-  1024 * (line.words().get(1)?.to_int() else fail NoMemoryFigure {})
 }
 
 // The work returns a number to print, so that the compiler can't drop it.

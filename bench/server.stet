@@ -1,0 +1,202 @@
+// Times the work of a cache and queue server: two million short lists, or one list of ten million
+// entries. Each phase prints a checksum of what it read, so that two builds can be compared.
+
+import packlist { PackList, Value }
+import random
+import ./meter { Meter }
+import ./traffic { Traffic, weight }
+
+const short_lists = 2_000_000
+const long_size = 10_000_000
+const million = 1_000_000
+
+fn forward_weight(list: PackList) -> Int {
+  var total = 0
+  for item in list.forward() { total += weight(item) }
+  total
+}
+
+fn backward_weight(list: PackList) -> Int {
+  var total = 0
+  for item in list.backward() { total += weight(item) }
+  total
+}
+
+// A checksum of the entries in order, and of how they're spread over blocks.
+fn fingerprint(list: PackList) -> Int {
+  var hash = 0
+  for item in list.forward() { hash = hash *% 31 +% weight(item) }
+  for block in list.blocks() { hash = (hash *% 31 +% block.entries) *% 31 +% block.bytes }
+  hash & 0xffff_ffff
+}
+
+// Keeps each entry with a chance of one in `odds`, in one pass of a cursor.
+fn thin(edit list: PackList, odds: Int, edit rng: random.Rng) {
+  list.with_cursor(0, (edit cursor) => {
+    while not cursor.is_at_end() {
+      if rng.below(odds) == 0 { cursor.move_next() } else { cursor.remove() }
+    }
+  })
+}
+
+// Replaces the entry after the first that equals `key`, as a map would set a field.
+fn set_field(edit list: PackList, key: Value, item: Value) -> Bool {
+  list.with_cursor(0, (edit cursor) => {
+    while cursor.value() is some(found) {
+      is_key = found == key
+      cursor.move_next()
+      if is_key and not cursor.is_at_end() {
+        cursor.replace(item)
+        return true
+      }
+    }
+
+    false
+  })
+}
+
+fn run_short_lists(values: Traffic) {
+  var rng = random.new(1), order = List<u32>()
+  order.reserve_exact(17 * short_lists)
+  for at in 0..short_lists { order.grow_by(1 + rng.below(32), u32(at)) }
+  rng.shuffle(edit order)
+
+  var meter = Meter.new(), keys = List.filled(short_lists, u32(0))
+  for turn, at in order { keys[at] = u32(turn) }
+
+  var lists = List.filled_by(short_lists, _ => PackList.new())
+  meter.time("grow", order.size, () => {
+    for turn, at in order { lists[at].push_back(values.get(turn)) }
+    lists.size
+  })
+
+  meter.time("push and trim", 4 * short_lists, () => {
+    for turn in 0..4 * short_lists {
+      edit list = lists[rng.below(short_lists)]
+      if rng.below(2) == 0 {
+        list.push_back(values.get(turn))
+        list.remove(0)
+      } else {
+        list.push_front(values.get(turn))
+        list.remove(list.size() - 1)
+      }
+    }
+
+    lists.size
+  })
+
+  meter.time("walk forward", order.size, () => lists.sum(forward_weight))
+  meter.time("walk backward", order.size, () => lists.sum(backward_weight))
+  meter.time("search and replace", short_lists, () => {
+    var found = 0
+    for turn in 0..short_lists {
+      at = rng.below(short_lists)
+      key = if turn % 2 == 0 { values.get(keys[at]) } else { values.get(turn) }
+      found += Int(set_field(edit lists[at], key.stored(), values.get(turn + 1)))
+    }
+
+    found
+  })
+
+  meter.time("thin to a quarter", order.size, () => {
+    for edit list in lists { thin(edit list, 4, edit rng) }
+    lists.size
+  })
+
+  meter.finish(lists.sum(fingerprint))
+}
+
+fn run_long_list(values: Traffic) {
+  var meter = Meter.new(), rng = random.new(2), list = PackList.new()
+  meter.time("push at both ends", long_size, () => {
+    for turn in 0..long_size {
+      item = values.get(turn)
+      if rng.below(2) == 0 { list.push_back(item) } else { list.push_front(item) }
+    }
+
+    list.size()
+  })
+
+  meter.time("walk forward", long_size, () => forward_weight(list))
+  meter.time("walk backward", long_size, () => backward_weight(list))
+  meter.time("read runs of 50", million / 5, () => {
+    var total = 0
+    for _ in 0..million / 5 {
+      var run = list.forward_from(rng.below(long_size - 50))
+      for _ in 0..50 {
+        total += weight(run.next() else panic("the run is in range"))
+      }
+    }
+
+    total
+  })
+
+  meter.time("get", million, () => {
+    var total = 0
+    for _ in 0..million {
+      total += weight(list.get(rng.below(long_size)) else panic("in range"))
+    }
+
+    total
+  })
+
+  meter.time("insert", million, () => {
+    for turn in 0..million { list.insert(rng.below(list.size() + 1), values.get(turn)) }
+    list.size()
+  })
+
+  meter.time("replace", million, () => {
+    for turn in 0..million { list.replace(rng.below(list.size()), values.get(turn)) }
+    list.size()
+  })
+
+  meter.time("remove", million, () => {
+    for _ in 0..million { list.remove(rng.below(list.size())) }
+    list.size()
+  })
+
+  meter.time("splice out and back in", 10_000, () => {
+    for _ in 0..10_000 {
+      count = 1 + rng.below(100_000)
+      moved = list.splice(rng.below(long_size - count), count, PackList.new())
+      list.splice(rng.below(list.size() + 1), 0, moved)
+    }
+
+    list.size()
+  })
+
+  meter.time("thin to half", long_size, () => {
+    thin(edit list, 2, edit rng)
+    list.size()
+  })
+
+  checksum = fingerprint(list)
+  meter.time("drain from the front", list.size(), () => {
+    var total = 0
+    while list.first() is some(item) {
+      total += weight(item)
+      list.remove(0)
+    }
+
+    total
+  })
+
+  meter.finish(checksum)
+}
+
+// Each half gets a process of its own, so that it can't reuse memory that the other has freed.
+fn main() -> u8 {
+  var rng = random.new(0)
+  text = traffic.any_text(edit rng)
+  values = Traffic.new(text, edit rng)
+  match Env.args() {
+    ["short"] => run_short_lists(values)
+    ["long"] => run_long_list(values)
+    else => {
+      Log.line("give one of: short, long")
+      return 2
+    }
+  }
+
+  0
+}
