@@ -1,7 +1,12 @@
-// A run of entries, side by side in one buffer. An offset is where an entry starts, in bytes, or
-// the end of the buffer.
+// A run of entries, side by side in one buffer. An offset is where an entry starts, in bytes from
+// the first entry, or the end of the last.
+//
+// The buffer's free bytes lie at both ends. So an edit moves only the shorter side of the block,
+// and one at an end usually moves nothing.
 
+import hint
 import ./entry
+import ./room
 import ./value { Value }
 
 // A block's limit in bytes. It has 16 bits so that a block, and so a short list, takes only 32
@@ -9,26 +14,37 @@ import ./value { Value }
 pub type Limit = u16 where it >= 1
 
 const cache_line = 64
-const zeros = [u8(0); 32]
 
 pub type Block {
-  pub readonly bytes: List<u8>,
+  pub readonly buffer: List<u8>,
+  // The free bytes before the first entry, and after the last.
+  pub readonly start: u16,
+  spare: u16,
   pub readonly count: u16,
   pub readonly limit: Limit,
-  // The capacity that was asked for. A List would double it, and never give any back.
-  room: u16,
-}
-  claim @bytes.size <= @limit or @count == 1
+} where start + Int(spare) <= buffer.size
+  // Free bytes never reach past the limit, so an entry that fits in them is within it.
+  tested claim @buffer.size <= @limit or @count == 1 and @start == 0 and @spare == 0
 
-pub fn Block.new(limit: Limit) -> Block { Block { bytes: [], count: 0, limit, room: 0 } }
+pub fn Block.new(limit: Limit) -> Block {
+  Block { buffer: [], start: 0, spare: 0, count: 0, limit }
+}
+
+// Where the last entry ends in the buffer.
+pub inline fn Block.end(self) -> Size { @buffer.size - @spare }
+
+// The number of bytes that the entries take.
+pub inline fn Block.size(self) -> Size { @end() - @start }
+
+pub inline fn Block.bytes(self) -> [u8] { @buffer[@start..@end()] }
 
 // Whether an entry of this size can be added. An empty block takes an entry of any size.
-pub fn Block.accepts(self, size: Size) -> Bool { @count == 0 or @bytes.size + size <= @limit }
+pub fn Block.accepts(self, size: Size) -> Bool { @count == 0 or @size() + size <= @limit }
 
 // Whether two neighbors are sparse enough to be joined. The spare quarter keeps an entry that comes
 // and goes from splitting and joining them each time.
 pub fn Block.should_join(self, next: Block) -> Bool {
-  4 * (@bytes.size + next.bytes.size) <= 3 * Int(@limit)
+  4 * (@size() + next.size()) <= 3 * Int(@limit)
 }
 
 // Returns the offset of the entry at `index`, by walking from the end that's quicker. A step back
@@ -36,7 +52,7 @@ pub fn Block.should_join(self, next: Block) -> Bool {
 pub fn Block.offset_of(self, index: Int) -> Size {
   require 0 <= index <= @count
 
-  bytes = @bytes[..]
+  bytes = @bytes()
   if index == 0 { return 0 }
   if index == @count { return bytes.size }
 
@@ -56,89 +72,97 @@ pub fn Block.offset_of(self, index: Int) -> Size {
 }
 
 pub fn Block.insert(edit self, offset: Size, item: Value) {
-  claim only_range_changed(old @bytes, @bytes, offset, 0, entry.size_of(item))
+  tested claim only_range_changed(old @bytes(), @bytes(), offset, 0, entry.size_of(item))
 
   size = entry.size_of(item)
   if not @accepts(size) { panic("the entry doesn't fit in the block") }
 
-  @room = resize_range(edit @bytes, offset, 0, size, @room, @limit)
-  entry.write(edit @bytes[offset..offset + size], item)
-  @count += 1
+  @resize_range(offset, 0, size, @count + 1)
+  entry.write(edit @buffer[@start + offset..@start + offset + size], item)
 }
 
 // Replaces an entry and returns true, unless the block doesn't have room for the new one.
 pub fn Block.replace(edit self, offset: Size, item: Value) -> Bool {
-  require offset < @bytes.size
+  require offset < @size()
 
-  claim result
+  tested claim result
     == (old @count == 1
-      or old @bytes.size - entry.size_after(old @bytes, offset) + entry.size_of(item) <= @limit)
-  claim if result {
+      or old @size() - entry.size_after(old @bytes(), offset) + entry.size_of(item) <= @limit)
+  tested claim if result {
     only_range_changed(
-      old @bytes,
-      @bytes,
+      old @bytes(),
+      @bytes(),
       offset,
-      entry.size_after(old @bytes, offset),
+      entry.size_after(old @bytes(), offset),
       entry.size_of(item),
     )
   } else {
-    @bytes == old @bytes
+    @bytes() == old @bytes()
   }
 
-  old_size = entry.size_after(@bytes, offset)
+  old_size = entry.size_after(@bytes(), offset)
   size = entry.size_of(item)
-  if @count != 1 and @bytes.size - old_size + size > @limit { return false }
+  if @count != 1 and @size() - old_size + size > @limit { return false }
 
-  @room = resize_range(edit @bytes, offset, old_size, size, @room, @limit)
-  entry.write(edit @bytes[offset..offset + size], item)
+  @resize_range(offset, old_size, size, @count)
+  entry.write(edit @buffer[@start + offset..@start + offset + size], item)
   true
 }
 
 pub fn Block.remove(edit self, offset: Size) {
-  require offset < @bytes.size
+  require offset < @size()
 
-  // A lone entry is the whole buffer, which an offset that's inside it would leave in pieces.
-  require @count > 1 or entry.size_after(@bytes, offset) == @bytes.size
+  // A lone entry is the whole block, which an offset that's inside it would leave in pieces.
+  require @count > 1 or entry.size_after(@bytes(), offset) == @size()
 
-  claim only_range_changed(old @bytes, @bytes, offset, entry.size_after(old @bytes, offset), 0)
+  tested claim only_range_changed(
+    old @bytes(),
+    @bytes(),
+    offset,
+    entry.size_after(old @bytes(), offset),
+    0,
+  )
 
-  @room = resize_range(edit @bytes, offset, entry.size_after(@bytes, offset), 0, @room, @limit)
-  @count -= 1
+  @resize_range(offset, entry.size_after(@bytes(), offset), 0, @count - 1)
 }
 
 // Swaps `count` entries at an offset for those of another block, and returns the old ones. Returns
 // none, and changes nothing, if the block is oversized or would be.
 pub fn Block.splice(edit self, offset: Size, count: Size, added: Block) -> Block? {
-  claim if result is some(removed) {
-    removed.bytes == (old @bytes)[offset..offset + removed.bytes.size]
-      and @bytes
-        == (old @bytes)[..offset] + added.bytes + (old @bytes)[offset + removed.bytes.size..]
+  tested claim if result is some(removed) {
+    removed.bytes() == (old @bytes())[offset..offset + removed.size()]
+      and @bytes()
+        == (old @bytes())[..offset] + added.bytes() + (old @bytes())[offset + removed.size()..]
   } else {
-    @bytes == old @bytes
+    @bytes() == old @bytes()
   }
 
   var end = offset
-  for _ in 0..count { end += entry.size_after(@bytes, end) }
+  for _ in 0..count { end += entry.size_after(@bytes(), end) }
   old_size = end - offset
-  if @bytes.size > @limit or @bytes.size - old_size + added.bytes.size > @limit { return none }
+  if @size() > @limit or @size() - old_size + added.size() > @limit { return none }
 
-  removed = block_of_bytes(@bytes[offset..end], u16(count), @limit)
-  @room = resize_range(edit @bytes, offset, old_size, added.bytes.size, @room, @limit)
-  @bytes[offset..offset + added.bytes.size].copy_from(added.bytes)
-  @count = @count - removed.count + added.count
+  removed = block_of_bytes(@bytes()[offset..end], u16(count), @limit)
+  @resize_range(offset, old_size, added.size(), @count - removed.count + added.count)
+  @buffer[@start + offset..@start + offset + added.size()].copy_from(added.bytes())
   removed
 }
 
-// Moves the entries from `index` on to a new block.
+// Moves the entries from `index` on to a new block. Only the shorter part is copied.
 pub fn Block.split_off(edit self, index: Int) -> Block {
   require 0 < index < @count
 
-  claim @bytes + result.bytes == old @bytes
+  tested claim @bytes() + result.bytes() == old @bytes()
 
   offset = @offset_of(index)
-  rest = block_of_bytes(@bytes[offset..], @count - u16(index), @limit)
-  @room = resize_range(edit @bytes, offset, rest.bytes.size, 0, @room, @limit)
-  @count = u16(index)
+  if 2 * offset < @size() {
+    first = block_of_bytes(@bytes()[..offset], u16(index), @limit)
+    @resize_range(0, offset, 0, @count - first.count)
+    return replace(edit self, first)
+  }
+
+  rest = block_of_bytes(@bytes()[offset..], @count - u16(index), @limit)
+  @resize_range(offset, rest.size(), 0, u16(index))
   rest
 }
 
@@ -146,81 +170,83 @@ pub fn Block.split_off(edit self, index: Int) -> Block {
 pub fn Block.take_all(edit self) -> Block { replace(edit self, Block.new(@limit)) }
 
 pub fn Block.append(edit self, next: Block) {
-  require @bytes.size + next.bytes.size <= @limit
+  require @size() + next.size() <= @limit
 
-  claim @bytes == old @bytes + next.bytes
+  tested claim @bytes() == old @bytes() + next.bytes()
 
-  offset = @bytes.size
-  @room = resize_range(edit @bytes, offset, 0, next.bytes.size, @room, @limit)
-  @bytes[offset..].copy_from(next.bytes)
-  @count += next.count
+  offset = @size()
+  @resize_range(offset, 0, next.size(), @count + next.count)
+  @buffer[@start + offset..@end()].copy_from(next.bytes())
 }
 
 fn block_of_bytes(bytes: [u8], count: u16, limit: Limit) -> Block {
-  proved require bytes.size <= limit
+  require bytes.size <= limit
 
-  room = room_for(bytes.size, limit)
-  Block { bytes: copy_with_room(bytes, room), count, limit, room }
+  var buffer = List.filled(room.snug(bytes.size, limit), u8(0))
+  buffer[..bytes.size].copy_from(bytes)
+  Block { spare: u16(buffer.size - bytes.size), buffer, start: 0, count, limit }
 }
 
-// Makes the `old_size` bytes at `offset` into `new_size` bytes for the caller to fill, and moves
-// the bytes after them to suit. Returns the buffer's new room.
-inline fn resize_range(
-  edit bytes: List<u8>,
-  offset: Size,
-  old_size: Size,
-  new_size: Size,
-  room: u16,
-  limit: Limit,
-) -> u16 {
-  require offset + old_size <= bytes.size
+// Makes the `old_size` bytes at `offset` into `new_size` bytes for the caller to fill, after which
+// the block has `count` entries.
+inline fn Block.resize_range(edit self, offset: Size, old_size: Size, new_size: Size, count: u16) {
+  require offset + old_size <= @size(), @size() - old_size + new_size <= @limit or count == 1
 
-  claim only_range_changed(old bytes, bytes, offset, old_size, new_size)
+  tested claim only_range_changed(old @bytes(), @bytes(), offset, old_size, new_size)
 
-  tail_size = bytes.size - offset - old_size
-  size = offset + new_size + tail_size
-  if new_size > old_size {
-    new_room = if size <= room { room } else { room_for(size, limit) }
-    bytes.reserve_exact(max(size, Int(new_room)) - bytes.size)
+  growth = new_size - old_size
+  tail = @size() - offset - old_size
+  is_head_shorter = offset < tail
+  free = if is_head_shorter { @start } else { @spare }
+  if growth > free or growth < 0 and room.is_wasteful(@buffer.size, @size() + growth, @limit) {
+    @rearrange(offset, old_size, new_size, count)
+    return
+  }
 
-    // A short copy is done in line, where growing would be a call.
-    growth = new_size - old_size
-    if growth <= zeros.size { bytes.extend(zeros[..growth]) } else { bytes.grow_by(growth, 0) }
-    if tail_size > 0 {
-      bytes.copy_items(offset + old_size, offset + new_size, tail_size)
+  @count = count
+  if growth == 0 { return }
+  if is_head_shorter {
+    if offset > 0 { @buffer.copy_items(@start, @start - growth, offset) }
+    @start = u16(@start - growth)
+  } else {
+    if tail > 0 {
+      @buffer.copy_items(@end() - tail, @end() - tail + growth, tail)
     }
 
-    return new_room
+    @spare = u16(@spare - growth)
   }
-
-  if new_size == old_size { return room }
-  was_oversized = bytes.size > limit
-  if tail_size > 0 {
-    bytes.copy_items(offset + old_size, offset + new_size, tail_size)
-  }
-
-  bytes.truncate(size)
-
-  // Waiting until over half is spare keeps a size that goes up and down from reallocating.
-  new_room = room_for(size, limit)
-  if not was_oversized and 2 * Int(new_room) >= room { return room }
-  bytes = copy_with_room(bytes, new_room)
-  new_room
 }
 
-// Rounds a size up to a multiple of 16, or by at most a quarter. An oversized entry gets no spare
-// room, since nothing will be added beside it.
-fn room_for(size: Size, limit: Limit) -> u16 {
-  if size >= limit { return limit }
-  step = 1 << max(4, size.bit_width() - 3)
-  u16(min((size + step - 1) & -step, Int(limit)))
-}
+// Does the same when both sides have to move, to another buffer or within this one.
+fn Block.rearrange(edit self, offset: Size, old_size: Size, new_size: Size, count: u16) {
+  require offset + old_size <= @size(), @size() - old_size + new_size <= @limit or count == 1
 
-fn copy_with_room(bytes: [u8], room: u16) -> List<u8> {
-  var buffer = List<u8>()
-  buffer.reserve_exact(max(bytes.size, Int(room)))
-  buffer.extend(bytes)
-  buffer
+  tested claim only_range_changed(old @bytes(), @bytes(), offset, old_size, new_size)
+
+  hint.no_inline()
+  tail = @size() - offset - old_size
+  size = offset + new_size + tail
+  if new_size > old_size and size <= @buffer.size {
+    // The side that ran out gets most of the free bytes, since it's likely to go on growing.
+    free = @buffer.size - size
+    start = if offset < tail { free - free / 4 } else { free / 4 }
+    if start <= @start { @buffer.copy_items(@start, start, offset) }
+    @buffer.copy_items(@end() - tail, start + offset + new_size, tail)
+    if start > @start { @buffer.copy_items(@start, start, offset) }
+    (@start, @spare, @count) = (u16(start), u16(free - start), count)
+    return
+  }
+
+  new_room = room.ample(size, @limit)
+  free = new_room - size
+  start = if tail == 0 { 0 } else if offset == 0 { free } else { free / 2 }
+  var buffer = List.filled(new_room, u8(0))
+  if offset > 0 { buffer[start..start + offset].copy_from(@bytes()[..offset]) }
+  if tail > 0 {
+    buffer[start + size - tail..start + size].copy_from(@bytes()[offset + old_size..])
+  }
+
+  self = Block { buffer, start: u16(start), spare: u16(free - start), count, limit: @limit }
 }
 
 // Whether the bytes on both sides of a range are as they were, though its size may have changed.

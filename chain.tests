@@ -22,7 +22,7 @@ fn slots_of(chain: Chain) -> List<Slot> {
 
 fn expect_matches(chain: Chain, model: [Block]) {
   slots = slots_of(chain)
-  expect slots.map(slot => copy chain.block(slot).bytes) == model.map(each => copy each.bytes)
+  expect slots.map(slot => copy chain.block(slot).bytes()) == model.map(each => copy each.bytes())
   expect chain.has_several_blocks() == (model.size > 1)
 
   var index = 0
@@ -56,7 +56,7 @@ test "a chain agrees with a plain list of blocks" (steps: List<Step>) {
       }
       :remove(pick) => if model.size > 0 {
         at = Int(pick) % model.size
-        expect chain.remove_block(slots_of(chain)[at]).bytes == model.remove(at).bytes
+        expect chain.remove_block(slots_of(chain)[at]).bytes() == model.remove(at).bytes()
       }
       :grow(pick) => if model.size > 0 and model[Int(pick) % model.size].accepts(2) {
         at = Int(pick) % model.size

@@ -47,7 +47,7 @@ pub fn Cursor.value(self) -> Value? {
 // Moves to the next entry, or from the last to the end. Returns false if it was already there.
 pub fn Cursor.move_next(edit self) -> ignorable Bool {
   if @is_at_end() { return false }
-  @position.offset += entry.size_after(@entries.block(@position.slot).bytes, @position.offset)
+  @position.offset += entry.size_after(@entries.block(@position.slot).bytes(), @position.offset)
   @position.index += 1
   if @entries is :many(blocks) { edits.skip_block_end(blocks.value, edit @position) }
   true
@@ -57,10 +57,10 @@ pub fn Cursor.move_next(edit self) -> ignorable Bool {
 pub fn Cursor.move_previous(edit self) -> ignorable Bool {
   if @position.offset == 0 {
     @position.slot = @entries.before(@position.slot) else return false
-    @position.offset = @entries.block(@position.slot).bytes.size
+    @position.offset = @entries.block(@position.slot).size()
   }
 
-  @position.offset -= entry.size_before(@entries.block(@position.slot).bytes, @position.offset)
+  @position.offset -= entry.size_before(@entries.block(@position.slot).bytes(), @position.offset)
   @position.index -= 1
   true
 }

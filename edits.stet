@@ -22,7 +22,7 @@ pub fn position_of(blocks: Chain, index: Int) -> Position {
 
 // Moves a position that's at the end of a block to the start of the next, if there is one.
 pub fn skip_block_end(blocks: Chain, edit position: Position) {
-  if position.offset < blocks.block(position.slot).bytes.size { return }
+  if position.offset < blocks.block(position.slot).size() { return }
   slot = blocks.after(position.slot) else return
   position = Position { index: position.index, slot, offset: 0 }
 }
@@ -35,7 +35,7 @@ pub fn insert(edit blocks: Chain, edit position: Position, item: Value) {
     if position.offset == 0
         and blocks.before(position.slot) is some(previous)
         and blocks.block(previous).accepts(size) {
-      blocks.edit_block(previous, (edit target) => target.insert(target.bytes.size, item))
+      blocks.edit_block(previous, (edit target) => target.insert(target.size(), item))
       position.index += 1
       return
     }
@@ -116,7 +116,7 @@ fn split_and_insert(edit blocks: Chain, index: Size, item: Value) {
   size = entry.size_of(item)
   split_at(edit blocks, index)
   if slot_with_room(blocks, index - 1, size) is some(slot) {
-    blocks.edit_block(slot, (edit target) => target.insert(target.bytes.size, item))
+    blocks.edit_block(slot, (edit target) => target.insert(target.size(), item))
   } else if slot_with_room(blocks, index, size) is some(slot) {
     blocks.edit_block(slot, (edit target) => target.insert(0, item))
   } else {

@@ -62,12 +62,12 @@ fn expect_matches(blocks: Chain, model: [List<u8>]) {
   all = blocks_of(blocks)
   var start = 0
   for each in all {
-    expect each.bytes == model[start..start + each.count].flatten()
+    expect each.bytes() == model[start..start + each.count].flatten()
     start += each.count
   }
 
   expect start == model.size and blocks.count == model.size
-  expect_sound_blocks(all.map(each => (Int(each.count), Int(each.bytes.size))), blocks.block_limit)
+  expect_sound_blocks(all.map(each => (Int(each.count), Int(each.size()))), blocks.block_limit)
 }
 
 type Step = seek(u8) | insert(Sample) | replace(Sample) | remove | splice(u8, List<Sample>)

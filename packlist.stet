@@ -103,7 +103,7 @@ pub fn PackList.blocks(self) -> List<BlockUsage> {
   var usage = List<BlockUsage>(), next: Slot? = if @is_empty() { none } else { Slot {} }
   while next is some(slot) {
     found = @entries.block(slot)
-    usage.push(BlockUsage { entries: found.count, bytes: found.bytes.size })
+    usage.push(BlockUsage { entries: found.count, bytes: found.size() })
     next = @entries.after(slot)
   }
 

@@ -60,7 +60,7 @@ test "a short list allocates just one small buffer" {
   expect sim.bytes_allocated(() => {
     list.push_back(:int(1))
     list.push_back(:string("tea"))
-  }) == 16
+  }) == 64
 
   expect list.blocks() == [BlockUsage { entries: 2, bytes: 7 }]
 }

@@ -49,7 +49,7 @@ pub fn Storage.position_of(self, index: Int) -> Position {
 pub fn Storage.value_at(self, position: Position) -> Value {
   from self
 
-  entry.read(@block(position.slot).bytes, position.offset).0
+  entry.read(@block(position.slot).bytes(), position.offset).0
 }
 
 // Moves all the entries out, and leaves an empty list with the same limit.
@@ -63,13 +63,13 @@ pub fn Storage.push(edit self, item: Value) {
   size = entry.size_of(stored)
   match edit self {
     :one(only) => if only.accepts(size) {
-      only.insert(only.bytes.size, stored)
+      only.insert(only.size(), stored)
       return
     }
     :many(blocks) => {
       last = blocks.last_slot()
       if blocks.block(last).accepts(size) {
-        blocks.edit_block(last, (edit target) => target.insert(target.bytes.size, stored))
+        blocks.edit_block(last, (edit target) => target.insert(target.size(), stored))
         return
       }
     }
@@ -118,7 +118,7 @@ pub fn Storage.splice(
       and added is :one(other)
       and only.splice(position.offset, count, other) is some(removed) {
     position.index += other.count
-    position.offset += other.bytes.size
+    position.offset += other.size()
     return :one(removed)
   }
 

@@ -17,7 +17,7 @@ pub fn PackList.forward_from(self, index: Int) -> Forward {
   require 0 <= index <= @size()
 
   Position { slot, offset, .. } = @entries.position_of(index)
-  Forward { entries: @entries, slot, bytes: @entries.block(slot).bytes, offset }
+  Forward { entries: @entries, slot, bytes: @entries.block(slot).bytes(), offset }
 }
 
 // Walks from the entry before `index` to the first. It's empty if `index` is 0.
@@ -25,14 +25,14 @@ pub fn PackList.backward_before(self, index: Int) -> Backward {
   require 0 <= index <= @size()
 
   Position { slot, offset, .. } = @entries.position_of(index)
-  Backward { entries: @entries, slot, bytes: @entries.block(slot).bytes, offset }
+  Backward { entries: @entries, slot, bytes: @entries.block(slot).bytes(), offset }
 }
 
 pub Forward is Iterator {
   inline fn next(edit self) -> Value? {
     if @offset == @bytes.size {
       @slot = try @entries.after(@slot)
-      @bytes = @entries.block(@slot).bytes
+      @bytes = @entries.block(@slot).bytes()
       @offset = 0
     }
 
@@ -46,7 +46,7 @@ pub Backward is Iterator {
   inline fn next(edit self) -> Value? {
     if @offset == 0 {
       @slot = try @entries.before(@slot)
-      @bytes = @entries.block(@slot).bytes
+      @bytes = @entries.block(@slot).bytes()
       @offset = @bytes.size
     }
 

@@ -1,0 +1,53 @@
+// How large a buffer to give a block's entries. That's never more than the block's limit, except
+// for an oversized entry, which gets just its own size since nothing will be added beside it.
+
+// The sizes in which Stet's allocator hands out memory, as measured. A buffer of any size in
+// between would take as much as the next.
+const snug_sizes: List<Int> = [
+  0, 16, 32, 48, 64, 80, 96, 112, 128, 160, 192, 224, 256, 288, 336, 400, 512, 576, 672, 816, 1024,
+  1360, 2048,
+]
+
+// A block that's being edited skips most of those. Moving a buffer that's out of the cache costs as
+// much as several pushes, and lists that grow together leave behind small buffers that nobody
+// reuses.
+const ample_sizes: List<Int> = [0, 64, 128, 256, 400, 672, 1024, 1360, 2048]
+
+const first_size = ample_sizes[1]
+const largest_listed = 2048
+const granule = 16
+
+const snug_by_granules = by_granules(snug_sizes)
+const ample_by_granules = by_granules(ample_sizes)
+
+fn by_granules(sizes: [Int]) -> List<u16> {
+  List.filled_by(largest_listed / granule + 1, granules => {
+    u16(sizes.first_where(size => size >= granules * granule) else panic("the last is the largest"))
+  })
+}
+
+// The room for entries that have been split off from others.
+pub fn snug(size: Size, limit: u16) -> Size {
+  tested claim size <= result <= max(size, Int(limit))
+
+  rounded(size, limit, snug_by_granules)
+}
+
+// The room for entries that have outgrown their buffer, or become too few for it.
+pub fn ample(size: Size, limit: u16) -> Size {
+  tested claim size <= result <= max(size, Int(limit))
+
+  rounded(size, limit, ample_by_granules)
+}
+
+// Whether entries that have shrunk to `size` should move to a smaller buffer. Waiting until two
+// thirds are free keeps a size that goes up and down from reallocating.
+pub inline fn is_wasteful(room: Size, size: Size, limit: u16) -> Bool {
+  room > limit or 3 * size < room and (room > first_size or size == 0)
+}
+
+inline fn rounded(size: Size, limit: u16, listed: [u16]) -> Size {
+  if size >= limit { return size }
+  room = if size <= largest_listed { Int(listed[size.ceil_div(granule)]) } else { size + size / 4 }
+  min(room, Int(limit))
+}
