@@ -13,6 +13,8 @@ import ./value { Value }
 // bytes beside its buffer. Every edit moves part of a block, so a larger one would only be slower.
 pub type Limit = u16 where it >= 1
 
+pub type Side = front | back
+
 const cache_line = 64
 
 pub type Block {
@@ -22,7 +24,7 @@ pub type Block {
   spare: u16,
   pub readonly count: u16,
   pub readonly limit: Limit,
-} where start + Int(spare) <= buffer.size
+} where start + Int(spare) <= buffer.size and start + Int(spare) + count <= 65_535
   // Free bytes never reach past the limit, so an entry that fits in them is within it.
   tested claim @buffer.size <= @limit or @count == 1 and @start == 0 and @spare == 0
 
@@ -79,6 +81,53 @@ pub fn Block.insert(edit self, offset: Size, item: Value) {
 
   @resize_range(offset, 0, size, @count + 1)
   entry.write(edit @buffer[@start + offset..@start + offset + size], item)
+}
+
+// These two add a common entry at an end, if the free bytes there can take it, and say whether they
+// did. An integer is written as a whole word, whose other bytes fall on free ones.
+pub inline fn Block.try_push_int(edit self, side: Side, number: Int) -> Bool {
+  tested claim is_pushed_if(result, old @bytes(), @bytes(), side, :int(number))
+
+  if not 0 <= number < entry.word_integer_limit { return false }
+  (word, size) = entry.as_word(number)
+  match side {
+    :front => {
+      if @start < 8 { return false }
+      @buffer.store_le64(@start - 8, word <<% (64 - 8 * size))
+      @start -= size
+    }
+    :back => {
+      if @spare < 8 { return false }
+      @buffer.store_le64(@end(), word)
+      @spare -= size
+    }
+  }
+
+  @count += 1
+  true
+}
+
+pub inline fn Block.try_push_string(edit self, side: Side, text: [u8]) -> Bool {
+  tested claim is_pushed_if(result, old @bytes(), @bytes(), side, :string(text))
+
+  if text.size > entry.max_short_length { return false }
+  size = u16(text.size + 2)
+  match side {
+    :front => {
+      if @start < size { return false }
+      @start -= size
+      entry.write_short(edit @buffer[@start..Int(@start) + size], text)
+    }
+    :back => {
+      if @spare < size { return false }
+      at = @end()
+      @spare -= size
+      entry.write_short(edit @buffer[at..at + size], text)
+    }
+  }
+
+  @count += 1
+  true
 }
 
 // Replaces an entry and returns true, unless the block doesn't have room for the new one.
@@ -264,4 +313,13 @@ spec fn only_range_changed(
     and after.size == before.size - old_size + new_size
     and after[..offset] == before[..offset]
     and after[offset + new_size..] == before[offset + old_size..]
+}
+
+// Whether the value's entry has been added at that side, or else nothing has changed.
+spec fn is_pushed_if(did_push: Bool, before: [u8], after: [u8], side: Side, item: Value) -> Bool {
+  if not did_push { return after == before }
+  size = entry.size_of(item)
+  offset = if side is :front { 0 } else { before.size }
+  only_range_changed(before, after, offset, 0, size)
+    and entry.is_entry(after[offset..offset + size], item)
 }

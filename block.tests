@@ -23,6 +23,42 @@ test "an edit leaves its neighbors' bytes alone, whatever its size" (length: u8)
   expect block.bytes() == [1, 2, 2, 2] and block.count == 2
 }
 
+test "a quick push gives the bytes that an insert does, or changes nothing" {
+  side = each(Side.all)
+  text = "x".repeat(112)
+  item = each(
+    Value.int(0),
+    :int(128),
+    :int((1 << 47) - 1),
+    :int(1 << 47),
+    :int(-1),
+    :string(""),
+    :string(text[..24]),
+    :string(text[..111]),
+    :string(text),
+  )
+
+  for free in [0, 1, 2, 7, 8, 25, 26, 112, 113, 200] {
+    spare = if side is :back { u16(free) } else { 0 }
+    buffer = concat([List.filled(free - spare, u8(9)), [1, 2], List.filled(spare, u8(9))])
+    var quick = Block { buffer, start: u16(free) - spare, spare, count: 1, limit: 300 }
+    var plain = copy quick
+    did_push = match item {
+      :int(number) => quick.try_push_int(side, number)
+      :string(bytes) => quick.try_push_string(side, bytes)
+    }
+
+    if did_push {
+      plain.insert(if side is :front { 0 } else { 2 }, item)
+    }
+
+    expect quick.bytes() == plain.bytes() and quick.count == plain.count
+    if free == 200 {
+      expect did_push == (item != :int(1 << 47) and item != :int(-1) and item != :string(text))
+    }
+  }
+}
+
 test "a block fills exactly to its limit" {
   var block = block_of(8, [:int(1), :int(2)])
   expect block.accepts(4) and not block.accepts(5)

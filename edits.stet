@@ -4,7 +4,7 @@
 // Most edits stay inside one block, and move the position by hand. The few that split or join
 // blocks find it again by its index.
 
-import ./block { Block }
+import ./block { Block, Side }
 import ./chain { Chain, Slot }
 import ./entry
 import ./value { Value }
@@ -25,6 +25,16 @@ pub fn skip_block_end(blocks: Chain, edit position: Position) {
   if position.offset < blocks.block(position.slot).size() { return }
   slot = blocks.after(position.slot) else return
   position = Position { index: position.index, slot, offset: 0 }
+}
+
+// Adds an entry to the first or the last block, if its free bytes can take it, and says whether it
+// did.
+pub inline fn try_push(edit blocks: Chain, side: Side, item: Value) -> Bool {
+  slot = if side is :front { Slot {} } else { blocks.last_slot() }
+  blocks.edit_block(slot, (edit target) => match item {
+    :int(number) => target.try_push_int(side, number)
+    :string(text) => target.try_push_string(side, text)
+  })
 }
 
 // Inserts an entry before the position, which stays with the entry that it was on.

@@ -14,6 +14,7 @@
 // The readers are only given bytes that `write` made, since no call of the package takes a buffer.
 // They panic on an entry that runs past its block, which only a bug here could cause.
 
+import arrays
 import ./value { Value }
 
 // The first header byte of each form after the tiny integers.
@@ -21,7 +22,7 @@ const short_string = 0x80
 const wide_integer = 0xf0
 const long_string = 0xf8
 
-const max_short_length = wide_integer - short_string - 1
+pub const max_short_length = wide_integer - short_string - 1
 
 type Width = Int where 1 <= it <= 8
 
@@ -56,9 +57,7 @@ pub fn write(edit out: [u8], item: Value) {
       out[last] = u8(out.size)
     }
     :string(text) => if text.size <= max_short_length {
-      out[0] = u8(short_string + text.size)
-      out[1..last].copy_from(text)
-      out[last] = u8(out.size)
+      write_short(edit out, text)
     } else {
       width = length_width(text.size)
       out[0] = u8(long_string + width - 1)
@@ -68,6 +67,38 @@ pub fn write(edit out: [u8], item: Value) {
       out[last] = out[0]
     }
   }
+}
+
+pub inline fn write_short(edit out: [u8], text: [u8]) {
+  require text.size <= max_short_length, out.size == text.size + 2
+
+  out[0] = u8(short_string + text.size)
+  out[text.size + 1] = u8(out.size)
+  out[1..text.size + 1].copy_from(text)
+}
+
+// The integers from 0 up to this have entries that fit in one 64-bit word.
+pub const word_integer_limit = 1 << 47
+
+// An integer's entry is the integer times `scale`, plus the header and the trailer in `frame`.
+type Layout { frame: u64, scale: u16, size: WordSize }
+type WordSize = u8 where 2 <= it <= 8
+
+const layout_by_zeros: [Layout; 64] = arrays.filled_by(zeros => {
+  if zeros >= 57 { return Layout { frame: 2 << 8, scale: 1, size: 2 } }
+  size = min(64 - zeros, 47) / 8 + 3
+  frame = u64(wide_integer + size - 3) | (u64(size) << (8 * (size - 1)))
+  Layout { frame, scale: 256, size: u8(size) }
+})
+
+// Returns an integer's entry as the low bytes of a word, and its size. It takes no branch.
+pub inline fn as_word(number: Int) -> (u64, WordSize) {
+  require 0 <= number < word_integer_limit
+
+  tested claim is_entry(result.0.le_bytes()[..result.1], :int(number))
+
+  layout = layout_by_zeros[(u64(number) | 1).leading_zeros()]
+  ((u64(number) * layout.scale) | layout.frame, layout.size)
 }
 
 // Returns the value and the size of the entry that starts at `start`.

@@ -54,3 +54,12 @@ test "any integer reads back" (number: Int, before: List<u8>, after: List<u8>) {
 test "any string reads back" (text: List<u8>, times: u8, before: List<u8>, after: List<u8>) {
   expect_round_trip(:string(text.repeat(times)), before, after)
 }
+
+test "an integer's word holds the bytes that `write` gives it" {
+  for bit in 0..47 {
+    for number in [(1 << bit) - 1, 1 << bit, (2 << bit) - 1] {
+      (word, size) = as_word(number)
+      expect word.le_bytes()[..size] == encoded(:int(number))
+    }
+  }
+}

@@ -24,7 +24,11 @@ pub const default_block_limit: BlockLimit = 2048
 
 // A string that's exactly how some integer prints is stored as that integer, and reads back as
 // one. `Value.bytes` restores its text.
-pub type PackList { entries: Storage }
+pub type PackList {
+  // This takes no room. Prefetching it fetches the list itself, while a call works on its value.
+  anchor: [u8; 0] = [],
+  entries: Storage,
+}
 
 // Returns an empty list, which allocates nothing.
 pub fn PackList.new(block_limit: BlockLimit = default_block_limit) -> PackList {
@@ -52,9 +56,15 @@ pub fn PackList.first(self) -> Value? { @get(0) }
 
 pub fn PackList.last(self) -> Value? { @get(@size() - 1) }
 
-pub fn PackList.push_front(edit self, item: Value) { @insert(0, item) }
+pub inline fn PackList.push_front(edit self, item: Value) {
+  @anchor.prefetch(0)
+  @entries.push(:front, item)
+}
 
-pub fn PackList.push_back(edit self, item: Value) { @entries.push(item) }
+pub inline fn PackList.push_back(edit self, item: Value) {
+  @anchor.prefetch(0)
+  @entries.push(:back, item)
+}
 
 // Adds an entry, which gets this index.
 pub fn PackList.insert(edit self, index: Int, item: Value) {

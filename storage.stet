@@ -1,7 +1,8 @@
 // A list's entries: a bare block while they fit in one, and a chain otherwise. So a short list
 // pays nothing for what a long one needs.
 
-import ./block { Block, Limit }
+import hint
+import ./block { Block, Limit, Side }
 import ./chain { Chain, Slot }
 import ./edits { Position }
 import ./entry
@@ -57,26 +58,35 @@ pub fn Storage.take_all(edit self) -> Storage {
   replace(edit self, :one(Block.new(@block_limit())))
 }
 
-// Appends an entry. It seldom needs a position, since the last block usually has room.
-pub fn Storage.push(edit self, item: Value) {
-  stored = item.stored()
-  size = entry.size_of(stored)
-  match edit self {
-    :one(only) => if only.accepts(size) {
-      only.insert(only.size(), stored)
+// Adds an entry at an end. A short list is usually out of the cache, and the processor can wait for
+// several at once only if their pushes take few instructions. So the usual case has no call.
+pub inline fn Storage.push(edit self, side: Side, item: Value) {
+  number = match item {
+    :int(number) => number
+    :string(text) => value.printed_integer(text) else {
+      if edit self is :one(only) and only.try_push_string(side, text) { return }
+      @push_stored(side, :string(text))
       return
-    }
-    :many(blocks) => {
-      last = blocks.last_slot()
-      if blocks.block(last).accepts(size) {
-        blocks.edit_block(last, (edit target) => target.insert(target.size(), stored))
-        return
-      }
     }
   }
 
-  var end = @position_of(@count())
-  @insert(edit end, stored)
+  if edit self is :one(only) and only.try_push_int(side, number) { return }
+  @push_stored(side, :int(number))
+}
+
+fn Storage.push_stored(edit self, side: Side, stored: Value) {
+  hint.no_inline()
+  size = entry.size_of(stored)
+  match edit self {
+    :one(only) => if only.accepts(size) {
+      only.insert(if side is :front { 0 } else { only.size() }, stored)
+      return
+    }
+    :many(blocks) => if edits.try_push(edit blocks.value, side, stored) { return }
+  }
+
+  var position = @position_of(if side is :front { 0 } else { @count() })
+  @edit_chain((edit blocks) => edits.insert(edit blocks, edit position, stored))
 }
 
 // These four move the position as those in edits.stet do.

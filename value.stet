@@ -1,5 +1,7 @@
 // What an entry holds, and the rule for when text is stored as an integer.
 
+import hint
+
 // An integer, or a string of any bytes. A string is borrowed, so reading one from a list copies
 // nothing.
 pub type Value = int(Int) | string([u8])
@@ -31,10 +33,10 @@ pub fn Value.bytes(self) -> List<u8> {
 }
 
 // Returns the value as a list stores it, and so as it will read back.
-pub fn Value.stored(self) -> Value {
-  claim result.bytes() == @bytes()
-  claim if self is :int(_) { result == self }
-  claim every number: Int {
+pub inline fn Value.stored(self) -> Value {
+  tested claim result.bytes() == @bytes()
+  tested claim if self is :int(_) { result == self }
+  tested claim every number: Int {
     if self == :string("{number}") { result == :int(number) }
   }
 
@@ -45,13 +47,80 @@ pub fn Value.stored(self) -> Value {
   }
 }
 
-// Returns the integer that prints as exactly this text, if there is one.
-fn printed_integer(text: [u8]) -> Int? {
+// Returns the integer that prints as exactly this text, if there is one. Words, counts and Unix
+// times are settled here, without a loop or a call.
+pub inline fn printed_integer(text: [u8]) -> Int? {
+  tested claim same as plain_printed_integer
+
+  first = try text.first()
+  if first > '9' { return none }
+  if first >= '1' {
+    if text.size <= 3 { return up_to_3_digits(text) }
+    if text.size == 10 { return ten_digits(text) }
+    if text.size <= 8 { return up_to_8_digits(text) }
+  } else if first == '0' {
+    return if text.size == 1 { 0 } else { none }
+  }
+
+  hint.cold_path()
+  plain_printed_integer(text)
+}
+
+// What the first and the middle digit are worth, by the number of digits. A digit that's also the
+// last counts only as that.
+const first_worth: [Int; 4] = [0, 0, 10, 100]
+const middle_worth: [Int; 4] = [0, 0, 0, 10]
+
+inline fn up_to_3_digits(text: [u8]) -> Int? {
+  require 1 <= text.size <= 3, '0' <= text[0] <= '9'
+
+  middle = text[text.size >> 1] ^ '0'
+  last = text[text.size - 1] ^ '0'
+  if middle > 9 or last > 9 { return none }
+  (Int(text[0]) - '0') * first_worth[text.size] + Int(middle) * middle_worth[text.size] + last
+}
+
+// The longer numbers are read as a word with a digit in each byte, the first in the lowest.
+const ascii_zeros: u64 = 0x3030_3030_3030_3030
+
+inline fn up_to_8_digits(text: [u8]) -> Int? {
+  require 4 <= text.size <= 8
+
+  rest = text.size - 4
+  word = u64(text.load_le32(0)) | (u64(text.load_le32(rest)) << (8 * rest))
+  digits = (word ^ ascii_zeros) <<% (64 - 8 * text.size)
+  if non_digits(digits) == 0 { number_of(digits) } else { none }
+}
+
+inline fn ten_digits(text: [u8]) -> Int? {
+  require text.size == 10, '0' <= text[0] <= '9'
+
+  second = text[1]
+  digits = text.load_le64(2) ^ ascii_zeros
+  if not second.is_digit() or non_digits(digits) != 0 { return none }
+  (10 * Int(text[0]) + second - 11 * '0') * 100_000_000 + number_of(digits)
+}
+
+// Returns 0 only if every byte is at most 9.
+inline fn non_digits(digits: u64) -> u64 {
+  ((digits +% 0x7676_7676_7676_7676) | digits) & 0x8080_8080_8080_8080
+}
+
+// Each product joins neighboring lanes into one of twice the width, and drops what overflows.
+inline fn number_of(digits: u64) -> Int {
+  pairs = ((digits *% (1 + (10 << 8))) >> 8) & 0x00ff_00ff_00ff_00ff
+  fours = ((pairs *% (1 + (100 << 16))) >> 16) & 0x0000_ffff_0000_ffff
+  Int((fours *% (1 + (10_000 << 32))) >> 32)
+}
+
+// The rule itself, for any text.
+fn plain_printed_integer(text: [u8]) -> Int? {
   claim if result is some(number) { "{number}".bytes == text } by {
     one_decimal(text)
     one_decimal(text[min(1, text.size)..])
   }
 
+  hint.no_inline()
   first = try text.first()
 
   // Parsing also accepts "+1", "01" and "-0", none of which is how an integer prints.

@@ -49,3 +49,21 @@ test "any bytes come back as they were" (text: List<u8>) {
 }
 
 test "a value prints without quotes" { expect "{Value.int(-3)} {Value.string("tea")}" == "-3 tea" }
+
+test "any one byte among digits is judged as the plain rule judges it" {
+  digits = "9081726354453627180".bytes[..each(1..=19)]
+  for at in 0..digits.size {
+    var text = copy digits
+    for byte in 0..256 {
+      text[at] = u8(byte)
+      expect printed_integer(text) == plain_printed_integer(text)
+    }
+  }
+}
+
+test "numbers of every length are read" (number: Int) {
+  printed = "{number}".trim_prefix("-")
+  for size in 1..=printed.size {
+    expect printed_integer(printed[..size]) == printed[..size].to_int()
+  }
+}
