@@ -130,6 +130,45 @@ pub inline fn Block.try_push_string(edit self, side: Side, text: [u8]) -> Bool {
   true
 }
 
+// Moves the entries so that at least `size` bytes are free at one end, which gets most of what's
+// free since it's likely to go on growing.
+inline fn Block.make_room(edit self, side: Side, size: Size) {
+  require @size() + size <= @limit
+
+  tested claim @bytes() == old @bytes()
+
+  used = @size()
+  if used + size <= @buffer.size {
+    other = (@buffer.size - used - size) / 4
+    start = if side is :front { @buffer.size - used - other } else { other }
+    @buffer.copy_items(@start, start, used)
+    (@start, @spare) = (u16(start), u16(@buffer.size - used - start))
+    return
+  }
+
+  var buffer = List.filled(room.ample(used + size, @limit), u8(0))
+  start = if side is :front { buffer.size - used } else { 0 }
+  buffer[start..start + used].copy_from(@bytes())
+  spare = u16(buffer.size - used - start)
+  self = Block { buffer, start: u16(start), spare, count: @count, limit: @limit }
+}
+
+// Adds any entry at an end, if it's within the limit, and says whether it did.
+pub inline fn Block.push(edit self, side: Side, item: Value) -> Bool {
+  tested claim result == (old @size() + entry.size_of(item) <= @limit)
+  tested claim is_pushed_if(result, old @bytes(), @bytes(), side, item)
+
+  size = entry.size_of(item)
+  if @size() + size > @limit { return false }
+  free = if side is :front { @start } else { @spare }
+  if free < size { @make_room(side, size) }
+  at = if side is :front { @start - size } else { @end() }
+  if side is :front { @start = u16(at) } else { @spare = u16(@spare - size) }
+  @count += 1
+  entry.write(edit @buffer[at..at + size], item)
+  true
+}
+
 // Replaces an entry and returns true, unless the block doesn't have room for the new one.
 pub fn Block.replace(edit self, offset: Size, item: Value) -> Bool {
   require offset < @size()
@@ -173,6 +212,26 @@ pub fn Block.remove(edit self, offset: Size) {
   )
 
   @resize_range(offset, entry.size_after(@bytes(), offset), 0, @count - 1)
+}
+
+// Removes the entry at an end and returns true, unless the buffer would then have to shrink.
+pub inline fn Block.try_pop(edit self, side: Side) -> Bool {
+  require @count > 0
+
+  tested claim match side {
+    :front => (old @bytes()).ends_with(@bytes())
+    :back => (old @bytes()).starts_with(@bytes())
+  }
+
+  size = match side {
+    :front => entry.size_after(@buffer, @start)
+    :back => entry.size_before(@buffer, @end())
+  }
+
+  if room.is_wasteful(@buffer.size, @size() - size, @limit) { return false }
+  @count -= 1
+  if side is :front { @start = u16(@start + size) } else { @spare = u16(@spare + size) }
+  true
 }
 
 // Swaps `count` entries at an offset for those of another block, and returns the old ones. Returns

@@ -59,6 +59,31 @@ test "a quick push gives the bytes that an insert does, or changes nothing" {
   }
 }
 
+type EndStep = push(Side, u8) | pop(Side)
+
+test "pushes and pops agree with inserts and removals" (steps: List<EndStep>) {
+  var quick = Block.new(each(40, 300, 2048))
+  var plain = copy quick
+  for label, step in steps {
+    match step {
+      :push(side, length) => {
+        text = List.filled(length % 120, u8.wrap(label))
+        if quick.push(side, :string(text)) {
+          plain.insert(if side is :front { 0 } else { plain.size() }, :string(text))
+        }
+      }
+      :pop(side) => if plain.count > 0 {
+        offset = if side is :front { 0 } else { plain.offset_of(plain.count - 1) }
+        plain.remove(offset)
+        if not quick.try_pop(side) { quick.remove(offset) }
+      }
+    }
+
+    expect quick.bytes() == plain.bytes() and quick.count == plain.count
+    expect quick.buffer.size <= max(64, 3 * quick.size())
+  }
+}
+
 test "a block fills exactly to its limit" {
   var block = block_of(8, [:int(1), :int(2)])
   expect block.accepts(4) and not block.accepts(5)

@@ -70,8 +70,7 @@ pub inline fn PackList.push_back(edit self, item: Value) {
 pub fn PackList.insert(edit self, index: Int, item: Value) {
   require 0 <= index <= @size()
 
-  var position = @entries.position_of(index)
-  @entries.insert(edit position, item)
+  @entries.insert_at(index, item)
 }
 
 pub fn PackList.replace(edit self, index: Int, item: Value) {
@@ -81,11 +80,10 @@ pub fn PackList.replace(edit self, index: Int, item: Value) {
   @entries.replace(edit position, item)
 }
 
-pub fn PackList.remove(edit self, index: Int) {
+pub inline fn PackList.remove(edit self, index: Int) {
   require 0 <= index < @size()
 
-  var position = @entries.position_of(index)
-  @entries.remove(edit position)
+  @entries.remove_at(index)
 }
 
 // Puts the entries of `added` in place of `count` entries at an index, and returns the old ones.

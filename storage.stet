@@ -11,7 +11,7 @@ import ./value { Value }
 // A chain here always has at least two blocks. A bare block's slot is the first.
 pub type Storage = one(Block) | many(Box<Chain>)
 
-pub fn Storage.count(self) -> Size {
+pub inline fn Storage.count(self) -> Size {
   match self {
     :one(only) => only.count
     :many(blocks) => blocks.count
@@ -76,17 +76,36 @@ pub inline fn Storage.push(edit self, side: Side, item: Value) {
 
 fn Storage.push_stored(edit self, side: Side, stored: Value) {
   hint.no_inline()
-  size = entry.size_of(stored)
   match edit self {
-    :one(only) => if only.accepts(size) {
-      only.insert(if side is :front { 0 } else { only.size() }, stored)
-      return
-    }
+    :one(only) => if only.push(side, stored) { return }
     :many(blocks) => if edits.try_push(edit blocks.value, side, stored) { return }
   }
 
-  var position = @position_of(if side is :front { 0 } else { @count() })
-  @edit_chain((edit blocks) => edits.insert(edit blocks, edit position, stored))
+  @insert_at(if side is :front { 0 } else { @count() }, stored)
+}
+
+pub fn Storage.insert_at(edit self, index: Int, item: Value) {
+  hint.no_inline()
+  var position = @position_of(index)
+  @insert(edit position, item)
+}
+
+pub inline fn Storage.remove_at(edit self, index: Int) {
+  if edit self is :one(only) {
+    if index == 0 {
+      if only.try_pop(:front) { return }
+    } else if index == only.count - 1 and only.try_pop(:back) {
+      return
+    }
+  }
+
+  @find_and_remove(index)
+}
+
+fn Storage.find_and_remove(edit self, index: Int) {
+  hint.no_inline()
+  var position = @position_of(index)
+  @remove(edit position)
 }
 
 // These four move the position as those in edits.stet do.
