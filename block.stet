@@ -40,6 +40,26 @@ pub inline fn Block.size(self) -> Size { @end() - @start }
 
 pub inline fn Block.bytes(self) -> [u8] { @buffer[@start..@end()] }
 
+// Starts to fetch a short block's bytes all at once, where a walk would wait for each line in turn.
+pub inline fn Block.prefetch(self) {
+  quarter = @size() >> 2
+  @buffer.prefetch(@start)
+  @buffer.prefetch(@start + quarter)
+  @buffer.prefetch(@start + 2 * quarter)
+  @buffer.prefetch(@end() - quarter)
+  @buffer.prefetch(@end() - 1)
+}
+
+// Does the same for a block of any size, unless it's just one entry, whose bytes may never be read.
+pub fn Block.prefetch_all(self) {
+  if @count == 1 {
+    @prefetch()
+    return
+  }
+
+  for at in Int(@start)..@end() by cache_line { @buffer.prefetch(at) }
+}
+
 // Whether an entry of this size can be added. An empty block takes an entry of any size.
 pub fn Block.accepts(self, size: Size) -> Bool { @count == 0 or @size() + size <= @limit }
 

@@ -49,6 +49,7 @@ pub fn Cursor.move_next(edit self) -> ignorable Bool {
   if @is_at_end() { return false }
   @position.offset += entry.size_after(@entries.block(@position.slot).bytes(), @position.offset)
   @position.index += 1
+  @position.in_block += 1
   if @entries is :many(blocks) { edits.skip_block_end(blocks.value, edit @position) }
   true
 }
@@ -58,10 +59,12 @@ pub fn Cursor.move_previous(edit self) -> ignorable Bool {
   if @position.offset == 0 {
     @position.slot = @entries.before(@position.slot) else return false
     @position.offset = @entries.block(@position.slot).size()
+    @position.in_block = @entries.block(@position.slot).count
   }
 
   @position.offset -= entry.size_before(@entries.block(@position.slot).bytes(), @position.offset)
   @position.index -= 1
+  @position.in_block -= 1
   true
 }
 

@@ -9,22 +9,23 @@ import ./chain { Chain, Slot }
 import ./entry
 import ./value { Value }
 
-// Where an entry is, or the end of the list. Only at that end is the offset the end of its block.
-pub data Position { index: Size = 0, slot: Slot = Slot {}, offset: Size = 0 }
+// Where an entry is, or the end of the list. It has an index in the list and one in its block. Only
+// at that end is the offset the end of its block.
+pub data Position { index: Size = 0, slot: Slot = Slot {}, in_block: Size = 0, offset: Size = 0 }
 
 pub fn position_of(blocks: Chain, index: Int) -> Position {
   require 0 <= index <= blocks.count
 
   if index == 0 { return Position {} }
   (slot, in_block) = blocks.locate(index)
-  Position { index, slot, offset: blocks.block(slot).offset_of(in_block) }
+  Position { index, slot, in_block, offset: blocks.block(slot).offset_of(in_block) }
 }
 
 // Moves a position that's at the end of a block to the start of the next, if there is one.
 pub fn skip_block_end(blocks: Chain, edit position: Position) {
   if position.offset < blocks.block(position.slot).size() { return }
   slot = blocks.after(position.slot) else return
-  position = Position { index: position.index, slot, offset: 0 }
+  position = Position { index: position.index, slot }
 }
 
 // Adds an entry to the first or the last block, if its free bytes can take it, and says whether it
@@ -53,6 +54,7 @@ pub fn insert(edit blocks: Chain, edit position: Position, item: Value) {
     if blocks.block(position.slot).accepts(size) {
       blocks.edit_block(position.slot, (edit target) => target.insert(position.offset, item))
       position.index += 1
+      position.in_block += 1
       position.offset += size
       return
     }

@@ -15,6 +15,7 @@
 // They panic on an entry that runs past its block, which only a bug here could cause.
 
 import arrays
+import hint
 import ./value { Value }
 
 // The first header byte of each form after the tiny integers.
@@ -22,6 +23,7 @@ const short_string = 0x80
 const wide_integer = 0xf0
 const long_string = 0xf8
 
+const widest_integer = long_string - 1
 pub const max_short_length = wide_integer - short_string - 1
 
 type Width = Int where 1 <= it <= 8
@@ -105,6 +107,41 @@ pub inline fn as_word(number: Int) -> (u64, WordSize) {
 pub inline fn read(bytes: [u8], start: Int) -> (Value, Size) {
   require 0 <= start < bytes.size
 
+  tested claim same as plain_read
+
+  // The only branch that's hard to predict is between strings and integers, which the caller would
+  // take anyway. The next entry waits for this one's size, so that comes from no table.
+  header = Int(bytes[start])
+  length = header ^ short_string
+  if length <= max_short_length {
+    return (:string(part_of(bytes, start + 1, length)), length + 2)
+  }
+
+  if header < widest_integer and start <= bytes.size - 8 {
+    Shifts { left, right } = shifts_by_header[header]
+    number = Int.wrap(bytes.load_le64(start) <<% left) >> right
+    return (:int(number), max(header - (wide_integer - 3), 2))
+  }
+
+  hint.cold_path()
+  plain_read(bytes, start)
+}
+
+// What takes an integer out of the word that starts with its header.
+type Shifts { left: Shift, right: Shift }
+type Shift = u8 where it < 64
+
+const shifts_by_header: [Shifts; widest_integer] = arrays.filled_by(header => {
+  if header < wide_integer { return Shifts { left: 56, right: 56 } }
+  width = header - wide_integer + 1
+  Shifts { left: u8(56 - 8 * width), right: u8(64 - 8 * width) }
+})
+
+// Reads an entry of any form, wherever it lies.
+fn plain_read(bytes: [u8], start: Int) -> (Value, Size) {
+  require 0 <= start < bytes.size
+
+  hint.no_inline()
   header = Int(bytes[start])
   if header < short_string { return (:int(header), 2) }
 
@@ -125,7 +162,7 @@ pub inline fn read(bytes: [u8], start: Int) -> (Value, Size) {
 }
 
 // A table finds these sizes without a branch, which would be hard to predict in a mixed list.
-const size_by_header: List<u8> = List.filled_by(long_string, header => {
+const size_by_header: [u8; long_string] = arrays.filled_by(header => {
   if header < short_string { return 2 }
   u8(if header < wide_integer { 2 + header - short_string } else { 3 + header - wide_integer })
 })
@@ -136,6 +173,7 @@ pub inline fn size_after(bytes: [u8], start: Int) -> Size {
 
   header = Int(bytes[start])
   if header < long_string { return size_by_header[header] }
+  hint.cold_path()
   width = header - long_string + 1
   long_string_size(load_length(bytes, start + 1, width), width)
 }
@@ -146,6 +184,7 @@ pub inline fn size_before(bytes: [u8], end: Int) -> Size {
 
   trailer = Int(bytes[end - 1])
   if trailer < long_string { return trailer }
+  hint.cold_path()
   width = trailer - long_string + 1
   long_string_size(load_length(bytes, end - 1 - width, width), width)
 }
@@ -198,6 +237,7 @@ fn load_length(bytes: [u8], at: Int, width: Width) -> Size {
     }
   }
 
+  hint.no_inline()
   if at < 0 or at + width > bytes.size { panic("a length runs past its block") }
   unused_bits = 64 - 8 * width
   found = (bytes[at..].load_le64_padded() <<% unused_bits) >> unused_bits

@@ -9,6 +9,7 @@ fn expect_round_trip(item: Value, before: [u8], after: [u8]) {
   size = size_of(item)
   bytes = concat([before, encoded(item), after])
   expect read(bytes, before.size) == (item, size)
+  expect plain_read(bytes, before.size) == (item, size)
   expect size_after(bytes, before.size) == size
   expect size_before(bytes, before.size + size) == size
 }

@@ -7,8 +7,9 @@ pub module
 
 part cursors, walks
 
+import hint
 import ./block { Block }
-import ./chain { Slot }
+import ./chain { Chain, Slot }
 import ./edits { Position }
 import ./entry
 import ./storage { Storage }

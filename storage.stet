@@ -25,11 +25,15 @@ pub fn Storage.block_limit(self) -> Limit {
   }
 }
 
-pub fn Storage.block(self, slot: Slot) -> read Block {
+pub inline fn Storage.block(self, slot: Slot) -> read Block {
   match self {
     :one(only) => only
     :many(blocks) => blocks.block(slot)
   }
+}
+
+pub inline fn Storage.last_slot(self) -> Slot {
+  if self is :many(blocks) { blocks.last_slot() } else { Slot {} }
 }
 
 pub fn Storage.after(self, slot: Slot) -> Slot? {
@@ -42,7 +46,7 @@ pub fn Storage.before(self, slot: Slot) -> Slot? {
 
 pub fn Storage.position_of(self, index: Int) -> Position {
   match self {
-    :one(only) => Position { index, offset: only.offset_of(index) }
+    :one(only) => Position { index, in_block: index, offset: only.offset_of(index) }
     :many(blocks) => edits.position_of(blocks.value, index)
   }
 }
@@ -50,7 +54,8 @@ pub fn Storage.position_of(self, index: Int) -> Position {
 pub fn Storage.value_at(self, position: Position) -> Value {
   from self
 
-  entry.read(@block(position.slot).bytes(), position.offset).0
+  found = @block(position.slot)
+  entry.read(found.buffer, found.start + position.offset).0
 }
 
 // Moves all the entries out, and leaves an empty list with the same limit.
@@ -115,6 +120,7 @@ pub fn Storage.insert(edit self, edit position: Position, item: Value) {
   if edit self is :one(only) and only.accepts(size) {
     only.insert(position.offset, stored)
     position.index += 1
+    position.in_block += 1
     position.offset += size
     return
   }
@@ -147,6 +153,7 @@ pub fn Storage.splice(
       and added is :one(other)
       and only.splice(position.offset, count, other) is some(removed) {
     position.index += other.count
+    position.in_block += other.count
     position.offset += other.size()
     return :one(removed)
   }

@@ -1,56 +1,102 @@
-// Iterators over a list's entries. Each keeps the unread part of a block, and so only looks at the
-// list again when it reaches the next.
+// Iterators over a list's entries. Each keeps its block's buffer, and so only looks at the list
+// again when it reaches the next.
+//
+// They count the entries that are left, and don't compare offsets. A count doesn't wait for the
+// buffer to arrive, so the processor can start on the caller's next list in the meantime.
 
 part of packlist
 
-pub type Forward { entries: read Storage, slot: Slot, bytes: [u8], offset: Size }
-pub type Backward { entries: read Storage, slot: Slot, bytes: [u8], offset: Size }
+pub type Forward { entries: read Storage, slot: Slot, buffer: [u8], start: Int, left: Int }
+pub type Backward { entries: read Storage, slot: Slot, buffer: [u8], end: Int, left: Int }
 
 // Walks from the first entry to the last.
-pub fn PackList.forward(self) -> Forward { @forward_from(0) }
+pub inline fn PackList.forward(self) -> Forward {
+  first = @entries.block(Slot {})
+  first.prefetch()
+  Forward {
+    entries: @entries,
+    slot: Slot {},
+    buffer: first.buffer,
+    start: first.start,
+    left: first.count,
+  }
+}
 
 // Walks from the last entry to the first.
-pub fn PackList.backward(self) -> Backward { @backward_before(@size()) }
+pub inline fn PackList.backward(self) -> Backward {
+  slot = @entries.last_slot()
+  last = @entries.block(slot)
+  last.prefetch()
+  Backward { entries: @entries, slot, buffer: last.buffer, end: last.end(), left: last.count }
+}
 
 // Walks from the entry at `index` to the last. It's empty if `index` is the list's size.
-pub fn PackList.forward_from(self, index: Int) -> Forward {
+pub inline fn PackList.forward_from(self, index: Int) -> Forward {
   require 0 <= index <= @size()
 
-  Position { slot, offset, .. } = @entries.position_of(index)
-  Forward { entries: @entries, slot, bytes: @entries.block(slot).bytes(), offset }
+  Position { slot, in_block, offset, .. } = @entries.position_of(index)
+  found = @entries.block(slot)
+  start = found.start + offset
+  Forward { entries: @entries, slot, buffer: found.buffer, start, left: found.count - in_block }
 }
 
 // Walks from the entry before `index` to the first. It's empty if `index` is 0.
-pub fn PackList.backward_before(self, index: Int) -> Backward {
+pub inline fn PackList.backward_before(self, index: Int) -> Backward {
   require 0 <= index <= @size()
 
-  Position { slot, offset, .. } = @entries.position_of(index)
-  Backward { entries: @entries, slot, bytes: @entries.block(slot).bytes(), offset }
+  Position { slot, in_block, offset, .. } = @entries.position_of(index)
+  found = @entries.block(slot)
+  Backward {
+    entries: @entries,
+    slot,
+    buffer: found.buffer,
+    end: found.start + offset,
+    left: in_block,
+  }
 }
 
 pub Forward is Iterator {
   inline fn next(edit self) -> Value? {
-    if @offset == @bytes.size {
-      @slot = try @entries.after(@slot)
-      @bytes = @entries.block(@slot).bytes()
-      @offset = 0
+    if @left <= 0 {
+      :many(blocks) = @entries else return none
+      @slot = try walk_on(blocks.value, @slot)
+      next = blocks.block(@slot)
+      (@buffer, @start, @left) = (next.buffer, next.start, next.count)
     }
 
-    (item, size) = entry.read(@bytes, @offset)
-    @offset += size
+    (item, size) = entry.read(@buffer, @start)
+    @start += size
+    @left -= 1
     item
   }
 }
 
 pub Backward is Iterator {
   inline fn next(edit self) -> Value? {
-    if @offset == 0 {
-      @slot = try @entries.before(@slot)
-      @bytes = @entries.block(@slot).bytes()
-      @offset = @bytes.size
+    if @left <= 0 {
+      :many(blocks) = @entries else return none
+      @slot = try walk_back(blocks.value, @slot)
+      next = blocks.block(@slot)
+      (@buffer, @end, @left) = (next.buffer, next.end(), next.count)
     }
 
-    @offset -= entry.size_before(@bytes, @offset)
-    entry.read(@bytes, @offset).0
+    @end -= entry.size_before(@buffer, @end)
+    @left -= 1
+    entry.read(@buffer, @end).0
   }
+}
+
+// These two return the block that a walk comes to next, and start to fetch the one beyond it.
+fn walk_on(blocks: Chain, slot: Slot) -> Slot? {
+  hint.no_inline()
+  next = try blocks.after(slot)
+  if blocks.after(next) is some(beyond) { blocks.block(beyond).prefetch_all() }
+  next
+}
+
+fn walk_back(blocks: Chain, slot: Slot) -> Slot? {
+  hint.no_inline()
+  next = try blocks.before(slot)
+  if blocks.before(next) is some(beyond) { blocks.block(beyond).prefetch_all() }
+  next
 }
