@@ -103,9 +103,16 @@ pub fn Block.insert(edit self, offset: Size, item: Value) {
   entry.write(edit @buffer[@start + offset..@start + offset + size], item)
 }
 
-// These two add a common entry at an end, if the free bytes there can take it, and say whether they
-// did. An integer is written as a whole word, whose other bytes fall on free ones.
-pub inline fn Block.try_push_int(edit self, side: Side, number: Int) -> Bool {
+// Adds a common entry at an end, if the free bytes there can take it, and says whether it did.
+pub inline fn Block.try_push(edit self, side: Side, item: Value) -> Bool {
+  match item {
+    :int(number) => @try_push_int(side, number)
+    :string(text) => @try_push_string(side, text)
+  }
+}
+
+// The entry is written as a whole word, whose other bytes fall on free ones.
+inline fn Block.try_push_int(edit self, side: Side, number: Int) -> Bool {
   tested claim is_pushed_if(result, old @bytes(), @bytes(), side, :int(number))
 
   if not 0 <= number < entry.word_integer_limit { return false }
@@ -127,7 +134,7 @@ pub inline fn Block.try_push_int(edit self, side: Side, number: Int) -> Bool {
   true
 }
 
-pub inline fn Block.try_push_string(edit self, side: Side, text: [u8]) -> Bool {
+inline fn Block.try_push_string(edit self, side: Side, text: [u8]) -> Bool {
   tested claim is_pushed_if(result, old @bytes(), @bytes(), side, :string(text))
 
   if text.size > entry.max_short_length { return false }
@@ -276,13 +283,13 @@ pub fn Block.splice(edit self, offset: Size, count: Size, added: Block) -> Block
   removed
 }
 
-// Moves the entries from `index` on to a new block. Only the shorter part is copied.
-pub fn Block.split_off(edit self, index: Int) -> Block {
-  require 0 < index < @count
+// Moves the entries from `index`, which is at `offset`, on to a new block. Only the shorter part is
+// copied.
+pub fn Block.split_off(edit self, index: Int, offset: Size) -> Block {
+  require 0 < index < @count, offset <= @size()
 
   tested claim @bytes() + result.bytes() == old @bytes()
 
-  offset = @offset_of(index)
   if 2 * offset < @size() {
     first = block_of_bytes(@bytes()[..offset], u16(index), @limit)
     @resize_range(0, offset, 0, @count - first.count)

@@ -43,11 +43,7 @@ test "a quick push gives the bytes that an insert does, or changes nothing" {
     buffer = concat([List.filled(free - spare, u8(9)), [1, 2], List.filled(spare, u8(9))])
     var quick = Block { buffer, start: u16(free) - spare, spare, count: 1, limit: 300 }
     var plain = copy quick
-    did_push = match item {
-      :int(number) => quick.try_push_int(side, number)
-      :string(bytes) => quick.try_push_string(side, bytes)
-    }
-
+    did_push = quick.try_push(side, item)
     if did_push {
       plain.insert(if side is :front { 0 } else { 2 }, item)
     }
@@ -102,7 +98,7 @@ test "joining undoes splitting" {
   whole = block_of(64, [:int(1), :string("ab"), :int(-1), :int(300)])
   var block = copy whole
   index = each(1..4)
-  rest = block.split_off(index)
+  rest = block.split_off(index, block.offset_of(index))
   expect block.count == index and rest.bytes() == whole.bytes()[whole.offset_of(index)..]
   block.append(rest)
   expect block.bytes() == whole.bytes() and block.count == 4

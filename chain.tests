@@ -6,7 +6,9 @@ fn labeled_block(label: Int, count: Int) -> Block {
 }
 
 type Count = Int where 1 <= it <= 3
-type Step = insert(u8, Count) | remove(u8) | grow(u8) | rotate(u8)
+type Step = insert(u8, Count) | remove(u8) | grow(u8) | rotate(u8) | move(u8, u8, u8)
+
+fn entries_in(blocks: [Block]) -> Int { blocks.sum(each => Int(each.count)) }
 
 // Returns the slots in order, and checks that walking back visits the same ones.
 fn slots_of(chain: Chain) -> List<Slot> {
@@ -51,7 +53,7 @@ test "a chain agrees with a plain list of blocks" (steps: List<Step>) {
     match step {
       :insert(pick, count) => {
         at = Int(pick) % (model.size + 1)
-        chain.insert_block(model[..at].sum(each => Int(each.count)), labeled_block(label, count))
+        chain.insert_block(entries_in(model[..at]), labeled_block(label, count))
         model.insert(at, labeled_block(label, count))
       }
       :remove(pick) => if model.size > 0 {
@@ -60,17 +62,35 @@ test "a chain agrees with a plain list of blocks" (steps: List<Step>) {
       }
       :grow(pick) => if model.size > 0 and model[Int(pick) % model.size].accepts(2) {
         at = Int(pick) % model.size
-        chain.edit_block(slots_of(chain)[at], (edit target) => target.insert(0, :int(0)))
+        chain.edit_block(slots_of(chain)[at], (edit target) => target.insert(0, 0, :int(0)))
         model[at].insert(0, :int(0))
       }
       :rotate(pick) => {
         at = Int(pick) % (model.size + 1)
-        var rest = chain.split_off(model[..at].sum(each => Int(each.count)))
+        index = entries_in(model[..at])
+        var rest = chain.splice(index, chain.count - index, Chain.new(64, group_limit: 4))
         expect_matches(chain, model[..at])
         expect_matches(rest, model[at..])
-        rest.append(chain)
+        expect_matches(rest.splice(rest.count, 0, chain), [])
         chain = rest
         model.rotate_left(at)
+      }
+      :move(pick, length, target) => {
+        first = Int(pick) % (model.size + 1)
+        end = first + Int(length) % (model.size - first + 1)
+        blocks = copy model[first..end]
+        moved = chain.splice(
+          entries_in(model[..first]),
+          entries_in(blocks),
+          Chain.new(64, group_limit: 4),
+        )
+
+        model.remove_range(first, end)
+        expect_matches(moved, blocks)
+        expect_matches(chain, model)
+        at = Int(target) % (model.size + 1)
+        expect_matches(chain.splice(entries_in(model[..at]), 0, moved), [])
+        model.replace_range(at, at, blocks)
       }
     }
 

@@ -4,9 +4,10 @@
 // Most edits stay inside one block, and move the position by hand. The few that split or join
 // blocks find it again by its index.
 
-import ./block { Block, Side }
+import ./block { Block }
 import ./chain { Chain, Slot }
 import ./entry
+import ./marked { Marked }
 import ./value { Value }
 
 // Where an entry is, or the end of the list. It has an index in the list and one in its block. Only
@@ -18,7 +19,9 @@ pub fn position_of(blocks: Chain, index: Int) -> Position {
 
   if index == 0 { return Position {} }
   (slot, in_block) = blocks.locate(index)
-  Position { index, slot, in_block, offset: blocks.block(slot).offset_of(in_block) }
+  found = blocks.marked(slot)
+  found.prefetch_near(in_block)
+  Position { index, slot, in_block, offset: found.offset_of(in_block) }
 }
 
 // Moves a position that's at the end of a block to the start of the next, if there is one.
@@ -26,16 +29,6 @@ pub fn skip_block_end(blocks: Chain, edit position: Position) {
   if position.offset < blocks.block(position.slot).size() { return }
   slot = blocks.after(position.slot) else return
   position = Position { index: position.index, slot }
-}
-
-// Adds an entry to the first or the last block, if its free bytes can take it, and says whether it
-// did.
-pub inline fn try_push(edit blocks: Chain, side: Side, item: Value) -> Bool {
-  slot = if side is :front { Slot {} } else { blocks.last_slot() }
-  blocks.edit_block(slot, (edit target) => match item {
-    :int(number) => target.try_push_int(side, number)
-    :string(text) => target.try_push_string(side, text)
-  })
 }
 
 // Inserts an entry before the position, which stays with the entry that it was on.
@@ -46,13 +39,16 @@ pub fn insert(edit blocks: Chain, edit position: Position, item: Value) {
     if position.offset == 0
         and blocks.before(position.slot) is some(previous)
         and blocks.block(previous).accepts(size) {
-      blocks.edit_block(previous, (edit target) => target.insert(target.size(), item))
+      blocks.edit_block(previous, (edit target) => append_to(edit target, item))
       position.index += 1
       return
     }
 
     if blocks.block(position.slot).accepts(size) {
-      blocks.edit_block(position.slot, (edit target) => target.insert(position.offset, item))
+      blocks.edit_block(
+        position.slot,
+        (edit target) => target.insert(position.in_block, position.offset, item),
+      )
       position.index += 1
       position.in_block += 1
       position.offset += size
@@ -69,7 +65,10 @@ pub fn replace(edit blocks: Chain, edit position: Position, item: Value) {
   require position.index < blocks.count
 
   index = position.index
-  if blocks.edit_block(position.slot, (edit target) => target.replace(position.offset, item)) {
+  if blocks.edit_block(
+    position.slot,
+    (edit target) => target.replace(position.in_block, position.offset, item),
+  ) {
     if sparse_pair(blocks, position.slot) is none { return }
     join_sparse(edit blocks, index)
   } else {
@@ -84,16 +83,69 @@ pub fn replace(edit blocks: Chain, edit position: Position, item: Value) {
 pub fn remove(edit blocks: Chain, edit position: Position) {
   require position.index < blocks.count
 
-  blocks.edit_block(position.slot, (edit target) => target.remove(position.offset))
-  if blocks.block(position.slot).count == 0 {
-    _ = blocks.remove_block(position.slot)
-  } else if sparse_pair(blocks, position.slot) is none {
+  blocks.edit_block(
+    position.slot,
+    (edit target) => target.remove(position.in_block, position.offset),
+  )
+  if mend_after_removal(edit blocks, position.slot, position.index) {
+    position = position_of(blocks, position.index)
+  } else {
     skip_block_end(blocks, edit position)
+  }
+}
+
+// These three edit by index. Each starts to fetch the block's bytes as soon as it knows which, and
+// does what it can without them while they arrive.
+pub inline fn insert_at(edit blocks: Chain, index: Int, item: Value) {
+  (slot, in_block) = blocks.locate(index)
+  blocks.marked(slot).prefetch_for_edit(in_block)
+  stored = item.stored()
+  if in_block > 0 and blocks.block(slot).accepts(entry.size_of(stored)) {
+    blocks.edit_block_by(slot, 1, (edit target) => {
+      target.insert(in_block, target.offset_of(in_block), stored)
+    })
+
     return
   }
 
-  join_sparse_around(edit blocks, position.index)
-  position = position_of(blocks, position.index)
+  var position = position_of(blocks, index)
+  insert(edit blocks, edit position, stored)
+}
+
+pub inline fn replace_at(edit blocks: Chain, index: Int, item: Value) {
+  (slot, in_block) = blocks.locate(index)
+  blocks.marked(slot).prefetch_for_edit(in_block)
+  stored = item.stored()
+  var position = Position { index, slot, in_block, offset: blocks.marked(slot).offset_of(in_block) }
+  replace(edit blocks, edit position, stored)
+}
+
+pub inline fn remove_at(edit blocks: Chain, index: Int) {
+  var slot = Slot {}, in_block = 0
+  if index > 0 {
+    (slot, in_block) = blocks.locate(index)
+    blocks.marked(slot).prefetch_for_edit(in_block)
+  }
+
+  blocks.edit_block_by(
+    slot,
+    -1,
+    (edit target) => target.remove(in_block, target.offset_of(in_block)),
+  )
+  _ = mend_after_removal(edit blocks, slot, index)
+}
+
+// Drops a block that a removal has emptied, or joins one that it has left sparse. Says whether any
+// blocks have changed.
+inline fn mend_after_removal(edit blocks: Chain, slot: Slot, index: Size) -> Bool {
+  if blocks.block(slot).count == 0 {
+    _ = blocks.remove_block(slot)
+  } else if sparse_pair(blocks, slot) is none {
+    return false
+  }
+
+  join_sparse_around(edit blocks, index)
+  true
 }
 
 // Swaps `count` entries at the position for those of another chain, and returns the old ones. The
@@ -110,31 +162,38 @@ pub fn splice(
   split_at(edit blocks, start)
   split_at(edit blocks, start + count)
 
-  tail = blocks.split_off(start + count)
-  var removed = blocks.split_off(start)
+  end = start + added.count
+  var removed = blocks.splice(start, count, added)
   join_sparse_around(edit removed, 0)
   join_sparse_around(edit removed, count)
-
-  end = start + added.count
-  blocks.append(added)
-  blocks.append(tail)
   join_sparse_around(edit blocks, start)
   join_sparse_around(edit blocks, end)
   position = position_of(blocks, end)
   removed
 }
 
+fn append_to(edit target: Marked, item: Value) {
+  target.insert(target.block.count, target.block.size(), item)
+}
+
 fn split_and_insert(edit blocks: Chain, index: Size, item: Value) {
   size = entry.size_of(item)
   split_at(edit blocks, index)
   if slot_with_room(blocks, index - 1, size) is some(slot) {
-    blocks.edit_block(slot, (edit target) => target.insert(target.size(), item))
+    blocks.edit_block(slot, (edit target) => append_to(edit target, item))
   } else if slot_with_room(blocks, index, size) is some(slot) {
-    blocks.edit_block(slot, (edit target) => target.insert(0, item))
+    blocks.edit_block(slot, (edit target) => target.insert(0, 0, item))
   } else {
     var alone = Block.new(blocks.block_limit)
     alone.insert(0, item)
     blocks.insert_block(index, alone)
+
+    // A neighbor that has been filled by pushes has no marks yet.
+    for beside in [index - 1, index + 1] {
+      if 0 <= beside < blocks.count {
+        blocks.edit_block(blocks.locate(beside).0, (edit target) => target.refresh())
+      }
+    }
   }
 
   // Either half of the block that was split may now be sparse.

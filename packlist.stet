@@ -50,12 +50,19 @@ pub fn PackList.is_empty(self) -> Bool { @size() == 0 }
 // Returns the entry at an index, or none if it's out of range. This walks part of a block, so to
 // visit many entries in order, use a walk or a cursor.
 pub fn PackList.get(self, index: Int) -> Value? {
-  if 0 <= index < @size() { @entries.value_at(@entries.position_of(index)) } else { none }
+  if 0 <= index < @size() { @entries.get(index) } else { none }
 }
 
-pub fn PackList.first(self) -> Value? { @get(0) }
+pub inline fn PackList.first(self) -> Value? {
+  found = @entries.block(Slot {})
+  if found.count == 0 { none } else { entry.read(found.buffer, found.start).0 }
+}
 
-pub fn PackList.last(self) -> Value? { @get(@size() - 1) }
+pub inline fn PackList.last(self) -> Value? {
+  found = @entries.block(@entries.last_slot())
+  if found.count == 0 { return none }
+  entry.read(found.buffer, found.end() - entry.size_before(found.buffer, found.end())).0
+}
 
 pub inline fn PackList.push_front(edit self, item: Value) {
   @anchor.prefetch(0)
@@ -77,8 +84,7 @@ pub fn PackList.insert(edit self, index: Int, item: Value) {
 pub fn PackList.replace(edit self, index: Int, item: Value) {
   require 0 <= index < @size()
 
-  var position = @entries.position_of(index)
-  @entries.replace(edit position, item)
+  @entries.replace_at(index, item)
 }
 
 pub inline fn PackList.remove(edit self, index: Int) {

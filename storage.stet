@@ -51,6 +51,21 @@ pub fn Storage.position_of(self, index: Int) -> Position {
   }
 }
 
+// Returns the entry at an index, which has to be in range.
+pub fn Storage.get(self, index: Int) -> Value {
+  from self
+
+  match self {
+    :one(only) => entry.read(only.buffer, only.start + only.offset_of(index)).0
+    :many(blocks) => {
+      (slot, in_block) = blocks.locate(index)
+      found = blocks.marked(slot)
+      found.prefetch_near(in_block)
+      entry.read(found.block.buffer, found.block.start + found.offset_of(in_block)).0
+    }
+  }
+}
+
 pub fn Storage.value_at(self, position: Position) -> Value {
   from self
 
@@ -69,30 +84,47 @@ pub inline fn Storage.push(edit self, side: Side, item: Value) {
   number = match item {
     :int(number) => number
     :string(text) => value.printed_integer(text) else {
-      if edit self is :one(only) and only.try_push_string(side, text) { return }
-      @push_stored(side, :string(text))
+      if not @try_push(side, :string(text)) { @push_stored(side, :string(text)) }
       return
     }
   }
 
-  if edit self is :one(only) and only.try_push_int(side, number) { return }
-  @push_stored(side, :int(number))
+  if not @try_push(side, :int(number)) { @push_stored(side, :int(number)) }
+}
+
+inline fn Storage.try_push(edit self, side: Side, stored: Value) -> Bool {
+  match edit self {
+    :one(only) => only.try_push(side, stored)
+    :many(blocks) => blocks.try_push(side, stored)
+  }
 }
 
 fn Storage.push_stored(edit self, side: Side, stored: Value) {
   hint.no_inline()
-  match edit self {
-    :one(only) => if only.push(side, stored) { return }
-    :many(blocks) => if edits.try_push(edit blocks.value, side, stored) { return }
-  }
-
+  if edit self is :one(only) and only.push(side, stored) { return }
   @insert_at(if side is :front { 0 } else { @count() }, stored)
 }
 
 pub fn Storage.insert_at(edit self, index: Int, item: Value) {
   hint.no_inline()
+  if self is :many(_) {
+    @edit_chain((edit blocks) => edits.insert_at(edit blocks, index, item))
+    return
+  }
+
   var position = @position_of(index)
   @insert(edit position, item)
+}
+
+pub fn Storage.replace_at(edit self, index: Int, item: Value) {
+  hint.no_inline()
+  if self is :many(_) {
+    @edit_chain((edit blocks) => edits.replace_at(edit blocks, index, item))
+    return
+  }
+
+  var position = @position_of(index)
+  @replace(edit position, item)
 }
 
 pub inline fn Storage.remove_at(edit self, index: Int) {
@@ -109,8 +141,12 @@ pub inline fn Storage.remove_at(edit self, index: Int) {
 
 fn Storage.find_and_remove(edit self, index: Int) {
   hint.no_inline()
-  var position = @position_of(index)
-  @remove(edit position)
+  if edit self is :one(only) {
+    only.remove(only.offset_of(index))
+    return
+  }
+
+  @edit_chain((edit blocks) => edits.remove_at(edit blocks, index))
 }
 
 // These four move the position as those in edits.stet do.

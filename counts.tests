@@ -1,0 +1,59 @@
+type Count = Int where 1 <= it <= 9
+type Step = add(u8, Count) | insert(u8, Count) | remove(u8) | splice(u8, u8, List<Count>)
+
+fn counts_of(model: [Int], origin: Int) -> Counts {
+  var counts = Counts { origin }
+  for part, count in model { counts.insert(part, count) }
+  counts
+}
+
+fn expect_matches(counts: Counts, model: [Int]) {
+  var start = 0
+  for part, count in model {
+    expect counts.start_of(part) == start
+    last = if part == model.size - 1 { start + count } else { start + count - 1 }
+    for index in [start, last] {
+      for guess in [0, counts.guess(index), model.size - 1] {
+        expect counts.search_from(guess, index) == (part, index - start)
+      }
+    }
+
+    start += count
+  }
+
+  expect counts.total() == start and counts.ends.size == model.size
+}
+
+test "running totals agree with plain counts, even where their scale wraps" (steps: List<Step>) {
+  origin = each(0, Int.max_value() - 10, Int.min_value() + 3)
+  var model: List<Int> = [2, 1, 3]
+  var counts = counts_of(model, origin)
+  for step in steps {
+    match step {
+      :add(pick, count) => if model.size > 0 {
+        part = Int(pick) % model.size
+        counts.add(part, count - model[part])
+        model[part] = count
+      }
+      :insert(pick, count) => {
+        part = Int(pick) % (model.size + 1)
+        counts.insert(part, count)
+        model.insert(part, count)
+      }
+      :remove(pick) => if model.size > 0 {
+        part = Int(pick) % model.size
+        counts.remove(part)
+        model.remove(part)
+      }
+      :splice(pick, length, drawn) => {
+        first = Int(pick) % (model.size + 1)
+        end = first + Int(length) % (model.size - first + 1)
+        added = drawn.map(count => Int(count))
+        expect_matches(counts.splice(first, end, counts_of(added, -7)), model[first..end])
+        model.replace_range(first, end, added)
+      }
+    }
+
+    expect_matches(counts, model)
+  }
+}
