@@ -65,9 +65,10 @@ pub fn Block.accepts(self, size: Size) -> Bool { @count == 0 or @size() + size <
 
 // Whether two neighbors are sparse enough to be joined. The spare quarter keeps an entry that comes
 // and goes from splitting and joining them each time.
-pub fn Block.should_join(self, next: Block) -> Bool {
-  4 * (@size() + next.size()) <= 3 * Int(@limit)
-}
+pub inline fn Block.should_join(self, next: Block) -> Bool { next.size() < @size_to_stay_apart() }
+
+// The fewest bytes that a neighbor can have without the two being joined.
+pub inline fn Block.size_to_stay_apart(self) -> Int { 3 * Int(@limit) / 4 + 1 - @size() }
 
 // Returns the offset of the entry at `index`, by walking from the end that's quicker. A step back
 // takes one load and a step forward two, so the choice isn't made halfway.
@@ -239,6 +240,31 @@ pub fn Block.remove(edit self, offset: Size) {
   )
 
   @resize_range(offset, entry.size_after(@bytes(), offset), 0, @count - 1)
+}
+
+// Removes `size` bytes at an offset, which stand for `count` entries.
+pub fn Block.remove_range(edit self, offset: Size, size: Size, count: Size) {
+  require offset + size <= @size(), count <= @count, @size() - size <= @limit
+
+  tested claim only_range_changed(old @bytes(), @bytes(), offset, size, 0)
+
+  @resize_range(offset, size, 0, u16(@count - count))
+}
+
+// Copies the entry at `start` in the buffer to the other side of the `gap` unused bytes before it.
+pub inline fn Block.copy_across_gap(edit self, start: Int, size: Size, gap: Int) {
+  require gap > 0
+
+  tested claim @buffer[..start - gap] == (old @buffer)[..start - gap]
+  tested claim @buffer[start - gap..start - gap + size] == (old @buffer)[start..start + size]
+  tested claim @buffer[start + size..] == (old @buffer)[start + size..]
+
+  // A copy of a fixed size takes no branch on the entry's, and its extra bytes land in the gap.
+  if size <= 32 and gap >= 32 and start + 32 <= @buffer.size {
+    @buffer.copy32(start, start - gap)
+  } else {
+    @buffer.copy_items(start, start - gap, size)
+  }
 }
 
 // Removes the entry at an end and returns true, unless the buffer would then have to shrink.

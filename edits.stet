@@ -4,6 +4,7 @@
 // Most edits stay inside one block, and move the position by hand. The few that split or join
 // blocks find it again by its index.
 
+import hint
 import ./block { Block }
 import ./chain { Chain, Slot }
 import ./entry
@@ -215,6 +216,18 @@ fn split_at(edit blocks: Chain, index: Size) {
   if in_block == 0 { return }
   rest = blocks.edit_block(slot, (edit target) => target.split_off(in_block))
   blocks.insert_block(index, rest)
+}
+
+// Returns the most bytes that a block can lose and be neither empty nor sparse beside a neighbor.
+pub fn removable_bytes(blocks: Chain, slot: Slot) -> Int {
+  hint.no_inline()
+  var kept = 1
+  if blocks.before(slot) is some(previous) {
+    kept = max(kept, blocks.block(previous).size_to_stay_apart())
+  }
+
+  if blocks.after(slot) is some(next) { kept = max(kept, blocks.block(next).size_to_stay_apart()) }
+  blocks.block(slot).size() - kept
 }
 
 // Returns a block and one of its neighbors, in order, if the two should be joined.

@@ -123,6 +123,34 @@ pub inline fn Marked.remove(edit self, index: Int, offset: Size) {
   }
 }
 
+// While a cursor has a gap open, the marks before it are out of date, and nothing reads them.
+pub inline fn Marked.copy_across_gap(edit self, start: Int, size: Size, gap: Int) {
+  @block.copy_across_gap(start, size, gap)
+}
+
+// Removes a gap of `size` bytes, which `count` entries have left. They were somewhere among the
+// last `first_left` entries, and before the last `left`. A mark in that stretch moves to the gap.
+pub fn Marked.close_gap(
+  edit self,
+  offset: Size,
+  size: Size,
+  count: Size,
+  first_left: Int,
+  left: Int,
+) {
+  @block.remove_range(offset, size, count)
+  at_gap = left * one_entry + @block.size() - offset
+  for edit mark in @marks {
+    if mark >= first_left * one_entry {
+      mark = Mark(mark - count * one_entry - size)
+    } else if mark > at_gap {
+      mark = Mark(at_gap)
+    }
+  }
+
+  @refresh()
+}
+
 pub fn Marked.split_off(edit self, index: Int) -> Block {
   @block.prefetch_all()
   rest = @block.split_off(index, @offset_of(index))

@@ -104,7 +104,7 @@ pub fn PackList.splice(
 
   var cursor = @open_cursor(index)
   removed = cursor.splice(count, added)
-  @entries = take cursor.entries
+  @close_cursor(cursor)
   removed
 }
 

@@ -1,3 +1,4 @@
+import random
 import sim
 import ./samples { Sample, expect_sound_blocks }
 
@@ -174,6 +175,43 @@ test "a list keeps its entries when the work with a cursor fails" {
   expect list.with_cursor(2, (edit cursor) => cursor.is_at_end())
 }
 
+// Returns the list that closing the cursor would give, and leaves its gap open.
+fn list_so_far(cursor: Cursor) -> PackList {
+  var list = PackList.new()
+  list.close_cursor(Cursor { entries: copy cursor.entries, place: cursor.place, gap: cursor.gap })
+  list
+}
+
+test "a cursor's pass leaves the same entries and blocks as removals by index" (
+  samples: List<Sample>,
+  seed: u16,
+) {
+  var rng = random.new(seed), model = List<Text>()
+  for _ in 0..4 {
+    for sample in samples + [:short(5), :tiny] { model.push(sample.text(model.size)) }
+  }
+
+  var by_cursor = list_of(model, each(8, 100, 400, 2048))
+  var by_index = copy by_cursor
+  odds = each(2, 5)
+  by_cursor.with_cursor(0, (edit cursor) => {
+    while cursor.value() is some(item) {
+      index = cursor.index()
+      expect item.bytes() == model[index].bytes
+      if rng.below(odds) == 0 {
+        cursor.move_next()
+      } else {
+        cursor.remove()
+        by_index.remove(index)
+        model.remove(index)
+      }
+    }
+  })
+
+  expect_matches(by_cursor, model)
+  expect by_cursor.blocks() == by_index.blocks()
+}
+
 type CursorStep =
   | next
   | previous
@@ -231,7 +269,7 @@ test "a cursor agrees with an index into a plain list" (
 
       expect cursor.index() == index and cursor.size() == model.size
       expect cursor.value()?.bytes() == model.get(index).map(text => copy text.bytes)
-      expect_matches(PackList { entries: copy cursor.entries }, model)
+      expect_matches(list_so_far(cursor), model)
     }
   })
 

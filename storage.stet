@@ -18,7 +18,7 @@ pub inline fn Storage.count(self) -> Size {
   }
 }
 
-pub fn Storage.block_limit(self) -> Limit {
+pub inline fn Storage.block_limit(self) -> Limit {
   match self {
     :one(only) => only.limit
     :many(blocks) => blocks.block_limit
@@ -66,15 +66,8 @@ pub fn Storage.get(self, index: Int) -> Value {
   }
 }
 
-pub fn Storage.value_at(self, position: Position) -> Value {
-  from self
-
-  found = @block(position.slot)
-  entry.read(found.buffer, found.start + position.offset).0
-}
-
 // Moves all the entries out, and leaves an empty list with the same limit.
-pub fn Storage.take_all(edit self) -> Storage {
+pub inline fn Storage.take_all(edit self) -> Storage {
   replace(edit self, :one(Block.new(@block_limit())))
 }
 
@@ -198,6 +191,40 @@ pub fn Storage.splice(
   removed = edits.splice(edit blocks, edit position, count, added.into_chain())
   self = storage_of(blocks)
   storage_of(removed)
+}
+
+// These three serve a cursor's gap. The first says how many bytes a block can lose before it has to
+// be dropped or joined.
+pub inline fn Storage.removable_bytes(self, slot: Slot) -> Int {
+  match self {
+    :one(only) => only.size()
+    :many(blocks) => edits.removable_bytes(blocks.value, slot)
+  }
+}
+
+pub inline fn Storage.copy_across_gap(edit self, slot: Slot, start: Int, size: Size, gap: Int) {
+  match edit self {
+    :one(only) => only.copy_across_gap(start, size, gap)
+    :many(blocks) =>
+      blocks.edit_block(slot, (edit target) => target.copy_across_gap(start, size, gap))
+  }
+}
+
+pub inline fn Storage.close_gap(
+  edit self,
+  slot: Slot,
+  offset: Size,
+  size: Size,
+  count: Size,
+  first_left: Int,
+  left: Int,
+) {
+  match edit self {
+    :one(only) => only.remove_range(offset, size, count)
+    :many(blocks) => blocks.edit_block(slot, (edit target) => {
+      target.close_gap(offset, size, count, first_left, left)
+    })
+  }
 }
 
 // Makes a change to the entries as a chain, and goes back to a bare block if one is enough.
