@@ -55,15 +55,22 @@ fn set_field(edit list: PackList, key: Value, item: Value) -> Bool {
   })
 }
 
+// Returns random lists, each with a key that it was given as it grew, and may still have.
+fn any_searches(order: [u32], values: Traffic, edit rng: random.Rng) -> List<(u32, Value)> {
+  List.filled_by(short_lists, _ => {
+    turn = rng.below(order.size)
+    (order[turn], values.get(turn).stored())
+  })
+}
+
 fn run_short_lists(values: Traffic) {
   var rng = random.new(1), order = List<u32>()
   order.reserve_exact(17 * short_lists)
   for at in 0..short_lists { order.grow_by(1 + rng.below(32), u32(at)) }
   rng.shuffle(edit order)
 
-  var meter = Meter.new(), keys = List.filled(short_lists, u32(0))
-  for turn, at in order { keys[at] = u32(turn) }
-
+  searches = any_searches(order, values, edit rng)
+  var meter = Meter.new()
   var lists = List.filled_by(short_lists, _ => PackList.new())
   meter.time("grow", order.size, () => {
     for turn, at in order { lists[at].push_back(values.get(turn)) }
@@ -89,10 +96,8 @@ fn run_short_lists(values: Traffic) {
   meter.time("walk backward", order.size, () => lists.sum(backward_weight))
   meter.time("search and replace", short_lists, () => {
     var found = 0
-    for turn in 0..short_lists {
-      at = rng.below(short_lists)
-      key = if turn % 2 == 0 { values.get(keys[at]) } else { values.get(turn) }
-      found += Int(set_field(edit lists[at], key.stored(), values.get(turn + 1)))
+    for turn, (at, key) in searches {
+      found += Int(set_field(edit lists[at], key, values.get(turn)))
     }
 
     found
