@@ -267,8 +267,9 @@ pub inline fn Block.copy_across_gap(edit self, start: Int, size: Size, gap: Int)
   }
 }
 
-// Removes the entry at an end and returns true, unless the buffer would then have to shrink.
-pub inline fn Block.try_pop(edit self, side: Side) -> Bool {
+// Removes the entry at an end and returns true, unless fewer than `kept` bytes would be left, or
+// the buffer would have to shrink.
+pub inline fn Block.try_pop(edit self, side: Side, kept: Int = 0) -> Bool {
   require @count > 0
 
   tested claim match side {
@@ -281,7 +282,8 @@ pub inline fn Block.try_pop(edit self, side: Side) -> Bool {
     :back => entry.size_before(@buffer, @end())
   }
 
-  if room.is_wasteful(@buffer.size, @size() - size, @limit) { return false }
+  left = @size() - size
+  if left < kept or room.is_wasteful(@buffer.size, left, @limit) { return false }
   @count -= 1
   if side is :front { @start = u16(@start + size) } else { @spare = u16(@spare + size) }
   true

@@ -6,7 +6,6 @@
 import ./block { Block, Limit, Side }
 import ./counts { Counts }
 import ./marked { Marked }
-import ./value { Value }
 
 // Where a block is. Adding or removing a block may change the slots of others.
 pub data Slot { group: Size = 0, block: Size = 0 }
@@ -38,7 +37,7 @@ pub inline fn Chain.marked(self, slot: Slot) -> read Marked {
 
 pub inline fn Chain.block(self, slot: Slot) -> read Block { @marked(slot).block }
 
-pub fn Chain.after(self, slot: Slot) -> Slot? {
+pub inline fn Chain.after(self, slot: Slot) -> Slot? {
   if slot.block + 1 < @groups[slot.group].blocks.size {
     return Slot { group: slot.group, block: slot.block + 1 }
   }
@@ -46,7 +45,7 @@ pub fn Chain.after(self, slot: Slot) -> Slot? {
   if slot.group + 1 < @groups.size { Slot { group: slot.group + 1 } } else { none }
 }
 
-pub fn Chain.before(self, slot: Slot) -> Slot? {
+pub inline fn Chain.before(self, slot: Slot) -> Slot? {
   if slot.block > 0 { return Slot { group: slot.group, block: slot.block - 1 } }
   if slot.group == 0 { return none }
   Slot { group: slot.group - 1, block: @groups[slot.group - 1].blocks.size - 1 }
@@ -90,20 +89,25 @@ pub inline fn Chain.edit_block_by(edit self, slot: Slot, added: Int, change: fn(
   change(edit @groups[slot.group].blocks[slot.block])
 }
 
-// Adds an entry to the first or the last block if that's quick, and says whether it did.
-pub inline fn Chain.try_push(edit self, side: Side, item: Value) -> Bool {
+// Gives `change` the first or the last block. If it returns true, it has added this many entries.
+pub inline fn Chain.try_at_end(
+  edit self,
+  side: Side,
+  added: Int,
+  change: fn(edit Marked) -> Bool,
+) -> Bool {
   edit group = @groups[if side is :front { 0 } else { @groups.size - 1 }]
   edit target = group.blocks[if side is :front { 0 } else { group.blocks.size - 1 }]
-  if not target.try_push(side, item) { return false }
+  if not change(edit target) { return false }
   if side is :front {
-    group.counts.add_to_first(1)
-    @counts.add_to_first(1)
+    group.counts.add_to_first(added)
+    @counts.add_to_first(added)
   } else {
-    group.counts.add_to_last(1)
-    @counts.add_to_last(1)
+    group.counts.add_to_last(added)
+    @counts.add_to_last(added)
   }
 
-  @count += 1
+  @count += added
   true
 }
 

@@ -5,7 +5,7 @@
 // blocks find it again by its index.
 
 import hint
-import ./block { Block }
+import ./block { Block, Side }
 import ./chain { Chain, Slot }
 import ./entry
 import ./marked { Marked }
@@ -22,6 +22,18 @@ pub fn position_of(blocks: Chain, index: Int) -> Position {
   (slot, in_block) = blocks.locate(index)
   found = blocks.marked(slot)
   found.prefetch_near(in_block)
+  Position { index, slot, in_block, offset: found.offset_of(in_block) }
+}
+
+// Does the same for the start of a walk, and starts to fetch the walk's first entries too.
+pub inline fn position_for_walk(blocks: Chain, index: Int, toward: Side) -> Position {
+  (slot, in_block) = blocks.locate(index)
+  found = blocks.marked(slot)
+  if not found.prefetch_for_walk(in_block, toward) {
+    beside = if toward is :back { blocks.after(slot) } else { blocks.before(slot) }
+    if beside is some(next) { blocks.block(next).prefetch_all() }
+  }
+
   Position { index, slot, in_block, offset: found.offset_of(in_block) }
 }
 
@@ -133,7 +145,20 @@ pub inline fn remove_at(edit blocks: Chain, index: Int) {
     -1,
     (edit target) => target.remove(in_block, target.offset_of(in_block)),
   )
-  _ = mend_after_removal(edit blocks, slot, index)
+
+  // A queue that has used up its first block will soon want the one that's now second.
+  if mend_after_removal(edit blocks, slot, index) and index == 0 and blocks.has_several_blocks() {
+    blocks.block(blocks.after(Slot {}) else panic("there are several")).prefetch_all()
+  }
+}
+
+// Removes the first or the last entry if no block has to change but its own, and says whether it
+// did.
+pub inline fn try_pop(edit blocks: Chain, side: Side) -> Bool {
+  next = if side is :front { blocks.after(Slot {}) } else { blocks.before(blocks.last_slot()) }
+  beside = next else return false
+  kept = max(1, blocks.block(beside).size_to_stay_apart())
+  blocks.try_at_end(side, -1, (edit target) => target.try_pop(side, kept))
 }
 
 // Drops a block that a removal has emptied, or joins one that it has left sparse. Says whether any

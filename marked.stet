@@ -8,6 +8,7 @@ import ./value { Value }
 
 const mark_count = 8
 const cache_line = 64
+const walk_lines = 7
 
 // A mark is a place between entries. Its high half counts the entries after it, and its low half
 // their bytes, so marks compare in order. A block holds at most 32,767 entries, so that fits.
@@ -63,6 +64,20 @@ pub inline fn Marked.prefetch_near(self, index: Int) {
   }
 }
 
+// Also fetches what a short walk toward that side will read next. Returns false if the walk may
+// leave the block.
+pub inline fn Marked.prefetch_for_walk(self, index: Int, toward: Side) -> Bool {
+  @prefetch_near(index)
+  near = @block.end() - (@mark_after(index) & (one_entry - 1))
+  for line in 0..walk_lines {
+    at = if toward is :back { near + line * cache_line } else { near - 1 - (4 + line) * cache_line }
+    @block.buffer.prefetch(at.clamp(@block.start, @block.end()))
+  }
+
+  reach = walk_lines * cache_line
+  if toward is :back { near + reach <= @block.end() } else { near - reach >= @block.start }
+}
+
 // Also fetches the shorter side of the block, which an edit there will move.
 pub inline fn Marked.prefetch_for_edit(self, index: Int) {
   @prefetch_near(index)
@@ -95,10 +110,16 @@ pub inline fn Marked.insert(edit self, index: Int, offset: Size, item: Value) {
   @block.insert(offset, item)
 }
 
+// A block that's being filled from the back does without marks until it's full.
 pub inline fn Marked.try_push(edit self, side: Side, item: Value) -> Bool {
-  // A block that's being filled from the back does without marks until it's full.
   if side is :back { @marks = no_marks }
   @block.try_push(side, item)
+}
+
+// So does one that's being emptied from either end.
+pub inline fn Marked.try_pop(edit self, side: Side, kept: Int) -> Bool {
+  @marks = no_marks
+  @block.try_pop(side, kept)
 }
 
 pub inline fn Marked.replace(edit self, index: Int, offset: Size, item: Value) -> Bool {

@@ -23,6 +23,7 @@ test "marks are spread evenly, and count from the end" {
 type Step =
   | insert(u8, Sample)
   | push(Side, Sample)
+  | pop(Side)
   | replace(u8, Sample)
   | remove(u8)
   | split_and_join(u8)
@@ -38,6 +39,7 @@ test "marks stay true through every edit" (steps: List<Step>) {
         marked.insert(index, marked.offset_of(index), sample.value(sample.text(label)))
       }
       :push(side, sample) => _ = marked.try_push(side, sample.value(sample.text(label)))
+      :pop(side) => if count > 0 { _ = marked.try_pop(side, 0) }
       :replace(pick, sample) => if count > 0 {
         index = Int(pick) % count
         expect marked.replace(index, marked.offset_of(index), sample.value(sample.text(label)))

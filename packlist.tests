@@ -9,6 +9,7 @@ pub fn expect_matches(list: PackList, model: [Text]) {
     == model.map(text => some(copy text.bytes))
   expect list.forward().map(item => item.bytes()) == model.map(text => copy text.bytes)
   expect list.backward().list() == list.forward().list().reversed()
+  expect list.first() == list.get(0) and list.last() == list.get(model.size - 1)
   expect list.get(-1) is none and list.get(model.size) is none
 
   usage = list.blocks()
@@ -86,6 +87,8 @@ type Step =
   | insert(u8, Sample)
   | replace(u8, Sample)
   | remove(u8)
+  | pop_front
+  | pop_back
 
 test "edits by index agree with a plain list" (steps: List<Step>) {
   var list = PackList.new(each(1, 8, 24, 200)), model = List<Text>()
@@ -111,6 +114,11 @@ test "edits by index agree with a plain list" (steps: List<Step>) {
       }
       :remove(pick) => if model.size > 0 {
         index = Int(pick) % model.size
+        model.remove(index)
+        list.remove(index)
+      }
+      :pop_front | :pop_back => if model.size > 0 {
+        index = if step is :pop_front { 0 } else { model.size - 1 }
         model.remove(index)
         list.remove(index)
       }

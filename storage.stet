@@ -51,6 +51,17 @@ pub fn Storage.position_of(self, index: Int) -> Position {
   }
 }
 
+pub fn Storage.position_for_walk(self, index: Int, toward: Side) -> Position {
+  hint.no_inline()
+  match self {
+    :one(only) => {
+      only.prefetch()
+      @position_of(index)
+    }
+    :many(blocks) => edits.position_for_walk(blocks.value, index, toward)
+  }
+}
+
 // Returns the entry at an index, which has to be in range.
 pub fn Storage.get(self, index: Int) -> Value {
   from self
@@ -88,7 +99,7 @@ pub inline fn Storage.push(edit self, side: Side, item: Value) {
 inline fn Storage.try_push(edit self, side: Side, stored: Value) -> Bool {
   match edit self {
     :one(only) => only.try_push(side, stored)
-    :many(blocks) => blocks.try_push(side, stored)
+    :many(blocks) => blocks.try_at_end(side, 1, (edit target) => target.try_push(side, stored))
   }
 }
 
@@ -121,15 +132,20 @@ pub fn Storage.replace_at(edit self, index: Int, item: Value) {
 }
 
 pub inline fn Storage.remove_at(edit self, index: Int) {
-  if edit self is :one(only) {
-    if index == 0 {
-      if only.try_pop(:front) { return }
-    } else if index == only.count - 1 and only.try_pop(:back) {
-      return
-    }
+  if index == 0 {
+    if @try_pop(:front) { return }
+  } else if index == @count() - 1 and @try_pop(:back) {
+    return
   }
 
   @find_and_remove(index)
+}
+
+inline fn Storage.try_pop(edit self, side: Side) -> Bool {
+  match edit self {
+    :one(only) => only.try_pop(side)
+    :many(blocks) => edits.try_pop(edit blocks.value, side)
+  }
 }
 
 fn Storage.find_and_remove(edit self, index: Int) {

@@ -34,7 +34,7 @@ pub inline fn PackList.backward(self) -> Backward {
 pub inline fn PackList.forward_from(self, index: Int) -> Forward {
   require 0 <= index <= @size()
 
-  Position { slot, in_block, offset, .. } = @entries.position_of(index)
+  Position { slot, in_block, offset, .. } = @entries.position_for_walk(index, :back)
   found = @entries.block(slot)
   start = found.start + offset
   Forward { entries: @entries, slot, buffer: found.buffer, start, left: found.count - in_block }
@@ -44,7 +44,7 @@ pub inline fn PackList.forward_from(self, index: Int) -> Forward {
 pub inline fn PackList.backward_before(self, index: Int) -> Backward {
   require 0 <= index <= @size()
 
-  Position { slot, in_block, offset, .. } = @entries.position_of(index)
+  Position { slot, in_block, offset, .. } = @entries.position_for_walk(index, :front)
   found = @entries.block(slot)
   Backward {
     entries: @entries,
