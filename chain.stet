@@ -78,14 +78,23 @@ pub inline fn Chain.edit_block<R>(edit self, slot: Slot, change: fn(edit Marked)
   old_count = Int(target.block.count)
   answer = change(edit target)
   added = Int(target.block.count) - old_count
-  if added != 0 { @recount(slot, added) }
+  if added != 0 {
+    // A cursor makes many edits in one group, and shouldn't pay for all the groups each time.
+    @groups[slot.group].counts.add(slot.block, added)
+    @counts.add_lazily(slot.group, added)
+    @count += added
+  }
+
   answer
 }
 
 // Does the same for a change that's known to add this many entries. The counts come first, since
 // they can be updated while the block's bytes are on their way from memory.
 pub inline fn Chain.edit_block_by(edit self, slot: Slot, added: Int, change: fn(edit Marked)) {
-  @recount(slot, added)
+  @groups[slot.group].counts.add(slot.block, added)
+  @counts.settle()
+  @counts.add(slot.group, added)
+  @count += added
   change(edit @groups[slot.group].blocks[slot.block])
 }
 
@@ -109,12 +118,6 @@ pub inline fn Chain.try_at_end(
 
   @count += added
   true
-}
-
-inline fn Chain.recount(edit self, slot: Slot, added: Int) {
-  @groups[slot.group].counts.add(slot.block, added)
-  @counts.add(slot.group, added)
-  @count += added
 }
 
 // Adds a block, whose first entry gets this index. The index has to lie between two blocks, or at

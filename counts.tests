@@ -1,5 +1,5 @@
 type Count = Int where 1 <= it <= 9
-type Step = add(u8, Count) | insert(u8, Count) | remove(u8) | splice(u8, u8, List<Count>)
+type Step = add(u8, Count, Bool) | insert(u8, Count) | remove(u8) | splice(u8, u8, List<Count>)
 
 fn counts_of(model: [Int], origin: Int) -> Counts {
   var counts = Counts { origin }
@@ -30,9 +30,10 @@ test "running totals agree with plain counts, even where their scale wraps" (ste
   var counts = counts_of(model, origin)
   for step in steps {
     match step {
-      :add(pick, count) => if model.size > 0 {
+      :add(pick, count, is_lazy) => if model.size > 0 {
         part = Int(pick) % model.size
-        counts.add(part, count - model[part])
+        added = count - model[part]
+        if is_lazy { counts.add_lazily(part, added) } else { counts.add(part, added) }
         model[part] = count
       }
       :insert(pick, count) => {

@@ -5,7 +5,7 @@
 // blocks find it again by its index.
 
 import hint
-import ./block { Block, Side }
+import ./block { Block, Limit, Side }
 import ./chain { Chain, Slot }
 import ./entry
 import ./marked { Marked }
@@ -42,6 +42,25 @@ pub fn skip_block_end(blocks: Chain, edit position: Position) {
   if position.offset < blocks.block(position.slot).size() { return }
   slot = blocks.after(position.slot) else return
   position = Position { index: position.index, slot }
+}
+
+// Adds an entry at an end. A block that can't take it is too full to join the one that does.
+pub fn push(edit blocks: Chain, side: Side, item: Value) {
+  if blocks.try_at_end(side, 1, (edit target) => target.push(side, item)) { return }
+
+  // The block may have been filled by pushes, and so have no marks yet.
+  full = if side is :front { Slot {} } else { blocks.last_slot() }
+  blocks.edit_block(full, (edit target) => target.refresh())
+  blocks.insert_block(
+    if side is :front { 0 } else { blocks.count },
+    alone(item, blocks.block_limit),
+  )
+}
+
+fn alone(item: Value, limit: Limit) -> Block {
+  var made = Block.new(limit)
+  made.insert(0, item)
+  made
 }
 
 // Inserts an entry before the position, which stays with the entry that it was on.
@@ -210,11 +229,9 @@ fn split_and_insert(edit blocks: Chain, index: Size, item: Value) {
   } else if slot_with_room(blocks, index, size) is some(slot) {
     blocks.edit_block(slot, (edit target) => target.insert(0, 0, item))
   } else {
-    var alone = Block.new(blocks.block_limit)
-    alone.insert(0, item)
-    blocks.insert_block(index, alone)
+    blocks.insert_block(index, alone(item, blocks.block_limit))
 
-    // A neighbor that has been filled by pushes has no marks yet.
+    // A neighbor that has been filled from one end has few marks, or none.
     for beside in [index - 1, index + 1] {
       if 0 <= beside < blocks.count {
         blocks.edit_block(blocks.locate(beside).0, (edit target) => target.refresh())

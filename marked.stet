@@ -116,6 +116,11 @@ pub inline fn Marked.try_push(edit self, side: Side, item: Value) -> Bool {
   @block.try_push(side, item)
 }
 
+pub inline fn Marked.push(edit self, side: Side, item: Value) -> Bool {
+  if side is :back { @marks = no_marks }
+  @block.push(side, item)
+}
+
 // So does one that's being emptied from either end.
 pub inline fn Marked.try_pop(edit self, side: Side, kept: Int) -> Bool {
   @marks = no_marks

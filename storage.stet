@@ -105,8 +105,12 @@ inline fn Storage.try_push(edit self, side: Side, stored: Value) -> Bool {
 
 fn Storage.push_stored(edit self, side: Side, stored: Value) {
   hint.no_inline()
-  if edit self is :one(only) and only.push(side, stored) { return }
-  @insert_at(if side is :front { 0 } else { @count() }, stored)
+  match edit self {
+    :one(only) => if not only.push(side, stored) {
+      @insert_at(if side is :front { 0 } else { @count() }, stored)
+    }
+    :many(blocks) => edits.push(edit blocks.value, side, stored)
+  }
 }
 
 pub fn Storage.insert_at(edit self, index: Int, item: Value) {
