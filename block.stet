@@ -329,6 +329,13 @@ pub fn Block.split_off(edit self, index: Int, offset: Size) -> Block {
   rest
 }
 
+// Gives back the room that was kept for growing.
+pub fn Block.make_snug(edit self) {
+  tested claim @bytes() == old @bytes()
+
+  if room.snug(@size(), @limit) < @buffer.size { self = block_of_bytes(@bytes(), @count, @limit) }
+}
+
 // Moves all the entries to a new block.
 pub fn Block.take_all(edit self) -> Block { replace(edit self, Block.new(@limit)) }
 

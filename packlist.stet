@@ -36,9 +36,11 @@ pub fn PackList.new(block_limit: BlockLimit = default_block_limit) -> PackList {
   PackList { entries: :one(Block.new(block_limit)) }
 }
 
+// Returns a list of these values. A short one keeps no room for growing.
 pub fn PackList.of(items: [Value], block_limit: BlockLimit = default_block_limit) -> PackList {
   var list = PackList.new(block_limit)
   for item in items { list.push_back(item) }
+  if edit list.entries is :one(only) { only.make_snug() }
   list
 }
 

@@ -67,6 +67,12 @@ test "a short list allocates just one small buffer" {
   expect list.blocks() == [BlockUsage { entries: 2, bytes: 7 }]
 }
 
+test "a list that's made whole keeps the smallest buffer that holds it" {
+  list = PackList.of([:int(1), :string("tea")])
+  expect list.entries.block(Slot {}).buffer.size == 16
+  expect_matches(list, ["1", "tea"])
+}
+
 test "a list becomes a chain as it grows, and one block again as it shrinks" {
   var list = PackList.new(8)
   for number in 0..9 { list.push_back(:int(number)) }

@@ -26,7 +26,7 @@ fn by_granules(sizes: [Int]) -> List<u16> {
   })
 }
 
-// The room for entries that have been split off from others.
+// The room for entries that may well stay as they are.
 pub fn snug(size: Size, limit: u16) -> Size {
   tested claim size <= result <= max(size, Int(limit))
 
