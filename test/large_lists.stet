@@ -12,6 +12,7 @@ fn value_of(id: u32) -> Value {
   match id % 8 {
     0 => :int(Int(id) % 128)
     1 | 2 => :int(-Int(id) * (1 << (id % 31)))
+    7 => :int(1_000_000_000 + Int(id))
     3 => :string(filler[start..start + if id % 1000 == 3 { 5000 } else { Int(id) % 300 }])
     else => :string(filler[start..start + Int(id) % 12])
   }
@@ -29,6 +30,11 @@ fn compare(list: PackList, model: [u32], limit: Int) {
   for id in reverse model { check(backward.next() == value_of(id), "backward walk") }
   check(forward.next() is none and backward.next() is none, "end of a walk")
   for index in 0..model.size by 97 { check(list.get(index) == value_of(model[index]), "get") }
+
+  for index in 0..model.size by 9973 {
+    check(list.forward_from(index).next() == value_of(model[index]), "start of a run")
+    check(list.backward_before(index + 1).next() == value_of(model[index]), "start of a run back")
+  }
 
   blocks = list.blocks()
   for at, block in blocks {
@@ -100,6 +106,38 @@ fn move_a_range(edit list: PackList, edit model: List<u32>, edit rng: random.Rng
   model.replace_range(target, target, ids)
 }
 
+// Pushes at either end of random lists, and trims the other end of one that's at its size. Numbers
+// arrive as text. Then it drains each list, from the front or the back.
+fn queues(count: Size, max_size: Size, turns: Size) {
+  var rng = random.new(count)
+  var lists = List.filled_by(count, _ => PackList.new())
+  var models = List.filled_by(count, _ => Deque<u32>())
+  for _ in 0..turns {
+    at = rng.below(count)
+    edit list = lists[at]
+    edit model = models[at]
+    id = u32(rng.below(1 << 32))
+    text = value_of(id).bytes()
+    is_front = rng.below(2) == 0
+    if is_front { list.push_front(:string(text)) } else { list.push_back(:string(text)) }
+    if is_front { model.push_front(id) } else { model.push_back(id) }
+    if model.size > max_size - at % max_size { pop(edit list, edit model, not is_front) }
+  }
+
+  for at, edit list in lists {
+    compare(list, models[at].map(id => id), packlist.default_block_limit)
+    while not list.is_empty() { pop(edit list, edit models[at], at % 2 == 0) }
+    check(models[at].is_empty() and list.blocks().is_empty(), "drained list")
+  }
+}
+
+fn pop(edit list: PackList, edit model: Deque<u32>, is_front: Bool) {
+  found = if is_front { list.first() } else { list.last() }
+  id = if is_front { model.pop_front() } else { model.pop_back() }
+  check(found == id.map(value_of), "entry at an end")
+  list.remove(if is_front { 0 } else { list.size() - 1 })
+}
+
 // Removes about three entries in four, in one pass of a cursor.
 fn thin_out(edit list: PackList, edit model: List<u32>, edit rng: random.Rng) {
   var kept = List<u32>()
@@ -120,6 +158,8 @@ fn thin_out(edit list: PackList, edit model: List<u32>, edit rng: random.Rng) {
 
 fn main() {
   many_short_lists()
+  queues(100_000, 32, 4_000_000)
+  queues(2, 1_000_000, 4_000_000)
   one_long_list(2_000_000, packlist.default_block_limit)
   one_long_list(500_000, 65_535)
   one_long_list(200_000, 64)
