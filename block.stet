@@ -26,7 +26,7 @@ pub type Block {
   pub readonly limit: Limit,
 } where start + Int(spare) <= buffer.size and start + Int(spare) + count <= 65_535
   // Free bytes never reach past the limit, so an entry that fits in them is within it.
-  tested claim @buffer.size <= @limit or @count == 1 and @start == 0 and @spare == 0
+  claim @buffer.size <= @limit or @count == 1 and @start == 0 and @spare == 0
 
 pub fn Block.new(limit: Limit) -> Block {
   Block { buffer: [], start: 0, spare: 0, count: 0, limit }
@@ -95,7 +95,7 @@ pub fn Block.offset_of(self, index: Int) -> Size {
 }
 
 pub fn Block.insert(edit self, offset: Size, item: Value) {
-  tested claim only_range_changed(old @bytes(), @bytes(), offset, 0, entry.size_of(item))
+  claim only_range_changed(old @bytes(), @bytes(), offset, 0, entry.size_of(item))
 
   size = entry.size_of(item)
   if not @accepts(size) { panic("the entry doesn't fit in the block") }
@@ -114,7 +114,7 @@ pub inline fn Block.try_push(edit self, side: Side, item: Value) -> Bool {
 
 // The entry is written as a whole word, whose other bytes fall on free ones.
 inline fn Block.try_push_int(edit self, side: Side, number: Int) -> Bool {
-  tested claim is_pushed_if(result, old @bytes(), @bytes(), side, :int(number))
+  claim is_pushed_if(result, old @bytes(), @bytes(), side, :int(number))
 
   if not 0 <= number < entry.word_integer_limit { return false }
   (word, size) = entry.as_word(number)
@@ -136,7 +136,7 @@ inline fn Block.try_push_int(edit self, side: Side, number: Int) -> Bool {
 }
 
 inline fn Block.try_push_string(edit self, side: Side, text: [u8]) -> Bool {
-  tested claim is_pushed_if(result, old @bytes(), @bytes(), side, :string(text))
+  claim is_pushed_if(result, old @bytes(), @bytes(), side, :string(text))
 
   if text.size > entry.max_short_length { return false }
   size = u16(text.size + 2)
@@ -163,7 +163,7 @@ inline fn Block.try_push_string(edit self, side: Side, text: [u8]) -> Bool {
 inline fn Block.make_room(edit self, side: Side, size: Size) {
   require @size() + size <= @limit
 
-  tested claim @bytes() == old @bytes()
+  claim @bytes() == old @bytes()
 
   used = @size()
   if used + size <= @buffer.size {
@@ -183,8 +183,8 @@ inline fn Block.make_room(edit self, side: Side, size: Size) {
 
 // Adds any entry at an end, if it's within the limit, and says whether it did.
 pub inline fn Block.push(edit self, side: Side, item: Value) -> Bool {
-  tested claim result == (old @size() + entry.size_of(item) <= @limit)
-  tested claim is_pushed_if(result, old @bytes(), @bytes(), side, item)
+  claim result == (old @size() + entry.size_of(item) <= @limit)
+  claim is_pushed_if(result, old @bytes(), @bytes(), side, item)
 
   size = entry.size_of(item)
   if @size() + size > @limit { return false }
@@ -201,10 +201,10 @@ pub inline fn Block.push(edit self, side: Side, item: Value) -> Bool {
 pub fn Block.replace(edit self, offset: Size, item: Value) -> Bool {
   require offset < @size()
 
-  tested claim result
+  claim result
     == (old @count == 1
       or old @size() - entry.size_after(old @bytes(), offset) + entry.size_of(item) <= @limit)
-  tested claim if result {
+  claim if result {
     only_range_changed(
       old @bytes(),
       @bytes(),
@@ -231,7 +231,7 @@ pub fn Block.remove(edit self, offset: Size) {
   // A lone entry is the whole block, which an offset that's inside it would leave in pieces.
   require @count > 1 or entry.size_after(@bytes(), offset) == @size()
 
-  tested claim only_range_changed(
+  claim only_range_changed(
     old @bytes(),
     @bytes(),
     offset,
@@ -246,7 +246,7 @@ pub fn Block.remove(edit self, offset: Size) {
 pub fn Block.remove_range(edit self, offset: Size, size: Size, count: Size) {
   require offset + size <= @size(), count <= @count, @size() - size <= @limit
 
-  tested claim only_range_changed(old @bytes(), @bytes(), offset, size, 0)
+  claim only_range_changed(old @bytes(), @bytes(), offset, size, 0)
 
   @resize_range(offset, size, 0, u16(@count - count))
 }
@@ -255,9 +255,9 @@ pub fn Block.remove_range(edit self, offset: Size, size: Size, count: Size) {
 pub inline fn Block.copy_across_gap(edit self, start: Int, size: Size, gap: Int) {
   require gap > 0
 
-  tested claim @buffer[..start - gap] == (old @buffer)[..start - gap]
-  tested claim @buffer[start - gap..start - gap + size] == (old @buffer)[start..start + size]
-  tested claim @buffer[start + size..] == (old @buffer)[start + size..]
+  claim @buffer[..start - gap] == (old @buffer)[..start - gap]
+  claim @buffer[start - gap..start - gap + size] == (old @buffer)[start..start + size]
+  claim @buffer[start + size..] == (old @buffer)[start + size..]
 
   // A copy of a fixed size takes no branch on the entry's, and its extra bytes land in the gap.
   if size <= 32 and gap >= 32 and start + 32 <= @buffer.size {
@@ -272,7 +272,7 @@ pub inline fn Block.copy_across_gap(edit self, start: Int, size: Size, gap: Int)
 pub inline fn Block.try_pop(edit self, side: Side, kept: Int = 0) -> Bool {
   require @count > 0
 
-  tested claim match side {
+  claim match side {
     :front => (old @bytes()).ends_with(@bytes())
     :back => (old @bytes()).starts_with(@bytes())
   }
@@ -292,7 +292,7 @@ pub inline fn Block.try_pop(edit self, side: Side, kept: Int = 0) -> Bool {
 // Swaps `count` entries at an offset for those of another block, and returns the old ones. Returns
 // none, and changes nothing, if the block is oversized or would be.
 pub fn Block.splice(edit self, offset: Size, count: Size, added: Block) -> Block? {
-  tested claim if result is some(removed) {
+  claim if result is some(removed) {
     removed.bytes() == (old @bytes())[offset..offset + removed.size()]
       and @bytes()
         == (old @bytes())[..offset] + added.bytes() + (old @bytes())[offset + removed.size()..]
@@ -316,7 +316,7 @@ pub fn Block.splice(edit self, offset: Size, count: Size, added: Block) -> Block
 pub fn Block.split_off(edit self, index: Int, offset: Size) -> Block {
   require 0 < index < @count, offset <= @size()
 
-  tested claim @bytes() + result.bytes() == old @bytes()
+  claim @bytes() + result.bytes() == old @bytes()
 
   if 2 * offset < @size() {
     first = block_of_bytes(@bytes()[..offset], u16(index), @limit)
@@ -331,7 +331,7 @@ pub fn Block.split_off(edit self, index: Int, offset: Size) -> Block {
 
 // Gives back the room that was kept for growing.
 pub fn Block.make_snug(edit self) {
-  tested claim @bytes() == old @bytes()
+  claim @bytes() == old @bytes()
 
   if room.snug(@size(), @limit) < @buffer.size { self = block_of_bytes(@bytes(), @count, @limit) }
 }
@@ -342,7 +342,7 @@ pub fn Block.take_all(edit self) -> Block { replace(edit self, Block.new(@limit)
 pub fn Block.append(edit self, next: Block) {
   require @size() + next.size() <= @limit
 
-  tested claim @bytes() == old @bytes() + next.bytes()
+  claim @bytes() == old @bytes() + next.bytes()
 
   offset = @size()
   @resize_range(offset, 0, next.size(), @count + next.count)
@@ -362,7 +362,7 @@ fn block_of_bytes(bytes: [u8], count: u16, limit: Limit) -> Block {
 inline fn Block.resize_range(edit self, offset: Size, old_size: Size, new_size: Size, count: u16) {
   require offset + old_size <= @size(), @size() - old_size + new_size <= @limit or count == 1
 
-  tested claim only_range_changed(old @bytes(), @bytes(), offset, old_size, new_size)
+  claim only_range_changed(old @bytes(), @bytes(), offset, old_size, new_size)
 
   growth = new_size - old_size
   tail = @size() - offset - old_size
@@ -391,7 +391,7 @@ inline fn Block.resize_range(edit self, offset: Size, old_size: Size, new_size: 
 fn Block.rearrange(edit self, offset: Size, old_size: Size, new_size: Size, count: u16) {
   require offset + old_size <= @size(), @size() - old_size + new_size <= @limit or count == 1
 
-  tested claim only_range_changed(old @bytes(), @bytes(), offset, old_size, new_size)
+  claim only_range_changed(old @bytes(), @bytes(), offset, old_size, new_size)
 
   hint.no_inline()
   tail = @size() - offset - old_size

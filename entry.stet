@@ -97,9 +97,17 @@ const layout_by_zeros: [Layout; 64] = arrays.filled_by(zeros => {
 pub inline fn as_word(number: Int) -> (u64, WordSize) {
   require 0 <= number < word_integer_limit
 
-  tested claim is_entry(result.0.le_bytes()[..result.1], :int(number))
+  claim is_entry(result.0.le_bytes()[..result.1], :int(number)) by { cases result.1 }
 
   layout = layout_by_zeros[(u64(number) | 1).leading_zeros()]
+  prove layout.size == size_of(:int(number))
+  prove if number < 128 {
+    layout.scale == 1 and layout.frame == 512
+  } else {
+    layout.scale == 256
+      and layout.frame == u64(0xed + layout.size) | (u64(layout.size) << (8 * (layout.size - 1)))
+  }
+
   ((u64(number) * layout.scale) | layout.frame, layout.size)
 }
 
@@ -107,19 +115,33 @@ pub inline fn as_word(number: Int) -> (u64, WordSize) {
 pub inline fn read(bytes: [u8], start: Int) -> (Value, Size) {
   require 0 <= start < bytes.size
 
-  tested claim same as plain_read
+  claim result == plain_read(bytes, start)
 
   // The only branch that's hard to predict is between strings and integers, which the caller would
   // take anyway. The next entry waits for this one's size, so that comes from no table.
   header = Int(bytes[start])
   length = header ^ short_string
+  prove length == if header < short_string { header + short_string } else { header - short_string }
   if length <= max_short_length {
     return (:string(part_of(bytes, start + 1, length)), length + 2)
   }
 
   if header < widest_integer and start <= bytes.size - 8 {
+    proof if header >= wide_integer {
+      word_holds_integer(
+        bytes.load_le64(start),
+        bytes[start + 1..].load_le64_padded(),
+        header - wide_integer + 1,
+      )
+    }
+
     Shifts { left, right } = shifts_by_header[header]
     number = Int.wrap(bytes.load_le64(start) <<% left) >> right
+    prove if header < short_string { number == header }
+    prove if header >= wide_integer {
+      number == load_signed(bytes, start + 1, header - wide_integer + 1)
+    }
+
     return (:int(number), max(header - (wide_integer - 3), 2))
   }
 
@@ -284,6 +306,15 @@ proof fn low_bytes_give_length(word: u64, length: Size, width: Width) {
     if k < width { u8.wrap(word >> (8 * k)) == u8.wrap(length >> (8 * k)) }
   } {
     (word <<% (64 - 8 * width)) >> (64 - 8 * width) == u64(length)
+  } by bits
+}
+
+proof fn word_holds_integer(word: u64, payload: u64, width: Int) {
+  require 1 <= width <= 7
+
+  claim if every k in 0..7 { u8.wrap(word >> (8 * k + 8)) == u8.wrap(payload >> (8 * k)) } {
+    Int.wrap(word <<% (56 - 8 * width)) >> (64 - 8 * width)
+      == Int.wrap(payload <<% (64 - 8 * width)) >> (64 - 8 * width)
   } by bits
 }
 

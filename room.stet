@@ -28,14 +28,14 @@ fn by_granules(sizes: [Int]) -> List<u16> {
 
 // The room for entries that may well stay as they are.
 pub fn snug(size: Size, limit: u16) -> Size {
-  tested claim size <= result <= max(size, Int(limit))
+  claim size <= result <= max(size, Int(limit))
 
   rounded(size, limit, snug_by_granules)
 }
 
 // The room for entries that have outgrown their buffer, or become too few for it.
 pub fn ample(size: Size, limit: u16) -> Size {
-  tested claim size <= result <= max(size, Int(limit))
+  claim size <= result <= max(size, Int(limit))
 
   rounded(size, limit, ample_by_granules)
 }
