@@ -110,7 +110,6 @@ inline fn ten_digits(text: [u8]) -> Int? {
 
   second = text[1]
   digits = text.load_le64(2) ^ ascii_zeros
-  prove every k in 0..8 { byte_of(digits, k) == text[k + 2] ^ '0' }
   proof word_spells(digits, text[2..])
   proof two_more_digits(text)
   prove (every c in text { '0' <= c <= '9' })
@@ -178,19 +177,10 @@ proof fn word_spells(digits: u64, text: [u8]) {
     byte_of(digits, k) == if k < 8 - text.size { 0 } else { Int(text[k + text.size - 8] ^ '0') }
   }
 
-  claim (every k in 0..8 { byte_of(digits, k) <= 9 }) == (every c in text { '0' <= c <= '9' }) by {
-    cases text.size
-  }
+  claim (every k in 0..8 { byte_of(digits, k) <= 9 }) == (every c in text { '0' <= c <= '9' })
 
   claim if every c in text { '0' <= c <= '9' } {
     value_of_word(digits) == value_of_digits(text, 10)
-  } by {
-    unfold value_of_digits(text, 10) 9
-    cases text.size
-  }
-
-  prove every c in text {
-    (c ^ '0' <= 9) == ('0' <= c <= '9') and if '0' <= c <= '9' { c ^ '0' == c - '0' }
   }
 }
 
@@ -198,9 +188,5 @@ proof fn two_more_digits(text: [u8]) {
   require text.size == 10
 
   claim value_of_digits(text, 10)
-      == (10 * digit_of(text[0]) + digit_of(text[1])) * 100_000_000
-        + value_of_digits(text[2..], 10) by {
-    unfold value_of_digits(text, 10) 11
-    unfold value_of_digits(text[2..], 10) 9
-  }
+    == (10 * digit_of(text[0]) + digit_of(text[1])) * 100_000_000 + value_of_digits(text[2..], 10)
 }
