@@ -4,7 +4,6 @@
 // The buffer's free bytes lie at both ends. So an edit moves only the shorter side of the block,
 // and one at an end usually moves nothing.
 
-import hint
 import ./entry
 import ./room
 import ./value { Value }
@@ -393,7 +392,6 @@ fn Block.rearrange(edit self, offset: Size, old_size: Size, new_size: Size, coun
 
   claim only_range_changed(old @bytes(), @bytes(), offset, old_size, new_size)
 
-  hint.no_inline()
   tail = @size() - offset - old_size
   size = offset + new_size + tail
   if new_size > old_size and size <= @buffer.size {

@@ -1,8 +1,6 @@
 // The numbers of entries in a row of parts, kept as running totals so that the part which holds an
 // index can be found without adding them up.
 
-import hint
-
 // `ends` says where each part ends, on a scale whose zero is arbitrary. So a change to one count
 // can shift either side of it, whichever is shorter, and a change at an end shifts one number. The
 // scale drifts as a queue runs, and is meant to wrap: only differences are ever used.
@@ -40,7 +38,6 @@ pub inline fn Counts.guess(self, index: Int) -> Int {
 pub inline fn Counts.search_from(self, guess: Int, index: Int) -> (Int, Int) {
   var part = guess
   if @pending != 0 {
-    hint.cold_path()
     while part + 1 < @ends.size and @start_of(part + 1) <= index { part += 1 }
     while @start_of(part) > index { part -= 1 }
     return (part, index - @start_of(part))

@@ -185,7 +185,6 @@ inline fn Cursor.edit_entries(edit self, change: fn(edit Storage, edit Position)
 }
 
 fn Cursor.remove_at_once(edit self) {
-  hint.no_inline()
   @edit_entries((edit entries, edit position) => entries.remove(edit position))
 }
 
@@ -196,7 +195,6 @@ inline fn Cursor.step_over(edit self, size: Size) {
 }
 
 fn Cursor.leave_block(edit self) {
-  hint.no_inline()
   @close_gap()
   if @entries is :many(blocks) and walk_on(blocks.value, @place.slot) is some(slot) {
     @place = place_of(@entries, Position { index: @index(), slot })
@@ -208,7 +206,6 @@ inline fn Cursor.close_gap(edit self) {
 }
 
 fn Cursor.close_open_gap(edit self) {
-  hint.no_inline()
   offset = @place.start - @gap.bytes - @block().start
   @entries.close_gap(@place.slot, offset, @gap.bytes, @gap.entries, @gap.first_left, @place.left)
   @place.start = @block().start + offset

@@ -4,7 +4,6 @@
 // Most edits stay inside one block, and move the position by hand. The few that split or join
 // blocks find it again by its index.
 
-import hint
 import ./block { Block, Limit, Side }
 import ./chain { Chain, Slot }
 import ./entry
@@ -262,7 +261,6 @@ fn split_at(edit blocks: Chain, index: Size) {
 
 // Returns the most bytes that a block can lose and be neither empty nor sparse beside a neighbor.
 pub fn removable_bytes(blocks: Chain, slot: Slot) -> Int {
-  hint.no_inline()
   var kept = 1
   if blocks.before(slot) is some(previous) {
     kept = max(kept, blocks.block(previous).size_to_stay_apart())

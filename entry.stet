@@ -14,8 +14,6 @@
 // The readers are only given bytes that `write` made, since no call of the package takes a buffer.
 // They panic on an entry that runs past its block, which only a bug here could cause.
 
-import arrays
-import hint
 import ./value { Value }
 
 // The first header byte of each form after the tiny integers.
@@ -86,7 +84,7 @@ pub const word_integer_limit = 1 << 47
 type Layout { frame: u64, scale: u16, size: WordSize }
 type WordSize = u8 where 2 <= it <= 8
 
-const layout_by_zeros: [Layout; 64] = arrays.filled_by(zeros => {
+const layout_by_zeros: List<Layout> = List.filled_by(64, zeros => {
   if zeros >= 57 { return Layout { frame: 2 << 8, scale: 1, size: 2 } }
   size = min(64 - zeros, 47) / 8 + 3
   frame = u64(wide_integer + size - 3) | (u64(size) << (8 * (size - 1)))
@@ -145,7 +143,6 @@ pub inline fn read(bytes: [u8], start: Int) -> (Value, Size) {
     return (:int(number), max(header - (wide_integer - 3), 2))
   }
 
-  hint.cold_path()
   plain_read(bytes, start)
 }
 
@@ -153,7 +150,7 @@ pub inline fn read(bytes: [u8], start: Int) -> (Value, Size) {
 type Shifts { left: Shift, right: Shift }
 type Shift = u8 where it < 64
 
-const shifts_by_header: [Shifts; widest_integer] = arrays.filled_by(header => {
+const shifts_by_header: List<Shifts> = List.filled_by(widest_integer, header => {
   if header < wide_integer { return Shifts { left: 56, right: 56 } }
   width = header - wide_integer + 1
   Shifts { left: u8(56 - 8 * width), right: u8(64 - 8 * width) }
@@ -163,7 +160,6 @@ const shifts_by_header: [Shifts; widest_integer] = arrays.filled_by(header => {
 fn plain_read(bytes: [u8], start: Int) -> (Value, Size) {
   require 0 <= start < bytes.size
 
-  hint.no_inline()
   header = Int(bytes[start])
   if header < short_string { return (:int(header), 2) }
 
@@ -184,7 +180,7 @@ fn plain_read(bytes: [u8], start: Int) -> (Value, Size) {
 }
 
 // A table finds these sizes without a branch, which would be hard to predict in a mixed list.
-const size_by_header: [u8; long_string] = arrays.filled_by(header => {
+const size_by_header: List<u8> = List.filled_by(long_string, header => {
   if header < short_string { return 2 }
   u8(if header < wide_integer { 2 + header - short_string } else { 3 + header - wide_integer })
 })
@@ -195,7 +191,6 @@ pub inline fn size_after(bytes: [u8], start: Int) -> Size {
 
   header = Int(bytes[start])
   if header < long_string { return size_by_header[header] }
-  hint.cold_path()
   width = header - long_string + 1
   long_string_size(load_length(bytes, start + 1, width), width)
 }
@@ -206,7 +201,6 @@ pub inline fn size_before(bytes: [u8], end: Int) -> Size {
 
   trailer = Int(bytes[end - 1])
   if trailer < long_string { return trailer }
-  hint.cold_path()
   width = trailer - long_string + 1
   long_string_size(load_length(bytes, end - 1 - width, width), width)
 }
@@ -259,7 +253,6 @@ fn load_length(bytes: [u8], at: Int, width: Width) -> Size {
     }
   }
 
-  hint.no_inline()
   if at < 0 or at + width > bytes.size { panic("a length runs past its block") }
   unused_bits = 64 - 8 * width
   found = (bytes[at..].load_le64_padded() <<% unused_bits) >> unused_bits

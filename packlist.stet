@@ -7,7 +7,6 @@ pub module
 
 part cursors, walks
 
-import hint
 import ./block { Block }
 import ./chain { Chain, Slot }
 import ./edits { Position }

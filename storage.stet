@@ -1,7 +1,6 @@
 // A list's entries: a bare block while they fit in one, and a chain otherwise. So a short list
 // pays nothing for what a long one needs.
 
-import hint
 import ./block { Block, Limit, Side }
 import ./chain { Chain, Slot }
 import ./edits { Position }
@@ -52,7 +51,6 @@ pub fn Storage.position_of(self, index: Int) -> Position {
 }
 
 pub fn Storage.position_for_walk(self, index: Int, toward: Side) -> Position {
-  hint.no_inline()
   match self {
     :one(only) => {
       only.prefetch()
@@ -104,7 +102,6 @@ inline fn Storage.try_push(edit self, side: Side, stored: Value) -> Bool {
 }
 
 fn Storage.push_stored(edit self, side: Side, stored: Value) {
-  hint.no_inline()
   match edit self {
     :one(only) => if not only.push(side, stored) {
       @insert_at(if side is :front { 0 } else { @count() }, stored)
@@ -114,7 +111,6 @@ fn Storage.push_stored(edit self, side: Side, stored: Value) {
 }
 
 pub fn Storage.insert_at(edit self, index: Int, item: Value) {
-  hint.no_inline()
   if self is :many(_) {
     @edit_chain((edit blocks) => edits.insert_at(edit blocks, index, item))
     return
@@ -125,7 +121,6 @@ pub fn Storage.insert_at(edit self, index: Int, item: Value) {
 }
 
 pub fn Storage.replace_at(edit self, index: Int, item: Value) {
-  hint.no_inline()
   if self is :many(_) {
     @edit_chain((edit blocks) => edits.replace_at(edit blocks, index, item))
     return
@@ -153,7 +148,6 @@ inline fn Storage.try_pop(edit self, side: Side) -> Bool {
 }
 
 fn Storage.find_and_remove(edit self, index: Int) {
-  hint.no_inline()
   if edit self is :one(only) {
     only.remove(only.offset_of(index))
     return

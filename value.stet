@@ -1,7 +1,5 @@
 // What an entry holds, and the rule for when text is stored as an integer.
 
-import hint
-
 // An integer, or a string of any bytes. A string is borrowed, so reading one from a list copies
 // nothing.
 pub type Value = int(Int) | string([u8])
@@ -62,7 +60,6 @@ pub inline fn printed_integer(text: [u8]) -> Int? {
     return if text.size == 1 { 0 } else { none }
   }
 
-  hint.cold_path()
   plain_printed_integer(text)
 }
 
@@ -141,7 +138,6 @@ fn plain_printed_integer(text: [u8]) -> Int? {
     one_decimal(text[min(1, text.size)..])
   }
 
-  hint.no_inline()
   first = try text.first()
 
   // Parsing also accepts "+1", "01" and "-0", none of which is how an integer prints.

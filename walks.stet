@@ -88,14 +88,12 @@ pub Backward is Iterator {
 
 // These two return the block that a walk comes to next, and start to fetch the one beyond it.
 fn walk_on(blocks: Chain, slot: Slot) -> Slot? {
-  hint.no_inline()
   next = try blocks.after(slot)
   if blocks.after(next) is some(beyond) { blocks.block(beyond).prefetch_all() }
   next
 }
 
 fn walk_back(blocks: Chain, slot: Slot) -> Slot? {
-  hint.no_inline()
   next = try blocks.before(slot)
   if blocks.before(next) is some(beyond) { blocks.block(beyond).prefetch_all() }
   next
