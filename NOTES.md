@@ -15,7 +15,7 @@
 ## Other rules
 - A string is any bytes, and needn't be UTF-8.
 - An integer has 64 bits. Digits for a number outside that range stay a string.
-- The block limit counts entries' headers and trailers, but not the block's own 32 bytes.
+- The block limit counts entries' headers and trailers, but not the block's own 32 bytes, or about 72 in a chain.
 - A list keeps its block limit for life. A list that a splice returns has the limit of the list that it came from.
 - If a cursor's closure fails, the list keeps the edits that were already made.
 - Printing a string that isn't UTF-8 shows U+FFFD for the bad bytes.

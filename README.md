@@ -1,5 +1,5 @@
 # packlist
-Lists of strings and integers that take little more memory than their contents, for programs that hold millions of them. A short list is 32 bytes and one buffer, and most entries cost two bytes more than their value. A long list becomes a chain of blocks, so editing its middle stays quick.
+Lists of strings and integers that take little more memory than their contents, for programs that hold millions of them. A short list is 32 bytes and one buffer, which has room to grow, and most entries cost two bytes more than their value. A long list becomes a chain of blocks, so editing its middle stays quick.
 
 Add it to a project with `stet add PATH_TO_THIS_FOLDER local/packlist`, and then:
 
@@ -61,34 +61,59 @@ A cursor is on an entry, or at the end, just past the last. The compiler refuses
 `get` returns none for an index that's out of range. Every other call panics on one, as a List does, and so does replacing or removing at the end.
 
 ## Speed and memory
-Finding an index skips groups of up to 128 blocks by their counts, then blocks, and then walks part of one block. An edit moves the bytes of a few blocks at most. A splice hands over whole blocks, unless the lists have different limits, when the added entries are copied. The format of an entry is at the top of entry.stet.
+Finding an index uses running counts to pick a group of up to 128 blocks and then a block, and walks a few entries from a mark in that block. An edit moves the shorter side of its block, and at most the bytes of a few blocks. At an end of the list it usually moves nothing. A splice hands over whole blocks, unless the lists have different limits, when the added entries are copied. The format of an entry is at the top of entry.stet.
 
-bench/main.stet measured these, on an unpredictable mix of integers and short words. Times varied by about half between runs.
+A buffer starts at 64 bytes, and at most doubles each time it's outgrown. It shrinks once two thirds of it are free, though not below 64 bytes until it's empty. `PackList.of` gives a short list just the room that it needs.
+
+bench/server.stet times the work of a cache and queue server, on an unpredictable mix of counts, timestamps and words, with a long string once in a thousand. Most of the time is spent waiting for memory, and it varied by about a fifth between runs.
+
+| Two million lists of 1 to 32 entries, in 690 MB | |
+|-|-:|
+| Push on a random list | 80 ns |
+| Push, and trim the other end | 185 ns |
+| Walk, for each entry | 18 ns |
+| Search by cursor, and replace | 600 ns |
+| Thin by cursor, for each entry | 27 ns |
+
+| One list of ten million, in 114 MB, or 160 MB once edited all over | |
+|-|-:|
+| Push at either end | 27 ns |
+| Walk, for each entry | 6 ns |
+| Read 50 entries from a random index | 800 ns |
+| Get at a random index | 270 ns |
+| Insert, replace or remove at a random index | 500 ns |
+| Splice out up to 100,000 entries, and put them back | 15 µs |
+| Thin by cursor, for each entry | 17 ns |
+| Read and remove the first entry | 20 ns |
+
+bench/main.stet compares it with a plain List, on integers and short words.
 
 | | PackList | A List of integers and Texts |
 |-|-:|-:|
 | **Five million lists of 8 entries** | | |
-| Memory for a list | 100 bytes | 300 bytes |
-| Build a list | 220 ns | 270 ns |
-| Walk a list | 28 ns | 41 ns |
+| Memory for a list | 120 bytes | 300 bytes |
+| Build a list | 115 ns | 275 ns |
+| Walk a list | 31 ns | 27 ns |
 | **One list of ten million** | | |
-| Memory for an entry | 7.8 bytes | 34 bytes |
-| Push at the back | 24 ns | 23 ns |
-| Walk, for each entry | 3 ns | 4 ns |
-| Get at a random index | 570 ns | 40 ns |
-| Insert at a random index | 730 ns | 12 ms |
-| Splice out half, and put it back | 10 µs | |
+| Memory for an entry | 8 bytes | 34 bytes |
+| Push at the back | 16 ns | 10 ns |
+| Walk, for each entry | 3 ns | 2 ns |
+| Get at a random index | 270 ns | 30 ns |
+| Insert at a random index | 560 ns | 7 ms |
+| Splice out half, and put it back | 18 µs | |
 
 ## What's proved
 These hold for every call that returns. That no call panics on valid arguments is only tested, and indexes and sums that aren't proved safe are checked at run time.
 - The conversion that turns text into an integer does so exactly when printing that integer restores the text. That each way of adding an entry uses it is only tested.
 - An entry reads back as the value that was written, whatever lies around it. Its header and its trailer give the same size, so a step back over it undoes a step forward.
 - No block is over its limit unless its count of entries is one. That the count matches the bytes is only tested.
-- Inserting, replacing, removing or splicing inside a block leaves the bytes before and after the edit as they were. Splitting and joining blocks keeps every byte, in order. Choosing the right block and offset is only tested.
+- Pushing, inserting, replacing, removing or splicing inside a block leaves the bytes before and after the edit as they were. Splitting and joining blocks, or moving one to another buffer, keeps every byte, in order. Choosing the right block and offset is only tested.
+- A cursor's removals leave a gap, which it closes later. Copying an entry across the gap, and closing it, disturb no byte outside the gap and that entry. Keeping track of the gap is only tested.
 
 ## What's only tested
 - Edits, cursors, splices and indexes agree with a plain List.
+- The running counts and the marks lead to the right entry.
 - Walking a whole list backward gives the reverse of walking it forward.
 - No block is empty, sparse neighbors are joined, and a block gives back its spare memory.
 
-Generated edits with tiny blocks check the entries, the walks and the joins after each step. test/large_lists.stet checks the entries and the blocks' sizes on a million short lists, and on long ones of up to two million entries.
+Generated edits with tiny blocks check the entries, the walks and the joins after each step. test/large_lists.stet checks the entries and the blocks' sizes on a million short lists, on queues, and on long lists of up to two million entries.
