@@ -63,7 +63,7 @@ A cursor is on an entry, or at the end, just past the last. The compiler refuses
 ## Speed and memory
 Finding an index uses running counts to pick a group of up to 128 blocks and then a block, and walks a few entries from a mark in that block. An edit moves the shorter side of its block, and at most the bytes of a few blocks. At an end of the list it usually moves nothing. A splice hands over whole blocks, unless the lists have different limits, when the added entries are copied. The format of an entry is at the top of entry.stet.
 
-A buffer starts at 64 bytes, and at most doubles each time it's outgrown. It shrinks once two thirds of it are free, though not below 64 bytes until it's empty. `PackList.of` gives a short list just the room that it needs.
+A buffer starts at 64 bytes, and when it's outgrown, gets up to twice what it needs. It shrinks once two thirds of it are free, though not below 64 bytes until it's empty. `PackList.of` gives a short list just the room that it needs.
 
 bench/server.stet times the work of a cache and queue server, on an unpredictable mix of counts, timestamps and words, with a long string once in a thousand. Most of the time is spent waiting for memory, and it varied by about a fifth between runs.
 
