@@ -2,19 +2,28 @@ import random
 import sim
 import ./samples { Sample, expect_sound_blocks }
 
-// Checks a list against a model, which holds each entry as text.
-pub fn expect_matches(list: PackList, model: [Text]) {
+// What a text should read back as, from the spec alone.
+fn read_back(text: Str) -> Value {
+  if text.to_int() is some(number) and "{number}" == text { :int(number) } else { :string(text) }
+}
+
+// Checks a list against a model, which holds each entry as text. The limit is the one that the test
+// gave, since a list that had lost its own would still agree with itself.
+pub fn expect_matches(list: PackList, model: [Text], limit: BlockLimit = default_block_limit) {
   expect list.size() == model.size
   expect List.filled_by(model.size, index => list.get(index)?.bytes())
     == model.map(text => some(copy text.bytes))
   expect list.forward().map(item => item.bytes()) == model.map(text => copy text.bytes)
+  expect list.forward().list() == model.map(text => read_back(text))
+  for index, text in model { expect list.get(index) == read_back(text) }
   expect list.backward().list() == list.forward().list().reversed()
   expect list.first() == list.get(0) and list.last() == list.get(model.size - 1)
   expect list.get(-1) is none and list.get(model.size) is none
 
   usage = list.blocks()
   expect usage.sum(each => each.entries) == model.size
-  expect_sound_blocks(usage.map(each => (each.entries, each.bytes)), list.entries.block_limit())
+  expect_sound_blocks(usage.map(each => (each.entries, each.bytes)), limit)
+  expect list.entries.block_limit() == limit
   expect (list.entries is :many(_)) == (usage.size > 1)
 }
 
@@ -53,6 +62,53 @@ test "every way of adding text stores it as an integer only if that restores it"
   for index, item in expected { expect list.get(index) == item }
 }
 
+type Way = insert | replace | cursor_insert | cursor_replace
+
+test "digits become an integer wherever in a list they're put" {
+  limit: BlockLimit = each(1, 16, 2048)
+  way = each(Way.all)
+
+  // A block of 16 bytes holds three of these. Emptying one leaves room for an insert inside it.
+  for index in 0..9 {
+    var model = List<Text>.filled(9, "tea")
+    var list = list_of(model, limit)
+    for at in [0, 3, 6] {
+      list.replace(at, :string(""))
+      model[at] = ""
+    }
+
+    match way {
+      :insert => list.insert(index, :string("12"))
+      :replace => list.replace(index, :string("12"))
+      :cursor_insert => list.with_cursor(index, (edit cursor) => cursor.insert(:string("12")))
+      :cursor_replace => list.with_cursor(index, (edit cursor) => cursor.replace(:string("12")))
+    }
+
+    if way is :insert | :cursor_insert { model.insert(index, "12") } else { model[index] = "12" }
+    expect list.get(index) == :int(12)
+    expect_matches(list, model, limit)
+  }
+}
+
+test "both lists keep the limit after `take_all` or a splice, and grow within it" {
+  texts = List.filled_by(each(0, 3, 20), at => "{at}")
+  var source = list_of(texts, 8)
+  var moved = if each(true, false) {
+    source.take_all()
+  } else {
+    source.splice(0, texts.size, PackList.new(each(8, 2048)))
+  }
+
+  more = List.filled_by(20, at => "m{at}")
+  for text in more {
+    source.push_back(:string(text))
+    moved.push_back(:string(text))
+  }
+
+  expect_matches(source, more, 8)
+  expect_matches(moved, texts + more, 8)
+}
+
 test "a string needn't be UTF-8" {
   expect PackList.of([:string([0xff, 0, 0xf8])]).first() == :string([0xff, 0, 0xf8])
 }
@@ -79,7 +135,7 @@ test "a list becomes a chain as it grows, and one block again as it shrinks" {
   expect list.blocks().map(each => each.entries) == [4, 4, 1]
   for index in reverse [1, 2, 3, 5, 6, 7] { list.remove(index) }
   expect list.blocks() == [BlockUsage { entries: 3, bytes: 6 }]
-  expect_matches(list, ["0", "4", "8"])
+  expect_matches(list, ["0", "4", "8"], 8)
 }
 
 test "the largest block counts all of its entries" {
@@ -97,7 +153,8 @@ type Step =
   | pop_back
 
 test "edits by index agree with a plain list" (steps: List<Step>) {
-  var list = PackList.new(each(1, 8, 24, 200)), model = List<Text>()
+  limit: BlockLimit = each(1, 8, 24, 200)
+  var list = PackList.new(limit), model = List<Text>()
   for label, step in steps {
     match step {
       :push_front(sample) => {
@@ -130,7 +187,7 @@ test "edits by index agree with a plain list" (steps: List<Step>) {
       }
     }
 
-    expect_matches(list, model)
+    expect_matches(list, model, limit)
   }
 }
 
@@ -159,7 +216,8 @@ test "a walk allocates nothing" {
 }
 
 test "a cursor filters and rewrites a list in one pass" {
-  var list = PackList.of([:int(1), :string("drop"), :int(2), :string("keep")], each(1, 8, 2048))
+  limit: BlockLimit = each(1, 8, 2048)
+  var list = PackList.of([:int(1), :string("drop"), :int(2), :string("keep")], limit)
   list.with_cursor(0, (edit cursor) => {
     while cursor.value() is some(item) {
       match item {
@@ -173,19 +231,20 @@ test "a cursor filters and rewrites a list in one pass" {
     }
   })
 
-  expect_matches(list, ["n", "1000", "n", "2000", "keep"])
+  expect_matches(list, ["n", "1000", "n", "2000", "keep"], limit)
 }
 
 data GaveUp {}
 
 test "a list keeps its entries when the work with a cursor fails" {
-  var list = PackList.of([:int(1), :int(2), :int(3)], each(2, 2048))
+  limit: BlockLimit = each(2, 2048)
+  var list = PackList.of([:int(1), :int(2), :int(3)], limit)
   expect list.with_cursor(1, (edit cursor) => {
     cursor.remove()
     if cursor.size() == 2 { fail GaveUp {} }
   }) fails GaveUp {}
 
-  expect_matches(list, ["1", "3"])
+  expect_matches(list, ["1", "3"], limit)
   expect list.with_cursor(2, (edit cursor) => cursor.is_at_end())
 }
 
@@ -205,7 +264,8 @@ test "a cursor's pass leaves the same entries and blocks as removals by index" (
     for sample in samples + [:short(5), :tiny] { model.push(sample.text(model.size)) }
   }
 
-  var by_cursor = list_of(model, each(8, 100, 400, 2048))
+  limit: BlockLimit = each(8, 100, 400, 2048)
+  var by_cursor = list_of(model, limit)
   var by_index = copy by_cursor
   odds = each(2, 5)
   by_cursor.with_cursor(0, (edit cursor) => {
@@ -222,7 +282,7 @@ test "a cursor's pass leaves the same entries and blocks as removals by index" (
     }
   })
 
-  expect_matches(by_cursor, model)
+  expect_matches(by_cursor, model, limit)
   expect by_cursor.blocks() == by_index.blocks()
 }
 
@@ -242,7 +302,8 @@ test "a cursor agrees with an index into a plain list" (
   steps: List<CursorStep>,
 ) {
   var model = List.filled_by(start.size, at => start[at].text(1000 + at)), index = start.size / 2
-  var list = PackList.of(model.map(text => Value.string(text)), each(1, 8, 24, 200))
+  limit: BlockLimit = each(1, 8, 24, 200)
+  var list = list_of(model, limit)
   list.with_cursor(index, (edit cursor) => {
     for label, step in steps {
       match step {
@@ -271,11 +332,11 @@ test "a cursor agrees with an index into a plain list" (
           model.remove(index)
           cursor.remove()
         }
-        :splice(pick, samples, limit) => {
+        :splice(pick, samples, added_limit) => {
           count = Int(pick) % (model.size - index + 1)
           texts = List.filled_by(samples.size, at => samples[at].text(100 * label + at))
-          added = PackList.of(texts.map(text => Value.string(text)), limit)
-          expect_matches(cursor.splice(count, added), model[index..index + count])
+          added = list_of(texts, added_limit)
+          expect_matches(cursor.splice(count, added), model[index..index + count], limit)
           model.replace_range(index, index + count, texts)
           index += samples.size
         }
@@ -283,11 +344,11 @@ test "a cursor agrees with an index into a plain list" (
 
       expect cursor.index() == index and cursor.size() == model.size
       expect cursor.value()?.bytes() == model.get(index).map(text => copy text.bytes)
-      expect_matches(list_so_far(cursor), model)
+      expect_matches(list_so_far(cursor), model, limit)
     }
   })
 
-  expect_matches(list, model)
+  expect_matches(list, model, limit)
 }
 
 fn list_of(texts: [Text], limit: BlockLimit) -> PackList {
@@ -305,8 +366,8 @@ test "every splice of a small list agrees with a plain list" {
       for added in [all[..0], all[..1], all[1..2], all[1..]] {
         var list = list_of(texts, limit)
         removed = list.splice(start, end - start, list_of(added, limit))
-        expect_matches(removed, texts[start..end])
-        expect_matches(list, [copy texts[..start], copy added, copy texts[end..]].flatten())
+        expect_matches(removed, texts[start..end], limit)
+        expect_matches(list, [copy texts[..start], copy added, copy texts[end..]].flatten(), limit)
       }
     }
   }
