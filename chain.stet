@@ -6,6 +6,7 @@
 import ./block { Block, Limit, Side }
 import ./counts { Counts }
 import ./marked { Marked }
+import ./room
 
 // Where a block is. Adding or removing a block may change the slots of others.
 pub data Slot { group: Size = 0, block: Size = 0 }
@@ -156,6 +157,7 @@ pub fn Chain.insert_block(edit self, index: Int, take added: Block) {
 pub fn Chain.remove_block(edit self, slot: Slot) -> Block {
   at = slot.group
   removed = @groups[at].blocks.remove(slot.block).into_block()
+  room.give_back(edit @groups[at].blocks, @groups[at].blocks.size + 1)
   @groups[at].counts.remove(slot.block)
   @counts.add(at, -Int(removed.count))
   @count -= removed.count
@@ -179,7 +181,9 @@ pub fn Chain.splice(edit self, index: Int, count: Int, take added: Chain) -> Cha
 
   seam = first + added.groups.size
   removed.counts = @counts.splice(first, end, take added.counts)
+  old_size = @groups.size
   @groups.replace_range(first, end, take added.groups)
+  room.give_back(edit @groups, old_size)
 
   for at in [seam, seam - 1, seam - 2, first, first - 1, first - 2] { @join_groups_if_sparse(at) }
   for at in [removed.groups.size - 2, 0] { removed.join_groups_if_sparse(at) }
@@ -206,10 +210,12 @@ fn Chain.split_group(edit self, at: Size, kept: Size) {
   var blocks = List<Marked>()
   if moved <= kept {
     blocks = group.blocks.split_off(kept)
+    room.give_back(edit group.blocks, kept + moved)
   } else {
     group.blocks.rotate_left(kept)
     first_part = group.blocks.split_off(moved)
     blocks = replace(edit group.blocks, first_part)
+    room.give_back(edit blocks, kept + moved)
   }
 
   @counts.add(at, -counts.total())
@@ -219,7 +225,9 @@ fn Chain.split_group(edit self, at: Size, kept: Size) {
 
 fn Chain.remove_group(edit self, at: Size) -> Group {
   @counts.remove(at)
-  @groups.remove(at)
+  removed = @groups.remove(at)
+  room.give_back(edit @groups, @groups.size + 1)
+  removed
 }
 
 // Joins a group to the next, if there are both. Half the limit is low enough that a split is never

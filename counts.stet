@@ -1,6 +1,8 @@
 // The numbers of entries in a row of parts, kept as running totals so that the part which holds an
 // index can be found without adding them up.
 
+import ./room
+
 // `ends` says where each part ends, on a scale whose zero is arbitrary. So a change to one count
 // can shift either side of it, whichever is shorter, and a change at an end shifts one number. The
 // scale drifts as a queue runs, and is meant to wrap: only differences are ever used.
@@ -93,6 +95,7 @@ pub fn Counts.remove(edit self, part: Int) {
   @settle()
   @add(part, @start_of(part) - @start_of(part + 1))
   @ends.remove(part)
+  room.give_back(edit @ends, @ends.size + 1)
 }
 
 // Puts the parts of `added` in place of those from `first` up to `end`, and returns the old ones.
@@ -103,7 +106,9 @@ pub fn Counts.splice(edit self, first: Int, end: Int, take added: Counts) -> Cou
   removed = Counts { origin: start, ends: copy @ends[first..end] }
   shift(edit @ends[end..], added.total() - removed.total())
   shift(edit added.ends, start -% added.origin)
+  old_size = @ends.size
   @ends.replace_range(first, end, take added.ends)
+  room.give_back(edit @ends, old_size)
   removed
 }
 

@@ -46,6 +46,14 @@ pub inline fn is_wasteful(room: Size, size: Size, limit: u16) -> Bool {
   room > limit or 3 * size < room and (room > first_size or size == 0)
 }
 
+// A List never shrinks by itself. This frees its spare room each time that it falls to a power of
+// two, so that it's never more than three quarters free, and a drain copies each item about once.
+pub inline fn give_back<T>(edit items: List<T>, old_size: Size) {
+  claim identical(items, old items)
+
+  if old_size > 1 and items.size <= 1 << ((old_size - 1).bit_width() - 1) { items.shrink_to_fit() }
+}
+
 inline fn rounded(size: Size, limit: u16, listed: [u16]) -> Size {
   if size >= limit { return size }
   room = if size <= largest_listed { Int(listed[size.ceil_div(granule)]) } else { size + size / 4 }
