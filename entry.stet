@@ -28,6 +28,9 @@ type Width = Int where 1 <= it <= 8
 
 // Returns the number of bytes that `write` needs for this value.
 pub fn size_of(item: Value) -> Size {
+  claim never panics
+  claim 2 <= result <= Size.max_items() + 18
+
   match item {
     :int(number) => if 0 <= number < short_string { 2 } else { 2 + integer_width(number) }
     :string(text) => if text.size <= max_short_length {
@@ -42,6 +45,7 @@ pub fn size_of(item: Value) -> Size {
 pub fn write(edit out: [u8], item: Value) {
   require out.size == size_of(item)
 
+  claim never panics
   claim is_entry(out, item)
 
   last = out.size - 1
@@ -314,9 +318,11 @@ proof fn word_holds_integer(word: u64, payload: u64, width: Int) {
 pub proof fn entry_is_readable(bytes: [u8], start: Size, end: Size, item: Value) {
   require start <= end <= bytes.size <= Size.max_items(), is_entry(bytes[start..end], item)
 
+  claim plain_read(bytes, start) returns _, read(bytes, start) returns _
+  claim size_after(bytes, start) returns _, size_before(bytes, end) returns _
   claim read(bytes, start) == (item, end - start)
   claim size_after(bytes, start) == end - start
-  claim if size_before(bytes, end) returns size { size == end - start }
+  claim size_before(bytes, end) == end - start
 
   prove bytes[start] == bytes[start..end][0]
     and bytes[end - 1] == bytes[start..end][end - start - 1]
@@ -330,6 +336,10 @@ pub proof fn entry_is_readable(bytes: [u8], start: Size, end: Size, item: Value)
       width = length_width(text.size)
       prove has_low_bytes(bytes, start + 1, width, text.size)
       prove has_low_bytes(bytes, end - 1 - width, width, text.size)
+      low_bytes_give_length(bytes[start + 1..].load_le64_padded(), text.size, width)
+      low_bytes_give_length(bytes[end - 1 - width..].load_le64_padded(), text.size, width)
+      prove load_length(bytes, start + 1, width) returns _
+      prove load_length(bytes, end - 1 - width, width) returns _
       prove if load_length(bytes, start + 1, width) returns found { found == text.size }
       prove if load_length(bytes, end - 1 - width, width) returns found { found == text.size }
     }

@@ -8,6 +8,7 @@ import ./value { Value }
 pub fn reads_back(edit bytes: [u8], start: Size, item: Value) -> Bool {
   require start + entry.size_of(item) <= bytes.size
 
+  claim never panics
   claim result
 
   size = entry.size_of(item)

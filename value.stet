@@ -32,6 +32,9 @@ pub fn Value.bytes(self) -> List<u8> {
 
 // Returns the value as a list stores it, and so as it will read back.
 pub inline fn Value.stored(self) -> Value {
+  claim never panics
+  claim result.is_stored()
+  claim if @is_stored() { result == self }
   claim result.bytes() == @bytes()
   claim if self is :int(_) { result == self }
   claim every number: Int {
@@ -45,9 +48,17 @@ pub inline fn Value.stored(self) -> Value {
   }
 }
 
+// Whether a list may hold this value: it isn't a string that some integer prints as.
+pub spec fn Value.is_stored(self) -> Bool {
+  opaque
+
+  every number: Int { self != :string("{number}") }
+}
+
 // Returns the integer that prints as exactly this text, if there is one. Words, counts and Unix
 // times are settled here, without a loop or a call.
 pub inline fn printed_integer(text: [u8]) -> Int? {
+  claim never panics
   claim result == plain_printed_integer(text)
 
   first = try text.first()

@@ -1,0 +1,208 @@
+// What it means for some bytes to be a run of whole entries. This file is only for the proofs.
+
+import ./entry
+import ./value { Value }
+
+// Whether these bytes are exactly the entries of these values, in order. Each entry's bytes depend
+// on its own value alone, so an edit that keeps a value can't have changed its bytes.
+pub spec fn holds(bytes: [u8], items: [Value]) -> Bool {
+  opaque
+
+  if items.size == 0 { return bytes.size == 0 }
+  size = entry.size_of(items[0])
+  size <= bytes.size
+    and entry.is_entry(bytes[..size], items[0])
+    and items[0].is_stored()
+    and holds(bytes[size..], items[1..])
+}
+
+// The values that some bytes hold, if they hold any.
+pub spec fn values_in(bytes: [u8]) -> [Value] {
+  opaque
+
+  decreases bytes.size
+
+  if not (0 < bytes.size <= Size.max_items() and entry.read(bytes, 0) returns _) { return [] }
+  (item, size) = entry.read(bytes, 0)
+  if 0 < size <= bytes.size { [item] + values_in(bytes[size..]) } else { [] }
+}
+
+// The number of bytes before the entry at `index`.
+pub spec fn offset(items: [Value], index: Int) -> Int {
+  opaque
+
+  claim result >= 0, if index == 0 { result == 0 }
+  claim if index <= items.size { result >= 2 * index }
+
+  if index <= 0 or items.size == 0 { return 0 }
+  entry.size_of(items[0]) + offset(items[1..], index - 1)
+}
+
+// The index of the entry that has this many bytes before it.
+pub spec fn index_at(items: [Value], bytes: Int) -> Int {
+  opaque
+
+  claim 0 <= result <= items.size
+
+  if bytes <= 0 or items.size == 0 { return 0 }
+  1 + index_at(items[1..], bytes - entry.size_of(items[0]))
+}
+
+pub proof fn index_of_offset(items: [Value], index: Int) {
+  require 0 <= index <= items.size
+
+  about index_at(items, offset(items, index))
+
+  claim index_at(items, offset(items, index)) == index
+
+  if index > 0 { index_of_offset(items[1..], index - 1) }
+}
+
+pub proof fn offset_steps(items: [Value], index: Int) {
+  require 0 <= index < items.size
+
+  claim offset(items, index + 1) == offset(items, index) + entry.size_of(items[index])
+
+  if index > 0 { offset_steps(items[1..], index - 1) }
+}
+
+pub proof fn offsets_rise(items: [Value], first: Int, end: Int) {
+  require 0 <= first <= end <= items.size
+
+  about offset(items, first), offset(items, end)
+
+  claim offset(items, first) + 2 * (end - first) <= offset(items, end)
+
+  if first > 0 { offsets_rise(items[1..], first - 1, end - 1) }
+}
+
+pub proof fn offset_in_join(head: [Value], tail: [Value], index: Int) {
+  require 0 <= index <= head.size + tail.size
+
+  claim if index <= head.size { offset(head + tail, index) == offset(head, index) }
+  claim if index >= head.size {
+    offset(head + tail, index) == offset(head, head.size) + offset(tail, index - head.size)
+  }
+
+  if head.size > 0 and index > 0 {
+    prove (head + tail)[1..] == head[1..] + tail
+    offset_in_join(head[1..], tail, index - 1)
+  }
+}
+
+pub proof fn size_is_offset(bytes: [u8], items: [Value]) {
+  require holds(bytes, items)
+
+  about holds(bytes, items)
+
+  claim bytes.size == offset(items, items.size)
+
+  if items.size > 0 { size_is_offset(bytes[entry.size_of(items[0])..], items[1..]) }
+}
+
+pub proof fn holds_one(bytes: [u8], item: Value) {
+  require entry.is_entry(bytes, item), item.is_stored()
+
+  claim holds(bytes, [item]) by { unfold holds(bytes, [item]) 2 }
+}
+
+pub proof fn holds_join(first: [u8], head: [Value], second: [u8], tail: [Value]) {
+  require holds(first, head), holds(second, tail)
+
+  claim holds(first + second, head + tail)
+
+  if head.size > 0 {
+    size = entry.size_of(head[0])
+    holds_join(first[size..], head[1..], second, tail)
+    prove (first + second)[..size] == first[..size]
+    prove (first + second)[size..] == first[size..] + second
+    prove (head + tail)[1..] == head[1..] + tail
+  }
+}
+
+pub proof fn holds_split(bytes: [u8], items: [Value], index: Int) {
+  require holds(bytes, items), 0 <= index <= items.size
+
+  claim offset(items, index) <= bytes.size
+  claim holds(bytes[..offset(items, index)], items[..index])
+  claim holds(bytes[offset(items, index)..], items[index..])
+
+  if index > 0 {
+    size = entry.size_of(items[0])
+    at = offset(items, index)
+    holds_split(bytes[size..], items[1..], index - 1)
+    prove at == size + offset(items[1..], index - 1)
+    prove bytes[..at][..size] == bytes[..size]
+    prove bytes[..at][size..] == bytes[size..][..at - size]
+    prove items[..index][1..] == items[1..][..index - 1]
+  }
+}
+
+// Bytes can be read as entries in only one way.
+pub proof fn values_are_held(bytes: [u8], items: [Value]) {
+  require holds(bytes, items), bytes.size <= Size.max_items()
+
+  claim values_in(bytes) == items
+
+  if items.size > 0 {
+    size = entry.size_of(items[0])
+    entry.entry_is_readable(bytes, 0, size, items[0])
+    values_are_held(bytes[size..], items[1..])
+  }
+}
+
+// The readers find an entry and its size from either side, wherever its run lies in a buffer.
+pub proof fn reads_entry(buffer: [u8], start: Int, end: Int, items: [Value], index: Int) {
+  require 0 <= start <= end <= buffer.size <= Size.max_items()
+  require holds(buffer[start..end], items), 0 <= index < items.size
+
+  spec from = start + offset(items, index)
+  spec to = start + offset(items, index + 1)
+  spec size = entry.size_of(items[index])
+
+  claim from + size == to <= end, items[index].is_stored()
+  claim entry.read(buffer, from) returns _ and entry.read(buffer, from) == (items[index], size)
+  claim entry.size_after(buffer, from) returns _ and entry.size_after(buffer, from) == size
+  claim entry.size_before(buffer, to) returns _ and entry.size_before(buffer, to) == size
+
+  offset_steps(items, index)
+  holds_split(buffer[start..end], items, index)
+  prove holds(buffer[from..end], items[index..])
+  unfold holds(buffer[from..end], items[index..])
+  prove buffer[from..end][..size] == buffer[from..to]
+  entry.entry_is_readable(buffer, from, to, items[index])
+}
+
+// Swapping some whole entries for others leaves a run of whole entries.
+pub proof fn holds_splice(
+  bytes: [u8],
+  items: [Value],
+  first: Int,
+  end: Int,
+  middle: [u8],
+  added: [Value],
+) {
+  require holds(bytes, items), 0 <= first <= end <= items.size, holds(middle, added)
+
+  claim holds(
+    bytes[..offset(items, first)] + middle + bytes[offset(items, end)..],
+    items[..first] + added + items[end..],
+  )
+
+  head = bytes[..offset(items, first)]
+  holds_split(bytes, items, first)
+  holds_split(bytes, items, end)
+  holds_join(head, items[..first], middle, added)
+  holds_join(head + middle, items[..first] + added, bytes[offset(items, end)..], items[end..])
+}
+
+pub proof fn holds_range(bytes: [u8], items: [Value], first: Int, end: Int) {
+  require holds(bytes, items), 0 <= first <= end <= items.size
+
+  claim holds(bytes[offset(items, first)..offset(items, end)], items[first..end])
+
+  holds_split(bytes, items, end)
+  holds_split(bytes[..offset(items, end)], items[..end], first)
+  offset_in_join(items[..end], items[end..], first)
+  prove items[..end] + items[end..] == items
+}
