@@ -372,17 +372,18 @@ inline fn Block.resize_range(edit self, offset: Size, old_size: Size, new_size: 
     return
   }
 
-  @count = count
-  if growth == 0 { return }
-  if is_head_shorter {
+  // The count changes with the free bytes, since their sum could pass its limit in between.
+  if growth == 0 {
+    @count = count
+  } else if is_head_shorter {
     if offset > 0 { @buffer.copy_items(@start, @start - growth, offset) }
-    @start = u16(@start - growth)
+    (@start, @count) = (u16(@start - growth), count)
   } else {
     if tail > 0 {
       @buffer.copy_items(@end() - tail, @end() - tail + growth, tail)
     }
 
-    @spare = u16(@spare - growth)
+    (@spare, @count) = (u16(@spare - growth), count)
   }
 }
 

@@ -143,6 +143,16 @@ test "the largest block counts all of its entries" {
   expect list.blocks().map(each => each.entries) == [32_767, 1]
 }
 
+test "a splice can refill the largest block's free bytes with many small entries" {
+  var list = PackList.of(List.filled(32_767, Value.int(1)), 65_535)
+  index = each(0, 1, 10_999, 11_000)
+  list.splice(index, 21_767, PackList.new())
+  list.splice(index, 0, PackList.of(List.filled(21_000, Value.int(2)), 65_535))
+  expect list.blocks() == [BlockUsage { entries: 32_000, bytes: 64_000 }]
+  expect list.forward().list()
+    == List.filled_by(32_000, at => Value.int(if index <= at < index + 21_000 { 2 } else { 1 }))
+}
+
 type Step =
   | push_front(Sample)
   | push_back(Sample)
