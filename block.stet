@@ -4,8 +4,11 @@
 // The buffer's free bytes lie at both ends. So an edit moves only the shorter side of the block,
 // and one at an end usually moves nothing.
 
+part proofs/block
+
 import ./entry
 import ./room
+import ./run
 import ./value { Value }
 
 // A block's limit in bytes. It has 16 bits so that a block, and so a short list, takes only 32
@@ -26,8 +29,30 @@ pub type Block {
 } where start + Int(spare) <= buffer.size and start + Int(spare) + count <= 65_535
   // Free bytes never reach past the limit, so an entry that fits in them is within it.
   claim @buffer.size <= @limit or @count == 1 and @start == 0 and @spare == 0
+  claim every method { @limit == old @limit }
+
+// The values that the block's bytes stand for.
+pub spec fn Block.items(self) -> [Value] { run.values_in(@bytes()) }
+
+// The bytes are whole entries, the count is theirs, and the buffer is in proportion to them. Every
+// block is sound, except while a cursor has a gap open in it.
+pub spec fn Block.is_sound(self) -> Bool {
+  run.holds(@bytes(), @items()) and @count == @items().size and @is_lean()
+}
+
+pub spec fn Block.holds(self, items: [Value]) -> Bool { @is_sound() and @items() == items }
+
+pub spec fn Block.is_lean(self) -> Bool { room.is_lean(@buffer.size, @size()) }
+
+// Whether the entry at `index` starts at `offset`, or both are the block's end.
+pub spec fn Block.is_at(self, index: Int, offset: Int) -> Bool {
+  0 <= index <= @count and offset == run.offset(@items(), index)
+}
 
 pub fn Block.new(limit: Limit) -> Block {
+  claim never panics
+  claim result.holds([]), result.limit == limit
+
   Block { buffer: [], start: 0, spare: 0, count: 0, limit }
 }
 
@@ -41,6 +66,8 @@ pub inline fn Block.bytes(self) -> [u8] { @buffer[@start..@end()] }
 
 // Starts to fetch a short block's bytes all at once, where a walk would wait for each line in turn.
 pub inline fn Block.prefetch(self) {
+  claim never panics
+
   quarter = @size() >> 2
   @buffer.prefetch(@start)
   @buffer.prefetch(@start + quarter)
@@ -51,6 +78,8 @@ pub inline fn Block.prefetch(self) {
 
 // Does the same for a block of any size, unless it's just one entry, whose bytes may never be read.
 pub fn Block.prefetch_all(self) {
+  claim never panics
+
   if @count == 1 {
     @prefetch()
     return
@@ -74,6 +103,10 @@ pub inline fn Block.size_to_stay_apart(self) -> Int { 3 * Int(@limit) / 4 + 1 - 
 pub fn Block.offset_of(self, index: Int) -> Size {
   require 0 <= index <= @count
 
+  proved require @is_sound()
+  claim never panics
+  claim @is_at(index, result)
+
   bytes = @bytes()
   if index == 0 { return 0 }
   if index == @count { return bytes.size }
@@ -83,17 +116,35 @@ pub fn Block.offset_of(self, index: Int) -> Size {
   var offset = 0
   if 3 * index <= @count {
     for at in 0..estimate by cache_line { bytes.prefetch(at) }
-    for _ in 0..index { offset += entry.size_after(bytes, offset) }
+    for at in 0..index {
+      invariant @is_at(at, offset)
+
+      proof reads_entry(self, at)
+      offset += entry.size_after(bytes, offset)
+    }
   } else {
     for back in 1..bytes.size - estimate by cache_line { bytes.prefetch(bytes.size - back) }
     offset = bytes.size
-    for _ in index..@count { offset -= entry.size_before(bytes, offset) }
+    for at in index..@count {
+      invariant @is_at(@count + index - at, offset)
+
+      proof reads_entry(self, @count + index - at - 1)
+      offset -= entry.size_before(bytes, offset)
+    }
   }
 
   offset
 }
 
 pub fn Block.insert(edit self, offset: Size, item: Value) {
+  spec items = old @items()
+  spec index = run.index_at(items, offset)
+
+  proved require @is_sound(), @is_at(index, offset), item.is_stored()
+  proved require @accepts(entry.size_of(item))
+  claim never panics
+  claim @holds(items[..index] + [item] + items[index..])
+
   claim only_range_changed(old @bytes(), @bytes(), offset, 0, entry.size_of(item))
 
   size = entry.size_of(item)
@@ -101,18 +152,29 @@ pub fn Block.insert(edit self, offset: Size, item: Value) {
 
   @resize_range(offset, 0, size, @count + 1)
   entry.write(edit @buffer[@start + offset..@start + offset + size], item)
+  proof wrote_entry(old self, self, index, index, item)
 }
 
 // Adds a common entry at an end, if the free bytes there can take it, and says whether it did.
 pub inline fn Block.try_push(edit self, side: Side, item: Value) -> Bool {
-  match item {
+  proved require @is_sound(), item.is_stored()
+  claim never panics
+  claim @holds(if result { pushed(old @items(), side, item) } else { old @items() })
+  claim is_pushed_if(result, old @bytes(), @bytes(), side, item)
+
+  did_push = match item {
     :int(number) => @try_push_int(side, number)
     :string(text) => @try_push_string(side, text)
   }
+
+  proof pushed_entry(old self, self, did_push, side, item)
+  did_push
 }
 
 // The entry is written as a whole word, whose other bytes fall on free ones.
 inline fn Block.try_push_int(edit self, side: Side, number: Int) -> Bool {
+  claim never panics
+  claim @count == old @count + Int(result), @buffer.size == old @buffer.size
   claim is_pushed_if(result, old @bytes(), @bytes(), side, :int(number))
 
   if not 0 <= number < entry.word_integer_limit { return false }
@@ -135,6 +197,8 @@ inline fn Block.try_push_int(edit self, side: Side, number: Int) -> Bool {
 }
 
 inline fn Block.try_push_string(edit self, side: Side, text: [u8]) -> Bool {
+  claim never panics
+  claim @count == old @count + Int(result), @buffer.size == old @buffer.size
   claim is_pushed_if(result, old @bytes(), @bytes(), side, :string(text))
 
   if text.size > entry.max_short_length { return false }
@@ -162,7 +226,11 @@ inline fn Block.try_push_string(edit self, side: Side, text: [u8]) -> Bool {
 inline fn Block.make_room(edit self, side: Side, size: Size) {
   require @size() + size <= @limit
 
-  claim @bytes() == old @bytes()
+  proved require @count <= @size()
+  claim never panics
+  claim @bytes() == old @bytes(), @count == old @count
+  claim size <= if side is :front { @start } else { @spare }
+  claim if old @is_lean() { room.is_lean(@buffer.size, @size() + size) }
 
   used = @size()
   if used + size <= @buffer.size {
@@ -182,6 +250,9 @@ inline fn Block.make_room(edit self, side: Side, size: Size) {
 
 // Adds any entry at an end, if it's within the limit, and says whether it did.
 pub inline fn Block.push(edit self, side: Side, item: Value) -> Bool {
+  proved require @is_sound(), item.is_stored()
+  claim never panics
+  claim @holds(if result { pushed(old @items(), side, item) } else { old @items() })
   claim result == (old @size() + entry.size_of(item) <= @limit)
   claim is_pushed_if(result, old @bytes(), @bytes(), side, item)
 
@@ -193,12 +264,21 @@ pub inline fn Block.push(edit self, side: Side, item: Value) -> Bool {
   if side is :front { @start = u16(at) } else { @spare = u16(@spare - size) }
   @count += 1
   entry.write(edit @buffer[at..at + size], item)
+  proof pushed_entry(old self, self, true, side, item)
   true
 }
 
 // Replaces an entry and returns true, unless the block doesn't have room for the new one.
 pub fn Block.replace(edit self, offset: Size, item: Value) -> Bool {
   require offset < @size()
+
+  spec items = old @items()
+  spec index = run.index_at(items, offset)
+
+  proved require @is_sound(), @is_at(index, offset), item.is_stored()
+  claim never panics
+
+  claim @holds(if result { items[..index] + [item] + items[index + 1..] } else { items })
 
   claim result
     == (old @count == 1
@@ -215,21 +295,26 @@ pub fn Block.replace(edit self, offset: Size, item: Value) -> Bool {
     @bytes() == old @bytes()
   }
 
+  proof reads_entry(self, index)
   old_size = entry.size_after(@bytes(), offset)
   size = entry.size_of(item)
   if @count != 1 and @size() - old_size + size > @limit { return false }
 
   @resize_range(offset, old_size, size, @count)
   entry.write(edit @buffer[@start + offset..@start + offset + size], item)
+  proof wrote_entry(old self, self, index, index + 1, item)
   true
 }
 
 pub fn Block.remove(edit self, offset: Size) {
   require offset < @size()
 
-  // A lone entry is the whole block, which an offset that's inside it would leave in pieces.
-  require @count > 1 or entry.size_after(@bytes(), offset) == @size()
+  spec items = old @items()
+  spec index = run.index_at(items, offset)
 
+  proved require @is_sound(), @is_at(index, offset)
+  claim never panics
+  claim @holds(items[..index] + items[index + 1..])
   claim only_range_changed(
     old @bytes(),
     @bytes(),
@@ -238,13 +323,18 @@ pub fn Block.remove(edit self, offset: Size) {
     0,
   )
 
+  proof reads_entry(self, index)
   @resize_range(offset, entry.size_after(@bytes(), offset), 0, @count - 1)
+  proof removed_entries(old self, self, index, index + 1)
 }
 
 // Removes `size` bytes at an offset, which stand for `count` entries.
 pub fn Block.remove_range(edit self, offset: Size, size: Size, count: Size) {
   require offset + size <= @size(), count <= @count, @size() - size <= @limit
 
+  proved require @count - count <= @size() - size
+  claim never panics
+  claim @count == old @count - count, if old @is_lean() { @is_lean() }
   claim only_range_changed(old @bytes(), @bytes(), offset, size, 0)
 
   @resize_range(offset, size, 0, u16(@count - count))
@@ -254,6 +344,10 @@ pub fn Block.remove_range(edit self, offset: Size, size: Size, count: Size) {
 pub inline fn Block.copy_across_gap(edit self, start: Int, size: Size, gap: Int) {
   require gap > 0
 
+  proved require gap <= start, start + size <= @buffer.size
+  claim never panics
+  claim @count == old @count, @start == old @start, @end() == old @end()
+  claim @buffer.size == old @buffer.size
   claim @buffer[..start - gap] == (old @buffer)[..start - gap]
   claim @buffer[start - gap..start - gap + size] == (old @buffer)[start..start + size]
   claim @buffer[start + size..] == (old @buffer)[start + size..]
@@ -271,11 +365,23 @@ pub inline fn Block.copy_across_gap(edit self, start: Int, size: Size, gap: Int)
 pub inline fn Block.try_pop(edit self, side: Side, kept: Int = 0) -> Bool {
   require @count > 0
 
+  spec lost = entry.size_of((old @items())[if side is :front { 0 } else { old @count - 1 }])
+
+  proved require @is_sound()
+  claim never panics
+  claim if result { @holds(popped(old @items(), side)) } else { identical(self, old self) }
+  claim if result { @size() == old @size() - lost }
+  claim lost <= old @size()
+    and result
+      == (old @size() - lost >= kept
+        and not room.is_wasteful(@buffer.size, Size(old @size() - lost), @limit))
   claim match side {
     :front => (old @bytes()).ends_with(@bytes())
     :back => (old @bytes()).starts_with(@bytes())
   }
 
+  spec index = if side is :front { 0 } else { @count - 1 }
+  proof reads_entry(self, index)
   size = match side {
     :front => entry.size_after(@buffer, @start)
     :back => entry.size_before(@buffer, @end())
@@ -285,12 +391,26 @@ pub inline fn Block.try_pop(edit self, side: Side, kept: Int = 0) -> Bool {
   if left < kept or room.is_wasteful(@buffer.size, left, @limit) { return false }
   @count -= 1
   if side is :front { @start = u16(@start + size) } else { @spare = u16(@spare + size) }
+  proof removed_entries(old self, self, index, index + 1)
   true
 }
 
 // Swaps `count` entries at an offset for those of another block, and returns the old ones. Returns
 // none, and changes nothing, if the block is oversized or would be.
 pub fn Block.splice(edit self, offset: Size, count: Size, added: Block) -> Block? {
+  spec items = old @items()
+  spec index = run.index_at(items, offset)
+
+  proved require @is_sound(), added.is_sound(), @is_at(index, offset), index + count <= @count
+  claim never panics
+  claim if result is some(removed) {
+    removed.holds(items[index..index + count])
+      and removed.limit == @limit
+      and @holds(items[..index] + added.items() + items[index + count..])
+  } else {
+    identical(self, old self)
+  }
+
   claim if result is some(removed) {
     removed.bytes() == (old @bytes())[offset..offset + removed.size()]
       and @bytes()
@@ -300,13 +420,22 @@ pub fn Block.splice(edit self, offset: Size, count: Size, added: Block) -> Block
   }
 
   var end = offset
-  for _ in 0..count { end += entry.size_after(@bytes(), end) }
+  for at in 0..count {
+    invariant @is_at(index + at, end)
+
+    proof reads_entry(self, index + at)
+    end += entry.size_after(@bytes(), end)
+  }
+
   old_size = end - offset
   if @size() > @limit or @size() - old_size + added.size() > @limit { return none }
 
+  proof run.holds_range(@bytes(), items, index, index + count)
   removed = block_of_bytes(@bytes()[offset..end], u16(count), @limit)
+  proof has_items(removed, items[index..index + count])
   @resize_range(offset, old_size, added.size(), @count - removed.count + added.count)
   @buffer[@start + offset..@start + offset + added.size()].copy_from(added.bytes())
+  proof spliced(old self, self, index, index + count, added.items())
   removed
 }
 
@@ -315,41 +444,66 @@ pub fn Block.splice(edit self, offset: Size, count: Size, added: Block) -> Block
 pub fn Block.split_off(edit self, index: Int, offset: Size) -> Block {
   require 0 < index < @count, offset <= @size()
 
+  proved require @is_sound(), @is_at(index, offset)
+  claim never panics
+  claim @holds((old @items())[..index]), result.holds((old @items())[index..])
+  claim result.limit == @limit
   claim @bytes() + result.bytes() == old @bytes()
 
+  proof run.holds_split(@bytes(), @items(), index)
   if 2 * offset < @size() {
     first = block_of_bytes(@bytes()[..offset], u16(index), @limit)
     @resize_range(0, offset, 0, @count - first.count)
+    proof has_items(first, (old @items())[..index])
+    proof has_items(self, (old @items())[index..])
     return replace(edit self, first)
   }
 
   rest = block_of_bytes(@bytes()[offset..], @count - u16(index), @limit)
   @resize_range(offset, rest.size(), 0, u16(index))
+  proof has_items(self, (old @items())[..index])
+  proof has_items(rest, (old @items())[index..])
   rest
 }
 
 // Gives back the room that was kept for growing.
 pub fn Block.make_snug(edit self) {
+  proved require @is_sound()
+  claim never panics
+  claim @holds(old @items())
   claim @bytes() == old @bytes()
 
   if room.snug(@size(), @limit) < @buffer.size { self = block_of_bytes(@bytes(), @count, @limit) }
 }
 
 // Moves all the entries to a new block.
-pub fn Block.take_all(edit self) -> Block { replace(edit self, Block.new(@limit)) }
+pub fn Block.take_all(edit self) -> Block {
+  claim never panics
+  claim identical(result, old self), @holds([])
+
+  replace(edit self, Block.new(@limit))
+}
 
 pub fn Block.append(edit self, next: Block) {
   require @size() + next.size() <= @limit
 
+  proved require @is_sound(), next.is_sound()
+  claim never panics
+  claim @holds(old @items() + next.items())
   claim @bytes() == old @bytes() + next.bytes()
 
   offset = @size()
   @resize_range(offset, 0, next.size(), @count + next.count)
   @buffer[@start + offset..@end()].copy_from(next.bytes())
+  proof run.holds_join(old @bytes(), old @items(), next.bytes(), next.items())
+  proof has_items(self, old @items() + next.items())
 }
 
 fn block_of_bytes(bytes: [u8], count: u16, limit: Limit) -> Block {
-  require bytes.size <= limit
+  proved require bytes.size <= limit
+  proved require count <= bytes.size
+  claim never panics
+  claim result.bytes() == bytes, result.count == count, result.limit == limit, result.is_lean()
 
   var buffer = List.filled(room.snug(bytes.size, limit), u8(0))
   buffer[..bytes.size].copy_from(bytes)
@@ -361,6 +515,9 @@ fn block_of_bytes(bytes: [u8], count: u16, limit: Limit) -> Block {
 inline fn Block.resize_range(edit self, offset: Size, old_size: Size, new_size: Size, count: u16) {
   require offset + old_size <= @size(), @size() - old_size + new_size <= @limit or count == 1
 
+  proved require count <= @size() - old_size + new_size <= 1 << 49
+  claim never panics
+  claim @count == count, if old @is_lean() { @is_lean() }
   claim only_range_changed(old @bytes(), @bytes(), offset, old_size, new_size)
 
   growth = new_size - old_size
@@ -391,6 +548,9 @@ inline fn Block.resize_range(edit self, offset: Size, old_size: Size, new_size: 
 fn Block.rearrange(edit self, offset: Size, old_size: Size, new_size: Size, count: u16) {
   require offset + old_size <= @size(), @size() - old_size + new_size <= @limit or count == 1
 
+  proved require count <= @size() - old_size + new_size <= 1 << 49
+  claim never panics
+  claim @count == count, if old @is_lean() { @is_lean() }
   claim only_range_changed(old @bytes(), @bytes(), offset, old_size, new_size)
 
   tail = @size() - offset - old_size
@@ -442,4 +602,12 @@ spec fn is_pushed_if(did_push: Bool, before: [u8], after: [u8], side: Side, item
   offset = if side is :front { 0 } else { before.size }
   only_range_changed(before, after, offset, 0, size)
     and entry.is_entry(after[offset..offset + size], item)
+}
+
+pub spec fn pushed(items: [Value], side: Side, item: Value) -> [Value] {
+  if side is :front { [item] + items } else { items + [item] }
+}
+
+pub spec fn popped(items: [Value], side: Side) -> [Value] {
+  if items.size == 0 { [] } else if side is :front { items[1..] } else { items[..items.size - 1] }
 }

@@ -12,7 +12,7 @@
 // hold the integer or the length, lowest byte first.
 //
 // The readers are only given bytes that `write` made, since no call of the package takes a buffer.
-// They panic on an entry that runs past its block, which only a bug here could cause.
+// They would panic on an entry that ran past its block, so each caller proves that it has none.
 
 import ./value { Value }
 
@@ -117,6 +117,8 @@ pub inline fn as_word(number: Int) -> (u64, WordSize) {
 pub inline fn read(bytes: [u8], start: Int) -> (Value, Size) {
   require 0 <= start < bytes.size
 
+  proved require can_read_after(bytes, start)
+  claim never panics
   claim result == plain_read(bytes, start)
 
   // The only branch that's hard to predict is between strings and integers, which the caller would
@@ -164,6 +166,9 @@ const shifts_by_header: List<Shifts> = List.filled_by(widest_integer, header => 
 fn plain_read(bytes: [u8], start: Int) -> (Value, Size) {
   require 0 <= start < bytes.size
 
+  proved require can_read_after(bytes, start)
+  claim never panics
+
   header = Int(bytes[start])
   if header < short_string { return (:int(header), 2) }
 
@@ -193,6 +198,9 @@ const size_by_header: List<u8> = List.filled_by(long_string, header => {
 pub inline fn size_after(bytes: [u8], start: Int) -> Size {
   require 0 <= start < bytes.size
 
+  proved require can_read_after(bytes, start)
+  claim never panics
+
   header = Int(bytes[start])
   if header < long_string { return size_by_header[header] }
   width = header - long_string + 1
@@ -202,6 +210,9 @@ pub inline fn size_after(bytes: [u8], start: Int) -> Size {
 // Returns the size of the entry that ends just before `end`.
 pub inline fn size_before(bytes: [u8], end: Int) -> Size {
   require 0 < end <= bytes.size
+
+  proved require can_read_before(bytes, end)
+  claim never panics
 
   trailer = Int(bytes[end - 1])
   if trailer < long_string { return trailer }
@@ -290,6 +301,37 @@ pub spec fn is_entry(bytes: [u8], item: Value) -> Bool {
   }
 }
 
+// Whether the header at `start` sends a reader only to bytes that are there.
+pub spec fn can_read_after(bytes: [u8], start: Int) -> Bool {
+  opaque
+
+  claim if result { 0 <= start < bytes.size <= Size.max_items() }
+
+  if not 0 <= start < bytes.size <= Size.max_items() { return false }
+  header = Int(bytes[start])
+  if short_string <= header < wide_integer { return start + header - short_string < bytes.size }
+  if header < long_string { return true }
+  width = header - long_string + 1
+  start + width < bytes.size and start + width + length_at(bytes, start + 1, width) < bytes.size
+}
+
+// The same for the trailer just before `end`.
+pub spec fn can_read_before(bytes: [u8], end: Int) -> Bool {
+  opaque
+
+  claim if result { 0 < end <= bytes.size <= Size.max_items() }
+
+  if not 0 < end <= bytes.size <= Size.max_items() { return false }
+  width = Int(bytes[end - 1]) - long_string + 1
+  width < 1 or width < end and length_at(bytes, end - 1 - width, width) <= bytes.size
+}
+
+spec fn length_at(bytes: [u8], at: Int, width: Width) -> Int {
+  require 0 <= at <= bytes.size <= Size.max_items()
+
+  Int((bytes[at..].load_le64_padded() <<% (64 - 8 * width)) >> (64 - 8 * width))
+}
+
 spec fn has_low_bytes(bytes: [u8], at: Int, width: Int, number: Int) -> Bool {
   0 <= at and at + width <= bytes.size and every k in 0..8 {
     if k < width { bytes[at + k] == u8.wrap(number >> (8 * k)) }
@@ -318,8 +360,7 @@ proof fn word_holds_integer(word: u64, payload: u64, width: Int) {
 pub proof fn entry_is_readable(bytes: [u8], start: Size, end: Size, item: Value) {
   require start <= end <= bytes.size <= Size.max_items(), is_entry(bytes[start..end], item)
 
-  claim plain_read(bytes, start) returns _, read(bytes, start) returns _
-  claim size_after(bytes, start) returns _, size_before(bytes, end) returns _
+  claim can_read_after(bytes, start), can_read_before(bytes, end)
   claim read(bytes, start) == (item, end - start)
   claim size_after(bytes, start) == end - start
   claim size_before(bytes, end) == end - start

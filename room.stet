@@ -28,14 +28,18 @@ fn by_granules(sizes: [Int]) -> List<u16> {
 
 // The room for entries that may well stay as they are.
 pub fn snug(size: Size, limit: u16) -> Size {
+  claim never panics
   claim size <= result <= max(size, Int(limit))
+  claim is_lean(result, size)
 
   rounded(size, limit, snug_by_granules)
 }
 
 // The room for entries that have outgrown their buffer, or become too few for it.
 pub fn ample(size: Size, limit: u16) -> Size {
+  claim never panics
   claim size <= result <= max(size, Int(limit))
+  claim is_lean(result, size)
 
   rounded(size, limit, ample_by_granules)
 }
@@ -59,3 +63,6 @@ inline fn rounded(size: Size, limit: u16, listed: [u16]) -> Size {
   room = if size <= largest_listed { Int(listed[size.ceil_div(granule)]) } else { size + size / 4 }
   min(room, Int(limit))
 }
+
+// Whether a buffer is in proportion to its entries, as README.md promises.
+pub spec fn is_lean(room: Int, size: Int) -> Bool { room <= 3 * size or size > 0 and room <= 64 }

@@ -22,7 +22,7 @@ pub spec fn values_in(bytes: [u8]) -> [Value] {
 
   decreases bytes.size
 
-  if not (0 < bytes.size <= Size.max_items() and entry.read(bytes, 0) returns _) { return [] }
+  if not entry.can_read_after(bytes, 0) { return [] }
   (item, size) = entry.read(bytes, 0)
   if 0 < size <= bytes.size { [item] + values_in(bytes[size..]) } else { [] }
 }
@@ -46,6 +46,16 @@ pub spec fn index_at(items: [Value], bytes: Int) -> Int {
 
   if bytes <= 0 or items.size == 0 { return 0 }
   1 + index_at(items[1..], bytes - entry.size_of(items[0]))
+}
+
+// Whether the readers find this value at `start`, and its size from either side, without a panic.
+pub spec fn is_read_at(bytes: [u8], start: Int, item: Value) -> Bool {
+  size = entry.size_of(item)
+  entry.can_read_after(bytes, start)
+    and entry.can_read_before(bytes, start + size)
+    and entry.read(bytes, start) == (item, size)
+    and entry.size_after(bytes, start) == size
+    and entry.size_before(bytes, start + size) == size
 }
 
 pub proof fn index_of_offset(items: [Value], index: Int) {
@@ -161,9 +171,7 @@ pub proof fn reads_entry(buffer: [u8], start: Int, end: Int, items: [Value], ind
   spec size = entry.size_of(items[index])
 
   claim from + size == to <= end, items[index].is_stored()
-  claim entry.read(buffer, from) returns _ and entry.read(buffer, from) == (items[index], size)
-  claim entry.size_after(buffer, from) returns _ and entry.size_after(buffer, from) == size
-  claim entry.size_before(buffer, to) returns _ and entry.size_before(buffer, to) == size
+  claim is_read_at(buffer, from, items[index])
 
   offset_steps(items, index)
   holds_split(buffer[start..end], items, index)
