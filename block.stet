@@ -46,6 +46,10 @@ pub spec fn Block.is_lean(self) -> Bool { room.is_lean(@buffer.size, @size()) }
 
 // Whether the entry at `index` starts at `offset`, or both are the block's end.
 pub spec fn Block.is_at(self, index: Int, offset: Int) -> Bool {
+  claim if result and @is_sound() { run.index_at(@items(), offset) == index } by {
+    run.index_of_offset(@items(), index)
+  }
+
   0 <= index <= @count and offset == run.offset(@items(), index)
 }
 

@@ -2,8 +2,11 @@
 // back from the next mark, where it would be a long one from an end of the block. Marks are always
 // true, but how evenly they're spread only affects speed.
 
+part proofs/marked
+
 import ./block { Block, Side }
 import ./entry
+import ./run
 import ./value { Value }
 
 const mark_count = 8
@@ -19,8 +22,31 @@ const no_marks: [Mark; mark_count] = [0; mark_count]
 
 // The marks are in rising order. The first is always 0, which is the block's end.
 pub type Marked { pub readonly block: Block, marks: [Mark; mark_count] }
+  claim every method { @block.limit == old @block.limit }
+
+// The block is sound, and each mark is at a place between its entries.
+pub spec fn Marked.is_sound(self) -> Bool {
+  @block.is_sound() and @marks[0] == 0 and every mark in @marks { is_true(mark, @block.items()) }
+}
+
+pub spec fn Marked.holds(self, items: [Value]) -> Bool { @is_sound() and @block.items() == items }
+
+spec fn is_true(mark: Int, items: [Value]) -> Bool {
+  opaque
+
+  claim if mark == 0 { result }
+  claim if result { 0 <= mark < (items.size + 1) * one_entry }
+
+  0 <= mark
+    and mark / one_entry <= items.size
+    and mark % one_entry == run.tail_size(items, mark / one_entry)
+}
 
 pub fn Marked.new(take block: Block) -> Marked {
+  proved require block.is_sound()
+  claim never panics
+  claim result.is_sound(), identical(result.block, block)
+
   var made = Marked { block, marks: no_marks }
   made.refresh()
   made
@@ -30,6 +56,10 @@ pub fn Marked.into_block(take self) -> Block { take @block }
 
 // Spreads the marks evenly again, if pushes or inserts have left a long stretch without one.
 pub fn Marked.refresh(edit self) {
+  proved require @is_sound()
+  claim never panics
+  claim @is_sound(), identical(@block, old @block)
+
   count = Int(@block.count)
   var widest = count - @marks[mark_count - 1] / one_entry
   for at in 1..mark_count {
@@ -42,22 +72,41 @@ pub fn Marked.refresh(edit self) {
   step = count / mark_count
   var offset = bytes.size
   for at in 1..mark_count {
-    for _ in 0..step { offset -= entry.size_before(bytes, offset) }
+    invariant @is_sound(), @block.is_at(count - (at - 1) * step, offset)
+
+    prove 0 <= (at - 1) * step and at * step <= count by { cases at }
+    for back in 0..step {
+      invariant @block.is_at(count - (at - 1) * step - back, offset)
+
+      proof block.reads_entry(@block, count - (at - 1) * step - back - 1)
+      offset -= entry.size_before(bytes, offset)
+    }
+
+    proof mark_is_true(@block.items(), at * step, bytes.size - offset)
     @marks[at] = Mark(at * step * one_entry + bytes.size - offset)
   }
 }
 
 // Returns the nearest mark that's at or after the start of an entry.
 inline fn Marked.mark_after(self, index: Int) -> Int {
+  proved require @is_sound(), 0 <= index <= @block.count
+  claim never panics
+  claim 0 <= result >> 16 <= @block.count - index
+  claim @block.is_at(@block.count - (result >> 16), @block.size() - (result & (one_entry - 1)))
+
   beyond = (@block.count - index + 1) * one_entry
   var at = if @marks[4] < beyond { 4 } else { 0 }
   at += if @marks[at + 2] < beyond { 2 } else { 0 }
   at += Int(@marks[at + 1] < beyond)
+  prove is_true(@marks[at], @block.items()), @marks[at] < beyond
   @marks[at]
 }
 
 // Starts to fetch the bytes that `offset_of` will walk over.
 pub inline fn Marked.prefetch_near(self, index: Int) {
+  proved require @is_sound(), 0 <= index <= @block.count
+  claim never panics
+
   end = @block.end() - (@mark_after(index) & (one_entry - 1))
   for line in 0..4 {
     @block.buffer.prefetch(max(end - 1 - line * cache_line, Int(@block.start)))
@@ -67,6 +116,9 @@ pub inline fn Marked.prefetch_near(self, index: Int) {
 // Also fetches what a short walk toward that side will read next. Returns false if the walk may
 // leave the block.
 pub inline fn Marked.prefetch_for_walk(self, index: Int, toward: Side) -> Bool {
+  proved require @is_sound(), 0 <= index <= @block.count
+  claim never panics
+
   @prefetch_near(index)
   near = @block.end() - (@mark_after(index) & (one_entry - 1))
   for line in 0..walk_lines {
@@ -80,6 +132,9 @@ pub inline fn Marked.prefetch_for_walk(self, index: Int, toward: Side) -> Bool {
 
 // Also fetches the shorter side of the block, which an edit there will move.
 pub inline fn Marked.prefetch_for_edit(self, index: Int) {
+  proved require @is_sound(), 0 <= index <= @block.count
+  claim never panics
+
   @prefetch_near(index)
   near = @block.end() - (@mark_after(index) & (one_entry - 1)) - 2 * cache_line
   is_head_shorter = near - @block.start < @block.end() - near
@@ -93,59 +148,122 @@ pub inline fn Marked.prefetch_for_edit(self, index: Int) {
 pub inline fn Marked.offset_of(self, index: Int) -> Size {
   require 0 <= index <= @block.count
 
+  proved require @is_sound()
+  claim never panics
+  claim @block.is_at(index, result)
+
   if index == 0 { return 0 }
   mark = @mark_after(index)
   var end = @block.end() - (mark & (one_entry - 1))
-  for _ in index..@block.count - (mark >> 16) { end -= entry.size_before(@block.buffer, end) }
+  for at in index..@block.count - (mark >> 16) {
+    spec reached = @block.count - (mark >> 16) - (at - index)
+
+    invariant @block.is_at(reached, end - @block.start)
+
+    proof block.reads_entry(@block, reached - 1)
+    end -= entry.size_before(@block.buffer, end)
+  }
+
   end - @block.start
 }
 
 // The edits below do what a Block's do, and keep the marks true. `offset` is where the entry at
 // `index` starts.
 pub inline fn Marked.insert(edit self, index: Int, offset: Size, item: Value) {
+  spec items = old @block.items()
+
+  proved require @is_sound(), @block.is_at(index, offset), item.is_stored()
+  proved require @block.accepts(entry.size_of(item))
+  claim never panics
+  claim @holds(items[..index] + [item] + items[index..])
+  claim @block.size() == old @block.size() + entry.size_of(item)
+
   if @block.count > 0 {
     @shift_marks(index - 1, @block.count, one_entry + entry.size_of(item))
   }
 
   @block.insert(offset, item)
+  proof shifted(old self, self, index, index, [item])
 }
 
 // A block that's being filled from the back does without marks until it's full.
 pub inline fn Marked.try_push(edit self, side: Side, item: Value) -> Bool {
+  spec items = old @block.items()
+
+  proved require @is_sound(), item.is_stored()
+  claim never panics
+  claim @holds(if result { block.pushed(items, side, item) } else { items })
+  claim @block.size() == old @block.size() + (if result { entry.size_of(item) } else { 0 })
+
   if side is :back { @marks = no_marks }
-  @block.try_push(side, item)
+  did_push = @block.try_push(side, item)
+  proof if did_push and side is :front { shifted(old self, self, 0, 0, [item]) }
+  did_push
 }
 
 pub inline fn Marked.push(edit self, side: Side, item: Value) -> Bool {
+  spec items = old @block.items()
+
+  proved require @is_sound(), item.is_stored()
+  claim never panics
+  claim @holds(if result { block.pushed(items, side, item) } else { items })
+  claim @block.size() == old @block.size() + (if result { entry.size_of(item) } else { 0 })
+  claim result == (old @block.size() + entry.size_of(item) <= @block.limit)
+
   if side is :back { @marks = no_marks }
-  @block.push(side, item)
+  did_push = @block.push(side, item)
+  proof if did_push and side is :front { shifted(old self, self, 0, 0, [item]) }
+  did_push
 }
 
 // So does one that's being emptied from either end.
 pub inline fn Marked.try_pop(edit self, side: Side, kept: Int) -> Bool {
+  spec items = old @block.items()
+
+  proved require @is_sound(), @block.count > 0
+  claim never panics
+  claim @holds(if result { block.popped(items, side) } else { items })
+  claim if result { @block.size() >= kept } else { identical(@block, old @block) }
+
   @marks = no_marks
   @block.try_pop(side, kept)
 }
 
 pub inline fn Marked.replace(edit self, index: Int, offset: Size, item: Value) -> Bool {
+  spec items = old @block.items()
+
+  proved require @is_sound(), @block.is_at(index, offset), index < @block.count, item.is_stored()
+  claim never panics
+  claim @holds(if result { items[..index] + [item] + items[index + 1..] } else { items })
+
+  proof block.reads_entry(@block, index)
   size = @block.size()
   if not @block.replace(offset, item) { return false }
   if @block.count == 1 {
     @marks = no_marks  // A lone entry may be too large for a mark.
   } else {
     @shift_marks(index, @block.count, @block.size() - size)
+    proof shifted(old self, self, index, index + 1, [item])
   }
 
   true
 }
 
 pub inline fn Marked.remove(edit self, index: Int, offset: Size) {
+  spec items = old @block.items()
+
+  proved require @is_sound(), @block.is_at(index, offset), index < @block.count
+  claim never panics
+  claim @holds(items[..index] + items[index + 1..])
+
+  proof block.reads_entry(@block, index)
   (count, size) = (@block.count, @block.size())
   @block.remove(offset)
   if count == 1 {
     @marks = no_marks
   } else {
     @shift_marks(index, count, @block.size() - size - one_entry)
+    proof shifted(old self, self, index, index + 1, [])
   }
 }
 
@@ -178,6 +296,12 @@ pub fn Marked.close_gap(
 }
 
 pub fn Marked.split_off(edit self, index: Int) -> Block {
+  spec items = old @block.items()
+
+  proved require @is_sound(), 0 < index < @block.count
+  claim never panics
+  claim @holds(items[..index]), result.holds(items[index..]), result.limit == @block.limit
+
   @block.prefetch_all()
   rest = @block.split_off(index, @offset_of(index))
   @mark_afresh()
@@ -185,22 +309,41 @@ pub fn Marked.split_off(edit self, index: Int) -> Block {
 }
 
 pub fn Marked.take_all(edit self) -> Block {
+  claim never panics
+  claim @holds([]), identical(result, old @block)
+
   @marks = no_marks
   @block.take_all()
 }
 
 pub fn Marked.append(edit self, next: Block) {
+  proved require @is_sound(), next.is_sound(), @block.size() + next.size() <= @block.limit
+  claim never panics
+  claim @holds(old @block.items() + next.items())
+  claim @block.size() == old @block.size() + next.size()
+
   @block.append(next)
   @mark_afresh()
 }
 
 fn Marked.mark_afresh(edit self) {
+  proved require @block.is_sound()
+  claim never panics
+  claim @is_sound(), identical(@block, old @block)
+
   @marks = no_marks
   @refresh()
 }
 
 // Changes the marks that lie before the entry at `index`, in a block that had `count` entries.
 inline fn Marked.shift_marks(edit self, index: Int, count: Int, by: Int) {
+  proved require -1 <= index < count <= 32_767, -2 * one_entry <= by <= 2 * one_entry
+  proved require count - index <= 32_768
+  proved require every mark in @marks { mark < (count - index) * one_entry or mark + by < 1 << 31 }
+  claim never panics
+  claim identical(@block, old @block)
+  claim every at in 0..mark_count { @marks[at] == moved((old @marks)[at], count - index, by) }
+
   last_kept = Mark((count - index - 1) * one_entry + (one_entry - 1))
   change = Mark(by)
   for at in 0..mark_count {

@@ -38,6 +38,11 @@ pub spec fn offset(items: [Value], index: Int) -> Int {
   entry.size_of(items[0]) + offset(items[1..], index - 1)
 }
 
+// The number of bytes in the last `count` entries.
+pub spec fn tail_size(items: [Value], count: Int) -> Int {
+  offset(items, items.size) - offset(items, items.size - count)
+}
+
 // The index of the entry that has this many bytes before it.
 pub spec fn index_at(items: [Value], bytes: Int) -> Int {
   opaque
@@ -60,8 +65,6 @@ pub spec fn is_read_at(bytes: [u8], start: Int, item: Value) -> Bool {
 
 pub proof fn index_of_offset(items: [Value], index: Int) {
   require 0 <= index <= items.size
-
-  about index_at(items, offset(items, index))
 
   claim index_at(items, offset(items, index)) == index
 
@@ -98,6 +101,31 @@ pub proof fn offset_in_join(head: [Value], tail: [Value], index: Int) {
     prove (head + tail)[1..] == head[1..] + tail
     offset_in_join(head[1..], tail, index - 1)
   }
+}
+
+// Two runs that end with the same values end with the same number of bytes.
+pub proof fn same_tails(first: [Value], second: [Value], count: Int) {
+  require 0 <= count <= min(first.size, second.size)
+  require first[first.size - count..] == second[second.size - count..]
+
+  claim tail_size(first, count) == tail_size(second, count)
+
+  tail = first[first.size - count..]
+  offset_in_join(first[..first.size - count], tail, first.size)
+  offset_in_join(first[..first.size - count], tail, first.size - count)
+  offset_in_join(second[..second.size - count], tail, second.size)
+  offset_in_join(second[..second.size - count], tail, second.size - count)
+  prove first == first[..first.size - count] + tail, second == second[..second.size - count] + tail
+}
+
+pub proof fn same_heads(first: [Value], second: [Value], count: Int) {
+  require 0 <= count <= min(first.size, second.size), first[..count] == second[..count]
+
+  claim offset(first, count) == offset(second, count)
+
+  offset_in_join(first[..count], first[count..], count)
+  offset_in_join(first[..count], second[count..], count)
+  prove first == first[..count] + first[count..], second == first[..count] + second[count..]
 }
 
 pub proof fn size_is_offset(bytes: [u8], items: [Value]) {

@@ -1,0 +1,56 @@
+// Lemmas that show where a mark has to be after an edit.
+
+part of marked
+
+// A mark after it's been changed `by` so much, if at least `count` entries follow it.
+spec fn moved(mark: Int, count: Int, by: Int) -> Int {
+  if mark >= count * one_entry { mark + by } else { mark }
+}
+
+proof fn mark_is_true(items: [Value], count: Int, size: Int) {
+  require 0 <= count <= items.size, size == run.tail_size(items, count), size < one_entry
+
+  claim is_true(count * one_entry + size, items)
+}
+
+// When the entries from `first` up to `end` are swapped for others, the marks after them stay, and
+// those before them change as the block's count and size do.
+proof fn shifted(before: Marked, after: Marked, first: Int, end: Int, added: [Value]) {
+  spec items = before.block.items()
+  spec by = (added.size - (end - first)) * one_entry + after.block.size() - before.block.size()
+
+  require before.is_sound(), 0 <= first <= end <= min(first + 1, items.size)
+  require after.block.holds(items[..first] + added + items[end..])
+  require items.size == 0 or after.block.size() < one_entry
+  require every at in 0..mark_count {
+    after.marks[at] == moved(before.marks[at], items.size - end + 1, by)
+  }
+
+  claim after.is_sound()
+
+  prove every at in 0..mark_count { is_true(after.marks[at], after.block.items()) } by {
+    shifted_mark(before.marks[at], items, after.block.items(), first, items.size - end)
+  }
+}
+
+proof fn shifted_mark(mark: Int, before: [Value], after: [Value], head: Int, tail: Int) {
+  spec growth = run.offset(after, after.size) - run.offset(before, before.size)
+
+  require is_true(mark, before), 0 <= head, 0 <= tail
+  require before.size - 1 <= head + tail <= min(before.size, after.size)
+  require before[..head] == after[..head],
+    before[before.size - tail..] == after[after.size - tail..]
+  require before.size == 0 or run.offset(after, after.size) < one_entry
+
+  claim is_true(moved(mark, tail + 1, (after.size - before.size) * one_entry + growth), after)
+
+  count = mark / one_entry
+  unfold is_true(mark, before)
+  if count <= tail {
+    run.same_tails(before, after, count)
+    mark_is_true(after, count, mark % one_entry)
+  } else {
+    run.same_heads(before, after, before.size - count)
+    mark_is_true(after, count + after.size - before.size, mark % one_entry + growth)
+  }
+}
