@@ -3,10 +3,13 @@
 // Blocks are kept in groups. A chain has running counts of its groups, and a group of its blocks.
 // So a search has two short stages, and a new block moves only the others in its group.
 
+part proofs/chain
+
 import ./block { Block, Limit, Side }
 import ./counts { Counts }
 import ./marked { Marked }
 import ./room
+import ./row { start_of, total }
 
 // Where a block is. Adding or removing a block may change the slots of others.
 pub data Slot { group: Size = 0, block: Size = 0 }
@@ -23,12 +26,82 @@ pub type Chain {
   // The most blocks in a group. Only tests change it, to reach many groups with few entries.
   pub readonly group_limit: Size,
 }
+  claim @group_limit > 0
+  claim every method except [edit_block, edit_block_by, try_at_end] {
+    @block_limit == old @block_limit and @group_limit == old @group_limit
+  }
+
+// All the blocks in order, with their marks and without.
+pub spec fn Chain.marked_row(self) -> [Marked] { flat(@groups) }
+
+pub spec fn Chain.row(self) -> [Block] { unmarked(@marked_row()) }
+
+pub spec fn Chain.has(self, slot: Slot) -> Bool {
+  slot.group < @groups.size and slot.block < @groups[slot.group].blocks.size
+}
+
+// Where a slot's block is in the row.
+pub spec fn Chain.rank(self, slot: Slot) -> Int {
+  opaque
+
+  claim result == blocks_before(@groups, slot.group) + slot.block
+  claim if @has(slot) {
+    0 <= result < @row().size
+      and identical(@marked_row()[result], @groups[slot.group].blocks[slot.block])
+      and identical(@row()[result], @groups[slot.group].blocks[slot.block].block)
+  } by {
+    around_group(@groups, slot.group)
+  }
+
+  blocks_before(@groups, slot.group) + slot.block
+}
+
+// Each group's counts are those of its blocks, and the chain's are those of its groups.
+pub spec fn Chain.is_counted(self) -> Bool {
+  opaque
+
+  claim if result { @count == total(@row()) }
+  claim if result { @has(Slot {}) == (@row().size > 0) and @rank(Slot {}) == 0 }
+
+  @counts_match() and every group in @groups { group.blocks.size > 0 }
+}
+
+pub spec fn Chain.has_true_marks(self) -> Bool {
+  every each in @marked_row() { each.is_sound() }
+}
+
+spec fn Chain.counts_match(self) -> Bool {
+  (every group in @groups { group.counts.plain() == block_counts(group.blocks) })
+    and @counts.plain() == group_counts(@groups)
+    and @count == total(@row())
+}
+
+// Whether no block is empty, and the one of this rank starts at `index`.
+pub spec fn Chain.has_seam(self, rank: Int, index: Int) -> Bool {
+  claim if result { row.rank_at(@row(), index) == rank } by { row.rank_of_start(@row(), rank) }
+
+  0 <= rank <= @row().size
+    and start_of(@row(), rank) == index
+    and every each in @row() { each.count > 0 }
+}
 
 pub fn Chain.new(block_limit: Limit, group_limit: Size = 128) -> Chain {
+  proved require group_limit > 0
+  claim never panics
+  claim result.is_counted(), result.row().size == 0, result.groups.size == 0
+  claim result.block_limit == block_limit, result.group_limit == group_limit
+
   Chain { groups: [], counts: Counts.new(), count: 0, block_limit, group_limit }
 }
 
 pub fn Chain.has_several_blocks(self) -> Bool {
+  proved require @is_counted()
+  claim never panics
+  claim result == (@row().size > 1)
+
+  proof if @groups.size > 0 { around_group(@groups, 0) }
+  proof if @groups.size > 1 { around_group(@groups, 1) }
+
   @groups.size > 1 or @groups.size == 1 and @groups[0].blocks.size > 1
 }
 
@@ -39,6 +112,16 @@ pub inline fn Chain.marked(self, slot: Slot) -> read Marked {
 pub inline fn Chain.block(self, slot: Slot) -> read Block { @marked(slot).block }
 
 pub inline fn Chain.after(self, slot: Slot) -> Slot? {
+  proved require @is_counted(), @has(slot)
+  claim never panics
+  claim if result is some(next) {
+    @has(next) and @rank(next) == @rank(slot) + 1
+  } else {
+    @rank(slot) == @row().size - 1
+  }
+
+  proof around_group(@groups, slot.group)
+
   if slot.block + 1 < @groups[slot.group].blocks.size {
     return Slot { group: slot.group, block: slot.block + 1 }
   }
@@ -47,6 +130,16 @@ pub inline fn Chain.after(self, slot: Slot) -> Slot? {
 }
 
 pub inline fn Chain.before(self, slot: Slot) -> Slot? {
+  proved require @is_counted(), @has(slot)
+  claim never panics
+  claim if result is some(previous) {
+    @has(previous) and @rank(previous) == @rank(slot) - 1
+  } else {
+    @rank(slot) == 0
+  }
+
+  proof if slot.group > 0 { around_group(@groups, slot.group - 1) }
+
   if slot.block > 0 { return Slot { group: slot.group, block: slot.block - 1 } }
   if slot.group == 0 { return none }
   Slot { group: slot.group - 1, block: @groups[slot.group - 1].blocks.size - 1 }
@@ -54,6 +147,12 @@ pub inline fn Chain.before(self, slot: Slot) -> Slot? {
 
 pub fn Chain.last_slot(self) -> Slot {
   require @count > 0
+
+  proved require @is_counted()
+  claim never panics
+  claim @has(result), @rank(result) == @row().size - 1
+
+  proof around_group(@groups, @groups.size - 1)
 
   Slot { group: @groups.size - 1, block: @groups[@groups.size - 1].blocks.size - 1 }
 }
@@ -63,13 +162,26 @@ pub fn Chain.last_slot(self) -> Slot {
 pub inline fn Chain.locate(self, index: Int) -> (Slot, Size) {
   require 0 <= index <= @count, @count > 0
 
+  proved require @is_counted()
+  claim never panics
+  claim @has(result.0), start_of(@row(), @rank(result.0)) + result.1 == index
+  claim if index < @count {
+    result.1 < @block(result.0).count
+  } else {
+    result.1 == @block(result.0).count and @rank(result.0) == @row().size - 1
+  }
+
+  proof groups_add_up(@groups, @groups.size)
+
   (group_at, in_group) = @counts.search_from(@counts.guess(index), index)
   group = @groups[group_at]
+  proof blocks_add_up(group.blocks, group.blocks.size)
 
   // The group's counts are seldom in the cache, so the likely blocks are fetched along with them.
   guess = group.counts.guess(in_group)
   for near in -3..=3 { group.blocks.prefetch(guess + near) }
   (block_at, in_block) = group.counts.search_from(guess, in_group)
+  proof finds_start(self, Slot { group: group_at, block: block_at })
   (Slot { group: group_at, block: block_at }, in_block)
 }
 
@@ -83,9 +195,10 @@ pub inline fn Chain.edit_block<R>(edit self, slot: Slot, change: fn(edit Marked)
     // A cursor makes many edits in one group, and shouldn't pay for all the groups each time.
     @groups[slot.group].counts.add(slot.block, added)
     @counts.add_lazily(slot.group, added)
-    @count += added
+    @count = counted(@count + added)
   }
 
+  @note_edit(proof_only(old self), proof_only(slot))
   answer
 }
 
@@ -95,8 +208,9 @@ pub inline fn Chain.edit_block_by(edit self, slot: Slot, added: Int, change: fn(
   @groups[slot.group].counts.add(slot.block, added)
   @counts.settle()
   @counts.add(slot.group, added)
-  @count += added
+  @count = counted(@count + added)
   change(edit @groups[slot.group].blocks[slot.block])
+  @note_edit(proof_only(old self), proof_only(slot))
 }
 
 // Gives `change` the first or the last block. If it returns true, it has added this many entries.
@@ -108,7 +222,11 @@ pub inline fn Chain.try_at_end(
 ) -> Bool {
   edit group = @groups[if side is :front { 0 } else { @groups.size - 1 }]
   edit target = group.blocks[if side is :front { 0 } else { group.blocks.size - 1 }]
-  if not change(edit target) { return false }
+  if not change(edit target) {
+    @note_edit(proof_only(old self), proof_only((old self).end_slot(side)))
+    return false
+  }
+
   if side is :front {
     group.counts.add_to_first(added)
     @counts.add_to_first(added)
@@ -117,14 +235,45 @@ pub inline fn Chain.try_at_end(
     @counts.add_to_last(added)
   }
 
-  @count += added
+  @count = counted(@count + added)
+  @note_edit(proof_only(old self), proof_only((old self).end_slot(side)))
   true
 }
+
+// This runs no code. The three functions above can't have claims, since what they need depends on
+// their closures, so it's from this call that their callers learn what they did.
+inline fn Chain.note_edit(self, was: ProofOnly<Chain>, slot: ProofOnly<Slot>) {
+  proved require was.is_counted(), was.has(slot), is_recounted(was, self, slot)
+  claim @is_counted()
+  claim identical(@marked_row(), was.marked_row().with_item_at(was.rank(slot), @marked(slot)))
+  claim identical(@row(), was.row().with_item_at(was.rank(slot), @block(slot)))
+  claim every other: Slot {
+    @has(other) == was.has(other) and @rank(other) == was.rank(other)
+  }
+
+  proof recounted(was, self, slot)
+}
+
+inline fn counted(count: Int) -> Size {
+  if count > Size.largest() { too_long() }
+  count
+}
+
+// No machine has the memory for this, but a proof can't know that.
+pub fn too_long() -> never { panic("a list can't have more than 2^56 entries") }
 
 // Adds a block, whose first entry gets this index. The index has to lie between two blocks, or at
 // an end.
 pub fn Chain.insert_block(edit self, index: Int, take added: Block) {
   require 0 <= index <= @count, added.count > 0, added.limit == @block_limit
+
+  spec rank = row.rank_at(old @row(), index)
+
+  proved require @is_counted(), @has_seam(rank, index), added.is_sound()
+  claim never panics except [too_long]
+  claim @is_counted(), @count == old @count + added.count
+  claim identical(@row(), (old @row())[..rank] + [added] + (old @row())[rank..])
+  claim if old @has_true_marks() { @has_true_marks() }
 
   var slot = Slot {}
   if @count == 0 {
@@ -132,11 +281,17 @@ pub fn Chain.insert_block(edit self, index: Int, take added: Block) {
     @counts.insert(0, 0)
   } else {
     (found, in_block) = @locate(index)
+    proof seam_is_found(self, rank, index, found, in_block)
     if in_block > 0 and index < @count { panic("a block can't go inside another") }
     slot = Slot { group: found.group, block: found.block + Int(index == @count) }
   }
 
-  @count += added.count
+  spec groups = @groups
+  prove identical(flat(groups), old @marked_row()),
+    blocks_before(groups, slot.group) + slot.block == rank
+  prove @counts_match()
+  proof groups_add_up(groups, groups.size)
+  @count = counted(@count + added.count)
   @counts.add(slot.group, added.count)
   edit group = @groups[slot.group]
   group.counts.insert(slot.block, added.count)
@@ -148,19 +303,37 @@ pub fn Chain.insert_block(edit self, index: Int, take added: Block) {
   }
 
   group.blocks.insert(slot.block, Marked.new(added))
+  proof inserted_in_group(groups, @groups, slot)
+  prove @is_counted()
   if size >= @group_limit {
     @split_group(slot.group, (size + 1) / 2)
-    for at in slot.group..=slot.group + 1 { @groups[at].blocks.shrink_to_fit() }
+    spec split = @groups
+    @groups[slot.group].blocks.shrink_to_fit()
+    @groups[slot.group + 1].blocks.shrink_to_fit()
+    prove identical(@groups, split)
   }
 }
 
 pub fn Chain.remove_block(edit self, slot: Slot) -> Block {
+  spec rank = (old self).rank(slot)
+
+  proved require @is_counted(), @has(slot)
+  claim never panics
+  claim @is_counted(), @count == old @count - result.count, identical(result, (old @row())[rank])
+  claim identical(@marked_row(), (old @marked_row()).without(rank))
+  claim identical(@row(), (old @row()).without(rank))
+
+  proof finds_start(self, slot)
+  proof groups_add_up(@groups, @groups.size)
+
   at = slot.group
   removed = @groups[at].blocks.remove(slot.block).into_block()
   room.give_back(edit @groups[at].blocks, @groups[at].blocks.size + 1)
   @groups[at].counts.remove(slot.block)
   @counts.add(at, -Int(removed.count))
   @count -= removed.count
+  proof inserted_in_group(@groups, old @groups, slot)
+  prove @counts_match()
 
   if @groups[at].blocks.is_empty() { _ = @remove_group(at) } else { @join_groups_if_sparse(at) }
   @join_groups_if_sparse(at - 1)
@@ -172,12 +345,40 @@ pub fn Chain.remove_block(edit self, slot: Slot) -> Block {
 pub fn Chain.splice(edit self, index: Int, count: Int, take added: Chain) -> Chain {
   require 0 <= index <= index + count <= @count, added.block_limit == @block_limit
 
+  spec start = row.rank_at(old @row(), index)
+  spec stop = row.rank_at(old @row(), index + count)
+
+  proved require @is_counted(),
+    added.is_counted(),
+    @has_seam(start, index),
+    @has_seam(stop, index + count)
+  proved require start <= stop
+  claim never panics except [too_long]
+  claim @is_counted(), result.is_counted(), result.block_limit == @block_limit
+  claim identical(
+    @marked_row(),
+    (old @marked_row())[..start] + added.marked_row() + (old @marked_row())[stop..],
+  )
+  claim identical(result.marked_row(), (old @marked_row())[start..stop])
+
   first = @start_group_at(index)
   end = @start_group_at(index + count)
   var removed = Chain.new(@block_limit, @group_limit)
-  for edit group in @groups[first..end] { removed.groups.push(replace(edit group, Group {})) }
+  spec (groups, incoming) = (@groups, added.groups)
+  prove first <= end and blocks_before(groups, first) == start
+  prove @counts_match(),
+    added.counts_match(),
+    every group in groups + incoming { group.blocks.size > 0 }
+  for at in first..end {
+    invariant @groups.size == groups.size, identical(removed.groups, groups[first..at])
+    invariant identical(@groups[..first], groups[..first]), identical(@groups[at..], groups[at..])
+
+    removed.groups.push(replace(edit @groups[at], Group {}))
+  }
+
+  proof spliced_groups(groups, first, end, incoming)
   removed.count = count
-  @count += added.count - count
+  @count = counted(@count + added.count - count)
 
   seam = first + added.groups.size
   removed.counts = @counts.splice(first, end, take added.counts)
@@ -185,15 +386,44 @@ pub fn Chain.splice(edit self, index: Int, count: Int, take added: Chain) -> Cha
   @groups.replace_range(first, end, take added.groups)
   room.give_back(edit @groups, old_size)
 
-  for at in [seam, seam - 1, seam - 2, first, first - 1, first - 2] { @join_groups_if_sparse(at) }
-  for at in [removed.groups.size - 2, 0] { removed.join_groups_if_sparse(at) }
+  prove identical(@groups, groups[..first] + incoming + groups[end..])
+  spec (kept_row, removed_row) = (@marked_row(), removed.marked_row())
+  for at in [seam, seam - 1, seam - 2, first, first - 1, first - 2] {
+    invariant @is_counted(), identical(@marked_row(), kept_row)
+
+    @join_groups_if_sparse(at)
+  }
+
+  for at in [removed.groups.size - 2, 0] {
+    invariant removed.is_counted(), identical(removed.marked_row(), removed_row)
+
+    removed.join_groups_if_sparse(at)
+  }
+
   removed
 }
 
 // Makes the entry at `index` the first of a group, and returns that group.
 fn Chain.start_group_at(edit self, index: Int) -> Size {
+  spec rank = row.rank_at(old @row(), index)
+
+  proved require @is_counted(), @has_seam(rank, index), 0 <= index <= @count
+  claim never panics
+  claim @is_counted(), identical(@marked_row(), old @marked_row())
+  claim result <= @groups.size, blocks_before(@groups, result) == rank
+  claim every at in 0..=old @groups.size {
+    if blocks_before(old @groups, at) <= rank {
+      at <= result and blocks_before(@groups, at) == blocks_before(old @groups, at)
+    }
+  }
+
   if index == @count { return @groups.size }
   (slot, in_block) = @locate(index)
+  proof seam_is_found(self, rank, index, slot, in_block)
+  prove every at in slot.group + 1..=@groups.size { blocks_before(@groups, at) > rank } by {
+    ranks_rise(@groups, slot.group, at)
+  }
+
   if in_block > 0 { panic("a chain can't be split inside a block") }
   if slot.block == 0 { return slot.group }
   @split_group(slot.group, slot.block)
@@ -202,6 +432,22 @@ fn Chain.start_group_at(edit self, index: Int) -> Size {
 
 // Leaves `kept` blocks in a group, and moves the others to a new one after it.
 fn Chain.split_group(edit self, at: Size, kept: Size) {
+  proved require @is_counted(), at < @groups.size, 0 < kept < @groups[at].blocks.size
+  claim never panics
+  claim @is_counted(), identical(@marked_row(), old @marked_row())
+  claim @groups.size == old @groups.size + 1
+  claim every earlier in 0..=at {
+    blocks_before(@groups, earlier) == blocks_before(old @groups, earlier)
+  }
+
+  claim blocks_before(@groups, at + 1) == blocks_before(old @groups, at) + kept
+
+  spec whole = @groups[at].blocks
+  proof groups_add_up(@groups, @groups.size)
+  proof joined_blocks(whole[..kept], whole[kept..])
+  proof blocks_add_up(whole[kept..], whole.size - kept)
+  prove identical(whole[..kept] + whole[kept..], whole)
+
   edit group = @groups[at]
   counts = group.counts.splice(kept, group.blocks.size, Counts.new())
 
@@ -218,12 +464,24 @@ fn Chain.split_group(edit self, at: Size, kept: Size) {
     room.give_back(edit blocks, kept + moved)
   }
 
+  prove identical(blocks, whole[kept..]), identical(@groups[at].blocks, whole[..kept])
+  prove counts.plain() == block_counts(blocks), counts.is_in_range()
   @counts.add(at, -counts.total())
   @counts.insert(at + 1, counts.total())
   @groups.insert(at + 1, Group { blocks, counts })
+  proof split_in_two(old @groups, @groups, at)
+  prove @counts.plain() == group_counts(@groups)
 }
 
 fn Chain.remove_group(edit self, at: Size) -> Group {
+  proved require at < @groups.size, at < @counts.plain().size
+  claim never panics
+  claim identical(@groups, (old @groups).without(at)), identical(result, (old @groups)[at])
+  claim @counts.plain() == (old @counts).plain().without(at), @count == old @count
+  claim if result.blocks.size == 0 { identical(@marked_row(), old @marked_row()) } by {
+    without_empty_group(old @groups, at)
+  }
+
   @counts.remove(at)
   removed = @groups.remove(at)
   room.give_back(edit @groups, @groups.size + 1)
@@ -233,11 +491,21 @@ fn Chain.remove_group(edit self, at: Size) -> Group {
 // Joins a group to the next, if there are both. Half the limit is low enough that a split is never
 // undone at once.
 fn Chain.join_groups_if_sparse(edit self, at: Int) {
+  proved require @is_counted(), at <= 1 << 50
+  claim never panics
+  claim @is_counted(), identical(@marked_row(), old @marked_row())
+
   if at < 0 or at + 1 >= @groups.size { return }
   seam = @groups[at].blocks.size
   if 2 * (seam + @groups[at + 1].blocks.size) > @group_limit { return }
+  proof groups_add_up(@groups, @groups.size)
+  proof joined_blocks(@groups[at].blocks, @groups[at + 1].blocks)
   Group { blocks, counts } = @remove_group(at + 1)
+  proof blocks_add_up(blocks, blocks.size)
+  prove counts.is_in_range()
   @counts.add(at, counts.total())
   @groups[at].blocks.append(blocks)
   _ = @groups[at].counts.splice(seam, seam, counts)
+  proof split_in_two(@groups, old @groups, at)
+  prove @counts.plain() == group_counts(@groups)
 }
