@@ -301,6 +301,7 @@ pub fn Marked.split_off(edit self, index: Int) -> Block {
   proved require @is_sound(), 0 < index < @block.count
   claim never panics
   claim @holds(items[..index]), result.holds(items[index..]), result.limit == @block.limit
+  claim @block.size() + result.size() == old @block.size()
 
   @block.prefetch_all()
   rest = @block.split_off(index, @offset_of(index))
