@@ -145,10 +145,8 @@ pub inline fn Chain.before(self, slot: Slot) -> Slot? {
   Slot { group: slot.group - 1, block: @groups[slot.group - 1].blocks.size - 1 }
 }
 
-pub fn Chain.last_slot(self) -> Slot {
-  require @count > 0
-
-  proved require @is_counted()
+pub inline fn Chain.last_slot(self) -> Slot {
+  proved require @is_counted(), @count > 0
   claim never panics
   claim @has(result), @rank(result) == @row().size - 1
 
@@ -220,10 +218,10 @@ pub inline fn Chain.try_at_end(
   added: Int,
   change: fn(edit Marked) -> Bool,
 ) -> Bool {
-  edit group = @groups[if side is :front { 0 } else { @groups.size - 1 }]
-  edit target = group.blocks[if side is :front { 0 } else { group.blocks.size - 1 }]
-  if not change(edit target) {
-    @note_edit(proof_only(old self), proof_only((old self).end_slot(side)))
+  slot = if side is :front { Slot {} } else { @last_slot() }
+  edit group = @groups[slot.group]
+  if not change(edit group.blocks[slot.block]) {
+    @note_edit(proof_only(old self), proof_only(slot))
     return false
   }
 
@@ -236,7 +234,7 @@ pub inline fn Chain.try_at_end(
   }
 
   @count = counted(@count + added)
-  @note_edit(proof_only(old self), proof_only((old self).end_slot(side)))
+  @note_edit(proof_only(old self), proof_only(slot))
   true
 }
 

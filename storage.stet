@@ -97,7 +97,7 @@ pub inline fn Storage.push(edit self, side: Side, item: Value) {
 inline fn Storage.try_push(edit self, side: Side, stored: Value) -> Bool {
   match edit self {
     :one(only) => only.try_push(side, stored)
-    :many(blocks) => blocks.try_at_end(side, 1, (edit target) => target.try_push(side, stored))
+    :many(blocks) => edits.try_push(edit blocks.value, side, stored)
   }
 }
 
