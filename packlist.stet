@@ -8,9 +8,10 @@ pub module
 part cursors, walks
 
 import ./block { Block }
-import ./chain { Chain, Slot }
+import ./chain { Chain, Slot, too_long }
 import ./edits { Position }
 import ./entry
+import ./row
 import ./storage { Storage }
 import ./value
 
@@ -29,48 +30,97 @@ pub type PackList {
   anchor: [u8; 0] = [],
   entries: Storage,
 }
+  // Its bytes are whole entries, its counts and marks are true, and its blocks keep their rules.
+  claim @entries.is_sound()
+
+// The list's values, in order. The claims below say what each call does to them.
+pub spec fn PackList.items(self) -> [Value] { @entries.items() }
+
+pub spec fn PackList.limit(self) -> Int { @entries.block_limit() }
 
 // Returns an empty list, which allocates nothing.
 pub fn PackList.new(block_limit: BlockLimit = default_block_limit) -> PackList {
+  claim never panics
+  claim result.items() == [], result.limit() == block_limit
+
   PackList { entries: :one(Block.new(block_limit)) }
 }
 
 // Returns a list of these values. A short one keeps no room for growing.
 pub fn PackList.of(items: [Value], block_limit: BlockLimit = default_block_limit) -> PackList {
+  claim never panics except [too_long]
+  claim result.items().size == items.size, result.limit() == block_limit
+  claim every at, item in items { result.items()[at] == item.stored() }
+
   var list = PackList.new(block_limit)
-  for item in items { list.push_back(item) }
+  for done, item in items {
+    invariant list.items().size == done, list.limit() == block_limit
+    invariant every at in 0..done { list.items()[at] == items[at].stored() }
+
+    list.push_back(item)
+  }
+
   if edit list.entries is :one(only) { only.make_snug() }
   list
 }
 
 // The number of entries.
-pub fn PackList.size(self) -> Size { @entries.count() }
+pub fn PackList.size(self) -> Size {
+  claim never panics
+  claim result == @items().size
 
-pub fn PackList.is_empty(self) -> Bool { @size() == 0 }
+  @entries.count()
+}
+
+pub fn PackList.is_empty(self) -> Bool {
+  claim never panics
+  claim result == (@items() == [])
+
+  @size() == 0
+}
 
 // Returns the entry at an index, or none if it's out of range. This walks part of a block, so to
 // visit many entries in order, use a walk or a cursor.
 pub fn PackList.get(self, index: Int) -> Value? {
+  claim never panics
+  claim result == @items().get(index)
+
   if 0 <= index < @size() { @entries.get(index) } else { none }
 }
 
 pub inline fn PackList.first(self) -> Value? {
+  claim never panics
+  claim result == @items().first()
+
+  proof if @size() > 0 { storage.reads_entry(@entries, Slot {}, 0) }
+
   found = @entries.block(Slot {})
   if found.count == 0 { none } else { entry.read(found.buffer, found.start).0 }
 }
 
 pub inline fn PackList.last(self) -> Value? {
-  found = @entries.block(@entries.last_slot())
+  claim never panics
+  claim result == @items().last()
+
+  slot = @entries.last_slot()
+  found = @entries.block(slot)
   if found.count == 0 { return none }
+  proof storage.reads_entry(@entries, slot, found.count - 1)
   entry.read(found.buffer, found.end() - entry.size_before(found.buffer, found.end())).0
 }
 
 pub inline fn PackList.push_front(edit self, item: Value) {
+  claim never panics except [too_long]
+  claim @items() == [item.stored()] + old @items(), @limit() == old @limit()
+
   @anchor.prefetch(0)
   @entries.push(:front, item)
 }
 
 pub inline fn PackList.push_back(edit self, item: Value) {
+  claim never panics except [too_long]
+  claim @items() == old @items() + [item.stored()], @limit() == old @limit()
+
   @anchor.prefetch(0)
   @entries.push(:back, item)
 }
@@ -79,17 +129,27 @@ pub inline fn PackList.push_back(edit self, item: Value) {
 pub fn PackList.insert(edit self, index: Int, item: Value) {
   require 0 <= index <= @size()
 
+  claim never panics except [too_long]
+  claim @items() == (old @items())[..index] + [item.stored()] + (old @items())[index..]
+  claim @limit() == old @limit()
+
   @entries.insert_at(index, item)
 }
 
 pub fn PackList.replace(edit self, index: Int, item: Value) {
   require 0 <= index < @size()
 
+  claim never panics except [too_long]
+  claim @items() == (old @items()).with_item_at(index, item.stored()), @limit() == old @limit()
+
   @entries.replace_at(index, item)
 }
 
 pub inline fn PackList.remove(edit self, index: Int) {
   require 0 <= index < @size()
+
+  claim never panics
+  claim @items() == (old @items()).without(index), @limit() == old @limit()
 
   @entries.remove_at(index)
 }
@@ -110,18 +170,49 @@ pub fn PackList.splice(
 }
 
 // Moves all the entries to a new list, and leaves this one empty.
-pub fn PackList.take_all(edit self) -> PackList { PackList { entries: @entries.take_all() } }
+pub fn PackList.take_all(edit self) -> PackList {
+  claim never panics
+  claim result.items() == old @items(), @items() == []
+  claim result.limit() == old @limit(), @limit() == old @limit()
+
+  PackList { entries: @entries.take_all() }
+}
 
 pub data BlockUsage { entries: Int, bytes: Int }
 
 // Says how the entries are spread over blocks, in order. An empty list has no blocks.
 pub fn PackList.blocks(self) -> List<BlockUsage> {
+  claim never panics
+  claim result.size == if @is_empty() { 0 } else { @entries.row().size }
+  claim describes(result, @entries.row())
+
+  // No block is empty, and only a lone entry is over the limit.
+  claim every each in result {
+    each.entries == 1 or each.entries > 1 and each.bytes <= @limit()
+  }
+
+  // No two neighbors would together fit in three quarters of a block.
+  claim every at in 1..result.size { 4 * (result[at - 1].bytes + result[at].bytes) > 3 * @limit() }
+
   var usage = List<BlockUsage>(), next: Slot? = if @is_empty() { none } else { Slot {} }
   while next is some(slot) {
+    invariant describes(usage, @entries.row())
+    invariant if next is some(at) {
+      @size() > 0 and @entries.has(at) and @entries.rank(at) == usage.size
+    } else {
+      usage.size == if @is_empty() { 0 } else { @entries.row().size }
+    }
+
     found = @entries.block(slot)
     usage.push(BlockUsage { entries: found.count, bytes: found.size() })
     next = @entries.after(slot)
   }
 
   usage
+}
+
+spec fn describes(usage: [BlockUsage], blocks: [Block]) -> Bool {
+  usage.size <= blocks.size and every at, each in usage {
+    each.entries == blocks[at].count and each.bytes == blocks[at].size()
+  }
 }

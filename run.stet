@@ -128,6 +128,17 @@ pub proof fn same_heads(first: [Value], second: [Value], count: Int) {
   prove first == first[..count] + first[count..], second == first[..count] + second[count..]
 }
 
+pub proof fn offset_after_splice(items: [Value], first: Int, end: Int, added: [Value]) {
+  require 0 <= first <= end <= items.size
+
+  claim offset(items[..first] + added + items[end..], first + added.size)
+    == offset(items, first) + offset(added, added.size)
+
+  offset_in_join(items[..first] + added, items[end..], first + added.size)
+  offset_in_join(items[..first], added, first + added.size)
+  same_heads(items, items[..first], first)
+}
+
 pub proof fn size_is_offset(bytes: [u8], items: [Value]) {
   require holds(bytes, items)
 

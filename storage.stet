@@ -2,13 +2,68 @@
 // pays nothing for what a long one needs.
 
 import ./block { Block, Limit, Side }
-import ./chain { Chain, Slot }
+import ./chain { Chain, Slot, too_long }
 import ./edits { Position }
 import ./entry
+import ./row { start_of }
+import ./run
 import ./value { Value }
 
 // A chain here always has at least two blocks. A bare block's slot is the first.
 pub type Storage = one(Block) | many(Box<Chain>)
+
+pub spec fn Storage.row(self) -> [Block] {
+  match self {
+    :one(only) => [only]
+    :many(blocks) => blocks.row()
+  }
+}
+
+pub spec fn Storage.items(self) -> [Value] { row.items_in(@row()) }
+
+pub spec fn Storage.is_sound(self) -> Bool {
+  claim if result { @count() == @items().size == row.total(@row()) }
+
+  match self {
+    :one(only) => only.is_sound()
+    :many(blocks) => edits.is_sound(blocks.value) and blocks.row().size > 1
+  }
+}
+
+pub spec fn Storage.holds(self, items: [Value], limit: Int) -> Bool {
+  @is_sound() and @items() == items and @block_limit() == limit
+}
+
+pub spec fn Storage.has(self, slot: Slot) -> Bool {
+  if self is :many(blocks) { blocks.has(slot) } else { slot == Slot {} }
+}
+
+pub spec fn Storage.rank(self, slot: Slot) -> Int {
+  claim if @has(slot) {
+    0 <= result < @row().size and identical(@row()[result], @block(slot))
+  }
+
+  if self is :many(blocks) { blocks.rank(slot) } else { 0 }
+}
+
+// The index of a block's first entry.
+pub spec fn Storage.first_index(self, slot: Slot) -> Int { start_of(@row(), @rank(slot)) }
+
+pub spec fn Storage.is_last(self, slot: Slot) -> Bool { @rank(slot) == @row().size - 1 }
+
+// Whether all the parts of a position agree that it's at this index.
+pub spec fn Storage.is_at(self, position: Position, index: Int) -> Bool {
+  claim if result and @is_sound() { 0 <= index <= @count() } by {
+    row.start_steps(@row(), @rank(position.slot))
+  }
+
+  Position { slot, in_block, offset, .. } = position
+  position.index == index
+    and @has(slot)
+    and @first_index(slot) + in_block == index
+    and @block(slot).is_at(in_block, offset)
+    and (in_block < @block(slot).count or @is_last(slot))
+}
 
 pub inline fn Storage.count(self) -> Size {
   match self {
@@ -32,18 +87,42 @@ pub inline fn Storage.block(self, slot: Slot) -> read Block {
 }
 
 pub inline fn Storage.last_slot(self) -> Slot {
+  proved require @is_sound()
+  claim never panics
+  claim @has(result), @is_last(result)
+
   if self is :many(blocks) { blocks.last_slot() } else { Slot {} }
 }
 
 pub fn Storage.after(self, slot: Slot) -> Slot? {
+  proved require @is_sound(), @has(slot)
+  claim never panics
+  claim if result is some(next) {
+    @has(next) and @rank(next) == @rank(slot) + 1
+  } else {
+    @is_last(slot)
+  }
+
   if self is :many(blocks) { blocks.after(slot) } else { none }
 }
 
 pub fn Storage.before(self, slot: Slot) -> Slot? {
+  proved require @is_sound(), @has(slot)
+  claim never panics
+  claim if result is some(previous) {
+    @has(previous) and @rank(previous) == @rank(slot) - 1
+  } else {
+    @rank(slot) == 0
+  }
+
   if self is :many(blocks) { blocks.before(slot) } else { none }
 }
 
 pub fn Storage.position_of(self, index: Int) -> Position {
+  proved require @is_sound(), 0 <= index <= @count()
+  claim never panics
+  claim @is_at(result, index)
+
   match self {
     :one(only) => Position { index, in_block: index, offset: only.offset_of(index) }
     :many(blocks) => edits.position_of(blocks.value, index)
@@ -51,6 +130,10 @@ pub fn Storage.position_of(self, index: Int) -> Position {
 }
 
 pub fn Storage.position_for_walk(self, index: Int, toward: Side) -> Position {
+  proved require @is_sound(), 0 <= index <= @count()
+  claim never panics
+  claim @is_at(result, index)
+
   match self {
     :one(only) => {
       only.prefetch()
@@ -64,12 +147,20 @@ pub fn Storage.position_for_walk(self, index: Int, toward: Side) -> Position {
 pub fn Storage.get(self, index: Int) -> Value {
   from self
 
+  proved require @is_sound(), 0 <= index < @count()
+  claim never panics
+  claim result == @items()[index]
+
   match self {
-    :one(only) => entry.read(only.buffer, only.start + only.offset_of(index)).0
+    :one(only) => {
+      proof block.reads_entry(only, index)
+      entry.read(only.buffer, only.start + only.offset_of(index)).0
+    }
     :many(blocks) => {
       (slot, in_block) = blocks.locate(index)
       found = blocks.marked(slot)
       found.prefetch_near(in_block)
+      proof reads_entry(self, slot, in_block)
       entry.read(found.block.buffer, found.block.start + found.offset_of(in_block)).0
     }
   }
@@ -77,12 +168,19 @@ pub fn Storage.get(self, index: Int) -> Value {
 
 // Moves all the entries out, and leaves an empty list with the same limit.
 pub inline fn Storage.take_all(edit self) -> Storage {
+  claim never panics
+  claim identical(result, old self), @holds([], old @block_limit())
+
   replace(edit self, :one(Block.new(@block_limit())))
 }
 
 // Adds an entry at an end. A short list is usually out of the cache, and the processor can wait for
 // several at once only if their pushes take few instructions. So the usual case has no call.
 pub inline fn Storage.push(edit self, side: Side, item: Value) {
+  proved require @is_sound()
+  claim never panics except [too_long]
+  claim @holds(block.pushed(old @items(), side, item.stored()), old @block_limit())
+
   number = match item {
     :int(number) => number
     :string(text) => value.printed_integer(text) else {
@@ -95,6 +193,12 @@ pub inline fn Storage.push(edit self, side: Side, item: Value) {
 }
 
 inline fn Storage.try_push(edit self, side: Side, stored: Value) -> Bool {
+  spec items = old @items()
+
+  proved require @is_sound(), stored.is_stored()
+  claim never panics except [too_long]
+  claim @holds(if result { block.pushed(items, side, stored) } else { items }, old @block_limit())
+
   match edit self {
     :one(only) => only.try_push(side, stored)
     :many(blocks) => edits.try_push(edit blocks.value, side, stored)
@@ -102,6 +206,10 @@ inline fn Storage.try_push(edit self, side: Side, stored: Value) -> Bool {
 }
 
 fn Storage.push_stored(edit self, side: Side, stored: Value) {
+  proved require @is_sound(), stored.is_stored()
+  claim never panics except [too_long]
+  claim @holds(block.pushed(old @items(), side, stored), old @block_limit())
+
   match edit self {
     :one(only) => if not only.push(side, stored) {
       @insert_at(if side is :front { 0 } else { @count() }, stored)
@@ -111,6 +219,12 @@ fn Storage.push_stored(edit self, side: Side, stored: Value) {
 }
 
 pub fn Storage.insert_at(edit self, index: Int, item: Value) {
+  spec items = old @items()
+
+  proved require @is_sound(), 0 <= index <= @count()
+  claim never panics except [too_long]
+  claim @holds(items[..index] + [item.stored()] + items[index..], old @block_limit())
+
   if self is :many(_) {
     @edit_chain((edit blocks) => edits.insert_at(edit blocks, index, item))
     return
@@ -121,6 +235,12 @@ pub fn Storage.insert_at(edit self, index: Int, item: Value) {
 }
 
 pub fn Storage.replace_at(edit self, index: Int, item: Value) {
+  spec items = old @items()
+
+  proved require @is_sound(), 0 <= index < @count()
+  claim never panics except [too_long]
+  claim @holds(items[..index] + [item.stored()] + items[index + 1..], old @block_limit())
+
   if self is :many(_) {
     @edit_chain((edit blocks) => edits.replace_at(edit blocks, index, item))
     return
@@ -131,6 +251,12 @@ pub fn Storage.replace_at(edit self, index: Int, item: Value) {
 }
 
 pub inline fn Storage.remove_at(edit self, index: Int) {
+  spec items = old @items()
+
+  proved require @is_sound(), 0 <= index < @count()
+  claim never panics
+  claim @holds(items[..index] + items[index + 1..], old @block_limit())
+
   if index == 0 {
     if @try_pop(:front) { return }
   } else if index == @count() - 1 and @try_pop(:back) {
@@ -141,6 +267,12 @@ pub inline fn Storage.remove_at(edit self, index: Int) {
 }
 
 inline fn Storage.try_pop(edit self, side: Side) -> Bool {
+  spec items = old @items()
+
+  proved require @is_sound(), @count() > 0
+  claim never panics
+  claim @holds(if result { block.popped(items, side) } else { items }, old @block_limit())
+
   match edit self {
     :one(only) => only.try_pop(side)
     :many(blocks) => edits.try_pop(edit blocks.value, side)
@@ -148,6 +280,12 @@ inline fn Storage.try_pop(edit self, side: Side) -> Bool {
 }
 
 fn Storage.find_and_remove(edit self, index: Int) {
+  spec items = old @items()
+
+  proved require @is_sound(), 0 <= index < @count()
+  claim never panics
+  claim @holds(items[..index] + items[index + 1..], old @block_limit())
+
   if edit self is :one(only) {
     only.remove(only.offset_of(index))
     return
@@ -158,10 +296,20 @@ fn Storage.find_and_remove(edit self, index: Int) {
 
 // These four move the position as those in edits.stet do.
 pub fn Storage.insert(edit self, edit position: Position, item: Value) {
+  spec items = old @items()
+  spec at = old position.index
+
+  proved require @is_sound(), @is_at(position, at)
+  claim never panics except [too_long]
+  claim @holds(items[..at] + [item.stored()] + items[at..], old @block_limit())
+  claim @is_at(position, at + 1)
+
   stored = item.stored()
   size = entry.size_of(stored)
   if edit self is :one(only) and only.accepts(size) {
     only.insert(position.offset, stored)
+    proof run.offset_after_splice(items, at, at, [stored])
+    proof run.offset_steps([stored], 0)
     position.index += 1
     position.in_block += 1
     position.offset += size
@@ -172,14 +320,35 @@ pub fn Storage.insert(edit self, edit position: Position, item: Value) {
 }
 
 pub fn Storage.replace(edit self, edit position: Position, item: Value) {
+  spec items = old @items()
+  spec at = old position.index
+
+  proved require @is_sound(), @is_at(position, at), at < @count()
+  claim never panics except [too_long]
+  claim @holds(items[..at] + [item.stored()] + items[at + 1..], old @block_limit())
+  claim @is_at(position, at)
+
   stored = item.stored()
-  if edit self is :one(only) and only.replace(position.offset, stored) { return }
+  if edit self is :one(only) and only.replace(position.offset, stored) {
+    proof run.same_heads(items, only.items(), at)
+    return
+  }
+
   @edit_chain((edit blocks) => edits.replace(edit blocks, edit position, stored))
 }
 
 pub fn Storage.remove(edit self, edit position: Position) {
+  spec items = old @items()
+  spec at = old position.index
+
+  proved require @is_sound(), @is_at(position, at), at < @count()
+  claim never panics
+  claim @holds(items[..at] + items[at + 1..], old @block_limit())
+  claim @is_at(position, at)
+
   if edit self is :one(only) {
     only.remove(position.offset)
+    proof run.same_heads(items, only.items(), at)
     return
   }
 
@@ -192,9 +361,20 @@ pub fn Storage.splice(
   count: Size,
   take added: Storage,
 ) -> Storage {
+  spec items = old @items()
+  spec at = old position.index
+
+  proved require @is_sound(), @is_at(position, at), at + count <= @count()
+  proved require added.is_sound(), added.block_limit() == @block_limit()
+  claim never panics except [too_long]
+  claim @holds(items[..at] + added.items() + items[at + count..], old @block_limit())
+  claim result.holds(items[at..at + count], old @block_limit())
+  claim @is_at(position, at + added.count())
+
   if edit self is :one(only)
       and added is :one(other)
       and only.splice(position.offset, count, other) is some(removed) {
+    proof run.offset_after_splice(items, at, at + count, other.items())
     position.index += other.count
     position.in_block += other.count
     position.offset += other.size()
@@ -251,10 +431,16 @@ inline fn Storage.edit_chain(edit self, change: fn(edit Chain)) {
 }
 
 fn Storage.into_chain(take self) -> Chain {
+  proved require if self is :one(only) { only.is_sound() }
+  claim never panics
+  claim if self is :many(blocks) { identical(result, blocks.value) }
+  claim if @is_sound() { is_same_list(self, result) }
+
   match take self {
     :one(only) => {
       var blocks = Chain.new(only.limit)
       if only.count > 0 { blocks.insert_block(0, only) }
+      proof is_same_as_block(old self, blocks)
       blocks
     }
     :many(blocks) => take blocks.value
@@ -262,6 +448,65 @@ fn Storage.into_chain(take self) -> Chain {
 }
 
 fn storage_of(take blocks: Chain) -> Storage {
+  proved require edits.is_sound(blocks)
+  claim never panics
+  claim is_same_list(result, blocks)
+
   if blocks.has_several_blocks() { return :many(Box.of(blocks)) }
-  :one(if blocks.count == 0 { Block.new(blocks.block_limit) } else { blocks.remove_block(Slot {}) })
+  only = if blocks.count == 0 {
+    Block.new(blocks.block_limit)
+  } else {
+    blocks.remove_block(Slot {})
+  }
+
+  proof is_same_as_block(:one(only), old blocks)
+  :one(only)
+}
+
+// The rest of this file is only for the proofs.
+
+// Whether both hold the same values with the same limit, and a position means the same in each.
+spec fn is_same_list(entries: Storage, blocks: Chain) -> Bool {
+  edits.is_sound(blocks)
+    and entries.holds(edits.items_of(blocks), blocks.block_limit)
+    and every position: Position {
+      every index: Int {
+        entries.is_at(position, index) == edits.is_at(blocks, position, index)
+      }
+    }
+}
+
+proof fn is_same_as_block(entries: Storage, blocks: Chain) {
+  require entries is :one(_), entries.is_sound(), edits.is_sound(blocks)
+  require entries.block_limit() == blocks.block_limit
+  require if entries.count() == 0 {
+    blocks.count == 0
+  } else {
+    identical(entries.row(), blocks.row())
+  }
+
+  claim is_same_list(entries, blocks)
+
+  prove every slot: Slot {
+    if blocks.has(slot) { slot == Slot {} }
+  } by {
+    chain.only_first_has_rank_0(blocks, slot)
+  }
+}
+
+// The entry at an index in a block is the list's value that far past the block's first.
+pub proof fn reads_entry(entries: Storage, slot: Slot, in_block: Int) {
+  require entries.is_sound(), entries.has(slot), 0 <= in_block < entries.block(slot).count
+
+  spec found = entries.block(slot)
+  spec index = entries.first_index(slot) + in_block
+  spec offset = run.offset(found.items(), in_block)
+
+  claim index < entries.count()
+    and run.is_read_at(found.buffer, found.start + offset, entries.items()[index])
+    and found.is_at(in_block + 1, offset + entry.size_of(entries.items()[index]))
+    and entries.items()[index].is_stored()
+
+  row.block_items(entries.row(), entries.rank(slot))
+  block.reads_entry(entries.block(slot), in_block)
 }
