@@ -53,6 +53,47 @@ pub spec fn Block.is_at(self, index: Int, offset: Int) -> Bool {
   0 <= index <= @count and offset == run.offset(@items(), index)
 }
 
+// Where a cursor's gap lies. `count` entries have left `size` unused bytes at `offset`, and `left`
+// entries follow them. There were `first_left` when it was opened.
+pub spec data GapShape { offset: Int, size: Int, count: Int, left: Int, first_left: Int }
+
+// The gap after the next entry, of `size` bytes, has been copied across it.
+pub spec fn GapShape.moved(self, size: Int) -> GapShape {
+  GapShape { ..self, offset: @offset + size, left: @left - 1 }
+}
+
+// The gap after that entry has been removed.
+pub spec fn GapShape.widened(self, size: Int) -> GapShape {
+  GapShape { ..self, size: @size + size, count: @count + 1, left: @left - 1 }
+}
+
+// The bytes outside the gap are whole entries, and the count still includes those that have left.
+pub spec fn Block.has_gap(self, gap: GapShape) -> Bool {
+  items = @items_around(gap)
+  0 <= 2 * gap.count <= gap.size
+    and 0 <= gap.left <= items.size
+    and gap.offset == run.offset(items, items.size - gap.left)
+    and gap.offset + gap.size <= @size()
+    and run.holds(@bytes_around(gap), items)
+    and @count == items.size + gap.count
+    and @is_lean()
+}
+
+pub spec fn Block.items_around(self, gap: GapShape) -> [Value] { run.values_in(@bytes_around(gap)) }
+
+spec fn Block.bytes_around(self, gap: GapShape) -> [u8] {
+  if not 0 <= gap.offset <= gap.offset + gap.size <= @size() { return [] }
+  @bytes()[..gap.offset] + @bytes()[gap.offset + gap.size..]
+}
+
+// Whether the entry that follows the gap has `size` bytes, and is at `start` in the buffer.
+pub spec fn Block.follows_gap(self, gap: GapShape, start: Int, size: Int) -> Bool {
+  items = @items_around(gap)
+  0 < gap.left <= items.size
+    and start == @start + gap.offset + gap.size
+    and size == entry.size_of(items[items.size - gap.left])
+}
+
 pub fn Block.new(limit: Limit) -> Block {
   claim never panics
   claim result.holds([]), result.limit == limit
@@ -333,28 +374,46 @@ pub fn Block.remove(edit self, offset: Size) {
 }
 
 // Removes `size` bytes at an offset, which stand for `count` entries.
-pub fn Block.remove_range(edit self, offset: Size, size: Size, count: Size) {
+pub fn Block.remove_range(
+  edit self,
+  offset: Size,
+  size: Size,
+  count: Size,
+  shape: ProofOnly<GapShape>,
+) {
   require offset + size <= @size(), count <= @count, @size() - size <= @limit
 
-  proved require @count - count <= @size() - size
+  proved require @has_gap(shape), offset == shape.offset, size == shape.size, count == shape.count
   claim never panics
-  claim @count == old @count - count, if old @is_lean() { @is_lean() }
+  claim @holds((old self).items_around(shape))
   claim only_range_changed(old @bytes(), @bytes(), offset, size, 0)
 
   @resize_range(offset, size, 0, u16(@count - count))
+  prove @bytes() == (old self).bytes_around(shape)
+  proof has_items(self, (old self).items_around(shape))
 }
 
 // Copies the entry at `start` in the buffer to the other side of the `gap` unused bytes before it.
-pub inline fn Block.copy_across_gap(edit self, start: Int, size: Size, gap: Int) {
+pub inline fn Block.copy_across_gap(
+  edit self,
+  start: Int,
+  size: Size,
+  gap: Int,
+  shape: ProofOnly<GapShape>,
+) {
   require gap > 0
 
-  proved require gap <= start, start + size <= @buffer.size
+  proved require @has_gap(shape), @follows_gap(shape, start, size), gap == shape.size
   claim never panics
+  claim @has_gap(shape.moved(size))
+  claim @items_around(shape.moved(size)) == (old self).items_around(shape)
   claim @count == old @count, @start == old @start, @end() == old @end()
   claim @buffer.size == old @buffer.size
   claim @buffer[..start - gap] == (old @buffer)[..start - gap]
   claim @buffer[start - gap..start - gap + size] == (old @buffer)[start..start + size]
   claim @buffer[start + size..] == (old @buffer)[start + size..]
+
+  proof reads_after_gap(self, shape)
 
   // A copy of a fixed size takes no branch on the entry's, and its extra bytes land in the gap.
   if size <= 32 and gap >= 32 and start + 32 <= @buffer.size {
@@ -362,6 +421,12 @@ pub inline fn Block.copy_across_gap(edit self, start: Int, size: Size, gap: Int)
   } else {
     @buffer.copy_items(start, start - gap, size)
   }
+
+  prove @bytes()[..shape.offset] == (old @bytes())[..shape.offset]
+  prove @bytes()[shape.offset..shape.offset + size]
+    == (old @bytes())[shape.offset + gap..shape.offset + gap + size]
+  prove @bytes()[shape.offset + gap + size..] == (old @bytes())[shape.offset + gap + size..]
+  prove @bytes_around(shape.moved(size)) == (old self).bytes_around(shape)
 }
 
 // Removes the entry at an end and returns true, unless fewer than `kept` bytes would be left, or

@@ -29,6 +29,17 @@ data Gap {
   max_bytes: Int = 0,
 }
 
+// A cursor that has no gap open has an empty one.
+spec fn Cursor.gap_shape(self) -> GapShape {
+  GapShape {
+    offset: @place.start - @gap.bytes - @block().start,
+    size: @gap.bytes,
+    count: @gap.entries,
+    left: @place.left,
+    first_left: if @gap.entries == 0 { @place.left } else { @gap.first_left },
+  }
+}
+
 // Lends `work` a cursor that's on the entry at `index`, or at the end if that's the list's size.
 // If `work` fails, the list keeps the edits that it had made.
 pub inline fn PackList.with_cursor<R: Owned, E>(
@@ -89,7 +100,7 @@ pub inline fn Cursor.move_next(edit self) -> ignorable Bool {
   if @is_at_end() { return false }
   size = entry.size_after(@block().buffer, @place.start)
   if @gap.bytes > 0 {
-    @entries.copy_across_gap(@place.slot, @place.start, size, @gap.bytes)
+    @entries.copy_across_gap(@place.slot, @place.start, size, @gap.bytes, proof_only(@gap_shape()))
   }
 
   @step_over(size)
@@ -207,7 +218,15 @@ inline fn Cursor.close_gap(edit self) {
 
 fn Cursor.close_open_gap(edit self) {
   offset = @place.start - @gap.bytes - @block().start
-  @entries.close_gap(@place.slot, offset, @gap.bytes, @gap.entries, @gap.first_left, @place.left)
+  @entries.close_gap(
+    @place.slot,
+    offset,
+    @gap.bytes,
+    @gap.entries,
+    @gap.first_left,
+    @place.left,
+    proof_only(@gap_shape()),
+  )
   @place.start = @block().start + offset
   @place.end_index -= @gap.entries
   @gap = Gap {}

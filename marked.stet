@@ -4,7 +4,7 @@
 
 part proofs/marked
 
-import ./block { Block, Side }
+import ./block { Block, GapShape, Side }
 import ./entry
 import ./run
 import ./value { Value }
@@ -30,6 +30,23 @@ pub spec fn Marked.is_sound(self) -> Bool {
 }
 
 pub spec fn Marked.holds(self, items: [Value]) -> Bool { @is_sound() and @block.items() == items }
+
+// The block has this gap. The marks after it are true, and those before the place where it was
+// opened are too, except that they still count it. Those in between may be anything.
+pub spec fn Marked.has_gap(self, gap: GapShape) -> Bool {
+  @block.has_gap(gap)
+    and gap.left + gap.count <= gap.first_left <= @block.count
+    and @marks[0] == 0
+    and every mark in @marks { is_true_around(mark, @block.items_around(gap), gap) }
+}
+
+spec fn is_true_around(mark: Int, items: [Value], gap: GapShape) -> Bool {
+  is_after = mark < (gap.left + 1) * one_entry
+  is_before = mark >= gap.first_left * one_entry
+  closed = mark - gap.count * one_entry - gap.size
+  (not is_after or is_true(mark, items))
+    and (not is_before or is_true(closed, items) and mark % one_entry >= gap.size)
+}
 
 spec fn is_true(mark: Int, items: [Value]) -> Bool {
   opaque
@@ -268,8 +285,21 @@ pub inline fn Marked.remove(edit self, index: Int, offset: Size) {
 }
 
 // While a cursor has a gap open, the marks before it are out of date, and nothing reads them.
-pub inline fn Marked.copy_across_gap(edit self, start: Int, size: Size, gap: Int) {
-  @block.copy_across_gap(start, size, gap)
+pub inline fn Marked.copy_across_gap(
+  edit self,
+  start: Int,
+  size: Size,
+  gap: Int,
+  shape: ProofOnly<GapShape>,
+) {
+  proved require @has_gap(shape), @block.follows_gap(shape, start, size), gap == shape.size, gap > 0
+  claim never panics
+  claim @has_gap(shape.moved(size))
+  claim @block.items_around(shape.moved(size)) == (old @block).items_around(shape)
+  claim @block.count == old @block.count, @block.start == old @block.start
+  claim @block.size() == old @block.size()
+
+  @block.copy_across_gap(start, size, gap, shape)
 }
 
 // Removes a gap of `size` bytes, which `count` entries have left. They were somewhere among the
@@ -281,10 +311,20 @@ pub fn Marked.close_gap(
   count: Size,
   first_left: Int,
   left: Int,
+  shape: ProofOnly<GapShape>,
 ) {
-  @block.remove_range(offset, size, count)
+  proved require @has_gap(shape), shape == GapShape { offset, size, count, left, first_left }
+  proved require 0 < count < @block.count
+  claim never panics
+  claim @holds((old @block).items_around(shape)), @block.size() == old @block.size() - size
+
+  @block.remove_range(offset, size, count, shape)
   at_gap = left * one_entry + @block.size() - offset
-  for edit mark in @marks {
+  proof mark_is_true(@block.items(), left, @block.size() - offset)
+  for at, edit mark in @marks {
+    invariant @marks[0] == 0, every done in 0..at { is_true(@marks[done], @block.items()) }
+    invariant every later in at..mark_count { @marks[later] == (old @marks)[later] }
+
     if mark >= first_left * one_entry {
       mark = Mark(mark - count * one_entry - size)
     } else if mark > at_gap {

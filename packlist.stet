@@ -7,7 +7,7 @@ pub module
 
 part cursors, walks
 
-import ./block { Block }
+import ./block { Block, GapShape }
 import ./chain { Chain, Slot, too_long }
 import ./edits { Position }
 import ./entry

@@ -1,7 +1,7 @@
 // A list's entries: a bare block while they fit in one, and a chain otherwise. So a short list
 // pays nothing for what a long one needs.
 
-import ./block { Block, Limit, Side }
+import ./block { Block, GapShape, Limit, Side }
 import ./chain { Chain, Slot, too_long }
 import ./edits { Position }
 import ./entry
@@ -396,11 +396,18 @@ pub inline fn Storage.removable_bytes(self, slot: Slot) -> Int {
   }
 }
 
-pub inline fn Storage.copy_across_gap(edit self, slot: Slot, start: Int, size: Size, gap: Int) {
+pub inline fn Storage.copy_across_gap(
+  edit self,
+  slot: Slot,
+  start: Int,
+  size: Size,
+  gap: Int,
+  shape: ProofOnly<GapShape>,
+) {
   match edit self {
-    :one(only) => only.copy_across_gap(start, size, gap)
+    :one(only) => only.copy_across_gap(start, size, gap, shape)
     :many(blocks) =>
-      blocks.edit_block(slot, (edit target) => target.copy_across_gap(start, size, gap))
+      blocks.edit_block(slot, (edit target) => target.copy_across_gap(start, size, gap, shape))
   }
 }
 
@@ -412,11 +419,12 @@ pub inline fn Storage.close_gap(
   count: Size,
   first_left: Int,
   left: Int,
+  shape: ProofOnly<GapShape>,
 ) {
   match edit self {
-    :one(only) => only.remove_range(offset, size, count)
+    :one(only) => only.remove_range(offset, size, count, shape)
     :many(blocks) => blocks.edit_block(slot, (edit target) => {
-      target.close_gap(offset, size, count, first_left, left)
+      target.close_gap(offset, size, count, first_left, left, shape)
     })
   }
 }

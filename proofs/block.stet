@@ -85,3 +85,46 @@ proof fn pushed_entry(before: Block, after: Block, did_push: Bool, side: Side, i
   index = if side is :front { 0 } else { Int(before.count) }
   if did_push { wrote_entry(before, after, index, index, item) }
 }
+
+pub proof fn has_empty_gap(found: Block, gap: GapShape) {
+  require gap.count == 0, gap.size == 0
+
+  claim found.has_gap(gap) == (found.is_sound() and found.is_at(found.count - gap.left, gap.offset))
+  claim if found.has_gap(gap) { found.items_around(gap) == found.items() }
+
+  prove if 0 <= gap.offset <= found.size() { found.bytes_around(gap) == found.bytes() }
+}
+
+// The entry after a gap can be read, and making it part of the gap removes just that value.
+pub proof fn reads_after_gap(found: Block, gap: GapShape) {
+  require found.has_gap(gap), gap.left > 0
+
+  spec items = found.items_around(gap)
+  spec index = items.size - gap.left
+  spec size = entry.size_of(items[index])
+
+  claim gap.offset + size == run.offset(items, index + 1)
+  claim gap.offset + gap.size + size <= found.size()
+  claim run.is_read_at(found.buffer, found.start + gap.offset + gap.size, items[index])
+  claim found.items_around(gap.widened(size)) == items[..index] + items[index + 1..]
+  claim found.has_gap(gap.widened(size))
+
+  bytes = found.bytes_around(gap)
+  start = found.start + gap.offset + gap.size
+  run.offset_steps(items, index)
+  run.holds_split(bytes, items, index)
+  prove found.buffer[start..found.end()] == bytes[gap.offset..]
+  run.reads_entry(found.buffer, start, found.end(), items[index..], 0)
+
+  rest = items[..index] + items[index + 1..]
+  run.holds_split(bytes, items, index + 1)
+  run.holds_join(
+    bytes[..gap.offset],
+    items[..index],
+    bytes[gap.offset + size..],
+    items[index + 1..],
+  )
+  prove found.bytes_around(gap.widened(size)) == bytes[..gap.offset] + bytes[gap.offset + size..]
+  run.values_are_held(found.bytes_around(gap.widened(size)), rest)
+  run.same_heads(items, rest, index)
+}

@@ -54,3 +54,48 @@ proof fn shifted_mark(mark: Int, before: [Value], after: [Value], head: Int, tai
     mark_is_true(after, count + after.size - before.size, mark % one_entry + growth)
   }
 }
+
+pub proof fn has_empty_gap(found: Marked, gap: GapShape) {
+  require found.is_sound(), found.block.is_at(found.block.count - gap.left, gap.offset)
+  require gap.count == 0, gap.size == 0, gap.first_left == gap.left
+
+  claim found.has_gap(gap), found.block.items_around(gap) == found.block.items()
+
+  block.has_empty_gap(found.block, gap)
+}
+
+pub proof fn gap_widens(found: Marked, gap: GapShape, start: Int, size: Int) {
+  require found.has_gap(gap), found.block.follows_gap(gap, start, size)
+
+  claim found.has_gap(gap.widened(size))
+
+  block.reads_after_gap(found.block, gap)
+  after = found.block.items_around(gap.widened(size))
+  prove every mark in found.marks { is_true_around(mark, after, gap.widened(size)) } by {
+    widened_mark(mark, found.block.items_around(gap), after, gap, size)
+  }
+}
+
+proof fn widened_mark(mark: Int, before: [Value], after: [Value], gap: GapShape, size: Int) {
+  spec index = before.size - gap.left
+
+  require is_true_around(mark, before, gap), 0 < gap.left <= before.size
+  require 0 <= gap.count <= gap.first_left - gap.left, 0 <= gap.size
+  require after == before[..index] + before[index + 1..]
+  require 0 <= size == run.offset(before, before.size) - run.offset(after, after.size)
+
+  claim is_true_around(mark, after, gap.widened(size))
+
+  count = mark / one_entry
+  if mark < gap.left * one_entry {
+    unfold is_true(mark, before)
+    run.same_tails(before, after, count)
+    mark_is_true(after, count, mark % one_entry)
+  }
+
+  if mark >= gap.first_left * one_entry {
+    unfold is_true(mark - gap.count * one_entry - gap.size, before)
+    run.same_heads(before, after, before.size - count + gap.count)
+    mark_is_true(after, count - gap.count - 1, mark % one_entry - gap.size - size)
+  }
+}
