@@ -6,7 +6,7 @@
 
 part proofs/edits
 
-import ./block { Block, Limit, Side }
+import ./block { Block, GapShape, Limit, Side }
 import ./chain { Chain, Slot, too_long }
 import ./entry
 import ./marked { Marked }
@@ -58,6 +58,18 @@ pub spec fn is_at(blocks: Chain, position: Position, index: Int) -> Bool {
     and start_of(blocks.row(), blocks.rank(slot)) + in_block == index
     and blocks.block(slot).is_at(in_block, offset)
     and (in_block < blocks.block(slot).count or blocks.rank(slot) == blocks.row().size - 1)
+}
+
+// The chain is sound but for a gap in one block, and closing that will leave it sound.
+pub spec fn has_gap(blocks: Chain, slot: Slot, gap: GapShape) -> Bool {
+  rank = blocks.rank(slot)
+  blocks.is_counted()
+    and blocks.has(slot)
+    and blocks.marked(slot).has_gap(gap)
+    and (every other, each in blocks.marked_row() { other == rank or each.is_sound() })
+    and (every each in blocks.row() { each.count > 0 and each.limit == blocks.block_limit })
+    and is_dense(blocks.row())
+    and blocks.block(slot).size() - gap.size >= least_size(blocks.row(), rank)
 }
 
 pub fn position_of(blocks: Chain, index: Int) -> Position {
@@ -558,6 +570,50 @@ pub fn removable_bytes(blocks: Chain, slot: Slot) -> Int {
 
   if blocks.after(slot) is some(next) { kept = max(kept, blocks.block(next).size_to_stay_apart()) }
   blocks.block(slot).size() - kept
+}
+
+pub inline fn copy_across_gap(
+  edit blocks: Chain,
+  slot: Slot,
+  start: Int,
+  size: Size,
+  gap: Int,
+  shape: ProofOnly<GapShape>,
+) {
+  spec before = (old blocks).block(slot)
+
+  proved require has_gap(blocks, slot, shape), before.follows_gap(shape, start, size)
+  proved require gap == shape.size, gap > 0
+  claim never panics
+  claim only_block_changed(old blocks, blocks, slot), has_gap(blocks, slot, shape.moved(size))
+  claim blocks.block(slot).items_around(shape.moved(size)) == before.items_around(shape)
+  claim blocks.block(slot).count == before.count, blocks.block(slot).start == before.start
+  claim blocks.block(slot).size() == before.size()
+
+  blocks.edit_block(slot, (edit target) => target.copy_across_gap(start, size, gap, shape))
+}
+
+pub inline fn close_gap(
+  edit blocks: Chain,
+  slot: Slot,
+  offset: Size,
+  size: Size,
+  count: Size,
+  first_left: Int,
+  left: Int,
+  shape: ProofOnly<GapShape>,
+) {
+  proved require has_gap(blocks, slot, shape), count > 0
+  proved require shape == GapShape { offset, size, count, left, first_left }
+  claim never panics
+  claim only_block_changed(old blocks, blocks, slot), is_sound(blocks)
+  claim blocks.block(slot).items() == (old blocks).block(slot).items_around(shape)
+
+  proof row.start_steps(blocks.row(), blocks.rank(slot))
+  blocks.edit_block(
+    slot,
+    (edit target) => target.close_gap(offset, size, count, first_left, left, shape),
+  )
 }
 
 // Returns a block and one of its neighbors, in order, if the two should be joined.

@@ -81,6 +81,17 @@ pub proof fn joined(head: [Block], tail: [Block]) {
   claim items_in(head + tail) == items_in(head) + items_in(tail)
 }
 
+pub proof fn around(row: [Block], rank: Int) {
+  require 0 <= rank < row.size
+
+  claim items_in(row) == items_in(row[..rank]) + row[rank].items() + items_in(row[rank + 1..])
+  claim total(row) == total(row[..rank]) + row[rank].count + total(row[rank + 1..])
+
+  joined(row[..rank], [row[rank]])
+  joined(row[..rank] + [row[rank]], row[rank + 1..])
+  prove identical(row, row[..rank] + [row[rank]] + row[rank + 1..])
+}
+
 pub proof fn start_steps(row: [Block], rank: Int) {
   require 0 <= rank < row.size
 

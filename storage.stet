@@ -1,10 +1,13 @@
 // A list's entries: a bare block while they fit in one, and a chain otherwise. So a short list
 // pays nothing for what a long one needs.
 
+part proofs/storage
+
 import ./block { Block, GapShape, Limit, Side }
 import ./chain { Chain, Slot, too_long }
 import ./edits { Position }
 import ./entry
+import ./marked
 import ./row { start_of }
 import ./run
 import ./value { Value }
@@ -63,6 +66,30 @@ pub spec fn Storage.is_at(self, position: Position, index: Int) -> Bool {
     and @first_index(slot) + in_block == index
     and @block(slot).is_at(in_block, offset)
     and (in_block < @block(slot).count or @is_last(slot))
+}
+
+// The list is sound but for a cursor's gap in one block.
+pub spec fn Storage.has_gap(self, slot: Slot, gap: GapShape) -> Bool {
+  @has(slot) and match self {
+    :one(only) => only.has_gap(gap)
+    :many(blocks) => edits.has_gap(blocks.value, slot, gap) and blocks.row().size > 1
+  }
+}
+
+// Its values, as they'll be once that gap is closed.
+pub spec fn Storage.items_around(self, slot: Slot, gap: GapShape) -> [Value] {
+  opaque
+
+  if not @has(slot) { return [] }
+  row.items_in(@row()[..@rank(slot)])
+    + @block(slot).items_around(gap)
+    + row.items_in(@row()[@rank(slot) + 1..])
+}
+
+pub spec fn Storage.max_gap(self, slot: Slot) -> Int {
+  require @has(slot)
+
+  @block(slot).size() - (if self is :many(_) { edits.least_size(@row(), @rank(slot)) } else { 0 })
 }
 
 pub inline fn Storage.count(self) -> Size {
@@ -390,6 +417,10 @@ pub fn Storage.splice(
 // These three serve a cursor's gap. The first says how many bytes a block can lose before it has to
 // be dropped or joined.
 pub inline fn Storage.removable_bytes(self, slot: Slot) -> Int {
+  proved require @is_sound(), @has(slot)
+  claim never panics
+  claim result == @max_gap(slot)
+
   match self {
     :one(only) => only.size()
     :many(blocks) => edits.removable_bytes(blocks.value, slot)
@@ -404,10 +435,18 @@ pub inline fn Storage.copy_across_gap(
   gap: Int,
   shape: ProofOnly<GapShape>,
 ) {
+  proved require @has_gap(slot, shape), @block(slot).follows_gap(shape, start, size)
+  proved require gap == shape.size, gap > 0
+  claim never panics
+  claim @has_gap(slot, shape.moved(size)), is_same_around(old self, self, slot)
+  claim @items_around(slot, shape.moved(size)) == (old self).items_around(slot, shape)
+  claim @block(slot).count == (old self).block(slot).count,
+    @block(slot).start == (old self).block(slot).start
+  claim @max_gap(slot) == (old self).max_gap(slot)
+
   match edit self {
     :one(only) => only.copy_across_gap(start, size, gap, shape)
-    :many(blocks) =>
-      blocks.edit_block(slot, (edit target) => target.copy_across_gap(start, size, gap, shape))
+    :many(blocks) => edits.copy_across_gap(edit blocks.value, slot, start, size, gap, shape)
   }
 }
 
@@ -421,11 +460,17 @@ pub inline fn Storage.close_gap(
   left: Int,
   shape: ProofOnly<GapShape>,
 ) {
+  proved require @has_gap(slot, shape), count > 0
+  proved require shape == GapShape { offset, size, count, left, first_left }
+  claim never panics
+  claim is_same_around(old self, self, slot), @is_sound()
+  claim @block(slot).items() == (old self).block(slot).items_around(shape)
+  claim @items() == (old self).items_around(slot, shape) by { row.around(@row(), @rank(slot)) }
+
   match edit self {
     :one(only) => only.remove_range(offset, size, count, shape)
-    :many(blocks) => blocks.edit_block(slot, (edit target) => {
-      target.close_gap(offset, size, count, first_left, left, shape)
-    })
+    :many(blocks) =>
+      edits.close_gap(edit blocks.value, slot, offset, size, count, first_left, left, shape)
   }
 }
 
@@ -469,52 +514,4 @@ fn storage_of(take blocks: Chain) -> Storage {
 
   proof is_same_as_block(:one(only), old blocks)
   :one(only)
-}
-
-// The rest of this file is only for the proofs.
-
-// Whether both hold the same values with the same limit, and a position means the same in each.
-spec fn is_same_list(entries: Storage, blocks: Chain) -> Bool {
-  edits.is_sound(blocks)
-    and entries.holds(edits.items_of(blocks), blocks.block_limit)
-    and every position: Position {
-      every index: Int {
-        entries.is_at(position, index) == edits.is_at(blocks, position, index)
-      }
-    }
-}
-
-proof fn is_same_as_block(entries: Storage, blocks: Chain) {
-  require entries is :one(_), entries.is_sound(), edits.is_sound(blocks)
-  require entries.block_limit() == blocks.block_limit
-  require if entries.count() == 0 {
-    blocks.count == 0
-  } else {
-    identical(entries.row(), blocks.row())
-  }
-
-  claim is_same_list(entries, blocks)
-
-  prove every slot: Slot {
-    if blocks.has(slot) { slot == Slot {} }
-  } by {
-    chain.only_first_has_rank_0(blocks, slot)
-  }
-}
-
-// The entry at an index in a block is the list's value that far past the block's first.
-pub proof fn reads_entry(entries: Storage, slot: Slot, in_block: Int) {
-  require entries.is_sound(), entries.has(slot), 0 <= in_block < entries.block(slot).count
-
-  spec found = entries.block(slot)
-  spec index = entries.first_index(slot) + in_block
-  spec offset = run.offset(found.items(), in_block)
-
-  claim index < entries.count()
-    and run.is_read_at(found.buffer, found.start + offset, entries.items()[index])
-    and found.is_at(in_block + 1, offset + entry.size_of(entries.items()[index]))
-    and entries.items()[index].is_stored()
-
-  row.block_items(entries.row(), entries.rank(slot))
-  block.reads_entry(entries.block(slot), in_block)
 }
