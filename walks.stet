@@ -7,10 +7,30 @@
 part of packlist
 
 pub type Forward { entries: read Storage, slot: Slot, buffer: [u8], start: Int, left: Int }
+  claim @entries.is_sound(), @entries.has(@slot) and @buffer == @entries.block(@slot).buffer
+  claim @entries.block(@slot)
+    .is_at(@entries.block(@slot).count - @left, @start - @entries.block(@slot).start)
+
 pub type Backward { entries: read Storage, slot: Slot, buffer: [u8], end: Int, left: Int }
+  claim @entries.is_sound(), @entries.has(@slot) and @buffer == @entries.block(@slot).buffer
+  claim @entries.block(@slot).is_at(@left, @end - @entries.block(@slot).start)
+
+// The values that a walk has yet to give, in the order that it will give them.
+pub spec fn Forward.remaining(self) -> [Value] {
+  storage.block_is_in_order(@entries, @slot)
+  @entries.items()[@entries.first_index(@slot) + @entries.block(@slot).count - @left..]
+}
+
+pub spec fn Backward.remaining(self) -> [Value] {
+  storage.block_is_in_order(@entries, @slot)
+  @entries.items()[..@entries.first_index(@slot) + @left].reversed()
+}
 
 // Walks from the first entry to the last.
 pub inline fn PackList.forward(self) -> Forward {
+  claim never panics
+  claim result.remaining() == @items()
+
   first = @entries.block(Slot {})
   first.prefetch()
   Forward {
@@ -24,15 +44,22 @@ pub inline fn PackList.forward(self) -> Forward {
 
 // Walks from the last entry to the first.
 pub inline fn PackList.backward(self) -> Backward {
+  claim never panics
+  claim result.remaining() == @items().reversed()
+
   slot = @entries.last_slot()
   last = @entries.block(slot)
   last.prefetch()
+  proof storage.block_is_in_order(@entries, slot)
   Backward { entries: @entries, slot, buffer: last.buffer, end: last.end(), left: last.count }
 }
 
 // Walks from the entry at `index` to the last. It's empty if `index` is the list's size.
 pub inline fn PackList.forward_from(self, index: Int) -> Forward {
   require 0 <= index <= @size()
+
+  claim never panics
+  claim result.remaining() == @items()[index..]
 
   Position { slot, in_block, offset, .. } = @entries.position_for_walk(index, :back)
   found = @entries.block(slot)
@@ -43,6 +70,9 @@ pub inline fn PackList.forward_from(self, index: Int) -> Forward {
 // Walks from the entry before `index` to the first. It's empty if `index` is 0.
 pub inline fn PackList.backward_before(self, index: Int) -> Backward {
   require 0 <= index <= @size()
+
+  claim never panics
+  claim result.remaining() == @items()[..index].reversed()
 
   Position { slot, in_block, offset, .. } = @entries.position_for_walk(index, :front)
   found = @entries.block(slot)
@@ -57,13 +87,24 @@ pub inline fn PackList.backward_before(self, index: Int) -> Backward {
 
 pub Forward is Iterator {
   inline fn next(edit self) -> Value? {
+    claim never panics
+    claim result == (old @remaining()).first()
+    claim if result is some(item) {
+      old @remaining() == [item] + @remaining()
+    } else {
+      @remaining() == []
+    }
+
+    proof storage.block_is_in_order(@entries, @slot)
     if @left <= 0 {
       :many(blocks) = @entries else return none
       @slot = try walk_on(blocks.value, @slot)
+      proof storage.block_is_in_order(@entries, @slot)
       next = blocks.block(@slot)
       (@buffer, @start, @left) = (next.buffer, next.start, next.count)
     }
 
+    proof storage.reads_entry(@entries, @slot, @entries.block(@slot).count - @left)
     (item, size) = entry.read(@buffer, @start)
     @start += size
     @left -= 1
@@ -73,13 +114,24 @@ pub Forward is Iterator {
 
 pub Backward is Iterator {
   inline fn next(edit self) -> Value? {
+    claim never panics
+    claim result == (old @remaining()).first()
+    claim if result is some(item) {
+      old @remaining() == [item] + @remaining()
+    } else {
+      @remaining() == []
+    }
+
+    proof storage.block_is_in_order(@entries, @slot)
     if @left <= 0 {
       :many(blocks) = @entries else return none
       @slot = try walk_back(blocks.value, @slot)
+      proof storage.block_is_in_order(@entries, @slot)
       next = blocks.block(@slot)
       (@buffer, @end, @left) = (next.buffer, next.end(), next.count)
     }
 
+    proof storage.reads_entry(@entries, @slot, @left - 1)
     @end -= entry.size_before(@buffer, @end)
     @left -= 1
     entry.read(@buffer, @end).0
