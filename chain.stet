@@ -184,7 +184,7 @@ pub inline fn Chain.locate(self, index: Int) -> (Slot, Size) {
 }
 
 // Changes a block, and keeps the counts up to date. If that empties it, the caller removes it.
-pub inline fn Chain.edit_block<R>(edit self, slot: Slot, change: fn(edit Marked) -> R) -> R {
+internal inline fn Chain.edit_block<R>(edit self, slot: Slot, change: fn(edit Marked) -> R) -> R {
   edit target = @groups[slot.group].blocks[slot.block]
   old_count = Int(target.block.count)
   answer = change(edit target)
@@ -202,7 +202,7 @@ pub inline fn Chain.edit_block<R>(edit self, slot: Slot, change: fn(edit Marked)
 
 // Does the same for a change that's known to add this many entries. The counts come first, since
 // they can be updated while the block's bytes are on their way from memory.
-pub inline fn Chain.edit_block_by(edit self, slot: Slot, added: Int, change: fn(edit Marked)) {
+internal inline fn Chain.edit_block_by(edit self, slot: Slot, added: Int, change: fn(edit Marked)) {
   @groups[slot.group].counts.add(slot.block, added)
   @counts.settle()
   @counts.add(slot.group, added)
@@ -212,7 +212,7 @@ pub inline fn Chain.edit_block_by(edit self, slot: Slot, added: Int, change: fn(
 }
 
 // Gives `change` the first or the last block. If it returns true, it has added this many entries.
-pub inline fn Chain.try_at_end(
+internal inline fn Chain.try_at_end(
   edit self,
   side: Side,
   added: Int,

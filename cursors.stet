@@ -8,7 +8,18 @@
 part of packlist
 
 // A position in a list: on one of its entries, or at the end, which is just past the last.
-pub unique type Cursor { entries: Storage, place: Place, gap: Gap }
+pub unique type Cursor { held: Held }
+  claim @held.is_sound(), @held.is_at_rest()
+  claim every method { @limit() == old @limit() }
+
+// The values that the list would have if the cursor were closed now.
+pub spec fn Cursor.items(self) -> [Value] { @held.items() }
+
+pub spec fn Cursor.limit(self) -> Int { @held.entries.block_limit() }
+
+// A cursor's fields are in a record of their own, since its claims don't hold partway through a
+// step.
+type Held { entries: Storage, place: Place, gap: Gap }
 
 data Place {
   slot: Slot,
@@ -29,8 +40,50 @@ data Gap {
   max_bytes: Int = 0,
 }
 
+// The place and the gap are where these fields say they are, and the rest of the list is sound.
+spec fn Held.is_sound(self) -> Bool {
+  claim if result {
+    @items().size == @entries.count() - @gap.entries
+      and 0 <= @plain_index() <= @items().size - @place.left
+      and (not @entries.is_last(@place.slot) or @plain_index() == @items().size - @place.left)
+  } by {
+    if @gap.entries == 0 {
+      storage.block_is_in_order(@entries, @place.slot)
+    } else {
+      storage.counts_around_gap(@entries, @place.slot, @gap_shape())
+    }
+  }
+
+  Place { slot, start, left, end_index } = @place
+  @entries.has(slot)
+    and end_index == @entries.first_index(slot) + @block().count
+    and if @gap.entries == 0 {
+      @gap.bytes == 0
+        and @entries.is_sound()
+        and @block().is_at(@block().count - left, start - @block().start)
+    } else {
+      @entries.has_gap(slot, @gap_shape()) and @gap.max_bytes == @entries.max_gap(slot)
+    }
+}
+
+spec fn Held.items(self) -> [Value] {
+  if @gap.entries == 0 or not @entries.has(@place.slot) { return @entries.items() }
+  @entries.items_around(@place.slot, @gap_shape())
+}
+
+spec fn Held.plain_index(self) -> Int { @place.end_index - @place.left - @gap.entries }
+
+spec fn Held.holds(self, items: [Value], index: Int, limit: Int) -> Bool {
+  @is_sound() and @items() == items and @plain_index() == index and @entries.block_limit() == limit
+}
+
+// Only at the end of the list does a cursor rest at the end of a block.
+spec fn Held.is_at_rest(self) -> Bool { @place.left > 0 or @entries.is_last(@place.slot) }
+
 // A cursor that has no gap open has an empty one.
-spec fn Cursor.gap_shape(self) -> GapShape {
+spec fn Held.gap_shape(self) -> GapShape {
+  require @entries.has(@place.slot)
+
   GapShape {
     offset: @place.start - @gap.bytes - @block().start,
     size: @gap.bytes,
@@ -61,14 +114,22 @@ pub inline fn PackList.with_cursor<R: Owned, E>(
 
 // The list is empty until the cursor is closed.
 inline fn PackList.open_cursor(edit self, index: Int) -> Cursor {
+  proved require 0 <= index <= @size()
+  claim never panics
+  claim result.items() == old @items(), result.index() == index, result.limit() == old @limit()
+
   position = if index == 0 { Position {} } else { @entries.position_of(index) }
   @entries.block(position.slot).prefetch()
-  Cursor { place: place_of(@entries, position), entries: @entries.take_all(), gap: Gap {} }
+  place = place_of(@entries, position)
+  Cursor { held: Held { entries: @entries.take_all(), place, gap: Gap {} } }
 }
 
 inline fn PackList.close_cursor(edit self, take cursor: Cursor) {
-  cursor.close_gap()
-  @entries = take cursor.entries
+  claim never panics
+  claim @items() == cursor.items(), @limit() == cursor.limit()
+
+  cursor.held.close_gap()
+  @entries = take cursor.held.entries
 }
 
 inline fn place_of(entries: Storage, position: Position) -> Place {
@@ -83,80 +144,148 @@ inline fn place_of(entries: Storage, position: Position) -> Place {
 }
 
 // The index of the cursor's entry, or the list's size at the end.
-pub inline fn Cursor.index(self) -> Size { @place.end_index - @place.left - @gap.entries }
+pub inline fn Cursor.index(self) -> Size {
+  claim never panics
+  claim result == @held.plain_index() <= @items().size
+
+  @held.index()
+}
 
 // The number of entries in the list.
-pub inline fn Cursor.size(self) -> Size { @entries.count() - @gap.entries }
+pub inline fn Cursor.size(self) -> Size {
+  claim never panics
+  claim result == @items().size
 
-pub inline fn Cursor.is_at_end(self) -> Bool { @place.left <= 0 }
+  @held.entries.count() - @held.gap.entries
+}
+
+pub inline fn Cursor.is_at_end(self) -> Bool {
+  claim never panics
+  claim result == (@index() == @items().size)
+
+  @held.place.left <= 0
+}
 
 // Returns the cursor's entry, or none at the end.
 pub inline fn Cursor.value(self) -> Value? {
-  if @is_at_end() { none } else { entry.read(@block().buffer, @place.start).0 }
+  claim never panics
+  claim result == @items().get(@index())
+
+  proof if not @is_at_end() { reads_next(@held) }
+
+  if @is_at_end() { none } else { entry.read(@held.block().buffer, @held.place.start).0 }
 }
 
 // Moves to the next entry, or from the last to the end. Returns false if it was already there.
 pub inline fn Cursor.move_next(edit self) -> ignorable Bool {
+  claim never panics
+  claim @items() == old @items(), result == not old @is_at_end()
+  claim @index() == old @index() + Int(result)
+
   if @is_at_end() { return false }
-  size = entry.size_after(@block().buffer, @place.start)
-  if @gap.bytes > 0 {
-    @entries.copy_across_gap(@place.slot, @place.start, size, @gap.bytes, proof_only(@gap_shape()))
+  proof reads_next(@held)
+  size = entry.size_after(@held.block().buffer, @held.place.start)
+  if @held.gap.bytes > 0 {
+    @held.entries.copy_across_gap(
+      @held.place.slot,
+      @held.place.start,
+      size,
+      @held.gap.bytes,
+      proof_only(@held.gap_shape()),
+    )
   }
 
-  @step_over(size)
+  @held.step_over(size)
   true
 }
 
 // Moves to the previous entry. Returns false, and stays where it is, if there's none.
 pub fn Cursor.move_previous(edit self) -> ignorable Bool {
-  @close_gap()
-  if @place.start == @block().start {
-    slot = @entries.before(@place.slot) else return false
-    @place = Place { slot, start: @entries.block(slot).end(), left: 0, end_index: @index() }
+  claim never panics
+  claim @items() == old @items(), result == (old @index() > 0)
+  claim @index() == old @index() - Int(result)
+
+  @held.close_gap()
+  proof storage.block_is_in_order(@held.entries, @held.place.slot)
+  if @held.place.start == @held.block().start {
+    slot = @held.entries.before(@held.place.slot) else return false
+    proof storage.block_is_in_order(@held.entries, slot)
+    @held.place = Place {
+      slot,
+      start: @held.entries.block(slot).end(),
+      left: 0,
+      end_index: @held.index(),
+    }
   }
 
-  @place.start -= entry.size_before(@block().buffer, @place.start)
-  @place.left += 1
+  proof storage.reads_entry(
+    @held.entries,
+    @held.place.slot,
+    @held.block().count - @held.place.left - 1,
+  )
+  @held.place.start -= entry.size_before(@held.block().buffer, @held.place.start)
+  @held.place.left += 1
   true
 }
 
 pub fn Cursor.move_to(edit self, index: Int) {
   require 0 <= index <= @size()
 
-  @close_gap()
-  @place = place_of(@entries, @entries.position_of(index))
+  claim never panics
+  claim @items() == old @items(), @index() == index
+
+  @held.close_gap()
+  @held.place = place_of(@held.entries, @held.entries.position_of(index))
 }
 
 // Adds an entry before the cursor, which stays on the entry that it was on, or at the end. So
 // several inserts come out in the order that they were made.
 pub fn Cursor.insert(edit self, item: Value) {
-  @edit_entries((edit entries, edit position) => entries.insert(edit position, item))
+  spec items = old @items()
+  spec at = old @index()
+
+  claim never panics except [too_long]
+  claim @items() == items[..at] + [item.stored()] + items[at..], @index() == at + 1
+
+  @held.edit_entries((edit entries, edit position) => entries.insert(edit position, item))
 }
 
 // Replaces the cursor's entry. The cursor is then on the new one.
 pub fn Cursor.replace(edit self, item: Value) {
   require not @is_at_end()
 
-  @edit_entries((edit entries, edit position) => entries.replace(edit position, item))
+  claim never panics except [too_long]
+  claim @items() == (old @items()).with_item_at(old @index(), item.stored())
+  claim @index() == old @index()
+
+  @held.edit_entries((edit entries, edit position) => entries.replace(edit position, item))
 }
 
 // Removes the cursor's entry, and moves to the one that followed it, or to the end.
 pub inline fn Cursor.remove(edit self) {
   require not @is_at_end()
 
-  if @gap.entries == 0 {
-    @gap = Gap { first_left: @place.left, max_bytes: @entries.removable_bytes(@place.slot) }
+  claim never panics
+  claim @items() == (old @items()).without(old @index()), @index() == old @index()
+
+  proof reads_next(@held)
+
+  if @held.gap.entries == 0 {
+    @held.gap = Gap {
+      first_left: @held.place.left,
+      max_bytes: @held.entries.removable_bytes(@held.place.slot),
+    }
   }
 
-  size = entry.size_after(@block().buffer, @place.start)
-  if @gap.bytes + size > @gap.max_bytes {
-    @remove_at_once()
+  size = entry.size_after(@held.block().buffer, @held.place.start)
+  if @held.gap.bytes + size > @held.gap.max_bytes {
+    @held.remove_at_once()
     return
   }
 
-  @gap.bytes += size
-  @gap.entries += 1
-  @step_over(size)
+  @held.gap.bytes += size
+  @held.gap.entries += 1
+  @held.step_over(size)
 }
 
 // Removes `count` entries, starting with the cursor's, and puts those of `added` in their place.
@@ -167,17 +296,27 @@ pub inline fn Cursor.remove(edit self) {
 pub fn Cursor.splice(edit self, count: Int, take added: PackList) -> ignorable PackList {
   require 0 <= count <= @size() - @index()
 
-  incoming = added.repacked(@entries.block_limit())
-  @close_gap()
-  var position = @position()
-  removed = @entries.splice(edit position, count, take incoming.entries)
-  @place = place_of(@entries, position)
+  spec items = old @items()
+  spec at = old @index()
+
+  claim never panics except [too_long]
+  claim @items() == items[..at] + added.items() + items[at + count..]
+  claim result.items() == items[at..at + count], result.limit() == @limit()
+  claim @index() == at + added.size()
+
+  incoming = added.repacked(@held.entries.block_limit())
+  @held.close_gap()
+  var position = @held.position()
+  removed = @held.entries.splice(edit position, count, take incoming.entries)
+  @held.place = place_of(@held.entries, position)
   PackList { entries: removed }
 }
 
-inline fn Cursor.block(self) -> read Block { @entries.block(@place.slot) }
+inline fn Held.index(self) -> Size { @place.end_index - @place.left - @gap.entries }
 
-inline fn Cursor.position(self) -> Position {
+inline fn Held.block(self) -> read Block { @entries.block(@place.slot) }
+
+inline fn Held.position(self) -> Position {
   require @gap.entries == 0
 
   Position {
@@ -188,35 +327,60 @@ inline fn Cursor.position(self) -> Position {
   }
 }
 
-inline fn Cursor.edit_entries(edit self, change: fn(edit Storage, edit Position)) {
+inline fn Held.edit_entries(edit self, change: fn(edit Storage, edit Position)) {
   @close_gap()
   var position = @position()
   change(edit @entries, edit position)
   @place = place_of(@entries, position)
 }
 
-fn Cursor.remove_at_once(edit self) {
+fn Held.remove_at_once(edit self) {
+  proved require @is_sound(), @place.left > 0
+  claim never panics
+  claim @holds(
+    (old @items()).without(old @plain_index()),
+    old @plain_index(),
+    old @entries.block_limit(),
+  )
+  claim @is_at_rest()
+
   @edit_entries((edit entries, edit position) => entries.remove(edit position))
 }
 
-inline fn Cursor.step_over(edit self, size: Size) {
+inline fn Held.step_over(edit self, size: Size) {
   @place.start += size
   @place.left -= 1
   if @place.left == 0 and @entries is :many(_) { @leave_block() }
 }
 
-fn Cursor.leave_block(edit self) {
+fn Held.leave_block(edit self) {
+  proved require @is_sound(), @place.left == 0
+  claim never panics
+  claim @holds(old @items(), old @plain_index(), old @entries.block_limit())
+  claim @is_at_rest()
+
   @close_gap()
+  proof storage.block_is_in_order(@entries, @place.slot)
   if @entries is :many(blocks) and walk_on(blocks.value, @place.slot) is some(slot) {
     @place = place_of(@entries, Position { index: @index(), slot })
   }
 }
 
-inline fn Cursor.close_gap(edit self) {
+inline fn Held.close_gap(edit self) {
+  proved require @is_sound()
+  claim never panics
+  claim @holds(old @items(), old @plain_index(), old @entries.block_limit())
+  claim @gap.entries == 0, @place.left == old @place.left, @is_at_rest() == old @is_at_rest()
+
   if @gap.entries > 0 { @close_open_gap() }
 }
 
-fn Cursor.close_open_gap(edit self) {
+fn Held.close_open_gap(edit self) {
+  proved require @is_sound(), @gap.entries > 0
+  claim never panics
+  claim @holds(old @items(), old @plain_index(), old @entries.block_limit())
+  claim @gap.entries == 0, @place.left == old @place.left, @is_at_rest() == old @is_at_rest()
+
   offset = @place.start - @gap.bytes - @block().start
   @entries.close_gap(
     @place.slot,
@@ -234,8 +398,48 @@ fn Cursor.close_open_gap(edit self) {
 
 // Blocks can move between lists only if both have the same limit.
 fn PackList.repacked(take self, block_limit: BlockLimit) -> PackList {
+  claim never panics except [too_long]
+  claim result.items() == @items(), result.limit() == block_limit
+
   if @entries.block_limit() == block_limit { return self }
   var list = PackList.new(block_limit)
-  for item in @forward() { list.push_back(item) }
+  proof storage.items_are_stored(@entries)
+  for item in @forward() {
+    invariant list.items() + _rest.remaining() == @items(), list.limit() == block_limit
+
+    prove item == @items()[list.items().size]
+    list.push_back(item)
+  }
+
   list
+}
+
+// A cursor's entry can be read, whether or not a gap lies behind it.
+proof fn reads_next(held: Held) {
+  require held.is_sound(), held.place.left > 0
+
+  spec items = held.items()
+  spec index = held.plain_index()
+  spec size = entry.size_of(items[index])
+  spec slot = held.place.slot
+  spec gap = held.gap_shape()
+
+  claim run.is_read_at(held.block().buffer, held.place.start, items[index])
+  claim held.block().follows_gap(gap, held.place.start, size)
+  claim if gap.count == 0 {
+    held.block().is_at(held.block().count - gap.left + 1, gap.offset + size)
+  }
+
+  claim if gap.size + size <= held.entries.max_gap(slot) {
+    held.entries.has_gap(slot, gap.widened(size))
+  }
+
+  claim held.entries.items_around(slot, gap.widened(size)) == items.without(index)
+
+  if gap.count == 0 {
+    storage.has_empty_gap(held.entries, slot, gap)
+    storage.reads_entry(held.entries, slot, held.block().count - gap.left)
+  }
+
+  storage.reads_after_gap(held.entries, slot, gap)
 }

@@ -11,7 +11,7 @@ import ./block { Block, GapShape }
 import ./chain { Chain, Slot, too_long }
 import ./edits { Position }
 import ./entry
-import ./row
+import ./run
 import ./storage { Storage }
 import ./value
 
@@ -162,6 +162,13 @@ pub fn PackList.splice(
   take added: PackList,
 ) -> ignorable PackList {
   require 0 <= index <= @size(), 0 <= count <= @size() - index
+
+  spec items = old @items()
+
+  claim never panics except [too_long]
+  claim @items() == items[..index] + added.items() + items[index + count..]
+  claim result.items() == items[index..index + count]
+  claim @limit() == old @limit(), result.limit() == old @limit()
 
   var cursor = @open_cursor(index)
   removed = cursor.splice(count, added)

@@ -261,7 +261,7 @@ test "a list keeps its entries when the work with a cursor fails" {
 // Returns the list that closing the cursor would give, and leaves its gap open.
 fn list_so_far(cursor: Cursor) -> PackList {
   var list = PackList.new()
-  list.close_cursor(Cursor { entries: copy cursor.entries, place: cursor.place, gap: cursor.gap })
+  list.close_cursor(Cursor { held: copy cursor.held })
   list
 }
 

@@ -149,6 +149,20 @@ pub proof fn cut(row: [Block], rank: Int) {
   }
 }
 
+pub proof fn items_are_stored(row: [Block]) {
+  require every each in row { each.is_sound() }
+
+  claim every item in items_in(row) { item.is_stored() }
+
+  if row.size > 0 {
+    around(row, 0)
+    items_are_stored(row[1..])
+    prove every at in 0..row[0].items().size { row[0].items()[at].is_stored() } by {
+      block.reads_entry(row[0], at)
+    }
+  }
+}
+
 pub proof fn stretch(row: [Block], first: Int, end: Int) {
   require 0 <= first <= end <= row.size, every each in row { each.is_sound() }
 

@@ -140,12 +140,20 @@ pub Backward is Iterator {
 
 // These two return the block that a walk comes to next, and start to fetch the one beyond it.
 fn walk_on(blocks: Chain, slot: Slot) -> Slot? {
+  proved require blocks.is_counted(), blocks.has(slot)
+  claim never panics
+  claim result == blocks.after(slot)
+
   next = try blocks.after(slot)
   if blocks.after(next) is some(beyond) { blocks.block(beyond).prefetch_all() }
   next
 }
 
 fn walk_back(blocks: Chain, slot: Slot) -> Slot? {
+  proved require blocks.is_counted(), blocks.has(slot)
+  claim never panics
+  claim result == blocks.before(slot)
+
   next = try blocks.before(slot)
   if blocks.before(next) is some(beyond) { blocks.block(beyond).prefetch_all() }
   next

@@ -48,6 +48,14 @@ pub proof fn reads_entry(entries: Storage, slot: Slot, in_block: Int) {
   block.reads_entry(entries.block(slot), in_block)
 }
 
+pub proof fn items_are_stored(entries: Storage) {
+  require entries.is_sound()
+
+  claim every item in entries.items() { item.is_stored() }
+
+  row.items_are_stored(entries.row())
+}
+
 spec fn is_same_around(was: Storage, now: Storage, slot: Slot) -> Bool {
   was.has(slot)
     and now.has(slot)
