@@ -1,6 +1,8 @@
 // Laws that take several calls. This file has no "pub module" line, so users can't import it.
 
+import ./chain { too_long }
 import ./entry
+import ./packlist { PackList }
 import ./value { Value }
 
 // An entry reads back as the value that was written, whatever lies around it. Its header and its
@@ -17,4 +19,55 @@ pub fn reads_back(edit bytes: [u8], start: Size, item: Value) -> Bool {
   entry.read(bytes, start) == (item, size)
     and entry.size_after(bytes, start) == size
     and entry.size_before(bytes, start + size) == size
+}
+
+// Walking a whole list backward gives the reverse of walking it forward, and an index finds the
+// entry that a walk does.
+pub fn walks_agree(list: PackList, index: Int) -> Bool {
+  claim never panics
+  claim result
+
+  var forward = List<Value>(), backward = List<Value>()
+  for item in list.forward() {
+    invariant forward + _rest.remaining() == list.items()
+
+    forward.push(item)
+  }
+
+  for item in list.backward() {
+    invariant backward + _rest.remaining() == list.items().reversed()
+
+    backward.push(item)
+  }
+
+  backward == forward.reversed() and list.get(index) == forward.get(index)
+}
+
+// Text comes back byte for byte, and an integer's own text comes back as that integer.
+pub fn text_comes_back(edit list: PackList, index: Size, text: [u8], number: Int) -> Bool {
+  require index <= list.size()
+
+  claim result
+
+  list.insert(index, :string(text))
+  found = list.get(index) else return false
+  found.bytes() == text and (found == :int(number)) == (text == "{number}".bytes)
+}
+
+data GaveUp {}
+
+// A cursor starts on the entry that was asked for, and the list keeps its edits, even if its
+// closure fails with a gap open.
+pub fn cursor_edits_stay(edit list: PackList, index: Size, item: Value, gives_up: Bool) {
+  require index < list.size()
+
+  claim never panics except [too_long]
+  claim list.items() == (old list.items()).with_item_at(index, item.stored())
+  claim list.limit() == old list.limit()
+
+  list.with_cursor(index, (edit cursor) => {
+    cursor.insert(item)
+    cursor.remove()
+    if gives_up { fail GaveUp {} }
+  }) catch _ {}
 }
