@@ -106,10 +106,18 @@ pub fn Chain.has_several_blocks(self) -> Bool {
 }
 
 pub inline fn Chain.marked(self, slot: Slot) -> read Marked {
+  proved require @has(slot)
+  claim never panics
+
   @groups[slot.group].blocks[slot.block]
 }
 
-pub inline fn Chain.block(self, slot: Slot) -> read Block { @marked(slot).block }
+pub inline fn Chain.block(self, slot: Slot) -> read Block {
+  proved require @has(slot)
+  claim never panics
+
+  @marked(slot).block
+}
 
 pub inline fn Chain.after(self, slot: Slot) -> Slot? {
   proved require @is_counted(), @has(slot)

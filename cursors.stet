@@ -314,7 +314,12 @@ pub fn Cursor.splice(edit self, count: Int, take added: PackList) -> ignorable P
 
 inline fn Held.index(self) -> Size { @place.end_index - @place.left - @gap.entries }
 
-inline fn Held.block(self) -> read Block { @entries.block(@place.slot) }
+inline fn Held.block(self) -> read Block {
+  proved require @entries.has(@place.slot)
+  claim never panics
+
+  @entries.block(@place.slot)
+}
 
 inline fn Held.position(self) -> Position {
   require @gap.entries == 0

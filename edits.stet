@@ -645,6 +645,7 @@ fn sparse_pair(blocks: Chain, slot: Slot) -> (Slot, Slot)? {
 fn join_sparse(edit blocks: Chain, index: Size) {
   proved require is_whole(blocks), index < blocks.count
   claim never panics
+  claim terminates
   claim blocks.block_limit == old blocks.block_limit
   claim is_whole(blocks), items_of(blocks) == items_of(old blocks)
   claim is_dense_at(blocks.row(), index), is_no_sparser(old blocks.row(), blocks.row())
@@ -653,6 +654,7 @@ fn join_sparse(edit blocks: Chain, index: Size) {
     invariant is_whole(blocks), items_of(blocks) == items_of(old blocks)
     invariant blocks.block_limit == old blocks.block_limit,
       is_no_sparser(old blocks.row(), blocks.row())
+    decreases blocks.row().size
 
     (slot, _) = blocks.locate(index)
     proof row.starts_before(blocks.row(), blocks.rank(slot), index)
@@ -669,7 +671,7 @@ inline fn join(edit blocks: Chain, first: Slot, second: Slot) {
   claim never panics
   claim blocks.block_limit == old blocks.block_limit
   claim is_whole(blocks), items_of(blocks) == items_of(old blocks)
-  claim is_no_sparser(old blocks.row(), blocks.row())
+  claim is_no_sparser(old blocks.row(), blocks.row()), blocks.row().size < old blocks.row().size
 
   // The second is emptied before it's removed, since removing it may change the first's slot.
   proof row.start_steps(blocks.row(), rank + 1)

@@ -141,7 +141,12 @@ pub inline fn read(bytes: [u8], start: Int) -> (Value, Size) {
 
     Shifts { left, right } = shifts_by_header[header]
     number = Int.wrap(bytes.load_le64(start) <<% left) >> right
-    prove if header < short_string { number == header }
+    prove if header < short_string { number == header } by {
+      // Without these, the search is long.
+      prove left == 56 and right == 56
+      word_holds_tiny_integer(bytes.load_le64(start))
+    }
+
     prove if header >= wide_integer {
       number == load_signed(bytes, start + 1, header - wide_integer + 1)
     }
@@ -346,6 +351,10 @@ proof fn low_bytes_give_length(word: u64, length: Size, width: Width) {
   } {
     (word <<% (64 - 8 * width)) >> (64 - 8 * width) == u64(length)
   } by bits
+}
+
+proof fn word_holds_tiny_integer(word: u64) {
+  claim if u8.wrap(word) < short_string { Int.wrap(word <<% 56) >> 56 == u8.wrap(word) } by bits
 }
 
 proof fn word_holds_integer(word: u64, payload: u64, width: Int) {

@@ -107,6 +107,9 @@ pub inline fn Storage.block_limit(self) -> Limit {
 }
 
 pub inline fn Storage.block(self, slot: Slot) -> read Block {
+  proved require @has(slot)
+  claim never panics
+
   match self {
     :one(only) => only
     :many(blocks) => blocks.block(slot)
