@@ -94,7 +94,7 @@ pub spec fn Block.follows_gap(self, gap: GapShape, start: Int, size: Int) -> Boo
     and size == entry.size_of(items[items.size - gap.left])
 }
 
-pub fn Block.new(limit: Limit) -> Block {
+internal fn Block.new(limit: Limit) -> Block {
   claim never panics
   claim result.holds([]), result.limit == limit
 
@@ -102,15 +102,15 @@ pub fn Block.new(limit: Limit) -> Block {
 }
 
 // Where the last entry ends in the buffer.
-pub inline fn Block.end(self) -> Size { @buffer.size - @spare }
+internal inline fn Block.end(self) -> Size { @buffer.size - @spare }
 
 // The number of bytes that the entries take.
-pub inline fn Block.size(self) -> Size { @end() - @start }
+internal inline fn Block.size(self) -> Size { @end() - @start }
 
-pub inline fn Block.bytes(self) -> [u8] { @buffer[@start..@end()] }
+internal inline fn Block.bytes(self) -> [u8] { @buffer[@start..@end()] }
 
 // Starts to fetch a short block's bytes all at once, where a walk would wait for each line in turn.
-pub inline fn Block.prefetch(self) {
+internal inline fn Block.prefetch(self) {
   claim never panics
 
   quarter = @size() >> 2
@@ -122,7 +122,7 @@ pub inline fn Block.prefetch(self) {
 }
 
 // Does the same for a block of any size, unless it's just one entry, whose bytes may never be read.
-pub fn Block.prefetch_all(self) {
+internal fn Block.prefetch_all(self) {
   claim never panics
 
   if @count == 1 {
@@ -134,18 +134,20 @@ pub fn Block.prefetch_all(self) {
 }
 
 // Whether an entry of this size can be added. An empty block takes an entry of any size.
-pub fn Block.accepts(self, size: Size) -> Bool { @count == 0 or @size() + size <= @limit }
+internal fn Block.accepts(self, size: Size) -> Bool { @count == 0 or @size() + size <= @limit }
 
 // Whether two neighbors are sparse enough to be joined. The spare quarter keeps an entry that comes
 // and goes from splitting and joining them each time.
-pub inline fn Block.should_join(self, next: Block) -> Bool { next.size() < @size_to_stay_apart() }
+internal inline fn Block.should_join(self, next: Block) -> Bool {
+  next.size() < @size_to_stay_apart()
+}
 
 // The fewest bytes that a neighbor can have without the two being joined.
-pub inline fn Block.size_to_stay_apart(self) -> Int { 3 * Int(@limit) / 4 + 1 - @size() }
+internal inline fn Block.size_to_stay_apart(self) -> Int { 3 * Int(@limit) / 4 + 1 - @size() }
 
 // Returns the offset of the entry at `index`, by walking from the end that's quicker. A step back
 // takes one load and a step forward two, so the choice isn't made halfway.
-pub fn Block.offset_of(self, index: Int) -> Size {
+internal fn Block.offset_of(self, index: Int) -> Size {
   require 0 <= index <= @count
 
   proved require @is_sound()
@@ -181,7 +183,7 @@ pub fn Block.offset_of(self, index: Int) -> Size {
   offset
 }
 
-pub fn Block.insert(edit self, offset: Size, item: Value) {
+internal fn Block.insert(edit self, offset: Size, item: Value) {
   spec items = old @items()
   spec index = run.index_at(items, offset)
 
@@ -201,7 +203,7 @@ pub fn Block.insert(edit self, offset: Size, item: Value) {
 }
 
 // Adds a common entry at an end, if the free bytes there can take it, and says whether it did.
-pub inline fn Block.try_push(edit self, side: Side, item: Value) -> Bool {
+internal inline fn Block.try_push(edit self, side: Side, item: Value) -> Bool {
   proved require @is_sound(), item.is_stored()
   claim never panics
   claim @holds(if result { pushed(old @items(), side, item) } else { old @items() })
@@ -294,7 +296,7 @@ inline fn Block.make_room(edit self, side: Side, size: Size) {
 }
 
 // Adds any entry at an end, if it's within the limit, and says whether it did.
-pub inline fn Block.push(edit self, side: Side, item: Value) -> Bool {
+internal inline fn Block.push(edit self, side: Side, item: Value) -> Bool {
   proved require @is_sound(), item.is_stored()
   claim never panics
   claim @holds(if result { pushed(old @items(), side, item) } else { old @items() })
@@ -314,7 +316,7 @@ pub inline fn Block.push(edit self, side: Side, item: Value) -> Bool {
 }
 
 // Replaces an entry and returns true, unless the block doesn't have room for the new one.
-pub fn Block.replace(edit self, offset: Size, item: Value) -> Bool {
+internal fn Block.replace(edit self, offset: Size, item: Value) -> Bool {
   require offset < @size()
 
   spec items = old @items()
@@ -351,7 +353,7 @@ pub fn Block.replace(edit self, offset: Size, item: Value) -> Bool {
   true
 }
 
-pub fn Block.remove(edit self, offset: Size) {
+internal fn Block.remove(edit self, offset: Size) {
   require offset < @size()
 
   spec items = old @items()
@@ -374,7 +376,7 @@ pub fn Block.remove(edit self, offset: Size) {
 }
 
 // Removes `size` bytes at an offset, which stand for `count` entries.
-pub fn Block.remove_range(
+internal fn Block.remove_range(
   edit self,
   offset: Size,
   size: Size,
@@ -394,7 +396,7 @@ pub fn Block.remove_range(
 }
 
 // Copies the entry at `start` in the buffer to the other side of the `gap` unused bytes before it.
-pub inline fn Block.copy_across_gap(
+internal inline fn Block.copy_across_gap(
   edit self,
   start: Int,
   size: Size,
@@ -431,7 +433,7 @@ pub inline fn Block.copy_across_gap(
 
 // Removes the entry at an end and returns true, unless fewer than `kept` bytes would be left, or
 // the buffer would have to shrink.
-pub inline fn Block.try_pop(edit self, side: Side, kept: Int = 0) -> Bool {
+internal inline fn Block.try_pop(edit self, side: Side, kept: Int = 0) -> Bool {
   require @count > 0
 
   spec lost = entry.size_of((old @items())[if side is :front { 0 } else { old @count - 1 }])
@@ -466,7 +468,7 @@ pub inline fn Block.try_pop(edit self, side: Side, kept: Int = 0) -> Bool {
 
 // Swaps `count` entries at an offset for those of another block, and returns the old ones. Returns
 // none, and changes nothing, if the block is oversized or would be.
-pub fn Block.splice(edit self, offset: Size, count: Size, added: Block) -> Block? {
+internal fn Block.splice(edit self, offset: Size, count: Size, added: Block) -> Block? {
   spec items = old @items()
   spec index = run.index_at(items, offset)
 
@@ -510,7 +512,7 @@ pub fn Block.splice(edit self, offset: Size, count: Size, added: Block) -> Block
 
 // Moves the entries from `index`, which is at `offset`, on to a new block. Only the shorter part is
 // copied.
-pub fn Block.split_off(edit self, index: Int, offset: Size) -> Block {
+internal fn Block.split_off(edit self, index: Int, offset: Size) -> Block {
   require 0 < index < @count, offset <= @size()
 
   proved require @is_sound(), @is_at(index, offset)
@@ -536,7 +538,7 @@ pub fn Block.split_off(edit self, index: Int, offset: Size) -> Block {
 }
 
 // Gives back the room that was kept for growing.
-pub fn Block.make_snug(edit self) {
+internal fn Block.make_snug(edit self) {
   proved require @is_sound()
   claim never panics
   claim @holds(old @items())
@@ -546,14 +548,14 @@ pub fn Block.make_snug(edit self) {
 }
 
 // Moves all the entries to a new block.
-pub fn Block.take_all(edit self) -> Block {
+internal fn Block.take_all(edit self) -> Block {
   claim never panics
   claim identical(result, old self), @holds([])
 
   replace(edit self, Block.new(@limit))
 }
 
-pub fn Block.append(edit self, next: Block) {
+internal fn Block.append(edit self, next: Block) {
   require @size() + next.size() <= @limit
 
   proved require @is_sound(), next.is_sound()

@@ -85,7 +85,7 @@ pub spec fn Chain.has_seam(self, rank: Int, index: Int) -> Bool {
     and every each in @row() { each.count > 0 }
 }
 
-pub fn Chain.new(block_limit: Limit, group_limit: Size = 128) -> Chain {
+internal fn Chain.new(block_limit: Limit, group_limit: Size = 128) -> Chain {
   proved require group_limit > 0
   claim never panics
   claim result.is_counted(), result.row().size == 0, result.groups.size == 0
@@ -94,7 +94,7 @@ pub fn Chain.new(block_limit: Limit, group_limit: Size = 128) -> Chain {
   Chain { groups: [], counts: Counts.new(), count: 0, block_limit, group_limit }
 }
 
-pub fn Chain.has_several_blocks(self) -> Bool {
+internal fn Chain.has_several_blocks(self) -> Bool {
   proved require @is_counted()
   claim never panics
   claim result == (@row().size > 1)
@@ -105,21 +105,21 @@ pub fn Chain.has_several_blocks(self) -> Bool {
   @groups.size > 1 or @groups.size == 1 and @groups[0].blocks.size > 1
 }
 
-pub inline fn Chain.marked(self, slot: Slot) -> read Marked {
+internal inline fn Chain.marked(self, slot: Slot) -> read Marked {
   proved require @has(slot)
   claim never panics
 
   @groups[slot.group].blocks[slot.block]
 }
 
-pub inline fn Chain.block(self, slot: Slot) -> read Block {
+internal inline fn Chain.block(self, slot: Slot) -> read Block {
   proved require @has(slot)
   claim never panics
 
   @marked(slot).block
 }
 
-pub inline fn Chain.after(self, slot: Slot) -> Slot? {
+internal inline fn Chain.after(self, slot: Slot) -> Slot? {
   proved require @is_counted(), @has(slot)
   claim never panics
   claim if result is some(next) {
@@ -137,7 +137,7 @@ pub inline fn Chain.after(self, slot: Slot) -> Slot? {
   if slot.group + 1 < @groups.size { Slot { group: slot.group + 1 } } else { none }
 }
 
-pub inline fn Chain.before(self, slot: Slot) -> Slot? {
+internal inline fn Chain.before(self, slot: Slot) -> Slot? {
   proved require @is_counted(), @has(slot)
   claim never panics
   claim if result is some(previous) {
@@ -153,7 +153,7 @@ pub inline fn Chain.before(self, slot: Slot) -> Slot? {
   Slot { group: slot.group - 1, block: @groups[slot.group - 1].blocks.size - 1 }
 }
 
-pub inline fn Chain.last_slot(self) -> Slot {
+internal inline fn Chain.last_slot(self) -> Slot {
   proved require @is_counted(), @count > 0
   claim never panics
   claim @has(result), @rank(result) == @row().size - 1
@@ -165,7 +165,7 @@ pub inline fn Chain.last_slot(self) -> Slot {
 
 // Returns the block that holds an entry, and the entry's index in that block. The index just past
 // the last entry gives the end of the last block.
-pub inline fn Chain.locate(self, index: Int) -> (Slot, Size) {
+internal inline fn Chain.locate(self, index: Int) -> (Slot, Size) {
   require 0 <= index <= @count, @count > 0
 
   proved require @is_counted()
@@ -266,11 +266,11 @@ inline fn counted(count: Int) -> Size {
 }
 
 // No machine has the memory for this, but a proof can't know that.
-pub fn too_long() -> never { panic("a list can't have more than 2^56 entries") }
+internal fn too_long() -> never { panic("a list can't have more than 2^56 entries") }
 
 // Adds a block, whose first entry gets this index. The index has to lie between two blocks, or at
 // an end.
-pub fn Chain.insert_block(edit self, index: Int, take added: Block) {
+internal fn Chain.insert_block(edit self, index: Int, take added: Block) {
   require 0 <= index <= @count, added.count > 0, added.limit == @block_limit
 
   spec rank = row.rank_at(old @row(), index)
@@ -320,7 +320,7 @@ pub fn Chain.insert_block(edit self, index: Int, take added: Block) {
   }
 }
 
-pub fn Chain.remove_block(edit self, slot: Slot) -> Block {
+internal fn Chain.remove_block(edit self, slot: Slot) -> Block {
   spec rank = (old self).rank(slot)
 
   proved require @is_counted(), @has(slot)
@@ -348,7 +348,7 @@ pub fn Chain.remove_block(edit self, slot: Slot) -> Block {
 
 // Puts another chain's blocks in place of `count` entries at an index, and returns the old ones.
 // Both ends of that range have to lie between two blocks, or at an end.
-pub fn Chain.splice(edit self, index: Int, count: Int, take added: Chain) -> Chain {
+internal fn Chain.splice(edit self, index: Int, count: Int, take added: Chain) -> Chain {
   require 0 <= index <= index + count <= @count, added.block_limit == @block_limit
 
   spec start = row.rank_at(old @row(), index)

@@ -36,14 +36,14 @@ pub spec fn Counts.is_in_range(self) -> Bool {
   (every count in @plain() { count >= 0 }) and @plain().sum() <= 1 << 60
 }
 
-pub fn Counts.new() -> Counts {
+internal fn Counts.new() -> Counts {
   claim never panics
   claim result.plain() == []
 
   Counts {}
 }
 
-pub inline fn Counts.total(self) -> Int {
+internal inline fn Counts.total(self) -> Int {
   claim never panics
   claim if @is_in_range() { result == @plain().sum() } by { starts_add_up(self, @ends.size) }
 
@@ -51,7 +51,7 @@ pub inline fn Counts.total(self) -> Int {
 }
 
 // The number of entries in the parts before this one.
-pub inline fn Counts.start_of(self, part: Int) -> Int {
+internal inline fn Counts.start_of(self, part: Int) -> Int {
   if part == 0 {
     0
   } else {
@@ -61,7 +61,7 @@ pub inline fn Counts.start_of(self, part: Int) -> Int {
 
 // Returns the part that would hold an index if all the parts were alike. They usually nearly are,
 // and a guess that's too low only takes more steps.
-pub inline fn Counts.guess(self, index: Int) -> Int {
+internal inline fn Counts.guess(self, index: Int) -> Int {
   proved require @is_in_range(), @plain().size > 0, 0 <= index <= @plain().sum()
   claim never panics
   claim 0 <= result < @plain().size
@@ -71,7 +71,7 @@ pub inline fn Counts.guess(self, index: Int) -> Int {
 
 // Returns the part that holds an index, and the index within it, by stepping from a guess. The
 // total itself gives the end of the last part.
-pub inline fn Counts.search_from(self, guess: Int, index: Int) -> (Int, Int) {
+internal inline fn Counts.search_from(self, guess: Int, index: Int) -> (Int, Int) {
   spec counts = @plain()
 
   proved require @is_in_range(), 0 <= guess < counts.size, 0 <= index <= counts.sum()
@@ -112,7 +112,7 @@ pub inline fn Counts.search_from(self, guess: Int, index: Int) -> (Int, Int) {
   (0, index)
 }
 
-pub inline fn Counts.add_to_first(edit self, added: Int) {
+internal inline fn Counts.add_to_first(edit self, added: Int) {
   proved require @plain().size > 0
   claim never panics
   claim @plain() == added_at(old @plain(), 0, added)
@@ -120,7 +120,7 @@ pub inline fn Counts.add_to_first(edit self, added: Int) {
   @origin = @origin -% added
 }
 
-pub inline fn Counts.add_to_last(edit self, added: Int) {
+internal inline fn Counts.add_to_last(edit self, added: Int) {
   proved require @plain().size > 0
   claim never panics
   claim @plain() == added_at(old @plain(), @plain().size - 1, added)
@@ -128,7 +128,7 @@ pub inline fn Counts.add_to_last(edit self, added: Int) {
   @ends[@ends.size - 1] = @ends[@ends.size - 1] +% added
 }
 
-pub inline fn Counts.add(edit self, part: Int, added: Int) {
+internal inline fn Counts.add(edit self, part: Int, added: Int) {
   proved require 0 <= part < @plain().size
   claim never panics
   claim @plain() == added_at(old @plain(), part, added)
@@ -147,7 +147,7 @@ pub inline fn Counts.add(edit self, part: Int, added: Int) {
 }
 
 // Does the same, but leaves the shifting until another part is changed in this way.
-pub inline fn Counts.add_lazily(edit self, part: Int, added: Int) {
+internal inline fn Counts.add_lazily(edit self, part: Int, added: Int) {
   proved require 0 <= part < @plain().size
   claim never panics
   claim @plain() == added_at(old @plain(), part, added)
@@ -157,14 +157,14 @@ pub inline fn Counts.add_lazily(edit self, part: Int, added: Int) {
   @pending = @pending +% added
 }
 
-pub fn Counts.settle(edit self) {
+internal fn Counts.settle(edit self) {
   claim never panics
   claim @plain() == old @plain(), @pending == 0
 
   if @pending != 0 { @add(@pending_part, replace(edit @pending, 0)) }
 }
 
-pub fn Counts.insert(edit self, part: Int, count: Int) {
+internal fn Counts.insert(edit self, part: Int, count: Int) {
   proved require 0 <= part <= @plain().size
   claim never panics
   claim @plain() == (old @plain())[..part] + [count] + (old @plain())[part..]
@@ -174,7 +174,7 @@ pub fn Counts.insert(edit self, part: Int, count: Int) {
   @add(part, count)
 }
 
-pub fn Counts.remove(edit self, part: Int) {
+internal fn Counts.remove(edit self, part: Int) {
   proved require 0 <= part < @plain().size
   claim never panics
   claim @plain() == (old @plain()).without(part)
@@ -186,7 +186,7 @@ pub fn Counts.remove(edit self, part: Int) {
 }
 
 // Puts the parts of `added` in place of those from `first` up to `end`, and returns the old ones.
-pub fn Counts.splice(edit self, first: Int, end: Int, take added: Counts) -> Counts {
+internal fn Counts.splice(edit self, first: Int, end: Int, take added: Counts) -> Counts {
   proved require 0 <= first <= end <= @plain().size
   claim never panics
   claim @plain() == (old @plain())[..first] + added.plain() + (old @plain())[end..]

@@ -72,7 +72,7 @@ pub spec fn has_gap(blocks: Chain, slot: Slot, gap: GapShape) -> Bool {
     and blocks.block(slot).size() - gap.size >= least_size(blocks.row(), rank)
 }
 
-pub fn position_of(blocks: Chain, index: Int) -> Position {
+internal fn position_of(blocks: Chain, index: Int) -> Position {
   require 0 <= index <= blocks.count
 
   proved require is_whole(blocks)
@@ -87,7 +87,7 @@ pub fn position_of(blocks: Chain, index: Int) -> Position {
 }
 
 // Does the same for the start of a walk, and starts to fetch the walk's first entries too.
-pub inline fn position_for_walk(blocks: Chain, index: Int, toward: Side) -> Position {
+internal inline fn position_for_walk(blocks: Chain, index: Int, toward: Side) -> Position {
   proved require is_whole(blocks), 0 <= index <= blocks.count, blocks.count > 0
   claim never panics
   claim is_at(blocks, result, index)
@@ -103,7 +103,7 @@ pub inline fn position_for_walk(blocks: Chain, index: Int, toward: Side) -> Posi
 }
 
 // Moves a position that's at the end of a block to the start of the next, if there is one.
-pub fn skip_block_end(blocks: Chain, edit position: Position) {
+internal fn skip_block_end(blocks: Chain, edit position: Position) {
   spec from = old position
 
   proved require is_whole(blocks), blocks.has(from.slot)
@@ -120,7 +120,7 @@ pub fn skip_block_end(blocks: Chain, edit position: Position) {
 }
 
 // Adds an entry at an end. A block that can't take it is too full to join the one that does.
-pub fn push(edit blocks: Chain, side: Side, item: Value) {
+internal fn push(edit blocks: Chain, side: Side, item: Value) {
   proved require is_sound(blocks), blocks.count > 0, item.is_stored()
   claim never panics except [too_long]
   claim blocks.block_limit == old blocks.block_limit
@@ -143,7 +143,7 @@ pub fn push(edit blocks: Chain, side: Side, item: Value) {
 }
 
 // Does the same if the free bytes there can take it, and says whether it did.
-pub inline fn try_push(edit blocks: Chain, side: Side, item: Value) -> Bool {
+internal inline fn try_push(edit blocks: Chain, side: Side, item: Value) -> Bool {
   spec items = items_of(old blocks)
 
   proved require is_sound(blocks), blocks.count > 0, item.is_stored()
@@ -176,7 +176,7 @@ fn alone(item: Value, limit: Limit) -> Block {
 }
 
 // Inserts an entry before the position, which stays with the entry that it was on.
-pub fn insert(edit blocks: Chain, edit position: Position, item: Value) {
+internal fn insert(edit blocks: Chain, edit position: Position, item: Value) {
   spec items = items_of(old blocks)
   spec at = old position.index
 
@@ -210,7 +210,7 @@ pub fn insert(edit blocks: Chain, edit position: Position, item: Value) {
 }
 
 // Replaces the entry at the position, which is then on the new one.
-pub fn replace(edit blocks: Chain, edit position: Position, item: Value) {
+internal fn replace(edit blocks: Chain, edit position: Position, item: Value) {
   require position.index < blocks.count
 
   spec items = items_of(old blocks)
@@ -246,7 +246,7 @@ pub fn replace(edit blocks: Chain, edit position: Position, item: Value) {
 }
 
 // Removes the entry at the position, which moves on to the next.
-pub fn remove(edit blocks: Chain, edit position: Position) {
+internal fn remove(edit blocks: Chain, edit position: Position) {
   require position.index < blocks.count
 
   spec items = items_of(old blocks)
@@ -273,7 +273,7 @@ pub fn remove(edit blocks: Chain, edit position: Position) {
 
 // These three edit by index. Each starts to fetch the block's bytes as soon as it knows which, and
 // does what it can without them while they arrive.
-pub inline fn insert_at(edit blocks: Chain, index: Int, item: Value) {
+internal inline fn insert_at(edit blocks: Chain, index: Int, item: Value) {
   spec items = items_of(old blocks)
 
   proved require is_sound(blocks), 0 <= index <= blocks.count, blocks.count > 0
@@ -297,7 +297,7 @@ pub inline fn insert_at(edit blocks: Chain, index: Int, item: Value) {
   insert(edit blocks, edit position, stored)
 }
 
-pub inline fn replace_at(edit blocks: Chain, index: Int, item: Value) {
+internal inline fn replace_at(edit blocks: Chain, index: Int, item: Value) {
   spec items = items_of(old blocks)
 
   proved require is_sound(blocks), 0 <= index < blocks.count
@@ -312,7 +312,7 @@ pub inline fn replace_at(edit blocks: Chain, index: Int, item: Value) {
   replace(edit blocks, edit position, stored)
 }
 
-pub inline fn remove_at(edit blocks: Chain, index: Int) {
+internal inline fn remove_at(edit blocks: Chain, index: Int) {
   spec items = items_of(old blocks)
 
   proved require is_sound(blocks), 0 <= index < blocks.count
@@ -342,7 +342,7 @@ pub inline fn remove_at(edit blocks: Chain, index: Int) {
 
 // Removes the first or the last entry if no block has to change but its own, and says whether it
 // did.
-pub inline fn try_pop(edit blocks: Chain, side: Side) -> Bool {
+internal inline fn try_pop(edit blocks: Chain, side: Side) -> Bool {
   spec items = items_of(old blocks)
 
   proved require is_sound(blocks), blocks.count > 0
@@ -392,7 +392,7 @@ inline fn mend_after_removal(edit blocks: Chain, slot: Slot, index: Size) -> Boo
 
 // Swaps `count` entries at the position for those of another chain, and returns the old ones. The
 // position moves past the new ones. Whole blocks change hands, so bytes move only at the seams.
-pub fn splice(
+internal fn splice(
   edit blocks: Chain,
   edit position: Position,
   count: Size,
@@ -558,7 +558,7 @@ fn split_at(edit blocks: Chain, index: Size) {
 }
 
 // Returns the most bytes that a block can lose and be neither empty nor sparse beside a neighbor.
-pub fn removable_bytes(blocks: Chain, slot: Slot) -> Int {
+internal fn removable_bytes(blocks: Chain, slot: Slot) -> Int {
   proved require is_whole(blocks), blocks.has(slot)
   claim never panics
   claim result == blocks.block(slot).size() - least_size(blocks.row(), blocks.rank(slot))
@@ -572,7 +572,7 @@ pub fn removable_bytes(blocks: Chain, slot: Slot) -> Int {
   blocks.block(slot).size() - kept
 }
 
-pub inline fn copy_across_gap(
+internal inline fn copy_across_gap(
   edit blocks: Chain,
   slot: Slot,
   start: Int,
@@ -593,7 +593,7 @@ pub inline fn copy_across_gap(
   blocks.edit_block(slot, (edit target) => target.copy_across_gap(start, size, gap, shape))
 }
 
-pub inline fn close_gap(
+internal inline fn close_gap(
   edit blocks: Chain,
   slot: Slot,
   offset: Size,

@@ -27,7 +27,7 @@ pub const max_short_length = wide_integer - short_string - 1
 type Width = Int where 1 <= it <= 8
 
 // Returns the number of bytes that `write` needs for this value.
-pub fn size_of(item: Value) -> Size {
+internal fn size_of(item: Value) -> Size {
   claim never panics
   claim 2 <= result <= Size.max_items() + 18
 
@@ -42,7 +42,7 @@ pub fn size_of(item: Value) -> Size {
 }
 
 // Fills `out` with the value's entry.
-pub fn write(edit out: [u8], item: Value) {
+internal fn write(edit out: [u8], item: Value) {
   require out.size == size_of(item)
 
   claim never panics
@@ -73,7 +73,7 @@ pub fn write(edit out: [u8], item: Value) {
   }
 }
 
-pub inline fn write_short(edit out: [u8], text: [u8]) {
+internal inline fn write_short(edit out: [u8], text: [u8]) {
   require text.size <= max_short_length, out.size == text.size + 2
 
   out[0] = u8(short_string + text.size)
@@ -96,7 +96,7 @@ const layout_by_zeros: List<Layout> = List.filled_by(64, zeros => {
 })
 
 // Returns an integer's entry as the low bytes of a word, and its size. It takes no branch.
-pub inline fn as_word(number: Int) -> (u64, WordSize) {
+internal inline fn as_word(number: Int) -> (u64, WordSize) {
   require 0 <= number < word_integer_limit
 
   claim is_entry(result.0.le_bytes()[..result.1], :int(number)) by { cases result.1 }
@@ -114,7 +114,7 @@ pub inline fn as_word(number: Int) -> (u64, WordSize) {
 }
 
 // Returns the value and the size of the entry that starts at `start`.
-pub inline fn read(bytes: [u8], start: Int) -> (Value, Size) {
+internal inline fn read(bytes: [u8], start: Int) -> (Value, Size) {
   require 0 <= start < bytes.size
 
   proved require can_read_after(bytes, start)
@@ -200,7 +200,7 @@ const size_by_header: List<u8> = List.filled_by(long_string, header => {
 })
 
 // Returns the size of the entry that starts at `start`.
-pub inline fn size_after(bytes: [u8], start: Int) -> Size {
+internal inline fn size_after(bytes: [u8], start: Int) -> Size {
   require 0 <= start < bytes.size
 
   proved require can_read_after(bytes, start)
@@ -213,7 +213,7 @@ pub inline fn size_after(bytes: [u8], start: Int) -> Size {
 }
 
 // Returns the size of the entry that ends just before `end`.
-pub inline fn size_before(bytes: [u8], end: Int) -> Size {
+internal inline fn size_before(bytes: [u8], end: Int) -> Size {
   require 0 < end <= bytes.size
 
   proved require can_read_before(bytes, end)

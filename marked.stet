@@ -59,7 +59,7 @@ spec fn is_true(mark: Int, items: [Value]) -> Bool {
     and mark % one_entry == run.tail_size(items, mark / one_entry)
 }
 
-pub fn Marked.new(take block: Block) -> Marked {
+internal fn Marked.new(take block: Block) -> Marked {
   proved require block.is_sound()
   claim never panics
   claim result.is_sound(), identical(result.block, block)
@@ -69,10 +69,10 @@ pub fn Marked.new(take block: Block) -> Marked {
   made
 }
 
-pub fn Marked.into_block(take self) -> Block { take @block }
+internal fn Marked.into_block(take self) -> Block { take @block }
 
 // Spreads the marks evenly again, if pushes or inserts have left a long stretch without one.
-pub fn Marked.refresh(edit self) {
+internal fn Marked.refresh(edit self) {
   proved require @is_sound()
   claim never panics
   claim @is_sound(), identical(@block, old @block)
@@ -120,7 +120,7 @@ inline fn Marked.mark_after(self, index: Int) -> Int {
 }
 
 // Starts to fetch the bytes that `offset_of` will walk over.
-pub inline fn Marked.prefetch_near(self, index: Int) {
+internal inline fn Marked.prefetch_near(self, index: Int) {
   proved require @is_sound(), 0 <= index <= @block.count
   claim never panics
 
@@ -132,7 +132,7 @@ pub inline fn Marked.prefetch_near(self, index: Int) {
 
 // Also fetches what a short walk toward that side will read next. Returns false if the walk may
 // leave the block.
-pub inline fn Marked.prefetch_for_walk(self, index: Int, toward: Side) -> Bool {
+internal inline fn Marked.prefetch_for_walk(self, index: Int, toward: Side) -> Bool {
   proved require @is_sound(), 0 <= index <= @block.count
   claim never panics
 
@@ -148,7 +148,7 @@ pub inline fn Marked.prefetch_for_walk(self, index: Int, toward: Side) -> Bool {
 }
 
 // Also fetches the shorter side of the block, which an edit there will move.
-pub inline fn Marked.prefetch_for_edit(self, index: Int) {
+internal inline fn Marked.prefetch_for_edit(self, index: Int) {
   proved require @is_sound(), 0 <= index <= @block.count
   claim never panics
 
@@ -162,7 +162,7 @@ pub inline fn Marked.prefetch_for_edit(self, index: Int) {
   }
 }
 
-pub inline fn Marked.offset_of(self, index: Int) -> Size {
+internal inline fn Marked.offset_of(self, index: Int) -> Size {
   require 0 <= index <= @block.count
 
   proved require @is_sound()
@@ -186,7 +186,7 @@ pub inline fn Marked.offset_of(self, index: Int) -> Size {
 
 // The edits below do what a Block's do, and keep the marks true. `offset` is where the entry at
 // `index` starts.
-pub inline fn Marked.insert(edit self, index: Int, offset: Size, item: Value) {
+internal inline fn Marked.insert(edit self, index: Int, offset: Size, item: Value) {
   spec items = old @block.items()
 
   proved require @is_sound(), @block.is_at(index, offset), item.is_stored()
@@ -204,7 +204,7 @@ pub inline fn Marked.insert(edit self, index: Int, offset: Size, item: Value) {
 }
 
 // A block that's being filled from the back does without marks until it's full.
-pub inline fn Marked.try_push(edit self, side: Side, item: Value) -> Bool {
+internal inline fn Marked.try_push(edit self, side: Side, item: Value) -> Bool {
   spec items = old @block.items()
 
   proved require @is_sound(), item.is_stored()
@@ -218,7 +218,7 @@ pub inline fn Marked.try_push(edit self, side: Side, item: Value) -> Bool {
   did_push
 }
 
-pub inline fn Marked.push(edit self, side: Side, item: Value) -> Bool {
+internal inline fn Marked.push(edit self, side: Side, item: Value) -> Bool {
   spec items = old @block.items()
 
   proved require @is_sound(), item.is_stored()
@@ -234,7 +234,7 @@ pub inline fn Marked.push(edit self, side: Side, item: Value) -> Bool {
 }
 
 // So does one that's being emptied from either end.
-pub inline fn Marked.try_pop(edit self, side: Side, kept: Int) -> Bool {
+internal inline fn Marked.try_pop(edit self, side: Side, kept: Int) -> Bool {
   spec items = old @block.items()
 
   proved require @is_sound(), @block.count > 0
@@ -246,7 +246,7 @@ pub inline fn Marked.try_pop(edit self, side: Side, kept: Int) -> Bool {
   @block.try_pop(side, kept)
 }
 
-pub inline fn Marked.replace(edit self, index: Int, offset: Size, item: Value) -> Bool {
+internal inline fn Marked.replace(edit self, index: Int, offset: Size, item: Value) -> Bool {
   spec items = old @block.items()
 
   proved require @is_sound(), @block.is_at(index, offset), index < @block.count, item.is_stored()
@@ -266,7 +266,7 @@ pub inline fn Marked.replace(edit self, index: Int, offset: Size, item: Value) -
   true
 }
 
-pub inline fn Marked.remove(edit self, index: Int, offset: Size) {
+internal inline fn Marked.remove(edit self, index: Int, offset: Size) {
   spec items = old @block.items()
 
   proved require @is_sound(), @block.is_at(index, offset), index < @block.count
@@ -285,7 +285,7 @@ pub inline fn Marked.remove(edit self, index: Int, offset: Size) {
 }
 
 // While a cursor has a gap open, the marks before it are out of date, and nothing reads them.
-pub inline fn Marked.copy_across_gap(
+internal inline fn Marked.copy_across_gap(
   edit self,
   start: Int,
   size: Size,
@@ -304,7 +304,7 @@ pub inline fn Marked.copy_across_gap(
 
 // Removes a gap of `size` bytes, which `count` entries have left. They were somewhere among the
 // last `first_left` entries, and before the last `left`. A mark in that stretch moves to the gap.
-pub fn Marked.close_gap(
+internal fn Marked.close_gap(
   edit self,
   offset: Size,
   size: Size,
@@ -335,7 +335,7 @@ pub fn Marked.close_gap(
   @refresh()
 }
 
-pub fn Marked.split_off(edit self, index: Int) -> Block {
+internal fn Marked.split_off(edit self, index: Int) -> Block {
   spec items = old @block.items()
 
   proved require @is_sound(), 0 < index < @block.count
@@ -349,7 +349,7 @@ pub fn Marked.split_off(edit self, index: Int) -> Block {
   rest
 }
 
-pub fn Marked.take_all(edit self) -> Block {
+internal fn Marked.take_all(edit self) -> Block {
   claim never panics
   claim @holds([]), identical(result, old @block)
 
@@ -357,7 +357,7 @@ pub fn Marked.take_all(edit self) -> Block {
   @block.take_all()
 }
 
-pub fn Marked.append(edit self, next: Block) {
+internal fn Marked.append(edit self, next: Block) {
   proved require @is_sound(), next.is_sound(), @block.size() + next.size() <= @block.limit
   claim never panics
   claim @holds(old @block.items() + next.items())

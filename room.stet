@@ -27,7 +27,7 @@ fn by_granules(sizes: [Int]) -> List<u16> {
 }
 
 // The room for entries that may well stay as they are.
-pub fn snug(size: Size, limit: u16) -> Size {
+internal fn snug(size: Size, limit: u16) -> Size {
   claim never panics
   claim size <= result <= max(size, Int(limit))
   claim is_lean(result, size)
@@ -36,7 +36,7 @@ pub fn snug(size: Size, limit: u16) -> Size {
 }
 
 // The room for entries that have outgrown their buffer, or become too few for it.
-pub fn ample(size: Size, limit: u16) -> Size {
+internal fn ample(size: Size, limit: u16) -> Size {
   claim never panics
   claim size <= result <= max(size, Int(limit))
   claim is_lean(result, size)
@@ -46,13 +46,13 @@ pub fn ample(size: Size, limit: u16) -> Size {
 
 // Whether entries that have shrunk to `size` should move to a smaller buffer. Waiting until two
 // thirds are free keeps a size that goes up and down from reallocating.
-pub inline fn is_wasteful(room: Size, size: Size, limit: u16) -> Bool {
+internal inline fn is_wasteful(room: Size, size: Size, limit: u16) -> Bool {
   room > limit or 3 * size < room and (room > first_size or size == 0)
 }
 
 // A List never shrinks by itself. This frees its spare room each time that it falls to a power of
 // two, so that it's never more than three quarters free, and a drain copies each item about once.
-pub inline fn give_back<T>(edit items: List<T>, old_size: Size) {
+internal inline fn give_back<T>(edit items: List<T>, old_size: Size) {
   claim identical(items, old items)
 
   if old_size > 1 and items.size <= 1 << ((old_size - 1).bit_width() - 1) { items.shrink_to_fit() }

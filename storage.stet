@@ -92,21 +92,21 @@ pub spec fn Storage.max_gap(self, slot: Slot) -> Int {
   @block(slot).size() - (if self is :many(_) { edits.least_size(@row(), @rank(slot)) } else { 0 })
 }
 
-pub inline fn Storage.count(self) -> Size {
+internal inline fn Storage.count(self) -> Size {
   match self {
     :one(only) => only.count
     :many(blocks) => blocks.count
   }
 }
 
-pub inline fn Storage.block_limit(self) -> Limit {
+internal inline fn Storage.block_limit(self) -> Limit {
   match self {
     :one(only) => only.limit
     :many(blocks) => blocks.block_limit
   }
 }
 
-pub inline fn Storage.block(self, slot: Slot) -> read Block {
+internal inline fn Storage.block(self, slot: Slot) -> read Block {
   proved require @has(slot)
   claim never panics
 
@@ -116,7 +116,7 @@ pub inline fn Storage.block(self, slot: Slot) -> read Block {
   }
 }
 
-pub inline fn Storage.last_slot(self) -> Slot {
+internal inline fn Storage.last_slot(self) -> Slot {
   proved require @is_sound()
   claim never panics
   claim @has(result), @is_last(result)
@@ -124,7 +124,7 @@ pub inline fn Storage.last_slot(self) -> Slot {
   if self is :many(blocks) { blocks.last_slot() } else { Slot {} }
 }
 
-pub fn Storage.after(self, slot: Slot) -> Slot? {
+internal fn Storage.after(self, slot: Slot) -> Slot? {
   proved require @is_sound(), @has(slot)
   claim never panics
   claim if result is some(next) {
@@ -136,7 +136,7 @@ pub fn Storage.after(self, slot: Slot) -> Slot? {
   if self is :many(blocks) { blocks.after(slot) } else { none }
 }
 
-pub fn Storage.before(self, slot: Slot) -> Slot? {
+internal fn Storage.before(self, slot: Slot) -> Slot? {
   proved require @is_sound(), @has(slot)
   claim never panics
   claim if result is some(previous) {
@@ -148,7 +148,7 @@ pub fn Storage.before(self, slot: Slot) -> Slot? {
   if self is :many(blocks) { blocks.before(slot) } else { none }
 }
 
-pub fn Storage.position_of(self, index: Int) -> Position {
+internal fn Storage.position_of(self, index: Int) -> Position {
   proved require @is_sound(), 0 <= index <= @count()
   claim never panics
   claim @is_at(result, index)
@@ -159,7 +159,7 @@ pub fn Storage.position_of(self, index: Int) -> Position {
   }
 }
 
-pub fn Storage.position_for_walk(self, index: Int, toward: Side) -> Position {
+internal fn Storage.position_for_walk(self, index: Int, toward: Side) -> Position {
   proved require @is_sound(), 0 <= index <= @count()
   claim never panics
   claim @is_at(result, index)
@@ -174,7 +174,7 @@ pub fn Storage.position_for_walk(self, index: Int, toward: Side) -> Position {
 }
 
 // Returns the entry at an index, which has to be in range.
-pub fn Storage.get(self, index: Int) -> Value {
+internal fn Storage.get(self, index: Int) -> Value {
   from self
 
   proved require @is_sound(), 0 <= index < @count()
@@ -197,7 +197,7 @@ pub fn Storage.get(self, index: Int) -> Value {
 }
 
 // Moves all the entries out, and leaves an empty list with the same limit.
-pub inline fn Storage.take_all(edit self) -> Storage {
+internal inline fn Storage.take_all(edit self) -> Storage {
   claim never panics
   claim identical(result, old self), @holds([], old @block_limit())
 
@@ -206,7 +206,7 @@ pub inline fn Storage.take_all(edit self) -> Storage {
 
 // Adds an entry at an end. A short list is usually out of the cache, and the processor can wait for
 // several at once only if their pushes take few instructions. So the usual case has no call.
-pub inline fn Storage.push(edit self, side: Side, item: Value) {
+internal inline fn Storage.push(edit self, side: Side, item: Value) {
   proved require @is_sound()
   claim never panics except [too_long]
   claim @holds(block.pushed(old @items(), side, item.stored()), old @block_limit())
@@ -248,7 +248,7 @@ fn Storage.push_stored(edit self, side: Side, stored: Value) {
   }
 }
 
-pub fn Storage.insert_at(edit self, index: Int, item: Value) {
+internal fn Storage.insert_at(edit self, index: Int, item: Value) {
   spec items = old @items()
 
   proved require @is_sound(), 0 <= index <= @count()
@@ -264,7 +264,7 @@ pub fn Storage.insert_at(edit self, index: Int, item: Value) {
   @insert(edit position, item)
 }
 
-pub fn Storage.replace_at(edit self, index: Int, item: Value) {
+internal fn Storage.replace_at(edit self, index: Int, item: Value) {
   spec items = old @items()
 
   proved require @is_sound(), 0 <= index < @count()
@@ -280,7 +280,7 @@ pub fn Storage.replace_at(edit self, index: Int, item: Value) {
   @replace(edit position, item)
 }
 
-pub inline fn Storage.remove_at(edit self, index: Int) {
+internal inline fn Storage.remove_at(edit self, index: Int) {
   spec items = old @items()
 
   proved require @is_sound(), 0 <= index < @count()
@@ -325,7 +325,7 @@ fn Storage.find_and_remove(edit self, index: Int) {
 }
 
 // These four move the position as those in edits.stet do.
-pub fn Storage.insert(edit self, edit position: Position, item: Value) {
+internal fn Storage.insert(edit self, edit position: Position, item: Value) {
   spec items = old @items()
   spec at = old position.index
 
@@ -349,7 +349,7 @@ pub fn Storage.insert(edit self, edit position: Position, item: Value) {
   @edit_chain((edit blocks) => edits.insert(edit blocks, edit position, stored))
 }
 
-pub fn Storage.replace(edit self, edit position: Position, item: Value) {
+internal fn Storage.replace(edit self, edit position: Position, item: Value) {
   spec items = old @items()
   spec at = old position.index
 
@@ -367,7 +367,7 @@ pub fn Storage.replace(edit self, edit position: Position, item: Value) {
   @edit_chain((edit blocks) => edits.replace(edit blocks, edit position, stored))
 }
 
-pub fn Storage.remove(edit self, edit position: Position) {
+internal fn Storage.remove(edit self, edit position: Position) {
   spec items = old @items()
   spec at = old position.index
 
@@ -385,7 +385,7 @@ pub fn Storage.remove(edit self, edit position: Position) {
   @edit_chain((edit blocks) => edits.remove(edit blocks, edit position))
 }
 
-pub fn Storage.splice(
+internal fn Storage.splice(
   edit self,
   edit position: Position,
   count: Size,
@@ -419,7 +419,7 @@ pub fn Storage.splice(
 
 // These three serve a cursor's gap. The first says how many bytes a block can lose before it has to
 // be dropped or joined.
-pub inline fn Storage.removable_bytes(self, slot: Slot) -> Int {
+internal inline fn Storage.removable_bytes(self, slot: Slot) -> Int {
   proved require @is_sound(), @has(slot)
   claim never panics
   claim result == @max_gap(slot)
@@ -430,7 +430,7 @@ pub inline fn Storage.removable_bytes(self, slot: Slot) -> Int {
   }
 }
 
-pub inline fn Storage.copy_across_gap(
+internal inline fn Storage.copy_across_gap(
   edit self,
   slot: Slot,
   start: Int,
@@ -453,7 +453,7 @@ pub inline fn Storage.copy_across_gap(
   }
 }
 
-pub inline fn Storage.close_gap(
+internal inline fn Storage.close_gap(
   edit self,
   slot: Slot,
   offset: Size,
