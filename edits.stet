@@ -123,7 +123,7 @@ internal fn skip_block_end(blocks: Chain, edit position: Position) {
 internal fn push(edit blocks: Chain, side: Side, item: Value) {
   proved require is_sound(blocks), blocks.count > 0, item.is_stored()
   claim never panics except [too_long]
-  claim blocks.block_limit == old blocks.block_limit
+  claim blocks.block_limit == old blocks.block_limit, blocks.row().size >= old blocks.row().size
   claim holds(blocks, block.pushed(items_of(old blocks), side, item))
 
   did_push = blocks.try_at_end(side, 1, (edit target) => target.push(side, item))
@@ -148,7 +148,7 @@ internal inline fn try_push(edit blocks: Chain, side: Side, item: Value) -> Bool
 
   proved require is_sound(blocks), blocks.count > 0, item.is_stored()
   claim never panics except [too_long]
-  claim blocks.block_limit == old blocks.block_limit
+  claim blocks.block_limit == old blocks.block_limit, blocks.row().size == old blocks.row().size
   claim holds(blocks, if result { block.pushed(items, side, item) } else { items })
 
   did_push = blocks.try_at_end(side, 1, (edit target) => target.try_push(side, item))
@@ -347,7 +347,7 @@ internal inline fn try_pop(edit blocks: Chain, side: Side) -> Bool {
 
   proved require is_sound(blocks), blocks.count > 0
   claim never panics
-  claim blocks.block_limit == old blocks.block_limit
+  claim blocks.block_limit == old blocks.block_limit, blocks.row().size == old blocks.row().size
   claim holds(blocks, if result { block.popped(items, side) } else { items })
 
   next = if side is :front { blocks.after(Slot {}) } else { blocks.before(blocks.last_slot()) }
