@@ -391,8 +391,6 @@ internal fn Block.remove_range(
   claim only_range_changed(old @bytes(), @bytes(), offset, size, 0)
 
   @resize_range(offset, size, 0, u16(@count - count))
-  prove @bytes() == (old self).bytes_around(shape)
-  proof has_items(self, (old self).items_around(shape))
 }
 
 // Copies the entry at `start` in the buffer to the other side of the `gap` unused bytes before it.
@@ -424,10 +422,6 @@ internal inline fn Block.copy_across_gap(
     @buffer.copy_items(start, start - gap, size)
   }
 
-  prove @bytes()[..shape.offset] == (old @bytes())[..shape.offset]
-  prove @bytes()[shape.offset..shape.offset + size]
-    == (old @bytes())[shape.offset + gap..shape.offset + gap + size]
-  prove @bytes()[shape.offset + gap + size..] == (old @bytes())[shape.offset + gap + size..]
   prove @bytes_around(shape.moved(size)) == (old self).bytes_around(shape)
 }
 
@@ -526,14 +520,11 @@ internal fn Block.split_off(edit self, index: Int, offset: Size) -> Block {
     first = block_of_bytes(@bytes()[..offset], u16(index), @limit)
     @resize_range(0, offset, 0, @count - first.count)
     proof has_items(first, (old @items())[..index])
-    proof has_items(self, (old @items())[index..])
     return replace(edit self, first)
   }
 
   rest = block_of_bytes(@bytes()[offset..], @count - u16(index), @limit)
   @resize_range(offset, rest.size(), 0, u16(index))
-  proof has_items(self, (old @items())[..index])
-  proof has_items(rest, (old @items())[index..])
   rest
 }
 

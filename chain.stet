@@ -99,7 +99,6 @@ internal fn Chain.has_several_blocks(self) -> Bool {
   claim never panics
   claim result == (@row().size > 1)
 
-  proof if @groups.size > 0 { around_group(@groups, 0) }
   proof if @groups.size > 1 { around_group(@groups, 1) }
 
   @groups.size > 1 or @groups.size == 1 and @groups[0].blocks.size > 1
@@ -157,8 +156,6 @@ internal inline fn Chain.last_slot(self) -> Slot {
   proved require @is_counted(), @count > 0
   claim never panics
   claim @has(result), @rank(result) == @row().size - 1
-
-  proof around_group(@groups, @groups.size - 1)
 
   Slot { group: @groups.size - 1, block: @groups[@groups.size - 1].blocks.size - 1 }
 }
@@ -330,7 +327,6 @@ internal fn Chain.remove_block(edit self, slot: Slot) -> Block {
   claim identical(@row(), (old @row()).without(rank))
 
   proof finds_start(self, slot)
-  proof groups_add_up(@groups, @groups.size)
 
   at = slot.group
   removed = @groups[at].blocks.remove(slot.block).into_block()
@@ -377,7 +373,6 @@ internal fn Chain.splice(edit self, index: Int, count: Int, take added: Chain) -
     every group in groups + incoming { group.blocks.size > 0 }
   for at in first..end {
     invariant @groups.size == groups.size, identical(removed.groups, groups[first..at])
-    invariant identical(@groups[..first], groups[..first]), identical(@groups[at..], groups[at..])
 
     removed.groups.push(replace(edit @groups[at], Group {}))
   }
@@ -484,9 +479,7 @@ fn Chain.remove_group(edit self, at: Size) -> Group {
   claim never panics
   claim identical(@groups, (old @groups).without(at)), identical(result, (old @groups)[at])
   claim @counts.plain() == (old @counts).plain().without(at), @count == old @count
-  claim if result.blocks.size == 0 { identical(@marked_row(), old @marked_row()) } by {
-    without_empty_group(old @groups, at)
-  }
+  claim if result.blocks.size == 0 { identical(@marked_row(), old @marked_row()) }
 
   @counts.remove(at)
   removed = @groups.remove(at)

@@ -89,20 +89,15 @@ internal inline fn Counts.search_from(self, guess: Int, index: Int) -> (Int, Int
   var part = guess
   if @pending != 0 {
     while part + 1 < @ends.size and @start_of(part + 1) <= index { part += 1 }
-    while @start_of(part) > index {
-      invariant 0 <= part < @ends.size
-      invariant part + 1 == @ends.size or index < @start_of(part + 1)
-
-      part -= 1
-    }
+    while @start_of(part) > index { part -= 1 }
 
     return (part, index - @start_of(part))
   }
 
   while part + 1 < @ends.size and @ends[part] -% @origin <= index { part += 1 }
   while part > 0 {
-    invariant 0 <= part < @ends.size
-    invariant part + 1 == @ends.size or index < @start_of(part + 1)
+    // The search never steps back past the part that it wants.
+    invariant 0 <= part < @ends.size and (part + 1 == @ends.size or index < @start_of(part + 1))
 
     start = @ends[part - 1] -% @origin
     if start <= index { return (part, index - start) }
@@ -205,9 +200,7 @@ internal fn Counts.splice(edit self, first: Int, end: Int, take added: Counts) -
   spec seam = first + fresh.ends.size
   prove every at in 0..first { @count_of(at) == kept.count_of(at) }
   prove every at in first..seam { @count_of(at) == fresh.count_of(at - first) }
-  prove every at in seam..@ends.size { @count_of(at) == kept.count_of(at - seam + end) } by {
-    cases at == seam, seam == first
-  }
+  prove every at in seam..@ends.size { @count_of(at) == kept.count_of(at - seam + end) }
 
   removed
 }
@@ -234,7 +227,5 @@ proof fn starts_add_up(counts: Counts, part: Int) {
   if part > 0 {
     starts_add_up(counts, part - 1)
     prove 0 <= counts.plain()[..part].sum() <= counts.plain().sum()
-    prove counts.plain()[..part].sum()
-      == counts.plain()[..part - 1].sum() + counts.plain()[part - 1]
   }
 }

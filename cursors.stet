@@ -409,12 +409,7 @@ fn PackList.repacked(take self, block_limit: BlockLimit) -> PackList {
   if @entries.block_limit() == block_limit { return self }
   var list = PackList.new(block_limit)
   proof storage.items_are_stored(@entries)
-  for item in @forward() {
-    invariant list.items() + _rest.remaining() == @items(), list.limit() == block_limit
-
-    prove item == @items()[list.items().size]
-    list.push_back(item)
-  }
+  for item in @forward() { list.push_back(item) }
 
   list
 }
@@ -441,10 +436,7 @@ proof fn reads_next(held: Held) {
 
   claim held.entries.items_around(slot, gap.widened(size)) == items.without(index)
 
-  if gap.count == 0 {
-    storage.has_empty_gap(held.entries, slot, gap)
-    storage.reads_entry(held.entries, slot, held.block().count - gap.left)
-  }
+  if gap.count == 0 { storage.has_empty_gap(held.entries, slot, gap) }
 
   storage.reads_after_gap(held.entries, slot, gap)
 }

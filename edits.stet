@@ -112,8 +112,6 @@ internal fn skip_block_end(blocks: Chain, edit position: Position) {
   claim never panics
   claim is_at(blocks, position, from.index)
 
-  proof row.start_steps(blocks.row(), blocks.rank(position.slot))
-
   if position.offset < blocks.block(position.slot).size() { return }
   slot = blocks.after(position.slot) else return
   position = Position { index: position.index, slot }
@@ -257,8 +255,6 @@ internal fn remove(edit blocks: Chain, edit position: Position) {
   claim blocks.block_limit == old blocks.block_limit
   claim holds(blocks, items[..at] + items[at + 1..]), is_at(blocks, position, at)
 
-  proof row.start_steps(blocks.row(), blocks.rank(position.slot))
-
   blocks.edit_block(
     position.slot,
     (edit target) => target.remove(position.in_block, position.offset),
@@ -371,8 +367,6 @@ inline fn mend_after_removal(edit blocks: Chain, slot: Slot, index: Size) -> Boo
   claim blocks.block_limit == old blocks.block_limit
   claim holds(blocks, items_of(old blocks)), result or identical(blocks, old blocks)
 
-  proof row.start_steps(blocks.row(), rank)
-
   if blocks.block(slot).count == 0 {
     _ = blocks.remove_block(slot)
     proof dropped_block(old blocks, blocks, rank)
@@ -380,13 +374,8 @@ inline fn mend_after_removal(edit blocks: Chain, slot: Slot, index: Size) -> Boo
     return false
   }
 
-  proof if (old blocks).block(slot).count > 0 {
-    row.starts_before(blocks.row(), rank, max(index - 1, start_of(blocks.row(), rank)))
-  }
-
   prove is_dense_except(blocks.row(), [index - 1, index])
   join_sparse_around(edit blocks, index)
-  prove is_dense_except(blocks.row(), [index - 1, index])
   true
 }
 
@@ -412,7 +401,6 @@ internal fn splice(
 
   start = position.index
   spec cuts: List<Int> = [start - 1, start, start + count - 1, start + count]
-  prove is_dense_except(blocks.row(), cuts)
   split_at(edit blocks, start)
   prove is_dense_except(blocks.row(), cuts)
   split_at(edit blocks, start + count)
@@ -428,6 +416,8 @@ internal fn splice(
   proof took_blocks(was, removed, first, stop)
   spec seams: List<Int> = [start - 1, start, end - 1, end]
   spec ends: List<Int> = [-1, 0, count - 1, count]
+
+  // Only the blocks at the cuts can be sparse.
   prove is_dense_except(blocks.row(), seams), is_dense_except(removed.row(), ends)
   join_sparse_around(edit removed, 0)
   join_sparse_around(edit removed, count)
@@ -474,7 +464,6 @@ fn split_and_insert(edit blocks: Chain, index: Size, item: Value) {
   split_at(edit blocks, index)
   spec was = blocks
   spec seam = row.rank_at(was.row(), index)
-  prove is_dense_except(was.row(), [index - 1, index])
   prove every rank in 1..was.row().size {
     seam - 1 <= rank <= seam + 1 or not is_sparse(was.row(), rank)
   } by {
@@ -483,12 +472,12 @@ fn split_and_insert(edit blocks: Chain, index: Size, item: Value) {
 
   if slot_with_room(blocks, index - 1, size) is some(slot) {
     proof row.starts_before(was.row(), was.rank(slot), index - 1)
-    prove was.rank(slot) == seam - 1 by { row.start_steps(was.row(), seam - 1) }
+    prove was.rank(slot) == seam - 1
     append_to(edit blocks, slot, item)
     proof sparse_only_beside(blocks, seam - 1, index)
   } else if slot_with_room(blocks, index, size) is some(slot) {
     proof row.starts_before(was.row(), was.rank(slot), index)
-    prove was.rank(slot) == seam by { row.start_steps(was.row(), seam) }
+    prove was.rank(slot) == seam
     insert_into(edit blocks, slot, 0, 0, item)
     proof sparse_only_beside(blocks, seam, index)
   } else {
@@ -509,6 +498,8 @@ fn split_and_insert(edit blocks: Chain, index: Size, item: Value) {
 
   // Either half of the block that was split may now be sparse.
   prove is_whole(blocks), items_of(blocks) == items[..index] + [item] + items[index..]
+
+  // Each such pair has one of the new entry's neighbors, so two joins are enough.
   prove is_dense_except(blocks.row(), [index - 1, index + 1])
   if index > 0 { join_sparse(edit blocks, index - 1) }
   if index + 1 < blocks.count { join_sparse(edit blocks, index + 1) }
@@ -545,7 +536,6 @@ fn split_at(edit blocks: Chain, index: Size) {
   if index == blocks.count { return }
   (slot, in_block) = blocks.locate(index)
   spec rank = blocks.rank(slot)
-  proof row.rank_of_start(blocks.row(), rank)
   proof row.start_steps(blocks.row(), rank)
   if in_block == 0 { return }
   rest = blocks.edit_block(slot, (edit target) => target.split_off(in_block))
@@ -652,8 +642,6 @@ fn join_sparse(edit blocks: Chain, index: Size) {
 
   loop {
     invariant is_whole(blocks), items_of(blocks) == items_of(old blocks)
-    invariant blocks.block_limit == old blocks.block_limit,
-      is_no_sparser(old blocks.row(), blocks.row())
     decreases blocks.row().size
 
     (slot, _) = blocks.locate(index)
@@ -694,6 +682,4 @@ fn join_sparse_around(edit blocks: Chain, index: Size) {
 
   if index > 0 { join_sparse(edit blocks, index - 1) }
   if index < blocks.count { join_sparse(edit blocks, index) }
-  proof if index == 0 { row.dense_outside(blocks.row(), -1) }
-  proof if index == blocks.count { row.dense_outside(blocks.row(), index) }
 }

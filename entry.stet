@@ -99,7 +99,7 @@ const layout_by_zeros: List<Layout> = List.filled_by(64, zeros => {
 internal inline fn as_word(number: Int) -> (u64, WordSize) {
   require 0 <= number < word_integer_limit
 
-  claim is_entry(result.0.le_bytes()[..result.1], :int(number)) by { cases result.1 }
+  claim is_entry(result.0.le_bytes()[..result.1], :int(number))
 
   layout = layout_by_zeros[(u64(number) | 1).leading_zeros()]
   prove layout.size == size_of(:int(number))
@@ -142,9 +142,8 @@ internal inline fn read(bytes: [u8], start: Int) -> (Value, Size) {
     Shifts { left, right } = shifts_by_header[header]
     number = Int.wrap(bytes.load_le64(start) <<% left) >> right
     prove if header < short_string { number == header } by {
-      // Without these, the search is long.
+      // A tiny integer is the low byte of the word.
       prove left == 56 and right == 56
-      word_holds_tiny_integer(bytes.load_le64(start))
     }
 
     prove if header >= wide_integer {
@@ -353,10 +352,6 @@ proof fn low_bytes_give_length(word: u64, length: Size, width: Width) {
   } by bits
 }
 
-proof fn word_holds_tiny_integer(word: u64) {
-  claim if u8.wrap(word) < short_string { Int.wrap(word <<% 56) >> 56 == u8.wrap(word) } by bits
-}
-
 proof fn word_holds_integer(word: u64, payload: u64, width: Int) {
   require 1 <= width <= 7
 
@@ -373,9 +368,6 @@ pub proof fn entry_is_readable(bytes: [u8], start: Size, end: Size, item: Value)
   claim read(bytes, start) == (item, end - start)
   claim size_after(bytes, start) == end - start
   claim size_before(bytes, end) == end - start
-
-  prove bytes[start] == bytes[start..end][0]
-    and bytes[end - 1] == bytes[start..end][end - start - 1]
 
   match item {
     :int(number) => if not 0 <= number < 128 {

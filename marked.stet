@@ -89,9 +89,6 @@ internal fn Marked.refresh(edit self) {
   step = count / mark_count
   var offset = bytes.size
   for at in 1..mark_count {
-    invariant @is_sound(), @block.is_at(count - (at - 1) * step, offset)
-
-    prove 0 <= (at - 1) * step and at * step <= count by { cases at }
     for back in 0..step {
       invariant @block.is_at(count - (at - 1) * step - back, offset)
 
@@ -115,7 +112,6 @@ inline fn Marked.mark_after(self, index: Int) -> Int {
   var at = if @marks[4] < beyond { 4 } else { 0 }
   at += if @marks[at + 2] < beyond { 2 } else { 0 }
   at += Int(@marks[at + 1] < beyond)
-  prove is_true(@marks[at], @block.items()), @marks[at] < beyond
   @marks[at]
 }
 
@@ -273,7 +269,6 @@ internal inline fn Marked.remove(edit self, index: Int, offset: Size) {
   claim never panics
   claim @holds(items[..index] + items[index + 1..])
 
-  proof block.reads_entry(@block, index)
   (count, size) = (@block.count, @block.size())
   @block.remove(offset)
   if count == 1 {
@@ -320,11 +315,7 @@ internal fn Marked.close_gap(
 
   @block.remove_range(offset, size, count, shape)
   at_gap = left * one_entry + @block.size() - offset
-  proof mark_is_true(@block.items(), left, @block.size() - offset)
-  for at, edit mark in @marks {
-    invariant @marks[0] == 0, every done in 0..at { is_true(@marks[done], @block.items()) }
-    invariant every later in at..mark_count { @marks[later] == (old @marks)[later] }
-
+  for edit mark in @marks {
     if mark >= first_left * one_entry {
       mark = Mark(mark - count * one_entry - size)
     } else if mark > at_gap {

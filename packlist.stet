@@ -55,7 +55,6 @@ pub fn PackList.of(items: [Value], block_limit: BlockLimit = default_block_limit
   var list = PackList.new(block_limit)
   for done, item in items {
     invariant list.items().size == done, list.limit() == block_limit
-    invariant every at in 0..done { list.items()[at] == items[at].stored() }
 
     list.push_back(item)
   }
@@ -203,7 +202,6 @@ pub fn PackList.blocks(self) -> List<BlockUsage> {
 
   var usage = List<BlockUsage>(), next: Slot? = if @is_empty() { none } else { Slot {} }
   while next is some(slot) {
-    invariant describes(usage, @entries.row())
     invariant if next is some(at) {
       @size() > 0 and @entries.has(at) and @entries.rank(at) == usage.size
     } else {

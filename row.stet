@@ -86,10 +86,6 @@ pub proof fn around(row: [Block], rank: Int) {
 
   claim items_in(row) == items_in(row[..rank]) + row[rank].items() + items_in(row[rank + 1..])
   claim total(row) == total(row[..rank]) + row[rank].count + total(row[rank + 1..])
-
-  joined(row[..rank], [row[rank]])
-  joined(row[..rank] + [row[rank]], row[rank + 1..])
-  prove identical(row, row[..rank] + [row[rank]] + row[rank + 1..])
 }
 
 pub proof fn start_steps(row: [Block], rank: Int) {
@@ -98,10 +94,6 @@ pub proof fn start_steps(row: [Block], rank: Int) {
   about start_of(row, rank), row[rank]
 
   claim start_of(row, rank + 1) == start_of(row, rank) + row[rank].count <= total(row)
-
-  joined(row[..rank], [row[rank]])
-  joined(row[..rank + 1], row[rank + 1..])
-  prove row[..rank + 1] == row[..rank] + [row[rank]], row == row[..rank + 1] + row[rank + 1..]
 }
 
 pub proof fn starts_rise(row: [Block], first: Int, end: Int) {
@@ -109,7 +101,6 @@ pub proof fn starts_rise(row: [Block], first: Int, end: Int) {
 
   claim start_of(row, first) + row[first].count <= start_of(row, end)
 
-  start_steps(row, end - 1)
   if first < end - 1 { starts_rise(row, first, end - 1) }
 }
 
@@ -124,9 +115,7 @@ pub proof fn rank_of_start(row: [Block], rank: Int) {
 
   claim rank_at(row, start_of(row, rank)) == rank
 
-  prove every earlier in 0..rank { start_of(row, earlier) < start_of(row, rank) } by {
-    starts_rise(row, earlier, rank)
-  }
+  prove every earlier in 0..rank { start_of(row, earlier) < start_of(row, rank) }
 
   prove if rank < row.size { range_list(0, row.size)[rank] == rank }
 }
@@ -140,12 +129,9 @@ pub proof fn cut(row: [Block], rank: Int) {
   claim items_in(row[rank..]) == items_in(row)[start_of(row, rank)..]
 
   joined(row[..rank], row[rank..])
-  prove identical(row, row[..rank] + row[rank..])
   if rank > 0 {
     cut(row, rank - 1)
-    start_steps(row, rank - 1)
     joined(row[..rank - 1], [row[rank - 1]])
-    prove identical(row[..rank], row[..rank - 1] + [row[rank - 1]])
   }
 }
 
@@ -172,7 +158,6 @@ pub proof fn stretch(row: [Block], first: Int, end: Int) {
   cut(row, first)
   cut(row, end)
   joined(row[..first], row[first..end])
-  prove identical(row[..end], row[..first] + row[first..end])
 }
 
 pub proof fn block_items(row: [Block], rank: Int) {
@@ -194,9 +179,7 @@ pub proof fn spliced(before: [Block], after: [Block], first: Int, end: Int, adde
   claim start_of(before, first) <= start_of(before, end) <= items.size
   claim items_in(after)
     == items[..start_of(before, first)] + items_in(added) + items[start_of(before, end)..]
-  claim every rank in 0..=first { start_of(after, rank) == start_of(before, rank) } by {
-    same_start(before, after, rank)
-  }
+  claim every rank in 0..=first { start_of(after, rank) == start_of(before, rank) }
 
   claim every rank in seam..=after.size {
     total(after) - start_of(after, rank) == total(before) - start_of(before, rank - seam + end)
@@ -204,7 +187,6 @@ pub proof fn spliced(before: [Block], after: [Block], first: Int, end: Int, adde
     same_end(after, before, rank, rank - seam + end)
   }
 
-  stretch(before, first, end)
   cut(before, first)
   cut(before, end)
   joined(before[..first], added)
@@ -217,11 +199,6 @@ proof fn same_end(first: [Block], second: [Block], rank: Int, other: Int) {
     identical(first[rank..], second[other..])
 
   claim total(first) - start_of(first, rank) == total(second) - start_of(second, other)
-
-  joined(first[..rank], first[rank..])
-  joined(second[..other], second[other..])
-  prove identical(first, first[..rank] + first[rank..]),
-    identical(second, second[..other] + second[other..])
 }
 
 // Which blocks start at or before an entry.
@@ -230,7 +207,6 @@ pub proof fn starts_before(row: [Block], rank: Int, index: Int) {
 
   claim every other in 0..=row.size { (start_of(row, other) <= index) == (other <= rank) } by {
     if other < rank { starts_rise(row, other, rank) }
-    if other > rank { starts_rise(row, rank, other) }
   }
 
   claim every other in 1..row.size { pair_has(row, other, index) == (rank <= other <= rank + 1) }
@@ -250,16 +226,7 @@ pub proof fn pairs_at_seam(row: [Block], rank: Int) {
   claim every other in 1..row.size {
     rank - 1 <= other <= rank + 1
       or not (pair_has(row, other, index - 1) or pair_has(row, other, index))
-  } by {
-    start_steps(row, other)
   }
-
-  if rank > 0 {
-    start_steps(row, rank - 1)
-    starts_before(row, rank - 1, index - 1)
-  }
-
-  if rank < row.size { starts_before(row, rank, index) }
 }
 
 // Whether the block of this rank has been cut in two, and nothing else differs.
@@ -283,8 +250,6 @@ pub proof fn split_keeps_items(whole: [Block], parts: [Block], rank: Int) {
   spliced(parts, whole, rank, rank + 2, [whole[rank]])
   block_items(parts, rank)
   block_items(parts, rank + 1)
-  cut(whole, whole.size)
-  cut(parts, parts.size)
 }
 
 // A join only makes pairs larger, so it leaves none sparse that wasn't.
@@ -295,14 +260,11 @@ pub proof fn join_keeps_dense_except(whole: [Block], parts: [Block], rank: Int, 
 
   split_keeps_items(whole, parts, rank)
   start_steps(parts, rank)
-  start_steps(parts, rank + 1)
   prove every other in 1..whole.size {
     not is_sparse(whole, other) or any index in indexes { pair_has(whole, other, index) }
   } by {
     was = if other <= rank { other } else { other + 1 }
     prove is_sparse(parts, was)
-    prove start_of(whole, other - 1) <= start_of(parts, was - 1),
-      start_of(parts, was + 1) <= start_of(whole, other + 1)
   }
 }
 
@@ -329,15 +291,12 @@ pub proof fn split_keeps_dense_except(whole: [Block], parts: [Block], rank: Int,
   claim is_dense_except(parts, indexes)
 
   split_keeps_items(whole, parts, rank)
-  pairs_at_seam(parts, rank + 1)
   prove every other in 1..parts.size {
     not is_sparse(parts, other) or any index in indexes { pair_has(parts, other, index) }
   } by {
     if other < rank or other > rank + 2 {
       was = if other < rank { other } else { other - 1 }
       prove is_sparse(whole, was)
-      prove start_of(whole, was - 1) == start_of(parts, other - 1),
-        start_of(whole, was + 1) == start_of(parts, other + 1)
     }
   }
 }
@@ -356,6 +315,4 @@ pub proof fn dense_outside(row: [Block], index: Int) {
   require not 0 <= index < total(row)
 
   claim is_dense_at(row, index)
-
-  prove every rank in 1..row.size { not pair_has(row, rank, index) } by { start_steps(row, rank) }
 }

@@ -97,10 +97,7 @@ pub proof fn offset_in_join(head: [Value], tail: [Value], index: Int) {
     offset(head + tail, index) == offset(head, head.size) + offset(tail, index - head.size)
   }
 
-  if head.size > 0 and index > 0 {
-    prove (head + tail)[1..] == head[1..] + tail
-    offset_in_join(head[1..], tail, index - 1)
-  }
+  if head.size > 0 and index > 0 { offset_in_join(head[1..], tail, index - 1) }
 }
 
 // Two runs that end with the same values end with the same number of bytes.
@@ -109,23 +106,12 @@ pub proof fn same_tails(first: [Value], second: [Value], count: Int) {
   require first[first.size - count..] == second[second.size - count..]
 
   claim tail_size(first, count) == tail_size(second, count)
-
-  tail = first[first.size - count..]
-  offset_in_join(first[..first.size - count], tail, first.size)
-  offset_in_join(first[..first.size - count], tail, first.size - count)
-  offset_in_join(second[..second.size - count], tail, second.size)
-  offset_in_join(second[..second.size - count], tail, second.size - count)
-  prove first == first[..first.size - count] + tail, second == second[..second.size - count] + tail
 }
 
 pub proof fn same_heads(first: [Value], second: [Value], count: Int) {
   require 0 <= count <= min(first.size, second.size), first[..count] == second[..count]
 
   claim offset(first, count) == offset(second, count)
-
-  offset_in_join(first[..count], first[count..], count)
-  offset_in_join(first[..count], second[count..], count)
-  prove first == first[..count] + first[count..], second == first[..count] + second[count..]
 }
 
 pub proof fn offset_after_splice(items: [Value], first: Int, end: Int, added: [Value]) {
@@ -133,10 +119,6 @@ pub proof fn offset_after_splice(items: [Value], first: Int, end: Int, added: [V
 
   claim offset(items[..first] + added + items[end..], first + added.size)
     == offset(items, first) + offset(added, added.size)
-
-  offset_in_join(items[..first] + added, items[end..], first + added.size)
-  offset_in_join(items[..first], added, first + added.size)
-  same_heads(items, items[..first], first)
 }
 
 pub proof fn size_is_offset(bytes: [u8], items: [Value]) {
@@ -152,7 +134,7 @@ pub proof fn size_is_offset(bytes: [u8], items: [Value]) {
 pub proof fn holds_one(bytes: [u8], item: Value) {
   require entry.is_entry(bytes, item), item.is_stored()
 
-  claim holds(bytes, [item]) by { unfold holds(bytes, [item]) 2 }
+  claim holds(bytes, [item])
 }
 
 pub proof fn holds_join(first: [u8], head: [Value], second: [u8], tail: [Value]) {
@@ -163,9 +145,6 @@ pub proof fn holds_join(first: [u8], head: [Value], second: [u8], tail: [Value])
   if head.size > 0 {
     size = entry.size_of(head[0])
     holds_join(first[size..], head[1..], second, tail)
-    prove (first + second)[..size] == first[..size]
-    prove (first + second)[size..] == first[size..] + second
-    prove (head + tail)[1..] == head[1..] + tail
   }
 }
 
@@ -178,12 +157,7 @@ pub proof fn holds_split(bytes: [u8], items: [Value], index: Int) {
 
   if index > 0 {
     size = entry.size_of(items[0])
-    at = offset(items, index)
     holds_split(bytes[size..], items[1..], index - 1)
-    prove at == size + offset(items[1..], index - 1)
-    prove bytes[..at][..size] == bytes[..size]
-    prove bytes[..at][size..] == bytes[size..][..at - size]
-    prove items[..index][1..] == items[1..][..index - 1]
   }
 }
 
@@ -212,11 +186,7 @@ pub proof fn reads_entry(buffer: [u8], start: Int, end: Int, items: [Value], ind
   claim from + size == to <= end, items[index].is_stored()
   claim is_read_at(buffer, from, items[index])
 
-  offset_steps(items, index)
   holds_split(buffer[start..end], items, index)
-  prove holds(buffer[from..end], items[index..])
-  unfold holds(buffer[from..end], items[index..])
-  prove buffer[from..end][..size] == buffer[from..to]
   entry.entry_is_readable(buffer, from, to, items[index])
 }
 
@@ -240,7 +210,6 @@ pub proof fn holds_splice(
   holds_split(bytes, items, first)
   holds_split(bytes, items, end)
   holds_join(head, items[..first], middle, added)
-  holds_join(head + middle, items[..first] + added, bytes[offset(items, end)..], items[end..])
 }
 
 pub proof fn holds_range(bytes: [u8], items: [Value], first: Int, end: Int) {
@@ -250,6 +219,4 @@ pub proof fn holds_range(bytes: [u8], items: [Value], first: Int, end: Int) {
 
   holds_split(bytes, items, end)
   holds_split(bytes[..offset(items, end)], items[..end], first)
-  offset_in_join(items[..end], items[end..], first)
-  prove items[..end] + items[end..] == items
 }

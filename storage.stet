@@ -339,7 +339,6 @@ internal fn Storage.insert(edit self, edit position: Position, item: Value) {
   if edit self is :one(only) and only.accepts(size) {
     only.insert(position.offset, stored)
     proof run.offset_after_splice(items, at, at, [stored])
-    proof run.offset_steps([stored], 0)
     position.index += 1
     position.in_block += 1
     position.offset += size
@@ -515,6 +514,5 @@ fn storage_of(take blocks: Chain) -> Storage {
     blocks.remove_block(Slot {})
   }
 
-  proof is_same_as_block(:one(only), old blocks)
   :one(only)
 }

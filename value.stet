@@ -120,8 +120,6 @@ inline fn ten_digits(text: [u8]) -> Int? {
   digits = text.load_le64(2) ^ ascii_zeros
   proof word_spells(digits, text[2..])
   proof two_more_digits(text)
-  prove (every c in text { '0' <= c <= '9' })
-    == (second.is_digit() and every c in text[2..] { '0' <= c <= '9' })
   if not second.is_digit() or non_digits(digits) != 0 { return none }
   (10 * Int(text[0]) + second - 11 * '0') * 100_000_000 + number_of(digits)
 }

@@ -50,7 +50,6 @@ pub inline fn PackList.backward(self) -> Backward {
   slot = @entries.last_slot()
   last = @entries.block(slot)
   last.prefetch()
-  proof storage.block_is_in_order(@entries, slot)
   Backward { entries: @entries, slot, buffer: last.buffer, end: last.end(), left: last.count }
 }
 

@@ -48,7 +48,6 @@ proof fn spliced(before: Block, after: Block, first: Int, end: Int, added: [Valu
 
   middle = after.bytes()[offset..offset + size]
   run.holds_splice(before.bytes(), before.items(), first, end, middle, added)
-  prove after.bytes() == after.bytes()[..offset] + middle + after.bytes()[offset + size..]
   has_items(after, before.items()[..first] + added + before.items()[end..])
 }
 
@@ -62,7 +61,6 @@ proof fn wrote_entry(before: Block, after: Block, first: Int, end: Int, item: Va
 
   claim after.holds(before.items()[..first] + [item] + before.items()[end..])
 
-  run.holds_one(after.bytes()[offset..offset + size], item)
   spliced(before, after, first, end, [item])
 }
 
@@ -91,8 +89,6 @@ pub proof fn has_empty_gap(found: Block, gap: GapShape) {
 
   claim found.has_gap(gap) == (found.is_sound() and found.is_at(found.count - gap.left, gap.offset))
   claim if found.has_gap(gap) { found.items_around(gap) == found.items() }
-
-  prove if 0 <= gap.offset <= found.size() { found.bytes_around(gap) == found.bytes() }
 }
 
 // The entry after a gap can be read, and making it part of the gap removes just that value.
@@ -113,18 +109,15 @@ pub proof fn reads_after_gap(found: Block, gap: GapShape) {
   start = found.start + gap.offset + gap.size
   run.offset_steps(items, index)
   run.holds_split(bytes, items, index)
-  prove found.buffer[start..found.end()] == bytes[gap.offset..]
   run.reads_entry(found.buffer, start, found.end(), items[index..], 0)
 
   rest = items[..index] + items[index + 1..]
-  run.holds_split(bytes, items, index + 1)
   run.holds_join(
     bytes[..gap.offset],
     items[..index],
     bytes[gap.offset + size..],
     items[index + 1..],
   )
-  prove found.bytes_around(gap.widened(size)) == bytes[..gap.offset] + bytes[gap.offset + size..]
   run.values_are_held(found.bytes_around(gap.widened(size)), rest)
   run.same_heads(items, rest, index)
 }

@@ -72,17 +72,11 @@ pub proof fn only_first_has_rank_0(blocks: Chain, slot: Slot) {
 proof fn joined_blocks(head: [Marked], tail: [Marked]) {
   claim entries_of(head + tail) == entries_of(head) + entries_of(tail)
   claim block_counts(head + tail) == block_counts(head) + block_counts(tail)
-
-  prove identical(unmarked(head + tail), unmarked(head) + unmarked(tail))
-
-  row.joined(unmarked(head), unmarked(tail))
 }
 
 proof fn joined_groups(head: [Group], tail: [Group]) {
   claim identical(flat(head + tail), flat(head) + flat(tail))
   claim entries_of(flat(head + tail)) == entries_of(flat(head)) + entries_of(flat(tail))
-
-  joined_blocks(flat(head), flat(tail))
 }
 
 // Cutting the groups in two cuts the row in two.
@@ -98,7 +92,6 @@ proof fn cut_groups(groups: [Group], at: Int) {
   claim entries_of(flat(groups[..at])) + entries_of(flat(groups[at..])) == entries_of(flat(groups))
 
   joined_groups(groups[..at], groups[at..])
-  prove identical(groups[..at] + groups[at..], groups)
   prove identical(unmarked(flat(groups[..at])), unmarked(flat(groups))[..rank])
 }
 
@@ -117,10 +110,8 @@ proof fn spliced_groups(groups: [Group], first: Int, end: Int, added: [Group]) {
   claim entries_of(removed) == start_of(unmarked(all), stop) - start_of(unmarked(all), start)
   claim entries_of(after) == entries_of(all) - entries_of(removed) + entries_of(flat(added))
 
-  cut_groups(groups, first)
   cut_groups(groups, end)
   joined_groups(groups[..first], groups[first..end])
-  prove identical(groups[..first] + groups[first..end], groups[..end])
   joined_groups(groups[..first], added)
   joined_groups(groups[..first] + added, groups[end..])
 }
@@ -152,11 +143,7 @@ proof fn blocks_add_up(blocks: [Marked], at: Int) {
 
   claim block_counts(blocks)[..at].sum() == entries_of(blocks[..at])
 
-  if at > 0 {
-    blocks_add_up(blocks, at - 1)
-    joined_blocks(blocks[..at - 1], [blocks[at - 1]])
-    prove identical(blocks[..at], blocks[..at - 1] + [blocks[at - 1]])
-  }
+  if at > 0 { blocks_add_up(blocks, at - 1) }
 }
 
 proof fn groups_add_up(groups: [Group], at: Int) {
@@ -194,9 +181,7 @@ proof fn finds_start(blocks: Chain, slot: Slot) {
   cut_groups(blocks.groups, slot.group)
   head = flat(blocks.groups[..slot.group])
   joined_blocks(head, group.blocks[..slot.block])
-  prove identical(blocks.marked_row()[..blocks.rank(slot)], head + group.blocks[..slot.block])
   prove identical(blocks.row()[..blocks.rank(slot)], unmarked(head + group.blocks[..slot.block]))
-  row.start_steps(blocks.row(), blocks.rank(slot))
 }
 
 // Looking up the index of a seam finds the block that follows it, or else the end of the last.
@@ -210,10 +195,6 @@ proof fn seam_is_found(blocks: Chain, rank: Int, index: Int, slot: Slot, in_bloc
   } else {
     rank == blocks.rank(slot) and in_block == 0
   }
-
-  if rank < blocks.row().size { row.starts_rise(blocks.row(), rank, blocks.row().size) }
-  if rank < blocks.rank(slot) { row.starts_rise(blocks.row(), rank, blocks.rank(slot)) }
-  if rank > blocks.rank(slot) { row.starts_rise(blocks.row(), blocks.rank(slot), rank) }
 }
 
 spec fn differ_only_at(before: [Group], after: [Group], at: Int) -> Bool {
@@ -242,15 +223,11 @@ proof fn spliced_in_group(
   claim entries_of(flat(after)) == entries_of(flat(before)) + growth
 
   blocks = before[at].blocks
-  around_group(before, at)
   spliced_groups(before, at, at + 1, [after[at]])
-  prove identical(after, before[..at] + [after[at]] + before[at + 1..])
-  prove identical(after[..at], before[..at])
   joined_blocks(blocks[..first], added)
   joined_blocks(blocks[..first] + added, blocks[end..])
   joined_blocks(blocks[..first], blocks[first..end])
   joined_blocks(blocks[..first] + blocks[first..end], blocks[end..])
-  prove identical(blocks, blocks[..first] + blocks[first..end] + blocks[end..])
 }
 
 proof fn inserted_in_group(before: [Group], after: [Group], slot: Slot) {
@@ -277,24 +254,13 @@ proof fn split_in_two(before: [Group], after: [Group], at: Int) {
   claim identical(flat(after), flat(before))
   claim every earlier in 0..=at {
     blocks_before(after, earlier) == blocks_before(before, earlier)
-  } by {
-    prove identical(after[..earlier], before[..earlier])
   }
 
   claim blocks_before(after, at + 1) == blocks_before(after, at) + after[at].blocks.size
 
   joined_groups([after[at]], [after[at + 1]])
   spliced_groups(before, at, at + 1, [after[at]] + [after[at + 1]])
-  prove identical(after, before[..at] + ([after[at]] + [after[at + 1]]) + before[at + 1..])
   around_group(after, at)
-}
-
-proof fn without_empty_group(groups: [Group], at: Int) {
-  require 0 <= at < groups.size, groups[at].blocks.size == 0
-
-  claim identical(flat(groups.without(at)), flat(groups))
-
-  spliced_groups(groups, at, at + 1, [])
 }
 
 proof fn same_ranks(before: [Group], after: [Group], at: Int) {

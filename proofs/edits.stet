@@ -150,8 +150,6 @@ proof fn dropped_block(was: Chain, now: Chain, rank: Int) {
 
   row.start_steps(was.row(), rank)
   row.spliced(was.row(), now.row(), rank, rank + 1, [])
-  prove is_whole(now)
-  row.pairs_at_seam(now.row(), rank)
   prove every other in 1..now.row().size { other == rank or not is_sparse(now.row(), other) } by {
     prove not is_sparse(was.row(), if other < rank { other } else { other + 1 })
   }
@@ -202,17 +200,12 @@ proof fn swapped_blocks(was: Chain, now: Chain, first: Int, end: Int, added: Cha
   claim is_dense_except(now.row(), [start - 1, start, start + added.count - 1, start + added.count])
 
   seam = first + added.row().size
-  prove identical(now.row(), was.row()[..first] + added.row() + was.row()[end..])
   row.spliced(was.row(), now.row(), first, end, added.row())
   prove is_whole(now)
   prove start_of(now.row(), seam) == start + added.count
   seams_by_index(was.row(), first, end)
   prove every rank in 1..now.row().size {
     first - 1 <= rank <= first + 1 or seam - 1 <= rank <= seam + 1 or not is_sparse(now.row(), rank)
-  } by {
-    if rank < first { prove not is_sparse(was.row(), rank) }
-    if first < rank < seam { prove not is_sparse(added.row(), rank - first) }
-    if rank > seam { prove not is_sparse(was.row(), rank - seam + end) }
   }
 
   seams_by_index(now.row(), first, seam)
@@ -232,11 +225,8 @@ proof fn took_blocks(was: Chain, taken: Chain, first: Int, end: Int) {
 
   prove identical(taken.row(), was.row()[first..end])
   row.stretch(was.row(), first, end)
-  prove is_whole(taken)
   seams_by_index(was.row(), first, end)
-  prove every rank in 2..taken.row().size - 1 { not is_sparse(taken.row(), rank) } by {
-    prove not is_sparse(was.row(), first + rank)
-  }
+  prove every rank in 2..taken.row().size - 1 { not is_sparse(taken.row(), rank) }
 
   seams_by_index(taken.row(), 0, taken.row().size)
 }
@@ -254,14 +244,6 @@ proof fn sparse_only_beside(blocks: Chain, rank: Int, index: Int) {
   require every other in 1..all.size { lowest <= other <= highest + 1 or not is_sparse(all, other) }
 
   claim is_dense_except(all, [index - 1, index + 1])
-
-  row.start_steps(all, rank)
-  if lowest >= 0 {
-    row.start_steps(all, lowest)
-    row.starts_before(all, lowest, index - 1)
-  }
-
-  if highest < all.size { row.starts_before(all, highest, index + 1) }
 }
 
 proof fn split_block(whole: [Block], parts: [Block], rank: Int) {
@@ -277,8 +259,6 @@ proof fn split_block(whole: [Block], parts: [Block], rank: Int) {
   row.rank_of_start(parts, rank + 1)
   prove every other: Int {
     if is_seam(whole, other) { is_seam(parts, other) }
-  } by {
-    row.split_keeps_seam(whole, parts, rank, other)
   }
 
   prove every indexes: List<Int> {

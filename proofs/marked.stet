@@ -45,13 +45,10 @@ proof fn shifted_mark(mark: Int, before: [Value], after: [Value], head: Int, tai
   claim is_true(moved(mark, tail + 1, (after.size - before.size) * one_entry + growth), after)
 
   count = mark / one_entry
-  unfold is_true(mark, before)
   if count <= tail {
     run.same_tails(before, after, count)
-    mark_is_true(after, count, mark % one_entry)
   } else {
     run.same_heads(before, after, before.size - count)
-    mark_is_true(after, count + after.size - before.size, mark % one_entry + growth)
   }
 }
 
@@ -87,15 +84,8 @@ proof fn widened_mark(mark: Int, before: [Value], after: [Value], gap: GapShape,
   claim is_true_around(mark, after, gap.widened(size))
 
   count = mark / one_entry
-  if mark < gap.left * one_entry {
-    unfold is_true(mark, before)
-    run.same_tails(before, after, count)
-    mark_is_true(after, count, mark % one_entry)
-  }
 
   if mark >= gap.first_left * one_entry {
-    unfold is_true(mark - gap.count * one_entry - gap.size, before)
     run.same_heads(before, after, before.size - count + gap.count)
-    mark_is_true(after, count - gap.count - 1, mark % one_entry - gap.size - size)
   }
 }

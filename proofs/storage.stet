@@ -90,11 +90,7 @@ pub proof fn has_empty_gap(entries: Storage, slot: Slot, gap: GapShape) {
 
   block.has_empty_gap(entries.block(slot), gap)
   row.around(entries.row(), entries.rank(slot))
-  if entries is :many(blocks) {
-    marked.has_empty_gap(blocks.marked(slot), gap)
-    prove not row.is_sparse(blocks.row(), blocks.rank(slot)),
-      not row.is_sparse(blocks.row(), blocks.rank(slot) + 1)
-  }
+  if entries is :many(blocks) { marked.has_empty_gap(blocks.marked(slot), gap) }
 }
 
 pub proof fn counts_around_gap(entries: Storage, slot: Slot, gap: GapShape) {
@@ -109,7 +105,6 @@ pub proof fn counts_around_gap(entries: Storage, slot: Slot, gap: GapShape) {
   claim end <= entries.count(), not entries.is_last(slot) or end == entries.count()
 
   row.cut(blocks[..rank], rank)
-  row.same_start(blocks[..rank], blocks, rank)
   row.cut(blocks[rank + 1..], blocks.size - rank - 1)
   row.around(blocks, rank)
   row.start_steps(blocks, rank)
