@@ -10,13 +10,13 @@
 3. My text comes back byte for byte. It's stored as an integer only when printing that integer restores it.
 4. Editing one entry never changes the bytes of another.
 5. No block is larger than the limit, unless it holds just one entry.
-6. A list that I've thinned out gives its memory back: no block is empty, and sparse neighbors are joined.
+6. A list that I've thinned out gives its memory back: no block is empty, sparse neighbors are joined, and what it holds is in proportion to what's left, however large it once was.
 
 ## Other rules
 - A string is any bytes, and needn't be UTF-8.
 - An integer has 64 bits. Digits for a number outside that range stay a string.
 - The block limit counts entries' headers and trailers, but not the block's own 32 bytes, or about 72 in a chain.
-- A list keeps its block limit for life. A list that a splice returns has the limit of the list that it came from.
+- A list keeps its block limit for life. A list that a splice or `take_all` returns has the limit of the list that it came from.
 - If a cursor's closure fails, the list keeps the edits that were already made.
 - Printing a string that isn't UTF-8 shows U+FFFD for the bad bytes.
 - Lists have no `==`, since equal entries may be split into blocks differently. Compare their walks.

@@ -63,7 +63,7 @@ A cursor is on an entry, or at the end, just past the last. The compiler refuses
 ## Speed and memory
 Finding an index uses running counts to pick a group of up to 128 blocks and then a block, and walks a few entries from a mark in that block. An edit moves the shorter side of its block, and at most the bytes of a few blocks. At an end of the list it usually moves nothing. A splice hands over whole blocks, unless the lists have different limits, when the added entries are copied. The format of an entry is at the top of entry.stet.
 
-A buffer starts at 64 bytes, and when it's outgrown, gets up to twice what it needs. It shrinks once two thirds of it are free, though not below 64 bytes until it's empty. `PackList.of` gives a short list just the room that it needs.
+A buffer starts at 64 bytes, and when it's outgrown, gets up to twice what it needs. It shrinks once two thirds of it are free, though not below 64 bytes until it's empty. `PackList.of` gives a short list just the room that it needs. A chain's own lists, of blocks and of counts, give back their spare room each time that they halve.
 
 bench/server.stet times the work of a cache and queue server, on an unpredictable mix of counts, timestamps and words, with a long string once in a thousand. Most of the time is spent waiting for memory, and it varied by about a fifth between runs.
 
@@ -103,17 +103,27 @@ bench/main.stet compares it with a plain List, on integers and short words.
 | Splice out half, and put it back | 18 µs | |
 
 ## What's proved
-These hold for every call that returns. That no call panics on valid arguments is only tested, and indexes and sums that aren't proved safe are checked at run time.
-- The conversion that turns text into an integer does so exactly when printing that integer restores the text. That each way of adding an entry uses it is only tested.
-- An entry reads back as the value that was written, whatever lies around it. Its header and its trailer give the same size, so a step back over it undoes a step forward.
-- No block is over its limit unless its count of entries is one. That the count matches the bytes is only tested.
-- Pushing, inserting, replacing, removing or splicing inside a block leaves the bytes before and after the edit as they were. Splitting and joining blocks, or moving one to another buffer, keeps every byte, in order. Choosing the right block and offset is only tested.
-- A cursor's removals leave a gap, which it closes later. Copying an entry across the gap, and closing it, disturb no byte outside the gap and that entry. Keeping track of the gap is only tested.
+These hold for every list, after any calls on it or on its cursor. The claims on the public calls, in packlist.stet, cursors.stet and walks.stet, say it in terms of `items()`, which is the values that the list's bytes stand for. Those that take several calls are in proved.stet.
+- **A list holds what you put in it, in order.** Each edit, by index or by cursor, does just what it would to a plain list. `get`, `first`, `last`, `size` and a cursor's value and index all agree with that plain list.
+- **A walk gives exactly those values,** from either end or from any index, so backward is the reverse of forward.
+- **Text comes back byte for byte.** However it's added, it's stored as an integer exactly when printing that integer restores it.
+- **An edit leaves the bytes of other entries alone.** A block's bytes are whole entries, its count is theirs, and each entry's bytes depend only on its own value.
+- **No block is over the limit,** unless it holds just one entry. Each edit keeps the list's limit, and a list that a splice or `take_all` returns has it too.
+- **No block of a chain is empty, and no two neighbors would fit in three quarters of a block.** A buffer is at most three times its entries' size, or 64 bytes, and an empty list's is empty. While a cursor has a gap open, the gap still counts as entries here.
+- **No call on a list or a cursor panics on arguments that pass its `require`,** and nor does a step of a walk. The exception is an edit that would take a list past 2^56 entries.
+
+The proofs go down to the code that runs, so they cover the marks, the running counts with their pending part, the match between a chain's counts and its blocks, and a cursor's gap.
+
+### Where the proofs stop
+- Each call on a cursor is proved for any cursor. But `with_cursor` takes a closure, so that it keeps the cursor's edits and doesn't panic is proved for one closure, which inserts, removes and then may fail. For others it's only tested.
+- That a call ends is proved only for the loop that joins sparse blocks. Running out of memory isn't covered.
+- Your build doesn't repeat these proofs, so it still checks some indexes and sums at run time, and `stet add` counts those as unproved guards.
 
 ## What's only tested
-- Edits, cursors, splices and indexes agree with a plain List.
-- The running counts and the marks lead to the right entry.
-- Walking a whole list backward gives the reverse of walking it forward.
-- No block is empty, sparse neighbors are joined, and a block gives back its spare memory.
+- How much heap a whole list holds, with its chain's lists and the allocator's rounding. test/memory.stet thins lists by cursor, by index, by splices and by draining. It allows each list its buffers as above, and a chain 288 bytes for each block and 512 more, beside the allocator's partly used pages.
+- That a walk allocates nothing, and that a splice hands over whole blocks without copying them.
+- That an entry takes the fewest bytes that its form allows, and how a value prints.
+- That marks are spread evenly and that groups of blocks are split and joined, which only affects speed.
+- That each `require` accepts every index that's in range.
 
-Generated edits with tiny blocks check the entries, the walks and the joins after each step. test/large_lists.stet checks the entries and the blocks' sizes on a million short lists, on queues, and on long lists of up to two million entries.
+The tests also check the proved rules against a plain List. Generated edits with tiny blocks check the values, the walks, the limit and the joins after each step. test/large_lists.stet checks the entries and the blocks' sizes on a million short lists, on queues, and on long lists of up to two million entries.
