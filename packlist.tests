@@ -1,5 +1,6 @@
 import random
 import sim
+import tasks
 import ./samples { Sample, expect_sound_blocks }
 
 // What a text should read back as, from the spec alone.
@@ -151,6 +152,28 @@ test "a splice can refill the largest block's free bytes with many small entries
   expect list.blocks() == [BlockUsage { entries: 32_000, bytes: 64_000 }]
   expect list.forward().list()
     == List.filled_by(32_000, at => Value.int(if index <= at < index + 21_000 { 2 } else { 1 }))
+}
+
+type Layout = mixed | small_first | large_first
+
+// A test measures CPU time in steps, whatever the machine. The mixed list takes under 2 ms.
+test "an index is found about as quickly in a lopsided list as in an even one" {
+  layout = each(Layout.all)
+  large = "x".repeat(40)
+  var list = PackList.new(64)
+  for at in 0..550_000 {
+    is_large = match layout {
+      :mixed => at % 11 == 0
+      :small_first => at >= 500_000
+      :large_first => at < 50_000
+    }
+
+    list.push_back(if is_large { :string(large) } else { :int(1) })
+  }
+
+  tasks.isolated(limits: tasks.Limits { cpu: :total(4ms) }, () => {
+    for index in 0..list.size() by 55 { _ = list.get(index) }
+  })
 }
 
 type Step =
