@@ -1,6 +1,7 @@
 // The numbers of entries in a row of parts, kept as running totals so that the part which holds an
 // index can be found without adding them up.
 
+import cost
 import ./room
 
 // `ends` says where each part ends, on a scale whose zero is arbitrary. So a change to one count
@@ -79,6 +80,7 @@ internal inline fn Counts.search_from(self, guess: Int, index: Int) -> (Int, Int
   claim 0 <= result.0 < counts.size and counts[..result.0].sum() + result.1 == index
   claim 0 <= result.1 <= counts[result.0]
   claim if result.1 == counts[result.0] { result.0 == counts.size - 1 }
+  claim cost.steps() <= 100
 
   prove every at in 0..=counts.size { @start_of(at) == counts[..at].sum() } by {
     starts_add_up(self, at)

@@ -7,6 +7,7 @@ pub module
 
 part cursors, walks
 
+import cost
 import ./block { Block, GapShape }
 import ./chain { Chain, Slot, too_long }
 import ./edits { Position }
@@ -83,6 +84,9 @@ pub fn PackList.is_empty(self) -> Bool {
 pub fn PackList.get(self, index: Int) -> Value? {
   claim never panics
   claim result == @items().get(index)
+
+  // Its work depends on the size of a block, and not on the list's length or what it holds.
+  claim cost.steps() <= @limit() + 300
 
   if 0 <= index < @size() { @entries.get(index) } else { none }
 }
