@@ -70,7 +70,10 @@ internal inline fn Counts.guess(self, index: Int) -> Int {
   index.saturating_mul(@ends.size) / (@total() + 1)
 }
 
-// Returns the part that holds an index, and the index within it, by stepping from a guess. The
+// A part that's further than this from the guess is quicker to find by bisection.
+const near_parts = 8
+
+// Returns the part that holds an index, and the index within it, looking near a guess first. The
 // total itself gives the end of the last part.
 internal inline fn Counts.search_from(self, guess: Int, index: Int) -> (Int, Int) {
   spec counts = @plain()
@@ -89,24 +92,41 @@ internal inline fn Counts.search_from(self, guess: Int, index: Int) -> (Int, Int
   prove every at in 0..counts.size { @start_of(at + 1) == @start_of(at) + counts[at] }
 
   var part = guess
-  if @pending != 0 {
-    while part + 1 < @ends.size and @start_of(part + 1) <= index { part += 1 }
-    while @start_of(part) > index { part -= 1 }
+  for _ in 0..near_parts {
+    invariant 0 <= part < @ends.size
 
-    return (part, index - @start_of(part))
+    start = @start_of(part)
+    if index < start {
+      part -= 1
+    } else if part + 1 < @ends.size and @start_of(part + 1) <= index {
+      part += 1
+    } else {
+      return (part, index - start)
+    }
   }
 
-  while part + 1 < @ends.size and @ends[part] -% @origin <= index { part += 1 }
-  while part > 0 {
-    // The search never steps back past the part that it wants.
-    invariant 0 <= part < @ends.size and (part + 1 == @ends.size or index < @start_of(part + 1))
+  part = @bisect(index)
+  (part, index - @start_of(part))
+}
 
-    start = @ends[part - 1] -% @origin
-    if start <= index { return (part, index - start) }
-    part -= 1
+// Returns the part that holds an index, by settling one bit of its number at a time.
+fn Counts.bisect(self, index: Int) -> Int {
+  proved require @ends.size > 0, index >= 0
+  claim never panics
+  claim 0 <= result < @ends.size and @start_of(result) <= index
+  claim result + 1 == @ends.size or index < @start_of(result + 1)
+  claim cost.steps() <= 64
+
+  var part = 0
+  for bit in reverse 0..@ends.size.bit_width() {
+    invariant 0 <= part < @ends.size and @start_of(part) <= index
+    invariant part + (1 << bit) >= @ends.size or index < @start_of(part + (1 << bit))
+
+    next = part + (1 << bit)
+    if next < @ends.size and @start_of(next) <= index { part = next }
   }
 
-  (0, index)
+  part
 }
 
 internal inline fn Counts.add_to_first(edit self, added: Int) {

@@ -58,3 +58,24 @@ test "running totals agree with plain counts, even where their scale wraps" (ste
     expect_matches(counts, model)
   }
 }
+
+test "every index is found from every guess, however far off" {
+  size = each(1, 9, 31, 32, 33, 70)
+  model = List.filled_by(size, part => if 2 * part < size { 1 } else { 3 })
+  var counts = counts_of(model.map(_ => 1), 0)
+  for part, count in model { counts.add_lazily(part, count - 1) }
+  if each(true, false) { counts.settle() }
+
+  for guess in 0..size {
+    var index = 0
+    for part, count in model {
+      for within in 0..count {
+        expect counts.search_from(guess, index + within) == (part, within)
+      }
+
+      index += count
+    }
+
+    expect counts.search_from(guess, index) == (size - 1, model[size - 1])
+  }
+}

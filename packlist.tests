@@ -171,9 +171,13 @@ test "an index is found about as quickly in a lopsided list as in an even one" {
     list.push_back(if is_large { :string(large) } else { :int(1) })
   }
 
-  tasks.isolated(limits: tasks.Limits { cpu: :total(4ms) }, () => {
-    for index in 0..list.size() by 55 { _ = list.get(index) }
+  small = tasks.isolated(limits: tasks.Limits { cpu: :total(4ms) }, () => {
+    var found = 0
+    for index in 0..list.size() by 50 { found += Int(list.get(index) == :int(1)) }
+    found
   })
+
+  expect small == 10_000
 }
 
 type Step =
