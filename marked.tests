@@ -30,19 +30,37 @@ type Step =
   | refresh
 
 test "marks stay true through every edit" (steps: List<Step>) {
-  var marked = marked_numbers(each(8, 40), 65_535)
+  expect_true_marks_through(steps, marked_numbers(each(8, 40), 65_535))
+}
+
+test "marks stay true in a block that fills up" {
+  fill = List.filled(270, Step.insert(0, :long(235)))
+  expect_true_marks_through(
+    fill + [:replace(255, :long(255)), :remove(0)],
+    marked_numbers(40, 65_535),
+  )
+}
+
+fn expect_true_marks_through(steps: [Step], take marked: Marked) {
   for label, step in steps {
     count = Int(marked.block.count)
     match step {
       :insert(pick, sample) => {
         index = Int(pick) % (count + 1)
-        marked.insert(index, marked.offset_of(index), sample.value(sample.text(label)))
+        text = sample.text(label)
+        if marked.block.accepts(entry.size_of(sample.value(text))) {
+          marked.insert(index, marked.offset_of(index), sample.value(text))
+        }
       }
       :push(side, sample) => _ = marked.try_push(side, sample.value(sample.text(label)))
       :pop(side) => if count > 0 { _ = marked.try_pop(side, 0) }
       :replace(pick, sample) => if count > 0 {
         index = Int(pick) % count
-        expect marked.replace(index, marked.offset_of(index), sample.value(sample.text(label)))
+        text = sample.text(label)
+        offset = marked.offset_of(index)
+        growth = entry.size_of(sample.value(text)) - (marked.offset_of(index + 1) - offset)
+        fits = marked.block.size() + growth <= 65_535
+        expect marked.replace(index, offset, sample.value(text)) == fits
       }
       :remove(pick) => if count > 0 {
         marked.remove(Int(pick) % count, marked.offset_of(Int(pick) % count))
