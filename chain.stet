@@ -262,12 +262,17 @@ inline fn Chain.note_edit(self, was: ProofOnly<Chain>, slot: ProofOnly<Slot>) {
 }
 
 inline fn counted(count: Int) -> Size {
-  if count > Size.largest() { too_long() }
+  if count > Size.largest() { too_long(count) }
   count
 }
 
-// No machine has the memory for this, but a proof can't know that.
-internal fn too_long() -> never { panic("a list can't have more than 2^56 entries") }
+// No machine has the memory for this, but a proof can't know that. The claims that edits never
+// panic leave this function out, so each call of it has to show a count that really is too large.
+internal fn too_long(count: Int) -> never {
+  proved require count > 1 << 56
+
+  panic("a list can't have {count} entries, which is more than 2^56")
+}
 
 // Adds a block, whose first entry gets this index. The index has to lie between two blocks, or at
 // an end.
