@@ -2,7 +2,7 @@
 
 import ./chain { too_long }
 import ./entry
-import ./packlist { PackList }
+import ./packlist { Cursor, PackList }
 import ./value { Value }
 
 // An entry reads back as the value that was written, whatever lies around it. Its header and its
@@ -70,4 +70,27 @@ pub fn cursor_edits_stay(edit list: PackList, index: Size, item: Value, gives_up
     cursor.remove()
     if gives_up { fail GaveUp {} }
   }) catch _ {}
+}
+
+// The same for any closure. All that one can do is to leave the cursor in some other state, and
+// return or fail. This one swaps it for any cursor at all, which also shows what it was lent.
+pub fn any_cursor_work_stays(
+  edit list: PackList,
+  index: Size,
+  edit other: Cursor,
+  answer: Int,
+  gives_up: Bool,
+) -> Int {
+  require index <= list.size()
+
+  claim never panics
+  claim other.items() == old list.items(), other.index() == index, other.limit() == old list.limit()
+  claim list.items() == old other.items(), list.limit() == old other.limit()
+  claim if gives_up { fails GaveUp } else { succeeds and result == answer }
+
+  list.with_cursor(index, (edit cursor) => {
+    swap(edit cursor, edit other)
+    if gives_up { fail GaveUp {} }
+    answer
+  })
 }
