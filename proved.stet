@@ -94,3 +94,49 @@ pub fn any_cursor_work_stays(
     answer
   })
 }
+
+pub type Call = seek | insert | replace | remove | splice
+
+// A call's own claims only cover the arguments that its `require` lets in. These two say that it
+// lets in every index and count that a plain list would take.
+pub fn list_accepts(
+  edit list: PackList,
+  call: Call,
+  index: Size,
+  count: Size,
+  item: Value,
+  added: PackList,
+) {
+  require index + count <= list.size()
+
+  claim never panics except [too_long]
+
+  match call {
+    :seek => _ = (list.forward_from(index), list.backward_before(index))
+    :insert => list.insert(index, item)
+    :replace => if index < list.size() { list.replace(index, item) }
+    :remove => if index < list.size() { list.remove(index) }
+    :splice => list.splice(index, count, added)
+  }
+}
+
+pub fn cursor_accepts(
+  edit cursor: Cursor,
+  call: Call,
+  index: Size,
+  count: Size,
+  item: Value,
+  added: PackList,
+) {
+  require index <= cursor.size(), cursor.index() + count <= cursor.size()
+
+  claim never panics except [too_long]
+
+  match call {
+    :seek => cursor.move_to(index)
+    :insert => cursor.insert(item)
+    :replace => if cursor.index() < cursor.size() { cursor.replace(item) }
+    :remove => if cursor.index() < cursor.size() { cursor.remove() }
+    :splice => cursor.splice(count, added)
+  }
+}
