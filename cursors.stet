@@ -146,6 +146,7 @@ inline fn place_of(entries: Storage, position: Position) -> Place {
 // The index of the cursor's entry, or the list's size at the end.
 pub inline fn Cursor.index(self) -> Size {
   claim never panics
+  claim terminates
   claim result == @held.plain_index() <= @items().size
 
   @held.index()
@@ -154,6 +155,7 @@ pub inline fn Cursor.index(self) -> Size {
 // The number of entries in the list.
 pub inline fn Cursor.size(self) -> Size {
   claim never panics
+  claim terminates
   claim result == @items().size
 
   @held.entries.count() - @held.gap.entries
@@ -161,6 +163,7 @@ pub inline fn Cursor.size(self) -> Size {
 
 pub inline fn Cursor.is_at_end(self) -> Bool {
   claim never panics
+  claim terminates
   claim result == (@index() == @items().size)
 
   @held.place.left <= 0
@@ -169,6 +172,7 @@ pub inline fn Cursor.is_at_end(self) -> Bool {
 // Returns the cursor's entry, or none at the end.
 pub inline fn Cursor.value(self) -> Value? {
   claim never panics
+  claim terminates
   claim result == @items().get(@index())
 
   proof if not @is_at_end() { reads_next(@held) }
@@ -179,6 +183,7 @@ pub inline fn Cursor.value(self) -> Value? {
 // Moves to the next entry, or from the last to the end. Returns false if it was already there.
 pub inline fn Cursor.move_next(edit self) -> ignorable Bool {
   claim never panics
+  claim terminates
   claim @items() == old @items(), result == not old @is_at_end()
   claim @index() == old @index() + Int(result)
 
@@ -202,6 +207,7 @@ pub inline fn Cursor.move_next(edit self) -> ignorable Bool {
 // Moves to the previous entry. Returns false, and stays where it is, if there's none.
 pub fn Cursor.move_previous(edit self) -> ignorable Bool {
   claim never panics
+  claim terminates
   claim @items() == old @items(), result == (old @index() > 0)
   claim @index() == old @index() - Int(result)
 
@@ -232,6 +238,7 @@ pub fn Cursor.move_to(edit self, index: Int) {
   require 0 <= index <= @size()
 
   claim never panics
+  claim terminates
   claim @items() == old @items(), @index() == index
 
   @held.close_gap()
@@ -245,6 +252,7 @@ pub fn Cursor.insert(edit self, item: Value) {
   spec at = old @index()
 
   claim never panics except [too_long]
+  claim terminates
   claim @items() == items[..at] + [item.stored()] + items[at..], @index() == at + 1
 
   @held.edit_entries((edit entries, edit position) => entries.insert(edit position, item))
@@ -255,6 +263,7 @@ pub fn Cursor.replace(edit self, item: Value) {
   require not @is_at_end()
 
   claim never panics except [too_long]
+  claim terminates
   claim @items() == (old @items()).with_item_at(old @index(), item.stored())
   claim @index() == old @index()
 
@@ -266,6 +275,7 @@ pub inline fn Cursor.remove(edit self) {
   require not @is_at_end()
 
   claim never panics
+  claim terminates
   claim @items() == (old @items()).without(old @index()), @index() == old @index()
 
   proof reads_next(@held)
@@ -300,6 +310,7 @@ pub fn Cursor.splice(edit self, count: Int, take added: PackList) -> ignorable P
   spec at = old @index()
 
   claim never panics except [too_long]
+  claim terminates
   claim @items() == items[..at] + added.items() + items[at + count..]
   claim result.items() == items[at..at + count], result.limit() == @limit()
   claim @index() == at + added.size()

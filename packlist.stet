@@ -42,6 +42,7 @@ pub spec fn PackList.limit(self) -> Int { @entries.block_limit() }
 // Returns an empty list, which allocates nothing.
 pub fn PackList.new(block_limit: BlockLimit = default_block_limit) -> PackList {
   claim never panics
+  claim terminates
   claim result.items() == [], result.limit() == block_limit
 
   PackList { entries: :one(Block.new(block_limit)) }
@@ -50,6 +51,7 @@ pub fn PackList.new(block_limit: BlockLimit = default_block_limit) -> PackList {
 // Returns a list of these values. A short one keeps no room for growing.
 pub fn PackList.of(items: [Value], block_limit: BlockLimit = default_block_limit) -> PackList {
   claim never panics except [too_long]
+  claim terminates
   claim result.items().size == items.size, result.limit() == block_limit
   claim every at, item in items { result.items()[at] == item.stored() }
 
@@ -67,6 +69,7 @@ pub fn PackList.of(items: [Value], block_limit: BlockLimit = default_block_limit
 // The number of entries.
 pub fn PackList.size(self) -> Size {
   claim never panics
+  claim terminates
   claim result == @items().size
 
   @entries.count()
@@ -74,6 +77,7 @@ pub fn PackList.size(self) -> Size {
 
 pub fn PackList.is_empty(self) -> Bool {
   claim never panics
+  claim terminates
   claim result == (@items() == [])
 
   @size() == 0
@@ -93,6 +97,7 @@ pub fn PackList.get(self, index: Int) -> Value? {
 
 pub inline fn PackList.first(self) -> Value? {
   claim never panics
+  claim terminates
   claim result == @items().first()
 
   proof if @size() > 0 { storage.reads_entry(@entries, Slot {}, 0) }
@@ -103,6 +108,7 @@ pub inline fn PackList.first(self) -> Value? {
 
 pub inline fn PackList.last(self) -> Value? {
   claim never panics
+  claim terminates
   claim result == @items().last()
 
   slot = @entries.last_slot()
@@ -114,6 +120,7 @@ pub inline fn PackList.last(self) -> Value? {
 
 pub inline fn PackList.push_front(edit self, item: Value) {
   claim never panics except [too_long]
+  claim terminates
   claim @items() == [item.stored()] + old @items(), @limit() == old @limit()
 
   @anchor.prefetch(0)
@@ -122,6 +129,7 @@ pub inline fn PackList.push_front(edit self, item: Value) {
 
 pub inline fn PackList.push_back(edit self, item: Value) {
   claim never panics except [too_long]
+  claim terminates
   claim @items() == old @items() + [item.stored()], @limit() == old @limit()
 
   @anchor.prefetch(0)
@@ -133,6 +141,7 @@ pub fn PackList.insert(edit self, index: Int, item: Value) {
   require 0 <= index <= @size()
 
   claim never panics except [too_long]
+  claim terminates
   claim @items() == (old @items())[..index] + [item.stored()] + (old @items())[index..]
   claim @limit() == old @limit()
 
@@ -143,6 +152,7 @@ pub fn PackList.replace(edit self, index: Int, item: Value) {
   require 0 <= index < @size()
 
   claim never panics except [too_long]
+  claim terminates
   claim @items() == (old @items()).with_item_at(index, item.stored()), @limit() == old @limit()
 
   @entries.replace_at(index, item)
@@ -152,6 +162,7 @@ pub inline fn PackList.remove(edit self, index: Int) {
   require 0 <= index < @size()
 
   claim never panics
+  claim terminates
   claim @items() == (old @items()).without(index), @limit() == old @limit()
 
   @entries.remove_at(index)
@@ -169,6 +180,7 @@ pub fn PackList.splice(
   spec items = old @items()
 
   claim never panics except [too_long]
+  claim terminates
   claim @items() == items[..index] + added.items() + items[index + count..]
   claim result.items() == items[index..index + count]
   claim @limit() == old @limit(), result.limit() == old @limit()
@@ -182,6 +194,7 @@ pub fn PackList.splice(
 // Moves all the entries to a new list, and leaves this one empty.
 pub fn PackList.take_all(edit self) -> PackList {
   claim never panics
+  claim terminates
   claim result.items() == old @items(), @items() == []
   claim result.limit() == old @limit(), @limit() == old @limit()
 
@@ -193,6 +206,7 @@ pub data BlockUsage { entries: Int, bytes: Int }
 // Says how the entries are spread over blocks, in order. An empty list has no blocks.
 pub fn PackList.blocks(self) -> List<BlockUsage> {
   claim never panics
+  claim terminates
   claim result.size == if @is_empty() { 0 } else { @entries.row().size }
   claim describes(result, @entries.row())
 
@@ -211,6 +225,8 @@ pub fn PackList.blocks(self) -> List<BlockUsage> {
     } else {
       usage.size == if @is_empty() { 0 } else { @entries.row().size }
     }
+
+    decreases @entries.row().size - usage.size
 
     found = @entries.block(slot)
     usage.push(BlockUsage { entries: found.count, bytes: found.size() })

@@ -84,6 +84,7 @@ pub fn any_cursor_work_stays(
   require index <= list.size()
 
   claim never panics
+  claim terminates
   claim other.items() == old list.items(), other.index() == index, other.limit() == old list.limit()
   claim list.items() == old other.items(), list.limit() == old other.limit()
   claim if gives_up { fails GaveUp } else { succeeds and result == answer }

@@ -29,6 +29,7 @@ pub spec fn Backward.remaining(self) -> [Value] {
 // Walks from the first entry to the last.
 pub inline fn PackList.forward(self) -> Forward {
   claim never panics
+  claim terminates
   claim result.remaining() == @items()
 
   first = @entries.block(Slot {})
@@ -45,6 +46,7 @@ pub inline fn PackList.forward(self) -> Forward {
 // Walks from the last entry to the first.
 pub inline fn PackList.backward(self) -> Backward {
   claim never panics
+  claim terminates
   claim result.remaining() == @items().reversed()
 
   slot = @entries.last_slot()
@@ -58,6 +60,7 @@ pub inline fn PackList.forward_from(self, index: Int) -> Forward {
   require 0 <= index <= @size()
 
   claim never panics
+  claim terminates
   claim result.remaining() == @items()[index..]
 
   Position { slot, in_block, offset, .. } = @entries.position_for_walk(index, :back)
@@ -71,6 +74,7 @@ pub inline fn PackList.backward_before(self, index: Int) -> Backward {
   require 0 <= index <= @size()
 
   claim never panics
+  claim terminates
   claim result.remaining() == @items()[..index].reversed()
 
   Position { slot, in_block, offset, .. } = @entries.position_for_walk(index, :front)
@@ -87,6 +91,7 @@ pub inline fn PackList.backward_before(self, index: Int) -> Backward {
 pub Forward is Iterator {
   inline fn next(edit self) -> Value? {
     claim never panics
+    claim terminates
     claim result == (old @remaining()).first()
     claim if result is some(item) {
       old @remaining() == [item] + @remaining()
@@ -114,6 +119,7 @@ pub Forward is Iterator {
 pub Backward is Iterator {
   inline fn next(edit self) -> Value? {
     claim never panics
+    claim terminates
     claim result == (old @remaining()).first()
     claim if result is some(item) {
       old @remaining() == [item] + @remaining()
