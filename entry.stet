@@ -231,12 +231,19 @@ inline fn part_of(bytes: [u8], at: Int, size: Size) -> [u8] {
 fn long_string_size(length: Size, width: Width) -> Size { length + 2 * (1 + width) }
 
 fn integer_width(number: Int) -> Width {
+  // It's the fewest bytes that hold the number.
+  claim every width in 1..=8 {
+    (result <= width) == (-(1 << (8 * width - 1)) <= number < 1 << (8 * width - 1))
+  }
+
   magnitude = if number < 0 { ~number } else { number }
   magnitude.bit_width() / 8 + 1  // This leaves room for the sign bit.
 }
 
 fn length_width(length: Size) -> Width {
   require length > 0
+
+  claim every width in 1..=8 { (result <= width) == (length < 1 << (8 * width)) }
 
   length.bit_width().ceil_div(8)
 }

@@ -30,6 +30,7 @@ pub spec fn Backward.remaining(self) -> [Value] {
 pub inline fn PackList.forward(self) -> Forward {
   claim never panics
   claim terminates
+  claim never allocates
   claim result.remaining() == @items()
 
   first = @entries.block(Slot {})
@@ -47,6 +48,7 @@ pub inline fn PackList.forward(self) -> Forward {
 pub inline fn PackList.backward(self) -> Backward {
   claim never panics
   claim terminates
+  claim never allocates
   claim result.remaining() == @items().reversed()
 
   slot = @entries.last_slot()
@@ -61,6 +63,7 @@ pub inline fn PackList.forward_from(self, index: Int) -> Forward {
 
   claim never panics
   claim terminates
+  claim never allocates
   claim result.remaining() == @items()[index..]
 
   Position { slot, in_block, offset, .. } = @entries.position_for_walk(index, :back)
@@ -75,6 +78,7 @@ pub inline fn PackList.backward_before(self, index: Int) -> Backward {
 
   claim never panics
   claim terminates
+  claim never allocates
   claim result.remaining() == @items()[..index].reversed()
 
   Position { slot, in_block, offset, .. } = @entries.position_for_walk(index, :front)
@@ -92,6 +96,7 @@ pub Forward is Iterator {
   inline fn next(edit self) -> Value? {
     claim never panics
     claim terminates
+    claim never allocates
     claim result == (old @remaining()).first()
     claim if result is some(item) {
       old @remaining() == [item] + @remaining()
@@ -120,6 +125,7 @@ pub Backward is Iterator {
   inline fn next(edit self) -> Value? {
     claim never panics
     claim terminates
+    claim never allocates
     claim result == (old @remaining()).first()
     claim if result is some(item) {
       old @remaining() == [item] + @remaining()
