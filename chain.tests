@@ -1,3 +1,5 @@
+import ./samples { expect_little_spare_room }
+
 // Each block is filled with its own label, so that a block in the wrong place shows.
 fn labeled_block(label: Int, count: Int) -> Block {
   var made = Block.new(64)
@@ -110,4 +112,32 @@ test "groups are joined as a chain thins out" {
 
   expect_matches(chain, List.filled_by(100, kept => labeled_block(4 * kept + 3, 1)))
   expect chain.groups.size <= 2 * 100 / 5
+}
+
+fn expect_little_spare_in(edit chain: Chain) {
+  for edit group in chain.groups { expect_little_spare_room(edit group.blocks) }
+  expect_little_spare_room(edit chain.groups)
+}
+
+type Loss = removals | one_splice | splices_forward | splices_backward
+
+// test/memory.stet has to allow for the allocator's pages, which would hide a list or two.
+test "a chain gives back the room of the blocks that it has lost" {
+  group_limit = each(2, 32, 128)
+  var chain = Chain.new(64, group_limit)
+  for label in 0..128 { chain.insert_block(label, labeled_block(label, 1)) }
+  first = each(0, 1, 9, 33)
+  end = 128 - each(0, 1, 9, 33)
+  nothing = Chain.new(64, group_limit)
+  match each(Loss.all) {
+    :removals => for _ in first..end { _ = chain.remove_block(chain.locate(first).0) }
+    :one_splice => {
+      var removed = chain.splice(first, end - first, nothing)
+      expect_little_spare_in(edit removed)
+    }
+    :splices_forward => for _ in first..end { _ = chain.splice(first, 1, nothing) }
+    :splices_backward => for at in reverse first..end { _ = chain.splice(at, 1, nothing) }
+  }
+
+  expect_little_spare_in(edit chain)
 }

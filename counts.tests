@@ -1,3 +1,5 @@
+import ./samples { expect_little_spare_room }
+
 type Count = Int where 1 <= it <= 9
 type Step = add(u8, Count, Bool) | insert(u8, Count) | remove(u8) | splice(u8, u8, List<Count>)
 
@@ -78,4 +80,17 @@ test "every index is found from every guess, however far off" {
 
     expect counts.search_from(guess, index) == (size - 1, model[size - 1])
   }
+}
+
+test "counts give back the room of the parts that they've lost" (first_pick: u8, end_pick: u8) {
+  var counts = counts_of(List.filled(255, 1), 0)
+  (first, end) = (Int(min(first_pick, end_pick)), Int(max(first_pick, end_pick)))
+  if each(true, false) {
+    var removed = counts.splice(first, end, Counts.new())
+    expect_little_spare_room(edit removed.ends)
+  } else {
+    for _ in first..end { counts.remove(first) }
+  }
+
+  expect_little_spare_room(edit counts.ends)
 }

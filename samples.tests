@@ -1,5 +1,6 @@
 // Values for generated tests, and the rules on blocks, which several modules' tests share.
 
+import sim
 import ./value { Value }
 
 // Each sample takes a label, so that an entry in the wrong place shows.
@@ -31,4 +32,10 @@ pub fn expect_sound_blocks(blocks: [(Int, Int)], limit: Int) {
     expect bytes <= limit or entries == 1
     if at > 0 { expect F64(blocks[at - 1].1 + bytes) > 0.75 * F64(limit) }
   }
+}
+
+// Checks that a List is at most three quarters free, beyond the four items that it starts with. It
+// doesn't tell its capacity, but has to allocate when it's asked for more. So this may grow it.
+pub fn expect_little_spare_room<T>(edit items: List<T>) {
+  expect sim.bytes_allocated(() => items.reserve_exact(3 * items.size + 5)) > 0
 }
