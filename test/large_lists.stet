@@ -1,5 +1,5 @@
-// Runs the optimized package at sizes that generated tests never reach: a million short lists, and
-// long lists with thousands of blocks. Each is compared with a plain List, and a difference panics.
+// Runs the package at sizes that generated tests never reach: a million short lists, and long lists
+// with thousands of blocks. Each is compared with a plain List, and a difference panics.
 
 import packlist { BlockLimit, PackList, Value }
 import random

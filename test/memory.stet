@@ -102,7 +102,20 @@ fn measure(load: Load, how: Thinning, kept: Size) -> (Int, Int) {
   })
 }
 
+fn bytes_per_empty_list() -> Int {
+  tasks.isolated(limits: tasks.Limits { memory: 1 << 30 }, () => {
+    before = bytes_left()
+    lists = List.filled_by(1_000_000, _ => PackList.new())
+    (before - bytes_left()) / lists.count(list => list.is_empty())
+  })
+}
+
 fn main() -> u8 {
+  // Only an optimized build packs a list this tightly. optimized.sh passes the argument.
+  if Env.args() is ["optimized"] and bytes_per_empty_list() != 32 {
+    panic("a list should take 32 bytes beside its buffer")
+  }
+
   var failures = 0
   for load in loads {
     for kept in [0, 2, 20, 500].filter(each => each < load.size) {
