@@ -3,6 +3,7 @@
 ## Open questions
 - Should the text "42" and the integer 42 stay different things? The spec stores such text as an integer, and speaks of printing it to get the text back. So here they are one entry, which reads back as `:int(42)`.
 - How sparse is "sparse"? Here, two neighboring blocks are joined once together they would fill at most three quarters of a block. Joining whenever they fit would let one entry that comes and goes split and join the same block forever.
+- Do edits have to stay quick in a list of millions of blocks? The spec only asks that of indexing. Here they slow down in proportion to the blocks, as README.md measures. A tree of groups would avoid that, at the cost of a deeper search in every long list and new proofs of the chain.
 
 ## Rules that must always hold
 1. My list holds what I put in it, in order: no edit, split or join loses, repeats or moves an entry, and index `i` is the `i`th entry of a walk.

@@ -10,7 +10,7 @@ fn main() {
   var order = PackList.of([:string("tea"), :string("12"), :string("007")])
   order.push_back(:int(-3))
 
-  // Double the integers and drop the strings, in one pass. "12" was stored as an integer.
+  // After the first entry, double the integers and drop the strings. "12" was stored as an integer.
   order.with_cursor(1, (edit cursor) => {
     while cursor.value() is some(item) {
       match item {
@@ -31,6 +31,8 @@ demo/main.stet is a longer tour. Build it with `stet build demo/main.stet -o tmp
 
 ## Calls
 A `Value` is `:int(Int)` or `:string([u8])`. A string that's exactly how an integer prints, such as "12" but not "012", "+12" or "-0", is stored as that integer and **reads back as `:int`**. `value.bytes()` always returns a copy of the original text.
+
+So to look for some text, compare entries with `Value.string(text).stored()`, which is what that text reads back as. `:string("12")` itself equals no entry.
 
 A string that you read borrows from its list. To keep it across an edit, or put it back in the same list, take `text = value.bytes()` and pass `:string(text)`.
 
@@ -61,7 +63,11 @@ A cursor is on an entry, or at the end, just past the last. The compiler refuses
 `get` returns none for an index that's out of range. Every other call panics on one, as a List does, and so does replacing or removing at the end.
 
 ## Speed and memory
-Finding an index uses running counts to pick a group of up to 128 blocks and then a block, and walks a few entries from a mark in that block. An edit moves the shorter side of its block, and at most the bytes of a few blocks. At an end of the list it usually moves nothing. A splice hands over whole blocks, unless the lists have different limits, when the added entries are copied. The format of an entry is at the top of entry.stet.
+Finding an index uses running counts to pick a group of up to 128 blocks and then a block, however unevenly they're filled. Then it walks from a mark in that block, which is usually a few entries away, and at worst the whole block. An edit moves the shorter side of its block, and at most the entries of a few blocks. At an end of the list it usually moves nothing. A splice hands over whole blocks, unless the lists have different limits, when the added entries are copied. The format of an entry is at the top of entry.stet.
+
+Two loads are much slower than the tables below:
+- **A list of millions of blocks,** which takes gigabytes at the default limit. The groups are one flat list, so edits slow down in proportion to their number, except at the back. With a limit of 1, a push at the front takes 0.2 µs among 100,000 entries and 2 µs among four million, and a splice takes 10 µs and 450 µs.
+- **A push and a pop that keep crossing the end of a full block.** Each push marks that block again, so the pair takes up to 3 µs in place of 13 ns, or 65 µs at the largest limit.
 
 A buffer starts at 64 bytes, and when it's outgrown, gets up to twice what it needs. It shrinks once two thirds of it are free, though not below 64 bytes until it's empty. `PackList.of` gives a short list just the room that it needs. A chain's own lists, of blocks and of counts, give back their spare room each time that they halve.
 
@@ -104,26 +110,27 @@ bench/main.stet compares it with a plain List, on integers and short words.
 
 ## What's proved
 These hold for every list, after any calls on it or on its cursor. The claims on the public calls, in packlist.stet, cursors.stet and walks.stet, say it in terms of `items()`, which is the values that the list's bytes stand for. Those that take several calls are in proved.stet.
-- **A list holds what you put in it, in order.** Each edit, by index or by cursor, does just what it would to a plain list. `get`, `first`, `last`, `size` and a cursor's value and index all agree with that plain list.
-- **A walk gives exactly those values,** from either end or from any index, so backward is the reverse of forward.
+- **A list holds what you put in it, in order.** Each edit, by index or by cursor, does just what it would to a plain list. `get`, `first`, `last`, `size` and a cursor's value and index all agree with that plain list. `with_cursor` keeps its closure's edits, and passes on its answer or its failure. That's proved for a closure that leaves the cursor in any state at all.
+- **A walk gives exactly those values,** from either end or from any index, so backward is the reverse of forward. It allocates nothing.
 - **Text comes back byte for byte.** However it's added, it's stored as an integer exactly when printing that integer restores it.
-- **An edit leaves the bytes of other entries alone.** A block's bytes are whole entries, its count is theirs, and each entry's bytes depend only on its own value.
+- **An edit leaves the bytes of other entries alone.** A block's bytes are whole entries, its count is theirs, and each entry's bytes depend only on its own value. A number or a length in an entry takes the fewest bytes that hold it.
 - **No block is over the limit,** unless it holds just one entry. Each edit keeps the list's limit, and a list that a splice or `take_all` returns has it too.
 - **No block of a chain is empty, and no two neighbors would fit in three quarters of a block.** A buffer is at most three times its entries' size, or 64 bytes, and an empty list's is empty. While a cursor has a gap open, the gap still counts as entries here.
-- **No call on a list or a cursor panics on arguments that pass its `require`,** and nor does a step of a walk. The exception is an edit that would take a list past 2^56 entries.
+- **A call on a list, a cursor or a walk ends, and doesn't panic,** given any index and count that are in range. The exception is an edit that would take a list past 2^56 entries.
+- **The work of finding an index has a fixed limit,** however long the list is and whatever it holds. In Stet's model, a step is about one turn of a loop. Finding the block takes at most 250, and a whole `get` at most the block limit plus 300.
 
 The proofs go down to the code that runs, so they cover the marks, the running counts with their pending part, the match between a chain's counts and its blocks, and a cursor's gap.
 
 ### Where the proofs stop
-- Each call on a cursor is proved for any cursor. But `with_cursor` takes a closure, so that it keeps the cursor's edits and doesn't panic is proved for one closure, which inserts, removes and then may fail. For others it's only tested.
-- That a call ends is proved only for the loop that joins sparse blocks. Running out of memory isn't covered.
+- They don't cover running out of memory, or a closure of yours that panics or never ends.
+- No proof limits the time that an edit takes.
 - Your build doesn't repeat these proofs, so it still checks some indexes and sums at run time, and `stet add` counts those as unproved guards.
 
 ## What's only tested
-- How much heap a whole list holds, with its chain's lists and the allocator's rounding. test/memory.stet thins lists by cursor, by index, by splices and by draining. It allows each list its buffers as above, and a chain 288 bytes for each block and 512 more, beside the allocator's partly used pages.
-- That a walk allocates nothing, and that a splice hands over whole blocks without copying them.
-- That an entry takes the fewest bytes that its form allows, and how a value prints.
-- That marks are spread evenly and that groups of blocks are split and joined, which only affects speed.
-- That each `require` accepts every index that's in range.
+- How much heap a whole list holds, with its chain's lists and the allocator's rounding. test/memory.stet thins lists by cursor, by index, by splices and by draining. It allows each list its buffers as above, and a chain 288 bytes for each block and 512 more, beside the allocator's partly used pages. Other tests check exactly that a chain's lists are at most three quarters free.
+- That a list takes 32 bytes beside its buffer. That's in an optimized build, and it's 48 under `stet run` or `stet test`.
+- That a splice hands over whole blocks without copying them, and how a value prints.
+- That marks are spread evenly when they're set, and that groups of blocks are split and joined, which only affects speed.
+- That the compiler refuses a use of a list while its cursor is out, and that your release doesn't prove this package again, in test/as_a_user.sh.
 
-The tests also check the proved rules against a plain List. Generated edits with tiny blocks check the values, the walks, the limit and the joins after each step. test/large_lists.stet checks the entries and the blocks' sizes on a million short lists, on queues, and on long lists of up to two million entries.
+The tests also check the proved rules against a plain List. Generated edits with tiny blocks check the values, the walks, the limit and the joins after each step. test/large_lists.stet checks the entries and the blocks' sizes on a million short lists, on queues, and on long lists of up to two million entries. test/optimized.sh runs that and test/memory.stet on an optimized build.

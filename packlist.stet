@@ -1,7 +1,7 @@
 // Lists of strings and integers that take little more memory than their contents.
 //
 // A short list is one buffer of entries. A long one is a chain of such buffers, called blocks, so
-// that an edit never moves more than a few blocks' bytes.
+// that an edit never moves more than a few blocks' entries.
 
 pub module
 
@@ -19,7 +19,8 @@ import ./value
 pub type Value = value.Value
 
 // The most bytes in a block, from 1 to 65,535. Only a block with a single entry can be larger.
-// Smaller blocks are quicker to index and edit, and larger ones take a little less memory.
+// Smaller blocks are quicker to index and edit, until a list has hundreds of thousands of them.
+// Larger ones take less memory.
 pub type BlockLimit = block.Limit
 
 pub const default_block_limit: BlockLimit = 2048
