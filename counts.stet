@@ -89,12 +89,8 @@ internal inline fn Counts.search_from(self, guess: Int, index: Int) -> (Int, Int
     starts_add_up(self, at)
   }
 
-  prove every at in 0..counts.size { @start_of(at + 1) == @start_of(at) + counts[at] }
-
   var part = guess
   for _ in 0..near_parts {
-    invariant 0 <= part < @ends.size
-
     start = @start_of(part)
     if index < start {
       part -= 1
@@ -119,6 +115,7 @@ fn Counts.bisect(self, index: Int) -> Int {
 
   var part = 0
   for bit in reverse 0..@ends.size.bit_width() {
+    // The index is in one of the 2^bit parts that start with this one.
     invariant 0 <= part < @ends.size and @start_of(part) <= index
     invariant part + (1 << bit) >= @ends.size or index < @start_of(part + (1 << bit))
 

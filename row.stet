@@ -205,9 +205,7 @@ proof fn same_end(first: [Block], second: [Block], rank: Int, other: Int) {
 pub proof fn starts_before(row: [Block], rank: Int, index: Int) {
   require 0 <= rank < row.size, 0 <= index - start_of(row, rank) < row[rank].count
 
-  claim every other in 0..=row.size { (start_of(row, other) <= index) == (other <= rank) } by {
-    if other < rank { starts_rise(row, other, rank) }
-  }
+  claim every other in 0..=row.size { (start_of(row, other) <= index) == (other <= rank) }
 
   claim every other in 1..row.size { pair_has(row, other, index) == (rank <= other <= rank + 1) }
 }

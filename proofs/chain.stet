@@ -224,10 +224,7 @@ proof fn spliced_in_group(
 
   blocks = before[at].blocks
   spliced_groups(before, at, at + 1, [after[at]])
-  joined_blocks(blocks[..first], added)
   joined_blocks(blocks[..first] + added, blocks[end..])
-  joined_blocks(blocks[..first], blocks[first..end])
-  joined_blocks(blocks[..first] + blocks[first..end], blocks[end..])
 }
 
 proof fn inserted_in_group(before: [Group], after: [Group], slot: Slot) {

@@ -107,7 +107,6 @@ pub proof fn counts_around_gap(entries: Storage, slot: Slot, gap: GapShape) {
   row.cut(blocks[..rank], rank)
   row.cut(blocks[rank + 1..], blocks.size - rank - 1)
   row.around(blocks, rank)
-  row.start_steps(blocks, rank)
 }
 
 // The entry after a gap can be read. If the gap can take it in, that removes just its value.
