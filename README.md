@@ -10,7 +10,7 @@ fn main() {
   var order = PackList.of([:string("tea"), :string("12"), :string("007")])
   order.push_back(:int(-3))
 
-  // After the first entry, double the integers and drop the strings. "12" was stored as an integer.
+  // After "tea", double the integers and drop the strings. "12" was stored as an integer.
   order.with_cursor(1, (edit cursor) => {
     while cursor.value() is some(item) {
       match item {
@@ -117,18 +117,18 @@ These hold for every list, after any calls on it or on its cursor. The claims on
 - **No block is over the limit,** unless it holds just one entry. Each edit keeps the list's limit, and a list that a splice or `take_all` returns has it too.
 - **No block of a chain is empty, and no two neighbors would fit in three quarters of a block.** A buffer is at most three times its entries' size, or 64 bytes, and an empty list's is empty. While a cursor has a gap open, the gap still counts as entries here.
 - **A call on a list, a cursor or a walk ends, and doesn't panic,** given any index and count that are in range. The exception is an edit that would take a list past 2^56 entries.
-- **The work of finding an index has a fixed limit,** however long the list is and whatever it holds. In Stet's model, a step is about one turn of a loop. Finding the block takes at most 250, and a whole `get` at most the block limit plus 300.
 
 The proofs go down to the code that runs, so they cover the marks, the running counts with their pending part, the match between a chain's counts and its blocks, and a cursor's gap.
 
 ### Where the proofs stop
 - They don't cover running out of memory, or a closure of yours that panics or never ends.
-- No proof limits the time that an edit takes.
+- No proof limits the time that a call takes.
 - Your build doesn't repeat these proofs, so it still checks some indexes and sums at run time, and `stet add` counts those as unproved guards.
 
 ## What's only tested
 - How much heap a whole list holds, with its chain's lists and the allocator's rounding. test/memory.stet thins lists by cursor, by index, by splices and by draining. It allows each list its buffers as above, and a chain 288 bytes for each block and 512 more, beside the allocator's partly used pages. Other tests check exactly that a chain's lists are at most three quarters free.
 - That a list takes 32 bytes beside its buffer. That's in an optimized build, and it's 48 under `stet run` or `stet test`.
+- That finding an index takes little work, however unevenly a list's blocks are filled.
 - That a splice hands over whole blocks without copying them, and how a value prints.
 - That marks are spread evenly when they're set, and that groups of blocks are split and joined, which only affects speed.
 - That the compiler refuses a use of a list while its cursor is out, and that your release doesn't prove this package again, in test/as_a_user.sh.

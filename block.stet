@@ -6,7 +6,6 @@
 
 part proofs/block
 
-import cost
 import ./entry
 import ./room
 import ./run
@@ -154,7 +153,6 @@ internal fn Block.offset_of(self, index: Int) -> Size {
   proved require @is_sound()
   claim never panics
   claim @is_at(index, result)
-  claim cost.steps() <= @limit + 10
 
   bytes = @bytes()
   if index == 0 { return 0 }

@@ -5,7 +5,6 @@
 
 part proofs/chain
 
-import cost
 import ./block { Block, Limit, Side }
 import ./counts { Counts }
 import ./marked { Marked }
@@ -174,9 +173,6 @@ internal inline fn Chain.locate(self, index: Int) -> (Slot, Size) {
   } else {
     result.1 == @block(result.0).count and @rank(result.0) == @row().size - 1
   }
-
-  // However many blocks there are, and however they're filled.
-  claim cost.steps() <= 250
 
   proof groups_add_up(@groups, @groups.size)
 

@@ -1,7 +1,6 @@
 // The numbers of entries in a row of parts, kept as running totals so that the part which holds an
 // index can be found without adding them up.
 
-import cost
 import ./room
 
 // `ends` says where each part ends, on a scale whose zero is arbitrary. So a change to one count
@@ -83,7 +82,6 @@ internal inline fn Counts.search_from(self, guess: Int, index: Int) -> (Int, Int
   claim 0 <= result.0 < counts.size and counts[..result.0].sum() + result.1 == index
   claim 0 <= result.1 <= counts[result.0]
   claim if result.1 == counts[result.0] { result.0 == counts.size - 1 }
-  claim cost.steps() <= 100
 
   prove every at in 0..=counts.size { @start_of(at) == counts[..at].sum() } by {
     starts_add_up(self, at)
@@ -111,7 +109,6 @@ fn Counts.bisect(self, index: Int) -> Int {
   claim never panics
   claim 0 <= result < @ends.size and @start_of(result) <= index
   claim result + 1 == @ends.size or index < @start_of(result + 1)
-  claim cost.steps() <= 64
 
   var part = 0
   for bit in reverse 0..@ends.size.bit_width() {

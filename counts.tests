@@ -1,3 +1,4 @@
+import tasks
 import ./samples { expect_little_spare_room }
 
 type Count = Int where 1 <= it <= 9
@@ -93,4 +94,22 @@ test "counts give back the room of the parts that they've lost" (first_pick: u8,
   }
 
   expect_little_spare_room(edit counts.ends)
+}
+
+// A test measures CPU time in steps, whatever the machine. These searches take under 20 µs.
+test "a search takes little work, whatever the counts and the guess" (
+  stretches: [u16; 4],
+  guess_pick: u16,
+  changed_pick: u16,
+) {
+  model = List.filled_by(4000, part => 1 + Int(stretches[part / 1000]))
+  var counts = counts_of(model, 0)
+  if each(true, false) { counts.add_lazily(Int(changed_pick) % 4000, 1) }
+
+  parts = List.filled_by(100, at => 40 * at)
+  found = tasks.isolated(limits: tasks.Limits { cpu: :total(50us) }, () => {
+    parts.map(part => counts.search_from(Int(guess_pick) % 4000, counts.start_of(part)))
+  })
+
+  expect found == parts.map(part => (part, 0))
 }

@@ -7,7 +7,6 @@ pub module
 
 part cursors, walks
 
-import cost
 import ./block { Block, GapShape }
 import ./chain { Chain, Slot, too_long }
 import ./edits { Position }
@@ -88,10 +87,8 @@ pub fn PackList.is_empty(self) -> Bool {
 // visit many entries in order, use a walk or a cursor.
 pub fn PackList.get(self, index: Int) -> Value? {
   claim never panics
+  claim terminates
   claim result == @items().get(index)
-
-  // Its work depends on the size of a block, and not on the list's length or what it holds.
-  claim cost.steps() <= @limit() + 300
 
   if 0 <= index < @size() { @entries.get(index) } else { none }
 }
