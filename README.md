@@ -131,6 +131,6 @@ The proofs go down to the code that runs, so they cover the marks, the running c
 - That finding an index takes little work, however unevenly a list's blocks are filled.
 - That a splice hands over whole blocks without copying them, and how a value prints.
 - That marks are spread evenly when they're set, and that groups of blocks are split and joined, which only affects speed.
-- That the compiler refuses a use of a list while its cursor is out, and that your release doesn't prove this package again, in test/as_a_user.sh.
+- That the compiler refuses a use of a list while its cursor is out, and that your release doesn't prove this package again, in slow/as_a_user.sh, which the gate doesn't run.
 
 The tests also check the proved rules against a plain List. Generated edits with tiny blocks check the values, the walks, the limit and the joins after each step. test/large_lists.stet checks the entries and the blocks' sizes on a million short lists, on queues, and on long lists of up to two million entries. test/optimized.sh runs that and test/memory.stet on an optimized build.
