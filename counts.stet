@@ -103,24 +103,24 @@ internal inline fn Counts.search_from(self, guess: Int, index: Int) -> (Int, Int
   (part, index - @start_of(part))
 }
 
-// Returns the part that holds an index, by settling one bit of its number at a time.
+// Returns the part that holds an index, by halving the range that it's in.
 fn Counts.bisect(self, index: Int) -> Int {
   proved require @ends.size > 0, index >= 0
   claim never panics
   claim 0 <= result < @ends.size and @start_of(result) <= index
   claim result + 1 == @ends.size or index < @start_of(result + 1)
 
-  var part = 0
-  for bit in reverse 0..@ends.size.bit_width() {
-    // The index is in one of the 2^bit parts that start with this one.
-    invariant 0 <= part < @ends.size and @start_of(part) <= index
-    invariant part + (1 << bit) >= @ends.size or index < @start_of(part + (1 << bit))
+  var first = 0, end = @ends.size
+  while end - first > 1 {
+    // The index is in one of the parts from `first` up to `end`.
+    invariant 0 <= first < end <= @ends.size and @start_of(first) <= index
+    invariant end == @ends.size or index < @start_of(end)
 
-    next = part + (1 << bit)
-    if next < @ends.size and @start_of(next) <= index { part = next }
+    middle = (first + end) / 2
+    if @start_of(middle) <= index { first = middle } else { end = middle }
   }
 
-  part
+  first
 }
 
 internal inline fn Counts.add_to_first(edit self, added: Int) {
