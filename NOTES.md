@@ -1,9 +1,7 @@
 # Notes
 
 ## Open questions
-- Should the text "42" and the integer 42 stay different things? The spec stores such text as an integer, and speaks of printing it to get the text back. So here they are one entry, which reads back as `:int(42)`.
-- How sparse is "sparse"? Here, two neighboring blocks are joined once together they would fill at most three quarters of a block. Joining whenever they fit would let one entry that comes and goes split and join the same block forever.
-- Do edits have to stay quick in a list of millions of blocks? The spec only asks that of indexing. Here they slow down in proportion to the blocks, as README.md measures. A tree of groups would avoid that, at the cost of a deeper search in every long list and new proofs of the chain.
+- Whose rounding may a tight buffer keep? Stet's allocator has other sizes in a program that uses tasks, and a package can't ask which. Here, compacting leaves a buffer alone if it's within the sizes of a program without tasks, as `PackList.of`'s are up to 2,048 bytes. So with tasks, a buffer of 257 to 2,048 bytes may take up to half as much again as it has to. Cutting every buffer to its exact size would avoid that, but would copy lists that are already tight.
 
 ## Rules that must always hold
 1. My list holds what I put in it, in order: no edit, split or join loses, repeats or moves an entry, and index `i` is the `i`th entry of a walk.
@@ -12,8 +10,14 @@
 4. Editing one entry never changes the bytes of another.
 5. No block is larger than the limit, unless it holds just one entry.
 6. A list that I've thinned out gives its memory back: no block is empty, sparse neighbors are joined, and what it holds is in proportion to what's left, however large it once was.
+7. Whatever I save loads back with the same entries and the same limit.
+8. Any bytes at all are either refused, or give a list that keeps every rule and saves as exactly the bytes it was loaded from.
+9. Compacting never changes what my list holds.
 
 ## Other rules
+- The text "42" and the integer 42 are one entry, which reads back as `:int(42)`.
+- Two neighboring blocks are sparse once together they would fill at most three quarters of a block.
+- Edits may slow down in a list of millions of blocks. Indexing, saving, loading and compacting mustn't take much longer for each entry there.
 - A string is any bytes, and needn't be UTF-8.
 - An integer has 64 bits. Digits for a number outside that range stay a string.
 - The block limit counts entries' headers and trailers, but not the block's own 32 bytes, or about 72 in a chain.
