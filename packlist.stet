@@ -5,14 +5,15 @@
 
 pub module
 
-part cursors, walks
+part cursors, saving, walks
 
 import ./block { Block, GapShape }
 import ./chain { Chain, Slot, too_long }
 import ./edits { Position }
 import ./entry
+import ./frame
 import ./run
-import ./storage { Storage }
+import ./storage { Storage, too_large }
 import ./value
 
 pub type Value = value.Value

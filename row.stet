@@ -12,6 +12,15 @@ pub spec fn items_in(row: [Block]) -> [Value] {
   row.flat_map(each => each.items())
 }
 
+pub spec fn bytes_in(row: [Block]) -> [u8] {
+  opaque
+
+  claim if row.size == 0 { result == [] }
+  claim if row.size == 1 { result == row[0].bytes() }
+
+  row.flat_map(each => each.bytes())
+}
+
 pub spec fn total(row: [Block]) -> Int {
   opaque
 

@@ -24,6 +24,9 @@ pub spec fn Storage.row(self) -> [Block] {
 
 pub spec fn Storage.items(self) -> [Value] { row.items_in(@row()) }
 
+// All the entries' bytes, end to end.
+pub spec fn Storage.bytes(self) -> [u8] { row.bytes_in(@row()) }
+
 pub spec fn Storage.is_sound(self) -> Bool {
   claim if result { @count() == @items().size == row.total(@row()) }
 
@@ -193,6 +196,40 @@ internal fn Storage.get(self, index: Int) -> Value {
       proof reads_entry(self, slot, in_block)
       entry.read(found.block.buffer, found.block.start + found.offset_of(in_block)).0
     }
+  }
+}
+
+// The number of bytes that all the entries take.
+internal fn Storage.byte_count(self) -> Size {
+  proved require @is_sound()
+  claim never panics except [too_large]
+  claim result == @bytes().size
+
+  var total = 0, slot = Slot {}
+  loop {
+    total += @block(slot).size()
+    if total > Size.largest() { too_large(total) }
+    slot = @after(slot) else return total
+  }
+}
+
+// As with `too_long`, no machine has the memory for this.
+internal fn too_large(size: Int) -> never {
+  proved require size > 1 << 56
+
+  panic("a list can't take {size} bytes, which is more than 2^56")
+}
+
+// Adds all the entries' bytes to the end of `out`.
+internal fn Storage.copy_bytes(self, edit out: List<u8>) {
+  proved require @is_sound()
+  claim never panics
+  claim out == old out + @bytes()
+
+  var slot = Slot {}
+  loop {
+    out.extend(@block(slot).bytes())
+    slot = @after(slot) else return
   }
 }
 
