@@ -44,6 +44,11 @@ pub spec fn Block.holds(self, items: [Value]) -> Bool { @is_sound() and @items()
 
 pub spec fn Block.is_lean(self) -> Bool { room.is_lean(@buffer.size, @size()) }
 
+// Whether the first entry of `next` would take this block over its limit.
+pub spec fn Block.is_too_full_for(self, next: Block) -> Bool {
+  next.items().size > 0 and @size() + entry.size_of(next.items()[0]) > @limit
+}
+
 // Whether the entry at `index` starts at `offset`, or both are the block's end.
 pub spec fn Block.is_at(self, index: Int, offset: Int) -> Bool {
   claim if result and @is_sound() { run.index_at(@items(), offset) == index } by {
@@ -101,6 +106,16 @@ internal fn Block.new(limit: Limit) -> Block {
   Block { buffer: [], start: 0, spare: 0, count: 0, limit }
 }
 
+// Returns a block with a copy of `count` entries, and no free bytes.
+fn Block.exact(bytes: [u8], count: u16, limit: Limit) -> Block {
+  proved require bytes.size <= limit or count == 1
+  claim never panics
+  claim result.bytes() == bytes, result.buffer.size == bytes.size
+  claim result.count == count, result.limit == limit
+
+  Block { buffer: copy bytes, start: 0, spare: 0, count, limit }
+}
+
 // Where the last entry ends in the buffer.
 internal inline fn Block.end(self) -> Size { @buffer.size - @spare }
 
@@ -108,6 +123,17 @@ internal inline fn Block.end(self) -> Size { @buffer.size - @spare }
 internal inline fn Block.size(self) -> Size { @end() - @start }
 
 internal inline fn Block.bytes(self) -> [u8] { @buffer[@start..@end()] }
+
+internal fn Block.first_size(self) -> Size {
+  proved require @is_sound(), @count > 0
+  claim never panics
+  claim result == entry.size_of(@items()[0])
+
+  entry.size_after(@buffer, @start)
+}
+
+// Whether the buffer keeps no room for growing.
+internal fn Block.is_trim(self) -> Bool { room.is_trim(@buffer.size, @size()) }
 
 // Starts to fetch a short block's bytes all at once, where a walk would wait for each line in turn.
 internal inline fn Block.prefetch(self) {
@@ -536,6 +562,58 @@ internal fn Block.make_snug(edit self) {
   claim @bytes() == old @bytes()
 
   if room.snug(@size(), @limit) < @buffer.size { self = block_of_bytes(@bytes(), @count, @limit) }
+}
+
+// Gives back all the room that it can. The new buffer has exactly the entries' size, since a
+// program that uses tasks has an allocator that rounds differently.
+internal fn Block.trim(edit self) {
+  proved require @is_sound()
+  claim never panics
+  claim @holds(old @items()), @bytes() == old @bytes(), @is_trim()
+  claim if old @is_trim() { identical(self, old self) }
+
+  if not @is_trim() { self = Block.exact(@bytes(), @count, @limit) }
+}
+
+// Takes as many of the first entries of `next` as fit.
+internal fn Block.fill_from(edit self, edit next: Block) {
+  proved require @is_sound(), next.is_sound()
+  claim never panics
+  claim @is_sound(), next.is_sound(), next.limit == old next.limit
+  claim @items() + next.items() == old @items() + old next.items(), @count >= old @count
+  claim next.count == 0 or @is_too_full_for(next)
+
+  free = @limit - @size()
+  if next.size() <= free {
+    @append(next.take_all())
+    return
+  }
+
+  (count, size) = entries_within(next.bytes(), free)
+  if count == 0 { return }
+  rest = next.split_off(count, size)
+  @append(replace(edit next, rest))
+}
+
+// Returns how many of the first entries of a run fit in `free` bytes, and the bytes that they take.
+fn entries_within(bytes: [u8], free: Int) -> (Size, Size) {
+  spec items = run.values_in(bytes)
+
+  proved require run.holds(bytes, items)
+  claim never panics
+  claim result.0 <= items.size and result.1 == run.offset(items, result.0)
+  claim result.1 <= max(free, 0)
+  claim result.0 == items.size or result.1 + entry.size_of(items[result.0]) > free
+
+  var count = 0, size = 0
+  while size < bytes.size {
+    end = size + entry.size_after(bytes, size)
+    if end > free { break }
+    count += 1
+    size = end
+  }
+
+  (count, size)
 }
 
 // Moves all the entries to a new block.

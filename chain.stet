@@ -409,6 +409,36 @@ internal fn Chain.splice(edit self, index: Int, count: Int, take added: Chain) -
   removed
 }
 
+// Frees the spare room in the lists of blocks and of counts.
+internal fn Chain.trim_lists(edit self) {
+  claim never panics
+  claim identical(self, old self)
+
+  for edit group in @groups {
+    group.blocks.shrink_to_fit()
+    group.counts.shrink_to_fit()
+  }
+
+  @groups.shrink_to_fit()
+  @counts.shrink_to_fit()
+}
+
+// Returns the blocks in order. They stay in groups, so that a caller can free those as it goes.
+internal fn Chain.into_groups(take self) -> List<List<Block>> {
+  claim never panics
+  claim identical(result.flatten(), @row())
+
+  var groups = List<List<Block>>()
+  for group in take @groups {
+    var blocks = List<Block>()
+    blocks.reserve_exact(group.blocks.size)
+    for each in take group.blocks { blocks.push(each.into_block()) }
+    groups.push(blocks)
+  }
+
+  groups
+}
+
 // Makes the entry at `index` the first of a group, and returns that group.
 fn Chain.start_group_at(edit self, index: Int) -> Size {
   spec rank = row.rank_at(old @row(), index)

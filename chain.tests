@@ -1,3 +1,4 @@
+import sim
 import ./samples { expect_little_spare_room }
 
 // Each block is filled with its own label, so that a block in the wrong place shows.
@@ -140,4 +141,20 @@ test "a chain gives back the room of the blocks that it has lost" {
   }
 
   expect_little_spare_in(edit chain)
+}
+
+// A List with no spare room has to allocate for one more item.
+test "trimming leaves no spare room in a chain's lists" {
+  var chain = Chain.new(64, each(2, 32, 128))
+  model = List.filled_by(200, label => labeled_block(label, 1))
+  for at, each in model { chain.insert_block(at, each) }
+  chain.trim_lists()
+  expect_matches(chain, model)
+  for edit group in chain.groups {
+    expect sim.bytes_allocated(() => group.blocks.reserve_exact(1)) > 0
+    expect sim.bytes_allocated(() => group.counts.insert(0, 0)) > 0
+  }
+
+  expect sim.bytes_allocated(() => chain.groups.reserve_exact(1)) > 0
+  expect sim.bytes_allocated(() => chain.counts.insert(0, 0)) > 0
 }

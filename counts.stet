@@ -196,6 +196,13 @@ internal fn Counts.remove(edit self, part: Int) {
   room.give_back(edit @ends, @ends.size + 1)
 }
 
+internal fn Counts.shrink_to_fit(edit self) {
+  claim never panics
+  claim identical(self, old self)
+
+  @ends.shrink_to_fit()
+}
+
 // Puts the parts of `added` in place of those from `first` up to `end`, and returns the old ones.
 internal fn Counts.splice(edit self, first: Int, end: Int, take added: Counts) -> Counts {
   proved require 0 <= first <= end <= @plain().size

@@ -12,8 +12,10 @@ import ./chain { Chain, Slot, too_long }
 import ./edits { Position }
 import ./entry
 import ./frame
+import ./row
 import ./run
 import ./storage { Storage, too_large }
+import ./tight
 import ./value
 
 pub type Value = value.Value
@@ -39,6 +41,9 @@ pub type PackList {
 pub spec fn PackList.items(self) -> [Value] { @entries.items() }
 
 pub spec fn PackList.limit(self) -> Int { @entries.block_limit() }
+
+// From the front, each block has as many entries as fit, and no buffer keeps room for growing.
+pub spec fn PackList.is_tight(self) -> Bool { row.is_tight(@entries.row()) }
 
 // Returns an empty list, which allocates nothing.
 pub fn PackList.new(block_limit: BlockLimit = default_block_limit) -> PackList {
@@ -198,6 +203,17 @@ pub fn PackList.take_all(edit self) -> PackList {
   claim result.limit() == old @limit(), @limit() == old @limit()
 
   PackList { entries: @entries.take_all() }
+}
+
+// Gives back the room that edits have left, by making the list tight. It works on a few blocks at a
+// time, and copies no entries if the list is tight already.
+pub fn PackList.compact(edit self) {
+  claim never panics
+  claim terminates
+  claim @items() == old @items(), @limit() == old @limit(), @is_tight()
+  claim if (old self).is_tight() { identical(self, old self) }
+
+  tight.compact(edit @entries)
 }
 
 pub data BlockUsage { entries: Int, bytes: Int }

@@ -1,6 +1,7 @@
 import random
 import sim
 import tasks
+import ./room
 import ./samples { Sample, expect_sound_blocks }
 
 // What a text should read back as, from the spec alone.
@@ -26,6 +27,31 @@ pub fn expect_matches(list: PackList, model: [Text], limit: BlockLimit = default
   expect_sound_blocks(usage.map(each => (each.entries, each.bytes)), limit)
   expect list.entries.block_limit() == limit
   expect (list.entries is :many(_)) == (usage.size > 1)
+}
+
+// Checks that from the front each block has as many entries as fit, and no room for growing.
+pub fn expect_tight(list: PackList, limit: BlockLimit = default_block_limit) {
+  var expected = List<BlockUsage>()
+  for item in list.forward() {
+    size = entry.size_of(item)
+    if expected.is_empty() or expected[expected.size - 1].bytes + size > limit {
+      expected.push(BlockUsage { entries: 0, bytes: 0 })
+    }
+
+    edit last = expected[expected.size - 1]
+    last.entries += 1
+    last.bytes += size
+  }
+
+  expect list.blocks() == expected
+
+  var next: Slot? = Slot {}
+  while next is some(slot) {
+    found = list.entries.block(slot)
+    size = found.size()
+    expect found.buffer.size <= if size <= 2048 { room.snug(size, limit) } else { size + 15 }
+    next = list.entries.after(slot)
+  }
 }
 
 test "a list holds strings and integers in order" {
@@ -188,6 +214,7 @@ type Step =
   | remove(u8)
   | pop_front
   | pop_back
+  | compact
 
 test "edits by index agree with a plain list" (steps: List<Step>) {
   limit: BlockLimit = each(1, 8, 24, 200)
@@ -221,6 +248,10 @@ test "edits by index agree with a plain list" (steps: List<Step>) {
         index = if step is :pop_front { 0 } else { model.size - 1 }
         model.remove(index)
         list.remove(index)
+      }
+      :compact => {
+        list.compact()
+        expect_tight(list, limit)
       }
     }
 

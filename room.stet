@@ -44,6 +44,19 @@ internal fn ample(size: Size, limit: u16) -> Size {
   rounded(size, limit, ample_by_granules)
 }
 
+// Whether a buffer has no more room than the allocator would give its entries anyway. Past the
+// listed sizes, that's less than `snug` gives.
+internal fn is_trim(room: Size, size: Size) -> Bool {
+  claim never panics
+  claim if room == size { result }
+  claim if result {
+    room < size + 16 or room <= 2048 and 2 * room < 3 * size + 16
+  }
+
+  granules = size.ceil_div(granule)
+  room <= if size <= largest_listed { Int(snug_by_granules[granules]) } else { granules * granule }
+}
+
 // Whether entries that have shrunk to `size` should move to a smaller buffer. Waiting until two
 // thirds are free keeps a size that goes up and down from reallocating.
 internal inline fn is_wasteful(room: Size, size: Size, limit: u16) -> Bool {

@@ -65,6 +65,12 @@ pub spec fn is_dense(row: [Block]) -> Bool {
   every rank in 1..row.size { not is_sparse(row, rank) }
 }
 
+// No block keeps room for growing, or could take the first entry of the next.
+pub spec fn is_tight(row: [Block]) -> Bool {
+  (every each in row { each.is_trim() })
+    and every rank in 1..row.size { row[rank - 1].is_too_full_for(row[rank]) }
+}
+
 // Each sparse pair of blocks has one of the entries at these indexes.
 pub spec fn is_dense_except(row: [Block], indexes: [Int]) -> Bool {
   every rank in 1..row.size {

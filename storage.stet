@@ -522,7 +522,7 @@ inline fn Storage.edit_chain(edit self, change: fn(edit Chain)) {
   }
 }
 
-fn Storage.into_chain(take self) -> Chain {
+internal fn Storage.into_chain(take self) -> Chain {
   proved require if self is :one(only) { only.is_sound() }
   claim never panics
   claim if self is :many(blocks) { identical(result, blocks.value) }
