@@ -106,6 +106,19 @@ internal fn Block.new(limit: Limit) -> Block {
   Block { buffer: [], start: 0, spare: 0, count: 0, limit }
 }
 
+// Returns a block with as many of the first entries of a run as fit, or else with just the first.
+internal fn Block.from_front(bytes: [u8], limit: Limit) -> Block {
+  spec items = run.values_in(bytes)
+
+  proved require run.holds(bytes, items), bytes.size > 0
+  claim never panics
+  claim 0 < result.count <= items.size and result.holds(items[..result.count])
+  claim result.size() == run.offset(items, result.count), result.limit == limit
+
+  (count, size) = entries_within(bytes, max(Int(limit), entry.size_after(bytes, 0)))
+  Block.exact(bytes[..size], u16(count), limit)
+}
+
 // Returns a block with a copy of `count` entries, and no free bytes.
 fn Block.exact(bytes: [u8], count: u16, limit: Limit) -> Block {
   proved require bytes.size <= limit or count == 1

@@ -11,8 +11,9 @@
 // The size is that of the whole entry, in one byte. A width is the fewest bytes, from 1 to 8, that
 // hold the integer or the length, lowest byte first.
 //
-// The readers are only given bytes that `write` made, since no call of the package takes a buffer.
-// They would panic on an entry that ran past its block, so each caller proves that it has none.
+// The readers are only given bytes that `write` made, or that `checked_size` has found to be the
+// same. They would panic on an entry that ran past its block, so each caller proves that it has
+// none.
 
 import ./value { Value }
 
@@ -224,6 +225,53 @@ internal inline fn size_before(bytes: [u8], end: Int) -> Size {
   long_string_size(load_length(bytes, end - 1 - width, width), width)
 }
 
+// Returns the size of the entry that any bytes start with, or none unless it's all there and is
+// byte for byte what a list would hold for its value.
+internal inline fn checked_size(bytes: [u8]) -> Size? {
+  claim never panics
+  claim if result is some(size) {
+    can_read_after(bytes, 0)
+      and starts_with_entry(bytes, read(bytes, 0).0)
+      and size == size_of(read(bytes, 0).0)
+  }
+
+  claim every item: Value {
+    if starts_with_entry(bytes, item) { result == size_of(item) }
+  }
+
+  if not is_safe_to_read(bytes) { return none }
+  (item, size) = read(bytes, 0)
+
+  // Any other form of a value is longer than the right one.
+  if size > bytes.size or size != size_of(item) or not has_right_trailer(bytes[..size]) {
+    return none
+  }
+
+  if item is :string(_) and item.stored() is :int(_) { none } else { size }
+}
+
+inline fn is_safe_to_read(bytes: [u8]) -> Bool {
+  claim never panics
+  claim result == can_read_after(bytes, 0)
+
+  header = Int(bytes.first() else return false)
+  if header < long_string {
+    return header >= wide_integer or header - short_string < bytes.size
+  }
+
+  width = header - long_string + 1
+  unused_bits = 64 - 8 * width
+  length = (bytes[1..].load_le64_padded() <<% unused_bits) >> unused_bits
+  width < bytes.size and length < u64(bytes.size - width)
+}
+
+inline fn has_right_trailer(bytes: [u8]) -> Bool {
+  last = bytes.size - 1
+  if bytes[0] < long_string { return bytes[last] == bytes.size }
+  width = Int(bytes[0]) - long_string + 1
+  bytes[last] == bytes[0] and bytes[last - width..last] == bytes[1..1 + width]
+}
+
 inline fn part_of(bytes: [u8], at: Int, size: Size) -> [u8] {
   bytes.slice(at, at + size) else panic("an entry runs past its block")
 }
@@ -310,6 +358,11 @@ pub spec fn is_entry(bytes: [u8], item: Value) -> Bool {
         and bytes[last] == 0xf7 + width
     }
   }
+}
+
+// Whether some bytes start with the entry that a list would hold for this value.
+pub spec fn starts_with_entry(bytes: [u8], item: Value) -> Bool {
+  size_of(item) <= bytes.size and is_entry(bytes[..size_of(item)], item) and item.is_stored()
 }
 
 // Whether the header at `start` sends a reader only to bytes that are there.

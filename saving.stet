@@ -2,6 +2,8 @@
 
 part of packlist
 
+pub type LoadError = frame.LoadError
+
 // The bytes that the list saves as.
 pub spec fn PackList.saved(self) -> [u8] { frame.around(@limit(), @entries.bytes()) }
 
@@ -16,4 +18,29 @@ pub fn PackList.save(self, edit out: List<u8>) {
   frame.begin(edit out, @entries.block_limit(), @entries.byte_count())
   @entries.copy_bytes(edit out)
   frame.finish(edit out, start)
+}
+
+// Reads the saved list that `bytes` start with, and returns it with the number of bytes that it
+// took. The list is tight. The bytes may be hostile, and nothing is allocated if they're refused.
+pub fn PackList.load(bytes: [u8]) -> (PackList, Size) fails LoadError {
+  claim never panics
+  claim terminates
+  claim if succeeds {
+    result.1 <= bytes.size and result.0.saved() == bytes[..result.1] and result.0.is_tight()
+  }
+
+  found = frame.read(bytes)
+  entries = bytes[found.start..found.end]
+  good = good_size(entries)
+  if good < entries.size { fail :bad_entry(found.start + good) }
+  (PackList { entries: tight.of_bytes(entries, found.limit) }, found.size)
+}
+
+// Returns the number of bytes before the first bad entry, or all of them if there's none.
+fn good_size(bytes: [u8]) -> Size {
+  claim never panics
+
+  var size = 0
+  while entry.checked_size(bytes[size..]) is some(more) { size += more }
+  size
 }

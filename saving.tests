@@ -1,6 +1,7 @@
 import codec
 import crc
 import sim
+import tasks
 import ./samples { Sample }
 
 fn hex(text: Str) -> List<u8> {
@@ -70,9 +71,10 @@ test "saving adds to the earlier bytes, which aren't in its checksum" {
   expect bytes == hex(saved_order) + hex(saved_empty)
 }
 
-test "a list saves as the plain writer says, however it was built" (
+test "a list saves as the plain writer says, however it was built, and loads back" (
   inserts: List<(u8, Sample)>,
   earlier: List<u8>,
+  later: List<u8>,
 ) {
   limit: BlockLimit = each(1, 8, 200, 65_535)
   var list = PackList.new(limit), model = List<Text>()
@@ -85,6 +87,11 @@ test "a list saves as the plain writer says, however it was built" (
   var bytes = copy earlier
   list.save(edit bytes)
   expect bytes == earlier + plain_frame(limit, model.flat_map(text => plain_entry(text)))
+
+  (loaded, size) = PackList.load(concat([bytes[earlier.size..], later]))
+  expect size == bytes.size - earlier.size
+  expect_matches(loaded, model, limit)
+  expect_tight(loaded, limit)
 }
 
 test "saving many lists doesn't copy the snapshot for each" {
@@ -102,4 +109,152 @@ test "saving allocates nothing if the bytes have room" {
   var bytes = List<u8>()
   bytes.reserve_exact(23)
   expect sim.bytes_allocated(() => list.save(edit bytes)) == 0
+}
+
+test "lists load one after another from a snapshot" {
+  bytes = hex("{saved_order} {saved_empty} ff")
+  (first, first_size) = PackList.load(bytes)
+  expect first_size == 23
+  expect_matches(first, ["tea", "12", "007", "-3"])
+
+  (second, second_size) = PackList.load(bytes[23..])
+  expect second_size == 8 and second.blocks().is_empty()
+  expect_tight(second)
+  expect PackList.load(bytes[31..]) fails :unknown_version
+}
+
+test "a loaded list is tight, and can be edited" {
+  texts: List<Text> = ["1", "2", "3", "4", "5", "abcdefghij", "6"]
+  var from_back = PackList.new(8), from_front = PackList.new(8)
+  for text in texts { from_back.push_back(:string(text)) }
+  for text in reverse texts { from_front.push_front(:string(text)) }
+  expect bytes_of(from_back) == bytes_of(from_front) and bytes_of(from_back).size == 32
+
+  var list = PackList.load(bytes_of(from_front)).0
+  expect list.blocks().map(each => (each.entries, each.bytes)) == [(4, 8), (1, 2), (1, 12), (1, 2)]
+  list.remove(5)
+  expect_matches(list, ["1", "2", "3", "4", "5", "6"], 8)
+}
+
+test "a list loads back on both sides of each change in the size of a length" {
+  text = "x".repeat(each(111, 112, 123, 124, 255, 256, 16_377, 16_378, 65_535, 65_536, 2_097_144))
+  bytes = plain_frame(2048, plain_entry(text))
+  (list, size) = PackList.load(bytes)
+  expect list.forward().list() == [Value.string(text)] and size == bytes.size
+  expect bytes_of(list) == bytes
+}
+
+test "any part of a saved list is cut short" {
+  bytes = each(hex(saved_order), plain_frame(256, plain_entry("x".repeat(200))))
+  for size in 0..bytes.size { expect PackList.load(bytes[..size]) fails :cut_short }
+}
+
+test "a version or a header is refused as soon as it's seen to be bad" {
+  expect PackList.load(hex("00")) fails :unknown_version
+  expect PackList.load(hex("02 00 00")) fails :unknown_version
+  expect PackList.load(hex("01 00 00")) fails :bad_header
+  expect PackList.load(hex("01 00 08 80 00")) fails :bad_header
+
+  eight = "01 00 08" + " ff".repeat(8)
+  expect PackList.load(hex("{eight} ff")) fails :bad_header
+  expect PackList.load(hex("{eight} ff 01")) fails :bad_header
+  expect PackList.load(hex("{eight} 00")) fails :bad_header
+  expect PackList.load(hex("{eight} 7f")) fails :cut_short
+  expect PackList.load(hex(eight)) fails :cut_short
+}
+
+test "a changed byte is a bad checksum, even if it also spoils an entry" {
+  expect PackList.load(hex(saved_order.replace("74", "73"))) fails :bad_checksum
+
+  var bytes = hex(saved_order)
+  bytes[each(4..23)] ^= 0x10
+  expect PackList.load(bytes) fails :bad_checksum
+}
+
+test "an entry that no list would hold is refused, with its offset" {
+  bytes = each(
+    "01 00 08 06 07 02 82 31 32 04 60 2f 5c 53",     // "12" kept as a string
+    "01 00 08 05 07 02 f0 05 03 8d 1d c3 db",        // 5 in a wider form than it needs
+    "01 00 08 07 07 02 83 74 65 61 04 15 30 f7 b4",  // a trailer that disagrees with its header
+    "01 00 08 07 07 02 f8 01 61 01 f8 29 cc eb b0",  // "a" in the form for long strings
+    "01 00 08 05 07 02 85 74 65 ec 3b 0c 1b",        // a string that runs into the checksum
+  )
+
+  expect PackList.load(hex(bytes)) fails :bad_entry(6)
+}
+
+test "a bad entry of the longer forms is refused, after a longer header" {
+  text = "78".repeat(200)
+  bad = each(
+    "f1 ff ff 04",
+    "f7 00",
+    "f8 c8 {text} c7 f8",
+    "f8 c8 {text} c8 f9",
+    "f9 c8 00 {text} c8 00 f9",
+    "f8 c8 {text} c8",
+    "ff",
+    "ff ff ff ff ff ff ff ff ff",
+    "ff ff ff ff ff ff ff ff 7f",
+  )
+
+  bytes = plain_frame(8, hex("f8 c8 {text} c8 f8 {bad}"))
+  expect PackList.load(bytes) fails :bad_entry(209)
+}
+
+// Returns the text of the entry that some bytes start with, by trying each that it could be.
+fn plain_first(bytes: [u8]) -> List<u8>? {
+  header = Int(try bytes.first())
+  var texts: List<List<u8>> = [copy "{header}".bytes], number = 0
+  if bytes.slice(1, 1 + header - 0x80) is some(text) { texts.push(text) }
+  for width in 1..min(9, bytes.size) {
+    number |= Int(bytes[width]) <<% (8 * width - 8)
+    texts.push(copy "{(number <<% (64 - 8 * width)) >> (64 - 8 * width)}".bytes)
+    if bytes[1 + width..].slice(0, number) is some(text) { texts.push(text) }
+  }
+
+  texts.first_where(text => bytes.starts_with(plain_entry(text)))
+}
+
+test "damaged entries with a right checksum are judged as the plain writer says" (
+  samples: List<Sample>,
+  changes: [(u16, u8); 2],
+  lost: u8,
+) {
+  var entries = List.filled_by(samples.size, at => plain_entry(samples[at].text(at))).flatten()
+  for (pick, byte) in changes {
+    if entries.size > 0 { entries[Int(pick) % entries.size] = byte }
+  }
+
+  if each(true, false) { entries.truncate(max(0, entries.size - lost)) }
+
+  var good = 0
+  while plain_first(entries[good..]) is some(text) { good += plain_entry(text).size }
+
+  bytes = plain_frame(24, entries)
+  if good == entries.size {
+    expect bytes_of(PackList.load(bytes).0) == bytes
+  } else {
+    expect refusal(bytes) == :bad_entry(bytes.size - 4 - entries.size + good)
+  }
+}
+
+fn refusal(bytes: [u8]) -> LoadError? {
+  _ = PackList.load(bytes) catch reason { return reason }
+  none
+}
+
+test "refusing bytes allocates nothing" {
+  bytes = each(hex("01 00 08 ff ff ff ff 7f"), plain_frame(8, hex("01 02".repeat(1000) + "01")))
+  expect refusal(bytes) is not none
+  expect sim.bytes_allocated(() => { _ = refusal(bytes) }) == 0
+}
+
+// A test measures CPU time in steps, whatever the machine.
+test "loading spends no time on what follows the list, or on a length that isn't there" {
+  bytes = hex(each(saved_order, "01 00 08 ff ff ff ff 7f")) + List.filled(10_000_000, u8(0x80))
+  tasks.isolated(limits: tasks.Limits { cpu: :total(20us) }, () => { _ = refusal(bytes) })
+}
+
+test "a refusal says why" {
+  expect "{LoadError.bad_entry(6)}" == "the saved list has a bad entry at offset 6"
 }

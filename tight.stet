@@ -5,8 +5,27 @@ import ./block { Block, Limit }
 import ./chain { Chain, Slot, too_long }
 import ./edits
 import ./row
+import ./run
 import ./storage { Storage }
 import ./value { Value }
+
+// Returns a list with a copy of a run of entries.
+internal fn of_bytes(bytes: [u8], limit: Limit) -> Storage {
+  spec items = run.values_in(bytes)
+
+  proved require run.holds(bytes, items)
+  claim never panics
+  claim result.holds(items, limit), row.is_tight(result.row())
+
+  var packer = Packer.new(limit), done = 0
+  while done < bytes.size {
+    next = Block.from_front(bytes[done..], limit)
+    done += next.size()
+    packer.add(next)
+  }
+
+  packer.finish()
+}
 
 internal fn compact(edit entries: Storage) {
   proved require entries.is_sound()
