@@ -10,6 +10,9 @@ const short_lists = 2_000_000
 const long_size = 10_000_000
 const million = 1_000_000
 
+// What's done with the lists once they've been edited all over.
+type Ending = thin | snapshot
+
 fn forward_weight(list: PackList) -> Int {
   var total = 0
   for item in list.forward() { total += weight(item) }
@@ -63,7 +66,38 @@ fn any_searches(order: [u32], values: Traffic, edit rng: random.Rng) -> List<(u3
   })
 }
 
-fn run_short_lists(values: Traffic) {
+// Compacts the lists and saves them, and then drops them all and loads them back.
+fn snapshot(take lists: List<PackList>, operations: Int, edit meter: Meter) {
+  for name in ["compact", "compact again"] {
+    meter.time(name, operations, () => {
+      for edit list in lists { list.compact() }
+      lists.size
+    })
+  }
+
+  var bytes = List<u8>()
+  meter.time("save", operations, () => {
+    for list in lists { list.save(edit bytes) }
+    bytes.size
+  })
+
+  lists.clear()
+  meter.time("load", operations, () => {
+    var done = 0
+    while done < bytes.size {
+      (list, size) = PackList.load(bytes[done..]) catch reason { panic("{reason}") }
+      lists.push(list)
+      done += size
+    }
+
+    bytes = []
+    lists.size
+  })
+
+  meter.finish(lists.sum(fingerprint))
+}
+
+fn run_short_lists(values: Traffic, ending: Ending) {
   var rng = random.new(1), order = List<u32>()
   order.reserve_exact(17 * short_lists)
   for at in 0..short_lists { order.grow_by(1 + rng.below(32), u32(at)) }
@@ -103,6 +137,11 @@ fn run_short_lists(values: Traffic) {
     found
   })
 
+  if ending is :snapshot {
+    snapshot(lists, short_lists, edit meter)
+    return
+  }
+
   meter.time("thin to a quarter", order.size, () => {
     for edit list in lists { thin(edit list, 4, edit rng) }
     lists.size
@@ -111,7 +150,7 @@ fn run_short_lists(values: Traffic) {
   meter.finish(lists.sum(fingerprint))
 }
 
-fn run_long_list(values: Traffic) {
+fn run_long_list(values: Traffic, ending: Ending) {
   var meter = Meter.new(), rng = random.new(2), list = PackList.new()
   meter.time("push at both ends", long_size, () => {
     for turn in 0..long_size {
@@ -170,6 +209,11 @@ fn run_long_list(values: Traffic) {
     list.size()
   })
 
+  if ending is :snapshot {
+    snapshot([list], long_size, edit meter)
+    return
+  }
+
   meter.time("thin to half", long_size, () => {
     thin(edit list, 2, edit rng)
     list.size()
@@ -195,10 +239,12 @@ fn main() -> u8 {
   text = traffic.any_text(edit rng)
   values = Traffic.new(text, edit rng)
   match Env.args() {
-    ["short"] => run_short_lists(values)
-    ["long"] => run_long_list(values)
+    ["short"] => run_short_lists(values, :thin)
+    ["long"] => run_long_list(values, :thin)
+    ["short-snapshot"] => run_short_lists(values, :snapshot)
+    ["long-snapshot"] => run_long_list(values, :snapshot)
     else => {
-      Log.line("give one of: short, long")
+      Log.line("give one of: short, long, short-snapshot, long-snapshot")
       return 2
     }
   }
