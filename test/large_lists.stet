@@ -45,12 +45,52 @@ fn compare(list: PackList, model: [u32], limit: Int) {
   }
 }
 
+fn saved(list: PackList) -> List<u8> {
+  var bytes = List<u8>()
+  list.save(edit bytes)
+  bytes
+}
+
+// Compacts a list, which should then be just like one that's loaded from what it saved as before.
+fn compact_and_load(edit list: PackList, model: [u32], limit: Int) {
+  bytes = saved(list)
+  (loaded, size) = PackList.load(bytes)
+  list.compact()
+  compare(list, model, limit)
+  compare(loaded, model, limit)
+  check(size == bytes.size and saved(loaded) == bytes and saved(list) == bytes, "saved bytes")
+  check(loaded.blocks() == list.blocks(), "tight blocks")
+}
+
+fn every_second_of_a_million() {
+  var list = PackList.new()
+  for at in 0..1_000_000 { list.push_back(:int(at % 100)) }
+  list.with_cursor(0, (edit cursor) => {
+    while cursor.move_next() { cursor.remove() }
+  })
+
+  bytes = saved(list)
+  list.compact()
+  check(list.blocks().map(block => block.entries) == List.filled(488, 1024) + [288], "full blocks")
+  check(bytes.size == 1_000_010 and saved(list) == bytes, "bytes after compacting")
+}
+
 fn many_short_lists() {
   ids = List.filled_by(1_000_016, id => u32(id))
   lists = List.filled_by(1_000_000, at => PackList.of(ids[at..at + at % 16].map(value_of)))
+  var snapshot = List<u8>(), done = 0
   for at, list in lists {
     compare(list, ids[at..at + at % 16], packlist.default_block_limit)
+    list.save(edit snapshot)
   }
+
+  for at in 0..lists.size {
+    (list, size) = PackList.load(snapshot[done..])
+    compare(list, ids[at..at + at % 16], packlist.default_block_limit)
+    done += size
+  }
+
+  check(done == snapshot.size, "end of the snapshot")
 }
 
 fn one_long_list(size: Size, limit: BlockLimit) {
@@ -65,6 +105,14 @@ fn one_long_list(size: Size, limit: BlockLimit) {
     move_a_range(edit list, edit model, edit rng, limit)
     compare(list, model, limit)
   }
+
+  // A copy is compacted and edited, so that the thinning below still meets loose blocks.
+  var tight = copy list, tight_model = copy model, tight_rng = random.new(0)
+  compact_and_load(edit tight, tight_model, limit)
+  edit_at_random(edit tight, edit tight_model, edit tight_rng)
+  move_a_range(edit tight, edit tight_model, edit tight_rng, limit)
+  thin_out(edit tight, edit tight_model, edit tight_rng)
+  compact_and_load(edit tight, tight_model, limit)
 
   while model.size > 0 {
     thin_out(edit list, edit model, edit rng)
@@ -158,6 +206,7 @@ fn thin_out(edit list: PackList, edit model: List<u32>, edit rng: random.Rng) {
 
 fn main() {
   many_short_lists()
+  every_second_of_a_million()
   queues(100_000, 32, 4_000_000)
   queues(2, 1_000_000, 4_000_000)
   one_long_list(2_000_000, packlist.default_block_limit)

@@ -9,5 +9,8 @@ trap 'rm -rf "$work"' EXIT
 stet build test/large_lists.stet -o "$work/large_lists"
 "$work/large_lists"
 
+stet build test/compacting.stet -o "$work/compacting"
+"$work/compacting"
+
 stet build test/memory.stet -o "$work/memory"
 "$work/memory" optimized
