@@ -115,7 +115,10 @@ internal fn Block.from_front(bytes: [u8], limit: Limit) -> Block {
   claim 0 < result.count <= items.size and result.holds(items[..result.count])
   claim result.size() == run.offset(items, result.count), result.limit == limit
 
+  proof run.reads_entry(bytes, 0, bytes.size, items, 0)
   (count, size) = entries_within(bytes, max(Int(limit), entry.size_after(bytes, 0)))
+  proof run.holds_split(bytes, items, count)
+  proof run.values_are_held(bytes[..size], items[..count])
   Block.exact(bytes[..size], u16(count), limit)
 }
 
@@ -142,6 +145,7 @@ internal fn Block.first_size(self) -> Size {
   claim never panics
   claim result == entry.size_of(@items()[0])
 
+  proof reads_entry(self, 0)
   entry.size_after(@buffer, @start)
 }
 
@@ -620,6 +624,10 @@ fn entries_within(bytes: [u8], free: Int) -> (Size, Size) {
 
   var count = 0, size = 0
   while size < bytes.size {
+    invariant 0 <= count <= items.size and size == run.offset(items, count), size <= max(free, 0)
+    decreases items.size - count
+
+    proof run.reads_entry(bytes, 0, bytes.size, items, count)
     end = size + entry.size_after(bytes, size)
     if end > free { break }
     count += 1

@@ -426,17 +426,28 @@ internal fn Chain.trim_lists(edit self) {
 // Returns the blocks in order. They stay in groups, so that a caller can free those as it goes.
 internal fn Chain.into_groups(take self) -> List<List<Block>> {
   claim never panics
-  claim identical(result.flatten(), @row())
+  claim identical(row.ungrouped(result), @row())
 
+  spec all = @groups
   var groups = List<List<Block>>()
-  for group in take @groups {
-    var blocks = List<Block>()
-    blocks.reserve_exact(group.blocks.size)
-    for each in take group.blocks { blocks.push(each.into_block()) }
-    groups.push(blocks)
+  for at, group in take @groups {
+    invariant identical(row.ungrouped(groups), unmarked(flat(all[..at])))
+
+    proof joined_groups(all[..at], [all[at]])
+    groups.push(without_marks(take group.blocks))
   }
 
   groups
+}
+
+fn without_marks(take all: List<Marked>) -> List<Block> {
+  claim never panics
+  claim identical(result, unmarked(all))
+
+  var blocks = List<Block>()
+  blocks.reserve_exact(all.size)
+  for each in take all { blocks.push(each.into_block()) }
+  blocks
 }
 
 // Makes the entry at `index` the first of a group, and returns that group.

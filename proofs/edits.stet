@@ -115,7 +115,7 @@ proof fn popped_at_end(was: Chain, now: Chain, did_pop: Bool, side: Side) {
   if did_pop { edited(was, now, slot, at, at + 1, []) } else { edited(was, now, slot, 0, 0, []) }
 }
 
-proof fn added_block(was: Chain, now: Chain, rank: Int) {
+pub proof fn added_block(was: Chain, now: Chain, rank: Int) {
   require is_whole(was), 0 <= rank <= was.row().size, rank < now.row().size
   require identical(now.row(), was.row()[..rank] + [now.row()[rank]] + was.row()[rank..])
   require now.is_counted(), now.has_true_marks(), now.block_limit == was.block_limit
