@@ -421,6 +421,12 @@ proof fn word_holds_integer(word: u64, payload: u64, width: Int) {
   } by bits
 }
 
+pub proof fn same_bytes(first: [u8], second: [u8], item: Value) {
+  require is_entry(first, item), is_entry(second, item)
+
+  claim first == second
+}
+
 pub proof fn entry_is_readable(bytes: [u8], start: Size, end: Size, item: Value) {
   require start <= end <= bytes.size <= Size.max_items(), is_entry(bytes[start..end], item)
 

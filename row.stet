@@ -1,6 +1,7 @@
 // A list's blocks as one plain row, whatever groups they're in. This file is only for the proofs.
 
 import ./block { Block }
+import ./run
 import ./value { Value }
 
 pub spec fn items_in(row: [Block]) -> [Value] {
@@ -181,6 +182,26 @@ pub proof fn items_are_stored(row: [Block]) {
     prove every at in 0..row[0].items().size { row[0].items()[at].is_stored() } by {
       block.reads_entry(row[0], at)
     }
+  }
+}
+
+pub proof fn bytes_step(row: [Block], rank: Int) {
+  require 0 <= rank < row.size
+
+  claim bytes_in(row[..rank + 1]) == bytes_in(row[..rank]) + row[rank].bytes()
+}
+
+pub proof fn bytes_hold_items(row: [Block]) {
+  require every each in row { each.is_sound() }
+
+  claim run.holds(bytes_in(row), items_in(row))
+
+  if row.size > 0 {
+    (head, last) = (row[..row.size - 1], row[row.size - 1])
+    bytes_hold_items(head)
+    bytes_step(row, head.size)
+    around(row, head.size)
+    run.holds_join(bytes_in(head), items_in(head), last.bytes(), last.items())
   }
 }
 

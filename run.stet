@@ -174,6 +174,19 @@ pub proof fn values_are_held(bytes: [u8], items: [Value]) {
   }
 }
 
+// And values can be written in only one way.
+pub proof fn same_bytes(first: [u8], second: [u8], items: [Value]) {
+  require holds(first, items), holds(second, items)
+
+  claim first == second
+
+  if items.size > 0 {
+    size = entry.size_of(items[0])
+    entry.same_bytes(first[..size], second[..size], items[0])
+    same_bytes(first[size..], second[size..], items[1..])
+  }
+}
+
 // The readers find an entry and its size from either side, wherever its run lies in a buffer.
 pub proof fn reads_entry(buffer: [u8], start: Int, end: Int, items: [Value], index: Int) {
   require 0 <= start <= end <= buffer.size <= Size.max_items()

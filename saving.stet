@@ -44,3 +44,13 @@ fn good_size(bytes: [u8]) -> Size {
   while entry.checked_size(bytes[size..]) is some(more) { size += more }
   size
 }
+
+// Lists with the same limit and entries save the same bytes, however they were built.
+pub proof fn equal_lists_save_alike(first: PackList, second: PackList) {
+  require first.items() == second.items(), first.limit() == second.limit()
+
+  claim first.saved() == second.saved()
+
+  storage.has_bytes(first.entries, first.entries.bytes())
+  storage.has_bytes(second.entries, first.entries.bytes())
+}

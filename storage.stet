@@ -207,6 +207,10 @@ internal fn Storage.byte_count(self) -> Size {
 
   var total = 0, slot = Slot {}
   loop {
+    invariant @has(slot), total == row.bytes_in(@row()[..@rank(slot)]).size <= 1 << 56
+    decreases @row().size - @rank(slot)
+
+    proof row.bytes_step(@row(), @rank(slot))
     total += @block(slot).size()
     if total > Size.largest() { too_large(total) }
     slot = @after(slot) else return total
@@ -228,6 +232,10 @@ internal fn Storage.copy_bytes(self, edit out: List<u8>) {
 
   var slot = Slot {}
   loop {
+    invariant @has(slot), out == old out + row.bytes_in(@row()[..@rank(slot)])
+    decreases @row().size - @rank(slot)
+
+    proof row.bytes_step(@row(), @rank(slot))
     out.extend(@block(slot).bytes())
     slot = @after(slot) else return
   }

@@ -56,6 +56,16 @@ pub proof fn items_are_stored(entries: Storage) {
   row.items_are_stored(entries.row())
 }
 
+// A list's bytes depend only on its values, and not on how they're split into blocks.
+pub proof fn has_bytes(entries: Storage, bytes: [u8]) {
+  require entries.is_sound()
+
+  claim run.holds(bytes, entries.items()) == (bytes == entries.bytes())
+
+  row.bytes_hold_items(entries.row())
+  if run.holds(bytes, entries.items()) { run.same_bytes(bytes, entries.bytes(), entries.items()) }
+}
+
 spec fn is_same_around(was: Storage, now: Storage, slot: Slot) -> Bool {
   was.has(slot)
     and now.has(slot)
