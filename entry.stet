@@ -237,6 +237,8 @@ internal inline fn checked_size(bytes: [u8]) -> Size? {
 
   claim every item: Value {
     if starts_with_entry(bytes, item) { result == size_of(item) }
+  } by {
+    entry_is_readable(bytes, 0, size_of(item), item)
   }
 
   if not is_safe_to_read(bytes) { return none }
@@ -247,6 +249,7 @@ internal inline fn checked_size(bytes: [u8]) -> Size? {
     return none
   }
 
+  proof read_is_entry(bytes, item, size)
   if item is :string(_) and item.stored() is :int(_) { none } else { size }
 }
 
@@ -419,6 +422,38 @@ proof fn word_holds_integer(word: u64, payload: u64, width: Int) {
     Int.wrap(word <<% (56 - 8 * width)) >> (64 - 8 * width)
       == Int.wrap(payload <<% (64 - 8 * width)) >> (64 - 8 * width)
   } by bits
+}
+
+proof fn shifts_keep_low_bytes(word: u64, width: Width) {
+  spec unused_bits = 64 - 8 * width
+
+  claim every k in 0..8 {
+    if k < width {
+      u8.wrap((Int.wrap(word <<% unused_bits) >> unused_bits) >> (8 * k))
+          == u8.wrap(word >> (8 * k))
+        and u8.wrap(((word <<% unused_bits) >> unused_bits) >> (8 * k)) == u8.wrap(word >> (8 * k))
+    }
+  } by bits
+}
+
+// Bytes that read as a value, and have its entry's size and trailer, are that entry.
+proof fn read_is_entry(bytes: [u8], item: Value, size: Size) {
+  require can_read_after(bytes, 0), plain_read(bytes, 0) == (item, size)
+  require size <= bytes.size, size == size_of(item), has_right_trailer(bytes[..size])
+
+  claim is_entry(bytes[..size], item)
+
+  header = Int(bytes[0])
+  match item {
+    :int(number) => if header >= wide_integer {
+      shifts_keep_low_bytes(bytes[1..].load_le64_padded(), header - wide_integer + 1)
+      prove has_low_bytes(bytes, 1, header - wide_integer + 1, number)
+    }
+    :string(text) => if header >= long_string {
+      shifts_keep_low_bytes(bytes[1..].load_le64_padded(), header - long_string + 1)
+      prove has_low_bytes(bytes, 1, header - long_string + 1, text.size)
+    }
+  }
 }
 
 pub proof fn same_bytes(first: [u8], second: [u8], item: Value) {

@@ -59,6 +59,10 @@ internal fn finish(edit out: List<u8>, start: Size) {
 // Checks all of the saved list that some bytes start with, except for its entries.
 internal fn read(bytes: [u8]) -> Frame fails LoadError {
   claim never panics
+  claim if succeeds {
+    result.start <= result.end <= result.size <= bytes.size
+      and bytes[..result.size] == around(result.limit, bytes[result.start..result.end])
+  }
 
   (limit, length, start) = read_header(bytes)
   if length > bytes.size - start - checksum_size { fail :cut_short }
@@ -70,6 +74,9 @@ internal fn read(bytes: [u8]) -> Frame fails LoadError {
 // Returns the limit, the length, and the header's own size.
 fn read_header(bytes: [u8]) -> (Limit, Int, Size) fails LoadError {
   claim never panics
+  claim if succeeds {
+    result.1 >= 0 and result.2 <= bytes.size and bytes[..result.2] == header(result.0, result.1)
+  }
 
   if (bytes.first() else fail :cut_short) != version { fail :unknown_version }
   limit = Limit.of(bytes.le16(1) else fail :cut_short) else fail :bad_header
@@ -80,6 +87,9 @@ fn read_header(bytes: [u8]) -> (Limit, Int, Size) fails LoadError {
 // Returns the length, and the bytes that it takes. std's reader alone would accept a padded one.
 fn read_length(bytes: [u8]) -> (Int, Size) fails LoadError {
   claim never panics
+  claim if succeeds {
+    result.0 >= 0 and result.1 <= bytes.size and bytes[..result.1] == leb128.encoding(result.0)
+  }
 
   var size = 0
   length = leb128.read(bytes.first_items(max_length_size), edit size) else {
@@ -87,6 +97,7 @@ fn read_length(bytes: [u8]) -> (Int, Size) fails LoadError {
   }
 
   if size > 1 and bytes[size - 1] == 0 { fail :bad_header }
+  proof is_fewest_bytes(bytes.first_items(max_length_size), size)
   (Int(length), size)
 }
 
@@ -105,4 +116,102 @@ pub spec fn header(limit: Int, length: Int) -> [u8] {
 pub spec fn checksum(checked: [u8]) -> [u8] {
   sum = crc.crc32_of(0, checked)
   [u8.wrap(sum), u8.wrap(sum >> 8), u8.wrap(sum >> 16), u8.wrap(sum >> 24)]
+}
+
+// Whether some bytes are the start of others, but not all of them.
+pub spec fn is_part_of(bytes: [u8], whole: [u8]) -> Bool {
+  bytes.size < whole.size and bytes.is_prefix_of(whole)
+}
+
+// The rest of this file is only for the proofs.
+
+// The number that has the low seven bits of each of these bytes.
+spec fn number_in(bytes: [u8]) -> Int {
+  claim result >= 0
+
+  if bytes.size == 0 { 0 } else { Int(bytes[0]) % 128 + 128 * number_in(bytes[1..]) }
+}
+
+proof fn encodes_its_number(bytes: [u8]) {
+  spec last = bytes.size - 1
+
+  require bytes.size > 0, bytes[last] < 128, every at in 0..last { bytes[at] >= 128 }
+
+  claim if bytes[last] > 0 { number_in(bytes) > 0 }
+  claim if last == 0 or bytes[last] > 0 { leb128.encoding(number_in(bytes)) == bytes }
+
+  if last > 0 { encodes_its_number(bytes[1..]) }
+}
+
+proof fn is_fewest_bytes(bytes: [u8], size: Int) {
+  require 1 <= size <= 9, size == leb128.end(bytes, 0), size == 1 or bytes[size - 1] != 0
+
+  claim leb128.first(bytes) < 1 << 63, leb128.encoding(Int(leb128.first(bytes))) == bytes[..size]
+
+  prove bytes[size - 1] < 128 and every at in 0..size - 1 { bytes[at] >= 128 } by {
+    unfold leb128.end(bytes, 0) 11
+  }
+
+  prove Int(leb128.value(bytes, size)) == number_in(bytes[..size]) < 1 << 63 by {
+    cases size
+    unfold leb128.value(bytes, size) 10
+    unfold number_in(bytes[..size]) 10
+  }
+
+  encodes_its_number(bytes[..size])
+}
+
+proof fn encoding_shape(number: Int, most: Int) {
+  require 1 <= most <= 9, 0 <= number < 1 << (7 * most)
+
+  spec bytes = leb128.encoding(number)
+  spec last = bytes.size - 1
+
+  claim bytes.size <= most, number == 0 or bytes[last] > 0
+  claim every at in 0..last { bytes[at] >= 128 }
+
+  if number >= 128 { encoding_shape(number / 128, most - 1) }
+}
+
+proof fn reads_length(bytes: [u8], length: Size) {
+  require bytes.size <= Size.max_items()
+
+  spec whole = leb128.encoding(length)
+
+  claim if whole.is_prefix_of(bytes) { read_length(bytes) == (length, whole.size) }
+  claim if is_part_of(bytes, whole) { read_length(bytes) fails :cut_short }
+
+  encoding_shape(length, 9)
+  if whole.is_prefix_of(bytes) { leb128.reads_back(bytes.first_items(9), u64(length)) }
+  prove if is_part_of(bytes, whole) { leb128.end(bytes, 0) == 0 } by {
+    unfold leb128.end(bytes, 0) 11
+  }
+}
+
+proof fn reads_header(bytes: [u8], limit: Limit, length: Size) {
+  require bytes.size <= Size.max_items()
+
+  spec whole = header(limit, length)
+
+  claim if whole.is_prefix_of(bytes) { read_header(bytes) == (limit, length, whole.size) }
+  claim if is_part_of(bytes, whole) { read_header(bytes) fails :cut_short }
+
+  if bytes.size >= length_start { reads_length(bytes[length_start..], length) }
+}
+
+// A frame is read back whatever follows it, and is cut short until it's all there.
+pub proof fn reads_back(bytes: [u8], limit: Limit, entries: [u8]) {
+  require bytes.size <= Size.max_items(), entries.size <= 1 << 56
+
+  spec whole = around(limit, entries)
+
+  claim if whole.is_prefix_of(bytes) {
+    read(bytes).limit == limit
+      and read(bytes).size == whole.size
+      and bytes[read(bytes).start..read(bytes).end] == entries
+  }
+
+  claim if is_part_of(bytes, whole) { read(bytes) fails :cut_short }
+
+  reads_header(bytes, limit, entries.size)
 }

@@ -3,6 +3,7 @@
 import ./chain { too_long }
 import ./entry
 import ./packlist { Cursor, PackList }
+import ./storage { too_large }
 import ./value { Value }
 
 // An entry reads back as the value that was written, whatever lies around it. Its header and its
@@ -140,4 +141,27 @@ pub fn cursor_accepts(
     :remove => if cursor.index() < cursor.size() { cursor.remove() }
     :splice => cursor.splice(count, added)
   }
+}
+
+// Whatever is saved loads back, whatever lies before it and after it.
+pub fn loads_back(list: PackList, edit snapshot: List<u8>, later: [u8]) -> PackList {
+  claim never panics except [too_large]
+  claim succeeds and result.items() == list.items() and result.limit() == list.limit()
+
+  start = snapshot.size
+  list.save(edit snapshot)
+  snapshot.extend(later)
+  proof packlist.saved_list_loads(list, snapshot[start..])
+  PackList.load(snapshot[start..]).0
+}
+
+// Any bytes are refused, or give a list that saves as exactly those that it took.
+pub fn saves_as_loaded(bytes: [u8]) -> Bool {
+  claim never panics except [too_large]
+  claim result
+
+  (list, size) = PackList.load(bytes) catch _ { return true }
+  var again = List<u8>()
+  list.save(edit again)
+  again == bytes[..size]
 }

@@ -27,6 +27,8 @@ pub spec fn values_in(bytes: [u8]) -> [Value] {
   if 0 < size <= bytes.size { [item] + values_in(bytes[size..]) } else { [] }
 }
 
+pub spec fn is_run(bytes: [u8]) -> Bool { holds(bytes, values_in(bytes)) }
+
 // The number of bytes before the entry at `index`.
 pub spec fn offset(items: [Value], index: Int) -> Int {
   opaque
@@ -232,4 +234,38 @@ pub proof fn holds_range(bytes: [u8], items: [Value], first: Int, end: Int) {
 
   holds_split(bytes, items, end)
   holds_split(bytes[..offset(items, end)], items[..end], first)
+}
+
+// A run is still one with the entry that follows it.
+pub proof fn grows(bytes: [u8], size: Int, item: Value) {
+  require 0 <= size <= bytes.size <= Size.max_items(), is_run(bytes[..size])
+  require entry.starts_with_entry(bytes[size..], item)
+
+  spec end = size + entry.size_of(item)
+
+  claim is_run(bytes[..end])
+
+  holds_one(bytes[size..end], item)
+  holds_join(bytes[..size], values_in(bytes[..size]), bytes[size..end], [item])
+  values_are_held(bytes[..end], values_in(bytes[..size]) + [item])
+}
+
+// If a run starts with a shorter one, then an entry follows that.
+pub proof fn goes_on(bytes: [u8], size: Int) {
+  require 0 <= size < bytes.size <= Size.max_items(), is_run(bytes), is_run(bytes[..size])
+
+  decreases size
+
+  claim entry.can_read_after(bytes[size..], 0)
+    and entry.starts_with_entry(bytes[size..], entry.read(bytes[size..], 0).0)
+
+  (items, head) = (values_in(bytes), values_in(bytes[..size]))
+  first = entry.size_of(items[0])
+  entry.entry_is_readable(bytes, 0, first, items[0])
+  if size > 0 {
+    entry.entry_is_readable(bytes, 0, entry.size_of(head[0]), head[0])
+    values_are_held(bytes[first..], items[1..])
+    values_are_held(bytes[first..size], head[1..])
+    goes_on(bytes[first..], size - first)
+  }
 }

@@ -33,15 +33,28 @@ pub fn PackList.load(bytes: [u8]) -> (PackList, Size) fails LoadError {
   entries = bytes[found.start..found.end]
   good = good_size(entries)
   if good < entries.size { fail :bad_entry(found.start + good) }
-  (PackList { entries: tight.of_bytes(entries, found.limit) }, found.size)
+  list = PackList { entries: tight.of_bytes(entries, found.limit) }
+  proof storage.has_bytes(list.entries, entries)
+  (list, found.size)
 }
 
 // Returns the number of bytes before the first bad entry, or all of them if there's none.
 fn good_size(bytes: [u8]) -> Size {
   claim never panics
+  claim terminates
+  claim result <= bytes.size and run.is_run(bytes[..result])
+  claim result == bytes.size or not run.is_run(bytes)
 
   var size = 0
-  while entry.checked_size(bytes[size..]) is some(more) { size += more }
+  while entry.checked_size(bytes[size..]) is some(more) {
+    invariant 0 <= size <= bytes.size and run.is_run(bytes[..size])
+    decreases bytes.size - size
+
+    proof run.grows(bytes, size, entry.read(bytes[size..], 0).0)
+    size += more
+  }
+
+  proof if size < bytes.size and run.is_run(bytes) { run.goes_on(bytes, size) }
   size
 }
 
@@ -53,4 +66,21 @@ pub proof fn equal_lists_save_alike(first: PackList, second: PackList) {
 
   storage.has_bytes(first.entries, first.entries.bytes())
   storage.has_bytes(second.entries, first.entries.bytes())
+}
+
+// Whatever a list saves loads back, whatever follows it, and is cut short until it's all there.
+pub proof fn saved_list_loads(list: PackList, bytes: [u8]) {
+  require bytes.size <= Size.max_items(), list.saved().size <= 1 << 56
+
+  claim if list.saved().is_prefix_of(bytes) {
+    (loaded, size) = PackList.load(bytes)
+    loaded.items() == list.items() and loaded.limit() == list.limit() and size == list.saved().size
+  }
+
+  claim if frame.is_part_of(bytes, list.saved()) { PackList.load(bytes) fails :cut_short }
+
+  entries = list.entries.bytes()
+  storage.has_bytes(list.entries, entries)
+  frame.reads_back(bytes, list.entries.block_limit(), entries)
+  if list.saved().is_prefix_of(bytes) { run.values_are_held(entries, list.items()) }
 }
