@@ -433,7 +433,6 @@ internal fn Chain.into_groups(take self) -> List<List<Block>> {
   for at, group in take @groups {
     invariant identical(row.ungrouped(groups), unmarked(flat(all[..at])))
 
-    proof joined_groups(all[..at], [all[at]])
     groups.push(without_marks(take group.blocks))
   }
 

@@ -148,14 +148,11 @@ proof fn is_fewest_bytes(bytes: [u8], size: Int) {
 
   claim leb128.first(bytes) < 1 << 63, leb128.encoding(Int(leb128.first(bytes))) == bytes[..size]
 
-  prove bytes[size - 1] < 128 and every at in 0..size - 1 { bytes[at] >= 128 } by {
-    unfold leb128.end(bytes, 0) 11
-  }
+  prove bytes[size - 1] < 128 and every at in 0..size - 1 { bytes[at] >= 128 }
 
   prove Int(leb128.value(bytes, size)) == number_in(bytes[..size]) < 1 << 63 by {
     cases size
     unfold leb128.value(bytes, size) 10
-    unfold number_in(bytes[..size]) 10
   }
 
   encodes_its_number(bytes[..size])
@@ -183,9 +180,7 @@ proof fn reads_length(bytes: [u8], length: Size) {
 
   encoding_shape(length, 9)
   if whole.is_prefix_of(bytes) { leb128.reads_back(bytes.first_items(9), u64(length)) }
-  prove if is_part_of(bytes, whole) { leb128.end(bytes, 0) == 0 } by {
-    unfold leb128.end(bytes, 0) 11
-  }
+  prove if is_part_of(bytes, whole) { leb128.end(bytes, 0) == 0 }
 }
 
 proof fn reads_header(bytes: [u8], limit: Limit, length: Size) {

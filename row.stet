@@ -118,8 +118,6 @@ pub proof fn around_group(groups: [List<Block>], at: Int) {
   claim items_in(through) == items_in(before) + items_in(groups[at])
   claim items_in(through).size <= items_in(all).size
 
-  prove identical(through, before + groups[at])
-  prove identical(all, through + ungrouped(groups[at + 1..]))
   joined(before, groups[at])
   joined(through, ungrouped(groups[at + 1..]))
 }

@@ -245,7 +245,6 @@ pub proof fn grows(bytes: [u8], size: Int, item: Value) {
 
   claim is_run(bytes[..end])
 
-  holds_one(bytes[size..end], item)
   holds_join(bytes[..size], values_in(bytes[..size]), bytes[size..end], [item])
   values_are_held(bytes[..end], values_in(bytes[..size]) + [item])
 }
@@ -264,7 +263,6 @@ pub proof fn goes_on(bytes: [u8], size: Int) {
   entry.entry_is_readable(bytes, 0, first, items[0])
   if size > 0 {
     entry.entry_is_readable(bytes, 0, entry.size_of(head[0]), head[0])
-    values_are_held(bytes[first..], items[1..])
     values_are_held(bytes[first..size], head[1..])
     goes_on(bytes[first..], size - first)
   }

@@ -47,6 +47,7 @@ fn good_size(bytes: [u8]) -> Size {
 
   var size = 0
   while entry.checked_size(bytes[size..]) is some(more) {
+    // All that's been passed is whole entries.
     invariant 0 <= size <= bytes.size and run.is_run(bytes[..size])
     decreases bytes.size - size
 
@@ -64,7 +65,6 @@ pub proof fn equal_lists_save_alike(first: PackList, second: PackList) {
 
   claim first.saved() == second.saved()
 
-  storage.has_bytes(first.entries, first.entries.bytes())
   storage.has_bytes(second.entries, first.entries.bytes())
 }
 

@@ -22,7 +22,6 @@ internal fn of_bytes(bytes: [u8], limit: Limit) -> Storage {
   while done < bytes.size {
     spec rest = run.values_in(bytes[done..])
 
-    invariant 0 <= done <= bytes.size and run.holds(bytes[done..], rest)
     invariant packer.is_sound(), packer.last.limit == limit, packer.items() + rest == items
     decreases bytes.size - done
 
@@ -63,7 +62,6 @@ fn is_tight(blocks: Chain) -> Bool {
   while blocks.block(slot).is_trim() {
     spec rank = blocks.rank(slot)
 
-    invariant blocks.has(slot)
     invariant every at in 0..rank { blocks.row()[at].is_trim() }
     invariant every at in 1..=rank { blocks.row()[at - 1].is_too_full_for(blocks.row()[at]) }
     decreases blocks.row().size - rank
