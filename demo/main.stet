@@ -1,4 +1,5 @@
-// A tour of the package: a short list of mixed entries, and then a long one that's thinned out.
+// A tour of the package: a short list of mixed entries, and then a long one that's thinned out,
+// compacted, saved and loaded.
 
 import packlist { PackList }
 
@@ -44,6 +45,14 @@ fn thin_out_readings() {
 
   Console.print("Thinned:  {describe_blocks(readings)}")
   if readings.get(7) is some(reading) { Console.print("Entry 7:  {reading}") }
+
+  readings.compact()
+  Console.print("Tight:    {describe_blocks(readings)}")
+
+  var saved = List<u8>()
+  readings.save(edit saved)
+  (loaded, size) = PackList.load(saved)
+  Console.print("Loaded:   {describe_blocks(loaded)}, from {size} bytes")
 }
 
 fn main() {
