@@ -1,6 +1,7 @@
 # Notes
 
 ## Open questions
+- Does compacting have to shrink the process? It frees each list's spare room, but the allocator keeps the pages that other lists still use. The benchmark's short lists go from holding 554 MB to 439 MB, while their process grows from 689 MB to 803 MB. A call on one list can't empty those pages. Saving all the lists, dropping them and loading them does, and leaves 414 MB.
 - Whose rounding may a tight buffer keep? Stet's allocator has other sizes in a program that uses tasks, and a package can't ask which. Here, compacting leaves a buffer alone if it's within the sizes of a program without tasks, as `PackList.of`'s are up to 2,048 bytes. So with tasks, a buffer of 257 to 2,048 bytes may take up to half as much again as it has to. Cutting every buffer to its exact size would avoid that, but would copy lists that are already tight.
 
 ## Rules that must always hold

@@ -48,6 +48,9 @@ A string that you read borrows from its list. To keep it across an edit, or put 
 | `forward()`, `backward()`, `forward_from(index)`, `backward_before(index)` | Returns an iterator. |
 | `with_cursor(index, (edit cursor) => …)` | Lends a cursor, and returns what the closure does. |
 | `blocks()` | Gives each block's entries and bytes. |
+| `save(edit bytes)` | Adds the list's saved form to the end of a `List<u8>`. |
+| `PackList.load(bytes)` | Returns the saved list at the front of some bytes, and how many it took, or fails with a `LoadError`. |
+| `compact()` | Makes the list tight. |
 
 A cursor is on an entry, or at the end, just past the last. The compiler refuses any other use of the list while the cursor is out, so it can't go stale.
 
@@ -62,6 +65,73 @@ A cursor is on an entry, or at the end, just past the last. The compiler refuses
 
 `get` returns none for an index that's out of range. Every other call panics on one, as a List does, and so does replacing or removing at the end.
 
+## Saving, loading and compacting
+Many lists can share one snapshot:
+
+```stet
+import local/packlist { PackList }
+
+fn main() {
+  lists = [PackList.of([:string("tea"), :int(12)]), PackList.new(block_limit: 64)]
+  var snapshot = List<u8>()
+  for list in lists { list.save(edit snapshot) }
+
+  var restored = List<PackList>(), done = 0
+  while done < snapshot.size {
+    (list, size) = PackList.load(snapshot[done..])  // This fails if the bytes are damaged.
+    restored.push(list)
+    done += size
+  }
+
+  Console.print("{restored.map(list => list.size())}")  // Prints [2, 0].
+}
+```
+
+Each list is checked on its own. To notice a snapshot that has lost whole lists, save their number too.
+
+A list that's been loaded or compacted is **tight**. From the front, each block has as many entries as fit its limit, and an oversized entry is alone. No buffer keeps room for growing, beyond the allocator's rounding, and an empty list has no buffer. It can still be edited in every way. Compacting works on a few blocks at a time, and copies no entries if the list is tight already. It does move a chain's own lists, of about 72 bytes for each block, to free their spare room.
+
+### The saved form
+Lists with the same limit and entries save the same bytes, however they were built. Every number has its lowest byte first.
+
+| Part | Bytes | What it holds |
+|-|-|-|
+| Version | 1 | 1 |
+| Limit | 2 | The block limit, which isn't 0. |
+| Length | 1 to 9 | The number of bytes in the entries. It has seven bits to a byte, with the top bit set on all but the last byte, in the fewest bytes. |
+| Entries | the length | Every entry in order, with nothing between them. |
+| Checksum | 4 | The CRC-32 (gzip's) of the four parts above. |
+
+An entry is a header, a payload and a trailer, in the first of these forms that fits its value:
+
+| Value | Header | Payload | Trailer |
+|-|-|-|-|
+| An integer from 0 to 127 | the integer | nothing | 2 |
+| Any other integer | `0xef` + width | the integer in two's complement, in width bytes | width + 2 |
+| A string of 0 to 111 bytes | `0x80` + length | the string | length + 2 |
+| Any other string | `0xf7` + width, then the length in width bytes | the string | the length in width bytes, then `0xf7` + width |
+
+The parts of a header or a trailer take one byte each, unless the table says otherwise. A width is the fewest bytes, from 1 to 8, that hold the integer with its sign, or the length without one. A string that's exactly how a signed 64-bit integer prints in decimal has to be written as that integer.
+
+So "tea", "12", "007" and -3, with a limit of 2,048, save as:
+
+```
+01  00 08  0f  83 74 65 61 05  0c 02  83 30 30 37 05  f0 fd 03  97 e3 32 f4
+```
+
+### When loading refuses
+The bytes may be damaged or hostile. `load` repairs nothing, ignores what follows the list, and fails with the first of these that applies.
+
+| `LoadError` | Why |
+|-|-|
+| `:unknown_version` | There's a first byte, and it isn't 1. |
+| `:bad_header` | The limit is 0, or the length isn't in the fewest bytes, or its ninth byte has the top bit set. |
+| `:cut_short` | The bytes end before the checksum does. A reader of a stream can wait for more. |
+| `:bad_checksum` | The checksum isn't that of the bytes before it. |
+| `:bad_entry(offset)` | An entry runs past the length, or isn't byte for byte what a list would hold for its value. The offset is where the first such entry starts, counted from the version byte. |
+
+A refusal allocates nothing. Otherwise the time and the memory are in proportion to the list's bytes. The sender chooses the limit, though, and with a limit of 1 a list can take about 45 times its saved size, since each entry gets a block.
+
 ## Speed and memory
 Finding an index uses running counts to pick a group of up to 128 blocks and then a block, however unevenly they're filled. Then it walks from a mark in that block, which is usually a few entries away, and at worst the whole block. An edit moves the shorter side of its block, and at most the entries of a few blocks. At an end of the list it usually moves nothing. A splice hands over whole blocks, unless the lists have different limits, when the added entries are copied. The format of an entry is at the top of entry.stet.
 
@@ -69,7 +139,7 @@ Two loads are much slower than the tables below:
 - **A list of millions of blocks,** which takes gigabytes at the default limit. The groups are one flat list, so edits slow down in proportion to their number, except at the back. With a limit of 1, a push at the front takes 0.2 µs among 100,000 entries and 2 µs among four million, and a splice takes 10 µs and 450 µs.
 - **A push and a pop that keep crossing the end of a full block.** Each push marks that block again, so the pair takes up to 3 µs in place of 13 ns, or 65 µs at the largest limit.
 
-A buffer starts at 64 bytes, and when it's outgrown, gets up to twice what it needs. It shrinks once two thirds of it are free, though not below 64 bytes until it's empty. `PackList.of` gives a short list just the room that it needs. A chain's own lists, of blocks and of counts, give back their spare room each time that they halve.
+A buffer starts at 64 bytes, and when it's outgrown, gets up to twice what it needs. It shrinks once two thirds of it are free, though not below 64 bytes until it's empty. `PackList.of` gives a short list of up to 2,048 bytes just the room that it needs. A chain's own lists, of blocks and of counts, give back their spare room each time that they halve.
 
 bench/server.stet times the work of a cache and queue server, on an unpredictable mix of counts, timestamps and words, with a long string once in a thousand. Most of the time is spent waiting for memory, and it varied by about a fifth between runs.
 
@@ -92,6 +162,24 @@ bench/server.stet times the work of a cache and queue server, on an unpredictabl
 | Thin by cursor, for each entry | 17 ns |
 | Read and remove the first entry | 20 ns |
 
+With `short-snapshot` or `long-snapshot`, it stops before the thinning. It compacts and saves the lists, and then drops them and loads them back.
+
+| | Two million short lists | One list of ten million |
+|-|-:|-:|
+| Compact | 100 ns a list | 65 ms |
+| Compact again | 10 ns a list | 2 ms |
+| Save | 120 ns a list | 35 ms |
+| Load | 430 ns a list | 220 ms |
+| The entries | 344 MB | 104 MB |
+| The snapshot | 361 MB | 104 MB |
+| What the lists hold, before compacting and after | 554 MB, 439 MB | 145 MB, 109 MB |
+| What the process holds, before compacting and after | 689 MB, 803 MB | 161 MB, 163 MB |
+| What the process holds, once they're loaded back | 414 MB | 135 MB |
+
+The process's figures are its growth since the benchmark set up its inputs. The benchmark doesn't print what the lists hold, which was added up from their buffers as the allocator rounds them, with 32 bytes for a list and 72 for a block of a chain.
+
+**Compacting gives room back to the allocator, and may not shrink your process.** Short lists share pages, and a page stays while any buffer in it does, with its free room kept for buffers of the same size. So compacting millions of short lists that grew together can even grow the process, as it does above. To shrink it, save them, drop them all and load them. In a program that uses tasks, that didn't shrink the process right away either.
+
 bench/main.stet compares it with a plain List, on integers and short words.
 
 | | PackList | A List of integers and Texts |
@@ -109,14 +197,18 @@ bench/main.stet compares it with a plain List, on integers and short words.
 | Splice out half, and put it back | 18 µs | |
 
 ## What's proved
-These hold for every list, after any calls on it or on its cursor. The claims on the public calls, in packlist.stet, cursors.stet and walks.stet, say it in terms of `items()`, which is the values that the list's bytes stand for. Those that take several calls are in proved.stet.
+These hold for every list, after any calls on it or on its cursor. The claims on the public calls, in packlist.stet, cursors.stet, walks.stet and saving.stet, say it in terms of `items()`, which is the values that the list's bytes stand for. Those that take several calls are in proved.stet.
 - **A list holds what you put in it, in order.** Each edit, by index or by cursor, does just what it would to a plain list. `get`, `first`, `last`, `size` and a cursor's value and index all agree with that plain list. `with_cursor` keeps its closure's edits, and passes on its answer or its failure. That's proved for a closure that leaves the cursor in any state at all.
 - **A walk gives exactly those values,** from either end or from any index, so backward is the reverse of forward. It allocates nothing.
 - **Text comes back byte for byte.** However it's added, it's stored as an integer exactly when printing that integer restores it.
 - **An edit leaves the bytes of other entries alone.** A block's bytes are whole entries, its count is theirs, and each entry's bytes depend only on its own value. A number or a length in an entry takes the fewest bytes that hold it.
 - **No block is over the limit,** unless it holds just one entry. Each edit keeps the list's limit, and a list that a splice or `take_all` returns has it too.
 - **No block of a chain is empty, and no two neighbors would fit in three quarters of a block.** A buffer is at most three times its entries' size, or 64 bytes, and an empty list's is empty. While a cursor has a gap open, the gap still counts as entries here.
-- **A call on a list, a cursor or a walk ends, and doesn't panic,** given any index and count that are in range. The exception is an edit that would take a list past 2^56 entries.
+- **Whatever you save loads back,** with the same entries and limit, whatever lies before or after it. Until all of its bytes are there, it's refused as cut short. Saving leaves the earlier bytes alone, and lists with the same limit and entries save the same bytes.
+- **Any bytes are either refused, or load as a list that keeps all these rules** and saves as exactly the bytes that it took.
+- **Compacting never changes a list's entries or its limit.**
+- **A loaded or compacted list is tight.** No block could take the first entry of the next. A buffer has fewer than 16 free bytes, or if it's at most 2,048 bytes, fewer than half its entries' size and 8 more.
+- **A call on a list, a cursor or a walk ends, and doesn't panic,** given any index and count that are in range. So does loading any bytes at all. The exceptions are an edit that would take a list past 2^56 entries, and saving more than 2^56 bytes.
 
 The proofs go down to the code that runs, so they cover the marks, the running counts with their pending part, the match between a chain's counts and its blocks, and a cursor's gap.
 
@@ -127,10 +219,13 @@ The proofs go down to the code that runs, so they cover the marks, the running c
 
 ## What's only tested
 - How much heap a whole list holds, with its chain's lists and the allocator's rounding. test/memory.stet thins lists by cursor, by index, by splices and by draining. It allows each list its buffers as above, and a chain 288 bytes for each block and 512 more, beside the allocator's partly used pages. Other tests check exactly that a chain's lists are at most three quarters free.
+- That the saved form is the one above, which is checked against examples and a plain writer that shares only std's CRC with the package.
+- Which reason `load` gives for damaged bytes, and a bad entry's offset. Also that a refusal allocates nothing, and that no time is spent on what follows a list or on a length that isn't there.
+- That compacting needs little spare memory, copies no entries of a tight list, and frees the spare room in a chain's lists. test/compacting.stet leaves it room for a quarter of the entries, and measures what's held afterward. That a tight buffer's free bytes are just the allocator's rounding rests on sizes that were measured in a program without tasks.
 - That a list takes 32 bytes beside its buffer. That's in an optimized build, and it's 48 under `stet run` or `stet test`.
 - That finding an index takes little work, however unevenly a list's blocks are filled.
 - That a splice hands over whole blocks without copying them, and how a value prints.
 - That marks are spread evenly when they're set, and that groups of blocks are split and joined, which only affects speed.
 - That the compiler refuses a use of a list while its cursor is out, and that your release doesn't prove this package again, in slow/as_a_user.sh, which the gate doesn't run.
 
-The tests also check the proved rules against a plain List. Generated edits with tiny blocks check the values, the walks, the limit and the joins after each step. test/large_lists.stet checks the entries and the blocks' sizes on a million short lists, on queues, and on long lists of up to two million entries. test/optimized.sh runs that and test/memory.stet on an optimized build.
+The tests also check the proved rules against a plain List. Generated edits with tiny blocks check the values, the walks, the limit and the joins after each step. test/large_lists.stet checks the entries and the blocks' sizes on a million short lists, on queues, and on long lists of up to two million entries, and saves, loads and compacts lists of those sizes. test/optimized.sh runs that and the two tests of memory on an optimized build.
