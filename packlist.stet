@@ -89,6 +89,15 @@ pub fn PackList.is_empty(self) -> Bool {
   @size() == 0
 }
 
+// The limit that the list was made or loaded with.
+pub fn PackList.block_limit(self) -> BlockLimit {
+  claim never panics
+  claim terminates
+  claim result == @limit()
+
+  @entries.block_limit()
+}
+
 // Returns the entry at an index, or none if it's out of range. This walks part of a block, so to
 // visit many entries in order, use a walk or a cursor.
 pub fn PackList.get(self, index: Int) -> Value? {

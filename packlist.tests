@@ -25,7 +25,7 @@ pub fn expect_matches(list: PackList, model: [Text], limit: BlockLimit = default
   usage = list.blocks()
   expect usage.sum(each => each.entries) == model.size
   expect_sound_blocks(usage.map(each => (each.entries, each.bytes)), limit)
-  expect list.entries.block_limit() == limit
+  expect list.block_limit() == limit
   expect (list.entries is :many(_)) == (usage.size > 1)
 }
 
@@ -69,6 +69,7 @@ test "an empty list has no entries, blocks or buffer" {
   list = PackList.new()
   expect list.is_empty() and list.first() is none and list.last() is none
   expect list.get(Int.min_value()) is none and list.blocks().is_empty()
+  expect list.block_limit() == 2048
   expect sim.bytes_allocated(() => { _ = PackList.new() }) == 0
 }
 
