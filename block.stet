@@ -29,7 +29,7 @@ pub type Block {
 } where start + Int(spare) <= buffer.size and start + Int(spare) + count <= 65_535
   // Free bytes never reach past the limit, so an entry that fits in them is within it.
   claim @buffer.size <= @limit or @count == 1 and @start == 0 and @spare == 0
-  claim every method { @limit == old @limit }
+  claim every method except [set_limit] { @limit == old @limit }
 
 // The values that the block's bytes stand for.
 pub spec fn Block.items(self) -> [Value] { run.values_in(@bytes()) }
@@ -178,6 +178,9 @@ internal fn Block.prefetch_all(self) {
 
 // Whether an entry of this size can be added. An empty block takes an entry of any size.
 internal fn Block.accepts(self, size: Size) -> Bool { @count == 0 or @size() + size <= @limit }
+
+// Whether the entries could stay in one block under this limit.
+internal inline fn Block.fits(self, limit: Limit) -> Bool { @count == 1 or @size() <= limit }
 
 // Whether two neighbors are sparse enough to be joined. The spare quarter keeps an entry that comes
 // and goes from splitting and joining them each time.
@@ -590,6 +593,20 @@ internal fn Block.trim(edit self) {
   claim if old @is_trim() { identical(self, old self) }
 
   if not @is_trim() { self = Block.exact(@bytes(), @count, @limit) }
+}
+
+// The buffer stays, unless it has free bytes and is larger than the new limit. A push could fill
+// those without looking at the limit.
+internal fn Block.set_limit(edit self, limit: Limit) {
+  proved require @is_sound(), @fits(limit)
+  claim never panics
+  claim @holds(old @items()), @bytes() == old @bytes(), @limit == limit
+
+  if @buffer.size > max(@size(), Int(limit)) {
+    self = Block.exact(@bytes(), @count, limit)
+  } else {
+    @limit = limit
+  }
 }
 
 // Takes as many of the first entries of `next` as fit.

@@ -322,6 +322,25 @@ internal fn Chain.insert_block(edit self, index: Int, take added: Block) {
   }
 }
 
+// Adds a block at the back, with the marks that it has. It fills each group before it starts the
+// next, so building a chain in this way never splits one.
+internal fn Chain.push_block(edit self, take added: Marked) {
+  proved require @is_counted(), @count + added.block.count <= 1 << 56
+  claim never panics
+  claim @is_counted(), identical(@marked_row(), old @marked_row() + [added])
+
+  if @groups.is_empty() or @groups[@groups.size - 1].blocks.size >= @group_limit {
+    @counts.insert(@groups.size, 0)
+    @groups.push(Group {})
+  }
+
+  @count += added.block.count
+  @counts.add_to_last(added.block.count)
+  edit group = @groups[@groups.size - 1]
+  group.counts.insert(group.blocks.size, added.block.count)
+  group.blocks.push(added)
+}
+
 internal fn Chain.remove_block(edit self, slot: Slot) -> Block {
   spec rank = (old self).rank(slot)
 
@@ -436,6 +455,15 @@ internal fn Chain.into_groups(take self) -> List<List<Block>> {
     groups.push(without_marks(take group.blocks))
   }
 
+  groups
+}
+
+// Does the same, and leaves the blocks their marks.
+internal fn Chain.into_marked_groups(take self) -> List<List<Marked>> {
+  claim never panics
+
+  var groups = List<List<Marked>>()
+  for group in take @groups { groups.push(take group.blocks) }
   groups
 }
 

@@ -4,7 +4,7 @@
 
 part proofs/marked
 
-import ./block { Block, GapShape, Side }
+import ./block { Block, GapShape, Limit, Side }
 import ./entry
 import ./run
 import ./value { Value }
@@ -22,7 +22,7 @@ const no_marks: [Mark; mark_count] = [0; mark_count]
 
 // The marks are in rising order. The first is always 0, which is the block's end.
 pub type Marked { pub readonly block: Block, marks: [Mark; mark_count] }
-  claim every method { @block.limit == old @block.limit }
+  claim every method except [set_limit] { @block.limit == old @block.limit }
 
 // The block is sound, and each mark is at a place between its entries.
 pub spec fn Marked.is_sound(self) -> Bool {
@@ -356,6 +356,25 @@ internal fn Marked.append(edit self, next: Block) {
 
   @block.append(next)
   @mark_afresh()
+}
+
+// Does the same, but leaves the marking until a run of these is over.
+internal fn Marked.append_unmarked(edit self, next: Block) {
+  proved require @is_sound(), next.is_sound(), @block.size() + next.size() <= @block.limit
+  claim never panics
+  claim @holds(old @block.items() + next.items())
+  claim @block.size() == old @block.size() + next.size()
+
+  @marks = no_marks
+  @block.append(next)
+}
+
+internal fn Marked.set_limit(edit self, limit: Limit) {
+  proved require @is_sound(), @block.fits(limit)
+  claim never panics
+  claim @holds(old @block.items()), @block.size() == old @block.size(), @block.limit == limit
+
+  @block.set_limit(limit)
 }
 
 fn Marked.mark_afresh(edit self) {

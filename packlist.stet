@@ -12,6 +12,7 @@ import ./chain { Chain, Slot, too_long }
 import ./edits { Position }
 import ./entry
 import ./frame
+import ./limits
 import ./row
 import ./run
 import ./storage { Storage, too_large }
@@ -89,7 +90,7 @@ pub fn PackList.is_empty(self) -> Bool {
   @size() == 0
 }
 
-// The limit that the list was made or loaded with.
+// The limit that was last set, or else the one that the list was made or loaded with.
 pub fn PackList.block_limit(self) -> BlockLimit {
   claim never panics
   claim terminates
@@ -223,6 +224,17 @@ pub fn PackList.compact(edit self) {
   claim if (old self).is_tight() { identical(self, old self) }
 
   tight.compact(edit @entries)
+}
+
+// Gives the list a new limit. It splits the blocks that are over that and joins the neighbors that
+// are sparse under it, and keeps the others. To refill them, call `compact`.
+pub fn PackList.set_block_limit(edit self, block_limit: BlockLimit) {
+  claim never panics
+  claim terminates
+  claim @items() == old @items(), @limit() == block_limit
+  claim if block_limit == old @limit() { identical(self, old self) }
+
+  if block_limit != @block_limit() { limits.set(edit @entries, block_limit) }
 }
 
 pub data BlockUsage { entries: Int, bytes: Int }

@@ -216,9 +216,10 @@ type Step =
   | pop_front
   | pop_back
   | compact
+  | set_limit(SmallLimit)
 
 test "edits by index agree with a plain list" (steps: List<Step>) {
-  limit: BlockLimit = each(1, 8, 24, 200)
+  var limit: BlockLimit = each(1, 8, 24, 200)
   var list = PackList.new(limit), model = List<Text>()
   for label, step in steps {
     match step {
@@ -253,6 +254,10 @@ test "edits by index agree with a plain list" (steps: List<Step>) {
       :compact => {
         list.compact()
         expect_tight(list, limit)
+      }
+      :set_limit(new_limit) => {
+        limit = new_limit
+        list.set_block_limit(limit)
       }
     }
 
