@@ -27,7 +27,7 @@ pub type Chain {
   pub readonly group_limit: Size,
 }
   claim @group_limit > 0
-  claim every method except [edit_block, edit_block_by, try_at_end] {
+  claim every method except [edit_block, edit_block_by, try_at_end, set_limit] {
     @block_limit == old @block_limit and @group_limit == old @group_limit
   }
 
@@ -426,6 +426,18 @@ internal fn Chain.splice(edit self, index: Int, count: Int, take added: Chain) -
   }
 
   removed
+}
+
+// Changes the limit of the chain and of each block, all of which have to fit it.
+internal fn Chain.set_limit(edit self, limit: Limit) {
+  claim never panics
+  claim @block_limit == limit, @group_limit == old @group_limit
+
+  for edit group in @groups {
+    for edit each in group.blocks { each.set_limit(limit) }
+  }
+
+  @block_limit = limit
 }
 
 // Frees the spare room in the lists of blocks and of counts.

@@ -2,17 +2,28 @@
 // neighbor if the two are sparse under it, and is otherwise kept.
 
 import ./block { Block, Limit }
-import ./chain { Chain }
+import ./chain { Chain, Slot }
 import ./marked { Marked }
 import ./storage { Storage }
 
 internal fn set(edit entries: Storage, limit: Limit) {
-  if edit entries is :one(only) and only.fits(limit) {
-    only.set_limit(limit)
-    return
+  match edit entries {
+    :one(only) if only.fits(limit) => only.set_limit(limit)
+    :many(blocks) if suits(blocks.value, limit) => blocks.set_limit(limit)
+    else => entries = refitted(entries.take_all().into_chain(), limit)
+  }
+}
+
+// Whether no block would have to be split or joined under this limit.
+fn suits(blocks: Chain, limit: Limit) -> Bool {
+  var slot = Slot {}
+  while blocks.block(slot).fits(limit) {
+    next = blocks.after(slot) else return true
+    if blocks.block(slot).size() + blocks.block(next).size() <= 3 * Int(limit) / 4 { return false }
+    slot = next
   }
 
-  entries = refitted(entries.take_all().into_chain(), limit)
+  false
 }
 
 // Splitting and joining in place would shift a long chain's counts for every block. So the blocks

@@ -123,6 +123,29 @@ test "setting the limit that a list has allocates nothing" {
   expect shape(list) == before
 }
 
+test "a limit that suits every block allocates nothing" {
+  var list = list_of(numbers(each(0, 3, 100)), 16)
+  before = shape(list)
+  for limit in [BlockLimit(20), 16] {
+    expect sim.bytes_allocated(() => list.set_block_limit(limit)) == 0
+    expect shape(list) == before
+  }
+}
+
+test "a million entries take a higher limit without a copy" {
+  var list = PackList.new()
+  for at in 0..1_000_000 { list.push_back(:int(at % 100)) }
+  list.compact()
+  full = List.filled(976, (1024, 2048)) + [(576, 1152)]
+  expect shape(list) == full
+
+  expect sim.bytes_allocated(() => list.set_block_limit(2560)) == 0
+  expect shape(list) == full
+
+  list.compact()
+  expect shape(list) == List.filled(781, (1280, 2560)) + [(320, 640)]
+}
+
 test "splits and joins copy only their own blocks, and never an oversized entry" {
   var list = PackList.of(List.filled(200, Value.string("x".repeat(10_000))), 8)
   for number in 0..9 { list.push_back(:int(number)) }
