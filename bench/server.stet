@@ -1,7 +1,7 @@
 // Times the work of a cache and queue server: two million short lists, or one list of ten million
 // entries. Each phase prints a checksum of what it read, so that two builds can be compared.
 
-import packlist { PackList, Value }
+import packlist { BlockLimit, PackList, Value }
 import random
 import ./meter { Meter }
 import ./traffic { Traffic, weight }
@@ -11,7 +11,7 @@ const long_size = 10_000_000
 const million = 1_000_000
 
 // What's done with the lists once they've been edited all over.
-type Ending = thin | snapshot
+type Ending = thin | snapshot | retune
 
 fn forward_weight(list: PackList) -> Int {
   var total = 0
@@ -97,6 +97,19 @@ fn snapshot(take lists: List<PackList>, operations: Int, edit meter: Meter) {
   meter.finish(lists.sum(fingerprint))
 }
 
+// Takes the lists through a slightly higher limit and back, and then through far ones.
+fn retune(take lists: List<PackList>, operations: Int, edit meter: Meter) {
+  limits: List<BlockLimit> = [2048, 2100, 2048, 2560, 1024, 65_535, 2048, 64]
+  for limit in limits {
+    meter.time("limit {lists[0].block_limit()} to {limit}", operations, () => {
+      for edit list in lists { list.set_block_limit(limit) }
+      lists.size
+    })
+  }
+
+  meter.finish(lists.sum(fingerprint))
+}
+
 fn run_short_lists(values: Traffic, ending: Ending) {
   var rng = random.new(1), order = List<u32>()
   order.reserve_exact(17 * short_lists)
@@ -139,6 +152,11 @@ fn run_short_lists(values: Traffic, ending: Ending) {
 
   if ending is :snapshot {
     snapshot(lists, short_lists, edit meter)
+    return
+  }
+
+  if ending is :retune {
+    retune(lists, short_lists, edit meter)
     return
   }
 
@@ -214,6 +232,11 @@ fn run_long_list(values: Traffic, ending: Ending) {
     return
   }
 
+  if ending is :retune {
+    retune([list], long_size, edit meter)
+    return
+  }
+
   meter.time("thin to half", long_size, () => {
     thin(edit list, 2, edit rng)
     list.size()
@@ -243,8 +266,10 @@ fn main() -> u8 {
     ["long"] => run_long_list(values, :thin)
     ["short-snapshot"] => run_short_lists(values, :snapshot)
     ["long-snapshot"] => run_long_list(values, :snapshot)
+    ["short-retune"] => run_short_lists(values, :retune)
+    ["long-retune"] => run_long_list(values, :retune)
     else => {
-      Log.line("give one of: short, long, short-snapshot, long-snapshot")
+      Log.line("give one of: short, long, short-snapshot, long-snapshot, short-retune, long-retune")
       return 2
     }
   }
