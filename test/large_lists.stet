@@ -24,6 +24,7 @@ fn check(is_right: Bool, what: Str) {
 
 fn compare(list: PackList, model: [u32], limit: Int) {
   check(list.size() == model.size, "size")
+  check(list.block_limit() == limit, "limit")
 
   var forward = list.forward(), backward = list.backward()
   for id in model { check(forward.next() == value_of(id), "forward walk") }
@@ -85,8 +86,11 @@ fn many_short_lists() {
   }
 
   for at in 0..lists.size {
-    (list, size) = PackList.load(snapshot[done..])
+    var (list, size) = PackList.load(snapshot[done..])
     compare(list, ids[at..at + at % 16], packlist.default_block_limit)
+    limit = BlockLimit(1 + at % 499)
+    list.set_block_limit(limit)
+    compare(list, ids[at..at + at % 16], limit)
     done += size
   }
 
@@ -118,6 +122,22 @@ fn one_long_list(size: Size, limit: BlockLimit) {
     thin_out(edit list, edit model, edit rng)
     compare(list, model, limit)
   }
+}
+
+// Goes to near limits and far ones, in both directions, and edits the list under each.
+fn many_limits(size: Size) {
+  var rng = random.new(size), model = List.filled_by(size, id => u32(id))
+  var list = PackList.of(model.map(value_of))
+  limits: List<BlockLimit> = [2100, 2560, 2000, 65_535, 1, 65_535, 64, 2, 300, 2048]
+  for limit in limits {
+    list.set_block_limit(limit)
+    compare(list, model, limit)
+    edit_at_random(edit list, edit model, edit rng)
+    move_a_range(edit list, edit model, edit rng, limit)
+    compare(list, model, limit)
+  }
+
+  compact_and_load(edit list, model, 2048)
 }
 
 fn edit_at_random(edit list: PackList, edit model: List<u32>, edit rng: random.Rng) {
@@ -213,4 +233,5 @@ fn main() {
   one_long_list(500_000, 65_535)
   one_long_list(200_000, 64)
   one_long_list(100_000, 1)
+  many_limits(300_000)
 }

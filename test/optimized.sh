@@ -12,5 +12,8 @@ stet build test/large_lists.stet -o "$work/large_lists"
 stet build test/compacting.stet -o "$work/compacting"
 "$work/compacting"
 
+stet build test/changing_limits.stet -o "$work/changing_limits"
+"$work/changing_limits"
+
 stet build test/memory.stet -o "$work/memory"
 "$work/memory" optimized

@@ -1,0 +1,47 @@
+// Changes the limits of long lists with too little memory to spare for a second copy. The figures
+// are the allocator's own, so they include a chain's lists.
+
+import packlist { BlockLimit, PackList }
+import runtime
+import tasks
+
+data Change { from: BlockLimit, to: BlockLimit }
+
+const changes: List<Change> = [
+  Change { from: 2048, to: 2000 },
+  Change { from: 2048, to: 1024 },
+  Change { from: 2048, to: 8192 },
+  Change { from: 2048, to: 65_535 },
+  Change { from: 65_535, to: 2048 },
+  Change { from: 64, to: 2048 },
+]
+
+const size = 2_000_000
+const entry_bytes = 10
+
+fn bytes_left() -> Int {
+  runtime.read(:memory_left) else panic("the task has a memory limit")
+}
+
+fn check_change(change: Change) {
+  var list = PackList.new(change.from), ballast = List<u8>()
+  for _ in 0..size { list.push_back(:string("abcdefgh")) }
+  old_blocks = list.blocks().size
+
+  // The task is stopped if the change needs room for more than a third of the entries. A joined
+  // block may keep a quarter more than it holds, as any block that grows does.
+  spare = size * entry_bytes / 3
+  ballast.reserve_exact(bytes_left() - spare)
+  if bytes_left() > spare { panic("the ballast isn't counted") }
+  list.set_block_limit(change.to)
+  ballast.shrink_to_fit()
+
+  if list.size() != size { panic("{change} lost entries") }
+  if list.blocks().size == old_blocks { panic("{change} should have split or joined blocks") }
+}
+
+fn main() {
+  for change in changes {
+    tasks.isolated(limits: tasks.Limits { memory: 1 << 27 }, () => check_change(change))
+  }
+}
