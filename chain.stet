@@ -328,17 +328,25 @@ internal fn Chain.push_block(edit self, take added: Marked) {
   proved require @is_counted(), @count + added.block.count <= 1 << 56
   claim never panics
   claim @is_counted(), identical(@marked_row(), old @marked_row() + [added])
+  claim identical(@row(), old @row() + [added.block])
 
   if @groups.is_empty() or @groups[@groups.size - 1].blocks.size >= @group_limit {
     @counts.insert(@groups.size, 0)
     @groups.push(Group {})
   }
 
+  spec groups = @groups
+  spec slot = Slot { group: groups.size - 1, block: groups[groups.size - 1].blocks.size }
+  prove identical(flat(groups), old @marked_row())
+  prove @counts_match()
+  proof around_group(groups, slot.group)
+  proof groups_add_up(groups, groups.size)
   @count += added.block.count
   @counts.add_to_last(added.block.count)
   edit group = @groups[@groups.size - 1]
   group.counts.insert(group.blocks.size, added.block.count)
   group.blocks.push(added)
+  proof inserted_in_group(groups, @groups, slot)
 }
 
 internal fn Chain.remove_block(edit self, slot: Slot) -> Block {
@@ -430,14 +438,30 @@ internal fn Chain.splice(edit self, index: Int, count: Int, take added: Chain) -
 
 // Changes the limit of the chain and of each block, all of which have to fit it.
 internal fn Chain.set_limit(edit self, limit: Limit) {
+  proved require @is_counted(), all_fit(@marked_row(), limit)
   claim never panics
+  claim @is_counted(), have_new_limit(old @marked_row(), @marked_row(), limit)
   claim @block_limit == limit, @group_limit == old @group_limit
 
-  for edit group in @groups {
-    for edit each in group.blocks { each.set_limit(limit) }
+  spec was = @groups
+  for at in 0..@groups.size {
+    invariant @groups.size == was.size, identical(@groups[at..], was[at..])
+    invariant groups_have_new_limit(was[..at], @groups[..at], limit)
+
+    proof around_group(was, at)
+    set_limits(edit @groups[at].blocks, limit)
   }
 
   @block_limit = limit
+  proof limited_groups(was, @groups, limit)
+}
+
+fn set_limits(edit blocks: [Marked], limit: Limit) {
+  proved require all_fit(blocks, limit)
+  claim never panics
+  claim have_new_limit(old blocks, blocks, limit)
+
+  for edit each in blocks { each.set_limit(limit) }
 }
 
 // Frees the spare room in the lists of blocks and of counts.
@@ -473,9 +497,16 @@ internal fn Chain.into_groups(take self) -> List<List<Block>> {
 // Does the same, and leaves the blocks their marks.
 internal fn Chain.into_marked_groups(take self) -> List<List<Marked>> {
   claim never panics
+  claim identical(ungrouped(result), @marked_row())
 
+  spec all = @groups
   var groups = List<List<Marked>>()
-  for group in take @groups { groups.push(take group.blocks) }
+  for at, group in take @groups {
+    invariant identical(ungrouped(groups), flat(all[..at]))
+
+    groups.push(take group.blocks)
+  }
+
   groups
 }
 

@@ -31,6 +31,14 @@ pub spec fn Marked.is_sound(self) -> Bool {
 
 pub spec fn Marked.holds(self, items: [Value]) -> Bool { @is_sound() and @block.items() == items }
 
+// The block is sound, and has the entries of another under this limit.
+pub spec fn Marked.has_new_limit(self, was: Marked, limit: Int) -> Bool {
+  @is_sound()
+    and @block.limit == limit
+    and @block.bytes() == was.block.bytes()
+    and @block.count == was.block.count
+}
+
 // The block has this gap. The marks after it are true, and those before the place where it was
 // opened are too, except that they still count it. Those in between may be anything.
 pub spec fn Marked.has_gap(self, gap: GapShape) -> Bool {
@@ -372,7 +380,7 @@ internal fn Marked.append_unmarked(edit self, next: Block) {
 internal fn Marked.set_limit(edit self, limit: Limit) {
   proved require @is_sound(), @block.fits(limit)
   claim never panics
-  claim @holds(old @block.items()), @block.size() == old @block.size(), @block.limit == limit
+  claim @has_new_limit(old self, limit)
 
   @block.set_limit(limit)
 }

@@ -233,6 +233,9 @@ pub fn PackList.set_block_limit(edit self, block_limit: BlockLimit) {
   claim terminates
   claim @items() == old @items(), @limit() == block_limit
   claim if block_limit == old @limit() { identical(self, old self) }
+  claim if row.suits(old @entries.row(), block_limit) {
+    row.same_blocks(old @entries.row(), @entries.row())
+  }
 
   if block_limit != @block_limit() { limits.set(edit @entries, block_limit) }
 }

@@ -2,7 +2,7 @@
 
 import ./chain { too_long }
 import ./entry
-import ./packlist { Cursor, PackList }
+import ./packlist { BlockLimit, Cursor, PackList }
 import ./storage { too_large }
 import ./value { Value }
 
@@ -164,4 +164,20 @@ pub fn saves_as_loaded(bytes: [u8]) -> Bool {
   var again = List<u8>()
   list.save(edit again)
   again == bytes[..size]
+}
+
+// Any limit from 1 to 65,535 can be set and read, and going back to the first leaves no trace in
+// what the list saves as.
+pub fn limit_goes_back(list: PackList, limit: Int) -> PackList {
+  require 1 <= limit <= 65_535
+
+  claim never panics
+  claim result.saved() == list.saved()
+
+  var changed = copy list
+  changed.set_block_limit(BlockLimit(limit))
+  if changed.block_limit() != limit { panic("the limit isn't the one that was set") }
+  changed.set_block_limit(list.block_limit())
+  proof packlist.equal_lists_save_alike(changed, list)
+  changed
 }

@@ -74,6 +74,19 @@ pub spec fn is_tight(row: [Block]) -> Bool {
     and every rank in 1..row.size { row[rank - 1].is_too_full_for(row[rank]) }
 }
 
+// Under this limit, no block would have to be split, and no two neighbors joined.
+pub spec fn suits(row: [Block], limit: Int) -> Bool {
+  (every each in row { each.count == 1 or each.size() <= limit })
+    and every rank in 1..row.size { 4 * (row[rank - 1].size() + row[rank].size()) > 3 * limit }
+}
+
+// Whether two rows have the same entries in the same blocks.
+pub spec fn same_blocks(first: [Block], second: [Block]) -> Bool {
+  first.size == second.size and every rank in 0..first.size {
+    first[rank].bytes() == second[rank].bytes() and first[rank].count == second[rank].count
+  }
+}
+
 // Each sparse pair of blocks has one of the entries at these indexes.
 pub spec fn is_dense_except(row: [Block], indexes: [Int]) -> Bool {
   every rank in 1..row.size {
@@ -104,6 +117,18 @@ pub proof fn around(row: [Block], rank: Int) {
 
   claim items_in(row) == items_in(row[..rank]) + row[rank].items() + items_in(row[rank + 1..])
   claim total(row) == total(row[..rank]) + row[rank].count + total(row[rank + 1..])
+}
+
+pub proof fn same_items(first: [Block], second: [Block]) {
+  require same_blocks(first, second)
+
+  claim items_in(first) == items_in(second), total(first) == total(second)
+
+  if first.size > 0 {
+    around(first, 0)
+    around(second, 0)
+    same_items(first[1..], second[1..])
+  }
 }
 
 pub proof fn around_group(groups: [List<Block>], at: Int) {

@@ -11,7 +11,9 @@ spec fn flat(groups: [Group]) -> [Marked] {
   groups.flat_map(group => group.blocks)
 }
 
-spec fn unmarked(blocks: [Marked]) -> [Block] {
+pub spec fn ungrouped(groups: [List<Marked>]) -> [Marked] { groups.flat_map(group => group) }
+
+pub spec fn unmarked(blocks: [Marked]) -> [Block] {
   opaque
 
   claim result.size == blocks.size
@@ -300,4 +302,40 @@ proof fn recounted(was: Chain, now: Chain, slot: Slot) {
   ])
   prove now.groups[slot.group].counts.plain() == block_counts(now.groups[slot.group].blocks)
   prove now.counts.plain() == group_counts(now.groups)
+}
+
+spec fn all_fit(blocks: [Marked], limit: Limit) -> Bool {
+  every each in blocks { each.is_sound() and each.block.fits(limit) }
+}
+
+spec fn have_new_limit(before: [Marked], after: [Marked], limit: Int) -> Bool {
+  before.size == after.size
+    and every at in 0..after.size { after[at].has_new_limit(before[at], limit) }
+}
+
+spec fn groups_have_new_limit(before: [Group], after: [Group], limit: Int) -> Bool {
+  before.size == after.size and every at in 0..after.size {
+    have_new_limit(before[at].blocks, after[at].blocks, limit)
+      and identical(after[at].counts, before[at].counts)
+  }
+}
+
+// A new limit for each group's blocks is one for the whole row, and changes no count.
+proof fn limited_groups(before: [Group], after: [Group], limit: Int) {
+  require groups_have_new_limit(before, after, limit)
+
+  claim have_new_limit(flat(before), flat(after), limit)
+  claim entries_of(flat(after)) == entries_of(flat(before))
+  claim group_counts(after) == group_counts(before)
+  claim every at in 0..after.size {
+    block_counts(after[at].blocks) == block_counts(before[at].blocks)
+  }
+
+  if after.size > 0 {
+    last = after.size - 1
+    limited_groups(before[..last], after[..last], limit)
+    joined_groups(before[..last], [before[last]])
+    joined_groups(after[..last], [after[last]])
+    row.same_items(unmarked(before[last].blocks), unmarked(after[last].blocks))
+  }
 }
