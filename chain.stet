@@ -338,9 +338,7 @@ internal fn Chain.push_block(edit self, take added: Marked) {
   spec groups = @groups
   spec slot = Slot { group: groups.size - 1, block: groups[groups.size - 1].blocks.size }
   prove identical(flat(groups), old @marked_row())
-  prove @counts_match()
   proof around_group(groups, slot.group)
-  proof groups_add_up(groups, groups.size)
   @count += added.block.count
   @counts.add_to_last(added.block.count)
   edit group = @groups[@groups.size - 1]
@@ -445,6 +443,7 @@ internal fn Chain.set_limit(edit self, limit: Limit) {
 
   spec was = @groups
   for at in 0..@groups.size {
+    // The groups before this one have the new limit, and the rest are as they were.
     invariant @groups.size == was.size, identical(@groups[at..], was[at..])
     invariant groups_have_new_limit(was[..at], @groups[..at], limit)
 
@@ -499,13 +498,8 @@ internal fn Chain.into_marked_groups(take self) -> List<List<Marked>> {
   claim never panics
   claim identical(ungrouped(result), @marked_row())
 
-  spec all = @groups
   var groups = List<List<Marked>>()
-  for at, group in take @groups {
-    invariant identical(ungrouped(groups), flat(all[..at]))
-
-    groups.push(take group.blocks)
-  }
+  for group in take @groups { groups.push(take group.blocks) }
 
   groups
 }

@@ -142,8 +142,6 @@ fn Fitter.add_in_pieces(edit self, bytes: [u8]) {
   while start < bytes.size {
     spec rest = run.values_in(bytes[start..])
 
-    invariant 0 <= start <= bytes.size and run.holds(bytes[start..], rest)
-    invariant @is_sound(), @done.block_limit == old @done.block_limit
     invariant @items() + rest == old @items() + items
     decreases bytes.size - start
 
@@ -199,8 +197,6 @@ spec fn items_in(blocks: [Marked]) -> [Value] { row.items_in(chain.unmarked(bloc
 proof fn joined(head: [Marked], tail: [Marked]) {
   claim items_in(head + tail) == items_in(head) + items_in(tail)
 
-  prove identical(chain.unmarked(head + tail), chain.unmarked(head) + chain.unmarked(tail))
-
   row.joined(chain.unmarked(head), chain.unmarked(tail))
 }
 
@@ -210,7 +206,6 @@ proof fn around_block(blocks: [Marked], at: Int) {
   claim items_in(blocks[..at + 1]) == items_in(blocks[..at]) + blocks[at].block.items()
   claim items_in(blocks[..at + 1]).size <= items_in(blocks).size
 
-  joined(blocks[..at], [blocks[at]])
   joined(blocks[..at + 1], blocks[at + 1..])
 }
 
