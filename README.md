@@ -51,6 +51,7 @@ A string that you read borrows from its list. To keep it across an edit, or put 
 | `save(edit bytes)` | Adds the list's saved form to the end of a `List<u8>`. |
 | `PackList.load(bytes)` | Returns the saved list at the front of some bytes, and how many it took, or fails with a `LoadError`. |
 | `compact()` | Makes the list tight. |
+| `block_limit()`, `set_block_limit(limit)` | Reads the list's limit, or changes it to any from 1 to 65,535. |
 
 A cursor is on an entry, or at the end, just past the last. The compiler refuses any other use of the list while the cursor is out, so it can't go stale.
 
@@ -64,6 +65,34 @@ A cursor is on an entry, or at the end, just past the last. The compiler refuses
 | `splice(count, list)` | Splices at the cursor, and moves past the new entries. Pass `list.take_all()` to move a list from outside the closure, which is otherwise copied. |
 
 `get` returns none for an index that's out of range. Every other call panics on one, as a List does, and so does replacing or removing at the end.
+
+## Changing the limit
+After `list.set_block_limit(limit)`, edits, compacting and saving go by the new limit, and a list that's spliced out or taken gets it. Earlier copies and parts keep theirs. Setting the limit that a list already has does nothing.
+
+The list keeps its blocks and doesn't refill them, so call `compact()` when you want that. A change copies entries only in these cases:
+- **A block of several entries is over the new limit.** It's split from the front, into pieces with as many entries as fit.
+- **Two neighbors would together fill at most three quarters of the new limit.** They're joined, as they would be after an edit. Raising the limit of full blocks less than 2.6 times joins none of them, except perhaps to a short one.
+- **A block's buffer has free bytes and is larger than the new limit.** The block stays as it is, but moves to a buffer of just its size.
+
+### What it costs
+If no block has to be split or joined, the change is made in place. It looks at each block, and allocates nothing but those smaller buffers. Otherwise the blocks also move to a new chain, which rebuilds its lists of about 72 bytes a block. Either way, the time is in proportion to the blocks and to the entries that are copied.
+
+With `short-retune` or `long-retune`, bench/server.stet makes these changes in turn, on the lists that are described under "Speed and memory". Beside each time is what the process then holds.
+
+| Change of limit | Two million short lists | One list of ten million |
+|-|-:|-:|
+| 2,048 to 2,048 | 5 ns a list, 641 MB | no time, 161 MB |
+| 2,048 to 2,100 | 15 ns, 641 MB | 7 ms, 161 MB |
+| 2,100 to 2,048 | 15 ns, 641 MB | 1 ms, 161 MB |
+| 2,048 to 2,560 | 15 ns, 641 MB | 15 ms, 161 MB |
+| 2,560 to 1,024 | 25 ns, 643 MB | 105 ms, 169 MB |
+| 1,024 to 65,535 | 40 ns, 668 MB | 160 ms, 138 MB |
+| 65,535 to 2,048 | 35 ns, 668 MB | 155 ms, 172 MB |
+| 2,048 to 64 | 1.2 µs, 1,220 MB | 280 ms, 222 MB |
+
+Each old block is freed as soon as it's been split or joined, so a list never holds a second copy of itself. Your process can still grow, in two ways:
+- **A low limit takes more memory,** since it makes more blocks, and turns short lists into chains. Ten million entries go from 95 MB to 920 MB at a limit of 1, in 0.9 seconds.
+- **The allocator keeps small buffers' pages for a while when they're joined into large ones.** Raising the limit from 2,048 to between 8,192 and 65,535, a list of 95 MB peaked at up to 170 MB and ended at about 130 MB. One of 1,090 MB peaked at up to 1,580 MB.
 
 ## Saving, loading and compacting
 Many lists can share one snapshot:
@@ -207,6 +236,8 @@ These hold for every list, after any calls on it or on its cursor. The claims on
 - **Whatever you save loads back,** with the same entries and limit, whatever lies before or after it. Until all of its bytes are there, it's refused as cut short. Saving leaves the earlier bytes alone, and lists with the same limit and entries save the same bytes.
 - **Any bytes are either refused, or load as a list that keeps all these rules** and saves as exactly the bytes that it took.
 - **Compacting never changes a list's entries or its limit.**
+- **Changing the limit never changes a list's entries,** and setting the limit that it has changes nothing at all. If no block of several entries is over the new limit, and no two neighbors would fit in three quarters of it, every block keeps its entries.
+- **The limit that you read is the one that you last set,** or else the one that the list was made or loaded with.
 - **A loaded or compacted list is tight.** No block could take the first entry of the next. A buffer has fewer than 16 free bytes, or if it's at most 2,048 bytes, fewer than half its entries' size and 8 more.
 - **A call on a list, a cursor or a walk ends, and doesn't panic,** given any index and count that are in range. So does loading any bytes at all. The exceptions are an edit that would take a list past 2^56 entries, and saving more than 2^56 bytes.
 
@@ -222,10 +253,11 @@ The proofs go down to the code that runs, so they cover the marks, the running c
 - That the saved form is the one above, which is checked against examples and a plain writer that shares only std's CRC with the package.
 - Which reason `load` gives for damaged bytes, and a bad entry's offset. Also that a refusal allocates nothing, and that no time is spent on what follows a list or on a length that isn't there.
 - That compacting needs little spare memory, copies no entries of a tight list, and frees the spare room in a chain's lists. test/compacting.stet leaves it room for a quarter of the entries, and measures what's held afterward. That a tight buffer's free bytes are just the allocator's rounding rests on sizes that were measured in a program without tasks.
+- That a change of limit which splits or joins some blocks keeps the others, and doesn't copy their entries. Also that it needs little spare memory: test/changing_limits.stet leaves it room for a third of the entries.
 - That a list takes 32 bytes beside its buffer. That's in an optimized build, and it's 48 under `stet run` or `stet test`.
 - That finding an index takes little work, however unevenly a list's blocks are filled.
 - That a splice hands over whole blocks without copying them, and how a value prints.
 - That marks are spread evenly when they're set, and that groups of blocks are split and joined, which only affects speed.
 - That the compiler refuses a use of a list while its cursor is out, and that your release doesn't prove this package again, in slow/as_a_user.sh, which the gate doesn't run.
 
-The tests also check the proved rules against a plain List. Generated edits with tiny blocks check the values, the walks, the limit and the joins after each step. test/large_lists.stet checks the entries and the blocks' sizes on a million short lists, on queues, and on long lists of up to two million entries, and saves, loads and compacts lists of those sizes. test/optimized.sh runs that and the two tests of memory on an optimized build.
+The tests also check the proved rules against a plain List. Generated edits with tiny blocks check the values, the walks, the limit and the joins after each step. test/large_lists.stet checks the entries and the blocks' sizes on a million short lists, on queues, and on long lists of up to two million entries, and saves, loads and compacts lists of those sizes. It also changes the limits of the short lists, and of one of 300,000 entries. test/optimized.sh runs that and the three tests of memory on an optimized build.
