@@ -90,7 +90,7 @@ With `short-retune` or `long-retune`, bench/server.stet makes these changes in t
 | 65,535 to 2,048 | 35 ns, 668 MB | 155 ms, 172 MB |
 | 2,048 to 64 | 1.2 µs, 1,220 MB | 280 ms, 222 MB |
 
-Each old block is freed as soon as it's been split or joined, so a list never holds a second copy of itself. Your process can still grow, in two ways:
+Each old block is freed as soon as it's been split or joined, so a long list never holds a second copy of itself. Your process can still grow, in two ways:
 - **A low limit takes more memory,** since it makes more blocks, and turns short lists into chains. Ten million entries go from 95 MB to 920 MB at a limit of 1, in 0.9 seconds.
 - **The allocator keeps small buffers' pages for a while when they're joined into large ones.** Raising the limit from 2,048 to between 8,192 and 65,535, a list of 95 MB peaked at up to 170 MB and ended at about 130 MB. One of 1,090 MB peaked at up to 1,580 MB.
 
