@@ -226,26 +226,28 @@ bench/main.stet compares it with a plain List, on integers and short words.
 | Splice out half, and put it back | 18 µs | |
 
 ## What's proved
-These hold for every list, after any calls on it or on its cursor. The claims on the public calls, in packlist.stet, cursors.stet, walks.stet and saving.stet, say it in terms of `items()`, which is the values that the list's bytes stand for. Those that take several calls are in proved.stet.
-- **A list holds what you put in it, in order.** Each edit, by index or by cursor, does just what it would to a plain list. `get`, `first`, `last`, `size` and a cursor's value and index all agree with that plain list. `with_cursor` keeps its closure's edits, and passes on its answer or its failure. That's proved for a closure that leaves the cursor in any state at all.
+These hold for every list, after any calls on it or on its cursor.
+- **A list holds what you put in it, in order.** Each edit, by index or by cursor, does just what it would to a plain list. `get`, `first`, `last`, `size` and a cursor's value and index all agree with that plain list. `with_cursor` keeps whatever edits its closure made, and passes on its answer or its failure.
 - **A walk gives exactly those values,** from either end or from any index, so backward is the reverse of forward. It allocates nothing.
 - **Text comes back byte for byte.** However it's added, it's stored as an integer exactly when printing that integer restores it.
-- **An edit leaves the bytes of other entries alone.** A block's bytes are whole entries, its count is theirs, and each entry's bytes depend only on its own value. A number or a length in an entry takes the fewest bytes that hold it.
-- **No block is over the limit,** unless it holds just one entry. Each edit keeps the list's limit, and a list that a splice or `take_all` returns has it too.
-- **No block of a chain is empty, and no two neighbors would fit in three quarters of a block.** A buffer is at most three times its entries' size, or 64 bytes, and an empty list's is empty. While a cursor has a gap open, the gap still counts as entries here.
+- **An edit never re-encodes another entry,** though it may move it. Each entry's bytes depend only on its own value. A number or a length in an entry takes the fewest bytes that hold it.
+- **No block is over the limit,** unless it holds just one entry.
+- **No block of a chain is empty, and no two neighbors would fit in three quarters of a block.** A buffer is at most three times its entries' size, or 64 bytes, and an empty list's is empty. Entries that a cursor removes may still count toward these sizes until its closure ends.
 - **Whatever you save loads back,** with the same entries and limit, whatever lies before or after it. Until all of its bytes are there, it's refused as cut short. Saving leaves the earlier bytes alone, and lists with the same limit and entries save the same bytes.
 - **Any bytes are either refused, or load as a list that keeps all these rules** and saves as exactly the bytes that it took.
 - **Compacting never changes a list's entries or its limit.**
 - **Changing the limit never changes a list's entries,** and setting the limit that it has changes nothing at all. If no block of several entries is over the new limit, and no two neighbors would fit in three quarters of it, every block keeps its entries.
-- **The limit that you read is the one that you last set,** or else the one that the list was made or loaded with.
-- **A loaded or compacted list is tight.** No block could take the first entry of the next. A buffer has fewer than 16 free bytes, or if it's at most 2,048 bytes, fewer than half its entries' size and 8 more.
+- **The limit that you read is the one that you last set,** or else the one that the list was made or loaded with. A list that a splice or `take_all` returns has its source's limit.
+- **A loaded or compacted list is tight.** No block could take the first entry of the next. A buffer has fewer than 16 free bytes, except that one of up to 2,048 bytes may have up to 8 plus half its entries' size.
 - **A call on a list, a cursor or a walk ends, and doesn't panic,** given any index and count that are in range. So does loading any bytes at all. The exceptions are an edit that would take a list past 2^56 entries, and saving more than 2^56 bytes.
 
-The proofs go down to the code that runs, so they cover the marks, the running counts with their pending part, the match between a chain's counts and its blocks, and a cursor's gap.
+The proofs are about the code that runs, with all its shortcuts for speed. The claims are on the public calls, in packlist.stet, cursors.stet, walks.stet, saving.stet and value.stet, and those that take several calls are in proved.stet. In them, `items()` is the list's values, in order.
 
 ### Where the proofs stop
 - They don't cover running out of memory, or a closure of yours that panics or never ends.
-- No proof limits the time that a call takes.
+- No proof limits the time that a call takes, or how much it copies.
+- A buffer's size above is what the list asked for. The allocator may round that up, and keep memory that's been freed, so no proof limits what your process holds.
+- If you `swap` two lists' cursors, you swap the lists, limits and all.
 - Your build doesn't repeat these proofs, so it still checks some indexes and sums at run time, and `stet add` counts those as unproved guards.
 
 ## What's only tested
@@ -253,7 +255,7 @@ The proofs go down to the code that runs, so they cover the marks, the running c
 - That the saved form is the one above, which is checked against examples and a plain writer that shares only std's CRC with the package.
 - Which reason `load` gives for damaged bytes, and a bad entry's offset. Also that a refusal allocates nothing, and that no time is spent on what follows a list or on a length that isn't there.
 - That compacting needs little spare memory, copies no entries of a tight list, and frees the spare room in a chain's lists. test/compacting.stet leaves it room for a quarter of the entries, and measures what's held afterward. That a tight buffer's free bytes are just the allocator's rounding rests on sizes that were measured in a program without tasks.
-- That a change of limit which splits or joins some blocks keeps the others, and doesn't copy their entries. Also that it needs little spare memory: test/changing_limits.stet leaves it room for a third of the entries.
+- That a change of limit copies entries only in the cases under "Changing the limit", and that when it splits or joins some blocks, it keeps the others. Also that it needs little spare memory: test/changing_limits.stet leaves it room for a third of the entries.
 - That a list takes 32 bytes beside its buffer. That's in an optimized build, and it's 48 under `stet run` or `stet test`.
 - That finding an index takes little work, however unevenly a list's blocks are filled.
 - That a splice hands over whole blocks without copying them, and how a value prints.
