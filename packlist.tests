@@ -466,3 +466,17 @@ test "a cursor can take over a list from outside its closure without a copy" {
   expect source.is_empty() and target.size() == 2002 and target.last() == :int(2)
   expect allocated < 20_000
 }
+
+// Returns a list of 0 to 99, over and over.
+fn counting_list(size: Size, limit: BlockLimit) -> PackList {
+  var list = PackList.new(limit)
+  for at in 0..size { list.push_back(:int(at % 100)) }
+  list
+}
+
+test "a splice of nothing for nothing leaves the blocks as they are" {
+  var list = counting_list(1_000_000, 2048)
+  list.compact()
+  expect list.splice(500, 0, PackList.new()).is_empty()
+  expect list.blocks().map(each => each.entries) == List.filled(976, 1024) + [576]
+}
