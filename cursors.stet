@@ -314,6 +314,7 @@ pub fn Cursor.splice(edit self, count: Int, take added: PackList) -> ignorable P
   claim @items() == items[..at] + added.items() + items[at + count..]
   claim result.items() == items[at..at + count], result.limit() == @limit()
   claim @index() == at + added.size()
+  claim if count == 0 and added.is_empty() { identical(self, old self) }
 
   incoming = added.repacked(@held.entries.block_limit())
   @held.close_gap()

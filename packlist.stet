@@ -198,6 +198,7 @@ pub fn PackList.splice(
   claim @items() == items[..index] + added.items() + items[index + count..]
   claim result.items() == items[index..index + count]
   claim @limit() == old @limit(), result.limit() == old @limit()
+  claim if count == 0 and added.is_empty() { identical(self, old self) }
 
   var cursor = @open_cursor(index)
   removed = cursor.splice(count, added)
