@@ -316,6 +316,7 @@ pub fn Cursor.splice(edit self, count: Int, take added: PackList) -> ignorable P
   claim @index() == at + added.size()
   claim if count == 0 and added.is_empty() { identical(self, old self) }
 
+  if count == 0 and added.is_empty() { return PackList.new(@held.entries.block_limit()) }
   incoming = added.repacked(@held.entries.block_limit())
   @held.close_gap()
   var position = @held.position()
