@@ -480,3 +480,16 @@ test "a splice of nothing for nothing leaves the blocks as they are" {
   expect list.splice(500, 0, PackList.new()).is_empty()
   expect list.blocks().map(each => each.entries) == List.filled(976, 1024) + [576]
 }
+
+test "a small splice takes entries from a list with another limit, and keeps a long one alone" {
+  var list = PackList.of(List.filled_by(8, at => Value.int(at + 1)), 8)
+  list.compact()
+  list.with_cursor(3, (edit cursor) => {
+    removed = cursor.splice(2, PackList.of([:string("7"), :string("abcdefghij")], 2048))
+    expect_matches(removed, ["4", "5"], 8)
+    expect cursor.value() == :int(6) and cursor.index() == 5
+  })
+
+  expect_matches(list, ["1", "2", "3", "7", "abcdefghij", "6", "7", "8"], 8)
+  expect list.blocks().has(BlockUsage { entries: 1, bytes: 12 })
+}

@@ -17,3 +17,6 @@ stet build test/changing_limits.stet -o "$work/changing_limits"
 
 stet build test/memory.stet -o "$work/memory"
 "$work/memory" optimized
+
+stet build test/speed.stet -o "$work/speed"
+"$work/speed" optimized
