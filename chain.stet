@@ -104,6 +104,8 @@ internal fn Chain.has_several_blocks(self) -> Bool {
   @groups.size > 1 or @groups.size == 1 and @groups[0].blocks.size > 1
 }
 
+internal inline fn Chain.group_count(self) -> Size { @groups.size }
+
 internal inline fn Chain.marked(self, slot: Slot) -> read Marked {
   proved require @has(slot)
   claim never panics

@@ -317,12 +317,8 @@ pub fn Cursor.splice(edit self, count: Int, take added: PackList) -> ignorable P
   claim if count == 0 and added.is_empty() { identical(self, old self) }
 
   if count == 0 and added.is_empty() { return PackList.new(@held.entries.block_limit()) }
-  incoming = added.repacked(@held.entries.block_limit())
-  @held.close_gap()
-  var position = @held.position()
-  removed = @held.entries.splice(edit position, count, take incoming.entries)
-  @held.place = place_of(@held.entries, position)
-  PackList { entries: removed }
+  if not @held.is_small_splice(count, added.entries) { return @splice_blocks(count, added) }
+  @splice_by_entry(count, added)
 }
 
 inline fn Held.index(self) -> Size { @place.end_index - @place.left - @gap.entries }
@@ -412,19 +408,6 @@ fn Held.close_open_gap(edit self) {
   @place.start = @block().start + offset
   @place.end_index -= @gap.entries
   @gap = Gap {}
-}
-
-// Blocks can move between lists only if both have the same limit.
-fn PackList.repacked(take self, block_limit: BlockLimit) -> PackList {
-  claim never panics except [too_long]
-  claim result.items() == @items(), result.limit() == block_limit
-
-  if @entries.block_limit() == block_limit { return self }
-  var list = PackList.new(block_limit)
-  proof storage.items_are_stored(@entries)
-  for item in @forward() { list.push_back(item) }
-
-  list
 }
 
 // A cursor's entry can be read, whether or not a gap lies behind it.

@@ -5,7 +5,7 @@
 
 pub module
 
-part cursors, saving, walks
+part cursors, saving, splices, walks
 
 import ./block { Block, GapShape }
 import ./chain { Chain, Slot, too_long }
@@ -200,6 +200,7 @@ pub fn PackList.splice(
   claim @limit() == old @limit(), result.limit() == old @limit()
   claim if count == 0 and added.is_empty() { identical(self, old self) }
 
+  if count == 0 and @try_push_all(index, added) { return PackList.new(@block_limit()) }
   var cursor = @open_cursor(index)
   removed = cursor.splice(count, added)
   @close_cursor(cursor)

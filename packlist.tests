@@ -456,6 +456,39 @@ test "a splice hands over whole blocks without copying their bytes" {
   expect allocated < 20_000  // The entries take a million bytes.
 }
 
+test "so does a splice of a few very long strings" {
+  limit: BlockLimit = each(1, 2048, 65_535)
+  text = "x".repeat(1_000_000)
+  items: List<Value> = [:int(1), :int(2), :string(text), :int(3), :string(text), :int(4)]
+  var source = PackList.of(items, limit), target = PackList.of([:int(0)], limit)
+  count = each(2, 4)
+  allocated =
+    sim.bytes_allocated(() => { target.splice(1, 0, source.splice(1, count, PackList.new())) })
+  expect target.forward_from(1).list() == items[1..1 + count] and source.size() == 6 - count
+  expect allocated < 20_000
+}
+
+// Generated splices are seldom long enough to hand over blocks.
+test "splices on each side of the largest small one agree with a plain list" {
+  limit: BlockLimit = each(1, 24, 200, 2048)
+  added_limit: BlockLimit = each(limit, 8)
+  all = List.filled_by(140, at => if at % 23 == 5 { "long{at}".repeat(5) } else { "{at * at}" })
+  for start in [0, 1, 7, 75, 140] {
+    for count in [0, 1, 64, 65].filter(each => start + each <= all.size) {
+      for added in [all[..0], all[5..6], all[..64], all[..65]] {
+        var list = list_of(all, limit)
+        removed = list.splice(start, count, list_of(added, added_limit))
+        expect_matches(removed, all[start..start + count], limit)
+        expect_matches(
+          list,
+          [copy all[..start], copy added, copy all[start + count..]].flatten(),
+          limit,
+        )
+      }
+    }
+  }
+}
+
 test "a cursor can take over a list from outside its closure without a copy" {
   var source = PackList.of(List.filled(2000, Value.string("x".repeat(500))))
   var target = PackList.of([:int(1), :int(2)])

@@ -461,6 +461,32 @@ internal fn Storage.splice(
   storage_of(removed)
 }
 
+// About how many bytes could be copied in the time that `splice` takes to hand over blocks. It
+// marks the blocks that it cuts, and shifts the list of groups.
+internal inline fn Storage.handover_cost(self) -> Int {
+  groups = if self is :many(blocks) { blocks.group_count() } else { 0 }
+  16_384 + 8 * Int(@block_limit()) + 64 * groups
+}
+
+// Whether the blocks that lie wholly among `count` entries have more than `most` bytes. The entries
+// start at `in_block` in the slot's block.
+internal inline fn Storage.whole_blocks_exceed(
+  self,
+  slot: Slot,
+  in_block: Int,
+  count: Int,
+  most: Int,
+) -> Bool {
+  var at = slot, start = -in_block, bytes = 0
+  loop {
+    end = start + @block(at).count
+    if start >= 0 and end <= count { bytes += @block(at).size() }
+    if end >= count or bytes > most { return bytes > most }
+    at = @after(at) else return false
+    start = end
+  }
+}
+
 // These three serve a cursor's gap. The first says how many bytes a block can lose before it has to
 // be dropped or joined.
 internal inline fn Storage.removable_bytes(self, slot: Slot) -> Int {

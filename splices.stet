@@ -1,0 +1,109 @@
+// The ways to make a splice. Handing over whole blocks copies little, but it cuts blocks and groups
+// at both ends and joins them again, which takes microseconds however few entries there are. So a
+// small splice copies its entries instead.
+
+part of packlist
+
+const max_small_splice = 64
+
+// Whether few entries come and go, and copying them is quicker than handing over their blocks.
+inline fn Held.is_small_splice(self, count: Int, added: Storage) -> Bool {
+  in_block = @block().count - @place.left
+  count <= max_small_splice
+    and not @entries.whole_blocks_exceed(@place.slot, in_block, count, @entries.handover_cost())
+    and is_quick_to_copy(added, @entries)
+}
+
+inline fn is_quick_to_copy(added: Storage, target: Storage) -> Bool {
+  added.count() <= max_small_splice
+    and not added.whole_blocks_exceed(Slot {}, 0, added.count(), target.handover_cost())
+}
+
+// Pushes a small list's entries if the index is at an end, and says whether it did. Several pushes
+// take less time than opening a cursor.
+inline fn PackList.try_push_all(edit self, index: Int, added: PackList) -> Bool {
+  spec items = old @items()
+
+  proved require 0 <= index <= @size()
+  claim never panics except [too_long]
+  claim terminates
+  claim @items() == if result { items[..index] + added.items() + items[index..] } else { items }
+  claim @limit() == old @limit()
+
+  if 0 < index < @size() or not is_quick_to_copy(added.entries, @entries) { return false }
+  if index == @size() {
+    for item in added.forward() { @push_back(item) }
+  } else {
+    for item in added.backward() { @push_front(item) }
+  }
+
+  true
+}
+
+// These do what `Cursor.splice` does.
+fn Cursor.splice_blocks(edit self, count: Size, take added: PackList) -> PackList {
+  spec items = old @items()
+  spec at = old @index()
+
+  proved require count <= @size() - @index()
+  claim never panics except [too_long]
+  claim @items() == items[..at] + added.items() + items[at + count..]
+  claim result.items() == items[at..at + count], result.limit() == @limit()
+  claim @index() == at + added.size()
+
+  incoming = added.repacked(@held.entries.block_limit())
+  @held.close_gap()
+  var position = @held.position()
+  removed = @held.entries.splice(edit position, count, take incoming.entries)
+  @held.place = place_of(@held.entries, position)
+  PackList { entries: removed }
+}
+
+// It replaces as many entries as it can, since that usually moves no others and splits no block.
+fn Cursor.splice_by_entry(edit self, count: Size, added: PackList) -> PackList {
+  spec items = old @items()
+  spec at = old @index()
+
+  proved require count <= @size() - @index()
+  claim never panics except [too_long]
+  claim terminates
+  claim @items() == items[..at] + added.items() + items[at + count..]
+  claim result.items() == items[at..at + count], result.limit() == @limit()
+  claim @index() == at + added.size()
+
+  var removed = PackList.new(@held.entries.block_limit())
+  for item in added.forward() {
+    if removed.size() < count {
+      @copy_entry_to(edit removed)
+      @replace(item)
+      @move_next()
+    } else {
+      @insert(item)
+    }
+  }
+
+  while removed.size() < count {
+    @copy_entry_to(edit removed)
+    @remove()
+  }
+
+  if edit removed.entries is :one(only) { only.make_snug() }
+  removed
+}
+
+inline fn Cursor.copy_entry_to(self, edit list: PackList) {
+  list.push_back(@value() else panic("the splice is in range"))
+}
+
+// Blocks can move between lists only if both have the same limit.
+fn PackList.repacked(take self, block_limit: BlockLimit) -> PackList {
+  claim never panics except [too_long]
+  claim result.items() == @items(), result.limit() == block_limit
+
+  if @entries.block_limit() == block_limit { return self }
+  var list = PackList.new(block_limit)
+  proof storage.items_are_stored(@entries)
+  for item in @forward() { list.push_back(item) }
+
+  list
+}
