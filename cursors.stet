@@ -318,6 +318,11 @@ pub fn Cursor.splice(edit self, count: Int, take added: PackList) -> ignorable P
 
   if count == 0 and added.is_empty() { return PackList.new(@held.entries.block_limit()) }
   if not @held.is_small_splice(count, added.entries) { return @splice_blocks(count, added) }
+  if not (added.is_empty() and @held.should_use_gap(count))
+      and @held.splice_in_block(count, added.entries) is some(removed) {
+    return PackList { entries: :one(removed) }
+  }
+
   @splice_by_entry(count, added)
 }
 

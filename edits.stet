@@ -18,6 +18,13 @@ import ./value { Value }
 // at that end is the offset the end of its block.
 pub data Position { index: Size = 0, slot: Slot = Slot {}, in_block: Size = 0, offset: Size = 0 }
 
+// Moves past entries that have just been put at the position, in its block.
+internal inline fn Position.pass(edit self, added: Block) {
+  @index += added.count
+  @in_block += added.count
+  @offset += added.size()
+}
+
 pub spec fn items_of(blocks: Chain) -> [Value] { row.items_in(blocks.row()) }
 
 // The counts and the marks are true, and each block is sound and has the chain's limit. None is
@@ -377,6 +384,46 @@ inline fn mend_after_removal(edit blocks: Chain, slot: Slot, index: Size) -> Boo
   prove is_dense_except(blocks.row(), [index - 1, index])
   join_sparse_around(edit blocks, index)
   true
+}
+
+// Swaps `count` entries at the position, which are all in its block, for those of another block.
+// Returns the old ones, or none if the block doesn't have room. The position moves past the new
+// ones.
+internal inline fn splice_in_block(
+  edit blocks: Chain,
+  edit position: Position,
+  count: Size,
+  added: Block,
+) -> Block? {
+  spec items = items_of(old blocks)
+  spec at = old position.index
+
+  proved require is_sound(blocks), is_at(blocks, position, at), added.is_sound(), blocks.count > 0
+  proved require position.in_block + count <= blocks.block(position.slot).count
+  claim never panics except [too_long]
+  claim blocks.block_limit == old blocks.block_limit
+  claim if result is some(removed) {
+    holds(blocks, items[..at] + added.items() + items[at + count..])
+      and removed.holds(items[at..at + count])
+      and removed.limit == blocks.block_limit
+      and is_at(blocks, position, at + added.count)
+  } else {
+    holds(blocks, items) and is_at(blocks, position, at)
+  }
+
+  removed = try blocks.edit_block(
+    position.slot,
+    (edit target) => target.splice(position.in_block, position.offset, count, added),
+  )
+
+  position.pass(added)
+  if mend_after_removal(edit blocks, position.slot, position.index) {
+    position = position_of(blocks, position.index)
+  } else {
+    skip_block_end(blocks, edit position)
+  }
+
+  removed
 }
 
 // Swaps `count` entries at the position for those of another chain, and returns the old ones. The

@@ -287,6 +287,40 @@ internal inline fn Marked.remove(edit self, index: Int, offset: Size) {
   }
 }
 
+// A mark among the removed entries moves to the end of the added ones.
+internal inline fn Marked.splice(
+  edit self,
+  index: Int,
+  offset: Size,
+  count: Size,
+  added: Block,
+) -> Block? {
+  spec items = old @block.items()
+
+  proved require @is_sound(), added.is_sound()
+  proved require @block.is_at(index, offset), index + count <= @block.count
+  claim never panics
+  claim if result is some(removed) {
+    removed.holds(items[index..index + count])
+      and removed.limit == @block.limit
+      and @holds(items[..index] + added.items() + items[index + count..])
+  } else {
+    identical(self, old self)
+  }
+
+  removed = try @block.splice(offset, count, added)
+  left = @block.count - index - added.count
+  at_end = left * one_entry + @block.size() - offset - added.size()
+  change = (Int(added.count) - count) * one_entry + added.size() - removed.size()
+  for edit mark in @marks {
+    if mark > at_end {
+      mark = Mark(if mark >= (left + count) * one_entry { mark + change } else { at_end })
+    }
+  }
+
+  removed
+}
+
 // While a cursor has a gap open, the marks before it are out of date, and nothing reads them.
 internal inline fn Marked.copy_across_gap(
   edit self,

@@ -26,6 +26,7 @@ type Step =
   | pop(Side)
   | replace(u8, Sample)
   | remove(u8)
+  | splice(u8, u8, List<Sample>)
   | split_and_join(u8)
   | refresh
 
@@ -64,6 +65,15 @@ fn expect_true_marks_through(steps: [Step], take marked: Marked) {
       }
       :remove(pick) => if count > 0 {
         marked.remove(Int(pick) % count, marked.offset_of(Int(pick) % count))
+      }
+      :splice(pick, length, samples) => {
+        index = Int(pick) % (count + 1)
+        var added = Block.new(65_535)
+        for sample in samples {
+          _ = added.push(:back, sample.value(sample.text(label)).stored())
+        }
+
+        _ = marked.splice(index, marked.offset_of(index), Int(length) % (count - index + 1), added)
       }
       :split_and_join(pick) => if count > 1 {
         rest = marked.split_off(1 + Int(pick) % (count - 1))

@@ -489,6 +489,24 @@ test "splices on each side of the largest small one agree with a plain list" {
   }
 }
 
+test "a cursor's pass of small splices agrees with a plain list, in blocks of any size" (seed: u8) {
+  limit: BlockLimit = each(64, 2048, 65_535)
+  var rng = random.new(seed), model = List.filled_by(150, at => "{at}".repeat(1 + at % 19))
+  var list = list_of(model, limit)
+  list.with_cursor(0, (edit cursor) => {
+    while cursor.move_next() {
+      index = cursor.index()
+      count = min(rng.below(4), model.size - index)
+      texts = List.filled_by(max(rng.below(6) - 3, 0), at => "new {index} {at}")
+      expect_matches(cursor.splice(count, list_of(texts, 2048)), model[index..index + count], limit)
+      model.replace_range(index, index + count, texts)
+      expect cursor.index() == index + texts.size
+    }
+  })
+
+  expect_matches(list, model, limit)
+}
+
 test "a cursor can take over a list from outside its closure without a copy" {
   var source = PackList.of(List.filled(2000, Value.string("x".repeat(500))))
   var target = PackList.of([:int(1), :int(2)])

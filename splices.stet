@@ -6,6 +6,9 @@ part of packlist
 
 const max_small_splice = 64
 
+// About how many bytes could be moved in the time that it takes to copy an entry out and remove it.
+const moved_per_removal = 256
+
 // Whether few entries come and go, and copying them is quicker than handing over their blocks.
 inline fn Held.is_small_splice(self, count: Int, added: Storage) -> Bool {
   in_block = @block().count - @place.left
@@ -19,8 +22,24 @@ inline fn is_quick_to_copy(added: Storage, target: Storage) -> Bool {
     and not added.whole_blocks_exceed(Slot {}, 0, added.count(), target.handover_cost())
 }
 
+// Whether it's quicker to leave `count` entries as a gap than to move the shorter side of the
+// block.
+inline fn Held.should_use_gap(self, count: Int) -> Bool {
+  min(@place.start - @block().start, @block().end() - @place.start) > moved_per_removal * count
+}
+
+// Makes the splice with one move of bytes, or returns none if it doesn't stay in the cursor's
+// block.
+inline fn Held.splice_in_block(edit self, count: Size, added: Storage) -> Block? {
+  @close_gap()
+  var position = @position()
+  removed = @entries.splice_in_block(edit position, count, added)
+  @place = place_of(@entries, position)
+  removed
+}
+
 // Pushes a small list's entries if the index is at an end, and says whether it did. Several pushes
-// take less time than opening a cursor.
+// take less time than opening a cursor, but many would be slower than one copy into a bare block.
 inline fn PackList.try_push_all(edit self, index: Int, added: PackList) -> Bool {
   spec items = old @items()
 
@@ -31,6 +50,7 @@ inline fn PackList.try_push_all(edit self, index: Int, added: PackList) -> Bool 
   claim @limit() == old @limit()
 
   if 0 < index < @size() or not is_quick_to_copy(added.entries, @entries) { return false }
+  if @entries is :one(_) and added.size() > 8 { return false }
   if index == @size() {
     for item in added.forward() { @push_back(item) }
   } else {

@@ -445,13 +445,7 @@ internal fn Storage.splice(
   claim result.holds(items[at..at + count], old @block_limit())
   claim @is_at(position, at + added.count())
 
-  if edit self is :one(only)
-      and added is :one(other)
-      and only.splice(position.offset, count, other) is some(removed) {
-    proof run.offset_after_splice(items, at, at + count, other.items())
-    position.index += other.count
-    position.in_block += other.count
-    position.offset += other.size()
+  if self is :one(_) and @splice_in_block(edit position, count, added) is some(removed) {
     return :one(removed)
   }
 
@@ -485,6 +479,45 @@ internal inline fn Storage.whole_blocks_exceed(
     at = @after(at) else return false
     start = end
   }
+}
+
+// Does the same by copying, if all the entries are in one block, before and after. Otherwise it
+// returns none.
+internal inline fn Storage.splice_in_block(
+  edit self,
+  edit position: Position,
+  count: Size,
+  added: Storage,
+) -> Block? {
+  spec items = old @items()
+  spec at = old position.index
+
+  proved require @is_sound(), @is_at(position, at), at + count <= @count(), added.is_sound()
+  claim never panics except [too_long]
+  claim if result is some(removed) {
+    @holds(items[..at] + added.items() + items[at + count..], old @block_limit())
+      and removed.holds(items[at..at + count])
+      and removed.limit == @block_limit()
+      and @is_at(position, at + added.count())
+  } else {
+    @holds(items, old @block_limit()) and @is_at(position, at)
+  }
+
+  :one(other) = added else return none
+  if position.in_block + count > @block(position.slot).count { return none }
+  if edit self is :one(only) {
+    removed = try only.splice(position.offset, count, other)
+    proof run.offset_after_splice(items, at, at + count, other.items())
+    position.pass(other)
+    return removed
+  }
+
+  var removed: Block? = none
+  @edit_chain((edit blocks) => {
+    removed = edits.splice_in_block(edit blocks, edit position, count, other)
+  })
+
+  removed
 }
 
 // These three serve a cursor's gap. The first says how many bytes a block can lose before it has to
