@@ -94,6 +94,21 @@ fn queue_of_batches(limit: BlockLimit) {
   check_time(took, 500ms, "a queue of batches at a limit of {limit}")
 }
 
+fn second_entry(limit: BlockLimit, is_feed: Bool) {
+  (took, _) = time(million, limit, (edit list) => {
+    var total = 0
+    for at in 0..million {
+      if is_feed { list.push_front(:int(at % 100)) } else { list.push_back(:int(at % 100)) }
+      list.remove(if is_feed { million } else { 0 })
+      total += number_in(list.get(1))
+    }
+
+    check(total == if is_feed { 49_499_901 } else { 49_500_000 }, "total of the second entries")
+  })
+
+  check_time(took, 500ms, "reading second entries at a limit of {limit}")
+}
+
 fn main() {
   pass_of_splices(64, "63098bea")
   pass_of_splices(2048, "d8736eae")
@@ -101,5 +116,7 @@ fn main() {
   for limit in large_limits {
     log_trimmed_by_splices(limit)
     queue_of_batches(limit)
+    second_entry(limit, is_feed: false)
+    second_entry(limit, is_feed: true)
   }
 }
