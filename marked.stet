@@ -1,6 +1,6 @@
 // A block of a chain, with marks at a few of its entries. Finding an entry is then a short walk
-// back from the next mark, where it would be a long one from an end of the block. Marks are always
-// true, but how evenly they're spread only affects speed.
+// back from the next mark, or forward from the front if that's quicker. Marks are always true, but
+// how evenly they're spread only affects speed.
 
 part proofs/marked
 
@@ -123,6 +123,15 @@ inline fn Marked.mark_after(self, index: Int) -> Int {
   @marks[at]
 }
 
+// Whether an entry is quicker to reach from the front than from the next mark. A step forward takes
+// twice as long as a step back.
+inline fn Marked.is_near_front(self, index: Int) -> Bool {
+  proved require @is_sound(), 0 <= index <= @block.count
+  claim never panics
+
+  3 * index <= @block.count - (@mark_after(index) >> 16)
+}
+
 // Starts to fetch the bytes that `offset_of` will walk over.
 internal inline fn Marked.prefetch_near(self, index: Int) {
   proved require @is_sound(), 0 <= index <= @block.count
@@ -141,7 +150,12 @@ internal inline fn Marked.prefetch_for_walk(self, index: Int, toward: Side) -> B
   claim never panics
 
   @prefetch_near(index)
-  near = @block.end() - (@mark_after(index) & (one_entry - 1))
+  near = if @is_near_front(index) {
+    Int(@block.start)
+  } else {
+    @block.end() - (@mark_after(index) & (one_entry - 1))
+  }
+
   for line in 0..walk_lines {
     at = if toward is :back { near + line * cache_line } else { near - 1 - (4 + line) * cache_line }
     @block.buffer.prefetch(at.clamp(@block.start, @block.end()))
@@ -156,6 +170,7 @@ internal inline fn Marked.prefetch_for_edit(self, index: Int) {
   proved require @is_sound(), 0 <= index <= @block.count
   claim never panics
 
+  if @is_near_front(index) { return }  // The walk itself fetches that side.
   @prefetch_near(index)
   near = @block.end() - (@mark_after(index) & (one_entry - 1)) - 2 * cache_line
   is_head_shorter = near - @block.start < @block.end() - near
@@ -174,6 +189,7 @@ internal inline fn Marked.offset_of(self, index: Int) -> Size {
   claim @block.is_at(index, result)
 
   if index == 0 { return 0 }
+  if @is_near_front(index) { return @block.offset_of(index) }
   mark = @mark_after(index)
   var end = @block.end() - (mark & (one_entry - 1))
   for at in index..@block.count - (mark >> 16) {
