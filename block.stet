@@ -19,6 +19,9 @@ pub type Side = front | back
 
 const cache_line = 64
 
+// A walk that goes further than this into a block is followed by the processor's own prefetching.
+const prefetched_bytes = 2048
+
 pub type Block {
   pub readonly buffer: List<u8>,
   // The free bytes before the first entry, and after the last.
@@ -174,6 +177,19 @@ internal fn Block.prefetch_all(self) {
   }
 
   for at in Int(@start)..@end() by cache_line { @buffer.prefetch(at) }
+}
+
+// Does the same for just the bytes that a walk toward that side will read first.
+internal fn Block.prefetch_for_walk(self, toward: Side) {
+  claim never panics
+
+  if @size() <= prefetched_bytes or @count == 1 {
+    @prefetch_all()
+    return
+  }
+
+  first = if toward is :back { Int(@start) } else { @end() - prefetched_bytes }
+  for at in first..first + prefetched_bytes by cache_line { @buffer.prefetch(at) }
 }
 
 // Whether an entry of this size can be added. An empty block takes an entry of any size.

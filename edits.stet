@@ -103,7 +103,7 @@ internal inline fn position_for_walk(blocks: Chain, index: Int, toward: Side) ->
   found = blocks.marked(slot)
   if not found.prefetch_for_walk(in_block, toward) {
     beside = if toward is :back { blocks.after(slot) } else { blocks.before(slot) }
-    if beside is some(next) { blocks.block(next).prefetch_all() }
+    if beside is some(next) { blocks.block(next).prefetch_for_walk(toward) }
   }
 
   Position { index, slot, in_block, offset: found.offset_of(in_block) }
@@ -339,7 +339,7 @@ internal inline fn remove_at(edit blocks: Chain, index: Int) {
 
   // A queue that has used up its first block will soon want the one that's now second.
   if mend_after_removal(edit blocks, slot, index) and index == 0 and blocks.has_several_blocks() {
-    blocks.block(blocks.after(Slot {}) else panic("there are several")).prefetch_all()
+    blocks.block(blocks.after(Slot {}) else panic("there are several")).prefetch_for_walk(:back)
   }
 }
 

@@ -381,7 +381,8 @@ internal fn Marked.close_gap(
     }
   }
 
-  @refresh()
+  // Marking walks the whole block, which only a cursor that has passed much of it can afford.
+  if first_left - left >= @block.count / mark_count { @refresh() }
 }
 
 internal fn Marked.split_off(edit self, index: Int) -> Block {
