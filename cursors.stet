@@ -425,7 +425,8 @@ proof fn reads_next(held: Held) {
   spec slot = held.place.slot
   spec gap = held.gap_shape()
 
-  claim run.is_read_at(held.block().buffer, held.place.start, items[index])
+  claim run.is_read_at(held.block().buffer, held.place.start, items[index]),
+    items[index].is_stored()
   claim held.block().follows_gap(gap, held.place.start, size)
   claim if gap.count == 0 {
     held.block().is_at(held.block().count - gap.left + 1, gap.offset + size)

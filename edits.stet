@@ -411,11 +411,23 @@ internal inline fn splice_in_block(
     holds(blocks, items) and is_at(blocks, position, at)
   }
 
-  removed = try blocks.edit_block(
+  spec (slot, first) = (position.slot, position.in_block)
+  removed = blocks.edit_block(
     position.slot,
     (edit target) => target.splice(position.in_block, position.offset, count, added),
-  )
+  ) else {
+    proof edited(old blocks, blocks, slot, 0, 0, [])
+    return none
+  }
 
+  proof edited(old blocks, blocks, slot, first, first + count, added.items())
+  proof row.block_items(old blocks.row(), blocks.rank(slot))
+  proof run.offset_after_splice(
+    (old blocks).block(slot).items(),
+    first,
+    first + count,
+    added.items(),
+  )
   position.pass(added)
   if mend_after_removal(edit blocks, position.slot, position.index) {
     position = position_of(blocks, position.index)

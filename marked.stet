@@ -328,10 +328,15 @@ internal inline fn Marked.splice(
   left = @block.count - index - added.count
   at_end = left * one_entry + @block.size() - offset - added.size()
   change = (Int(added.count) - count) * one_entry + added.size() - removed.size()
+  proof spliced_marks(old self, @block, index, count, added.items())
   for edit mark in @marks {
-    if mark > at_end {
+    if mark >= (left + 1) * one_entry {
       mark = Mark(if mark >= (left + count) * one_entry { mark + change } else { at_end })
     }
+  }
+
+  prove every at in 0..mark_count {
+    @marks[at] == spliced_mark((old @marks)[at], left, count, change, at_end)
   }
 
   removed

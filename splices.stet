@@ -51,10 +51,17 @@ inline fn PackList.try_push_all(edit self, index: Int, added: PackList) -> Bool 
 
   if 0 < index < @size() or not is_quick_to_copy(added.entries, @entries) { return false }
   if @entries is :one(_) and added.size() > 8 { return false }
+  proof storage.items_are_stored(added.entries)
   if index == @size() {
     for item in added.forward() { @push_back(item) }
   } else {
-    for item in added.backward() { @push_front(item) }
+    for item in added.backward() {
+      invariant _rest.remaining().reversed() + @items() == added.items() + items
+      invariant _rest.remaining().size <= added.size(), @limit() == old @limit()
+      invariant every each in _rest.remaining() { each.is_stored() }
+
+      @push_front(item)
+    }
   }
 
   true
@@ -92,7 +99,15 @@ fn Cursor.splice_by_entry(edit self, count: Size, added: PackList) -> PackList {
   claim @index() == at + added.size()
 
   var removed = PackList.new(@held.entries.block_limit())
+  proof storage.items_are_stored(added.entries)
   for item in added.forward() {
+    spec done = added.size() - _rest.remaining().size
+
+    invariant 0 <= done <= added.size() and _rest.remaining() == added.items()[done..]
+    invariant removed.items() == items[at..at + min(done, count)], removed.limit() == @limit()
+    invariant @items() == items[..at] + added.items()[..done] + items[at + min(done, count)..]
+    invariant @index() == at + done, @limit() == old @limit()
+
     if removed.size() < count {
       @copy_entry_to(edit removed)
       @replace(item)
@@ -103,6 +118,11 @@ fn Cursor.splice_by_entry(edit self, count: Size, added: PackList) -> PackList {
   }
 
   while removed.size() < count {
+    invariant removed.size() <= count and removed.items() == items[at..at + removed.size()]
+    invariant @items() == items[..at] + added.items() + items[at + removed.size()..]
+    invariant @index() == at + added.size(), removed.limit() == @limit(), @limit() == old @limit()
+    decreases count - removed.size()
+
     @copy_entry_to(edit removed)
     @remove()
   }
@@ -112,6 +132,11 @@ fn Cursor.splice_by_entry(edit self, count: Size, added: PackList) -> PackList {
 }
 
 inline fn Cursor.copy_entry_to(self, edit list: PackList) {
+  proved require not @is_at_end()
+  claim never panics except [too_long]
+  claim list.items() == old list.items() + [@items()[@index()]], list.limit() == old list.limit()
+
+  proof reads_next(@held)
   list.push_back(@value() else panic("the splice is in range"))
 }
 

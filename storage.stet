@@ -36,6 +36,11 @@ pub spec fn Storage.is_sound(self) -> Bool {
   }
 }
 
+// This much holds even while a cursor has a gap open.
+pub spec fn Storage.is_counted(self) -> Bool {
+  if self is :many(blocks) { blocks.is_counted() } else { true }
+}
+
 pub spec fn Storage.holds(self, items: [Value], limit: Int) -> Bool {
   @is_sound() and @items() == items and @block_limit() == limit
 }
@@ -128,7 +133,7 @@ internal inline fn Storage.last_slot(self) -> Slot {
 }
 
 internal fn Storage.after(self, slot: Slot) -> Slot? {
-  proved require @is_sound(), @has(slot)
+  proved require @is_counted(), @has(slot)
   claim never panics
   claim if result is some(next) {
     @has(next) and @rank(next) == @rank(slot) + 1
@@ -471,8 +476,16 @@ internal inline fn Storage.whole_blocks_exceed(
   count: Int,
   most: Int,
 ) -> Bool {
+  proved require @is_counted(), @has(slot), 0 <= in_block <= 65_535, 0 <= count <= 1 << 56
+  proved require 0 <= most <= 1 << 60
+  claim never panics
+  claim terminates
+
   var at = slot, start = -in_block, bytes = 0
   loop {
+    invariant @has(at), -in_block <= start <= count, 0 <= bytes <= most
+    decreases @row().size - @rank(at)
+
     end = start + @block(at).count
     if start >= 0 and end <= count { bytes += @block(at).size() }
     if end >= count or bytes > most { return bytes > most }

@@ -99,7 +99,7 @@ pub proof fn reads_after_gap(found: Block, gap: GapShape) {
   spec index = items.size - gap.left
   spec size = entry.size_of(items[index])
 
-  claim gap.offset + size == run.offset(items, index + 1)
+  claim gap.offset + size == run.offset(items, index + 1), items[index].is_stored()
   claim gap.offset + gap.size + size <= found.size()
   claim run.is_read_at(found.buffer, found.start + gap.offset + gap.size, items[index])
   claim found.items_around(gap.widened(size)) == items[..index] + items[index + 1..]

@@ -37,7 +37,8 @@ proof fn shifted_mark(mark: Int, before: [Value], after: [Value], head: Int, tai
   spec growth = run.offset(after, after.size) - run.offset(before, before.size)
 
   require is_true(mark, before), 0 <= head, 0 <= tail
-  require before.size - 1 <= head + tail <= min(before.size, after.size)
+  require head + tail <= min(before.size, after.size)
+  require not tail < mark / one_entry < before.size - head
   require before[..head] == after[..head],
     before[before.size - tail..] == after[after.size - tail..]
   require before.size == 0 or run.offset(after, after.size) < one_entry
@@ -49,6 +50,34 @@ proof fn shifted_mark(mark: Int, before: [Value], after: [Value], head: Int, tai
     run.same_tails(before, after, count)
   } else {
     run.same_heads(before, after, before.size - count)
+  }
+}
+
+// A mark after a splice of `count` entries, which `left` entries follow.
+spec fn spliced_mark(mark: Int, left: Int, count: Int, by: Int, at_end: Int) -> Int {
+  if left < mark / one_entry < left + count { at_end } else { moved(mark, left + 1, by) }
+}
+
+// Each mark that a splice leaves is true.
+proof fn spliced_marks(before: Marked, after: Block, index: Int, count: Int, added: [Value]) {
+  spec items = before.block.items()
+  spec left = items.size - index - count
+  spec by = (added.size - count) * one_entry + after.size() - before.block.size()
+  spec at_end =
+    left * one_entry + after.size() - run.offset(items, index) - run.offset(added, added.size)
+
+  require before.is_sound(), 0 <= index <= index + count <= items.size, after.size() < one_entry
+  require after.holds(items[..index] + added + items[index + count..])
+
+  claim every mark in before.marks {
+    is_true(spliced_mark(mark, left, count, by, at_end), after.items())
+  } by {
+    if left < mark / one_entry < left + count {
+      run.offset_after_splice(items, index, index + count, added)
+      mark_is_true(after.items(), left, at_end - left * one_entry)
+    } else {
+      shifted_mark(mark, items, after.items(), index, left)
+    }
   }
 }
 

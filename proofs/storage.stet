@@ -130,7 +130,7 @@ pub proof fn reads_after_gap(entries: Storage, slot: Slot, gap: GapShape) {
   spec start = found.start + gap.offset + gap.size
   spec wider = gap.widened(entry.size_of(item))
 
-  claim 0 <= index < items.size and items[index] == item
+  claim 0 <= index < items.size and items[index] == item, item.is_stored()
   claim run.is_read_at(found.buffer, start, item),
     found.follows_gap(gap, start, entry.size_of(item))
   claim if wider.size <= entries.max_gap(slot) { entries.has_gap(slot, wider) }
