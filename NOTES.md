@@ -15,11 +15,14 @@ None.
 9. Compacting never changes what my list holds.
 10. Changing the limit never changes what my list holds.
 11. The limit that I read is the one that I last set, or else the one that the list was made or loaded with.
+12. A small splice costs about what the same edit costs entry by entry: at most about five times, beside making the lists that go in and come out.
+13. The entries within ten of either end of my list are about as quick to reach as the end itself, at any limit.
 
 ## Other rules
 - The text "42" and the integer 42 are one entry, which reads back as `:int(42)`.
 - Two neighboring blocks are sparse once together they would fill at most three quarters of a block.
 - Edits may slow down in a list of millions of blocks. Indexing, saving, loading, compacting and changing the limit mustn't take much longer for each entry there.
+- A splice is small if it removes at most 64 entries and adds at most 64. But if they fill whole blocks that would take longer to copy than to hand over, as a very long string does, it's large.
 - A string is any bytes, and needn't be UTF-8.
 - An integer has 64 bits. Digits for a number outside that range stay a string.
 - The block limit counts entries' headers and trailers, but not the block's own 32 bytes, or about 72 in a chain.

@@ -162,10 +162,14 @@ The bytes may be damaged or hostile. `load` repairs nothing, ignores what follow
 A refusal allocates nothing. Otherwise the time and the memory are in proportion to the list's bytes. The sender chooses the limit, though, and with a limit of 1 a list can take about 45 times its saved size, since each entry gets a block.
 
 ## Speed and memory
-Finding an index uses running counts to pick a group of up to 128 blocks and then a block, however unevenly they're filled. Then it walks from a mark in that block, which is usually a few entries away, and at worst the whole block. An edit moves the shorter side of its block, and at most the entries of a few blocks. At an end of the list it usually moves nothing. A splice hands over whole blocks, unless the lists have different limits, when the added entries are copied. The format of an entry is at the top of entry.stet.
+Finding an index uses running counts to pick a group of up to 128 blocks and then a block, however unevenly they're filled. Then it walks from a mark in that block, or from its front, which is usually a few entries away, and at worst two thirds of the block. An edit moves the shorter side of its block, and at most the entries of a few blocks. At an end of the list it usually moves nothing. The format of an entry is at the top of entry.stet.
+
+An entry within ten of either end is found from that end, in under 0.1 µs at any limit.
+
+A **small splice**, of up to 64 entries each way, copies them. Beside making its two lists, it takes at most about five times as long as the same edit entry by entry, and often less time. bench/splices.stet compares the two. Any other splice hands over whole blocks, unless the lists have different limits, when the added entries are copied. That includes one of a few long strings, once they'd take longer to copy: past about 32 kB at the default limit, and more at a larger limit or among very many blocks.
 
 Two loads are much slower than the tables below:
-- **A list of millions of blocks,** which takes gigabytes at the default limit. The groups are one flat list, so edits slow down in proportion to their number, except at the back. With a limit of 1, a push at the front takes 0.2 µs among 100,000 entries and 2 µs among four million, and a splice takes 10 µs and 450 µs.
+- **A list of millions of blocks,** which takes gigabytes at the default limit. The groups are one flat list, so edits slow down in proportion to their number, except at the back. With a limit of 1, a push at the front takes 0.2 µs among 100,000 entries and 2 µs among four million, and a large splice takes 10 µs and 450 µs.
 - **A push and a pop that keep crossing the end of a full block.** Each push marks that block again, so the pair takes up to 3 µs in place of 13 ns, or 65 µs at the largest limit.
 
 A buffer starts at 64 bytes, and when it's outgrown, gets up to twice what it needs. It shrinks once two thirds of it are free, though not below 64 bytes until it's empty. `PackList.of` gives a short list of up to 2,048 bytes just the room that it needs. A chain's own lists, of blocks and of counts, give back their spare room each time that they halve.
@@ -228,6 +232,7 @@ bench/main.stet compares it with a plain List, on integers and short words.
 ## What's proved
 These hold for every list, after any calls on it or on its cursor.
 - **A list holds what you put in it, in order.** Each edit, by index or by cursor, does just what it would to a plain list. `get`, `first`, `last`, `size` and a cursor's value and index all agree with that plain list. `with_cursor` keeps whatever edits its closure made, and passes on its answer or its failure.
+- **A splice that removes and adds nothing changes nothing,** not even the blocks.
 - **A walk gives exactly those values,** from either end or from any index, so backward is the reverse of forward. It allocates nothing.
 - **Text comes back byte for byte.** However it's added, it's stored as an integer exactly when printing that integer restores it.
 - **An edit never re-encodes another entry,** though it may move it. Each entry's bytes depend only on its own value. A number or a length in an entry takes the fewest bytes that hold it.
@@ -258,8 +263,9 @@ The proofs are about the code that runs, with all its shortcuts for speed. The c
 - That a change of limit copies entries only in the cases under "Changing the limit", and that when it splits or joins some blocks, it keeps the others. Also that it needs little spare memory: test/changing_limits.stet leaves it room for a third of the entries.
 - That a list takes 32 bytes beside its buffer. That's in an optimized build, and it's 48 under `stet run` or `stet test`.
 - That finding an index takes little work, however unevenly a list's blocks are filled.
-- That a splice hands over whole blocks without copying them, and how a value prints.
+- That a small splice takes little more work than its edits one by one, and that the entries near the ends take little work to reach. Generated tests count the steps, and test/speed.stet times some long runs.
+- That a large splice hands over whole blocks without copying them, and how a value prints.
 - That marks are spread evenly when they're set, and that groups of blocks are split and joined, which only affects speed.
 - That the compiler refuses a use of a list while its cursor is out, and that your release doesn't prove this package again, in slow/as_a_user.sh, which the gate doesn't run.
 
-The tests also check the proved rules against a plain List. Generated edits with tiny blocks check the values, the walks, the limit and the joins after each step. test/large_lists.stet checks the entries and the blocks' sizes on a million short lists, on queues, and on long lists of up to two million entries, and saves, loads and compacts lists of those sizes. It also changes the limits of the short lists, and of one of 300,000 entries. test/optimized.sh runs that and the three tests of memory on an optimized build.
+The tests also check the proved rules against a plain List. Generated edits with tiny blocks check the values, the walks, the limit and the joins after each step. test/large_lists.stet checks the entries and the blocks' sizes on a million short lists, on queues, and on long lists of up to two million entries, and saves, loads and compacts lists of those sizes. It also changes the limits of the short lists, and of one of 300,000 entries. test/optimized.sh runs that, the three tests of memory and test/speed.stet on an optimized build.

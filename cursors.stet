@@ -302,6 +302,9 @@ pub inline fn Cursor.remove(edit self) {
 // The cursor moves to the entry that followed the removed ones, or to the end. Returns those as a
 // list, with this list's block limit.
 //
+// A splice of a few dozen entries costs about what editing them one by one does, and a larger one
+// hands over whole blocks.
+//
 // A list from outside the cursor's closure is copied. To move it instead, pass its `take_all()`.
 pub fn Cursor.splice(edit self, count: Int, take added: PackList) -> ignorable PackList {
   require 0 <= count <= @size() - @index()
