@@ -66,6 +66,23 @@ A cursor is on an entry, or at the end, just past the last. The compiler refuses
 
 `get` returns none for an index that's out of range. Every other call panics on one, as a List does, and so does replacing or removing at the end.
 
+## Choosing a limit
+The default of 2,048 suits most lists. **512, 1,024 and 1,360** are good choices for quicker reads and edits by index, and **4,096** for a little less memory. Past that, a larger limit saves almost nothing, and finding an index takes time in proportion to it.
+
+Avoid other limits below 2,048, and above all one that's just over 1,024 or 1,360. The allocator rounds each full block up to its next size, which can be half as large again. bench/limits.stet measures any limit.
+
+| Limit | Ten million 8-byte strings | `get` at a random index, among a million of 0 to 99 |
+|-|-:|-:|
+| 64 | 232 MB | 0.1 µs |
+| **512** | 116 MB | 0.1 µs |
+| **1,024** | 110 MB | 0.15 µs |
+| 1,030 | 143 MB | 0.15 µs |
+| **1,360** | 108 MB | 0.2 µs |
+| 1,400 | 155 MB | 0.2 µs |
+| **2,048** | 106 MB | 0.2 to 0.3 µs |
+| **4,096** | 104 MB | 0.4 µs |
+| 65,535 | 102 MB | 5 to 6 µs |
+
 ## Changing the limit
 After `list.set_block_limit(limit)`, edits, compacting and saving go by the new limit, and a list that's spliced out or taken gets it. Earlier copies and parts keep theirs. Setting the limit that a list already has does nothing.
 
@@ -90,9 +107,11 @@ With `short-retune` or `long-retune`, bench/server.stet makes these changes in t
 | 65,535 to 2,048 | 35 ns, 668 MB | 155 ms, 172 MB |
 | 2,048 to 64 | 1.2 µs, 1,220 MB | 280 ms, 222 MB |
 
-Each old block is freed as soon as it's been split or joined, so a long list never holds a second copy of itself. Your process can still grow, in two ways:
-- **A low limit takes more memory,** since it makes more blocks, and turns short lists into chains. Ten million entries go from 95 MB to 920 MB at a limit of 1, in 0.9 seconds.
+Each old block is freed as soon as it's been split or joined, so a long list never holds a second copy of itself. Your process can still grow. These are the ways that have been measured:
+- **A low limit takes more memory,** since it makes more blocks, and turns short lists into chains. Ten million entries go from 95 MB to 920 MB at a limit of 1, in 0.9 seconds. So does one that the allocator rounds up, as under "Choosing a limit".
 - **The allocator keeps small buffers' pages for a while when they're joined into large ones.** Raising the limit from 2,048 to between 8,192 and 65,535, a list of 95 MB peaked at up to 170 MB and ended at about 130 MB. One of 1,090 MB peaked at up to 1,580 MB.
+- **Lowering a large limit has a peak too.** From 65,535 to 2,048, ten million 8-byte strings went from 102 MB to a peak of 122 MB.
+- **Many changes leave the process at several times the list's size.** An 11 MB list was given 2,000 random limits, and compacted after a quarter of them. That left the process at 45 MB, or 69 MB in a program that uses tasks.
 
 ## Saving, loading and compacting
 Many lists can share one snapshot:
@@ -212,6 +231,8 @@ With `short-snapshot` or `long-snapshot`, it stops before the thinning. It compa
 The process's figures are its growth since the benchmark set up its inputs. The benchmark doesn't print what the lists hold, which was added up from their buffers as the allocator rounds them, with 32 bytes for a list and 72 for a block of a chain.
 
 **Compacting gives room back to the allocator, and may not shrink your process.** Short lists share pages, and a page stays while any buffer in it does, with its free room kept for buffers of the same size. So compacting millions of short lists that grew together can even grow the process, as it does above. To shrink it, save them, drop them all and load them. In a program that uses tasks, that didn't shrink the process right away either.
+
+**In a program that uses tasks, freed memory leaves the process late.** A list of 600 MB that was thinned to 60 kB left it at 647 MB, and at 5 MB after a five-second sleep. Without tasks, it fell to 35 MB during the thinning.
 
 bench/main.stet compares it with a plain List, on integers and short words.
 

@@ -23,7 +23,8 @@ pub type Value = value.Value
 
 // The most bytes in a block, from 1 to 65,535. Only a block with a single entry can be larger.
 // Smaller blocks are quicker to index and edit, until a list has hundreds of thousands of them.
-// Larger ones take less memory.
+// Larger ones mostly take less memory. 512, 1,024, 1,360, 2,048 and 4,096 are good choices, but the
+// allocator can round a limit that's just over 1,024 or 1,360 up by half.
 pub type BlockLimit = block.Limit
 
 pub const default_block_limit: BlockLimit = 2048
