@@ -415,10 +415,7 @@ internal inline fn splice_in_block(
   removed = blocks.edit_block(
     position.slot,
     (edit target) => target.splice(position.in_block, position.offset, count, added),
-  ) else {
-    proof edited(old blocks, blocks, slot, 0, 0, [])
-    return none
-  }
+  ) else return none
 
   proof edited(old blocks, blocks, slot, first, first + count, added.items())
   proof row.block_items(old blocks.row(), blocks.rank(slot))

@@ -57,8 +57,6 @@ inline fn PackList.try_push_all(edit self, index: Int, added: PackList) -> Bool 
   } else {
     for item in added.backward() {
       invariant _rest.remaining().reversed() + @items() == added.items() + items
-      invariant _rest.remaining().size <= added.size(), @limit() == old @limit()
-      invariant every each in _rest.remaining() { each.is_stored() }
 
       @push_front(item)
     }

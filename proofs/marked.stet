@@ -74,7 +74,6 @@ proof fn spliced_marks(before: Marked, after: Block, index: Int, count: Int, add
   } by {
     if left < mark / one_entry < left + count {
       run.offset_after_splice(items, index, index + count, added)
-      mark_is_true(after.items(), left, at_end - left * one_entry)
     } else {
       shifted_mark(mark, items, after.items(), index, left)
     }
