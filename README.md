@@ -69,7 +69,7 @@ A cursor is on an entry, or at the end, just past the last. The compiler refuses
 ## Choosing a limit
 The default of 2,048 suits most lists. **512, 1,024 and 1,360** are good choices for quicker reads and edits by index, and **4,096** for a little less memory. Past that, a larger limit saves almost nothing, and finding an index takes time in proportion to it.
 
-Avoid other limits below 2,048, and above all one that's just over 1,024 or 1,360. The allocator rounds each full block up to its next size, which can be half as large again. bench/limits.stet measures any limit.
+Avoid a limit that's a little over 1,024 or 1,360. The allocator rounds each full block up to its next size, which can be half as large again. bench/limits.stet measures any limit.
 
 | Limit | Ten million 8-byte strings | `get` at a random index, among a million of 0 to 99 |
 |-|-:|-:|
