@@ -1,10 +1,14 @@
 // The ways to make a splice. Handing over whole blocks copies little, but it cuts blocks and groups
 // at both ends and joins them again, which takes microseconds however few entries there are. So a
-// small splice copies its entries instead.
+// small splice copies its entries instead: all at once if it stays in a block, and otherwise one by
+// one.
 
 part of packlist
 
 const max_small_splice = 64
+
+// More pushes than this are slower than one copy into a bare block.
+const max_bare_pushes = 8
 
 // About how many bytes could be moved in the time that it takes to copy an entry out and remove it.
 const moved_per_removal = 256
@@ -39,7 +43,7 @@ inline fn Held.splice_in_block(edit self, count: Size, added: Storage) -> Block?
 }
 
 // Pushes a small list's entries if the index is at an end, and says whether it did. Several pushes
-// take less time than opening a cursor, but many would be slower than one copy into a bare block.
+// take less time than opening a cursor.
 inline fn PackList.try_push_all(edit self, index: Int, added: PackList) -> Bool {
   spec items = old @items()
 
@@ -50,7 +54,7 @@ inline fn PackList.try_push_all(edit self, index: Int, added: PackList) -> Bool 
   claim @limit() == old @limit()
 
   if 0 < index < @size() or not is_quick_to_copy(added.entries, @entries) { return false }
-  if @entries is :one(_) and added.size() > 8 { return false }
+  if @entries is :one(_) and added.size() > max_bare_pushes { return false }
   proof storage.items_are_stored(added.entries)
   if index == @size() {
     for item in added.forward() { @push_back(item) }
@@ -65,7 +69,7 @@ inline fn PackList.try_push_all(edit self, index: Int, added: PackList) -> Bool 
   true
 }
 
-// These do what `Cursor.splice` does.
+// These two do what `Cursor.splice` does.
 fn Cursor.splice_blocks(edit self, count: Size, take added: PackList) -> PackList {
   spec items = old @items()
   spec at = old @index()

@@ -460,40 +460,6 @@ internal fn Storage.splice(
   storage_of(removed)
 }
 
-// About how many bytes could be copied in the time that `splice` takes to hand over blocks. It
-// marks the blocks that it cuts, and shifts the list of groups.
-internal inline fn Storage.handover_cost(self) -> Int {
-  groups = if self is :many(blocks) { blocks.group_count() } else { 0 }
-  16_384 + 8 * Int(@block_limit()) + 64 * groups
-}
-
-// Whether the blocks that lie wholly among `count` entries have more than `most` bytes. The entries
-// start at `in_block` in the slot's block.
-internal inline fn Storage.whole_blocks_exceed(
-  self,
-  slot: Slot,
-  in_block: Int,
-  count: Int,
-  most: Int,
-) -> Bool {
-  proved require @is_counted(), @has(slot), 0 <= in_block <= 65_535, 0 <= count <= 1 << 56
-  proved require 0 <= most <= 1 << 60
-  claim never panics
-  claim terminates
-
-  var at = slot, start = -in_block, bytes = 0
-  loop {
-    invariant @has(at), -in_block <= start <= count, 0 <= bytes <= most
-    decreases @row().size - @rank(at)
-
-    end = start + @block(at).count
-    if start >= 0 and end <= count { bytes += @block(at).size() }
-    if end >= count or bytes > most { return bytes > most }
-    at = @after(at) else return false
-    start = end
-  }
-}
-
 // Does the same by copying, if all the entries are in one block, before and after. Otherwise it
 // returns none.
 internal inline fn Storage.splice_in_block(
@@ -531,6 +497,40 @@ internal inline fn Storage.splice_in_block(
   })
 
   removed
+}
+
+// About how many bytes could be copied in the time that `splice` takes to hand over blocks. It
+// marks the blocks that it cuts, and shifts the list of groups.
+internal inline fn Storage.handover_cost(self) -> Int {
+  groups = if self is :many(blocks) { blocks.group_count() } else { 0 }
+  16_384 + 8 * Int(@block_limit()) + 64 * groups
+}
+
+// Whether the blocks that lie wholly among `count` entries have more than `most` bytes. The entries
+// start at `in_block` in the slot's block.
+internal inline fn Storage.whole_blocks_exceed(
+  self,
+  slot: Slot,
+  in_block: Int,
+  count: Int,
+  most: Int,
+) -> Bool {
+  proved require @is_counted(), @has(slot), 0 <= in_block <= 65_535, 0 <= count <= 1 << 56
+  proved require 0 <= most <= 1 << 60
+  claim never panics
+  claim terminates
+
+  var at = slot, start = -in_block, bytes = 0
+  loop {
+    invariant @has(at), -in_block <= start <= count, 0 <= bytes <= most
+    decreases @row().size - @rank(at)
+
+    end = start + @block(at).count
+    if start >= 0 and end <= count { bytes += @block(at).size() }
+    if end >= count or bytes > most { return bytes > most }
+    at = @after(at) else return false
+    start = end
+  }
 }
 
 // These three serve a cursor's gap. The first says how many bytes a block can lose before it has to
