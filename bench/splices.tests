@@ -27,6 +27,16 @@ test "a small splice takes at most five times the steps of the same edit entry b
   if removed + added > 0 { expect_cheap_splices(load, load.list()) }
 }
 
+test "so does one that adds many entries for a few, at an end of a list of middling blocks" {
+  limit: BlockLimit = each(200, 590)
+  for place in [Place.front, :back] {
+    for removed in [1, 8, 20, 36] {
+      load = Load { limit, kind: :word, size: 200, place, removed, added: 45 }
+      expect_cheap_splices(load, load.list())
+    }
+  }
+}
+
 test "so does one in a long list" {
   limit: BlockLimit = each(1, 64, 2048, 65_535)
   base = Load {
