@@ -202,7 +202,8 @@ pub fn PackList.splice(
   claim if count == 0 and added.is_empty() { identical(self, old self) }
 
   if count == 0 and @try_push_all(index, added) { return PackList.new(@block_limit()) }
-  var cursor = @open_cursor(index)
+  start = @push_surplus(index, count, edit added)
+  var cursor = @open_cursor(start)
   removed = cursor.splice(count, added)
   @close_cursor(cursor)
   removed

@@ -555,7 +555,7 @@ test "splices on each side of the largest small one agree with a plain list" {
   limit: BlockLimit = each(1, 24, 200, 2048)
   added_limit: BlockLimit = each(limit, 8)
   all = List.filled_by(140, at => if at % 23 == 5 { "long{at}".repeat(5) } else { "{at * at}" })
-  for start in [0, 1, 7, 75, 140] {
+  for start in [0, 1, 7, 75, 139, 140] {
     for count in [0, 1, 64, 65].filter(each => start + each <= all.size) {
       for added in [all[..0], all[5..6], all[..64], all[..65]] {
         var list = list_of(all, limit)

@@ -7,8 +7,8 @@ part of packlist
 
 const max_small_splice = 64
 
-// More pushes than this are slower than one copy into a bare block.
-const max_bare_pushes = 8
+// This many pushes take about as long as a splice that stays in a block.
+const few_pushes = 8
 
 // About how many bytes could be moved in the time that it takes to copy an entry out and remove it.
 const moved_per_removal = 256
@@ -54,9 +54,21 @@ inline fn PackList.try_push_all(edit self, index: Int, added: PackList) -> Bool 
   claim @limit() == old @limit()
 
   if 0 < index < @size() or not is_quick_to_copy(added.entries, @entries) { return false }
-  if @entries is :one(_) and added.size() > max_bare_pushes { return false }
+  if @entries is :one(_) and added.size() > few_pushes { return false }
+  @push_all(if index == @size() { :back } else { :front }, added)
+  true
+}
+
+inline fn PackList.push_all(edit self, side: block.Side, added: PackList) {
+  spec items = old @items()
+
+  claim never panics except [too_long]
+  claim terminates
+  claim @items() == if side is :back { items + added.items() } else { added.items() + items }
+  claim @limit() == old @limit(), if added.is_empty() { identical(self, old self) }
+
   proof storage.items_are_stored(added.entries)
-  if index == @size() {
+  if side is :back {
     for item in added.forward() { @push_back(item) }
   } else {
     for item in added.backward() {
@@ -65,8 +77,34 @@ inline fn PackList.try_push_all(edit self, index: Int, added: PackList) -> Bool 
       @push_front(item)
     }
   }
+}
 
-  true
+// If a small splice at an end of a chain adds many more entries than it removes, this moves those
+// from `added` to the list, since a push is several times quicker than an insert. It returns the
+// index for the rest of the splice.
+inline fn PackList.push_surplus(edit self, index: Int, count: Int, edit added: PackList) -> Int {
+  spec items = old @items()
+
+  proved require 0 <= index <= index + count <= @size()
+  claim never panics except [too_long]
+  claim terminates
+  claim 0 <= result <= @size() - count
+    and @items()[result..result + count] == items[index..index + count]
+  claim @items()[..result] + added.items() + @items()[result + count..]
+    == items[..index] + old added.items() + items[index + count..]
+  claim @limit() == old @limit()
+  claim if (old added).is_empty() { identical(self, old self) and added.is_empty() }
+
+  surplus = added.size() - count
+  if surplus <= few_pushes or @entries is :one(_) or 0 < index < @size() - count { return index }
+  if not is_quick_to_copy(added.entries, @entries) { return index }
+
+  is_back = index + count == @size()
+  var cursor = added.open_cursor(if is_back { 0 } else { surplus })
+  replacing = cursor.splice(count, PackList.new())
+  added.close_cursor(cursor)
+  @push_all(if is_back { :back } else { :front }, replace(edit added, replacing))
+  if is_back { index } else { surplus }
 }
 
 // These two do what `Cursor.splice` does.
