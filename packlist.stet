@@ -202,6 +202,7 @@ pub fn PackList.splice(
   claim if count == 0 and added.is_empty() { identical(self, old self) }
 
   if count == 0 and @try_push_all(index, added) { return PackList.new(@block_limit()) }
+  if count == 1 and added.is_empty() and @try_pop_out(index) is some(popped) { return popped }
   start = @push_surplus(index, count, edit added)
   var cursor = @open_cursor(start)
   removed = cursor.splice(count, added)

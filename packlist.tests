@@ -550,6 +550,14 @@ test "so does a splice of a few very long strings" {
   expect allocated < 20_000
 }
 
+test "a very long string at an end is handed over too" {
+  text = "x".repeat(1_000_000)
+  var list = PackList.of([:string(text), :int(1), :string(text)]), removed = PackList.new()
+  index = each(0, 2)
+  expect sim.bytes_allocated(() => { removed = list.splice(index, 1, PackList.new()) }) < 20_000
+  expect removed.forward().list() == [Value.string(text)] and list.size() == 2
+}
+
 // Generated splices are seldom long enough to hand over blocks.
 test "splices on each side of the largest small one agree with a plain list" {
   limit: BlockLimit = each(1, 24, 200, 2048)

@@ -59,6 +59,33 @@ inline fn PackList.try_push_all(edit self, index: Int, added: PackList) -> Bool 
   true
 }
 
+// For the same reason, this pops the entry at an end and returns it as a list, if it's quick to
+// copy.
+inline fn PackList.try_pop_out(edit self, index: Int) -> PackList? {
+  spec items = old @items()
+
+  proved require 0 <= index < @size()
+  claim never panics except [too_long]
+  claim terminates
+  claim if result is some(popped) {
+    @items() == items.without(index)
+      and popped.items() == [items[index]]
+      and popped.limit() == @limit()
+  } else {
+    @items() == items
+  }
+
+  claim @limit() == old @limit()
+
+  if 0 < index < @size() - 1 { return none }
+  item = try if index == 0 { @first() } else { @last() }
+  if entry.size_of(item) > @entries.handover_cost() { return none }
+  proof storage.items_are_stored(@entries)
+  popped = PackList.of([item], @block_limit())
+  @remove(index)
+  popped
+}
+
 inline fn PackList.push_all(edit self, side: block.Side, added: PackList) {
   spec items = old @items()
 
