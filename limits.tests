@@ -4,6 +4,7 @@ import sim
 import tasks
 import ./packlist { BlockLimit, PackList, Value, expect_matches, expect_tight }
 import ./samples { Sample }
+import ./test/support/lists { counting_list, saved }
 
 fn list_of(texts: [Text], limit: BlockLimit) -> PackList {
   PackList.of(texts.map(text => Value.string(text)), limit)
@@ -14,12 +15,6 @@ fn numbers(count: Int) -> List<Text> { List.filled_by(count, at => "{at + 1}") }
 // Each block's entries and bytes.
 fn shape(list: PackList) -> List<(Int, Int)> {
   list.blocks().map(each => (each.entries, each.bytes))
-}
-
-fn saved(list: PackList) -> List<u8> {
-  var bytes = List<u8>()
-  list.save(edit bytes)
-  bytes
 }
 
 fn hex(text: Str) -> List<u8> {
@@ -133,8 +128,7 @@ test "a limit that suits every block allocates nothing" {
 }
 
 test "a million entries take a higher limit without a copy" {
-  var list = PackList.new()
-  for at in 0..1_000_000 { list.push_back(:int(at % 100)) }
+  var list = counting_list(1_000_000)
   list.compact()
   full = List.filled(976, (1024, 2048)) + [(576, 1152)]
   expect shape(list) == full

@@ -4,6 +4,7 @@ import sim
 import tasks
 import ./room
 import ./samples { Sample, expect_sound_blocks }
+import ./test/support/lists { counting_list }
 
 // What a text should read back as, from the spec alone.
 fn read_back(text: Str) -> Value {
@@ -606,13 +607,6 @@ test "a cursor can take over a list from outside its closure without a copy" {
 
   expect source.is_empty() and target.size() == 2002 and target.last() == :int(2)
   expect allocated < 20_000
-}
-
-// Returns a list of 0 to 99, over and over.
-fn counting_list(size: Size, limit: BlockLimit) -> PackList {
-  var list = PackList.new(limit)
-  for at in 0..size { list.push_back(:int(at % 100)) }
-  list
 }
 
 test "a splice of nothing for nothing leaves the blocks as they are" {

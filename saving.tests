@@ -3,15 +3,10 @@ import crc
 import sim
 import tasks
 import ./samples { Sample }
+import ./test/support/lists { saved }
 
 fn hex(text: Str) -> List<u8> {
   codec.from_hex(text.replace(" ", "")) else panic("that isn't hex")
-}
-
-fn bytes_of(list: PackList) -> List<u8> {
-  var bytes = List<u8>()
-  list.save(edit bytes)
-  bytes
 }
 
 const saved_empty = "01 00 08 00 71 32 21 51"
@@ -56,11 +51,11 @@ fn plain_frame(limit: Int, entries: [u8]) -> List<u8> {
 }
 
 test "the saved form, worked by hand" {
-  expect bytes_of(PackList.new()) == hex(saved_empty)
-  expect bytes_of(order()) == hex(saved_order)
+  expect saved(PackList.new()) == hex(saved_empty)
+  expect saved(order()) == hex(saved_order)
 
   text = "x".repeat(200)
-  expect bytes_of(PackList.of([:string(text)]))
+  expect saved(PackList.of([:string(text)]))
     == concat([hex("01 00 08 cc 01 f8 c8"), text, hex("c8 f8 74 df 4a fc")])
 }
 
@@ -128,9 +123,9 @@ test "a loaded list is tight, and can be edited" {
   var from_back = PackList.new(8), from_front = PackList.new(8)
   for text in texts { from_back.push_back(:string(text)) }
   for text in reverse texts { from_front.push_front(:string(text)) }
-  expect bytes_of(from_back) == bytes_of(from_front) and bytes_of(from_back).size == 32
+  expect saved(from_back) == saved(from_front) and saved(from_back).size == 32
 
-  var list = PackList.load(bytes_of(from_front)).0
+  var list = PackList.load(saved(from_front)).0
   expect list.blocks().map(each => (each.entries, each.bytes)) == [(4, 8), (1, 2), (1, 12), (1, 2)]
   list.remove(5)
   expect_matches(list, ["1", "2", "3", "4", "5", "6"], 8)
@@ -141,7 +136,7 @@ test "a list loads back on both sides of each change in the size of a length" {
   bytes = plain_frame(2048, plain_entry(text))
   (list, size) = PackList.load(bytes)
   expect list.forward().list() == [Value.string(text)] and size == bytes.size
-  expect bytes_of(list) == bytes
+  expect saved(list) == bytes
 }
 
 test "any part of a saved list is cut short" {
@@ -232,7 +227,7 @@ test "damaged entries with a right checksum are judged as the plain writer says"
 
   bytes = plain_frame(24, entries)
   if good == entries.size {
-    expect bytes_of(PackList.load(bytes).0) == bytes
+    expect saved(PackList.load(bytes).0) == bytes
   } else {
     expect refusal(bytes) == :bad_entry(bytes.size - 4 - entries.size + good)
   }

@@ -3,6 +3,7 @@
 
 import packlist { BlockLimit, PackList }
 import random
+import /test/support/lists { counting_list }
 import ./meter { Meter }
 import ./traffic { weight }
 
@@ -15,13 +16,13 @@ fn main() -> u8 {
   }
 
   var meter = Meter.new(), rng = random.new(0)
-  var words = PackList.new(limit), counting = PackList.new(limit)
+  var words = PackList.new(limit)
   meter.time("push 8-byte strings", 10 * million, () => {
     for _ in 0..10 * million { words.push_back(:string("abcdefgh")) }
     words.size()
   })
 
-  for at in 0..million { counting.push_back(:int(at % 100)) }
+  counting = counting_list(million, limit)
   meter.time("get among 0 to 99", million, () => {
     var total = 0
     for _ in 0..million {

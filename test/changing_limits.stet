@@ -2,8 +2,8 @@
 // are the allocator's own, so they include a chain's lists.
 
 import packlist { BlockLimit, PackList }
-import runtime
 import tasks
+import ./support/scripts { with_spare_memory }
 
 data Change { from: BlockLimit, to: BlockLimit }
 
@@ -19,22 +19,14 @@ const changes: List<Change> = [
 const size = 2_000_000
 const entry_bytes = 10
 
-fn bytes_left() -> Int {
-  runtime.read(:memory_left) else panic("the task has a memory limit")
-}
-
 fn check_change(change: Change) {
-  var list = PackList.new(change.from), ballast = List<u8>()
+  var list = PackList.new(change.from)
   for _ in 0..size { list.push_back(:string("abcdefgh")) }
   old_blocks = list.blocks().size
 
   // The task is stopped if the change needs room for more than a third of the entries. A joined
   // block may keep a quarter more than it holds, as any block that grows does.
-  spare = size * entry_bytes / 3
-  ballast.reserve_exact(bytes_left() - spare)
-  if bytes_left() > spare { panic("the ballast isn't counted") }
-  list.set_block_limit(change.to)
-  ballast.shrink_to_fit()
+  with_spare_memory(size * entry_bytes / 3, () => list.set_block_limit(change.to))
 
   if list.size() != size { panic("{change} lost entries") }
   if list.blocks().size == old_blocks { panic("{change} should have split or joined blocks") }

@@ -2,8 +2,8 @@
 // figures are the allocator's own, so they include a chain's lists.
 
 import packlist { BlockLimit, PackList, Value }
-import runtime
 import tasks
+import ./support/scripts { bytes_left, with_spare_memory }
 
 data Load { size: Size, length: Size, limit: BlockLimit }
 
@@ -14,10 +14,6 @@ const loads: List<Load> = [
   Load { size: 1_000_000, length: 2, limit: 16 },
   Load { size: 2000, length: 10_000, limit: 65_535 },
 ]
-
-fn bytes_left() -> Int {
-  runtime.read(:memory_left) else panic("the task has a memory limit")
-}
 
 // Returns a list of strings that has lost one entry in three.
 fn loose_list(load: Load) -> PackList {
@@ -42,16 +38,13 @@ fn most_to_hold(list: PackList) -> Int {
 
 fn check_compacting(load: Load) {
   before = bytes_left()
-  var list = loose_list(load), ballast = List<u8>()
+  var list = loose_list(load)
   loose = before - bytes_left()
   loose_blocks = list.blocks().size
 
   // The task is stopped if compacting needs room for more than a quarter of the entries.
   spare = list.blocks().sum(block => block.bytes) / 4
-  ballast.reserve_exact(bytes_left() - spare)
-  if bytes_left() > spare { panic("the ballast isn't counted") }
-  list.compact()
-  ballast.shrink_to_fit()
+  with_spare_memory(spare, () => list.compact())
 
   // Small buffers share pages, which stay counted while any of them is in use. So the room of those
   // that were freed is given to as many new ones, and then taken off, with 24 bytes for each List.

@@ -3,6 +3,8 @@
 
 import packlist { BlockLimit, PackList, Value }
 import random
+import ./support/lists { counting_list, saved }
+import ./support/scripts { check }
 
 const filler = "0123456789abcdefghijklmnopqrstuvwxyz".repeat(200)
 
@@ -16,10 +18,6 @@ fn value_of(id: u32) -> Value {
     3 => :string(filler[start..start + if id % 1000 == 3 { 5000 } else { Int(id) % 300 }])
     else => :string(filler[start..start + Int(id) % 12])
   }
-}
-
-fn check(is_right: Bool, what: Str) {
-  if not is_right { panic("wrong: {what}") }
 }
 
 fn compare(list: PackList, model: [u32], limit: Int) {
@@ -46,12 +44,6 @@ fn compare(list: PackList, model: [u32], limit: Int) {
   }
 }
 
-fn saved(list: PackList) -> List<u8> {
-  var bytes = List<u8>()
-  list.save(edit bytes)
-  bytes
-}
-
 // Compacts a list, which should then be just like one that's loaded from what it saved as before.
 fn compact_and_load(edit list: PackList, model: [u32], limit: Int) {
   bytes = saved(list)
@@ -64,8 +56,7 @@ fn compact_and_load(edit list: PackList, model: [u32], limit: Int) {
 }
 
 fn every_second_of_a_million() {
-  var list = PackList.new()
-  for at in 0..1_000_000 { list.push_back(:int(at % 100)) }
+  var list = counting_list(1_000_000)
   list.with_cursor(0, (edit cursor) => {
     while cursor.move_next() { cursor.remove() }
   })

@@ -2,8 +2,8 @@
 // NOTES.md. The figure is the allocator's own, so it includes the spare room in a chain's lists.
 
 import packlist { BlockLimit, PackList }
-import runtime
 import tasks
+import ./support/scripts { bytes_left }
 
 type Thinning =
   | cursor
@@ -50,10 +50,6 @@ fn thin(edit list: PackList, how: Thinning, kept: Size) {
   }
 
   if list.size() != if how is :take_all { 0 } else { kept } { panic("wrong size after {how}") }
-}
-
-fn bytes_left() -> Int {
-  runtime.read(:memory_left) else panic("the task has a memory limit")
 }
 
 // A buffer may be two thirds free, or take 64 bytes. A block of a chain takes 72 more, in lists

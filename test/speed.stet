@@ -3,13 +3,11 @@
 
 import codec
 import packlist { BlockLimit, PackList, Value }
+import ./support/lists { counting_list, saved }
+import ./support/scripts { check }
 
 const million = 1_000_000
 const large_limits: List<BlockLimit> = [2048, 65_535]
-
-fn check(is_right: Bool, what: Str) {
-  if not is_right { panic("wrong: {what}") }
-}
 
 fn is_timed() -> Bool { Env.args() is ["optimized"] }
 
@@ -24,8 +22,7 @@ fn check_time(took: Duration, most: Duration, what: Str) {
 fn time(size: Size, limit: BlockLimit, work: fn(edit PackList)) -> (Duration, PackList) {
   var best = 1h, list = PackList.new()
   for _ in 0..if is_timed() { 3 } else { 1 } {
-    list = PackList.new(limit)
-    for at in 0..size { list.push_back(:int(at % 100)) }
+    list = counting_list(size, limit)
     start = Clock.monotonic()
     work(edit list)
     best = min(best, Clock.monotonic() - start)
@@ -56,8 +53,7 @@ fn pass_of_splices(limit: BlockLimit, checksum: Str) {
 
   for list in [spliced, edited] {
     check(list.forward().map(item => number_in(item))[..6] == [0, 0, 1, 0, 2, 0], "first entries")
-    var bytes = List<u8>()
-    list.save(edit bytes)
+    bytes = saved(list)
     check(bytes.size == 4_000_011 and codec.hex(bytes.last_items(4)) == checksum, "saved form")
   }
 
