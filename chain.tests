@@ -1,5 +1,5 @@
 import sim
-import ./samples { expect_little_spare_room }
+import ./checks { expect_little_spare_room }
 
 // Each block is filled with its own label, so that a block in the wrong place shows.
 fn labeled_block(label: Int, count: Int) -> Block {

@@ -1,5 +1,5 @@
 import tasks
-import ./samples { expect_little_spare_room }
+import ./checks { expect_little_spare_room }
 
 type Count = Int where 1 <= it <= 9
 type Step = add(u8, Count, Bool) | insert(u8, Count) | remove(u8) | splice(u8, u8, List<Count>)

@@ -1,5 +1,6 @@
 import ./block { Limit }
-import ./samples { Sample, expect_sound_blocks }
+import ./checks { expect_sound_blocks }
+import ./samples { Sample, encoded }
 
 fn blocks_of(blocks: Chain) -> List<Block> {
   var found = List<Block>(), next: Slot? = if blocks.count > 0 { Slot {} } else { none }
@@ -52,12 +53,6 @@ test "an oversized entry that shrinks joins both of its neighbors" {
 
 // The model keeps each entry's bytes from when it was made. So comparing all the bytes shows both
 // that the order is right and that no edit has touched a neighbor.
-fn encoded(item: Value) -> List<u8> {
-  var bytes = List.filled(entry.size_of(item), u8(0))
-  entry.write(edit bytes, item)
-  bytes
-}
-
 fn expect_matches(blocks: Chain, model: [List<u8>]) {
   all = blocks_of(blocks)
   var start = 0

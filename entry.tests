@@ -1,8 +1,4 @@
-fn encoded(item: Value) -> List<u8> {
-  var bytes = List.filled(size_of(item), u8(0))
-  write(edit bytes, item)
-  bytes
-}
+import ./samples { encoded }
 
 // The bytes around an entry mustn't matter, whether or not there are any.
 fn expect_round_trip(item: Value, before: [u8], after: [u8]) {

@@ -1,24 +1,16 @@
-import codec
 import random
 import sim
 import tasks
-import ./packlist { BlockLimit, PackList, Value, expect_matches, expect_tight }
-import ./samples { Sample }
+import ./checks { expect_matches }
+import ./packlist { BlockLimit, PackList }
+import ./samples { Sample, SmallLimit, hex, list_of }
 import ./test/support/lists { counting_list, saved }
-
-fn list_of(texts: [Text], limit: BlockLimit) -> PackList {
-  PackList.of(texts.map(text => Value.string(text)), limit)
-}
 
 fn numbers(count: Int) -> List<Text> { List.filled_by(count, at => "{at + 1}") }
 
 // Each block's entries and bytes.
 fn shape(list: PackList) -> List<(Int, Int)> {
   list.blocks().map(each => (each.entries, each.bytes))
-}
-
-fn hex(text: Str) -> List<u8> {
-  codec.from_hex(text.replace(" ", "")) else panic("that isn't hex")
 }
 
 test "an empty list takes a new limit, and its saved form carries it" {
@@ -159,8 +151,6 @@ test "joining thousands of blocks into one doesn't walk it for each" {
 
   expect joined == [(24_575, 49_150), (5425, 10_850)]
 }
-
-type SmallLimit = BlockLimit where it <= 300
 
 test "a list keeps its entries through any limits, and its blocks if they keep the rules" (
   samples: List<Sample>,

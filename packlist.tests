@@ -2,59 +2,12 @@ import random
 import runtime
 import sim
 import tasks
-import ./room
-import ./samples { Sample, expect_sound_blocks }
+import ./checks { expect_matches, expect_tight }
+import ./samples { Sample, SmallLimit, list_of }
 import ./test/support/lists { counting_list }
 
-// What a text should read back as, from the spec alone.
-fn read_back(text: Str) -> Value {
-  if text.to_int() is some(number) and "{number}" == text { :int(number) } else { :string(text) }
-}
-
-// Checks a list against a model, which holds each entry as text. The limit is the one that the test
-// gave, since a list that had lost its own would still agree with itself.
-pub fn expect_matches(list: PackList, model: [Text], limit: BlockLimit = default_block_limit) {
-  expect list.size() == model.size
-  expect List.filled_by(model.size, index => list.get(index)?.bytes())
-    == model.map(text => some(copy text.bytes))
-  expect list.forward().map(item => item.bytes()) == model.map(text => copy text.bytes)
-  expect list.forward().list() == model.map(text => read_back(text))
-  for index, text in model { expect list.get(index) == read_back(text) }
-  expect list.backward().list() == list.forward().list().reversed()
-  expect list.first() == list.get(0) and list.last() == list.get(model.size - 1)
-  expect list.get(-1) is none and list.get(model.size) is none
-
-  usage = list.blocks()
-  expect usage.sum(each => each.entries) == model.size
-  expect_sound_blocks(usage.map(each => (each.entries, each.bytes)), limit)
-  expect list.block_limit() == limit
-  expect (list.entries is :many(_)) == (usage.size > 1)
-}
-
-// Checks that from the front each block has as many entries as fit, and no room for growing.
-pub fn expect_tight(list: PackList, limit: BlockLimit = default_block_limit) {
-  var expected = List<BlockUsage>()
-  for item in list.forward() {
-    size = entry.size_of(item)
-    if expected.is_empty() or expected[expected.size - 1].bytes + size > limit {
-      expected.push(BlockUsage { entries: 0, bytes: 0 })
-    }
-
-    edit last = expected[expected.size - 1]
-    last.entries += 1
-    last.bytes += size
-  }
-
-  expect list.blocks() == expected
-
-  var next: Slot? = Slot {}
-  while next is some(slot) {
-    found = list.entries.block(slot)
-    size = found.size()
-    expect found.buffer.size <= if size <= 2048 { room.snug(size, limit) } else { size + 15 }
-    next = list.entries.after(slot)
-  }
-}
+// This lets checks.tests look inside a list.
+pub fn storage_in(list: PackList) -> read Storage { list.entries }
 
 test "a list holds strings and integers in order" {
   var list = PackList.of([:string("tea"), :int(3)])
@@ -452,8 +405,6 @@ type CursorStep =
   | remove
   | splice(u8, List<Sample>, SmallLimit)
 
-type SmallLimit = BlockLimit where it <= 256
-
 test "a cursor agrees with an index into a plain list" (
   start: List<Sample>,
   steps: List<CursorStep>,
@@ -506,10 +457,6 @@ test "a cursor agrees with an index into a plain list" (
   })
 
   expect_matches(list, model, limit)
-}
-
-fn list_of(texts: [Text], limit: BlockLimit) -> PackList {
-  PackList.of(texts.map(text => Value.string(text)), limit)
 }
 
 test "every splice of a small list agrees with a plain list" {

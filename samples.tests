@@ -1,11 +1,16 @@
-// Values for generated tests, and the rules on blocks, which several modules' tests share.
+// The values, lists and bytes that several modules' tests start from.
 
-import sim
+import codec
+import ./entry
+import ./packlist { BlockLimit, PackList }
 import ./value { Value }
 
 // Each sample takes a label, so that an entry in the wrong place shows.
 pub type Sample = tiny | wide(Int) | digits(Int) | short(Length) | long(u8)
 pub type Length = Int where 0 <= it <= 20
+
+// Under such a limit, a few samples fill a block, and a long one may or may not fit.
+pub type SmallLimit = BlockLimit where it <= 300
 
 // A model's entry. It's text even for an integer, which is how the spec says to restore one.
 pub fn Sample.text(self, label: Size) -> Text {
@@ -25,17 +30,17 @@ pub fn Sample.value(self, text: Str) -> Value {
   }
 }
 
-// Checks rules 5 and 6 of NOTES.md, given each block's entries and bytes.
-pub fn expect_sound_blocks(blocks: [(Int, Int)], limit: Int) {
-  for at, (entries, bytes) in blocks {
-    expect entries >= 1
-    expect bytes <= limit or entries == 1
-    if at > 0 { expect F64(blocks[at - 1].1 + bytes) > 0.75 * F64(limit) }
-  }
+pub fn list_of(texts: [Text], limit: BlockLimit) -> PackList {
+  PackList.of(texts.map(text => Value.string(text)), limit)
 }
 
-// Checks that a List is at most three quarters free, beyond the four items that it starts with. It
-// doesn't tell its capacity, but has to allocate when it's asked for more. So this may grow it.
-pub fn expect_little_spare_room<T>(edit items: List<T>) {
-  expect sim.bytes_allocated(() => items.reserve_exact(3 * items.size + 5)) > 0
+// The bytes of a value's entry.
+pub fn encoded(item: Value) -> List<u8> {
+  var bytes = List.filled(entry.size_of(item), u8(0))
+  entry.write(edit bytes, item)
+  bytes
+}
+
+pub fn hex(text: Str) -> List<u8> {
+  codec.from_hex(text.replace(" ", "")) else panic("that isn't hex")
 }

@@ -1,13 +1,9 @@
-import codec
 import crc
 import sim
 import tasks
-import ./samples { Sample }
+import ./checks { expect_matches, expect_tight }
+import ./samples { Sample, hex }
 import ./test/support/lists { saved }
-
-fn hex(text: Str) -> List<u8> {
-  codec.from_hex(text.replace(" ", "")) else panic("that isn't hex")
-}
 
 const saved_empty = "01 00 08 00 71 32 21 51"
 const saved_order = "01 00 08 0f 83 74 65 61 05 0c 02 83 30 30 37 05 f0 fd 03 97 e3 32 f4"

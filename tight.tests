@@ -1,6 +1,7 @@
 import random
 import sim
-import ./packlist { BlockLimit, PackList, expect_matches, expect_tight }
+import ./checks { expect_matches, expect_tight }
+import ./packlist { BlockLimit, PackList }
 import ./samples { Sample }
 
 test "compacting fills each block from the front, and leaves an oversized entry alone" {
