@@ -1,9 +1,6 @@
-import runtime
 import sim
-import tasks
 import ./checks { expect_matches, expect_tight }
 import ./samples { Sample, SmallLimit, list_of }
-import ./test/support/lists { counting_list }
 
 // This lets checks.tests look inside a list.
 pub fn storage_in(list: PackList) -> read Storage { list.entries }
@@ -123,113 +120,6 @@ test "a list becomes a chain as it grows, and one block again as it shrinks" {
 test "the largest block counts all of its entries" {
   list = PackList.of(List.filled(32_768, Value.int(1)), 65_535)
   expect list.blocks().map(each => each.entries) == [32_767, 1]
-}
-
-type Layout = mixed | small_first | large_first
-
-// A test measures CPU time in steps, whatever the machine. The mixed list takes under 2 ms.
-test "an index is found about as quickly in a lopsided list as in an even one" {
-  layout = each(Layout.all)
-  large = "x".repeat(40)
-  var list = PackList.new(64)
-  for at in 0..550_000 {
-    is_large = match layout {
-      :mixed => at % 11 == 0
-      :small_first => at >= 500_000
-      :large_first => at < 50_000
-    }
-
-    list.push_back(if is_large { :string(large) } else { :int(1) })
-  }
-
-  small = tasks.isolated(limits: tasks.Limits { cpu: :total(4ms) }, () => {
-    var found = 0
-    for index in 0..list.size() by 50 { found += Int(list.get(index) == :int(1)) }
-    found
-  })
-
-  expect small == 10_000
-}
-
-type Reach =
-  | get
-  | insert
-  | replace
-  | remove
-  | splice
-  | walk_forward
-  | walk_backward
-  | cursor
-  | cursor_moves
-  | cursor_removal
-
-// Gets to the entry that's `depth` from an end.
-fn reach(edit list: PackList, how: Reach, side: block.Side, depth: Int) {
-  index = if side is :front { depth } else { list.size() - 1 - depth }
-  match how {
-    :get => _ = list.get(index)
-    :insert => list.insert(index, :int(1))
-    :replace => list.replace(index, :int(1))
-    :remove => list.remove(index)
-    :splice => list.splice(index, 1, PackList.new())
-    :walk_forward => _ = list.forward_from(index).first()
-    :walk_backward => _ = list.backward_before(index + 1).first()
-    :cursor => list.with_cursor(index, (edit cursor) => { _ = cursor.value() })
-    :cursor_moves => list.with_cursor(
-      if side is :front { 0 } else { list.size() },
-      (edit cursor) => {
-        while cursor.index() < index { cursor.move_next() }
-        while cursor.index() > index { cursor.move_previous() }
-      },
-    )
-    :cursor_removal => list.with_cursor(index, (edit cursor) => cursor.remove())
-  }
-}
-
-// Walking over 300 entries takes more steps than this allows, whatever the machine.
-fn expect_quick_ends(list: PackList, how: Reach) {
-  for side in block.Side.all {
-    for depth in [0, 1, 2, 10] {
-      var edited = copy list
-
-      // Splitting a full block is no part of reaching the entry, so that's done first.
-      if how is :insert {
-        reach(edit edited, :insert, side, depth)
-        reach(edit edited, :remove, side, depth + Int(side is :back))
-      }
-
-      before = runtime.read(:test_steps) else panic("this is a test")
-      reach(edit edited, how, side, depth)
-      expect (runtime.read(:test_steps) else panic("this is a test")) - before <= 2500
-    }
-  }
-}
-
-// Returns a list that has been run as a queue, or as a feed, for so many rounds.
-fn moved_on(size: Size, limit: BlockLimit, is_feed: Bool, rounds: Size) -> PackList {
-  var list = counting_list(size, limit)
-  for at in 0..rounds {
-    if is_feed { list.push_front(:int(at % 100)) } else { list.push_back(:int(at % 100)) }
-    list.remove(if is_feed { size } else { 0 })
-  }
-
-  list
-}
-
-type MiddlingLimit = BlockLimit where it <= 3000
-
-test "an entry near either end takes few steps to reach" (
-  limit: MiddlingLimit,
-  how: Reach,
-  is_feed: Bool,
-  rounds: u8,
-) {
-  expect_quick_ends(moved_on(20 + 2 * Int(limit), limit, is_feed, rounds), how)
-}
-
-test "so does one in the largest blocks, however full those at the ends are" {
-  list = moved_on(each(30_000, 3 * 32_767 + 3), 65_535, each(false, true), each(0, 5, 32_764))
-  for how in Reach.all { expect_quick_ends(list, how) }
 }
 
 type Step =

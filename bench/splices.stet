@@ -1,136 +1,17 @@
 // Compares small splices with the same edits made entry by entry, over many limits, lengths, places
-// and kinds of entry. This prints the times, and splices.tests checks the steps.
+// and kinds of entry. This prints the times, and speed.tests checks the steps.
 
-import packlist { BlockLimit, Cursor, PackList, Value }
-import random
-
-const filler = "x".repeat(3000)
-
-type Kind = counting | word | line | page | mixed
-
-// The first four are by index. A queue's other end is pushed or popped to keep the list's length.
-type Place = front | back | queue_front | queue_back | anywhere | cursor_pass | cursor_at_back
-
-// Each round puts `added` entries in place of `removed`. The list starts with `size` entries, and
-// needs enough of them for all the rounds.
-data Load { limit: BlockLimit, kind: Kind, size: Size, place: Place, removed: Size, added: Size }
-
-type Way = splice | entry_by_entry | just_make_lists
-
-fn Kind.value(self, at: Size) -> Value {
-  match self {
-    :counting => :int(at % 100)
-    :word => :string(filler[..8])
-    :line => :string(filler[..100])
-    :page => :string(filler)
-    :mixed => if at % 3 == 0 { :int(at) } else { :string(filler[..at % 29 * 7 % 29]) }
-  }
-}
-
-fn Load.list(self) -> PackList {
-  var list = PackList.new(@limit)
-  for at in 0..@size { list.push_back(@kind.value(at)) }
-  list
-}
-
-// The list loses at most half of its entries, and a cursor stays clear of its end.
-fn Load.rounds(self, most: Size) -> Size { min(most, @size / 2 / (@removed + 1)) }
-
-// Returns a number that depends on the lists that were made, so that the compiler can't drop them.
-fn Load.run(self, edit list: PackList, way: Way, rounds: Size) -> Int {
-  values = List.filled_by(max(@removed, @added), at => @kind.value(at))
-  items = values[..@added]
-  var total = 0, rng = random.new(0)
-  if way is :just_make_lists {
-    for _ in 0..rounds {
-      total += PackList.of(items, @limit).size() + PackList.of(values[..@removed], @limit).size()
-    }
-  } else if @place is :cursor_pass | :cursor_at_back {
-    list.with_cursor(0, (edit cursor) => {
-      for _ in 0..rounds {
-        if @place is :cursor_pass {
-          cursor.move_next()
-        } else {
-          cursor.move_to(cursor.size() - @removed)
-        }
-
-        if way is :splice {
-          total += cursor.splice(@removed, PackList.of(items, @limit)).size()
-        } else {
-          edit_by_cursor(edit cursor, @removed, items)
-        }
-      }
-    })
-  } else {
-    for _ in 0..rounds {
-      index = match @place {
-        :front | :queue_front => 0
-        :anywhere => rng.below(list.size() - @removed)
-        else => list.size() - @removed
-      }
-
-      if way is :splice {
-        total += list.splice(index, @removed, PackList.of(items, @limit)).size()
-      } else {
-        edit_by_index(edit list, index, @removed, items)
-      }
-
-      if @place is :queue_front | :queue_back { @restore_size(edit list) }
-    }
-  }
-
-  total
-}
-
-fn Load.restore_size(self, edit list: PackList) {
-  is_front = @place is :queue_back
-  while list.size() > @size {
-    list.remove(if is_front { 0 } else { list.size() - 1 })
-  }
-
-  while list.size() < @size {
-    if is_front { list.push_front(@kind.value(0)) } else { list.push_back(@kind.value(0)) }
-  }
-}
-
-fn edit_by_cursor(edit cursor: Cursor, removed: Size, items: [Value]) {
-  for at, item in items {
-    if at < removed {
-      cursor.replace(item)
-      cursor.move_next()
-    } else {
-      cursor.insert(item)
-    }
-  }
-
-  for _ in items.size..removed { cursor.remove() }
-}
-
-// At an end this pops and pushes, which is quickest there.
-fn edit_by_index(edit list: PackList, index: Size, removed: Size, items: [Value]) {
-  if index == 0 {
-    for _ in 0..removed { list.remove(0) }
-    for item in reverse items { list.push_front(item) }
-  } else if index + removed == list.size() {
-    for _ in 0..removed { list.remove(list.size() - 1) }
-    for item in items { list.push_back(item) }
-  } else {
-    for at, item in items {
-      if at < removed { list.replace(index + at, item) } else { list.insert(index + at, item) }
-    }
-
-    for _ in items.size..removed { list.remove(index + items.size) }
-  }
-}
+import packlist { BlockLimit, PackList }
+import /test/support/splice_loads { Kind, Load, Place, Way }
 
 // The best of five runs, in nanoseconds a round.
-fn Load.time(self, start: PackList, way: Way) -> Int {
-  rounds = @rounds(500)
+fn time(load: Load, start: PackList, way: Way) -> Int {
+  rounds = load.rounds(500)
   var best = 1h
   for _ in 0..5 {
     var list = copy start
     before = Clock.monotonic()
-    if @run(edit list, way, rounds) < 0 { panic("sizes aren't negative") }
+    if load.run(edit list, way, rounds) < 0 { panic("sizes aren't negative") }
     best = min(best, Clock.monotonic() - before)
   }
 
@@ -138,11 +19,11 @@ fn Load.time(self, start: PackList, way: Way) -> Int {
 }
 
 // The first number is how many times as long the splice takes, beside making its lists.
-fn Load.report(self, start: PackList) {
-  (spliced, plain) = (@time(start, :splice), @time(start, :entry_by_entry))
-  making = @time(PackList.new(), :just_make_lists)
+fn report(load: Load, start: PackList) {
+  (spliced, plain) = (time(load, start, :splice), time(load, start, :entry_by_entry))
+  making = time(load, PackList.new(), :just_make_lists)
   ratio = F64(spliced - making) / F64(plain)
-  Console.print("{ratio.to_fixed(1)}  {spliced} ns, {plain} by entry, {making} to make  {self}")
+  Console.print("{ratio.to_fixed(1)}  {spliced} ns, {plain} by entry, {making} to make  {load}")
 }
 
 fn main() {
@@ -154,7 +35,7 @@ fn main() {
         base = Load { limit, kind, size, place: :front, removed: 0, added: 0 }
         start = base.list()
         for place in Place.all {
-          for (removed, added) in shapes { Load { ..base, place, removed, added }.report(start) }
+          for (removed, added) in shapes { report(Load { ..base, place, removed, added }, start) }
         }
       }
     }
