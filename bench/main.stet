@@ -3,7 +3,7 @@
 
 import packlist { PackList, Value }
 import random
-import ./meter { resident_bytes }
+import ./meter { Meter }
 import ./traffic { weight }
 
 const short_lists = 5_000_000
@@ -39,25 +39,10 @@ fn plain_weight(item: Plain) -> Int {
   }
 }
 
-// The work returns a number to print, so that the compiler can't drop it.
-fn time(name: Str, operations: Int, work: fn() -> Int) {
-  start = Clock.monotonic()
-  answer = work()
-  nanoseconds = (Clock.monotonic() - start).float_seconds() * 1e9 / F64(operations)
-  Console.print("{name.pad_end(34)}{nanoseconds.to_fixed(1).pad_start(12)} ns    ({answer})")
-}
-
-fn time_and_weigh(name: Str, operations: Int, work: fn() -> Int) {
-  before = resident_bytes()
-  time(name, operations, work)
-  each = F64(resident_bytes() - before) / F64(operations)
-  Console.print("{"  its memory".pad_end(34)}{each.to_fixed(1).pad_start(12)} bytes")
-}
-
-fn short_packed() {
+fn short_packed(edit meter: Meter) {
   var lists = List<PackList>()
   lists.reserve_exact(short_lists)
-  time_and_weigh("build a short list", short_lists, () => {
+  meter.time_and_weigh("build a short list", short_lists, () => {
     for at in 0..short_lists {
       var list = PackList.new()
       for seed in at * short_size..(at + 1) * short_size { list.push_back(sample(seed)) }
@@ -67,7 +52,7 @@ fn short_packed() {
     lists.size
   })
 
-  time("walk a short list", short_lists, () => {
+  meter.time("walk a short list", short_lists, () => {
     var total = 0
     for list in lists {
       for item in list.forward() { total += weight(item) }
@@ -77,10 +62,10 @@ fn short_packed() {
   })
 }
 
-fn short_plain() {
+fn short_plain(edit meter: Meter) {
   var lists = List<List<Plain>>()
   lists.reserve_exact(short_lists)
-  time_and_weigh("build a short list", short_lists, () => {
+  meter.time_and_weigh("build a short list", short_lists, () => {
     for at in 0..short_lists {
       lists.push(List.filled_by(short_size, index => plain_sample(at * short_size + index)))
     }
@@ -88,29 +73,29 @@ fn short_plain() {
     lists.size
   })
 
-  time("walk a short list", short_lists, () => lists.sum(list => list.sum(plain_weight)))
+  meter.time("walk a short list", short_lists, () => lists.sum(list => list.sum(plain_weight)))
 }
 
-fn long_packed() {
+fn long_packed(edit meter: Meter) {
   var list = PackList.new(), rng = random.new(1)
-  time_and_weigh("push at the back", long_size, () => {
+  meter.time_and_weigh("push at the back", long_size, () => {
     for seed in 0..long_size { list.push_back(sample(seed)) }
     list.size()
   })
 
-  time("walk forward", long_size, () => {
+  meter.time("walk forward", long_size, () => {
     var total = 0
     for item in list.forward() { total += weight(item) }
     total
   })
 
-  time("walk backward", long_size, () => {
+  meter.time("walk backward", long_size, () => {
     var total = 0
     for item in list.backward() { total += weight(item) }
     total
   })
 
-  time("get at random", 1_000_000, () => {
+  meter.time("get at random", 1_000_000, () => {
     var total = 0
     for _ in 0..1_000_000 {
       total += weight(list.get(rng.below(long_size)) else panic("in range"))
@@ -119,12 +104,12 @@ fn long_packed() {
     total
   })
 
-  time("insert at random", 1_000_000, () => {
+  meter.time("insert at random", 1_000_000, () => {
     for seed in 0..1_000_000 { list.insert(rng.below(long_size), sample(seed)) }
     list.size()
   })
 
-  time("use as a queue", long_size, () => {
+  meter.time("use as a queue", long_size, () => {
     for seed in 0..long_size {
       list.push_back(sample(seed))
       list.remove(0)
@@ -133,7 +118,7 @@ fn long_packed() {
     list.size()
   })
 
-  time("move half of it by splices", 20, () => {
+  meter.time("move half by splices", 20, () => {
     for _ in 0..20 {
       half = list.splice(rng.below(long_size / 2), long_size / 2, PackList.new())
       list.splice(rng.below(long_size / 2), 0, half)
@@ -142,7 +127,7 @@ fn long_packed() {
     list.size()
   })
 
-  time("remove the strings by cursor", list.size(), () => {
+  meter.time("thin by cursor", list.size(), () => {
     list.with_cursor(0, (edit cursor) => {
       while cursor.value() is some(item) {
         if item is :string(_) { cursor.remove() } else { cursor.move_next() }
@@ -153,21 +138,21 @@ fn long_packed() {
   })
 }
 
-fn long_plain() {
+fn long_plain(edit meter: Meter) {
   var list = List<Plain>(), rng = random.new(1)
-  time_and_weigh("push at the back", long_size, () => {
+  meter.time_and_weigh("push at the back", long_size, () => {
     for seed in 0..long_size { list.push(plain_sample(seed)) }
     list.size
   })
 
-  time("walk forward", long_size, () => list.sum(plain_weight))
-  time("get at random", 1_000_000, () => {
+  meter.time("walk forward", long_size, () => list.sum(plain_weight))
+  meter.time("get at random", 1_000_000, () => {
     var total = 0
     for _ in 0..1_000_000 { total += plain_weight(list[rng.below(long_size)]) }
     total
   })
 
-  time("insert at random", 100, () => {
+  meter.time("insert at random", 100, () => {
     for seed in 0..100 { list.insert(rng.below(long_size), plain_sample(seed)) }
     list.size
   })
@@ -175,11 +160,12 @@ fn long_plain() {
 
 // Each case gets a process of its own, so that it can't reuse memory that another has freed.
 fn main() -> u8 {
+  var meter = Meter.new()
   match Env.args() {
-    ["short"] => short_packed()
-    ["short-plain"] => short_plain()
-    ["long"] => long_packed()
-    ["long-plain"] => long_plain()
+    ["short"] => short_packed(edit meter)
+    ["short-plain"] => short_plain(edit meter)
+    ["long"] => long_packed(edit meter)
+    ["long-plain"] => long_plain(edit meter)
     else => {
       Log.line("give one of: short, short-plain, long, long-plain")
       return 2

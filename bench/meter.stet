@@ -18,6 +18,14 @@ pub fn Meter.time(edit self, name: Str, operations: Int, work: fn() -> Int) {
   Console.print("{name.pad_end(24)}{milliseconds(took)} ms{each} ns each{megabytes} MB  ({answer})")
 }
 
+// Times the work, and also prints the memory that it has added for each operation.
+pub fn Meter.time_and_weigh(edit self, name: Str, operations: Int, work: fn() -> Int) {
+  before = resident_bytes()
+  @time(name, operations, work)
+  each = F64(resident_bytes() - before) / F64(operations)
+  Console.print("{"  its memory".pad_end(33)}{each.to_fixed(1).pad_start(10)} bytes each")
+}
+
 pub fn Meter.finish(self, checksum: Int) {
   Console.print("{"total".pad_end(24)}{milliseconds(@total)} ms  ({checksum})")
 }
@@ -26,7 +34,7 @@ fn milliseconds(time: Duration) -> Text { "{time.ms()}".pad_start(6) }
 
 data NoMemoryFigure {}
 
-pub fn resident_bytes() -> Int {
+fn resident_bytes() -> Int {
   status = io.read("/proc/self/status")
   line = status.lines().first_where(each => each.starts_with("VmRSS:")) else fail NoMemoryFigure {}
   1024 * (line.words().get(1)?.to_int() else fail NoMemoryFigure {})
