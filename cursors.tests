@@ -1,6 +1,6 @@
 import random
 import ./checks { expect_matches }
-import ./samples { Sample, SmallLimit, list_of }
+import ./samples { Sample, SmallLimit, list_of, numbers }
 
 test "a cursor filters and rewrites a list in one pass" {
   limit: BlockLimit = each(1, 8, 2048)
@@ -33,6 +33,32 @@ test "a list keeps its entries when the work with a cursor fails" {
 
   expect_matches(list, ["1", "3"], limit)
   expect list.with_cursor(2, (edit cursor) => cursor.is_at_end())
+}
+
+test "a list keeps the removals on both sides of a splice when the work then fails" {
+  var list = list_of(numbers(10), 2048)
+  expect list.with_cursor(2, (edit cursor) => {
+    cursor.remove()
+    cursor.remove()
+    cursor.move_next()
+    expect_matches(cursor.splice(2, PackList.of([:string("-0")])), ["6", "7"])
+    expect cursor.value() == :int(8) and cursor.index() == 4
+    cursor.remove()
+    if cursor.size() == 6 { fail GaveUp {} }
+  }) fails GaveUp {}
+
+  expect_matches(list, ["1", "2", "5", "-0", "9", "10"])
+}
+
+test "swapping two cursors swaps their lists, with their limits and their edits" {
+  var first = list_of(numbers(5), 8), second = list_of(["tea"], 64)
+  first.with_cursor(1, (edit cursor) => {
+    cursor.remove()
+    second.with_cursor(0, (edit other) => swap(edit cursor, edit other))
+  })
+
+  expect_matches(first, ["tea"], 64)
+  expect_matches(second, ["1", "3", "4", "5"], 8)
 }
 
 test "a cursor's pass leaves the same entries and blocks as removals by index" (

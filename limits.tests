@@ -3,10 +3,8 @@ import sim
 import tasks
 import ./checks { expect_matches }
 import ./packlist { BlockLimit, PackList }
-import ./samples { Sample, SmallLimit, hex, list_of }
+import ./samples { Sample, SmallLimit, hex, list_of, numbers }
 import ./test/support/lists { counting_list, saved }
-
-fn numbers(count: Int) -> List<Text> { List.filled_by(count, at => "{at + 1}") }
 
 // Each block's entries and bytes.
 fn shape(list: PackList) -> List<(Int, Int)> {

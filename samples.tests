@@ -30,6 +30,9 @@ pub fn Sample.value(self, text: Str) -> Value {
   }
 }
 
+// The texts of 1 up to `count`.
+pub fn numbers(count: Int) -> List<Text> { List.filled_by(count, at => "{at + 1}") }
+
 pub fn list_of(texts: [Text], limit: BlockLimit) -> PackList {
   PackList.of(texts.map(text => Value.string(text)), limit)
 }

@@ -55,6 +55,19 @@ test "the saved form, worked by hand" {
     == concat([hex("01 00 08 cc 01 f8 c8"), text, hex("c8 f8 74 df 4a fc")])
 }
 
+test "bytes that aren't UTF-8, and digits on each side of 64 bits, read back and save" {
+  (lowest, too_high) = ("-9223372036854775808", "9223372036854775808")
+  list = PackList.of([:string(hex("61 ff 62")), :string(lowest), :string(too_high)], 65_535)
+  first = list.first() else panic("the list has entries")
+  expect "{first}" == "a\u{fffd}b" and first.bytes() == hex("61 ff 62")
+  expect list.get(1) == :int(Int.min_value()) and list.get(2) == :string(too_high)
+
+  bytes = saved(list)
+  expect bytes.size == 44
+  expect bytes.starts_with(hex("01 ff ff 24 83 61 ff 62 05 f7"))
+  expect bytes.ends_with(hex("38 15 73 3a 22 5c"))
+}
+
 test "saving adds to the earlier bytes, which aren't in its checksum" {
   var bytes = List<u8>()
   order().save(edit bytes)

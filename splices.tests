@@ -1,7 +1,7 @@
 import random
 import sim
 import ./checks { expect_matches }
-import ./samples { list_of }
+import ./samples { list_of, numbers }
 import ./test/support/lists { counting_list }
 
 test "every splice of a small list agrees with a plain list" {
@@ -79,6 +79,28 @@ test "a small splice takes entries from a list with another limit, and keeps a l
 
   expect_matches(list, ["1", "2", "3", "7", "abcdefghij", "6", "7", "8"], 8)
   expect list.blocks().has(BlockUsage { entries: 1, bytes: 12 })
+}
+
+test "a splice that adds many entries for the last one fills blocks toward the back" {
+  var list = list_of(numbers(8), 8)
+  added = copy numbers(22)[10..]
+  expect_matches(list.splice(7, 1, list_of(added, 2048)), ["8"], 8)
+  expect_matches(list, numbers(7) + added, 8)
+  expect list.blocks().map(each => each.entries) == [4, 4, 4, 4, 3]
+}
+
+test "a splice that adds many entries for the first one fills blocks toward the front" {
+  var list = list_of(numbers(8), 8)
+  added = copy numbers(22)[10..]
+  expect_matches(list.splice(0, 1, list_of(added, 2048)), ["1"], 8)
+  expect_matches(list, added + numbers(8)[1..], 8)
+  expect list.blocks().map(each => each.entries) == [3, 4, 4, 4, 4]
+}
+
+test "a list can be spliced into itself" {
+  var list = list_of(numbers(3), 4)
+  expect_matches(list.splice(1, 1, list), ["2"], 4)
+  expect_matches(list, ["1", "1", "2", "3", "3"], 4)
 }
 
 test "a splice can refill the largest block's free bytes with many small entries" {
