@@ -34,6 +34,17 @@ pub type Block {
   claim @buffer.size <= @limit or @count == 1 and @start == 0 and @spare == 0
   claim every method except [set_limit] { @limit == old @limit }
 
+// A cursor's gap, when it's time to close it.
+pub data Gap {
+  // `count` entries have left `size` unused bytes at `offset`.
+  offset: Size,
+  size: Size,
+  count: Size,
+  // The entries that follow the gap in its block, now and when it was opened.
+  left: Int,
+  first_left: Int,
+}
+
 // The values that the block's bytes stand for.
 pub spec fn Block.items(self) -> [Value] { run.values_in(@bytes()) }
 
@@ -64,6 +75,10 @@ pub spec fn Block.is_at(self, index: Int, offset: Int) -> Bool {
 // Where a cursor's gap lies. `count` entries have left `size` unused bytes at `offset`, and `left`
 // entries follow them. There were `first_left` when it was opened.
 pub spec data GapShape { offset: Int, size: Int, count: Int, left: Int, first_left: Int }
+
+pub spec fn Gap.shape(self) -> GapShape {
+  GapShape { offset: @offset, size: @size, count: @count, left: @left, first_left: @first_left }
+}
 
 // The gap after the next entry, of `size` bytes, has been copied across it.
 pub spec fn GapShape.moved(self, size: Int) -> GapShape {
@@ -437,51 +452,45 @@ internal fn Block.remove(edit self, offset: Size) {
   proof removed_entries(old self, self, index, index + 1)
 }
 
-// Removes `size` bytes at an offset, which stand for `count` entries.
-internal fn Block.remove_range(
-  edit self,
-  offset: Size,
-  size: Size,
-  count: Size,
-  shape: ProofOnly<GapShape>,
-) {
-  require offset + size <= @size(), count <= @count, @size() - size <= @limit
+// Removes a gap's bytes, and stops counting the entries that have left it.
+internal fn Block.close_gap(edit self, gap: Gap) {
+  require gap.offset + gap.size <= @size(), gap.count <= @count, @size() - gap.size <= @limit
 
-  proved require @has_gap(shape), offset == shape.offset, size == shape.size, count == shape.count
+  proved require @has_gap(gap.shape())
   claim never panics
-  claim @holds((old self).items_around(shape))
-  claim only_range_changed(old @bytes(), @bytes(), offset, size, 0)
+  claim @holds((old self).items_around(gap.shape()))
+  claim only_range_changed(old @bytes(), @bytes(), gap.offset, gap.size, 0)
 
-  @resize_range(offset, size, 0, u16(@count - count))
+  @resize_range(gap.offset, gap.size, 0, u16(@count - gap.count))
 }
 
-// Copies the entry at `start` in the buffer to the other side of the `gap` unused bytes before it.
+// Copies the entry at `start` in the buffer to the other side of the gap before it.
 internal inline fn Block.copy_across_gap(
   edit self,
   start: Int,
   size: Size,
-  gap: Int,
+  gap_size: Int,
   shape: ProofOnly<GapShape>,
 ) {
-  require gap > 0
+  require gap_size > 0
 
-  proved require @has_gap(shape), @follows_gap(shape, start, size), gap == shape.size
+  proved require @has_gap(shape), @follows_gap(shape, start, size), gap_size == shape.size
   claim never panics
   claim @has_gap(shape.moved(size))
   claim @items_around(shape.moved(size)) == (old self).items_around(shape)
   claim @count == old @count, @start == old @start, @end() == old @end()
   claim @buffer.size == old @buffer.size
-  claim @buffer[..start - gap] == (old @buffer)[..start - gap]
-  claim @buffer[start - gap..start - gap + size] == (old @buffer)[start..start + size]
+  claim @buffer[..start - gap_size] == (old @buffer)[..start - gap_size]
+  claim @buffer[start - gap_size..start - gap_size + size] == (old @buffer)[start..start + size]
   claim @buffer[start + size..] == (old @buffer)[start + size..]
 
   proof reads_after_gap(self, shape)
 
   // A copy of a fixed size takes no branch on the entry's, and its extra bytes land in the gap.
-  if size <= 32 and gap >= 32 and start + 32 <= @buffer.size {
-    @buffer.copy32(start, start - gap)
+  if size <= 32 and gap_size >= 32 and start + 32 <= @buffer.size {
+    @buffer.copy32(start, start - gap_size)
   } else {
-    @buffer.copy_items(start, start - gap, size)
+    @buffer.copy_items(start, start - gap_size, size)
   }
 
   prove @bytes_around(shape.moved(size)) == (old self).bytes_around(shape)

@@ -19,7 +19,7 @@ pub spec fn Cursor.limit(self) -> Int { @held.entries.block_limit() }
 
 // A cursor's fields are in a record of their own, since its claims don't hold partway through a
 // step.
-type Held { entries: Storage, place: Place, gap: Gap }
+type Held { entries: Storage, place: Place, gap: OpenGap }
 
 data Place {
   slot: Slot,
@@ -31,23 +31,24 @@ data Place {
   end_index: Int,
 }
 
-data Gap {
-  bytes: Int = 0,
-  entries: Int = 0,
+// The gap that ends at the cursor: `count` entries have left `size` unused bytes there.
+data OpenGap {
+  size: Int = 0,
+  count: Int = 0,
   // The cursor's `left` when the gap was opened.
   first_left: Int = 0,
   // It can grow to this many bytes without leaving its block empty or sparse.
-  max_bytes: Int = 0,
+  max_size: Int = 0,
 }
 
 // The place and the gap are where these fields say they are, and the rest of the list is sound.
 spec fn Held.is_sound(self) -> Bool {
   claim if result {
-    @items().size == @entries.count() - @gap.entries
+    @items().size == @entries.count() - @gap.count
       and 0 <= @plain_index() <= @items().size - @place.left
       and (not @entries.is_last(@place.slot) or @plain_index() == @items().size - @place.left)
   } by {
-    if @gap.entries == 0 {
+    if @gap.count == 0 {
       storage.block_is_in_order(@entries, @place.slot)
     } else {
       storage.counts_around_gap(@entries, @place.slot, @gap_shape())
@@ -57,21 +58,21 @@ spec fn Held.is_sound(self) -> Bool {
   Place { slot, start, left, end_index } = @place
   @entries.has(slot)
     and end_index == @entries.first_index(slot) + @block().count
-    and if @gap.entries == 0 {
-      @gap.bytes == 0
+    and if @gap.count == 0 {
+      @gap.size == 0
         and @entries.is_sound()
         and @block().is_at(@block().count - left, start - @block().start)
     } else {
-      @entries.has_gap(slot, @gap_shape()) and @gap.max_bytes == @entries.max_gap(slot)
+      @entries.has_gap(slot, @gap_shape()) and @gap.max_size == @entries.max_gap(slot)
     }
 }
 
 spec fn Held.items(self) -> [Value] {
-  if @gap.entries == 0 or not @entries.has(@place.slot) { return @entries.items() }
+  if @gap.count == 0 or not @entries.has(@place.slot) { return @entries.items() }
   @entries.items_around(@place.slot, @gap_shape())
 }
 
-spec fn Held.plain_index(self) -> Int { @place.end_index - @place.left - @gap.entries }
+spec fn Held.plain_index(self) -> Int { @place.end_index - @place.left - @gap.count }
 
 spec fn Held.holds(self, items: [Value], index: Int, limit: Int) -> Bool {
   @is_sound() and @items() == items and @plain_index() == index and @entries.block_limit() == limit
@@ -85,11 +86,11 @@ spec fn Held.gap_shape(self) -> GapShape {
   require @entries.has(@place.slot)
 
   GapShape {
-    offset: @place.start - @gap.bytes - @block().start,
-    size: @gap.bytes,
-    count: @gap.entries,
+    offset: @place.start - @gap.size - @block().start,
+    size: @gap.size,
+    count: @gap.count,
     left: @place.left,
-    first_left: if @gap.entries == 0 { @place.left } else { @gap.first_left },
+    first_left: if @gap.count == 0 { @place.left } else { @gap.first_left },
   }
 }
 
@@ -121,7 +122,7 @@ inline fn PackList.open_cursor(edit self, index: Int) -> Cursor {
   position = if index == 0 { Position {} } else { @entries.position_of(index) }
   @entries.block(position.slot).prefetch()
   place = place_of(@entries, position)
-  Cursor { held: Held { entries: @entries.take_all(), place, gap: Gap {} } }
+  Cursor { held: Held { entries: @entries.take_all(), place, gap: OpenGap {} } }
 }
 
 inline fn PackList.close_cursor(edit self, take cursor: Cursor) {
@@ -158,7 +159,7 @@ pub inline fn Cursor.size(self) -> Size {
   claim terminates
   claim result == @items().size
 
-  @held.entries.count() - @held.gap.entries
+  @held.entries.count() - @held.gap.count
 }
 
 pub inline fn Cursor.is_at_end(self) -> Bool {
@@ -190,12 +191,12 @@ pub inline fn Cursor.move_next(edit self) -> ignorable Bool {
   if @is_at_end() { return false }
   proof reads_next(@held)
   size = entry.size_after(@held.block().buffer, @held.place.start)
-  if @held.gap.bytes > 0 {
+  if @held.gap.size > 0 {
     @held.entries.copy_across_gap(
       @held.place.slot,
       @held.place.start,
       size,
-      @held.gap.bytes,
+      @held.gap.size,
       proof_only(@held.gap_shape()),
     )
   }
@@ -280,21 +281,21 @@ pub inline fn Cursor.remove(edit self) {
 
   proof reads_next(@held)
 
-  if @held.gap.entries == 0 {
-    @held.gap = Gap {
+  if @held.gap.count == 0 {
+    @held.gap = OpenGap {
       first_left: @held.place.left,
-      max_bytes: @held.entries.removable_bytes(@held.place.slot),
+      max_size: @held.entries.removable_bytes(@held.place.slot),
     }
   }
 
   size = entry.size_after(@held.block().buffer, @held.place.start)
-  if @held.gap.bytes + size > @held.gap.max_bytes {
+  if @held.gap.size + size > @held.gap.max_size {
     @held.remove_at_once()
     return
   }
 
-  @held.gap.bytes += size
-  @held.gap.entries += 1
+  @held.gap.size += size
+  @held.gap.count += 1
   @held.step_over(size)
 }
 
@@ -329,7 +330,7 @@ pub fn Cursor.splice(edit self, count: Int, take added: PackList) -> ignorable P
   @splice_by_entry(count, added)
 }
 
-inline fn Held.index(self) -> Size { @place.end_index - @place.left - @gap.entries }
+inline fn Held.index(self) -> Size { @place.end_index - @place.left - @gap.count }
 
 inline fn Held.block(self) -> read Block {
   proved require @entries.has(@place.slot)
@@ -339,7 +340,7 @@ inline fn Held.block(self) -> read Block {
 }
 
 inline fn Held.position(self) -> Position {
-  require @gap.entries == 0
+  require @gap.count == 0
 
   Position {
     index: @index(),
@@ -392,30 +393,29 @@ inline fn Held.close_gap(edit self) {
   proved require @is_sound()
   claim never panics
   claim @holds(old @items(), old @plain_index(), old @entries.block_limit())
-  claim @gap.entries == 0, @place.left == old @place.left, @is_at_rest() == old @is_at_rest()
+  claim @gap.count == 0, @place.left == old @place.left, @is_at_rest() == old @is_at_rest()
 
-  if @gap.entries > 0 { @close_open_gap() }
+  if @gap.count > 0 { @close_open_gap() }
 }
 
 fn Held.close_open_gap(edit self) {
-  proved require @is_sound(), @gap.entries > 0
+  proved require @is_sound(), @gap.count > 0
   claim never panics
   claim @holds(old @items(), old @plain_index(), old @entries.block_limit())
-  claim @gap.entries == 0, @place.left == old @place.left, @is_at_rest() == old @is_at_rest()
+  claim @gap.count == 0, @place.left == old @place.left, @is_at_rest() == old @is_at_rest()
 
-  offset = @place.start - @gap.bytes - @block().start
-  @entries.close_gap(
-    @place.slot,
-    offset,
-    @gap.bytes,
-    @gap.entries,
-    @gap.first_left,
-    @place.left,
-    proof_only(@gap_shape()),
-  )
-  @place.start = @block().start + offset
-  @place.end_index -= @gap.entries
-  @gap = Gap {}
+  gap = Gap {
+    offset: @place.start - @gap.size - @block().start,
+    size: @gap.size,
+    count: @gap.count,
+    left: @place.left,
+    first_left: @gap.first_left,
+  }
+
+  @entries.close_gap(@place.slot, gap)
+  @place.start = @block().start + gap.offset
+  @place.end_index -= @gap.count
+  @gap = OpenGap {}
 }
 
 // A cursor's entry can be read, whether or not a gap lies behind it.

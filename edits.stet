@@ -6,7 +6,7 @@
 
 part proofs/edits
 
-import ./block { Block, GapShape, Limit, Side }
+import ./block { Block, Gap, GapShape, Limit, Side }
 import ./chain { Chain, Slot, too_long }
 import ./entry
 import ./marked { Marked }
@@ -623,43 +623,30 @@ internal inline fn copy_across_gap(
   slot: Slot,
   start: Int,
   size: Size,
-  gap: Int,
+  gap_size: Int,
   shape: ProofOnly<GapShape>,
 ) {
   spec before = (old blocks).block(slot)
 
   proved require has_gap(blocks, slot, shape), before.follows_gap(shape, start, size)
-  proved require gap == shape.size, gap > 0
+  proved require gap_size == shape.size, gap_size > 0
   claim never panics
   claim only_block_changed(old blocks, blocks, slot), has_gap(blocks, slot, shape.moved(size))
   claim blocks.block(slot).items_around(shape.moved(size)) == before.items_around(shape)
   claim blocks.block(slot).count == before.count, blocks.block(slot).start == before.start
   claim blocks.block(slot).size() == before.size()
 
-  blocks.edit_block(slot, (edit target) => target.copy_across_gap(start, size, gap, shape))
+  blocks.edit_block(slot, (edit target) => target.copy_across_gap(start, size, gap_size, shape))
 }
 
-internal inline fn close_gap(
-  edit blocks: Chain,
-  slot: Slot,
-  offset: Size,
-  size: Size,
-  count: Size,
-  first_left: Int,
-  left: Int,
-  shape: ProofOnly<GapShape>,
-) {
-  proved require has_gap(blocks, slot, shape), count > 0
-  proved require shape == GapShape { offset, size, count, left, first_left }
+internal inline fn close_gap(edit blocks: Chain, slot: Slot, gap: Gap) {
+  proved require has_gap(blocks, slot, gap.shape()), gap.count > 0
   claim never panics
   claim only_block_changed(old blocks, blocks, slot), is_sound(blocks)
-  claim blocks.block(slot).items() == (old blocks).block(slot).items_around(shape)
+  claim blocks.block(slot).items() == (old blocks).block(slot).items_around(gap.shape())
 
   proof row.start_steps(blocks.row(), blocks.rank(slot))
-  blocks.edit_block(
-    slot,
-    (edit target) => target.close_gap(offset, size, count, first_left, left, shape),
-  )
+  blocks.edit_block(slot, (edit target) => target.close_gap(gap))
 }
 
 // Returns a block and one of its neighbors, in order, if the two should be joined.

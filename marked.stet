@@ -4,7 +4,7 @@
 
 part proofs/marked
 
-import ./block { Block, GapShape, Limit, Side }
+import ./block { Block, Gap, GapShape, Limit, Side }
 import ./entry
 import ./run
 import ./value { Value }
@@ -347,47 +347,40 @@ internal inline fn Marked.copy_across_gap(
   edit self,
   start: Int,
   size: Size,
-  gap: Int,
+  gap_size: Int,
   shape: ProofOnly<GapShape>,
 ) {
-  proved require @has_gap(shape), @block.follows_gap(shape, start, size), gap == shape.size, gap > 0
+  proved require @has_gap(shape), @block.follows_gap(shape, start, size)
+  proved require gap_size == shape.size, gap_size > 0
   claim never panics
   claim @has_gap(shape.moved(size))
   claim @block.items_around(shape.moved(size)) == (old @block).items_around(shape)
   claim @block.count == old @block.count, @block.start == old @block.start
   claim @block.size() == old @block.size()
 
-  @block.copy_across_gap(start, size, gap, shape)
+  @block.copy_across_gap(start, size, gap_size, shape)
 }
 
-// Removes a gap of `size` bytes, which `count` entries have left. They were somewhere among the
-// last `first_left` entries, and before the last `left`. A mark in that stretch moves to the gap.
-internal fn Marked.close_gap(
-  edit self,
-  offset: Size,
-  size: Size,
-  count: Size,
-  first_left: Int,
-  left: Int,
-  shape: ProofOnly<GapShape>,
-) {
-  proved require @has_gap(shape), shape == GapShape { offset, size, count, left, first_left }
-  proved require 0 < count < @block.count
+// The removed entries were somewhere among the last `first_left`, and before the last `left`. A
+// mark in that stretch moves to the gap.
+internal fn Marked.close_gap(edit self, gap: Gap) {
+  proved require @has_gap(gap.shape()), 0 < gap.count < @block.count
   claim never panics
-  claim @holds((old @block).items_around(shape)), @block.size() == old @block.size() - size
+  claim @holds((old @block).items_around(gap.shape()))
+  claim @block.size() == old @block.size() - gap.size
 
-  @block.remove_range(offset, size, count, shape)
-  at_gap = left * one_entry + @block.size() - offset
+  @block.close_gap(gap)
+  at_gap = gap.left * one_entry + @block.size() - gap.offset
   for edit mark in @marks {
-    if mark >= first_left * one_entry {
-      mark = Mark(mark - count * one_entry - size)
+    if mark >= gap.first_left * one_entry {
+      mark = Mark(mark - gap.count * one_entry - gap.size)
     } else if mark > at_gap {
       mark = Mark(at_gap)
     }
   }
 
   // Marking walks the whole block, which only a cursor that has passed much of it can afford.
-  if first_left - left >= @block.count / mark_count { @refresh() }
+  if gap.first_left - gap.left >= @block.count / mark_count { @refresh() }
 }
 
 internal fn Marked.split_off(edit self, index: Int) -> Block {

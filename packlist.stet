@@ -7,7 +7,7 @@ pub module
 
 part cursors, saving, splices, walks
 
-import ./block { Block, GapShape }
+import ./block { Block, Gap, GapShape }
 import ./chain { Chain, Slot, too_long }
 import ./edits { Position }
 import ./entry

@@ -3,7 +3,7 @@
 
 part proofs/storage
 
-import ./block { Block, GapShape, Limit, Side }
+import ./block { Block, Gap, GapShape, Limit, Side }
 import ./chain { Chain, Slot, too_long }
 import ./edits { Position }
 import ./entry
@@ -551,11 +551,11 @@ internal inline fn Storage.copy_across_gap(
   slot: Slot,
   start: Int,
   size: Size,
-  gap: Int,
+  gap_size: Int,
   shape: ProofOnly<GapShape>,
 ) {
   proved require @has_gap(slot, shape), @block(slot).follows_gap(shape, start, size)
-  proved require gap == shape.size, gap > 0
+  proved require gap_size == shape.size, gap_size > 0
   claim never panics
   claim @has_gap(slot, shape.moved(size)), is_same_around(old self, self, slot)
   claim @items_around(slot, shape.moved(size)) == (old self).items_around(slot, shape)
@@ -564,32 +564,23 @@ internal inline fn Storage.copy_across_gap(
   claim @max_gap(slot) == (old self).max_gap(slot)
 
   match edit self {
-    :one(only) => only.copy_across_gap(start, size, gap, shape)
-    :many(blocks) => edits.copy_across_gap(edit blocks.value, slot, start, size, gap, shape)
+    :one(only) => only.copy_across_gap(start, size, gap_size, shape)
+    :many(blocks) => edits.copy_across_gap(edit blocks.value, slot, start, size, gap_size, shape)
   }
 }
 
-internal inline fn Storage.close_gap(
-  edit self,
-  slot: Slot,
-  offset: Size,
-  size: Size,
-  count: Size,
-  first_left: Int,
-  left: Int,
-  shape: ProofOnly<GapShape>,
-) {
-  proved require @has_gap(slot, shape), count > 0
-  proved require shape == GapShape { offset, size, count, left, first_left }
+internal inline fn Storage.close_gap(edit self, slot: Slot, gap: Gap) {
+  spec shape = gap.shape()
+
+  proved require @has_gap(slot, shape), gap.count > 0
   claim never panics
   claim is_same_around(old self, self, slot), @is_sound()
   claim @block(slot).items() == (old self).block(slot).items_around(shape)
   claim @items() == (old self).items_around(slot, shape) by { row.around(@row(), @rank(slot)) }
 
   match edit self {
-    :one(only) => only.remove_range(offset, size, count, shape)
-    :many(blocks) =>
-      edits.close_gap(edit blocks.value, slot, offset, size, count, first_left, left, shape)
+    :one(only) => only.close_gap(gap)
+    :many(blocks) => edits.close_gap(edit blocks.value, slot, gap)
   }
 }
 
