@@ -17,8 +17,20 @@ const walk_lines = 7
 // their bytes, so marks compare in order. A block holds at most 32,767 entries, so that fits.
 type Mark = i32
 
-const one_entry = 1 << 16
+const half_bits = 16
+const one_entry = 1 << half_bits
 const no_marks: [Mark; mark_count] = [0; mark_count]
+
+// Returns the mark that this many entries and bytes follow. Marks add up, so it also gives the
+// change in one when the entries and bytes after it change by so much.
+inline fn mark_of(entries: Int, bytes: Int) -> Int { entries * one_entry + bytes }
+
+inline fn entries_after(mark: Int) -> Int { mark >> half_bits }
+
+inline fn bytes_after(mark: Int) -> Int { mark & (one_entry - 1) }
+
+// Where a mark lies: the index of the entry that follows it, and where that starts in the buffer.
+data Spot { index: Int, start: Int }
 
 // The marks are in rising order. The first is always 0, which is the block's end.
 pub type Marked { pub readonly block: Block, marks: [Mark; mark_count] }
@@ -86,9 +98,9 @@ internal fn Marked.refresh(edit self) {
   claim @is_sound(), identical(@block, old @block)
 
   count = Int(@block.count)
-  var widest = count - @marks[mark_count - 1] / one_entry
+  var widest = count - entries_after(@marks[mark_count - 1])
   for at in 1..mark_count {
-    widest = max(widest, Int(@marks[at] - @marks[at - 1]) / one_entry)
+    widest = max(widest, entries_after(@marks[at]) - entries_after(@marks[at - 1]))
   }
 
   if widest <= count / 4 + 2 { return }
@@ -105,22 +117,23 @@ internal fn Marked.refresh(edit self) {
     }
 
     proof mark_is_true(@block.items(), at * step, bytes.size - offset)
-    @marks[at] = Mark(at * step * one_entry + bytes.size - offset)
+    @marks[at] = Mark(mark_of(at * step, bytes.size - offset))
   }
 }
 
-// Returns the nearest mark that's at or after the start of an entry.
-inline fn Marked.mark_after(self, index: Int) -> Int {
+// Finds the nearest mark that's at or after the start of an entry.
+inline fn Marked.next_mark(self, index: Int) -> Spot {
   proved require @is_sound(), 0 <= index <= @block.count
   claim never panics
-  claim 0 <= result >> 16 <= @block.count - index
-  claim @block.is_at(@block.count - (result >> 16), @block.size() - (result & (one_entry - 1)))
+  claim index <= result.index <= @block.count
+  claim @block.is_at(result.index, result.start - @block.start)
 
-  beyond = (@block.count - index + 1) * one_entry
+  beyond = mark_of(@block.count - index + 1, 0)
   var at = if @marks[4] < beyond { 4 } else { 0 }
   at += if @marks[at + 2] < beyond { 2 } else { 0 }
   at += Int(@marks[at + 1] < beyond)
-  @marks[at]
+  mark = @marks[at]
+  Spot { index: @block.count - entries_after(mark), start: @block.end() - bytes_after(mark) }
 }
 
 // Whether an entry is quicker to reach from the front than from the next mark. A step forward takes
@@ -129,7 +142,7 @@ inline fn Marked.is_near_front(self, index: Int) -> Bool {
   proved require @is_sound(), 0 <= index <= @block.count
   claim never panics
 
-  3 * index <= @block.count - (@mark_after(index) >> 16)
+  3 * index <= @next_mark(index).index
 }
 
 // Starts to fetch the bytes that `offset_of` will walk over.
@@ -137,7 +150,7 @@ internal inline fn Marked.prefetch_near(self, index: Int) {
   proved require @is_sound(), 0 <= index <= @block.count
   claim never panics
 
-  end = @block.end() - (@mark_after(index) & (one_entry - 1))
+  end = @next_mark(index).start
   for line in 0..4 {
     @block.buffer.prefetch(max(end - 1 - line * cache_line, Int(@block.start)))
   }
@@ -150,11 +163,7 @@ internal inline fn Marked.prefetch_for_walk(self, index: Int, toward: Side) -> B
   claim never panics
 
   @prefetch_near(index)
-  near = if @is_near_front(index) {
-    Int(@block.start)
-  } else {
-    @block.end() - (@mark_after(index) & (one_entry - 1))
-  }
+  near = if @is_near_front(index) { Int(@block.start) } else { @next_mark(index).start }
 
   for line in 0..walk_lines {
     at = if toward is :back { near + line * cache_line } else { near - 1 - (4 + line) * cache_line }
@@ -172,7 +181,7 @@ internal inline fn Marked.prefetch_for_edit(self, index: Int) {
 
   if @is_near_front(index) { return }  // The walk itself fetches that side.
   @prefetch_near(index)
-  near = @block.end() - (@mark_after(index) & (one_entry - 1)) - 2 * cache_line
+  near = @next_mark(index).start - 2 * cache_line
   is_head_shorter = near - @block.start < @block.end() - near
   first = if is_head_shorter { Int(@block.start) } else { near + 2 * cache_line }
   end = if is_head_shorter { near - cache_line } else { @block.end() + cache_line - 1 }
@@ -190,10 +199,10 @@ internal inline fn Marked.offset_of(self, index: Int) -> Size {
 
   if index == 0 { return 0 }
   if @is_near_front(index) { return @block.offset_of(index) }
-  mark = @mark_after(index)
-  var end = @block.end() - (mark & (one_entry - 1))
-  for at in index..@block.count - (mark >> 16) {
-    spec reached = @block.count - (mark >> 16) - (at - index)
+  mark = @next_mark(index)
+  var end = mark.start
+  for at in index..mark.index {
+    spec reached = mark.index - (at - index)
 
     invariant @block.is_at(reached, end - @block.start)
 
@@ -216,7 +225,7 @@ internal inline fn Marked.insert(edit self, index: Int, offset: Size, item: Valu
   claim @block.size() == old @block.size() + entry.size_of(item)
 
   if @block.count > 0 {
-    @shift_marks(index - 1, @block.count, one_entry + entry.size_of(item))
+    @shift_marks(index - 1, @block.count, mark_of(1, entry.size_of(item)))
   }
 
   @block.insert(offset, item)
@@ -279,7 +288,7 @@ internal inline fn Marked.replace(edit self, index: Int, offset: Size, item: Val
   if @block.count == 1 {
     @marks = no_marks  // A lone entry may be too large for a mark.
   } else {
-    @shift_marks(index, @block.count, @block.size() - size)
+    @shift_marks(index, @block.count, mark_of(0, @block.size() - size))
     proof shifted(old self, self, index, index + 1, [item])
   }
 
@@ -298,7 +307,7 @@ internal inline fn Marked.remove(edit self, index: Int, offset: Size) {
   if count == 1 {
     @marks = no_marks
   } else {
-    @shift_marks(index, count, @block.size() - size - one_entry)
+    @shift_marks(index, count, mark_of(-1, @block.size() - size))
     proof shifted(old self, self, index, index + 1, [])
   }
 }
@@ -326,12 +335,12 @@ internal inline fn Marked.splice(
 
   removed = try @block.splice(offset, count, added)
   left = @block.count - index - added.count
-  at_end = left * one_entry + @block.size() - offset - added.size()
-  change = (Int(added.count) - count) * one_entry + added.size() - removed.size()
+  at_end = mark_of(left, @block.size() - offset - added.size())
+  change = mark_of(Int(added.count) - count, added.size() - removed.size())
   proof spliced_marks(old self, @block, index, count, added.items())
   for edit mark in @marks {
-    if mark >= (left + 1) * one_entry {
-      mark = Mark(if mark >= (left + count) * one_entry { mark + change } else { at_end })
+    if mark >= mark_of(left + 1, 0) {
+      mark = Mark(if mark >= mark_of(left + count, 0) { mark + change } else { at_end })
     }
   }
 
@@ -370,10 +379,10 @@ internal fn Marked.close_gap(edit self, gap: Gap) {
   claim @block.size() == old @block.size() - gap.size
 
   @block.close_gap(gap)
-  at_gap = gap.left * one_entry + @block.size() - gap.offset
+  at_gap = mark_of(gap.left, @block.size() - gap.offset)
   for edit mark in @marks {
-    if mark >= gap.first_left * one_entry {
-      mark = Mark(mark - gap.count * one_entry - gap.size)
+    if mark >= mark_of(gap.first_left, 0) {
+      mark = Mark(mark - mark_of(gap.count, gap.size))
     } else if mark > at_gap {
       mark = Mark(at_gap)
     }
@@ -452,7 +461,7 @@ inline fn Marked.shift_marks(edit self, index: Int, count: Int, by: Int) {
   claim identical(@block, old @block)
   claim every at in 0..mark_count { @marks[at] == moved((old @marks)[at], count - index, by) }
 
-  last_kept = Mark((count - index - 1) * one_entry + (one_entry - 1))
+  last_kept = Mark(mark_of(count - index, 0) - 1)
   change = Mark(by)
   for at in 0..mark_count {
     @marks[at] += if @marks[at] > last_kept { change } else { 0 }
