@@ -17,7 +17,7 @@ pub type Limit = u16 where it >= 1
 
 pub type Side = front | back
 
-const cache_line = 64
+internal const cache_line = 64
 
 // A walk that goes further than this into a block is followed by the processor's own prefetching.
 const prefetched_bytes = 2048
@@ -182,7 +182,8 @@ internal inline fn Block.prefetch(self) {
   @buffer.prefetch(@end() - 1)
 }
 
-// Does the same for a block of any size, unless it's just one entry, whose bytes may never be read.
+// Starts to fetch all of a block of any size, unless it's just one entry, whose bytes may never be
+// read.
 internal fn Block.prefetch_all(self) {
   claim never panics
 
@@ -194,8 +195,8 @@ internal fn Block.prefetch_all(self) {
   for at in Int(@start)..@end() by cache_line { @buffer.prefetch(at) }
 }
 
-// Does the same for just the bytes that a walk toward that side will read first.
-internal fn Block.prefetch_for_walk(self, toward: Side) {
+// Starts to fetch the bytes that a walk toward that side will read first when it enters the block.
+internal fn Block.prefetch_to_enter(self, toward: Side) {
   claim never panics
 
   if @size() <= prefetched_bytes or @count == 1 {

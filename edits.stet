@@ -101,9 +101,10 @@ internal inline fn position_for_walk(blocks: Chain, index: Int, toward: Side) ->
 
   (slot, in_block) = blocks.locate(index)
   found = blocks.marked(slot)
-  if not found.prefetch_for_walk(in_block, toward) {
+  found.prefetch_for_walk(in_block, toward)
+  if found.walk_may_leave(in_block, toward) {
     beside = if toward is :back { blocks.after(slot) } else { blocks.before(slot) }
-    if beside is some(next) { blocks.block(next).prefetch_for_walk(toward) }
+    if beside is some(next) { blocks.block(next).prefetch_to_enter(toward) }
   }
 
   Position { index, slot, in_block, offset: found.offset_of(in_block) }
@@ -339,7 +340,7 @@ internal inline fn remove_at(edit blocks: Chain, index: Int) {
 
   // A queue that has used up its first block will soon want the one that's now second.
   if mend_after_removal(edit blocks, slot, index) and index == 0 and blocks.has_several_blocks() {
-    blocks.block(blocks.after(Slot {}) else panic("there are several")).prefetch_for_walk(:back)
+    blocks.block(blocks.after(Slot {}) else panic("there are several")).prefetch_to_enter(:back)
   }
 }
 

@@ -4,13 +4,16 @@
 
 part proofs/marked
 
-import ./block { Block, Gap, GapShape, Limit, Side }
+import ./block { Block, Gap, GapShape, Limit, Side, cache_line }
 import ./entry
 import ./run
 import ./value { Value }
 
 const mark_count = 8
-const cache_line = 64
+
+// How many cache lines are fetched for the way back from a mark to an entry, and how many more for
+// a walk that starts there.
+const near_lines = 4
 const walk_lines = 7
 
 // A mark is a place between entries. Its high half counts the entries after it, and its low half
@@ -145,46 +148,72 @@ inline fn Marked.is_near_front(self, index: Int) -> Bool {
   3 * index <= @next_mark(index).index
 }
 
-// Starts to fetch the bytes that `offset_of` will walk over.
+// Starts to fetch the bytes that lead to an entry, which lie just before the next mark.
 internal inline fn Marked.prefetch_near(self, index: Int) {
   proved require @is_sound(), 0 <= index <= @block.count
   claim never panics
 
   end = @next_mark(index).start
-  for line in 0..4 {
+  for line in 0..near_lines {
     @block.buffer.prefetch(max(end - 1 - line * cache_line, Int(@block.start)))
   }
 }
 
-// Also fetches what a short walk toward that side will read next. Returns false if the walk may
-// leave the block.
-internal inline fn Marked.prefetch_for_walk(self, index: Int, toward: Side) -> Bool {
+// Where in the buffer `offset_of` starts out for an entry: at the block's front, or at a mark.
+inline fn Marked.search_start(self, index: Int) -> Int {
+  proved require @is_sound(), 0 <= index <= @block.count
+  claim never panics
+  claim @block.start <= result <= @block.end()
+
+  if @is_near_front(index) { Int(@block.start) } else { @next_mark(index).start }
+}
+
+// Starts to fetch the bytes that lead to an entry, and those that a short walk from it toward that
+// side will read.
+internal inline fn Marked.prefetch_for_walk(self, index: Int, toward: Side) {
   proved require @is_sound(), 0 <= index <= @block.count
   claim never panics
 
   @prefetch_near(index)
-  near = if @is_near_front(index) { Int(@block.start) } else { @next_mark(index).start }
-
+  start = @search_start(index)
   for line in 0..walk_lines {
-    at = if toward is :back { near + line * cache_line } else { near - 1 - (4 + line) * cache_line }
+    at = match toward {
+      :back => start + line * cache_line
+      :front => start - 1 - (near_lines + line) * cache_line
+    }
+
     @block.buffer.prefetch(at.clamp(@block.start, @block.end()))
   }
-
-  reach = walk_lines * cache_line
-  if toward is :back { near + reach <= @block.end() } else { near - reach >= @block.start }
 }
 
-// Also fetches the shorter side of the block, which an edit there will move.
+// Whether a short walk from an entry toward that side is likely to go on into the next block.
+internal inline fn Marked.walk_may_leave(self, index: Int, toward: Side) -> Bool {
+  proved require @is_sound(), 0 <= index <= @block.count
+  claim never panics
+
+  start = @search_start(index)
+  reach = walk_lines * cache_line
+  if toward is :back { start + reach > @block.end() } else { start - reach < @block.start }
+}
+
+// Starts to fetch the bytes that lead to an entry, and the shorter side of the block, which an edit
+// there will move.
 internal inline fn Marked.prefetch_for_edit(self, index: Int) {
   proved require @is_sound(), 0 <= index <= @block.count
   claim never panics
 
-  if @is_near_front(index) { return }  // The walk itself fetches that side.
+  if @is_near_front(index) { return }  // The walk from the front fetches that side itself.
   @prefetch_near(index)
-  near = @next_mark(index).start - 2 * cache_line
-  is_head_shorter = near - @block.start < @block.end() - near
-  first = if is_head_shorter { Int(@block.start) } else { near + 2 * cache_line }
-  end = if is_head_shorter { near - cache_line } else { @block.end() + cache_line - 1 }
+
+  // The entry is taken to be in the middle of the lines that were just fetched.
+  mark = @next_mark(index)
+  likely = mark.start - near_lines / 2 * cache_line
+  (first, end) = if likely - @block.start < @block.end() - likely {
+    (Int(@block.start), mark.start - (near_lines - 1) * cache_line)
+  } else {
+    (mark.start, @block.end() + cache_line - 1)
+  }
+
   if @block.count > 1 {
     for at in first..end by cache_line { @block.buffer.prefetch(at) }
   }
@@ -262,7 +291,8 @@ internal inline fn Marked.push(edit self, side: Side, item: Value) -> Bool {
   did_push
 }
 
-// So does one that's being emptied from either end.
+// A block that's being emptied from either end does without marks, so that a pop needn't shift
+// them.
 internal inline fn Marked.try_pop(edit self, side: Side, kept: Int) -> Bool {
   spec items = old @block.items()
 
@@ -424,7 +454,7 @@ internal fn Marked.append(edit self, next: Block) {
   @mark_afresh()
 }
 
-// Does the same, but leaves the marking until a run of these is over.
+// Appends a block's entries and drops the marks, so that a run of appends needs only one `refresh`.
 internal fn Marked.append_unmarked(edit self, next: Block) {
   proved require @is_sound(), next.is_sound(), @block.size() + next.size() <= @block.limit
   claim never panics

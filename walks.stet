@@ -156,7 +156,7 @@ fn walk_on(blocks: Chain, slot: Slot) -> Slot? {
   claim result == blocks.after(slot)
 
   next = try blocks.after(slot)
-  if blocks.after(next) is some(beyond) { blocks.block(beyond).prefetch_for_walk(:back) }
+  if blocks.after(next) is some(beyond) { blocks.block(beyond).prefetch_to_enter(:back) }
   next
 }
 
@@ -166,6 +166,6 @@ fn walk_back(blocks: Chain, slot: Slot) -> Slot? {
   claim result == blocks.before(slot)
 
   next = try blocks.before(slot)
-  if blocks.before(next) is some(beyond) { blocks.block(beyond).prefetch_for_walk(:front) }
+  if blocks.before(next) is some(beyond) { blocks.block(beyond).prefetch_to_enter(:front) }
   next
 }
