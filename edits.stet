@@ -93,7 +93,7 @@ internal fn position_of(blocks: Chain, index: Int) -> Position {
   Position { index, slot, in_block, offset: found.offset_of(in_block) }
 }
 
-// Does the same for the start of a walk, and starts to fetch the walk's first entries too.
+// Finds where a walk toward that side begins, and starts to fetch its first entries.
 internal inline fn position_for_walk(blocks: Chain, index: Int, toward: Side) -> Position {
   proved require is_whole(blocks), 0 <= index <= blocks.count, blocks.count > 0
   claim never panics
@@ -148,7 +148,7 @@ internal fn push(edit blocks: Chain, side: Side, item: Value) {
   proof added_block(was, blocks, rank)
 }
 
-// Does the same if the free bytes there can take it, and says whether it did.
+// Adds an entry at an end if the free bytes there can take it, and says whether it did.
 internal inline fn try_push(edit blocks: Chain, side: Side, item: Value) -> Bool {
   spec items = items_of(old blocks)
 
@@ -715,7 +715,7 @@ inline fn join(edit blocks: Chain, first: Slot, second: Slot) {
   proof joined_blocks(blocks.row(), old blocks.row(), rank)
 }
 
-// Does that for the entries on both sides of the gap before `index`.
+// Joins the blocks of the entries at `index` and just before it with their sparse neighbors.
 fn join_sparse_around(edit blocks: Chain, index: Size) {
   proved require is_whole(blocks), index <= blocks.count
   claim never panics

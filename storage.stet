@@ -533,8 +533,7 @@ internal inline fn Storage.whole_blocks_exceed(
   }
 }
 
-// These three serve a cursor's gap. The first says how many bytes a block can lose before it has to
-// be dropped or joined.
+// How many bytes a block can lose to a cursor's gap before it has to be dropped or joined.
 internal inline fn Storage.removable_bytes(self, slot: Slot) -> Int {
   proved require @is_sound(), @has(slot)
   claim never panics

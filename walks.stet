@@ -149,7 +149,7 @@ pub Backward is Iterator {
   }
 }
 
-// These two return the block that a walk comes to next, and start to fetch the one beyond it.
+// Returns the block that a forward walk comes to next, and starts to fetch the one beyond it.
 fn walk_on(blocks: Chain, slot: Slot) -> Slot? {
   proved require blocks.is_counted(), blocks.has(slot)
   claim never panics
@@ -160,6 +160,7 @@ fn walk_on(blocks: Chain, slot: Slot) -> Slot? {
   next
 }
 
+// Returns the block that a backward walk comes to next, and starts to fetch the one beyond it.
 fn walk_back(blocks: Chain, slot: Slot) -> Slot? {
   proved require blocks.is_counted(), blocks.has(slot)
   claim never panics
