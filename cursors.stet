@@ -299,37 +299,6 @@ pub inline fn Cursor.remove(edit self) {
   @held.step_over(size)
 }
 
-// Removes `count` entries, starting with the cursor's, and puts those of `added` in their place.
-// The cursor moves to the entry that followed the removed ones, or to the end. Returns those as a
-// list, with this list's block limit.
-//
-// A splice of a few dozen entries costs about what editing them one by one does, and a larger one
-// hands over whole blocks.
-//
-// A list from outside the cursor's closure is copied. To move it instead, pass its `take_all()`.
-pub fn Cursor.splice(edit self, count: Int, take added: PackList) -> ignorable PackList {
-  require 0 <= count <= @size() - @index()
-
-  spec items = old @items()
-  spec at = old @index()
-
-  claim never panics except [too_long]
-  claim terminates
-  claim @items() == items[..at] + added.items() + items[at + count..]
-  claim result.items() == items[at..at + count], result.limit() == @limit()
-  claim @index() == at + added.size()
-  claim if count == 0 and added.is_empty() { identical(self, old self) }
-
-  if count == 0 and added.is_empty() { return PackList.new(@held.entries.block_limit()) }
-  if not @held.is_small_splice(count, added.entries) { return @splice_blocks(count, added) }
-  if not (added.is_empty() and @held.should_use_gap(count))
-      and @held.splice_in_block(count, added.entries) is some(removed) {
-    return PackList { entries: :one(removed) }
-  }
-
-  @splice_by_entry(count, added)
-}
-
 inline fn Held.index(self) -> Size { @place.end_index - @place.left - @gap.count }
 
 inline fn Held.block(self) -> read Block {
@@ -350,11 +319,14 @@ inline fn Held.position(self) -> Position {
   }
 }
 
-inline fn Held.edit_entries(edit self, change: fn(edit Storage, edit Position)) {
+// Closes the gap, lends `change` the entries and the cursor's position, and moves the cursor to
+// where it leaves that.
+inline fn Held.edit_entries<R>(edit self, change: fn(edit Storage, edit Position) -> R) -> R {
   @close_gap()
   var position = @position()
-  change(edit @entries, edit position)
+  answer = change(edit @entries, edit position)
   @place = place_of(@entries, position)
+  answer
 }
 
 fn Held.remove_at_once(edit self) {

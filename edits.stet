@@ -268,7 +268,7 @@ internal fn remove(edit blocks: Chain, edit position: Position) {
     (edit target) => target.remove(position.in_block, position.offset),
   )
   proof edited(old blocks, blocks, position.slot, position.in_block, position.in_block + 1, [])
-  if mend_after_removal(edit blocks, position.slot, position.index) {
+  if drop_or_join(edit blocks, position.slot, position.index) {
     position = position_of(blocks, position.index)
   } else {
     skip_block_end(blocks, edit position)
@@ -339,7 +339,7 @@ internal inline fn remove_at(edit blocks: Chain, index: Int) {
   proof edited(old blocks, blocks, slot, in_block, in_block + 1, [])
 
   // A queue that has used up its first block will soon want the one that's now second.
-  if mend_after_removal(edit blocks, slot, index) and index == 0 and blocks.has_several_blocks() {
+  if drop_or_join(edit blocks, slot, index) and index == 0 and blocks.has_several_blocks() {
     blocks.block(blocks.after(Slot {}) else panic("there are several")).prefetch_to_enter(:back)
   }
 }
@@ -362,9 +362,9 @@ internal inline fn try_pop(edit blocks: Chain, side: Side) -> Bool {
   did_pop
 }
 
-// Drops a block that a removal has emptied, or joins one that it has left sparse. Says whether any
-// blocks have changed.
-inline fn mend_after_removal(edit blocks: Chain, slot: Slot, index: Size) -> Bool {
+// Drops a block that an edit at `index` has emptied, or joins one that it has left sparse. Says
+// whether any blocks have changed.
+inline fn drop_or_join(edit blocks: Chain, slot: Slot, index: Size) -> Bool {
   spec rank = (old blocks).rank(slot)
 
   proved require blocks.has(slot),
@@ -427,7 +427,7 @@ internal inline fn splice_in_block(
     added.items(),
   )
   position.pass(added)
-  if mend_after_removal(edit blocks, position.slot, position.index) {
+  if drop_or_join(edit blocks, position.slot, position.index) {
     position = position_of(blocks, position.index)
   } else {
     skip_block_end(blocks, edit position)

@@ -374,7 +374,7 @@ fn Storage.find_and_remove(edit self, index: Int) {
   @edit_chain((edit blocks) => edits.remove_at(edit blocks, index))
 }
 
-// These four move the position as those in edits.stet do.
+// These three move the position as those in edits.stet do.
 internal fn Storage.insert(edit self, edit position: Position, item: Value) {
   spec items = old @items()
   spec at = old position.index
@@ -434,7 +434,9 @@ internal fn Storage.remove(edit self, edit position: Position) {
   @edit_chain((edit blocks) => edits.remove(edit blocks, edit position))
 }
 
-internal fn Storage.splice(
+// Swaps `count` entries at the position for those of `added`, by handing over whole blocks. Returns
+// the old ones.
+internal fn Storage.splice_blocks(
   edit self,
   edit position: Position,
   count: Size,
@@ -450,18 +452,14 @@ internal fn Storage.splice(
   claim result.holds(items[at..at + count], old @block_limit())
   claim @is_at(position, at + added.count())
 
-  if self is :one(_) and @splice_in_block(edit position, count, added) is some(removed) {
-    return :one(removed)
-  }
-
   var blocks = @take_all().into_chain()
   removed = edits.splice(edit blocks, edit position, count, added.into_chain())
   self = storage_of(blocks)
   storage_of(removed)
 }
 
-// Does the same by copying, if all the entries are in one block, before and after. Otherwise it
-// returns none.
+// Makes a splice by copying, if the entries that come and go are all in one block, before and
+// after. Otherwise it returns none.
 internal inline fn Storage.splice_in_block(
   edit self,
   edit position: Position,
@@ -497,40 +495,6 @@ internal inline fn Storage.splice_in_block(
   })
 
   removed
-}
-
-// About how many bytes could be copied in the time that `splice` takes to hand over blocks. It
-// marks the blocks that it cuts, and shifts the list of groups.
-internal inline fn Storage.handover_cost(self) -> Int {
-  groups = if self is :many(blocks) { blocks.group_count() } else { 0 }
-  16_384 + 8 * Int(@block_limit()) + 64 * groups
-}
-
-// Whether the blocks that lie wholly among `count` entries have more than `most` bytes. The entries
-// start at `in_block` in the slot's block.
-internal inline fn Storage.whole_blocks_exceed(
-  self,
-  slot: Slot,
-  in_block: Int,
-  count: Int,
-  most: Int,
-) -> Bool {
-  proved require @is_counted(), @has(slot), 0 <= in_block <= 65_535, 0 <= count <= 1 << 56
-  proved require 0 <= most <= 1 << 60
-  claim never panics
-  claim terminates
-
-  var at = slot, start = -in_block, bytes = 0
-  loop {
-    invariant @has(at), -in_block <= start <= count, 0 <= bytes <= most
-    decreases @row().size - @rank(at)
-
-    end = start + @block(at).count
-    if start >= 0 and end <= count { bytes += @block(at).size() }
-    if end >= count or bytes > most { return bytes > most }
-    at = @after(at) else return false
-    start = end
-  }
 }
 
 // How many bytes a block can lose to a cursor's gap before it has to be dropped or joined.
