@@ -7,7 +7,7 @@ pub module
 
 part cursors, saving, splices, walks
 
-import ./block { Block, Gap, GapShape }
+import ./block { Block, Gap, GapShape, Side }
 import ./chain { Chain, Slot, too_long }
 import ./edits { Position }
 import ./entry
@@ -181,33 +181,6 @@ pub inline fn PackList.remove(edit self, index: Int) {
   claim @items() == (old @items()).without(index), @limit() == old @limit()
 
   @entries.remove_at(index)
-}
-
-// Puts the entries of `added` in place of `count` entries at an index, and returns the old ones.
-pub fn PackList.splice(
-  edit self,
-  index: Int,
-  count: Int,
-  take added: PackList,
-) -> ignorable PackList {
-  require 0 <= index <= @size(), 0 <= count <= @size() - index
-
-  spec items = old @items()
-
-  claim never panics except [too_long]
-  claim terminates
-  claim @items() == items[..index] + added.items() + items[index + count..]
-  claim result.items() == items[index..index + count]
-  claim @limit() == old @limit(), result.limit() == old @limit()
-  claim if count == 0 and added.is_empty() { identical(self, old self) }
-
-  if count == 0 and @try_push_all(index, added) { return PackList.new(@block_limit()) }
-  if count == 1 and added.is_empty() and @try_pop_out(index) is some(popped) { return popped }
-  start = @push_surplus(index, count, edit added)
-  var cursor = @open_cursor(start)
-  removed = cursor.splice(count, added)
-  @close_cursor(cursor)
-  removed
 }
 
 // Moves all the entries to a new list, and leaves this one empty.

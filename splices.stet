@@ -1,10 +1,23 @@
-// The ways to make a splice. Handing over whole blocks copies little, but it cuts blocks and groups
-// at both ends and joins them again, which takes microseconds however few entries there are. So a
-// small splice copies its entries instead: all at once if it stays in a block, and otherwise one by
-// one.
+// How a splice is made. There are six ways, which all leave the same entries, though not always in
+// the same blocks. Each is here, with the costs that choose among them.
+//
+// Handing over whole blocks always works, and copies little. But it cuts blocks and groups at both
+// ends and joins them again, which takes microseconds however few entries there are. So the other
+// five ways copy the entries.
+//
+// A small splice at an end of the list can be quicker than opening a cursor. `route_for` chooses:
+// 1. `push_all`, if it removes nothing.
+// 2. `pop_out`, if it removes one entry and adds nothing.
+// 3. `push_surplus`, if it adds many more than it removes. That leaves the rest to a cursor.
+//
+// Any other splice goes to `Cursor.splice`, which takes the first of these that applies:
+// 4. `splice_in_block`, if `should_try_in_block` says so and the splice stays in one block.
+// 5. `splice_by_entry`, if it's small.
+// 6. `splice_blocks`, which hands over blocks.
 
 part of packlist
 
+// The most entries that a small splice removes, and the most that it adds.
 const max_small_splice = 64
 
 // This many pushes take about as long as a splice that stays in a block.
@@ -18,6 +31,35 @@ const moved_per_removal = 256
 const copied_per_handover = 16_384
 const copied_per_byte_of_limit = 8
 const copied_per_group = 64
+
+// Puts the entries of `added` in place of `count` entries at an index, and returns the old ones.
+pub fn PackList.splice(
+  edit self,
+  index: Int,
+  count: Int,
+  take added: PackList,
+) -> ignorable PackList {
+  require 0 <= index <= @size(), 0 <= count <= @size() - index
+
+  spec items = old @items()
+
+  claim never panics except [too_long]
+  claim terminates
+  claim @items() == items[..index] + added.items() + items[index + count..]
+  claim result.items() == items[index..index + count]
+  claim @limit() == old @limit(), result.limit() == old @limit()
+  claim if count == 0 and added.is_empty() { identical(self, old self) }
+
+  match @route_for(index, count, added.entries) {
+    :push_all(side) => {
+      @push_all(side, added)
+      PackList.new(@block_limit())
+    }
+    :pop(side) => @pop_out(side)
+    :push_surplus(side) => @push_surplus(side, count, added)
+    :cursor => @splice_by_cursor(index, count, added)
+  }
+}
 
 // Removes `count` entries, starting with the cursor's, and puts those of `added` in their place.
 // The cursor moves to the entry that followed the removed ones, or to the end. Returns those as a
@@ -51,6 +93,29 @@ pub fn Cursor.splice(edit self, count: Int, take added: PackList) -> ignorable P
   }
 
   if is_small { @splice_by_entry(count, added) } else { @splice_blocks(count, added) }
+}
+
+// How a splice by index begins.
+type Route = push_all(Side) | pop(Side) | push_surplus(Side) | cursor
+
+inline fn PackList.route_for(self, index: Int, count: Int, added: Storage) -> Route {
+  if 0 < index < @size() - count { return :cursor }
+  side: Side = if index + count == @size() { :back } else { :front }
+
+  if count == 1 and added.count() == 0 {
+    // A block with that many bytes is over the limit, and so holds just this entry.
+    slot = if side is :front { Slot {} } else { @entries.last_slot() }
+    is_long = @entries.block(slot).size() > handover_cost(@entries)
+    return if is_long { :cursor } else { :pop(side) }
+  }
+
+  // In a chain, a push is several times quicker than an insert. A bare block can take many entries
+  // in one move, so there only a few pushes are quicker.
+  is_chain = @entries is :many(_)
+  is_many = added.count() - count > few_pushes
+  should_push = if count == 0 { is_chain or not is_many } else { is_chain and is_many }
+  if not should_push or not is_quick_to_copy(added, @entries) { return :cursor }
+  if count == 0 { :push_all(side) } else { :push_surplus(side) }
 }
 
 // Whether few entries come and go, and copying them is quicker than handing over their blocks.
@@ -115,51 +180,8 @@ inline fn whole_blocks_exceed(
   }
 }
 
-// Pushes a small list's entries if the index is at an end, and says whether it did. Several pushes
-// take less time than opening a cursor.
-inline fn PackList.try_push_all(edit self, index: Int, added: PackList) -> Bool {
-  spec items = old @items()
-
-  proved require 0 <= index <= @size()
-  claim never panics except [too_long]
-  claim terminates
-  claim @items() == if result { items[..index] + added.items() + items[index..] } else { items }
-  claim @limit() == old @limit()
-
-  if 0 < index < @size() or not is_quick_to_copy(added.entries, @entries) { return false }
-  if @entries is :one(_) and added.size() > few_pushes { return false }
-  @push_all(if index == @size() { :back } else { :front }, added)
-  true
-}
-
-// For the same reason, this pops the entry at an end and returns it as a list, if it's quick to
-// copy.
-inline fn PackList.try_pop_out(edit self, index: Int) -> PackList? {
-  spec items = old @items()
-
-  proved require 0 <= index < @size()
-  claim never panics except [too_long]
-  claim terminates
-  claim if result is some(popped) {
-    @items() == items.without(index)
-      and popped.items() == [items[index]]
-      and popped.limit() == @limit()
-  } else {
-    @items() == items
-  }
-
-  claim @limit() == old @limit()
-
-  if 0 < index < @size() - 1 { return none }
-  item = try if index == 0 { @first() } else { @last() }
-  if entry.size_of(item) > handover_cost(@entries) { return none }
-  proof storage.items_are_stored(@entries)
-  popped = PackList.of([item], @block_limit())
-  @remove(index)
-  popped
-}
-
-inline fn PackList.push_all(edit self, side: block.Side, added: PackList) {
+// Adds all of another list's entries at an end, in their order.
+inline fn PackList.push_all(edit self, side: Side, added: PackList) {
   spec items = old @items()
 
   claim never panics except [too_long]
@@ -179,32 +201,55 @@ inline fn PackList.push_all(edit self, side: block.Side, added: PackList) {
   }
 }
 
-// If a small splice at an end of a chain adds many more entries than it removes, this moves those
-// from `added` to the list, since a push is several times quicker than an insert. It returns the
-// index for the rest of the splice.
-inline fn PackList.push_surplus(edit self, index: Int, count: Int, edit added: PackList) -> Int {
+// Removes the entry at an end, and returns it as a list.
+inline fn PackList.pop_out(edit self, side: Side) -> PackList {
   spec items = old @items()
+  spec at = if side is :front { 0 } else { items.size - 1 }
 
-  proved require 0 <= index <= index + count <= @size()
+  proved require @size() > 0
   claim never panics except [too_long]
   claim terminates
-  claim 0 <= result <= @size() - count
-    and @items()[result..result + count] == items[index..index + count]
-  claim @items()[..result] + added.items() + @items()[result + count..]
-    == items[..index] + old added.items() + items[index + count..]
-  claim @limit() == old @limit()
-  claim if (old added).is_empty() { identical(self, old self) and added.is_empty() }
+  claim @items() == items.without(at), result.items() == [items[at]]
+  claim @limit() == old @limit(), result.limit() == @limit()
+
+  item = (if side is :front { @first() } else { @last() }) else panic("the list has entries")
+  proof storage.items_are_stored(@entries)
+  popped = PackList.of([item], @block_limit())
+  @remove(if side is :front { 0 } else { @size() - 1 })
+  popped
+}
+
+// Splices in place of the `count` entries at an end. Only that many of the new entries go in by
+// cursor, and those that lie beyond them are pushed.
+fn PackList.push_surplus(edit self, side: Side, count: Int, take added: PackList) -> PackList {
+  spec items = old @items()
+  spec at = if side is :front { 0 } else { items.size - count }
+
+  proved require 0 <= count <= min(@size(), added.size())
+  claim never panics except [too_long]
+  claim terminates
+  claim @items() == items[..at] + old added.items() + items[at + count..]
+  claim result.items() == items[at..at + count]
+  claim @limit() == old @limit(), result.limit() == @limit()
 
   surplus = added.size() - count
-  if surplus <= few_pushes or @entries is :one(_) or 0 < index < @size() - count { return index }
-  if not is_quick_to_copy(added.entries, @entries) { return index }
+  index = if side is :front { surplus } else { @size() - count }
+  replacing =
+    added.splice_by_cursor(if side is :front { surplus } else { 0 }, count, PackList.new())
+  @push_all(side, added)
+  @splice_by_cursor(index, count, replacing)
+}
 
-  is_back = index + count == @size()
-  var cursor = added.open_cursor(if is_back { 0 } else { surplus })
-  replacing = cursor.splice(count, PackList.new())
-  added.close_cursor(cursor)
-  @push_all(if is_back { :back } else { :front }, replace(edit added, replacing))
-  if is_back { index } else { surplus }
+inline fn PackList.splice_by_cursor(
+  edit self,
+  index: Int,
+  count: Int,
+  take added: PackList,
+) -> PackList {
+  var cursor = @open_cursor(index)
+  removed = cursor.splice(count, added)
+  @close_cursor(cursor)
+  removed
 }
 
 // Makes the splice with one move of bytes, or returns none if it doesn't stay in the cursor's
