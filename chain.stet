@@ -349,6 +349,16 @@ internal fn Chain.push_block(edit self, take added: Marked) {
   proof inserted_in_group(groups, @groups, slot)
 }
 
+// Calling this before each `push_block` leaves groups half full, as inserts at the back would.
+internal fn Chain.halve_last_group_if_full(edit self) {
+  proved require @is_counted()
+  claim never panics
+  claim @is_counted(), identical(@marked_row(), old @marked_row())
+
+  size = @groups.last()?.blocks.size else return
+  if size >= max(@group_limit, 2) { @split_group(@groups.size - 1, size / 2) }
+}
+
 internal fn Chain.remove_block(edit self, slot: Slot) -> Block {
   spec rank = (old self).rank(slot)
 
@@ -480,23 +490,7 @@ internal fn Chain.trim_lists(edit self) {
 }
 
 // Returns the blocks in order. They stay in groups, so that a caller can free those as it goes.
-internal fn Chain.into_groups(take self) -> List<List<Block>> {
-  claim never panics
-  claim identical(row.ungrouped(result), @row())
-
-  spec all = @groups
-  var groups = List<List<Block>>()
-  for at, group in take @groups {
-    invariant identical(row.ungrouped(groups), unmarked(flat(all[..at])))
-
-    groups.push(without_marks(take group.blocks))
-  }
-
-  groups
-}
-
-// Does the same, and leaves the blocks their marks.
-internal fn Chain.into_marked_groups(take self) -> List<List<Marked>> {
+internal fn Chain.into_groups(take self) -> List<List<Marked>> {
   claim never panics
   claim identical(ungrouped(result), @marked_row())
 
@@ -504,16 +498,6 @@ internal fn Chain.into_marked_groups(take self) -> List<List<Marked>> {
   for group in take @groups { groups.push(take group.blocks) }
 
   groups
-}
-
-fn without_marks(take all: List<Marked>) -> List<Block> {
-  claim never panics
-  claim identical(result, unmarked(all))
-
-  var blocks = List<Block>()
-  blocks.reserve_exact(all.size)
-  for each in take all { blocks.push(each.into_block()) }
-  blocks
 }
 
 // Makes the entry at `index` the first of a group, and returns that group.

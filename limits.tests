@@ -2,7 +2,7 @@ import random
 import sim
 import tasks
 import ./checks { expect_matches }
-import ./packlist { BlockLimit, PackList }
+import ./packlist { BlockLimit, PackList, Value }
 import ./samples { Sample, SmallLimit, hex, list_of, numbers }
 import ./test/support/lists { counting_list, saved }
 

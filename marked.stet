@@ -87,9 +87,18 @@ internal fn Marked.new(take block: Block) -> Marked {
   claim never panics
   claim result.is_sound(), identical(result.block, block)
 
-  var made = Marked { block, marks: no_marks }
+  var made = Marked.without_marks(block)
   made.refresh()
   made
+}
+
+// Leaves the marking to a later `refresh`, for a block that may still change or never need it.
+internal inline fn Marked.without_marks(take block: Block) -> Marked {
+  proved require block.is_sound()
+  claim never panics
+  claim result.is_sound(), identical(result.block, block)
+
+  Marked { block, marks: no_marks }
 }
 
 internal fn Marked.into_block(take self) -> Block { take @block }
@@ -463,6 +472,27 @@ internal fn Marked.append_unmarked(edit self, next: Block) {
 
   @marks = no_marks
   @block.append(next)
+}
+
+// Takes as many of the first entries of `next` as fit, and drops the marks of both.
+internal fn Marked.fill_from(edit self, edit next: Marked) {
+  proved require @is_sound(), next.is_sound()
+  claim never panics
+  claim @is_sound(), next.is_sound(), next.block.limit == old next.block.limit
+  claim @block.items() + next.block.items() == old @block.items() + old next.block.items()
+  claim @block.count >= old @block.count
+  claim next.block.count == 0 or @block.is_too_full_for(next.block)
+
+  (@marks, next.marks) = (no_marks, no_marks)
+  @block.fill_from(edit next.block)
+}
+
+internal inline fn Marked.trim(edit self) {
+  proved require @is_sound()
+  claim never panics
+  claim @holds(old @block.items()), @block.bytes() == old @block.bytes(), @block.is_trim()
+
+  @block.trim()
 }
 
 internal fn Marked.set_limit(edit self, limit: Limit) {

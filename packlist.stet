@@ -8,6 +8,7 @@ pub module
 part cursors, saving, splices, walks
 
 import ./block { Block, Gap, GapShape, Side }
+import ./builder
 import ./chain { Chain, Slot, too_long }
 import ./edits { Position }
 import ./entry

@@ -31,8 +31,6 @@ pub spec fn total(row: [Block]) -> Int {
   row.sum(each => Int(each.count))
 }
 
-pub spec fn ungrouped(groups: [List<Block>]) -> [Block] { groups.flat_map(group => group) }
-
 // The index of a block's first entry, by the counts of those before it.
 pub spec fn start_of(row: [Block], rank: Int) -> Int {
   opaque
@@ -129,22 +127,6 @@ pub proof fn same_items(first: [Block], second: [Block]) {
     around(second, 0)
     same_items(first[1..], second[1..])
   }
-}
-
-pub proof fn around_group(groups: [List<Block>], at: Int) {
-  require 0 <= at < groups.size
-
-  spec all = ungrouped(groups)
-  spec before = ungrouped(groups[..at])
-  spec through = ungrouped(groups[..at + 1])
-
-  claim before.size <= through.size <= all.size
-    and identical(groups[at], all[before.size..through.size])
-  claim items_in(through) == items_in(before) + items_in(groups[at])
-  claim items_in(through).size <= items_in(all).size
-
-  joined(before, groups[at])
-  joined(through, ungrouped(groups[at + 1..]))
 }
 
 pub proof fn start_steps(row: [Block], rank: Int) {

@@ -33,7 +33,7 @@ pub fn PackList.load(bytes: [u8]) -> (PackList, Size) fails LoadError {
   entries = bytes[found.start..found.end]
   good = good_size(entries)
   if good < entries.size { fail :bad_entry(found.start + good) }
-  list = PackList { entries: tight.of_bytes(entries, found.limit) }
+  list = PackList { entries: builder.from_bytes(entries, found.limit) }
   proof storage.has_bytes(list.entries, entries)
   (list, found.size)
 }

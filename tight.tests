@@ -1,7 +1,7 @@
 import random
 import sim
 import ./checks { expect_matches, expect_tight }
-import ./packlist { BlockLimit, PackList }
+import ./packlist { BlockLimit, PackList, Value }
 import ./samples { Sample }
 
 test "compacting fills each block from the front, and leaves an oversized entry alone" {
