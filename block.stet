@@ -454,7 +454,7 @@ internal fn Block.remove(edit self, offset: Size) {
 }
 
 // Removes a gap's bytes, and stops counting the entries that have left it.
-internal fn Block.close_gap(edit self, gap: Gap) {
+internal inline fn Block.close_gap(edit self, gap: Gap) {
   require gap.offset + gap.size <= @size(), gap.count <= @count, @size() - gap.size <= @limit
 
   proved require @has_gap(gap.shape())

@@ -82,11 +82,10 @@ pub fn Cursor.splice(edit self, count: Int, take added: PackList) -> ignorable P
   claim @index() == at + added.size()
   claim if count == 0 and added.is_empty() { identical(self, old self) }
 
-  limit = @held.entries.block_limit()
-  if count == 0 and added.is_empty() { return PackList.new(limit) }
+  if count == 0 and added.is_empty() { return PackList.new(@held.entries.block_limit()) }
 
   is_small = @held.is_small_splice(count, added.entries)
-  if not is_small { added = added.with_limit(limit) }
+  if not is_small { added = added.with_limit(@held.entries.block_limit()) }
   if @held.should_try_in_block(count, added.entries, is_small)
       and @held.splice_in_block(count, added.entries) is some(removed) {
     return PackList { entries: :one(removed) }
