@@ -57,24 +57,10 @@ pub fn text_comes_back(edit list: PackList, index: Size, text: [u8], number: Int
 
 data GaveUp {}
 
-// A cursor starts on the entry that was asked for, and the list keeps its edits, even if its
-// closure fails with a gap open.
-pub fn cursor_edits_stay(edit list: PackList, index: Size, item: Value, gives_up: Bool) {
-  require index < list.size()
-
-  claim never panics except [too_long]
-  claim list.items() == (old list.items()).with_item_at(index, item.stored())
-  claim list.limit() == old list.limit()
-
-  list.with_cursor(index, (edit cursor) => {
-    cursor.insert(item)
-    cursor.remove()
-    if gives_up { fail GaveUp {} }
-  }) catch _ {}
-}
-
-// The same for any closure. All that one can do is to leave the cursor in some other state, and
-// return or fail. This one swaps it for any cursor at all, which also shows what it was lent.
+// A cursor starts on the entry that was asked for, and the list keeps the edits of any closure,
+// even one that fails with a gap open. All that a closure can do is to leave the cursor in some
+// other state, and return or fail. This one swaps it for any cursor at all, which also shows what
+// it was lent.
 pub fn any_cursor_work_stays(
   edit list: PackList,
   index: Size,
