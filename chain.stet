@@ -455,8 +455,10 @@ internal fn Chain.set_limit(edit self, limit: Limit) {
 
   spec was = @groups
   for at in 0..@groups.size {
-    // The groups before this one have the new limit, and the rest are as they were.
+    // The groups from this one on are as they were.
     invariant @groups.size == was.size, identical(@groups[at..], was[at..])
+
+    // Those before it have the new limit. The prover would find this, but a reader needs it too.
     invariant groups_have_new_limit(was[..at], @groups[..at], limit)
 
     proof around_group(was, at)

@@ -112,8 +112,10 @@ fn Counts.bisect(self, index: Int) -> Int {
 
   var first = 0, end = @ends.size
   while end - first > 1 {
-    // The index is in one of the parts from `first` up to `end`.
+    // The index is in part `first` or a later one.
     invariant 0 <= first < end <= @ends.size and @start_of(first) <= index
+
+    // It's in a part before `end`. The prover would find this, but a reader needs both bounds.
     invariant end == @ends.size or index < @start_of(end)
 
     middle = (first + end) / 2

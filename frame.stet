@@ -150,10 +150,7 @@ proof fn is_fewest_bytes(bytes: [u8], size: Int) {
 
   prove bytes[size - 1] < 128 and every at in 0..size - 1 { bytes[at] >= 128 }
 
-  prove Int(leb128.value(bytes, size)) == number_in(bytes[..size]) < 1 << 63 by {
-    cases size
-    unfold leb128.value(bytes, size) 10
-  }
+  prove Int(leb128.value(bytes, size)) == number_in(bytes[..size]) < 1 << 63 by { cases size }
 
   encodes_its_number(bytes[..size])
 }
