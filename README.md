@@ -1,7 +1,7 @@
 # packlist
-Lists of strings and integers that take little more memory than their contents, for programs that hold millions of them. A short list is 32 bytes and one buffer, which has room to grow, and most entries cost two bytes more than their value. A long list becomes a chain of blocks, so editing its middle stays quick.
+This package stores lists of strings and integers in little more memory than their contents take. It's for programs that hold millions of such lists, as a cache or a queue server does. A short list is 32 bytes and one buffer, and most entries cost two bytes more than their value. A long list becomes a chain of blocks, each within a limit in bytes, so editing its middle stays quick.
 
-Add it to a project with `stet add PATH_TO_THIS_FOLDER local/packlist`, and then:
+Add it to a project with `stet add PATH_TO_THIS_FOLDER local/packlist`. This program makes a list, edits it through a cursor and walks it backward:
 
 ```stet
 import local/packlist { PackList }
@@ -29,6 +29,37 @@ fn main() {
 
 demo/main.stet is a longer tour. Build it with `stet build demo/main.stet -o tmp/demo`.
 
+## What's proved
+The compiler proves that these hold for every list, after any calls on it or on its cursor.
+- **A list holds what you put in it, in order.** Each edit, by index or by cursor, does just what it would to a plain list. `get`, `first`, `last`, `size` and a cursor's value and index all agree with that plain list. `with_cursor` keeps whatever edits its closure made, and passes on its answer or its failure.
+- **A walk gives exactly those values,** from either end or from any index, so backward is the reverse of forward. It allocates nothing.
+- **A splice that removes and adds nothing changes nothing,** not even the blocks.
+- **Text comes back byte for byte.** However it's added, it's stored as an integer exactly when printing that integer restores it.
+- **An edit never re-encodes another entry,** though it may move it. Each entry's bytes depend only on its own value. A number or a length in an entry takes the fewest bytes that hold it.
+- **No block is over the limit,** unless it holds just one entry.
+- **No block of a chain is empty, and no two neighbors would fit in three quarters of a block.** A buffer is at most three times its entries' size, or 64 bytes, and an empty list's is empty. Entries that a cursor removes may still count toward these sizes until its closure ends.
+- **Whatever you save loads back,** with the same entries and limit, whatever lies before or after it. Until all of its bytes are there, it's refused as cut short. Saving leaves the earlier bytes alone, and lists with the same limit and entries save the same bytes.
+- **Any bytes are either refused, or load as a list that keeps all these rules** and saves as exactly the bytes that it took.
+- **Compacting never changes a list's entries or its limit.**
+- **Changing the limit never changes a list's entries,** and setting the limit that it has changes nothing at all. If no block of several entries is over the new limit, and no two neighbors would fit in three quarters of it, every block keeps its entries.
+- **The limit that you read is the one that you last set,** or else the one that the list was made or loaded with. A list that a splice or `take_all` returns has its source's limit.
+- **A loaded or compacted list is tight.** No block could take the first entry of the next. A buffer has fewer than 16 free bytes, except that one of up to 2,048 bytes may have up to 8 plus half its entries' size.
+- **A call on a list, a cursor or a walk ends, and doesn't panic,** given any index and count that are in range. So does loading any bytes at all. The exceptions are an edit that would take a list past 2^56 entries, and saving more than 2^56 bytes.
+
+The proofs are about the code that runs, with all its shortcuts for speed. The claims are on the public calls, and those that take several calls are in proved.stet.
+
+The proofs don't cover running out of memory, or a closure of yours that panics or never ends. None of them limits the time that a call takes or how much it copies. A buffer's size above is what the list asked for, and the allocator may round that up and keep what's been freed, so none limits what your process holds either. Your build doesn't repeat the proofs, so it still checks some indexes and sums at run time, and `stet add` counts those as unproved guards.
+
+## What's only tested
+- **The heap that a whole list holds is measured,** after it's been thinned or compacted. That includes a chain's own lists and the allocator's rounding. A list's own size is measured too. It's 32 bytes in an optimized build, and 48 under `stet run` or `stet test`.
+- **The saved form is checked** against examples and a plain writer. So are the reason that `load` gives for damaged bytes and a bad entry's offset. Tests also show that a refusal allocates nothing, and that no time is spent on what follows a list or on a length that isn't there.
+- **Speed is tested by counting steps and timing long runs.** That covers finding an index in unevenly filled blocks, reaching the entries near the ends, and small splices.
+- **What a call copies is tested.** A large splice hands over whole blocks, compacting copies no entries of a tight list, and a change of limit copies only in the cases given below and keeps the other blocks. Long lists are compacted with spare memory for only a quarter of their entries, and given a new limit with room for a third.
+- **How a value prints is tested,** and so is the upkeep of the marks and groups that make indexing quick.
+- **What only a user's build shows is tested by slow/as_a_user.sh,** which isn't run with the other tests. It checks that this page's programs print what they say, that the compiler refuses a use of a list while its cursor is out, and that your release doesn't prove this package again.
+
+The tests also compare the package with a plain List, on generated edits, on a million short lists and on long lists of up to two million entries.
+
 ## Calls
 A `Value` is `:int(Int)` or `:string([u8])`. A string that's exactly how an integer prints, such as "12" but not "012", "+12" or "-0", is stored as that integer and **reads back as `:int`**. `value.bytes()` always returns a copy of the original text.
 
@@ -53,7 +84,7 @@ A string that you read borrows from its list. To keep it across an edit, or put 
 | `compact()` | Makes the list tight. |
 | `block_limit()`, `set_block_limit(limit)` | Reads the list's limit, or changes it to any from 1 to 65,535. |
 
-A cursor is on an entry, or at the end, just past the last. The compiler refuses any other use of the list while the cursor is out, so it can't go stale.
+A cursor is on an entry, or at the end, just past the last. The compiler refuses any other use of the list while the cursor is out, so it can't go stale. If the closure fails, the list keeps the edits that were already made. If you `swap` two lists' cursors, you swap the lists, limits and all.
 
 | On a `Cursor` | What it does |
 |-|-|
@@ -67,23 +98,11 @@ A cursor is on an entry, or at the end, just past the last. The compiler refuses
 `get` returns none for an index that's out of range. Every other call panics on one, as a List does, and so does replacing or removing at the end.
 
 ## Choosing a limit
-The default of 2,048 suits most lists. **512, 1,024 and 1,360** are good choices for quicker reads and edits by index, and **4,096** for a little less memory. Past that, a larger limit saves almost nothing, and finding an index takes time in proportion to it.
+The default of 2,048 suits most lists. **512, 1,024 and 1,360** are good choices for quicker reads and edits by index, and **4,096** for a little less memory. Past that, a larger limit saves almost nothing, and finding an index takes time in proportion to it: about 0.3 µs at the default, and 5 µs at 65,535.
 
-Avoid a limit that's a little over 1,024 or 1,360. The allocator rounds each full block up to its next size, which can be half as large again. bench/limits.stet measures any limit.
+Avoid a limit that's a little over 1,024 or 1,360, since the allocator rounds each full block up to its next size. Strings that take 108 MB at a limit of 1,360 take 155 MB at 1,400. A low limit costs memory too, and the same strings take 232 MB at 64.
 
-| Limit | Ten million 8-byte strings | `get` at a random index, among a million of 0 to 99 |
-|-|-:|-:|
-| 64 | 232 MB | 0.1 µs |
-| **512** | 116 MB | 0.1 µs |
-| **1,024** | 110 MB | 0.15 µs |
-| 1,030 | 143 MB | 0.15 µs |
-| **1,360** | 108 MB | 0.2 µs |
-| 1,400 | 155 MB | 0.2 µs |
-| **2,048** | 106 MB | 0.2 to 0.3 µs |
-| **4,096** | 104 MB | 0.4 µs |
-| 65,535 | 102 MB | 5 to 6 µs |
-
-## Changing the limit
+### Changing it
 After `list.set_block_limit(limit)`, edits, compacting and saving go by the new limit, and a list that's spliced out or taken gets it. Earlier copies and parts keep theirs. Setting the limit that a list already has does nothing.
 
 The list keeps its blocks and doesn't refill them, so call `compact()` when you want that. A change copies entries only in these cases:
@@ -91,30 +110,10 @@ The list keeps its blocks and doesn't refill them, so call `compact()` when you 
 - **Two neighbors would together fill at most three quarters of the new limit.** They're joined, as they would be after an edit. Raising the limit of full blocks less than 2.6 times joins none of them, except perhaps to a short one.
 - **A block's buffer has free bytes and is larger than the new limit.** The block stays as it is, but moves to a buffer of just its size.
 
-### What it costs
-If no block has to be split or joined, the change is made in place. It looks at each block, and allocates nothing but those smaller buffers. Otherwise the blocks also move to a new chain, which rebuilds its lists of about 72 bytes a block. Either way, the time is in proportion to the blocks and to the entries that are copied.
-
-With `short-retune` or `long-retune`, bench/server.stet makes these changes in turn, on the lists that are described under "Speed and memory". Beside each time is what the process then holds.
-
-| Change of limit | Two million short lists | One list of ten million |
-|-|-:|-:|
-| 2,048 to 2,048 | 5 ns a list, 641 MB | no time, 161 MB |
-| 2,048 to 2,100 | 15 ns, 641 MB | 7 ms, 161 MB |
-| 2,100 to 2,048 | 15 ns, 641 MB | 1 ms, 161 MB |
-| 2,048 to 2,560 | 15 ns, 641 MB | 15 ms, 161 MB |
-| 2,560 to 1,024 | 25 ns, 643 MB | 105 ms, 169 MB |
-| 1,024 to 65,535 | 40 ns, 668 MB | 160 ms, 138 MB |
-| 65,535 to 2,048 | 35 ns, 668 MB | 155 ms, 172 MB |
-| 2,048 to 64 | 1.2 µs, 1,220 MB | 280 ms, 222 MB |
-
-Each old block is freed as soon as it's been split or joined, so a long list never holds a second copy of itself. Your process can still grow. These are the ways that have been measured:
-- **A low limit takes more memory,** since it makes more blocks, and turns short lists into chains. Ten million entries go from 95 MB to 920 MB at a limit of 1, in 0.9 seconds. So does one that the allocator rounds up, as under "Choosing a limit".
-- **The allocator keeps small buffers' pages for a while when they're joined into large ones.** Raising the limit from 2,048 to between 8,192 and 65,535, a list of 95 MB peaked at up to 170 MB and ended at about 130 MB. One of 1,090 MB peaked at up to 1,580 MB.
-- **Lowering a large limit has a peak too.** From 65,535 to 2,048, ten million 8-byte strings went from 102 MB to a peak of 122 MB.
-- **Many changes leave the process at several times the list's size.** An 11 MB list was given 2,000 random limits, and compacted after a quarter of them. That left the process at 45 MB, or 69 MB in a program that uses tasks.
+The time is in proportion to the blocks and to the entries that are copied. If no block has to be split or joined, the change allocates nothing but those smaller buffers. Otherwise it rebuilds a chain's own lists, of about 72 bytes a block.
 
 ## Saving, loading and compacting
-Many lists can share one snapshot:
+Many lists can share one snapshot, as they do in this program:
 
 ```stet
 import local/packlist { PackList }
@@ -180,113 +179,19 @@ The bytes may be damaged or hostile. `load` repairs nothing, ignores what follow
 
 A refusal allocates nothing. Otherwise the time and the memory are in proportion to the list's bytes. The sender chooses the limit, though, and with a limit of 1 a list can take about 45 times its saved size, since each entry gets a block.
 
-## Speed and memory
-Finding an index uses running counts to pick a group of up to 128 blocks and then a block, however unevenly they're filled. Then it walks from a mark in that block, or from its front, which is usually a few entries away, and at worst two thirds of the block. An edit moves the shorter side of its block, and at most the entries of a few blocks. At an end of the list it usually moves nothing. The format of an entry is at the top of entry.stet.
+## What it costs
+On a long list, a push or a pop takes tens of nanoseconds, and a read or an edit at a random index takes a few hundred. An entry within ten of either end is found from that end, in under 0.1 µs at any limit. An edit moves the shorter side of its block, and at most the entries of a few blocks. [bench/README.md](bench/README.md) has the measurements.
 
-An entry within ten of either end is found from that end, in under 0.1 µs at any limit.
+A **small splice** removes at most 64 entries and adds at most 64, and copies them. Beside making its two lists, it takes at most about five times as long as the same edit entry by entry, and often less time. Any other splice is large, and hands over whole blocks, though it copies entries that stay within a list of one block, or that come from a list with another limit. A few entries make a large splice too, if they fill whole blocks that would take longer to copy than to hand over. That's past about 32 kB at the default limit, and more at a larger limit or among very many blocks.
 
-A **small splice**, of up to 64 entries each way, copies them. Beside making its two lists, it takes at most about five times as long as the same edit entry by entry, and often less time. bench/splices.stet compares the two. Any other splice hands over whole blocks, unless the lists have different limits, when the added entries are copied. That includes one of a few long strings, once they'd take longer to copy: past about 32 kB at the default limit, and more at a larger limit or among very many blocks.
+A buffer starts at 64 bytes, and when it's outgrown, gets up to twice what it needs. It shrinks once two thirds of it are free, though not below 64 bytes until it's empty. `PackList.of` gives a short list of up to 2,048 bytes just the room that it needs. A chain's own lists give back their spare room each time that they halve.
 
-Two loads are much slower than the tables below:
-- **A list of millions of blocks,** which takes gigabytes at the default limit. The groups are one flat list, so edits slow down in proportion to their number, except at the back. With a limit of 1, a push at the front takes 0.2 µs among 100,000 entries and 2 µs among four million, and a large splice takes 10 µs and 450 µs.
-- **A push and a pop that keep crossing the end of a full block.** Each push marks that block again, so the pair takes up to 3 µs in place of 13 ns, or 65 µs at the largest limit.
+Three things are much slower than usual:
+- **Edits slow down in a list of millions of blocks,** in proportion to their number, except at the back. Such a list takes gigabytes at the default limit.
+- **A push and a pop are slow if they keep crossing the end of a full block.** The pair then takes up to 3 µs in place of 13 ns, or 65 µs at the largest limit.
+- **Finding an index can walk two thirds of a block,** though it's usually a few entries. That matters at a large limit, and a loaded list's sender chooses the limit.
 
-A buffer starts at 64 bytes, and when it's outgrown, gets up to twice what it needs. It shrinks once two thirds of it are free, though not below 64 bytes until it's empty. `PackList.of` gives a short list of up to 2,048 bytes just the room that it needs. A chain's own lists, of blocks and of counts, give back their spare room each time that they halve.
-
-bench/server.stet times the work of a cache and queue server, on an unpredictable mix of counts, timestamps and words, with a long string once in a thousand. Most of the time is spent waiting for memory, and it varied by about a fifth between runs.
-
-| Two million lists of 1 to 32 entries, in 690 MB | |
-|-|-:|
-| Push on a random list | 80 ns |
-| Push, and trim the other end | 185 ns |
-| Walk, for each entry | 18 ns |
-| Search by cursor, and replace | 600 ns |
-| Thin by cursor, for each entry | 27 ns |
-
-| One list of ten million, in 114 MB, or 160 MB once edited all over | |
-|-|-:|
-| Push at either end | 27 ns |
-| Walk, for each entry | 6 ns |
-| Read 50 entries from a random index | 800 ns |
-| Get at a random index | 270 ns |
-| Insert, replace or remove at a random index | 500 ns |
-| Splice out up to 100,000 entries, and put them back | 15 µs |
-| Thin by cursor, for each entry | 17 ns |
-| Read and remove the first entry | 20 ns |
-
-With `short-snapshot` or `long-snapshot`, it stops before the thinning. It compacts and saves the lists, and then drops them and loads them back.
-
-| | Two million short lists | One list of ten million |
-|-|-:|-:|
-| Compact | 100 ns a list | 65 ms |
-| Compact again | 10 ns a list | 2 ms |
-| Save | 120 ns a list | 35 ms |
-| Load | 430 ns a list | 220 ms |
-| The entries | 344 MB | 104 MB |
-| The snapshot | 361 MB | 104 MB |
-| What the lists hold, before compacting and after | 554 MB, 439 MB | 145 MB, 109 MB |
-| What the process holds, before compacting and after | 689 MB, 803 MB | 161 MB, 163 MB |
-| What the process holds, once they're loaded back | 414 MB | 135 MB |
-
-The process's figures are its growth since the benchmark set up its inputs. The benchmark doesn't print what the lists hold, which was added up from their buffers as the allocator rounds them, with 32 bytes for a list and 72 for a block of a chain.
-
-**Compacting gives room back to the allocator, and may not shrink your process.** Short lists share pages, and a page stays while any buffer in it does, with its free room kept for buffers of the same size. So compacting millions of short lists that grew together can even grow the process, as it does above. To shrink it, save them, drop them all and load them. In a program that uses tasks, that didn't shrink the process right away either.
-
-**In a program that uses tasks, freed memory leaves the process late.** A list of 600 MB that was thinned to 60 kB left it at 647 MB, and at 5 MB after a five-second sleep. Without tasks, it fell to 35 MB during the thinning.
-
-bench/main.stet compares it with a plain List, on integers and short words.
-
-| | PackList | A List of integers and Texts |
-|-|-:|-:|
-| **Five million lists of 8 entries** | | |
-| Memory for a list | 120 bytes | 300 bytes |
-| Build a list | 115 ns | 275 ns |
-| Walk a list | 31 ns | 27 ns |
-| **One list of ten million** | | |
-| Memory for an entry | 8 bytes | 34 bytes |
-| Push at the back | 16 ns | 10 ns |
-| Walk, for each entry | 3 ns | 2 ns |
-| Get at a random index | 270 ns | 30 ns |
-| Insert at a random index | 560 ns | 7 ms |
-| Splice out half, and put it back | 18 µs | |
-
-## What's proved
-These hold for every list, after any calls on it or on its cursor.
-- **A list holds what you put in it, in order.** Each edit, by index or by cursor, does just what it would to a plain list. `get`, `first`, `last`, `size` and a cursor's value and index all agree with that plain list. `with_cursor` keeps whatever edits its closure made, and passes on its answer or its failure.
-- **A splice that removes and adds nothing changes nothing,** not even the blocks.
-- **A walk gives exactly those values,** from either end or from any index, so backward is the reverse of forward. It allocates nothing.
-- **Text comes back byte for byte.** However it's added, it's stored as an integer exactly when printing that integer restores it.
-- **An edit never re-encodes another entry,** though it may move it. Each entry's bytes depend only on its own value. A number or a length in an entry takes the fewest bytes that hold it.
-- **No block is over the limit,** unless it holds just one entry.
-- **No block of a chain is empty, and no two neighbors would fit in three quarters of a block.** A buffer is at most three times its entries' size, or 64 bytes, and an empty list's is empty. Entries that a cursor removes may still count toward these sizes until its closure ends.
-- **Whatever you save loads back,** with the same entries and limit, whatever lies before or after it. Until all of its bytes are there, it's refused as cut short. Saving leaves the earlier bytes alone, and lists with the same limit and entries save the same bytes.
-- **Any bytes are either refused, or load as a list that keeps all these rules** and saves as exactly the bytes that it took.
-- **Compacting never changes a list's entries or its limit.**
-- **Changing the limit never changes a list's entries,** and setting the limit that it has changes nothing at all. If no block of several entries is over the new limit, and no two neighbors would fit in three quarters of it, every block keeps its entries.
-- **The limit that you read is the one that you last set,** or else the one that the list was made or loaded with. A list that a splice or `take_all` returns has its source's limit.
-- **A loaded or compacted list is tight.** No block could take the first entry of the next. A buffer has fewer than 16 free bytes, except that one of up to 2,048 bytes may have up to 8 plus half its entries' size.
-- **A call on a list, a cursor or a walk ends, and doesn't panic,** given any index and count that are in range. So does loading any bytes at all. The exceptions are an edit that would take a list past 2^56 entries, and saving more than 2^56 bytes.
-
-The proofs are about the code that runs, with all its shortcuts for speed. The claims are on the public calls, in packlist.stet, cursors.stet, walks.stet, saving.stet and value.stet, and those that take several calls are in proved.stet. In them, `items()` is the list's values, in order.
-
-### Where the proofs stop
-- They don't cover running out of memory, or a closure of yours that panics or never ends.
-- No proof limits the time that a call takes, or how much it copies.
-- A buffer's size above is what the list asked for. The allocator may round that up, and keep memory that's been freed, so no proof limits what your process holds.
-- If you `swap` two lists' cursors, you swap the lists, limits and all.
-- Your build doesn't repeat these proofs, so it still checks some indexes and sums at run time, and `stet add` counts those as unproved guards.
-
-## What's only tested
-- How much heap a whole list holds, with its chain's lists and the allocator's rounding. test/memory.stet thins lists by cursor, by index, by splices and by draining. It allows each list its buffers as above, and a chain 288 bytes for each block and 512 more, beside the allocator's partly used pages. Other tests check exactly that a chain's lists are at most three quarters free.
-- That the saved form is the one above, which is checked against examples and a plain writer that shares only std's CRC with the package.
-- Which reason `load` gives for damaged bytes, and a bad entry's offset. Also that a refusal allocates nothing, and that no time is spent on what follows a list or on a length that isn't there.
-- That compacting needs little spare memory, copies no entries of a tight list, and frees the spare room in a chain's lists. test/compacting.stet leaves it room for a quarter of the entries, and measures what's held afterward. That a tight buffer's free bytes are just the allocator's rounding rests on sizes that were measured in a program without tasks.
-- That a change of limit copies entries only in the cases under "Changing the limit", and that when it splits or joins some blocks, it keeps the others. Also that it needs little spare memory: test/changing_limits.stet leaves it room for a third of the entries.
-- That a list takes 32 bytes beside its buffer. That's in an optimized build, and it's 48 under `stet run` or `stet test`.
-- That finding an index takes little work, however unevenly a list's blocks are filled.
-- That a small splice takes little more work than its edits one by one, and that the entries near the ends take little work to reach. Generated tests count the steps, and test/speed.stet times some long runs.
-- That a large splice hands over whole blocks without copying them, and how a value prints.
-- That marks are spread evenly when they're set, and that groups of blocks are split and joined, which only affects speed.
-- That the compiler refuses a use of a list while its cursor is out, and that your release doesn't prove this package again, in slow/as_a_user.sh, which the gate doesn't run.
-
-The tests also check the proved rules against a plain List. Generated edits with tiny blocks check the values, the walks, the limit and the joins after each step. test/large_lists.stet checks the entries and the blocks' sizes on a million short lists, on queues, and on long lists of up to two million entries, and saves, loads and compacts lists of those sizes. It also changes the limits of the short lists, and of one of 300,000 entries. test/optimized.sh runs that, the three tests of memory and test/speed.stet on an optimized build.
+Your process can also hold much more than its lists do:
+- **Compacting gives room back to the allocator, and may not shrink the process.** Short lists share pages, and a page stays while any buffer in it does. So compacting millions of short lists that grew together can even grow the process. To shrink it, save them, drop them all and load them.
+- **Changing the limit has a peak,** though a long list never holds a second copy of itself. Raising the limit far took the process to nearly twice a list's size, and lowering a large one added a fifth. Thousands of changes left it at four to six times the list's size.
+- **In a program that uses tasks, freed memory leaves the process late.** It took a five-second sleep to give back what a thinned list had freed.

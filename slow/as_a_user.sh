@@ -14,6 +14,16 @@ sed 's|^import packlist|import local/packlist|' "$package/demo/main.stet" > src/
 stet release
 grep '^claims: [0-9]*, not proved here' out/main.report
 
+# Each of README.md's programs prints what its comment says.
+readme_prints() {
+  awk -v wanted="$1" '/^```/ { inside = /stet/ && ++seen == wanted; next } inside' \
+    "$package/README.md" > src/main.stet
+  test "$(stet run src/main.stet | paste -s -d ' ')" = "$2"
+}
+
+readme_prints 1 '-6 24 tea'
+readme_prints 2 '[2, 0]'
+
 # A list can't be used while its cursor is out, when it would look empty.
 cat > src/main.stet << 'END'
 import local/packlist { PackList }
